@@ -1,0 +1,21 @@
+# Notes
+
+## Open questions
+SPEC.md leaves these open, so here is what was decided.
+- **Is a required part that's merged into another still carried?** Yes. A caller who doesn't want
+  that leaves the part out of the merge's conditions.
+- **May an optional part be dropped when it could have been converted?** Yes, if the caller gave the
+  drop a smaller loss than the conversion. Damage is only ever the sum of the caller's own numbers.
+- **Does a part meet a limit on a property that it doesn't state?** No. A video of unknown width
+  isn't known to be narrow enough, and an attachment of unknown size isn't known to fit a total.
+- **Which part is named when the required parts only fail together?** All of a group that can't be
+  carried together, and that could be without any one of them.
+
+## Rules that must always hold
+1. The recipient accepts everything that the plan tells me to send, in the container that it picked.
+2. If the recipient already accepts my item, nothing is changed, not even the container.
+3. A part that I marked as required is never dropped.
+4. A plan fails for a required part only if there's no way to carry it, and then it names the part.
+5. No other plan would have done less damage.
+6. Every change names a limit that would be broken without it.
+7. If I follow the plan's steps, I get exactly the result that it describes.
