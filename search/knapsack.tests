@@ -1,0 +1,51 @@
+import random
+
+const no_ceiling: i128 = 1_000_000
+
+fn solve(groups: [List<Choice>], capacities: [i128], ceiling: i128 = no_ceiling) -> Solution? {
+  (try Knapsack.of(groups, capacities)).solve(ceiling)
+}
+
+fn take_or_leave(share: i128, cost_to_leave: i128) -> List<Choice> {
+  [Choice { cost: 0, shares: [share] }, Choice { cost: cost_to_leave, shares: [0] }]
+}
+
+test "two small items are taken over the one that's worth the most" {
+  groups = [take_or_leave(6, 7), take_or_leave(5, 5), take_or_leave(5, 5)]
+  expect solve(groups, [10]) == Solution { cost: 7, picks: [1, 0, 0] }
+  expect solve(groups, [10], ceiling: 8) is not none
+  expect solve(groups, [10], ceiling: 7) is none
+}
+
+test "no groups fit any capacity that isn't negative, and an empty group fits none" {
+  expect solve([], [0]) == Solution { cost: 0, picks: [] }
+  expect solve([], [-1]) is none
+  expect solve([List<Choice>()], [5]) is none
+}
+
+fn least_cost_by_trying_all(groups: [List<Choice>], room: [i128]) -> i128? {
+  group = groups.first() else return if room.all(left => left >= 0) { 0 } else { none }
+  costs = group.filter_map(choice => {
+    left = List.filled_by(room.size, row => room[row] - choice.shares[row])
+    least_cost_by_trying_all(groups[1..], left).map(cost => cost + choice.cost)
+  })
+
+  costs.min()
+}
+
+test "it agrees with trying every combination" (seed: u64) {
+  var rng = random.new(seed)
+  capacities = List.filled_by(rng.below(4), _ => i128(rng.below(30) - 4))
+  groups = List.filled_by(rng.below(8), _ => List.filled_by(1 + rng.below(4), _ => Choice {
+    cost: rng.below(20),
+    shares: capacities.map(_ => i128(rng.below(12) - 3)),
+  }))
+
+  solution = solve(groups, capacities)
+  expect solution?.cost == least_cost_by_trying_all(groups, capacities)
+  if solution is some(found) {
+    picked = List.filled_by(groups.size, at => groups[at][found.picks[at]])
+    expect picked.sum(choice => choice.cost) == found.cost
+    for row, capacity in capacities { expect picked.sum(choice => choice.shares[row]) <= capacity }
+  }
+}
