@@ -2,14 +2,88 @@
 
 pub module
 
+import ./explain/reasons
 import ./model/content
+import ./model/items
 import ./model/limits
+import ./model/plans
+import ./search/drafts { Job }
+import ./search/search
 
 pub type Value = content.Value
 pub type Content = content.Content
 pub type Condition = content.Condition
 
+pub type Need = items.Need
+pub type Part = items.Part
+pub type Item = items.Item
+
 pub type Loss = limits.Loss
 pub type Rule = limits.Rule
 pub type Limit = limits.Limit
 pub type Container = limits.Container
+
+pub type Plan = plans.Plan
+pub type Packaging = plans.Packaging
+pub type Decision = plans.Decision
+pub type Treatment = plans.Treatment
+pub type Output = plans.Output
+
+pub type Failure = no_plan
+
+// Picks one of the recipient's containers, and the least damaging treatment for each part.
+pub fn plan(item: Item, containers: [Container]) -> Plan fails Failure {
+  // An item that's already acceptable is left untouched.
+  claim if containers.any(container => is_at_home(item, container)) {
+    succeeds and is_unchanged(item, result)
+  }
+
+  // The result meets every limit of the container that the plan names.
+  claim if succeeds {
+    containers.get(result.container_position) is some(container)
+      and container.name == result.container
+      and every limit in container.limits { limits.holds(limit, result.contents()) }
+  }
+
+  if containers.find_where(container => is_at_home(item, container)) is some(position) {
+    return untouched(item, position)
+  }
+
+  job = Job { item, containers }
+  draft = search.best_draft(job) else fail :no_plan
+  planned = reasons.explain(job, draft)
+  if not containers[draft.container].accepts(planned.contents()) {
+    panic("the search keeps to the limits")
+  }
+
+  planned
+}
+
+fn is_at_home(item: Item, container: Container) -> Bool {
+  container.name == item.container and container.accepts(item.contents())
+}
+
+fn untouched(item: Item, container_position: Size) -> Plan {
+  Plan {
+    container: item.container,
+    container_position,
+    packaging: :same,
+    decisions: item.parts.map(part => Decision { part: part.name, treatment: :keep }),
+    outputs: List.filled_by(item.parts.size, at => {
+      Output { content: item.parts[at].content, sources: [at] }
+    }),
+    loss: 0,
+  }
+}
+
+spec fn is_unchanged(item: Item, planned: Plan) -> Bool {
+  planned.container == item.container
+    and planned.packaging is :same
+    and planned.loss == 0
+    and planned.decisions.size == item.parts.size
+    and planned.outputs.size == item.parts.size
+    and every at, part in item.parts {
+      planned.decisions[at].treatment is :keep
+        and identical(planned.outputs[at].content, part.content)
+    }
+}

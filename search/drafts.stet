@@ -1,0 +1,56 @@
+// A draft says what to do with each part, but not yet what comes of it, or why.
+
+import ../model/items { Item }
+import ../model/limits { Container, Loss }
+import ../model/plans { Output }
+
+// All that the caller described.
+pub data Job { item: Item, containers: List<Container> }
+
+pub type Role = carried | dropped
+
+pub data Assignment { role: Role }
+
+// There is an assignment for each of the item's parts.
+pub data Draft { container: Size, assignments: List<Assignment> }
+
+pub fn Job.container_loss(self, container: Size) -> Loss {
+  if @containers[container].name == @item.container { 0 } else { @containers[container].loss }
+}
+
+pub fn Job.part_loss(self, part: Size, assignment: Assignment) -> Int {
+  match assignment.role {
+    :carried => 0
+    :dropped => {
+      :optional(loss) = @item.parts[part].need else panic("only an optional part is dropped")
+      loss
+    }
+  }
+}
+
+pub fn Draft.loss(self, job: Job) -> Int {
+  var loss = Int(job.container_loss(@container))
+  for part, assignment in @assignments { loss += job.part_loss(part, assignment) }
+  loss
+}
+
+// Works out what the draft makes of the item's parts.
+pub fn Draft.outputs(self, job: Job) -> List<Output> {
+  var outputs = List<Output>()
+  for part, assignment in @assignments {
+    if assignment.role is :dropped { continue }
+    outputs.push(Output { content: job.item.parts[part].content, sources: [part] })
+  }
+
+  outputs
+}
+
+pub fn Draft.broken_limits(self, job: Job) -> List<Text> {
+  job.containers[@container].broken_limits(@outputs(job).map(output => output.content))
+}
+
+// Returns the draft with one part left as it is.
+pub fn Draft.stopped(take self, part: Size) -> Draft {
+  @assignments[part].role = :carried
+  self
+}

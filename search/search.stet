@@ -1,0 +1,24 @@
+// Finds the least damaging draft among all the containers.
+
+import ./drafts { Draft, Job }
+import ./menus { Menu, Weights }
+
+// Returns none if no draft meets the limits.
+pub fn best_draft(job: Job) -> Draft? {
+  weights = Weights.of(job)
+  var best: Draft? = none, ceiling = i128.max_value()
+  for container in preferred_order(job) {
+    menu = Menu.of(job, container, weights) else continue
+    solution = menu.knapsack.solve(ceiling - menu.container_cost) else continue
+    best = menu.draft(solution.picks)
+    ceiling = menu.container_cost + solution.cost
+  }
+
+  best
+}
+
+// A tie goes to the item's own container, and then to the one that's listed first.
+fn preferred_order(job: Job) -> List<Size> {
+  positions = List.filled_by(job.containers.size, position => Size(position))
+  positions.sorted_by(position => job.containers[position].name != job.item.container)
+}

@@ -1,0 +1,39 @@
+import refit { Condition, Container, Content, Item, Limit, Loss, Part, Plan, Treatment }
+
+pub fn video(codec: Str, width: Int = 1920) -> Content {
+  Content("video").with_text("codec", codec).with_number("width", width)
+}
+
+pub fn audio(codec: Str) -> Content { Content("audio").with_text("codec", codec) }
+
+pub fn file(format: Str, bytes: Int) -> Content {
+  Content("file").with_text("format", format).with_number("bytes", bytes)
+}
+
+pub fn required(name: Str, content: Content) -> Part { Part { name, content } }
+
+pub fn optional(name: Str, content: Content, loss: Loss) -> Part {
+  Part { name, content, need: :optional(loss) }
+}
+
+pub fn mkv(parts: [Part]) -> Item { Item { container: "mkv", parts } }
+pub fn mail(parts: [Part]) -> Item { Item { container: "mail", parts } }
+pub fn mailbox(limits: [Limit]) -> Container { Container { name: "mail", limits } }
+
+pub fn of_kind(kind: Str) -> List<Condition> { [:kind([kind])] }
+
+pub fn codecs(kind: Str, allowed: [Text]) -> Limit {
+  Limit { name: "{kind} codec", when: of_kind(kind), rule: :each([:one_of("codec", allowed)]) }
+}
+
+pub fn at_most(count: Size, kind: Str) -> Limit {
+  Limit { name: "{kind} count", when: of_kind(kind), rule: :at_most_parts(count) }
+}
+
+pub fn total_bytes(most: Int) -> Limit {
+  Limit { name: "total size", rule: :total_at_most("bytes", most) }
+}
+
+pub fn treatments(plan: Plan) -> List<Treatment> {
+  plan.decisions.map(decision => decision.treatment)
+}
