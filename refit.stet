@@ -2,8 +2,10 @@
 
 pub module
 
+import ./explain/conflicts
 import ./explain/reasons
 import ./model/content
+import ./model/failures
 import ./model/items
 import ./model/limits
 import ./model/plans
@@ -29,7 +31,10 @@ pub type Decision = plans.Decision
 pub type Treatment = plans.Treatment
 pub type Output = plans.Output
 
-pub type Failure = no_plan
+pub type Failure = failures.Failure
+pub type Conflict = failures.Conflict
+pub type PartName = failures.PartName
+pub type Obstacle = failures.Obstacle
 
 // Picks one of the recipient's containers, and the least damaging treatment for each part.
 pub fn plan(item: Item, containers: [Container]) -> Plan fails Failure {
@@ -50,7 +55,7 @@ pub fn plan(item: Item, containers: [Container]) -> Plan fails Failure {
   }
 
   job = Job { item, containers }
-  draft = search.best_draft(job) else fail :no_plan
+  draft = search.best_draft(job) else fail conflicts.diagnose(job)
   planned = reasons.explain(job, draft)
   if not containers[draft.container].accepts(planned.contents()) {
     panic("the search keeps to the limits")

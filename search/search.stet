@@ -4,8 +4,12 @@ import ./drafts { Draft, Job }
 import ./menus { Menu, Weights }
 
 // Returns none if no draft meets the limits.
-pub fn best_draft(job: Job) -> Draft? {
-  weights = Weights.of(job)
+pub fn best_draft(job: Job) -> Draft? { cheapest(job, Weights.of(job)) }
+
+// With no weights, all drafts cost the same, so the search ends at the first.
+pub fn has_draft(job: Job) -> Bool { cheapest(job, Weights { loss: 0, drop: 0 }) is not none }
+
+fn cheapest(job: Job, weights: Weights) -> Draft? {
   var best: Draft? = none, ceiling = i128.max_value()
   for container in preferred_order(job) {
     menu = Menu.of(job, container, weights) else continue

@@ -36,8 +36,3 @@ test "a part that the container can't do without isn't dropped" {
   plan = refit.plan(item, [mailbox([needs_text, total_bytes(10)])])
   expect treatments(plan) == [:keep, :drop("total size")]
 }
-
-test "there's no plan if a required part doesn't fit" {
-  item = mail([required("slides", file("pdf", 11))])
-  expect refit.plan(item, [mailbox([total_bytes(10)])]) fails :no_plan
-}

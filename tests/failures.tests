@@ -1,0 +1,75 @@
+import refit { Conflict, Container, Item, Limit, Obstacle, PartName }
+import ./helpers {
+  audio, codecs, file, mail, mailbox, mkv, of_kind, optional, required, total_bytes, video,
+}
+
+fn message(item: Item, containers: [Container]) -> Text {
+  _ = refit.plan(item, containers) catch e { return "{e}" }
+  "there is a plan"
+}
+
+test "a required part that can't be carried is named, with what stops it in each container" {
+  item = mkv([required("picture", video("h264")), required("sound", audio("dts"))])
+  containers = [
+    Container { name: "mp4", limits: [codecs("audio", ["aac"])] },
+    Container { name: "gif", limits: [Limit { name: "silent", rule: :each(of_kind("video")) }] },
+  ]
+
+  expected = Conflict {
+    parts: [PartName { name: "sound", position: 1 }],
+    obstacles: [
+      Obstacle { container: "mp4", limits: ["audio codec"] },
+      Obstacle { container: "gif", limits: ["silent"] },
+    ],
+  }
+
+  expect refit.plan(item, containers) fails :cannot_carry([expected])
+  expect message(item, containers) == `can't carry "sound" (mp4: audio codec; gif: silent)`
+}
+
+test "every part that can't be carried is named" {
+  item = mail([
+    required("scan", file("pdf", 11)),
+    required("body", file("txt", 1)),
+    optional("clip", file("mov", 99), 1),
+    required("deck", file("pdf", 12)),
+  ])
+
+  expect message(item, [mailbox([total_bytes(10)])])
+    == `can't carry "scan" (mail: total size); can't carry "deck" (mail: total size)`
+}
+
+test "parts that only fail together are named, and a bystander isn't" {
+  item = mail([
+    required("scan", file("pdf", 6)),
+    required("body", file("txt", 1)),
+    required("deck", file("pdf", 6)),
+  ])
+
+  expect message(item, [mailbox([total_bytes(10)])])
+    == `can't carry "scan" together with "deck" (mail: total size)`
+}
+
+test "parts that need different containers fail together" {
+  item = mkv([required("picture", video("vp9")), required("sound", audio("aac"))])
+  containers = [
+    Container { name: "mp4", limits: [codecs("video", ["h264"])] },
+    Container { name: "webm", limits: [codecs("audio", ["opus"])] },
+  ]
+
+  expect message(item, containers)
+    == `can't carry "picture" together with "sound" (mp4: video codec; webm: audio codec)`
+}
+
+test "an empty table carries nothing" {
+  expect message(mkv([required("sound", audio("aac"))]), [])
+    == `can't carry "sound" (the recipient has no containers)`
+  expect refit.plan(mkv([]), []) fails :no_container([])
+}
+
+test "an item with no required parts fails if it lacks what every container needs" {
+  needs_video = Limit { name: "has video", when: of_kind("video"), rule: :at_least_parts(1) }
+  item = mkv([optional("sound", audio("aac"), 1)])
+  expect message(item, [Container { name: "mp4", limits: [needs_video] }])
+    == "no container accepts the item (mp4: has video)"
+}
