@@ -1,0 +1,58 @@
+// Finds what a part can be converted to, by any chain of conversions.
+
+import ../model/content { Content, Value }
+import ../model/conversions { Conversion }
+
+// A chain of conversions, by their positions, and what it ends in.
+pub data Route { content: Content, conversions: List<Size> = [], loss: Int = 0 }
+
+// A Content that can be a Map's key.
+type Form { kind: Text, properties: List<(Text, Value)> }
+
+fn Form.of(content: Content) -> Form {
+  var properties = content.properties.map((name, value) => (name, value))
+  properties.sort_by(((name, _)) => name[..])
+  Form { kind: content.kind, properties }
+}
+
+// Returns the routes from shortest to longest, starting with the empty one. A route is left out if
+// an earlier one is as good, which is also what ends a cycle.
+pub fn routes_from(start: Content, conversions: [Conversion]) -> List<Route> {
+  var routes: List<Route> = [Route { content: start }]
+  var routes_to = Map<Form, List<Size>>()
+  routes_to[Form.of(start)] = [0]
+
+  var next = 0
+  while next < routes.size {
+    for position in 0..conversions.size {
+      route = routes[next].then(position, conversions[position]) else continue
+      edit rivals = routes_to.get_or_insert(Form.of(route.content), [])
+      if rivals.any(rival => is_as_good(routes[rival], route, conversions)) { continue }
+      rivals.push(routes.size)
+      routes.push(route)
+    }
+
+    next += 1
+  }
+
+  routes
+}
+
+fn Route.then(self, position: Size, conversion: Conversion) -> Route? {
+  if not conversion.is_repeatable() and @conversions.has(position) { return none }
+
+  Route {
+    content: try conversion.apply(@content),
+    conversions: @conversions + [position],
+    loss: @loss + conversion.loss,
+  }
+}
+
+// Of two routes to the same content, whether the first loses no more, and can go on in every way
+// that the second can.
+fn is_as_good(first: Route, second: Route, conversions: [Conversion]) -> Bool {
+  first.loss <= second.loss
+    and first.conversions.all(
+      used => conversions[used].is_repeatable() or second.conversions.has(used)
+    )
+}

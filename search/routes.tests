@@ -1,0 +1,48 @@
+fn recode(from: Str, to: Str, loss: u32) -> Conversion {
+  Conversion {
+    name: "{from} to {to}",
+    when: [:one_of("format", [from])],
+    changes: [:text("format", to)],
+    loss,
+  }
+}
+
+fn chains(start: Content, conversions: [Conversion]) -> List<List<Size>> {
+  routes_from(start, conversions).map(route => route.conversions)
+}
+
+test "a cycle ends, even if it loses nothing" {
+  start = Content("file").with_text("format", "a")
+  expect chains(start, [recode("a", "b", 0), recode("b", "a", 0)]) == [[], [0]]
+}
+
+test "a longer route to the same content is kept only if it loses less" {
+  start = Content("file").with_text("format", "a")
+  detour: List<Conversion> = [recode("a", "b", 1), recode("b", "c", 1)]
+  expect chains(start, detour + [recode("a", "c", 3)]) == [[], [0], [2], [0, 1]]
+  expect chains(start, detour + [recode("a", "c", 2)]) == [[], [0], [2]]
+}
+
+test "a conversion that scales is used once" {
+  halve = Conversion { name: "halve", changes: [:scale("bytes", 1, 2)], loss: 1 }
+  expect chains(Content("file").with_number("bytes", 64), [halve]) == [[], [0]]
+}
+
+test "a route that loses more is kept if it saves a conversion for later" {
+  conversions = [
+    Conversion { name: "halve", changes: [:scale("bytes", 1, 2)], loss: 1 },
+    Conversion { name: "trim", changes: [:cap("bytes", 32)], loss: 5 },
+  ]
+
+  routes = routes_from(Content("file").with_number("bytes", 64), conversions)
+  expect routes.any(route => route.content.number("bytes") == 16)
+}
+
+test "conversions between every pair of twelve formats make twelve routes" {
+  var conversions = List<Conversion>()
+  for from in 0..12 {
+    for to in 0..12 { conversions.push(recode("{from}", "{to}", 1)) }
+  }
+
+  expect routes_from(Content("file").with_text("format", "0"), conversions).size == 12
+}
