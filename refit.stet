@@ -5,12 +5,16 @@ pub module
 import ./explain/conflicts
 import ./explain/reasons
 import ./model/content
+import ./model/conversions
 import ./model/failures
 import ./model/items
 import ./model/limits
 import ./model/plans
 import ./search/drafts { Job }
+import ./search/routes
 import ./search/search
+
+pub type Denominator = conversions.Denominator
 
 pub type Value = content.Value
 pub type Content = content.Content
@@ -25,10 +29,14 @@ pub type Rule = limits.Rule
 pub type Limit = limits.Limit
 pub type Container = limits.Container
 
+pub type Conversion = conversions.Conversion
+pub type Change = conversions.Change
+
 pub type Plan = plans.Plan
 pub type Packaging = plans.Packaging
 pub type Decision = plans.Decision
 pub type Treatment = plans.Treatment
+pub type Step = plans.Step
 pub type Output = plans.Output
 
 pub type Failure = failures.Failure
@@ -37,7 +45,8 @@ pub type PartName = failures.PartName
 pub type Obstacle = failures.Obstacle
 
 // Picks one of the recipient's containers, and the least damaging treatment for each part.
-pub fn plan(item: Item, containers: [Container]) -> Plan fails Failure {
+pub fn plan(item: Item, containers: [Container], conversions: [Conversion] = []) -> Plan
+    fails Failure {
   // An item that's already acceptable is left untouched.
   claim if containers.any(container => is_at_home(item, container)) {
     succeeds and is_unchanged(item, result)
@@ -54,7 +63,13 @@ pub fn plan(item: Item, containers: [Container]) -> Plan fails Failure {
     return untouched(item, position)
   }
 
-  job = Job { item, containers }
+  job = Job {
+    item,
+    containers,
+    conversions,
+    routes: item.parts.map(part => routes.routes_from(part.content, conversions)),
+  }
+
   draft = search.best_draft(job) else fail conflicts.diagnose(job)
   planned = reasons.explain(job, draft)
   if not containers[draft.container].accepts(planned.contents()) {

@@ -4,7 +4,7 @@ import ../model/failures { Conflict, Failure, Obstacle, PartName }
 import ../search/drafts { Job }
 import ../search/search
 
-pub fn diagnose(job: Job) -> Failure {
+pub fn diagnose(take job: Job) -> Failure {
   var required = List<Size>()
   for position, part in job.item.parts {
     if part.need is :required { required.push(position) }
@@ -12,31 +12,34 @@ pub fn diagnose(job: Job) -> Failure {
 
   if required.is_empty() { return :no_container(obstacles(job, [])) }
 
-  hopeless = required.filter(part => not can_carry(job, [part]))
-  if hopeless.is_empty() { return :cannot_carry([conflict(job, narrow(job, required))]) }
-  :cannot_carry(hopeless.map(part => conflict(job, [part])))
+  hopeless = required.filter(part => not can_carry(edit job, [part]))
+  if not hopeless.is_empty() {
+    return :cannot_carry(hopeless.map(part => conflict(job, [part])))
+  }
+
+  rivals = narrow(edit job, required)
+  :cannot_carry([conflict(job, rivals)])
 }
 
 // Given parts that can't be carried together, lets off each one without which the rest still can't.
-fn narrow(job: Job, take parts: List<Size>) -> List<Size> {
+fn narrow(edit job: Job, take parts: List<Size>) -> List<Size> {
   for at in reverse 0..parts.size {
     others = parts[..at] + parts[at + 1..]
-    if not can_carry(job, others) { parts = others }
+    if not can_carry(edit job, others) { parts = others }
   }
 
   parts
 }
 
-// Whether there would be a plan if just these parts were required. The others may still help, as a
-// video does in a container that has to have one.
-fn can_carry(job: Job, parts: [Size]) -> Bool {
+// Whether there's a plan once just these parts are marked as required. The others may still help,
+// as a video does in a container that has to have one.
+fn can_carry(edit job: Job, parts: [Size]) -> Bool {
   contents = parts.map(part => job.item.parts[part].content)
   if job.containers.any(container => container.accepts(contents)) { return true }
 
-  var relaxed = copy job
-  for edit part in relaxed.item.parts { part.need = :optional(0) }
-  for part in parts { relaxed.item.parts[part].need = :required }
-  search.has_draft(relaxed)
+  for edit part in job.item.parts { part.need = :optional(0) }
+  for part in parts { job.item.parts[part].need = :required }
+  search.has_draft(job)
 }
 
 fn conflict(job: Job, parts: [Size]) -> Conflict {

@@ -1,7 +1,7 @@
 // Turns a draft into a plan, by finding the limit behind each change. It leaves the change out, and
 // sees what breaks.
 
-import ../model/plans { Decision, Packaging, Plan, Treatment }
+import ../model/plans { Decision, Packaging, Plan, Step, Treatment }
 import ../search/drafts { Draft, Job }
 
 pub fn explain(job: Job, draft: Draft) -> Plan {
@@ -28,11 +28,39 @@ fn packaging(job: Job, draft: Draft) -> Packaging {
 }
 
 fn treatment(job: Job, draft: Draft, part: Size) -> Treatment {
-  match draft.assignments[part].role {
-    :carried => :keep
-    :dropped => {
-      broken = draft.stopped(part).broken_limits(job)
-      :drop(broken.first() else panic("the draft has no needless change"))
-    }
+  assignment = draft.assignments[part]
+  reasons = reasons_for(job, draft, part)
+  conversions = job.routes[part][assignment.route].conversions
+  steps = List.filled_by(conversions.size, at => {
+    position = conversions[at]
+    Step { name: job.conversions[position].name, position, forced_by: reasons[at] }
+  })
+
+  match assignment.role {
+    :carried => if steps.is_empty() { :keep } else { :convert(steps) }
+    :dropped => :drop(reasons[0])
   }
+}
+
+// Returns a limit for each change that's made to a part, in order. It's one that would be broken if
+// the part's treatment stopped just before that change.
+fn reasons_for(job: Job, take draft: Draft, part: Size) -> List<Text> {
+  var stages = List<List<Text>>()
+  loop {
+    draft = draft.step_back(job, part) else break
+    stages.push(draft.broken_limits(job))
+  }
+
+  stages.reverse()
+  List.filled_by(stages.size, at => soonest_met(stages[at], stages[at + 1..]))
+}
+
+// Of the limits that are broken before a change, picks one that the change meets, or else the one
+// that it leads to meeting the soonest.
+fn soonest_met(broken: [Text], later_stages: [List<Text>]) -> Text {
+  soonest = broken.min_by(limit => {
+    later_stages.find_where(still_broken => not still_broken.has(limit)) else later_stages.size
+  })
+
+  soonest else panic("the draft has no needless change")
 }

@@ -4,7 +4,10 @@
 
 import ./content { Content }
 
-pub type Treatment = keep | drop(forced_by: Text)
+// A conversion to make, with its position in the caller's list.
+pub data Step { name: Text, position: Size, forced_by: Text }
+
+pub type Treatment = keep | convert(List<Step>) | drop(forced_by: Text)
 
 pub data Decision { part: Text, treatment: Treatment }
 

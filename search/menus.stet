@@ -5,9 +5,9 @@ import ../model/limits { Container }
 import ./drafts { Assignment, Draft, Job }
 import ./knapsack { Choice, Knapsack }
 
-// Turns the ways that plans are compared into one cost. A unit of loss outweighs any drops, so they
-// only settle ties.
-pub data Weights { loss: i128, drop: i128 }
+// Turns the ways that plans are compared into one cost. A unit of loss outweighs any drops, and a
+// drop outweighs any number of steps, so those two only settle ties.
+pub data Weights { loss: i128, drop: i128, step: i128 }
 
 // A knapsack's groups are the parts, and `assignments` says what each of its choices stands for.
 pub data Menu {
@@ -21,13 +21,16 @@ type Entry { assignment: Assignment, shares: List<i128> }
 
 pub fn Weights.of(job: Job) -> Weights {
   part_count = i128(job.item.parts.size)
-  Weights { loss: part_count * (part_count + 1) / 2 + 1, drop: 1 }
+  most_drops = part_count * (part_count + 1) / 2
+  most_steps = job.routes.sum(routes => i128(routes[routes.size - 1].conversions.size))
+  Weights { loss: (most_drops + 1) * (most_steps + 1), drop: most_steps + 1, step: 1 }
 }
 
 // An earlier part costs more to drop, so that the first of several equal tracks is the one to stay.
 fn Weights.cost(self, job: Job, part: Size, assignment: Assignment) -> i128 {
   drops = if assignment.role is :dropped { job.item.parts.size - part } else { 0 }
-  @loss * job.part_loss(part, assignment) + @drop * drops
+  steps = job.routes[part][assignment.route].conversions.size
+  @loss * job.part_loss(part, assignment) + @drop * drops + @step * steps
 }
 
 // Returns none if there's a part that nothing can be done with.
@@ -52,8 +55,9 @@ pub fn Menu.of(job: Job, container: Size, weights: Weights) -> Menu? {
 
 fn entries_for(job: Job, container: Container, part: Size) -> List<Entry> {
   var entries = List<Entry>()
-  if shares_of(container, job.item.parts[part].content) is some(shares) {
-    entries.push(Entry { assignment: Assignment { role: :carried }, shares })
+  for position, route in job.routes[part] {
+    shares = shares_of(container, route.content) else continue
+    entries.push(Entry { assignment: Assignment { route: position, role: :carried }, shares })
   }
 
   if job.item.parts[part].need is :optional(_) {

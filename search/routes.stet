@@ -3,8 +3,14 @@
 import ../model/content { Content, Value }
 import ../model/conversions { Conversion }
 
-// A chain of conversions, by their positions, and what it ends in.
-pub data Route { content: Content, conversions: List<Size> = [], loss: Int = 0 }
+// A chain of conversions, by their positions, and what it ends in. `previous` is the position of
+// the route that stops one conversion short of this one.
+pub data Route {
+  content: Content,
+  conversions: List<Size> = [],
+  loss: Int = 0,
+  previous: Size? = none,
+}
 
 // A Content that can be a Map's key.
 type Form { kind: Text, properties: List<(Text, Value)> }
@@ -25,7 +31,7 @@ pub fn routes_from(start: Content, conversions: [Conversion]) -> List<Route> {
   var next = 0
   while next < routes.size {
     for position in 0..conversions.size {
-      route = routes[next].then(position, conversions[position]) else continue
+      route = extend(routes, next, conversions, position) else continue
       edit rivals = routes_to.get_or_insert(Form.of(route.content), [])
       if rivals.any(rival => is_as_good(routes[rival], route, conversions)) { continue }
       rivals.push(routes.size)
@@ -38,13 +44,16 @@ pub fn routes_from(start: Content, conversions: [Conversion]) -> List<Route> {
   routes
 }
 
-fn Route.then(self, position: Size, conversion: Conversion) -> Route? {
-  if not conversion.is_repeatable() and @conversions.has(position) { return none }
+fn extend(routes: [Route], previous: Size, conversions: [Conversion], position: Size) -> Route? {
+  route = routes[previous]
+  conversion = conversions[position]
+  if not conversion.is_repeatable() and route.conversions.has(position) { return none }
 
   Route {
-    content: try conversion.apply(@content),
-    conversions: @conversions + [position],
-    loss: @loss + conversion.loss,
+    content: try conversion.apply(route.content),
+    conversions: route.conversions + [position],
+    loss: route.loss + conversion.loss,
+    previous,
   }
 }
 

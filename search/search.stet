@@ -7,7 +7,9 @@ import ./menus { Menu, Weights }
 pub fn best_draft(job: Job) -> Draft? { cheapest(job, Weights.of(job)) }
 
 // With no weights, all drafts cost the same, so the search ends at the first.
-pub fn has_draft(job: Job) -> Bool { cheapest(job, Weights { loss: 0, drop: 0 }) is not none }
+pub fn has_draft(job: Job) -> Bool {
+  cheapest(job, Weights { loss: 0, drop: 0, step: 0 }) is not none
+}
 
 fn cheapest(job: Job, weights: Weights) -> Draft? {
   var best: Draft? = none, ceiling = i128.max_value()

@@ -1,4 +1,4 @@
-import refit { Condition, Container, Content, Item, Limit, Loss, Part, Plan, Treatment }
+import refit { Condition, Container, Content, Conversion, Item, Limit, Loss, Part, Plan, Treatment }
 
 pub fn video(codec: Str, width: Int = 1920) -> Content {
   Content("video").with_text("codec", codec).with_number("width", width)
@@ -36,4 +36,31 @@ pub fn total_bytes(most: Int) -> Limit {
 
 pub fn treatments(plan: Plan) -> List<Treatment> {
   plan.decisions.map(decision => decision.treatment)
+}
+
+pub fn recode(from: Str, to: Str, loss: Loss) -> Conversion {
+  Conversion {
+    name: "{from} to {to}",
+    when: [:one_of("codec", [from])],
+    changes: [:text("codec", to)],
+    loss,
+  }
+}
+
+pub fn shrink(format: Str, percent: Int, loss: Loss) -> Conversion {
+  Conversion {
+    name: "shrink {format}",
+    when: [:one_of("format", [format])],
+    changes: [:scale("bytes", percent, 100)],
+    loss,
+  }
+}
+
+// Returns a line for each part, with each of its changes and the reason.
+pub fn summary(plan: Plan) -> List<Text> {
+  treatments(plan).map(treatment => match treatment {
+    :keep => "keep"
+    :convert(steps) => steps.map(step => "{step.name} ({step.forced_by})").join(", ")
+    :drop(limit) => "drop ({limit})"
+  })
 }
