@@ -60,6 +60,10 @@ pub fn Limit.is_met_by(self, contents: [Content]) -> Bool {
     and contents.sum(content => i128(@share(content))) <= @capacity()
 }
 
+pub fn Container.admits(self, content: Content) -> Bool {
+  @limits.all(limit => limit.admits(content))
+}
+
 pub fn Container.accepts(self, contents: [Content]) -> Bool {
   claim result == every limit in @limits { holds(limit, contents) }
 

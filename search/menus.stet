@@ -70,7 +70,7 @@ fn entries_for(job: Job, container: Container, part: Size) -> List<Entry> {
 
 // Returns a part's share of each limit, or none if one of them doesn't admit it.
 fn shares_of(container: Container, content: Content) -> List<i128>? {
-  if not container.limits.all(limit => limit.admits(content)) { return none }
+  if not container.admits(content) { return none }
   container.limits.map(limit => i128(limit.share(content)))
 }
 
