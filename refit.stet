@@ -9,6 +9,7 @@ import ./model/conversions
 import ./model/failures
 import ./model/items
 import ./model/limits
+import ./model/merges
 import ./model/plans
 import ./search/drafts { Job }
 import ./search/routes
@@ -31,12 +32,14 @@ pub type Container = limits.Container
 
 pub type Conversion = conversions.Conversion
 pub type Change = conversions.Change
+pub type Merge = merges.Merge
 
 pub type Plan = plans.Plan
 pub type Packaging = plans.Packaging
 pub type Decision = plans.Decision
 pub type Treatment = plans.Treatment
 pub type Step = plans.Step
+pub type Merging = plans.Merging
 pub type Output = plans.Output
 
 pub type Failure = failures.Failure
@@ -45,8 +48,12 @@ pub type PartName = failures.PartName
 pub type Obstacle = failures.Obstacle
 
 // Picks one of the recipient's containers, and the least damaging treatment for each part.
-pub fn plan(item: Item, containers: [Container], conversions: [Conversion] = []) -> Plan
-    fails Failure {
+pub fn plan(
+  item: Item,
+  containers: [Container],
+  conversions: [Conversion] = [],
+  merges: [Merge] = [],
+) -> Plan fails Failure {
   // An item that's already acceptable is left untouched.
   claim if containers.any(container => is_at_home(item, container)) {
     succeeds and is_unchanged(item, result)
@@ -67,6 +74,7 @@ pub fn plan(item: Item, containers: [Container], conversions: [Conversion] = [])
     item,
     containers,
     conversions,
+    merges,
     routes: item.parts.map(part => routes.routes_from(part.content, conversions)),
   }
 

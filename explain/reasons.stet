@@ -1,7 +1,7 @@
 // Turns a draft into a plan, by finding the limit behind each change. It leaves the change out, and
 // sees what breaks.
 
-import ../model/plans { Decision, Packaging, Plan, Step, Treatment }
+import ../model/plans { Decision, Merging, Packaging, Plan, Step, Treatment }
 import ../search/drafts { Draft, Job }
 
 pub fn explain(job: Job, draft: Draft) -> Plan {
@@ -39,19 +39,21 @@ fn treatment(job: Job, draft: Draft, part: Size) -> Treatment {
   match assignment.role {
     :carried => if steps.is_empty() { :keep } else { :convert(steps) }
     :dropped => :drop(reasons[0])
+    :host(merge) | :guest(merge) => :merge(Merging {
+      merge: Step { name: job.merges[merge].name, position: merge, forced_by: reasons[steps.size] },
+      conversions: steps,
+      host: draft.host_of(merge) else panic("a draft's merges have hosts"),
+    })
   }
 }
 
 // Returns a limit for each change that's made to a part, in order. It's one that would be broken if
 // the part's treatment stopped just before that change.
-fn reasons_for(job: Job, take draft: Draft, part: Size) -> List<Text> {
-  var stages = List<List<Text>>()
-  loop {
-    draft = draft.step_back(job, part) else break
-    stages.push(draft.broken_limits(job))
-  }
+fn reasons_for(job: Job, draft: Draft, part: Size) -> List<Text> {
+  stages = List.filled_by(job.change_count(part, draft.assignments[part]), kept => {
+    draft.cut_short(job, part, kept).broken_limits(job)
+  })
 
-  stages.reverse()
   List.filled_by(stages.size, at => soonest_met(stages[at], stages[at + 1..]))
 }
 

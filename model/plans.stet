@@ -4,10 +4,14 @@
 
 import ./content { Content }
 
-// A conversion to make, with its position in the caller's list.
+// A conversion or a merge to make, with its position in the caller's list.
 pub data Step { name: Text, position: Size, forced_by: Text }
 
-pub type Treatment = keep | convert(List<Step>) | drop(forced_by: Text)
+// The part goes through `conversions`, if there are any, and then into the merge. `host` is the
+// position of the merge's host, which may be this part.
+pub data Merging { conversions: List<Step>, merge: Step, host: Size }
+
+pub type Treatment = keep | convert(List<Step>) | merge(Merging) | drop(forced_by: Text)
 
 pub data Decision { part: Text, treatment: Treatment }
 

@@ -1,8 +1,10 @@
 // A draft says what to do with each part, but not yet what comes of it, or why.
 
+import ../model/content { Content }
 import ../model/conversions { Conversion }
 import ../model/items { Item }
 import ../model/limits { Container, Loss }
+import ../model/merges { Merge }
 import ../model/plans { Output }
 import ./routes { Route }
 
@@ -11,10 +13,12 @@ pub data Job {
   item: Item,
   containers: List<Container>,
   conversions: List<Conversion>,
+  merges: List<Merge>,
   routes: List<List<Route>>,
 }
 
-pub type Role = carried | dropped
+// A host or a guest has its merge's position.
+pub type Role = carried | dropped | host(Size) | guest(Size)
 
 // `route` is a position among the part's routes. The first of them leaves it as it is.
 pub data Assignment { route: Size = 0, role: Role }
@@ -27,13 +31,21 @@ pub fn Job.container_loss(self, container: Size) -> Loss {
 }
 
 pub fn Job.part_loss(self, part: Size, assignment: Assignment) -> Int {
+  converting = @routes[part][assignment.route].loss
   match assignment.role {
-    :carried => @routes[part][assignment.route].loss
+    :carried => converting
+    :host(merge) => converting + @merges[merge].loss
+    :guest(merge) => converting + @merges[merge].loss_per_guest
     :dropped => {
       :optional(loss) = @item.parts[part].need else panic("only an optional part is dropped")
       loss
     }
   }
+}
+
+// A part's changes are its conversions, and then its merge or its drop if it has one.
+pub fn Job.change_count(self, part: Size, assignment: Assignment) -> Size {
+  @routes[part][assignment.route].conversions.size + if assignment.role is :carried { 0 } else { 1 }
 }
 
 pub fn Draft.loss(self, job: Job) -> Int {
@@ -46,24 +58,70 @@ pub fn Draft.loss(self, job: Job) -> Int {
 pub fn Draft.outputs(self, job: Job) -> List<Output> {
   var outputs = List<Output>()
   for part, assignment in @assignments {
-    if assignment.role is :dropped { continue }
-    outputs.push(Output { content: job.routes[part][assignment.route].content, sources: [part] })
+    match assignment.role {
+      :carried => outputs.push(Output { content: @converted(job, part), sources: [part] })
+      :host(merge) => outputs.push(@merged(job, merge) else panic("a draft's merges apply"))
+      :dropped | :guest(_) => {}
+    }
   }
 
   outputs
+}
+
+fn Draft.converted(self, job: Job, part: Size) -> read Content {
+  job.routes[part][@assignments[part].route].content
+}
+
+// Returns none if the merge doesn't apply to the parts that it has been given.
+fn Draft.merged(self, job: Job, merge: Size) -> Output? {
+  host = try @host_of(merge)
+  var guests = List<Size>()
+  for part, assignment in @assignments {
+    if assignment.role == :guest(merge) { guests.push(part) }
+  }
+
+  contents = guests.map(guest => copy @converted(job, guest))
+  content = try job.merges[merge].apply(@converted(job, host), contents)
+  Output { content, sources: [host] + guests }
+}
+
+pub fn Draft.host_of(self, merge: Size) -> Size? {
+  @assignments.find_where(assignment => assignment.role == :host(merge))
 }
 
 pub fn Draft.broken_limits(self, job: Job) -> List<Text> {
   job.containers[@container].broken_limits(@outputs(job).map(output => output.content))
 }
 
-// Returns the draft without the last change that it makes to a part, or none if it makes none.
-pub fn Draft.step_back(take self, job: Job, part: Size) -> Draft? {
-  edit assignment = @assignments[part]
-  match assignment.role {
-    :dropped => assignment.role = :carried
-    :carried => assignment.route = try job.routes[part][assignment.route].previous
+// Returns the draft with just the first `kept` of a part's changes, which has to leave one out. A
+// merge that came later stays if it still applies.
+pub fn Draft.cut_short(take self, job: Job, part: Size, kept: Size) -> Draft {
+  routes = job.routes[part]
+  var route = @assignments[part].route
+  is_conversion_undone = routes[route].conversions.size > kept
+  while routes[route].conversions.size > kept {
+    route = routes[route].previous else panic("only the empty route has none before it")
+  }
+
+  @assignments[part].route = route
+  match @assignments[part].role {
+    :carried | :dropped => @assignments[part].role = :carried
+    :host(merge) | :guest(merge) => {
+      if not is_conversion_undone or @merged(job, merge) is none { @leave(job, part, merge) }
+    }
   }
 
   self
+}
+
+// Takes a part out of a merge, and calls the merge off if it can't go on without that part.
+fn Draft.leave(edit self, job: Job, part: Size, merge: Size) {
+  @assignments[part].role = :carried
+  if @merged(job, merge) is not none { return }
+
+  for edit assignment in @assignments {
+    if assignment.role == :host(merge) or assignment.role == :guest(merge) {
+      assignment.role = :carried
+    }
+  }
 }

@@ -1,15 +1,15 @@
-// Lists what could be done with each part in one container, as a knapsack problem.
+// Turns the choice of treatments for one container into knapsack problems.
 
-import ../model/content { Content }
-import ../model/limits { Container }
 import ./drafts { Assignment, Draft, Job }
+import ./entries { Entry, Slot, lone_entries, slots_for }
 import ./knapsack { Choice, Knapsack }
 
 // Turns the ways that plans are compared into one cost. A unit of loss outweighs any drops, and a
 // drop outweighs any number of steps, so those two only settle ties.
 pub data Weights { loss: i128, drop: i128, step: i128 }
 
-// A knapsack's groups are the parts, and `assignments` says what each of its choices stands for.
+// The problem for one container and one set of merges. The knapsack's groups are the parts, and
+// `assignments` says what each of its choices stands for.
 pub data Menu {
   container: Size,
   container_cost: i128,
@@ -17,61 +17,93 @@ pub data Menu {
   knapsack: Knapsack,
 }
 
-type Entry { assignment: Assignment, shares: List<i128> }
-
 pub fn Weights.of(job: Job) -> Weights {
   part_count = i128(job.item.parts.size)
   most_drops = part_count * (part_count + 1) / 2
-  most_steps = job.routes.sum(routes => i128(routes[routes.size - 1].conversions.size))
+
+  // A part's last route is its longest, and it may be merged after that.
+  most_steps = job.routes.sum(routes => i128(routes[routes.size - 1].conversions.size) + 1)
   Weights { loss: (most_drops + 1) * (most_steps + 1), drop: most_steps + 1, step: 1 }
 }
 
 // An earlier part costs more to drop, so that the first of several equal tracks is the one to stay.
 fn Weights.cost(self, job: Job, part: Size, assignment: Assignment) -> i128 {
-  drops = if assignment.role is :dropped { job.item.parts.size - part } else { 0 }
-  steps = job.routes[part][assignment.route].conversions.size
-  @loss * job.part_loss(part, assignment) + @drop * drops + @step * steps
+  loss = @loss * job.part_loss(part, assignment)
+  if assignment.role is :dropped { return loss + @drop * (job.item.parts.size - part) }
+  loss + @step * job.change_count(part, assignment)
+}
+
+// Returns a menu for each way to pick some of the merges, and a slot for each.
+pub fn menus_for(job: Job, container: Size, weights: Weights) -> List<Menu> {
+  lone = List.filled_by(job.item.parts.size, part => {
+    lone_entries(job, job.containers[container], part)
+  })
+
+  var slots = List<Slot>(), combinations: List<List<Size>> = [[]]
+  for merge in 0..job.merges.size {
+    without_merge = combinations.size
+    for slot in slots_for(job, job.containers[container], merge) {
+      for at in 0..without_merge { combinations.push(combinations[at] + [slots.size]) }
+      slots.push(slot)
+    }
+  }
+
+  combinations.filter_map(used => Menu.of(job, container, weights, lone, used.map(at => slots[at])))
 }
 
 // Returns none if there's a part that nothing can be done with.
-pub fn Menu.of(job: Job, container: Size, weights: Weights) -> Menu? {
+fn Menu.of(
+  job: Job,
+  container: Size,
+  weights: Weights,
+  lone: [List<Entry>],
+  slots: [Slot],
+) -> Menu? {
   limits = job.containers[container].limits
+  capacities = limits.map(limit => limit.capacity()) + slots.flat_map(slot => slot.capacities)
+
   var assignments = List<List<Assignment>>(), groups = List<List<Choice>>()
-  for part in 0..job.item.parts.size {
-    entries = entries_for(job, job.containers[container], part)
-    assignments.push(entries.map(entry => entry.assignment))
-    groups.push(entries.map(entry => {
-      Choice { cost: weights.cost(job, part, entry.assignment), shares: entry.shares }
-    }))
+  for part, entries in lone {
+    var offered = entries.map(entry => entry.assignment)
+    var group =
+      entries.map(entry => choice(job, weights, part, entry, limits.size, capacities.size))
+    var first_row = limits.size
+    for slot in slots {
+      for entry in slot.entries[part] {
+        offered.push(entry.assignment)
+        group.push(choice(job, weights, part, entry, first_row, capacities.size))
+      }
+
+      first_row += slot.capacities.size
+    }
+
+    assignments.push(offered)
+    groups.push(group)
   }
 
   Menu {
     container,
     container_cost: weights.loss * job.container_loss(container),
     assignments,
-    knapsack: try Knapsack.of(groups, limits.map(limit => limit.capacity())),
+    knapsack: try Knapsack.of(groups, capacities),
   }
 }
 
-fn entries_for(job: Job, container: Container, part: Size) -> List<Entry> {
-  var entries = List<Entry>()
-  for position, route in job.routes[part] {
-    shares = shares_of(container, route.content) else continue
-    entries.push(Entry { assignment: Assignment { route: position, role: :carried }, shares })
-  }
-
-  if job.item.parts[part].need is :optional(_) {
-    shares = List.filled(container.limits.size, i128(0))
-    entries.push(Entry { assignment: Assignment { role: :dropped }, shares })
-  }
-
-  entries
-}
-
-// Returns a part's share of each limit, or none if one of them doesn't admit it.
-fn shares_of(container: Container, content: Content) -> List<i128>? {
-  if not container.admits(content) { return none }
-  container.limits.map(limit => i128(limit.share(content)))
+// The entry's slot has its capacities from `first_row` on, and it takes nothing of the other
+// slots'.
+fn choice(
+  job: Job,
+  weights: Weights,
+  part: Size,
+  entry: Entry,
+  first_row: Size,
+  rows: Size,
+) -> Choice {
+  var shares = entry.shares
+  shares.grow_to(first_row, 0)
+  shares.extend(entry.slot_shares)
+  shares.grow_to(rows, 0)
+  Choice { cost: weights.cost(job, part, entry.assignment), shares }
 }
 
 pub fn Menu.draft(self, picks: [Size]) -> Draft {

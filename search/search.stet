@@ -1,7 +1,7 @@
 // Finds the least damaging draft among all the containers.
 
 import ./drafts { Draft, Job }
-import ./menus { Menu, Weights }
+import ./menus { Weights, menus_for }
 
 // Returns none if no draft meets the limits.
 pub fn best_draft(job: Job) -> Draft? { cheapest(job, Weights.of(job)) }
@@ -14,10 +14,11 @@ pub fn has_draft(job: Job) -> Bool {
 fn cheapest(job: Job, weights: Weights) -> Draft? {
   var best: Draft? = none, ceiling = i128.max_value()
   for container in preferred_order(job) {
-    menu = Menu.of(job, container, weights) else continue
-    solution = menu.knapsack.solve(ceiling - menu.container_cost) else continue
-    best = menu.draft(solution.picks)
-    ceiling = menu.container_cost + solution.cost
+    for menu in menus_for(job, container, weights) {
+      solution = menu.knapsack.solve(ceiling - menu.container_cost) else continue
+      best = menu.draft(solution.picks)
+      ceiling = menu.container_cost + solution.cost
+    }
   }
 
   best

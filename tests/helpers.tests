@@ -1,4 +1,6 @@
-import refit { Condition, Container, Content, Conversion, Item, Limit, Loss, Part, Plan, Treatment }
+import refit {
+  Condition, Container, Content, Conversion, Item, Limit, Loss, Part, Plan, Step, Treatment,
+}
 
 pub fn video(codec: Str, width: Int = 1920) -> Content {
   Content("video").with_text("codec", codec).with_number("width", width)
@@ -60,7 +62,12 @@ pub fn shrink(format: Str, percent: Int, loss: Loss) -> Conversion {
 pub fn summary(plan: Plan) -> List<Text> {
   treatments(plan).map(treatment => match treatment {
     :keep => "keep"
-    :convert(steps) => steps.map(step => "{step.name} ({step.forced_by})").join(", ")
+    :convert(steps) => listed(steps)
+    :merge(merging) => "{listed(merging.conversions + [merging.merge])} into {merging.host}"
     :drop(limit) => "drop ({limit})"
   })
+}
+
+fn listed(steps: [Step]) -> Text {
+  steps.map(step => "{step.name} ({step.forced_by})").join(", ")
 }

@@ -1,0 +1,95 @@
+// Lists what could be done with each part in one container, and what that takes of its limits.
+
+import ../model/content { Content }
+import ../model/limits { Container }
+import ../model/merges { Merge, addend }
+import ./drafts { Assignment, Job }
+import ./shapes { Shape, example, shapes_for }
+
+// `shares` has one for each limit, and `slot_shares` one for each capacity of the entry's slot.
+pub data Entry { assignment: Assignment, shares: List<i128>, slot_shares: List<i128> = [] }
+
+// One use of a merge, in one shape. Its capacities see to it that it gets one host, the right
+// number of guests, and sums that stay in their bands. `entries` has a list for each part.
+pub data Slot { capacities: List<i128>, entries: List<List<Entry>> }
+
+// Returns the entries in which a part isn't merged.
+pub fn lone_entries(job: Job, container: Container, part: Size) -> List<Entry> {
+  var entries = List<Entry>()
+  for position, route in job.routes[part] {
+    if not container.admits(route.content) { continue }
+    shares = container.limits.map(limit => i128(limit.share(route.content)))
+    entries.push(Entry { assignment: Assignment { route: position, role: :carried }, shares })
+  }
+
+  if job.item.parts[part].need is :optional(_) {
+    shares = List.filled(container.limits.size, i128(0))
+    entries.push(Entry { assignment: Assignment { role: :dropped }, shares })
+  }
+
+  entries
+}
+
+// Returns a slot for each shape that some part could host, if another could be its guest.
+pub fn slots_for(job: Job, container: Container, position: Size) -> List<Slot> {
+  merge = job.merges[position]
+  if not job.routes.any(routes => routes.any(route => merge.takes(route.content))) { return [] }
+
+  var slots = Map<Shape, Slot>()
+  for part, routes in job.routes {
+    for at, route in routes {
+      start = merge.start(route.content) else continue
+      for shape in shapes_for(container, merge, start) {
+        edit slot = slots.get_or_insert_by(shape, () => guest_slot(job, position, shape))
+        slot.entries[part].push(Entry {
+          assignment: Assignment { route: at, role: :host(position) },
+          shares: host_shares(container, shape, start),
+          slot_shares: slot_shares(shape, start, hosts: 1, guests: 0),
+        })
+      }
+    }
+  }
+
+  slots.values()
+}
+
+// Returns a slot that has its guests' entries, but none for a host yet.
+fn guest_slot(job: Job, position: Size, shape: Shape) -> Slot {
+  merge = job.merges[position]
+  entries = job.routes.map(routes => {
+    var guests = List<Entry>()
+    for at, route in routes {
+      if not merge.takes(route.content) { continue }
+      guests.push(Entry {
+        assignment: Assignment { route: at, role: :guest(position) },
+        shares: shape.totals.map(total => total.map(name => addend(route.content, name)) else 0),
+        slot_shares: slot_shares(shape, route.content, hosts: 0, guests: 1),
+      })
+    }
+
+    guests
+  })
+
+  Slot { capacities: slot_capacities(shape, merge.most_guests else job.item.parts.size), entries }
+}
+
+// The host stands for the merged part, apart from what its guests add to the totals.
+fn host_shares(container: Container, shape: Shape, start: Content) -> List<i128> {
+  merged = example(start, shape.bands)
+  List.filled_by(container.limits.size, row => {
+    shape.totals[row].map(name => addend(start, name))
+      else i128(container.limits[row].share(merged))
+  })
+}
+
+// The capacities come in pairs, a most and then a negated least, in the order of `slot_shares`.
+fn slot_capacities(shape: Shape, most_guests: Size) -> List<i128> {
+  var capacities: List<i128> = [1, -1, most_guests, -1]
+  for band in shape.bands { capacities.extend([i128(band.high), -i128(band.low)]) }
+  capacities
+}
+
+fn slot_shares(shape: Shape, content: Content, hosts: i128, guests: i128) -> List<i128> {
+  amounts = [hosts, guests] + shape.bands.map(band => addend(content, band.property))
+  amounts.flat_map(amount => [amount, -amount])
+}
