@@ -23,8 +23,8 @@ fn packaging(job: Job, draft: Draft) -> Packaging {
   own = job.containers.first_where(container => container.name == job.item.container)
     else return :unsupported
 
-  broken = own.broken_limits(job.item.contents())
-  :moved(broken.first() else panic("an acceptable item stays in its container"))
+  broken = own.broken_limits(draft.contents(job))
+  :moved(broken.first() else panic("an item stays in a container that accepts the result"))
 }
 
 fn treatment(job: Job, draft: Draft, part: Size) -> Treatment {

@@ -89,8 +89,12 @@ pub fn Draft.host_of(self, merge: Size) -> Size? {
   @assignments.find_where(assignment => assignment.role == :host(merge))
 }
 
+pub fn Draft.contents(self, job: Job) -> List<Content> {
+  @outputs(job).map(output => output.content)
+}
+
 pub fn Draft.broken_limits(self, job: Job) -> List<Text> {
-  job.containers[@container].broken_limits(@outputs(job).map(output => output.content))
+  job.containers[@container].broken_limits(@contents(job))
 }
 
 // Returns the draft with just the first `kept` of a part's changes, which has to leave one out. A

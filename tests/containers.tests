@@ -33,6 +33,15 @@ test "an item moves to save a part, unless that does more damage than the drop" 
   }
 }
 
+test "a move's reason isn't a limit that the plan meets in another way" {
+  plan = refit.plan(film(), [
+    Container { name: "mkv", limits: [codecs("audio", ["aac"]), codecs("video", ["vp9"])] },
+    Container { name: "mp4", limits: [codecs("audio", ["aac"])] },
+  ])
+
+  expect plan.packaging == :moved("video codec")
+}
+
 test "a tie goes to the item's own container" {
   limits = [codecs("audio", ["aac"])]
   plan = refit.plan(film(), [Container { name: "mp4", limits }, Container { name: "mkv", limits }])

@@ -1,0 +1,141 @@
+// Compares the package with the slow model.
+
+import refit { Conflict, Plan, Step }
+import ./slow_model { Fate, World, is_met, parts_ending }
+import ./worlds { random_world }
+
+test "it agrees with the slow model on generated problems" (seed: u64) {
+  check(random_world(seed, most_parts: 4))
+}
+
+test "it agrees with the slow model on a fixed run of small problems" {
+  for seed in 0..2000 { check(random_world(u64(seed), most_parts: 3)) }
+}
+
+fn check(world: World) {
+  plan = refit.plan(world.item, world.containers, world.conversions, world.merges) catch e {
+    expect world.best_score() is none
+    match e {
+      :cannot_carry(conflicts) => check_conflicts(world, conflicts)
+      :no_container(_) => expect world.item.parts.all(part => part.need is :optional(_))
+    }
+
+    return
+  }
+
+  check_plan(world, plan)
+  score = world.score(plan.container_position, fates_of(plan))
+  expect world.best_score() == score
+}
+
+// Checks all but that the plan is the best.
+pub fn check_plan(world: World, plan: Plan) {
+  fates = fates_of(plan)
+  container = world.containers[plan.container_position]
+  contents = plan.outputs.map(output => output.content)
+  expect plan.container == container.name
+  expect world.outcome(fates) == contents
+  expect container.limits.all(limit => is_met(limit, contents))
+  expect plan.loss == world.score(plan.container_position, fates).loss
+
+  var sources = List<List<Size>>()
+  for part, fate in fates {
+    if fate.ending is :alone { sources.push([part]) }
+    if fate.ending is :host(merge) { sources.push([part] + parts_ending(fates, :guest(merge))) }
+  }
+
+  expect plan.outputs.map(output => output.sources) == sources
+
+  own = world.containers.filter(other => other.name == world.item.container)
+  match plan.packaging {
+    :same => expect plan.container == world.item.container
+    :unsupported => expect own.is_empty()
+    :moved(name) => {
+      expect own.all(other => other.limits.any(limit => not is_met(limit, contents)))
+      expect own[0].limits.any(limit => limit.name == name and not is_met(limit, contents))
+    }
+  }
+
+  for part in 0..fates.size {
+    for kept, name in reasons(plan, part) {
+      without = world.outcome(left_out(world, fates, part, kept)) else panic("it can be left out")
+      expect container.limits.any(limit => limit.name == name and not is_met(limit, without))
+    }
+  }
+}
+
+fn fates_of(plan: Plan) -> List<Fate> {
+  List.filled_by(plan.decisions.size, part => match plan.decisions[part].treatment {
+    :keep => Fate { ending: :alone }
+    :drop(_) => Fate { ending: :dropped }
+    :convert(steps) => Fate { chain: positions(steps), ending: :alone }
+    :merge(merging) => {
+      merge = merging.merge.position
+      expect plan.outputs.any(
+        output => output.sources[0] == merging.host and output.sources.has(part)
+      )
+      Fate {
+        chain: positions(merging.conversions),
+        ending: if merging.host == part { :host(merge) } else { :guest(merge) },
+      }
+    }
+  })
+}
+
+fn positions(steps: [Step]) -> List<Size> { steps.map(step => step.position) }
+
+fn reasons(plan: Plan, part: Size) -> List<Text> {
+  match plan.decisions[part].treatment {
+    :keep => []
+    :drop(limit) => [limit]
+    :convert(steps) => steps.map(step => step.forced_by)
+    :merge(merging) => (merging.conversions + [merging.merge]).map(step => step.forced_by)
+  }
+}
+
+// Stops a part's treatment after `kept` changes, and undoes no more of a merge than that calls for.
+fn left_out(world: World, take fates: List<Fate>, part: Size, kept: Size) -> List<Fate> {
+  was = copy fates[part]
+  fates[part].chain.truncate(kept)
+  if kept < was.chain.size and world.outcome(fates) is not none { return fates }
+
+  fates[part].ending = :alone
+  if world.outcome(fates) is none and was.ending is :host(merge) | :guest(merge) {
+    for edit fate in fates {
+      if fate.ending == :host(merge) or fate.ending == :guest(merge) { fate.ending = :alone }
+    }
+  }
+
+  fates
+}
+
+fn check_conflicts(world: World, conflicts: [Conflict]) {
+  named = conflicts.map(conflict => conflict.parts.map(part => part.position))
+  var hopeless = List<List<Size>>()
+  for position, part in world.item.parts {
+    if part.need is :required and not can_carry(world, [position]) { hopeless.push([position]) }
+  }
+
+  if hopeless.is_empty() {
+    expect named.size == 1 and not can_carry(world, named[0])
+    for part in named[0] {
+      expect world.item.parts[part].need is :required
+      expect can_carry(world, named[0].filter(other => other != part))
+    }
+  } else {
+    expect named == hopeless
+  }
+
+  for conflict in conflicts {
+    expect conflict.obstacles.size == world.containers.size
+    expect conflict.obstacles.all(obstacle => obstacle.limits.size > 0)
+  }
+}
+
+fn can_carry(take world: World, parts: [Size]) -> Bool {
+  for position, edit part in world.item.parts {
+    part.need = if parts.has(position) { :required } else { :optional(0) }
+  }
+
+  world.best_score() is not none
+}
