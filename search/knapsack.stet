@@ -1,26 +1,36 @@
 // Picks one choice from each group, at the least total cost, so that the choices' shares fit in
 // several capacities at once. This is the multiple-choice, multidimensional knapsack problem.
 
+import ./prices { Prices }
+
 // There is one share for each capacity. Shares and capacities may be negative, but a cost may not.
 pub data Choice { cost: i128, shares: List<i128> }
 
 // `picks` has the position of a choice for each group.
 pub data Solution { cost: i128, picks: List<Size> }
 
-// A choice that's worth trying, with its position in the group that the caller gave.
-type Candidate { position: Size, cost: i128, shares: List<i128> }
+// If a sweep was exhaustive, there's no solution below its own, or below its ceiling if it has
+// none.
+pub data Sweep { solution: Solution?, is_exhaustive: Bool }
 
 // The least and the most that some groups can add up to.
 type Range { least_cost: i128, least_shares: List<i128>, most_shares: List<i128> }
 
-// `remaining[i]` covers the groups from i on.
-pub type Knapsack { groups: List<List<Candidate>>, capacities: List<i128>, remaining: List<Range> }
+// `groups` has just the choices that are worth trying, and `positions` says where each was in the
+// caller's group. `remaining[i]` covers the groups from i on.
+pub type Knapsack {
+  groups: List<List<Choice>>,
+  positions: List<List<Size>>,
+  capacities: List<i128>,
+  remaining: List<Range>,
+}
 
 // The pick that led to a state, and the state in the layer before that it was made from.
 type Link { parent: Size, pick: Size }
 
-// Where things stand after a choice from each of the first few groups.
-type State { cost: i128, room: List<i128>, link: Link }
+// Where things stand after a choice from each of the first few groups. No solution that goes on
+// from here costs less than `bound`.
+type State { cost: i128, bound: F64, room: List<i128>, link: Link }
 
 // Returns none if a group has no choices.
 pub fn Knapsack.of(groups: [List<Choice>], capacities: [i128]) -> Knapsack? {
@@ -33,40 +43,44 @@ pub fn Knapsack.of(groups: [List<Choice>], capacities: [i128]) -> Knapsack? {
     if most > capacity { binding.push(row) }
   }
 
-  candidates = groups.map(group => worth_trying(group, binding))
+  var trimmed = List<List<Choice>>(), positions = List<List<Size>>()
+  for group in groups {
+    choices =
+      group.map(choice => Choice { ..choice, shares: binding.map(row => choice.shares[row]) })
+    kept = worth_trying(choices)
+    trimmed.push(kept.map(position => choices[position]))
+    positions.push(kept)
+  }
+
   Knapsack {
-    remaining: remaining_ranges(candidates, binding.size),
-    groups: candidates,
+    remaining: remaining_ranges(trimmed, binding.size),
+    groups: trimmed,
+    positions,
     capacities: binding.map(row => capacities[row]),
   }
 }
 
-// Leaves out each choice for which another costs no more, and has no larger share in these rows.
-fn worth_trying(group: [Choice], rows: [Size]) -> List<Candidate> {
-  var all = List.filled_by(group.size, position => Candidate {
-    position,
-    cost: group[position].cost,
-    shares: rows.map(row => group[position].shares[row]),
-  })
-
-  all.sort_by(candidate => candidate.cost)
-
-  var kept = List<Candidate>()
-  for candidate in take all {
-    if not kept.any(other => is_within(other.shares, candidate.shares)) { kept.push(candidate) }
+// Returns the choices' positions, cheapest first, without any for which another costs no more and
+// has no larger share.
+fn worth_trying(choices: [Choice]) -> List<Size> {
+  all = List.filled_by(choices.size, position => Size(position))
+  var kept = List<Size>()
+  for position in all.sorted_by(position => choices[position].cost) {
+    shares = choices[position].shares
+    if not kept.any(other => is_within(choices[other].shares, shares)) { kept.push(position) }
   }
 
   kept
 }
 
-fn remaining_ranges(groups: [List<Candidate>], row_count: Size) -> List<Range> {
+fn remaining_ranges(groups: [List<Choice>], row_count: Size) -> List<Range> {
   zeros = List.filled(row_count, i128(0))
   var range = Range { least_cost: 0, least_shares: zeros, most_shares: zeros }
   var ranges: List<Range> = [range]
   for group in reverse groups {
-    range.least_cost += smallest(group.map(candidate => candidate.cost))
+    range.least_cost += smallest(group.map(choice => choice.cost))
     for row in 0..row_count {
-      shares = group.map(candidate => candidate.shares[row])
+      shares = group.map(choice => choice.shares[row])
       range.least_shares[row] += smallest(shares)
       range.most_shares[row] += largest(shares)
     }
@@ -77,46 +91,67 @@ fn remaining_ranges(groups: [List<Candidate>], row_count: Size) -> List<Range> {
   ranges.reversed()
 }
 
-// Returns the cheapest solution, if it costs less than `ceiling`. It goes through the groups in
-// order, and carries forward only the states that no other state is as good as.
-pub fn Knapsack.solve(self, ceiling: i128) -> Solution? {
-  if ceiling <= 0 or not is_within(@remaining[0].least_shares, @capacities) { return none }
+// Looks for the cheapest solution that costs less than `ceiling`. It goes through the groups in
+// order, and carries forward the `width` most promising states that no other is as good as.
+pub fn Knapsack.sweep(self, width: Size, ceiling: i128) -> Sweep {
+  all = @remaining[0]
+  if all.least_cost >= ceiling or not is_within(all.least_shares, @capacities) {
+    return Sweep { solution: none, is_exhaustive: true }
+  }
 
-  var states: List<State> = [
-    State { cost: 0, room: @capacities, link: Link { parent: 0, pick: 0 } },
-  ]
-  var layers = List<List<Link>>()
+  // Once the bound passes what the dearest choices cost, it has shown that nothing fits.
+  cutoff = min(ceiling, @groups.sum(group => largest(group.map(choice => choice.cost))) + 1)
+  prices = Prices.find(@groups, @capacities, cutoff)
+
+  start = State { cost: 0, bound: 0.0, room: @capacities, link: Link { parent: 0, pick: 0 } }
+  var states: List<State> = [start], layers = List<List<Link>>(), is_exhaustive = true
   for at in 0..@groups.size {
-    var next = @successors(states, at, ceiling)
-    next.sort_by(state => state.cost)
+    var next = @successors(states, at, prices, cutoff)
+    next.sort_by(state => state.bound)
     states.clear()
     for state in take next {
-      if not states.any(other => is_as_good(other, state)) { states.push(state) }
+      if states.find_last_where(other => is_as_good(other, state)) is not none { continue }
+      if states.size == width {
+        is_exhaustive = false
+        break
+      }
+
+      states.push(state)
     }
 
     layers.push(states.map(state => state.link))
   }
 
-  best = try states.find_min_by(state => state.cost)
-  Solution { cost: states[best].cost, picks: trace_back(layers, best) }
+  best = states.find_min_by(state => state.cost)
+  solution = best.map(last => Solution { cost: states[last].cost, picks: trace_back(layers, last) })
+  Sweep { solution, is_exhaustive }
 }
 
 // Tries each choice of one group in each state, and keeps the results that might still succeed.
-fn Knapsack.successors(self, states: [State], at: Size, ceiling: i128) -> List<State> {
+fn Knapsack.successors(
+  self,
+  states: [State],
+  at: Size,
+  prices: Prices,
+  ceiling: i128,
+) -> List<State> {
   rest = @remaining[at + 1]
-  var next = List<State>()
+  var next = List<State>(), room = List.filled(@capacities.size, i128(0))
   for parent, state in states {
-    for candidate in @groups[at] {
-      cost = state.cost + candidate.cost
+    for index, choice in @groups[at] {
+      cost = state.cost + choice.cost
       if cost + rest.least_cost >= ceiling { continue }
 
       // Forgetting room that the rest can't use makes more states alike.
-      room = List.filled_by(state.room.size, row => {
-        min(state.room[row] - candidate.shares[row], rest.most_shares[row])
-      })
+      for row, edit left in room {
+        left = min(state.room[row] - choice.shares[row], rest.most_shares[row])
+      }
 
       if not is_within(rest.least_shares, room) { continue }
-      next.push(State { cost, room, link: Link { parent, pick: candidate.position } })
+      bound = prices.bound(at + 1, cost, room)
+      if bound > F64(ceiling - 1) { continue }
+      link = Link { parent, pick: @positions[at][index] }
+      next.push(State { cost, bound, room: copy room, link })
     }
   }
 

@@ -3,7 +3,9 @@ import random
 const no_ceiling: i128 = 1_000_000
 
 fn solve(groups: [List<Choice>], capacities: [i128], ceiling: i128 = no_ceiling) -> Solution? {
-  (try Knapsack.of(groups, capacities)).solve(ceiling)
+  sweep = (try Knapsack.of(groups, capacities)).sweep(100_000, ceiling)
+  expect sweep.is_exhaustive
+  sweep.solution
 }
 
 fn take_or_leave(share: i128, cost_to_leave: i128) -> List<Choice> {
@@ -48,4 +50,12 @@ test "it agrees with trying every combination" (seed: u64) {
     expect picked.sum(choice => choice.cost) == found.cost
     for row, capacity in capacities { expect picked.sum(choice => choice.shares[row]) <= capacity }
   }
+}
+
+test "a narrow sweep says that it wasn't exhaustive whenever it misses the best" (seed: u64) {
+  var rng = random.new(seed)
+  groups = List.filled_by(10, _ => take_or_leave(1 + rng.below(50), 1 + rng.below(50)))
+  knapsack = Knapsack.of(groups, [100]) else panic("no group is empty")
+  sweep = knapsack.sweep(1, no_ceiling)
+  expect not sweep.is_exhaustive or sweep.solution?.cost == least_cost_by_trying_all(groups, [100])
 }

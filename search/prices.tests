@@ -1,0 +1,24 @@
+fn take_or_leave(shares: [i128], cost_to_leave: i128) -> List<Choice> {
+  [Choice { cost: 0, shares }, Choice { cost: cost_to_leave, shares: shares.map(_ => i128(0)) }]
+}
+
+fn root_bound(groups: [List<Choice>], capacities: [i128]) -> F64 {
+  Prices.find(groups, capacities, 1000).bound(0, 0, capacities)
+}
+
+test "the bound is what it would cost if an item could be taken in part" {
+  // The first item is taken, along with 4/5 of another.
+  groups = [take_or_leave([6], 7), take_or_leave([5], 5), take_or_leave([5], 5)]
+  expect 5.999 < root_bound(groups, [10]) <= 6.0
+}
+
+test "it sees that two capacities can't both be met, though either could" {
+  either = [Choice { cost: 0, shares: [1, 0] }, Choice { cost: 0, shares: [0, 1] }]
+  expect root_bound(List.filled(5, either.map(choice => choice)), [2, 2]) > 1000.0
+}
+
+test "rounding doesn't lift the bound above a cost that can be reached" (seed: u32) {
+  huge = i128(Int.max_value()) - seed
+  groups = [take_or_leave([huge], huge), take_or_leave([huge], huge)]
+  expect Prices.find(groups, [huge], 2 * huge).bound(0, 0, [huge]) <= F64(huge)
+}
