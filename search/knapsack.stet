@@ -16,14 +16,11 @@ pub data Sweep { solution: Solution?, is_exhaustive: Bool }
 // The least and the most that some groups can add up to.
 type Range { least_cost: i128, least_shares: List<i128>, most_shares: List<i128> }
 
-// `groups` has just the choices that are worth trying, and `positions` says where each was in the
-// caller's group. `remaining[i]` covers the groups from i on.
-pub type Knapsack {
-  groups: List<List<Choice>>,
-  positions: List<List<Size>>,
-  capacities: List<i128>,
-  remaining: List<Range>,
-}
+// The choices of one of the caller's groups that are worth trying, and where each of them was.
+type Group { position: Size, choices: List<Choice>, choice_positions: List<Size> }
+
+// `remaining[i]` covers the groups from i on.
+pub type Knapsack { groups: List<Group>, capacities: List<i128>, remaining: List<Range> }
 
 // The pick that led to a state, and the state in the layer before that it was made from.
 type Link { parent: Size, pick: Size }
@@ -43,44 +40,48 @@ pub fn Knapsack.of(groups: [List<Choice>], capacities: [i128]) -> Knapsack? {
     if most > capacity { binding.push(row) }
   }
 
-  var trimmed = List<List<Choice>>(), positions = List<List<Size>>()
-  for group in groups {
-    choices =
-      group.map(choice => Choice { ..choice, shares: binding.map(row => choice.shares[row]) })
-    kept = worth_trying(choices)
-    trimmed.push(kept.map(position => choices[position]))
-    positions.push(kept)
-  }
-
+  trimmed = List.filled_by(groups.size, position => Group.of(position, groups[position], binding))
+  ordered = largest_first(trimmed, binding.size)
   Knapsack {
-    remaining: remaining_ranges(trimmed, binding.size),
-    groups: trimmed,
-    positions,
+    remaining: remaining_ranges(ordered, binding.size),
+    groups: ordered,
     capacities: binding.map(row => capacities[row]),
   }
 }
 
-// Returns the choices' positions, cheapest first, without any for which another costs no more and
-// has no larger share.
-fn worth_trying(choices: [Choice]) -> List<Size> {
-  all = List.filled_by(choices.size, position => Size(position))
-  var kept = List<Size>()
-  for position in all.sorted_by(position => choices[position].cost) {
-    shares = choices[position].shares
-    if not kept.any(other => is_within(choices[other].shares, shares)) { kept.push(position) }
+// Keeps just the given rows, and leaves out a choice if another costs no more and has no larger
+// share.
+fn Group.of(position: Size, all: [Choice], rows: [Size]) -> Group {
+  var group = Group { position, choices: [], choice_positions: [] }
+  for at in List.filled_by(all.size, at => Size(at)).sorted_by(at => all[at].cost) {
+    shares = rows.map(row => all[at].shares[row])
+    if group.choices.any(other => is_within(other.shares, shares)) { continue }
+    group.choices.push(Choice { cost: all[at].cost, shares })
+    group.choice_positions.push(at)
   }
 
-  kept
+  group
 }
 
-fn remaining_ranges(groups: [List<Choice>], row_count: Size) -> List<Range> {
+fn Group.costs(self) -> List<i128> { @choices.map(choice => choice.cost) }
+fn Group.shares(self, row: Size) -> List<i128> { @choices.map(choice => choice.shares[row]) }
+fn Group.spread(self, row: Size) -> F64 { F64(largest(@shares(row)) - smallest(@shares(row))) }
+
+// Deciding the large things first rules out more states early, and leaves small ones to fill gaps.
+fn largest_first(take groups: List<Group>, row_count: Size) -> List<Group> {
+  totals = List.filled_by(row_count, row => max(1.0, groups.sum(group => group.spread(row))))
+  groups.sort_by(group => -List.filled_by(row_count, row => group.spread(row) / totals[row]).sum())
+  groups
+}
+
+fn remaining_ranges(groups: [Group], row_count: Size) -> List<Range> {
   zeros = List.filled(row_count, i128(0))
   var range = Range { least_cost: 0, least_shares: zeros, most_shares: zeros }
   var ranges: List<Range> = [range]
   for group in reverse groups {
-    range.least_cost += smallest(group.map(choice => choice.cost))
+    range.least_cost += smallest(group.costs())
     for row in 0..row_count {
-      shares = group.map(choice => choice.shares[row])
+      shares = group.shares(row)
       range.least_shares[row] += smallest(shares)
       range.most_shares[row] += largest(shares)
     }
@@ -100,8 +101,8 @@ pub fn Knapsack.sweep(self, width: Size, ceiling: i128) -> Sweep {
   }
 
   // Once the bound passes what the dearest choices cost, it has shown that nothing fits.
-  cutoff = min(ceiling, @groups.sum(group => largest(group.map(choice => choice.cost))) + 1)
-  prices = Prices.find(@groups, @capacities, cutoff)
+  cutoff = min(ceiling, @groups.sum(group => largest(group.costs())) + 1)
+  prices = Prices.find(@groups.map(group => group.choices), @capacities, cutoff)
 
   start = State { cost: 0, bound: 0.0, room: @capacities, link: Link { parent: 0, pick: 0 } }
   var states: List<State> = [start], layers = List<List<Link>>(), is_exhaustive = true
@@ -123,7 +124,8 @@ pub fn Knapsack.sweep(self, width: Size, ceiling: i128) -> Sweep {
   }
 
   best = states.find_min_by(state => state.cost)
-  solution = best.map(last => Solution { cost: states[last].cost, picks: trace_back(layers, last) })
+  solution =
+    best.map(last => Solution { cost: states[last].cost, picks: @trace_back(layers, last) })
   Sweep { solution, is_exhaustive }
 }
 
@@ -138,7 +140,7 @@ fn Knapsack.successors(
   rest = @remaining[at + 1]
   var next = List<State>(), room = List.filled(@capacities.size, i128(0))
   for parent, state in states {
-    for index, choice in @groups[at] {
+    for pick, choice in @groups[at].choices {
       cost = state.cost + choice.cost
       if cost + rest.least_cost >= ceiling { continue }
 
@@ -150,8 +152,7 @@ fn Knapsack.successors(
       if not is_within(rest.least_shares, room) { continue }
       bound = prices.bound(at + 1, cost, room)
       if bound > F64(ceiling - 1) { continue }
-      link = Link { parent, pick: @positions[at][index] }
-      next.push(State { cost, bound, room: copy room, link })
+      next.push(State { cost, bound, room: copy room, link: Link { parent, pick } })
     }
   }
 
@@ -160,14 +161,15 @@ fn Knapsack.successors(
 
 fn is_as_good(a: State, b: State) -> Bool { a.cost <= b.cost and is_within(b.room, a.room) }
 
-fn trace_back(layers: [List<Link>], last: Size) -> List<Size> {
-  var picks = List<Size>(), state = last
-  for links in reverse layers {
-    picks.push(links[state].pick)
-    state = links[state].parent
+fn Knapsack.trace_back(self, layers: [List<Link>], last: Size) -> List<Size> {
+  var picks = List.filled(@groups.size, Size(0)), state = last
+  for at, group in reverse @groups {
+    link = layers[at][state]
+    picks[group.position] = group.choice_positions[link.pick]
+    state = link.parent
   }
 
-  picks.reversed()
+  picks
 }
 
 fn is_within(amounts: [i128], bounds: [i128]) -> Bool {
