@@ -18,7 +18,7 @@ pub fn explain(job: Job, draft: Draft) -> Plan {
 }
 
 fn packaging(job: Job, draft: Draft) -> Packaging {
-  if job.containers[draft.container].name == job.item.container { return :same }
+  if job.is_own(draft.container) { return :same }
 
   own = job.containers.first_where(container => container.name == job.item.container)
     else return :unsupported
@@ -51,7 +51,7 @@ fn treatment(job: Job, draft: Draft, part: Size) -> Treatment {
 // the part's treatment stopped just before that change.
 fn reasons_for(job: Job, draft: Draft, part: Size) -> List<Text> {
   stages = List.filled_by(job.change_count(part, draft.assignments[part]), kept => {
-    draft.cut_short(job, part, kept).broken_limits(job)
+    (copy draft).cut_short(job, part, kept).broken_limits(job)
   })
 
   List.filled_by(stages.size, at => soonest_met(stages[at], stages[at + 1..]))

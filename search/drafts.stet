@@ -26,8 +26,11 @@ pub data Assignment { route: Size = 0, role: Role }
 // There is an assignment for each of the item's parts.
 pub data Draft { container: Size, assignments: List<Assignment> }
 
+// Whether the item is in this container already.
+pub fn Job.is_own(self, container: Size) -> Bool { @containers[container].name == @item.container }
+
 pub fn Job.container_loss(self, container: Size) -> Loss {
-  if @containers[container].name == @item.container { 0 } else { @containers[container].loss }
+  if @is_own(container) { 0 } else { @containers[container].loss }
 }
 
 pub fn Job.part_loss(self, part: Size, assignment: Assignment) -> Int {
@@ -91,6 +94,10 @@ pub fn Draft.host_of(self, merge: Size) -> Size? {
 
 pub fn Draft.contents(self, job: Job) -> List<Content> {
   @outputs(job).map(output => output.content)
+}
+
+pub fn Draft.is_acceptable(self, job: Job) -> Bool {
+  job.containers[@container].accepts(@contents(job))
 }
 
 pub fn Draft.broken_limits(self, job: Job) -> List<Text> {

@@ -3,35 +3,11 @@
 import ./drafts { Assignment, Draft, Job }
 import ./entries { Entry, Slot, lone_entries, slots_for }
 import ./knapsack { Choice, Knapsack }
-
-// Turns the ways that plans are compared into one cost. A unit of loss outweighs any drops, and a
-// drop outweighs any number of steps, so those two only settle ties.
-pub data Weights { loss: i128, drop: i128, step: i128 }
+import ./weights { Weights }
 
 // The problem for one container and one set of merges. The knapsack's groups are the parts, and
 // `assignments` says what each of its choices stands for.
-pub data Menu {
-  container: Size,
-  container_cost: i128,
-  assignments: List<List<Assignment>>,
-  knapsack: Knapsack,
-}
-
-pub fn Weights.of(job: Job) -> Weights {
-  part_count = i128(job.item.parts.size)
-  most_drops = part_count * (part_count + 1) / 2
-
-  // A part's last route is its longest, and it may be merged after that.
-  most_steps = job.routes.sum(routes => i128(routes[routes.size - 1].conversions.size) + 1)
-  Weights { loss: (most_drops + 1) * (most_steps + 1), drop: most_steps + 1, step: 1 }
-}
-
-// An earlier part costs more to drop, so that the first of several equal tracks is the one to stay.
-fn Weights.cost(self, job: Job, part: Size, assignment: Assignment) -> i128 {
-  loss = @loss * job.part_loss(part, assignment)
-  if assignment.role is :dropped { return loss + @drop * (job.item.parts.size - part) }
-  loss + @step * job.change_count(part, assignment)
-}
+pub data Menu { container: Size, assignments: List<List<Assignment>>, knapsack: Knapsack }
 
 // Returns a menu for each way to pick some of the merges, and a slot for each.
 pub fn menus_for(job: Job, container: Size, weights: Weights) -> List<Menu> {
@@ -81,12 +57,7 @@ fn Menu.of(
     groups.push(group)
   }
 
-  Menu {
-    container,
-    container_cost: weights.loss * job.container_loss(container),
-    assignments,
-    knapsack: try Knapsack.of(groups, capacities),
-  }
+  Menu { container, assignments, knapsack: try Knapsack.of(groups, capacities) }
 }
 
 // The entry's slot has its capacities from `first_row` on, and it takes nothing of the other
@@ -103,7 +74,7 @@ fn choice(
   shares.grow_to(first_row, 0)
   shares.extend(entry.slot_shares)
   shares.grow_to(rows, 0)
-  Choice { cost: weights.cost(job, part, entry.assignment), shares }
+  Choice { cost: weights.part_cost(job, part, entry.assignment), shares }
 }
 
 pub fn Menu.draft(self, picks: [Size]) -> Draft {

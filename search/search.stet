@@ -1,35 +1,44 @@
 // Finds the least damaging draft among all the containers.
 
 import ./drafts { Draft, Job }
-import ./menus { Weights, menus_for }
+import ./menus { menus_for }
+import ./weights { Weights }
 
-// `rank` is the place of the draft's container in the preferred order.
-type Found { draft: Draft, cost: i128, rank: Size }
+// Ties get a limited effort, since settling the last of them can take far longer than finding the
+// least loss did.
+const widest_sweep_for_ties = 256
 
 // Returns none if no draft meets the limits.
-pub fn best_draft(job: Job) -> Draft? { cheapest(job, Weights.of(job)) }
+pub fn best_draft(job: Job) -> Draft? {
+  var best: Draft? = none
+  improve(job, Weights { loss: 1 }, edit best)
+  if best is none { return none }
 
-// With no weights, all drafts cost the same, so the search ends at the first.
+  improve(job, Weights.with_ties(job), edit best, widest: widest_sweep_for_ties)
+  best.map(draft => tidy(job, draft))
+}
+
 pub fn has_draft(job: Job) -> Bool {
-  cheapest(job, Weights { loss: 0, drop: 0, step: 0 }) is not none
+  // With no weights, all drafts cost the same, so the search ends at the first.
+  var found: Draft? = none
+  improve(job, Weights {}, edit found)
+  found is not none
 }
 
 // Sweeps each menu narrowly at first, and then more and more widely until that was exhaustive. The
 // narrow sweeps soon find a good draft, which rules out most of what the wide ones would try.
-fn cheapest(job: Job, weights: Weights) -> Draft? {
-  order = preferred_order(job)
-  var open = order.flat_map(container => menus_for(job, container, weights))
-  var best: Found? = none, width = 1
-  while not open.is_empty() {
+fn improve(job: Job, weights: Weights, edit best: Draft?, widest: Int = Int.max_value()) {
+  var open =
+    List.filled_by(job.containers.size, at => menus_for(job, at, weights)).flat_map(menus => menus)
+  var ceiling = best.map(draft => weights.cost(job, draft)) else i128.max_value()
+  var width = 1
+  while not open.is_empty() and width <= widest {
     open.retain(menu => {
-      rank = order.find(menu.container) else panic("every container is in the order")
-      sweep = menu.knapsack.sweep(width, cost_to_beat(best, rank) - menu.container_cost)
+      container_cost = weights.container_cost(job, menu.container)
+      sweep = menu.knapsack.sweep(width, ceiling - container_cost)
       if sweep.solution is some(solution) {
-        best = Found {
-          draft: menu.draft(solution.picks),
-          cost: menu.container_cost + solution.cost,
-          rank,
-        }
+        best = menu.draft(solution.picks)
+        ceiling = container_cost + solution.cost
       }
 
       not sweep.is_exhaustive
@@ -37,17 +46,27 @@ fn cheapest(job: Job, weights: Weights) -> Draft? {
 
     width *= 4
   }
-
-  best?.draft
 }
 
-fn cost_to_beat(best: Found?, rank: Size) -> i128 {
-  found = best else return i128.max_value()
-  if rank < found.rank { found.cost + 1 } else { found.cost }
-}
+// Leaves out every change that no limit calls for. A search that wasn't exhaustive may have some.
+fn tidy(job: Job, take draft: Draft) -> Draft {
+  loop {
+    before = copy draft
+    for part in 0..draft.assignments.size {
+      for kept in 0..job.change_count(part, draft.assignments[part]) {
+        shorter = (copy draft).cut_short(job, part, kept)
+        if shorter.is_acceptable(job) {
+          draft = shorter
+          break
+        }
+      }
+    }
 
-// A tie goes to the item's own container, and then to the one that's listed first.
-fn preferred_order(job: Job) -> List<Size> {
-  positions = List.filled_by(job.containers.size, position => Size(position))
-  positions.sorted_by(position => job.containers[position].name != job.item.container)
+    for container in 0..job.containers.size {
+      if job.is_own(draft.container) or not job.is_own(container) { continue }
+      if job.containers[container].accepts(draft.contents(job)) { draft.container = container }
+    }
+
+    if draft == before { return draft }
+  }
 }

@@ -21,7 +21,7 @@ pub fn shapes_for(container: Container, merge: Merge, start: Content) -> List<Sh
   }
 
   combinations.filter_map(bands => {
-    merged = example(start, bands)
+    merged = example(copy start, bands)
     if not container.admits(merged) { return none }
 
     totals = container.limits.map(limit => {
