@@ -11,7 +11,8 @@ import ./model/items
 import ./model/limits
 import ./model/merges
 import ./model/plans
-import ./search/drafts { Job }
+import ./search/budget { Budget }
+import ./search/drafts { Draft, Job }
 import ./search/routes
 import ./search/search
 
@@ -46,6 +47,15 @@ pub type Failure = failures.Failure
 pub type Conflict = failures.Conflict
 pub type PartName = failures.PartName
 pub type Obstacle = failures.Obstacle
+pub type Unfinished = failures.Unfinished
+
+pub data Options {
+  // The longest chain of conversions that a part may go through.
+  most_conversions: Size? = none,
+  // How much the search may do before it gives up. The default is a few seconds' worth, and takes
+  // at most about a gigabyte.
+  most_work: Size = 5_000_000_000,
+}
 
 // Picks one of the recipient's containers, and the least damaging treatment for each part.
 pub fn plan(
@@ -53,6 +63,7 @@ pub fn plan(
   containers: [Container],
   conversions: [Conversion] = [],
   merges: [Merge] = [],
+  options: Options = Options {},
 ) -> Plan fails Failure {
   // An item that's already acceptable is left untouched.
   claim if containers.any(container => is_at_home(item, container)) {
@@ -70,21 +81,32 @@ pub fn plan(
     return untouched(item, position)
   }
 
-  job = Job {
-    item,
-    containers,
-    conversions,
-    merges,
-    routes: item.parts.map(part => routes.routes_from(part.content, conversions)),
+  var budget = Budget { left: options.most_work }
+  all_routes = item.parts.map(part => {
+    routes.routes_from(part.content, conversions, options.most_conversions, edit budget)
+  }) catch _ {
+    fail too_much_work(options, none)
   }
 
-  draft = search.best_draft(job) else fail conflicts.diagnose(job)
+  job = Job { item, containers, conversions, merges, routes: all_routes }
+  match search.best_draft(job, edit budget) {
+    :best(draft) => checked_plan(job, draft)
+    :impossible => fail conflicts.diagnose(job, edit budget)
+    :unfinished(best) => fail too_much_work(options, best.map(draft => checked_plan(job, draft)))
+  }
+}
+
+fn checked_plan(job: Job, draft: Draft) -> Plan {
   planned = reasons.explain(job, draft)
-  if not containers[draft.container].accepts(planned.contents()) {
+  if not job.containers[draft.container].accepts(planned.contents()) {
     panic("the search keeps to the limits")
   }
 
   planned
+}
+
+fn too_much_work(options: Options, take best: Plan?) -> Failure {
+  :too_much_work(Unfinished { most_work: options.most_work, best })
 }
 
 fn is_at_home(item: Item, container: Container) -> Bool {

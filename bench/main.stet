@@ -3,7 +3,7 @@
 import random
 import refit { Container, Content, Conversion, Item, Limit, Merge, Part }
 
-type Workload = film | album | mail | archives | overfull
+type Workload = film | album | mail | archives | overfull | chains
 
 data Problem {
   item: Item,
@@ -27,11 +27,12 @@ fn main() -> u8 {
     :mail => mail(part_count)
     :archives => archives(part_count)
     :overfull => overfull(part_count)
+    :chains => chains(part_count)
   }
 
   start = Clock.monotonic()
   plan = refit.plan(problem.item, problem.containers, problem.conversions, problem.merges) catch e {
-    Console.print("{"{e}".first_bytes(60)}... in {Clock.monotonic() - start}")
+    Console.print("{outcome(e)}, in {Clock.monotonic() - start}")
     return 1
   }
 
@@ -39,8 +40,19 @@ fn main() -> u8 {
   0
 }
 
+fn outcome(failure: refit.Failure) -> Text {
+  match failure {
+    :cannot_carry(conflicts) => "can't carry {conflicts.sum(conflict => conflict.parts.size)} parts"
+    :no_container(_) => "no container"
+    :too_much_work(unfinished) => {
+      best = unfinished.best else return "too much work, with no plan"
+      "too much work, with a plan of loss {best.loss}"
+    }
+  }
+}
+
 fn usage() -> u8 {
-  Log.line("usage: bench film|album|mail|archives|overfull PARTS")
+  Log.line("usage: bench film|album|mail|archives|overfull|chains PARTS")
   2
 }
 
@@ -160,6 +172,16 @@ fn archives(part_count: Size) -> Problem {
 fn overfull(part_count: Size) -> Problem {
   var problem = Problem { ..mail(part_count), containers: [mailbox(part_count / 3, 10)] }
   for edit part in problem.item.parts { part.need = :required }
+  problem
+}
+
+// The same mail, but with six more conversions, which any part can go through in any order.
+fn chains(part_count: Size) -> Problem {
+  var problem = mail(part_count)
+  problem.conversions.append(List.filled_by(6, n => {
+    Conversion { name: "shrink", changes: [:scale("bytes", 90 - 7 * n, 100)], loss: u32(2 + n) }
+  }))
+
   problem
 }
 

@@ -26,6 +26,8 @@ pub data Assignment { route: Size = 0, role: Role }
 // There is an assignment for each of the item's parts.
 pub data Draft { container: Size, assignments: List<Assignment> }
 
+pub fn Job.route_count(self) -> Int { @routes.sum(routes => routes.size) }
+
 // Whether the item is in this container already.
 pub fn Job.is_own(self, container: Size) -> Bool { @containers[container].name == @item.container }
 

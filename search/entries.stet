@@ -3,6 +3,7 @@
 import ../model/content { Content }
 import ../model/limits { Container }
 import ../model/merges { Merge, addend }
+import ./budget { Budget, content_work, list_work }
 import ./drafts { Assignment, Job }
 import ./shapes { Shape, example, shapes_for }
 
@@ -31,7 +32,12 @@ pub fn lone_entries(job: Job, container: Container, part: Size) -> List<Entry> {
 }
 
 // Returns a slot for each shape that some part could host, if another could be its guest.
-pub fn slots_for(job: Job, container: Container, position: Size) -> List<Slot> {
+pub fn slots_for(
+  job: Job,
+  container: Container,
+  position: Size,
+  edit budget: Budget,
+) -> List<Slot> {
   merge = job.merges[position]
   if not job.routes.any(routes => routes.any(route => merge.takes(route.content))) { return [] }
 
@@ -39,7 +45,9 @@ pub fn slots_for(job: Job, container: Container, position: Size) -> List<Slot> {
   for part, routes in job.routes {
     for at, route in routes {
       start = merge.start(route.content) else continue
-      for shape in shapes_for(container, merge, start) {
+      budget.spend(content_work)
+      for shape in shapes_for(container, merge, start, edit budget) {
+        if not slots.has(shape) { budget.spend(job.route_count() * 2 * list_work) }
         edit slot = slots.get_or_insert_by(shape, () => guest_slot(job, position, shape))
         slot.entries[part].push(Entry {
           assignment: Assignment { route: at, role: :host(position) },

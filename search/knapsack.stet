@@ -1,6 +1,7 @@
 // Picks one choice from each group, at the least total cost, so that the choices' shares fit in
 // several capacities at once. This is the multiple-choice, multidimensional knapsack problem.
 
+import ./budget { Budget, list_work }
 import ./prices { Prices }
 
 // There is one share for each capacity. Shares and capacities may be negative, but a cost may not.
@@ -30,7 +31,7 @@ type Link { parent: Size, pick: Size }
 type State { cost: i128, bound: F64, room: List<i128>, link: Link }
 
 // Returns none if a group has no choices.
-pub fn Knapsack.of(groups: [List<Choice>], capacities: [i128]) -> Knapsack? {
+pub fn Knapsack.of(groups: [List<Choice>], capacities: [i128], edit budget: Budget) -> Knapsack? {
   if groups.any(group => group.is_empty()) { return none }
 
   // A capacity that can't be exceeded would only keep choices from being ruled out.
@@ -40,7 +41,10 @@ pub fn Knapsack.of(groups: [List<Choice>], capacities: [i128]) -> Knapsack? {
     if most > capacity { binding.push(row) }
   }
 
-  trimmed = List.filled_by(groups.size, position => Group.of(position, groups[position], binding))
+  trimmed = List.filled_by(groups.size, position => {
+    Group.of(position, groups[position], binding, edit budget)
+  })
+
   ordered = largest_first(trimmed, binding.size)
   Knapsack {
     remaining: remaining_ranges(ordered, binding.size),
@@ -51,9 +55,10 @@ pub fn Knapsack.of(groups: [List<Choice>], capacities: [i128]) -> Knapsack? {
 
 // Keeps just the given rows, and leaves out a choice if another costs no more and has no larger
 // share.
-fn Group.of(position: Size, all: [Choice], rows: [Size]) -> Group {
+fn Group.of(position: Size, all: [Choice], rows: [Size], edit budget: Budget) -> Group {
   var group = Group { position, choices: [], choice_positions: [] }
   for at in List.filled_by(all.size, at => Size(at)).sorted_by(at => all[at].cost) {
+    budget.spend(list_work + group.choices.size)
     shares = rows.map(row => all[at].shares[row])
     if group.choices.any(other => is_within(other.shares, shares)) { continue }
     group.choices.push(Choice { cost: all[at].cost, shares })
@@ -94,7 +99,7 @@ fn remaining_ranges(groups: [Group], row_count: Size) -> List<Range> {
 
 // Looks for the cheapest solution that costs less than `ceiling`. It goes through the groups in
 // order, and carries forward the `width` most promising states that no other is as good as.
-pub fn Knapsack.sweep(self, width: Size, ceiling: i128) -> Sweep {
+pub fn Knapsack.sweep(self, width: Size, ceiling: i128, edit budget: Budget) -> Sweep {
   all = @remaining[0]
   if all.least_cost >= ceiling or not is_within(all.least_shares, @capacities) {
     return Sweep { solution: none, is_exhaustive: true }
@@ -102,16 +107,19 @@ pub fn Knapsack.sweep(self, width: Size, ceiling: i128) -> Sweep {
 
   // Once the bound passes what the dearest choices cost, it has shown that nothing fits.
   cutoff = min(ceiling, @groups.sum(group => largest(group.costs())) + 1)
-  prices = Prices.find(@groups.map(group => group.choices), @capacities, cutoff)
+  prices = Prices.find(@groups.map(group => group.choices), @capacities, cutoff, edit budget)
 
   start = State { cost: 0, bound: 0.0, room: @capacities, link: Link { parent: 0, pick: 0 } }
   var states: List<State> = [start], layers = List<List<Link>>(), is_exhaustive = true
   for at in 0..@groups.size {
+    budget.spend(states.size * @groups[at].choices.size * (list_work + 16 * @capacities.size))
     var next = @successors(states, at, prices, cutoff)
     next.sort_by(state => state.bound)
     states.clear()
     for state in take next {
-      if states.find_last_where(other => is_as_good(other, state)) is not none { continue }
+      rival = states.find_last_where(other => is_as_good(other, state))
+      budget.spend(states.size - (rival else 0))
+      if rival is not none { continue }
       if states.size == width {
         is_exhaustive = false
         break

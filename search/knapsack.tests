@@ -1,9 +1,11 @@
 import random
 
+const plenty = Budget { left: Int.max_value() }
 const no_ceiling: i128 = 1_000_000
 
 fn solve(groups: [List<Choice>], capacities: [i128], ceiling: i128 = no_ceiling) -> Solution? {
-  sweep = (try Knapsack.of(groups, capacities)).sweep(100_000, ceiling)
+  var budget = plenty
+  sweep = (try Knapsack.of(groups, capacities, edit budget)).sweep(100_000, ceiling, edit budget)
   expect sweep.is_exhaustive
   sweep.solution
 }
@@ -55,7 +57,8 @@ test "it agrees with trying every combination" (seed: u64) {
 test "a narrow sweep says that it wasn't exhaustive whenever it misses the best" (seed: u64) {
   var rng = random.new(seed)
   groups = List.filled_by(10, _ => take_or_leave(1 + rng.below(50), 1 + rng.below(50)))
-  knapsack = Knapsack.of(groups, [100]) else panic("no group is empty")
-  sweep = knapsack.sweep(1, no_ceiling)
+  var budget = plenty
+  knapsack = Knapsack.of(groups, [100], edit budget) else panic("no group is empty")
+  sweep = knapsack.sweep(1, no_ceiling, edit budget)
   expect not sweep.is_exhaustive or sweep.solution?.cost == least_cost_by_trying_all(groups, [100])
 }

@@ -1,5 +1,6 @@
 // Turns the choice of treatments for one container into knapsack problems.
 
+import ./budget { Budget, list_work }
 import ./drafts { Assignment, Draft, Job }
 import ./entries { Entry, Slot, lone_entries, slots_for }
 import ./knapsack { Choice, Knapsack }
@@ -10,7 +11,8 @@ import ./weights { Weights }
 pub data Menu { container: Size, assignments: List<List<Assignment>>, knapsack: Knapsack }
 
 // Returns a menu for each way to pick some of the merges, and a slot for each.
-pub fn menus_for(job: Job, container: Size, weights: Weights) -> List<Menu> {
+pub fn menus_for(job: Job, container: Size, weights: Weights, edit budget: Budget) -> List<Menu> {
+  budget.spend(job.route_count() * (job.containers[container].limits.size + 1) * list_work)
   lone = List.filled_by(job.item.parts.size, part => {
     lone_entries(job, job.containers[container], part)
   })
@@ -18,13 +20,16 @@ pub fn menus_for(job: Job, container: Size, weights: Weights) -> List<Menu> {
   var slots = List<Slot>(), combinations: List<List<Size>> = [[]]
   for merge in 0..job.merges.size {
     without_merge = combinations.size
-    for slot in slots_for(job, job.containers[container], merge) {
+    for slot in slots_for(job, job.containers[container], merge, edit budget) {
+      budget.spend(without_merge * list_work)
       for at in 0..without_merge { combinations.push(combinations[at] + [slots.size]) }
       slots.push(slot)
     }
   }
 
-  combinations.filter_map(used => Menu.of(job, container, weights, lone, used.map(at => slots[at])))
+  combinations.filter_map(used => {
+    Menu.of(job, container, weights, lone, used.map(at => slots[at]), edit budget)
+  })
 }
 
 // Returns none if there's a part that nothing can be done with.
@@ -34,6 +39,7 @@ fn Menu.of(
   weights: Weights,
   lone: [List<Entry>],
   slots: [Slot],
+  edit budget: Budget,
 ) -> Menu? {
   limits = job.containers[container].limits
   capacities = limits.map(limit => limit.capacity()) + slots.flat_map(slot => slot.capacities)
@@ -53,11 +59,12 @@ fn Menu.of(
       first_row += slot.capacities.size
     }
 
+    budget.spend((group.size + 1) * (list_work + 16 * capacities.size))
     assignments.push(offered)
     groups.push(group)
   }
 
-  Menu { container, assignments, knapsack: try Knapsack.of(groups, capacities) }
+  Menu { container, assignments, knapsack: try Knapsack.of(groups, capacities, edit budget) }
 }
 
 // The entry's slot has its capacities from `first_row` on, and it takes nothing of the other

@@ -3,6 +3,7 @@
 // costs less than that. This holds for any prices that aren't negative, so poor ones can only make
 // the search slower.
 
+import ./budget { Budget, list_work }
 import ./knapsack { Choice }
 import ./simplex { Column, best_prices }
 
@@ -11,7 +12,14 @@ import ./simplex { Column, best_prices }
 pub type Prices { per_row: List<F64>, rest: List<F64>, margin: F64 }
 
 // Looks for the prices that give the highest bound, or for any that put it well above `ceiling`.
-pub fn Prices.find(groups: [List<Choice>], capacities: [i128], ceiling: i128) -> Prices {
+pub fn Prices.find(
+  groups: [List<Choice>],
+  capacities: [i128],
+  ceiling: i128,
+  edit budget: Budget,
+) -> Prices {
+  budget.spend(groups.sum(group => group.size) * list_work)
+
   // The simplex method wants numbers near 1.
   cost_scale = 2.0 * F64(ceiling)
   scales = List.filled_by(capacities.size, row => {
@@ -22,7 +30,7 @@ pub fn Prices.find(groups: [List<Choice>], capacities: [i128], ceiling: i128) ->
     Column { cost: F64(choice.cost) / cost_scale, shares: scaled(choice.shares, scales) }
   }))
 
-  prices = best_prices(columns, scaled(capacities, scales))
+  prices = best_prices(columns, scaled(capacities, scales), edit budget)
   Prices.at(List.filled_by(prices.size, row => prices[row] * cost_scale / scales[row]), groups)
 }
 

@@ -2,8 +2,9 @@ fn take_or_leave(shares: [i128], cost_to_leave: i128) -> List<Choice> {
   [Choice { cost: 0, shares }, Choice { cost: cost_to_leave, shares: shares.map(_ => i128(0)) }]
 }
 
-fn root_bound(groups: [List<Choice>], capacities: [i128]) -> F64 {
-  Prices.find(groups, capacities, 1000).bound(0, 0, capacities)
+fn root_bound(groups: [List<Choice>], capacities: [i128], ceiling: i128 = 1000) -> F64 {
+  var budget = Budget { left: Int.max_value() }
+  Prices.find(groups, capacities, ceiling, edit budget).bound(0, 0, capacities)
 }
 
 test "the bound is what it would cost if an item could be taken in part" {
@@ -20,5 +21,5 @@ test "it sees that two capacities can't both be met, though either could" {
 test "rounding doesn't lift the bound above a cost that can be reached" (seed: u32) {
   huge = i128(Int.max_value()) - seed
   groups = [take_or_leave([huge], huge), take_or_leave([huge], huge)]
-  expect Prices.find(groups, [huge], 2 * huge).bound(0, 0, [huge]) <= F64(huge)
+  expect root_bound(groups, [huge], 2 * huge) <= F64(huge)
 }

@@ -2,6 +2,7 @@
 
 import ../model/content { Content, Value }
 import ../model/conversions { Conversion }
+import ./budget { Budget, content_work }
 
 // A chain of conversions, by their positions, and what it ends in. `previous` is the position of
 // the route that stops one conversion short of this one.
@@ -23,16 +24,23 @@ fn Form.of(content: Content) -> Form {
 
 // Returns the routes from shortest to longest, starting with the empty one. A route is left out if
 // an earlier one is as good, which is also what ends a cycle.
-pub fn routes_from(start: Content, conversions: [Conversion]) -> List<Route> {
+pub fn routes_from(
+  start: Content,
+  conversions: [Conversion],
+  longest: Size?,
+  edit budget: Budget,
+) -> List<Route> {
   var routes: List<Route> = [Route { content: start }]
   var routes_to = Map<Form, List<Size>>()
   routes_to[Form.of(start)] = [0]
 
   var next = 0
-  while next < routes.size {
+  while next < routes.size and routes[next].conversions.size != longest {
+    budget.spend(10 * conversions.size)
     for position in 0..conversions.size {
       route = extend(routes, next, conversions, position) else continue
       edit rivals = routes_to.get_or_insert(Form.of(route.content), [])
+      budget.spend(content_work + rivals.size * route.conversions.size)
       if rivals.any(rival => is_as_good(routes[rival], route, conversions)) { continue }
       rivals.push(routes.size)
       routes.push(route)

@@ -7,8 +7,13 @@ fn recode(from: Str, to: Str, loss: u32) -> Conversion {
   }
 }
 
+fn all_routes(start: Content, conversions: [Conversion]) -> List<Route> {
+  var budget = Budget { left: Int.max_value() }
+  routes_from(start, conversions, none, edit budget)
+}
+
 fn chains(start: Content, conversions: [Conversion]) -> List<List<Size>> {
-  routes_from(start, conversions).map(route => route.conversions)
+  all_routes(start, conversions).map(route => route.conversions)
 }
 
 test "a cycle ends, even if it loses nothing" {
@@ -34,7 +39,7 @@ test "a route that loses more is kept if it saves a conversion for later" {
     Conversion { name: "trim", changes: [:cap("bytes", 32)], loss: 5 },
   ]
 
-  routes = routes_from(Content("file").with_number("bytes", 64), conversions)
+  routes = all_routes(Content("file").with_number("bytes", 64), conversions)
   expect routes.any(route => route.content.number("bytes") == 16)
 }
 
@@ -44,5 +49,5 @@ test "conversions between every pair of twelve formats make twelve routes" {
     for to in 0..12 { conversions.push(recode("{from}", "{to}", 1)) }
   }
 
-  expect routes_from(Content("file").with_text("format", "0"), conversions).size == 12
+  expect all_routes(Content("file").with_text("format", "0"), conversions).size == 12
 }

@@ -1,41 +1,63 @@
 // Finds the least damaging draft among all the containers.
 
+import ./budget { Budget, OutOfWork }
 import ./drafts { Draft, Job }
-import ./menus { menus_for }
+import ./menus { Menu, menus_for }
 import ./weights { Weights }
 
 // Ties get a limited effort, since settling the last of them can take far longer than finding the
 // least loss did.
 const widest_sweep_for_ties = 256
 
-// Returns none if no draft meets the limits.
-pub fn best_draft(job: Job) -> Draft? {
-  var best: Draft? = none
-  improve(job, Weights { loss: 1 }, edit best)
-  if best is none { return none }
+// If the budget ran out, `unfinished` has the best draft that had been found by then.
+pub type Outcome = best(Draft) | impossible | unfinished(Draft?)
 
-  improve(job, Weights.with_ties(job), edit best, widest: widest_sweep_for_ties)
-  best.map(draft => tidy(job, draft))
+pub fn best_draft(job: Job, edit budget: Budget) -> Outcome {
+  var best: Draft? = none
+  improve(job, Weights { loss: 1 }, edit best, edit budget) catch OutOfWork(_) {
+    return :unfinished(best.map(draft => tidy(job, draft)))
+  }
+
+  if best is none { return :impossible }
+
+  // Running out of work here leaves a tie unsettled, but the loss is still the least.
+  improve(
+    job,
+    Weights.with_ties(job),
+    edit best,
+    edit budget,
+    widest_sweep_for_ties,
+  ) catch OutOfWork(_) {}
+  :best(tidy(job, best else panic("a draft is only replaced by a better one")))
 }
 
-pub fn has_draft(job: Job) -> Bool {
+pub fn has_draft(job: Job, edit budget: Budget) -> Bool fails OutOfWork {
   // With no weights, all drafts cost the same, so the search ends at the first.
   var found: Draft? = none
-  improve(job, Weights {}, edit found)
+  improve(job, Weights {}, edit found, edit budget)
   found is not none
 }
 
 // Sweeps each menu narrowly at first, and then more and more widely until that was exhaustive. The
 // narrow sweeps soon find a good draft, which rules out most of what the wide ones would try.
-fn improve(job: Job, weights: Weights, edit best: Draft?, widest: Int = Int.max_value()) {
-  var open =
-    List.filled_by(job.containers.size, at => menus_for(job, at, weights)).flat_map(menus => menus)
+fn improve(
+  job: Job,
+  weights: Weights,
+  edit best: Draft?,
+  edit budget: Budget,
+  widest: Int = Int.max_value(),
+) {
+  var open = List<Menu>()
+  for container in 0..job.containers.size {
+    open.append(menus_for(job, container, weights, edit budget))
+  }
+
   var ceiling = best.map(draft => weights.cost(job, draft)) else i128.max_value()
   var width = 1
   while not open.is_empty() and width <= widest {
     open.retain(menu => {
       container_cost = weights.container_cost(job, menu.container)
-      sweep = menu.knapsack.sweep(width, ceiling - container_cost)
+      sweep = menu.knapsack.sweep(width, ceiling - container_cost, edit budget)
       if sweep.solution is some(solution) {
         best = menu.draft(solution.picks)
         ceiling = container_cost + solution.cost

@@ -13,6 +13,7 @@ test "tidying takes a draft back to its own container, and undoes what isn't nee
   }
 
   halve = Conversion { name: "halve", changes: [:scale("bytes", 1, 2)], loss: 0 }
+  var budget = Budget { left: Int.max_value() }
   job = Job {
     item: Item { container: "mail", parts: List.filled(3, part) },
     containers: [
@@ -27,7 +28,7 @@ test "tidying takes a draft back to its own container, and undoes what isn't nee
     ],
     conversions: [halve],
     merges: [],
-    routes: List.filled(3, routes_from(part.content, [halve])),
+    routes: List.filled(3, routes_from(part.content, [halve], none, edit budget)),
   }
 
   kept = Assignment { role: :carried }

@@ -5,6 +5,7 @@
 import ../model/content { Condition, Content }
 import ../model/limits { Container }
 import ../model/merges { Merge }
+import ./budget { Budget, content_work }
 
 pub data Band { property: Text, low: Int, high: Int }
 
@@ -12,11 +13,17 @@ pub data Band { property: Text, low: Int, high: Int }
 pub data Shape { bands: List<Band>, totals: List<Text?> }
 
 // Returns each shape that the container admits for a merge that begins with `start`.
-pub fn shapes_for(container: Container, merge: Merge, start: Content) -> List<Shape> {
+pub fn shapes_for(
+  container: Container,
+  merge: Merge,
+  start: Content,
+  edit budget: Budget,
+) -> List<Shape> {
   conditions = conditions_in_play(container, merge, start)
   var combinations: List<List<Band>> = [[]]
   for property in Set.of(merge.adds) {
     bands = bands_for(property, conditions)
+    budget.spend(combinations.size * bands.size * content_work)
     combinations = combinations.flat_map(others => bands.map(band => others + [band]))
   }
 

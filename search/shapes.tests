@@ -2,7 +2,9 @@ import ../model/limits { Limit }
 
 fn shapes_under(limits: [Limit]) -> List<Shape> {
   zip = Merge { name: "zip", host: [], guests: [], adds: ["bytes"], loss: 0 }
-  shapes_for(Container { name: "mail", limits }, zip, Content("archive").with_number("bytes", 1))
+  start = Content("archive").with_number("bytes", 1)
+  var budget = Budget { left: Int.max_value() }
+  shapes_for(Container { name: "mail", limits }, zip, start, edit budget)
 }
 
 fn bytes(low: Int, high: Int) -> List<Band> { [Band { property: "bytes", low, high }] }

@@ -3,6 +3,8 @@
 // solutions, so it has just a row for each capacity and one that makes the mix add up to 1, and the
 // next solution to bring in is whichever is cheapest at the current prices.
 
+import ./budget { Budget }
+
 const tolerance = 1e-11
 
 // The method usually ends far sooner. If rounding makes it cycle, the best prices so far will do.
@@ -14,10 +16,12 @@ pub data Column { cost: F64, shares: List<F64> }
 type Basis { costs: List<F64>, amounts: List<F64>, inverse: List<List<F64>> }
 
 // No price is negative. It doesn't look for prices that put the bound above 1.
-pub fn best_prices(groups: [List<Column>], capacities: [F64]) -> List<F64> {
+pub fn best_prices(groups: [List<Column>], capacities: [F64], edit budget: Budget) -> List<F64> {
   rows = capacities.size
+  pivot_work = (groups.sum(group => group.size) + rows) * (rows + 1)
   var basis = Basis.start(rows), best = List.filled(rows, 0.0), best_bound = -F64.infinity()
   for _ in 0..most_pivots_per_row * rows {
+    budget.spend(pivot_work)
     duals = basis.duals()
     if duals[..rows].find_where(dual => dual > tolerance) is some(row) {
       if basis.bring_in(Column { cost: 0.0, shares: unit(row, rows + 1) }) { continue }

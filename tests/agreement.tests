@@ -12,12 +12,37 @@ test "it agrees with the slow model on a fixed run of small problems" {
   for seed in 0..2000 { check(random_world(u64(seed), most_parts: 3)) }
 }
 
+test "whenever the work runs out, what it returns still keeps the rules" {
+  var offered = 0
+  for seed in 0..300 {
+    world = random_world(u64(seed), most_parts: 8)
+    for doublings in 0..14 {
+      options = refit.Options { most_work: 500 << doublings }
+      plan = refit.plan(
+        world.item, world.containers, world.conversions, world.merges, options,
+      ) catch e {
+        if e is :too_much_work(unfinished) and unfinished.best is some(best) {
+          check_plan(world, best)
+          offered += 1
+        }
+
+        continue
+      }
+
+      check_plan(world, plan)
+    }
+  }
+
+  expect offered > 0
+}
+
 fn check(world: World) {
   plan = refit.plan(world.item, world.containers, world.conversions, world.merges) catch e {
     expect world.best_score() is none
     match e {
       :cannot_carry(conflicts) => check_conflicts(world, conflicts)
       :no_container(_) => expect world.item.parts.all(part => part.need is :optional(_))
+      :too_much_work(_) => panic("a small problem needs little work")
     }
 
     return
@@ -29,7 +54,7 @@ fn check(world: World) {
 }
 
 // Checks all but that the plan is the best.
-pub fn check_plan(world: World, plan: Plan) {
+fn check_plan(world: World, plan: Plan) {
   fates = fates_of(plan)
   container = world.containers[plan.container_position]
   contents = plan.outputs.map(output => output.content)

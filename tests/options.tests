@@ -1,0 +1,58 @@
+import refit { Container, Conversion, Merge, Options }
+import ./helpers {
+  at_most, audio, codecs, file, mail, mailbox, mkv, recode, required, summary, total_bytes,
+}
+
+test "a chain of conversions can be limited" {
+  item = mkv([required("sound", audio("dts"))])
+  containers = [Container { name: "mkv", limits: [codecs("audio", ["aac"])] }]
+  conversions = [recode("dts", "pcm", 0), recode("pcm", "aac", 1), recode("dts", "aac", 9)]
+  plan = refit.plan(item, containers, conversions, options: Options { most_conversions: 2 })
+  expect plan.loss == 1
+
+  short = refit.plan(item, containers, conversions, options: Options { most_conversions: 1 })
+  expect summary(short) == ["dts to aac (audio codec)"]
+  expect refit.plan(item, containers, conversions, options: Options {
+    most_conversions: 0,
+  }) fails :cannot_carry(_)
+}
+
+test "an acceptable item takes no work" {
+  item = mail([required("scan", file("pdf", 1))])
+  expect refit.plan(item, [mailbox([])], options: Options { most_work: 0 }).is_untouched()
+}
+
+test "too many chains or merges end in a failure that names the options, and blames no part" {
+  conversions = List.filled_by(each(0, 40), n => {
+    Conversion { name: "shrink", changes: [:scale("bytes", 50 + n, 100)], loss: 1 }
+  })
+
+  merges = List.filled(40, Merge { name: "zip", host: [], guests: [], loss: 1 })
+  item = mail(List.filled(2, required("scan", file("pdf", 1_000_000))))
+  options = Options { most_work: 1_000_000 }
+  _ = refit.plan(item, [mailbox([at_most(1, "file")])], conversions, merges, options) catch e {
+    expect e is :too_much_work(_)
+    expect "{e}".contains("most_work = 1000000") and "{e}".contains("most_conversions")
+    return
+  }
+
+  expect false
+}
+
+test "if the work runs out while parts are being blamed, those at fault are still among them" {
+  item = mail([
+    required("scan", file("pdf", 6)),
+    required("body", file("txt", 1)),
+    required("deck", file("pdf", 6)),
+  ])
+
+  var answers = Set<List<Size>>()
+  for most_work in 0..20_000 by 500 {
+    _ = refit.plan(item, [mailbox([total_bytes(10)])], options: Options { most_work }) catch e {
+      if e is :cannot_carry([conflict]) { answers.add(conflict.parts.map(part => part.position)) }
+      continue
+    }
+  }
+
+  expect answers.keys() == [[0, 1, 2], [0, 2]]
+}
