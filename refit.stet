@@ -70,11 +70,19 @@ pub fn plan(
     succeeds and is_unchanged(item, result)
   }
 
-  // The result meets every limit of the container that the plan names.
+  // A plan meets the limits and drops no required part, even one that's offered with a failure.
   claim if succeeds {
-    containers.get(result.container_position) is some(container)
-      and container.name == result.container
-      and every limit in container.limits { limits.holds(limit, result.contents()) }
+    meets_limits(result, containers) and keeps_required(result, item)
+  }
+
+  claim if fails :too_much_work(unfinished) and unfinished.best is some(best) {
+    meets_limits(best, containers) and keeps_required(best, item)
+  }
+
+  // Only required parts are blamed.
+  claim if fails :cannot_carry(blamed) { conflicts.blames_required(blamed, item) }
+  claim if fails :no_container(_) {
+    every part in item.parts { part.need is :optional(_) }
   }
 
   if containers.find_where(container => is_at_home(item, container)) is some(position) {
@@ -97,6 +105,9 @@ pub fn plan(
 }
 
 fn checked_plan(job: Job, draft: Draft) -> Plan {
+  claim meets_limits(result, job.containers)
+  claim if draft.keeps_required(job) { keeps_required(result, job.item) }
+
   planned = reasons.explain(job, draft)
   if not job.containers[draft.container].accepts(planned.contents()) {
     panic("the search keeps to the limits")
@@ -136,4 +147,18 @@ spec fn is_unchanged(item: Item, planned: Plan) -> Bool {
       planned.decisions[at].treatment is :keep
         and identical(planned.outputs[at].content, part.content)
     }
+}
+
+spec fn meets_limits(planned: Plan, containers: [Container]) -> Bool {
+  containers.get(planned.container_position) is some(container)
+    and container.name == planned.container
+    and every limit in container.limits {
+      limits.holds(limit, planned.outputs.map(output => output.content))
+    }
+}
+
+spec fn keeps_required(planned: Plan, item: Item) -> Bool {
+  planned.decisions.size == item.parts.size and every at, part in item.parts {
+    if part.need is :required { planned.decisions[at].treatment is not :drop(_) }
+  }
 }

@@ -1,28 +1,42 @@
 // Works out which required parts are to blame when there is no plan.
 
 import ../model/failures { Conflict, Failure, Obstacle, PartName }
+import ../model/items { Item }
 import ../search/budget { Budget, OutOfWork }
 import ../search/drafts { Job }
 import ../search/search
 
-pub fn diagnose(take job: Job, edit budget: Budget) -> Failure {
+pub fn diagnose(job: Job, edit budget: Budget) -> Failure {
+  // The failure names at least one part if any is required, and names no others.
+  claim if job.item.parts.any(part => part.need is :required) {
+    result is :cannot_carry(conflicts) and blames_required(conflicts, job.item)
+  } else {
+    result is :no_container(_)
+  }
+
   var required = List<Size>()
   for position, part in job.item.parts {
+    invariant are_required(required, job.item)
+    invariant required.is_empty()
+      == job.item.parts[..position].all(other => other.need is not :required)
+
     if part.need is :required { required.push(position) }
   }
 
   if required.is_empty() { return :no_container(obstacles(job, [])) }
 
   // If the budget runs out, the parts that are known by then to be at fault are the answer.
-  var hopeless = List<Size>()
+  var relaxed = copy job, hopeless = List<Size>()
   {
     for part in required {
-      if not fits_alone(job, part) and not can_carry(edit job, [part], edit budget) {
+      invariant are_required(hopeless, job.item)
+
+      if not fits_alone(job, part) and not can_carry(edit relaxed, [part], edit budget) {
         hopeless.push(part)
       }
     }
 
-    if hopeless.is_empty() { narrow(edit job, edit required, edit budget) }
+    if hopeless.is_empty() { narrow(edit relaxed, edit required, edit budget) }
   } catch OutOfWork(_) {}
 
   if hopeless.is_empty() { return :cannot_carry([conflict(job, required)]) }
@@ -39,7 +53,12 @@ fn fits_alone(job: Job, part: Size) -> Bool {
 
 // Given parts that can't be carried together, lets off each one without which the rest still can't.
 fn narrow(edit job: Job, edit parts: List<Size>, edit budget: Budget) {
+  claim every part in parts { (old parts).has(part) }
+  claim parts.is_empty() == (old parts).is_empty()
+
   for at in reverse 0..parts.size {
+    // Each of them can be carried alone, so it takes two.
+    if parts.size <= 2 { return }
     others = parts[..at] + parts[at + 1..]
     if not can_carry(edit job, others, edit budget) { parts = others }
   }
@@ -65,4 +84,20 @@ fn obstacles(job: Job, parts: [Size]) -> List<Obstacle> {
   job.containers.map(container => {
     Obstacle { container: container.name, limits: container.broken_limits(contents) }
   })
+}
+
+pub spec fn blames_required(conflicts: [Conflict], item: Item) -> Bool {
+  conflicts.size > 0 and every conflict in conflicts {
+    conflict.parts.size > 0 and every named in conflict.parts {
+      item.parts.get(named.position) is some(part)
+        and part.name == named.name
+        and part.need is :required
+    }
+  }
+}
+
+spec fn are_required(positions: [Size], item: Item) -> Bool {
+  every position in positions {
+    item.parts.get(position) is some(part) and part.need is :required
+  }
 }

@@ -5,6 +5,11 @@ import ../model/plans { Decision, Merging, Packaging, Plan, Step, Treatment }
 import ../search/drafts { Draft, Job }
 
 pub fn explain(job: Job, draft: Draft) -> Plan {
+  claim result.decisions.size == job.item.parts.size
+  claim every part, decision in result.decisions {
+    if decision.treatment is :drop(_) { draft.assignments[part].role is :dropped }
+  }
+
   Plan {
     container: job.containers[draft.container].name,
     container_position: draft.container,

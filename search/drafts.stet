@@ -109,6 +109,8 @@ pub fn Draft.broken_limits(self, job: Job) -> List<Text> {
 // Returns the draft with just the first `kept` of a part's changes, which has to leave one out. A
 // merge that came later stays if it still applies.
 pub fn Draft.cut_short(take self, job: Job, part: Size, kept: Size) -> Draft {
+  claim if (old self).keeps_required(job) { result.keeps_required(job) }
+
   routes = job.routes[part]
   var route = @assignments[part].route
   is_conversion_undone = routes[route].conversions.size > kept
@@ -129,6 +131,8 @@ pub fn Draft.cut_short(take self, job: Job, part: Size, kept: Size) -> Draft {
 
 // Takes a part out of a merge, and calls the merge off if it can't go on without that part.
 fn Draft.leave(edit self, job: Job, part: Size, merge: Size) {
+  claim if (old self).keeps_required(job) { @keeps_required(job) }
+
   @assignments[part].role = :carried
   if @merged(job, merge) is not none { return }
 
@@ -137,4 +141,14 @@ fn Draft.leave(edit self, job: Job, part: Size, merge: Size) {
       assignment.role = :carried
     }
   }
+}
+
+// Whether the assignment leaves the part in the item, or else the part is optional.
+pub spec fn Job.allows(self, part: Int, assignment: Assignment) -> Bool {
+  assignment.role is not :dropped
+    or (@item.parts.get(part) is some(found) and found.need is :optional(_))
+}
+
+pub spec fn Draft.keeps_required(self, job: Job) -> Bool {
+  every part, assignment in @assignments { job.allows(part, assignment) }
 }

@@ -12,10 +12,15 @@ pub data Entry { assignment: Assignment, shares: List<i128>, slot_shares: List<i
 
 // One use of a merge, in one shape. Its capacities see to it that it gets one host, the right
 // number of guests, and sums that stay in their bands. `entries` has a list for each part.
-pub data Slot { capacities: List<i128>, entries: List<List<Entry>> }
+pub type Slot { pub readonly capacities: List<i128>, pub readonly entries: List<List<Entry>> }
+  claim every entries in @entries {
+    every entry in entries { entry.assignment.role is not :dropped }
+  }
 
 // Returns the entries in which a part isn't merged.
 pub fn lone_entries(job: Job, container: Container, part: Size) -> List<Entry> {
+  claim every entry in result { job.allows(part, entry.assignment) }
+
   var entries = List<Entry>()
   for position, route in job.routes[part] {
     if not container.admits(route.content) { continue }

@@ -12,6 +12,10 @@ pub data Menu { container: Size, assignments: List<List<Assignment>>, knapsack: 
 
 // Returns a menu for each way to pick some of the merges, and a slot for each.
 pub fn menus_for(job: Job, container: Size, weights: Weights, edit budget: Budget) -> List<Menu> {
+  claim if succeeds {
+    every menu in result { menu.keeps_required(job) }
+  }
+
   budget.spend(job.route_count() * (job.containers[container].limits.size + 1) * list_work)
   lone = List.filled_by(job.item.parts.size, part => {
     lone_entries(job, job.containers[container], part)
@@ -41,6 +45,12 @@ fn Menu.of(
   slots: [Slot],
   edit budget: Budget,
 ) -> Menu? {
+  proved require every part, entries in lone {
+    every entry in entries { job.allows(part, entry.assignment) }
+  }
+
+  claim if succeeds and result is some(menu) { menu.keeps_required(job) }
+
   limits = job.containers[container].limits
   capacities = limits.map(limit => limit.capacity()) + slots.flat_map(slot => slot.capacities)
 
@@ -87,4 +97,10 @@ fn choice(
 pub fn Menu.draft(self, picks: [Size]) -> Draft {
   assignments = List.filled_by(@assignments.size, part => @assignments[part][picks[part]])
   Draft { container: @container, assignments }
+}
+
+pub spec fn Menu.keeps_required(self, job: Job) -> Bool {
+  every part, offered in @assignments {
+    every assignment in offered { job.allows(part, assignment) }
+  }
 }

@@ -13,6 +13,8 @@ const widest_sweep_for_ties = 256
 pub type Outcome = best(Draft) | impossible | unfinished(Draft?)
 
 pub fn best_draft(job: Job, edit budget: Budget) -> Outcome {
+  claim if result is :best(draft) | :unfinished(some(draft)) { draft.keeps_required(job) }
+
   var best: Draft? = none
   improve(job, Weights { loss: 1 }, edit best, edit budget) catch OutOfWork(_) {
     return :unfinished(best.map(draft => tidy(job, draft)))
@@ -47,6 +49,9 @@ fn improve(
   edit budget: Budget,
   widest: Int = Int.max_value(),
 ) {
+  proved require if best is some(draft) { draft.keeps_required(job) }
+  claim if best is some(draft) { draft.keeps_required(job) }
+
   var open = List<Menu>()
   for container in 0..job.containers.size {
     open.append(menus_for(job, container, weights, edit budget))
@@ -55,7 +60,12 @@ fn improve(
   var ceiling = best.map(draft => weights.cost(job, draft)) else i128.max_value()
   var width = 1
   while not open.is_empty() and width <= widest {
+    invariant every menu in open { menu.keeps_required(job) }
+    invariant if best is some(draft) { draft.keeps_required(job) }
+
     open.retain(menu => {
+      invariant if best is some(draft) { draft.keeps_required(job) }
+
       container_cost = weights.container_cost(job, menu.container)
       sweep = menu.knapsack.sweep(width, ceiling - container_cost, edit budget)
       if sweep.solution is some(solution) {
@@ -72,6 +82,8 @@ fn improve(
 
 // Leaves out every change that no limit calls for. A search that wasn't exhaustive may have some.
 fn tidy(job: Job, take draft: Draft) -> Draft {
+  claim if (old draft).keeps_required(job) { result.keeps_required(job) }
+
   loop {
     before = copy draft
     for part in 0..draft.assignments.size {
