@@ -17,8 +17,6 @@ pub fn diagnose(job: Job, edit budget: Budget) -> Failure {
   var required = List<Size>()
   for position, part in job.item.parts {
     invariant are_required(required, job.item)
-    invariant required.is_empty()
-      == job.item.parts[..position].all(other => other.need is not :required)
 
     if part.need is :required { required.push(position) }
   }

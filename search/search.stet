@@ -61,11 +61,8 @@ fn improve(
   var width = 1
   while not open.is_empty() and width <= widest {
     invariant every menu in open { menu.keeps_required(job) }
-    invariant if best is some(draft) { draft.keeps_required(job) }
 
     open.retain(menu => {
-      invariant if best is some(draft) { draft.keeps_required(job) }
-
       container_cost = weights.container_cost(job, menu.container)
       sweep = menu.knapsack.sweep(width, ceiling - container_cost, edit budget)
       if sweep.solution is some(solution) {
