@@ -1,216 +1,19 @@
 // Plans a large made-up item, as in `bench mail 100`, and says how long that took.
 
-import random
-import refit { Container, Content, Conversion, Item, Limit, Merge, Part }
-
-type Workload = film | album | mail | archives | overfull | chains
-
-data Problem {
-  item: Item,
-  containers: List<Container>,
-  conversions: List<Conversion> = [],
-  merges: List<Merge> = [],
-}
+import ./workloads { Workload }
 
 fn main() -> u8 {
   [name, count] = Env.args() else return usage()
   workload = Workload.from_name(name.utf8() else return usage()) else return usage()
   part_count = Size.of(count.to_int() else return usage()) else return usage()
 
-  problem = match workload {
-    :film => film(part_count)
-    :album => Problem {
-      ..mail(part_count),
-      containers: [mailbox(part_count, part_count)],
-      merges: [],
-    }
-    :mail => mail(part_count)
-    :archives => archives(part_count)
-    :overfull => overfull(part_count)
-    :chains => chains(part_count)
-  }
-
   start = Clock.monotonic()
-  plan = refit.plan(problem.item, problem.containers, problem.conversions, problem.merges) catch e {
-    Console.print("{outcome(e)}, in {Clock.monotonic() - start}")
-    return 1
-  }
-
-  Console.print("loss {plan.loss}, {plan.outputs.size} outputs, in {Clock.monotonic() - start}")
+  outcome = workload.run(part_count)
+  Console.print("{outcome}, in {Clock.monotonic() - start}")
   0
 }
 
-fn outcome(failure: refit.Failure) -> Text {
-  match failure {
-    :cannot_carry(conflicts) => "can't carry {conflicts.sum(conflict => conflict.parts.size)} parts"
-    :no_container(_) => "no container"
-    :too_much_work(unfinished) => {
-      best = unfinished.best else return "too much work, with no plan"
-      "too much work, with a plan of loss {best.loss}"
-    }
-  }
-}
-
 fn usage() -> u8 {
-  Log.line("usage: bench film|album|mail|archives|overfull|chains PARTS")
+  Log.line("usage: bench {Workload.all.map(workload => workload.name).join("|")} PARTS")
   2
-}
-
-// A video with many sound and subtitle tracks, for a player that takes only a few.
-fn film(track_count: Size) -> Problem {
-  var rng = random.new(1)
-  picture = Content("video").with_text("codec", "hevc").with_number("rate", 40_000)
-  tracks = List.filled_by(track_count, at => {
-    (kind, codecs) = if at % 4 == 0 {
-      ("audio", ["dts", "ac3", "aac"])
-    } else {
-      ("text", ["pgs", "ass", "srt"])
-    }
-
-    rate = if kind == "audio" { 200 + rng.below(1500) } else { 1 }
-    Part {
-      name: "track {at}",
-      content: Content(kind).with_text("codec", codecs[rng.below(3)]).with_number("rate", rate),
-      need: if at < 2 { :required } else { :optional(u32(1 + rng.below(30))) },
-    }
-  })
-
-  Problem {
-    item: Item { container: "mkv", parts: [Part { name: "picture", content: picture }] + tracks },
-    containers: [player("mp4", 3, 8), player("ts", 4, 0), player("mov", 2, 2)],
-    conversions: [
-      recode(["hevc"], "h264", 20),
-      recode(["dts", "ac3"], "aac", 4),
-      recode(["dts"], "ac3", 2),
-      recode(["ass"], "srt", 1),
-      recode(["pgs"], "srt", 6),
-      scale("codec", "h264", "rate", 50, 15),
-      scale("codec", "h264", "rate", 35, 30),
-      scale("codec", "aac", "rate", 50, 3),
-    ],
-    merges: [
-      Merge {
-        name: "burn in",
-        host: [:kind(["video"])],
-        guests: [:kind(["text"])],
-        changes: [:text("codec", "h264")],
-        most_guests: 1,
-        loss: 22,
-      },
-      Merge {
-        name: "mix",
-        host: [:kind(["audio"])],
-        guests: [:kind(["audio"])],
-        most_guests: 1,
-        loss: 12,
-      },
-    ],
-  }
-}
-
-fn player(name: Str, sound_tracks: Size, subtitles: Size) -> Container {
-  Container {
-    name,
-    limits: [
-      Limit { name: "codec", rule: :each([:one_of("codec", ["h264", "aac", "ac3", "srt"])]) },
-      Limit { name: "sound tracks", when: [:kind(["audio"])], rule: :at_most_parts(sound_tracks) },
-      Limit { name: "subtitles", when: [:kind(["text"])], rule: :at_most_parts(subtitles) },
-      Limit { name: "bit rate", rule: :total_at_most("rate", 21_500) },
-    ],
-  }
-}
-
-// Attachments of 1 MB on average, which have to shrink to 60% of that, and be zipped down to ten.
-fn mail(part_count: Size) -> Problem {
-  var rng = random.new(1)
-  parts = List.filled_by(part_count, at => Part {
-    name: "file {at}",
-    content: Content("file")
-      .with_text("format", ["jpeg", "heic", "pdf"][rng.below(3)])
-      .with_number("bytes", 1 + rng.below(2_000_000)),
-    need: if at % 3 == 0 { :required } else { :optional(u32(10 + rng.below(50))) },
-  })
-
-  Problem {
-    item: Item { container: "mail", parts },
-    containers: [mailbox(part_count, 10)],
-    conversions: [
-      Conversion {
-        name: "to jpeg",
-        when: [:one_of("format", ["heic"])],
-        changes: [:text("format", "jpeg"), :scale("bytes", 3, 2)],
-        loss: 1,
-      },
-      scale("format", "jpeg", "bytes", 60, 3),
-      scale("format", "jpeg", "bytes", 25, 10),
-      scale("format", "pdf", "bytes", 70, 2),
-    ],
-    merges: [zip()],
-  }
-}
-
-fn mailbox(part_count: Size, most_parts: Size) -> Container {
-  Container {
-    name: "mail",
-    limits: [
-      Limit { name: "format", rule: :each([:none_of("format", ["heic"])]) },
-      Limit { name: "attachments", rule: :at_most_parts(most_parts) },
-      Limit { name: "total size", rule: :total_at_most("bytes", 600_000 * part_count) },
-    ],
-  }
-}
-
-// The same mail, but no part may have over a quarter of the total, so it takes three archives.
-fn archives(part_count: Size) -> Problem {
-  var problem = Problem { ..mail(part_count), merges: [zip(), zip(), zip()] }
-  part_size = Limit { name: "part size", rule: :each([:at_most("bytes", 150_000 * part_count)]) }
-  problem.containers[0].limits.push(part_size)
-  problem
-}
-
-// The same mail, but with every part required and too little room, so that there's no plan.
-fn overfull(part_count: Size) -> Problem {
-  var problem = Problem { ..mail(part_count), containers: [mailbox(part_count / 3, 10)] }
-  for edit part in problem.item.parts { part.need = :required }
-  problem
-}
-
-// The same mail, but with six more conversions, which any part can go through in any order.
-fn chains(part_count: Size) -> Problem {
-  var problem = mail(part_count)
-  problem.conversions.append(List.filled_by(6, n => {
-    Conversion { name: "shrink", changes: [:scale("bytes", 90 - 7 * n, 100)], loss: u32(2 + n) }
-  }))
-
-  problem
-}
-
-fn recode(from: [Text], to: Str, loss: u32) -> Conversion {
-  Conversion {
-    name: "to {to}",
-    when: [:one_of("codec", from)],
-    changes: [:text("codec", to)],
-    loss,
-  }
-}
-
-fn scale(property: Str, value: Str, amount: Str, percent: Int, loss: u32) -> Conversion {
-  Conversion {
-    name: "{value} at {percent}%",
-    when: [:one_of(property, [value])],
-    changes: [:scale(amount, percent, 100)],
-    loss,
-  }
-}
-
-fn zip() -> Merge {
-  Merge {
-    name: "zip",
-    host: [],
-    guests: [],
-    changes: [:text("format", "zip")],
-    adds: ["bytes"],
-    loss: 5,
-    loss_per_guest: 1,
-  }
 }

@@ -62,3 +62,38 @@ test "a narrow sweep says that it wasn't exhaustive whenever it misses the best"
   sweep = knapsack.sweep(1, no_ceiling, edit budget)
   expect not sweep.is_exhaustive or sweep.solution?.cost == least_cost_by_trying_all(groups, [100])
 }
+
+// Fills in the least cost for every amount that could be used of two small capacities.
+fn least_cost_by_table(groups: [List<Choice>], capacities: [i128]) -> i128? {
+  var costs = Map.of_pairs([((i128(0), i128(0)), i128(0))])
+  for group in groups {
+    var next = Map<(i128, i128), i128>()
+    for (first, second), cost in costs {
+      for choice in group {
+        used = (first + choice.shares[0], second + choice.shares[1])
+        if used.0 > capacities[0] or used.1 > capacities[1] { continue }
+        edit least = next.get_or_insert(used, cost + choice.cost)
+        least = min(least, cost + choice.cost)
+      }
+    }
+
+    costs = next
+  }
+
+  costs.values().min()
+}
+
+// With large units, a cost's last digits are lost in a float, and the bounds have to allow for
+// that.
+test "it agrees with a table on thirty groups, in any units" (seed: u64, is_large: Bool) {
+  var rng = random.new(seed)
+  unit: i128 = if is_large { 1_000_000_000_000_000_003 } else { 1 }
+  capacities = List.filled_by(2, _ => unit * (10 + rng.below(25)))
+  groups = List.filled_by(30, _ => List.filled_by(3, _ => Choice {
+    cost: unit * rng.below(6) + rng.below(3),
+    shares: capacities.map(_ => unit * rng.below(3)),
+  }))
+
+  expect solve(groups, capacities, i128.max_value())?.cost
+    == least_cost_by_table(groups, capacities)
+}
