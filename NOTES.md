@@ -19,3 +19,18 @@ SPEC.md leaves these open, so here is what was decided.
 5. No other plan would have done less damage.
 6. Every change names a limit that would be broken without it.
 7. If I follow the plan's steps, I get exactly the result that it describes.
+
+## Other rules
+- Between plans that lose the same, it prefers the one that drops less, where an earlier part counts
+  for more. Then come fewer steps, the item's own container, and the container that's listed first.
+  On a large item these ties may be settled otherwise, but the same call always gives the same plan.
+- If leaving out a change would break several limits, it names the one that the part's treatment
+  meets soonest, and then the one that's listed first.
+- If the item's container is listed twice, a move names a limit of the first entry.
+- Names may repeat, so plans and failures also give positions.
+- A merge needs at least one guest, and all its parts have to state the numbers that it adds.
+- A conversion or a merge doesn't apply if it would make a number that doesn't fit in an Int.
+- If every part is optional, the plan may drop them all, unless a limit asks for at least one.
+- Outputs are in the order of the item's parts, and a merged one takes its host's place.
+- If the work runs out after it's known that there's no plan, the failure is still `:cannot_carry`.
+  It may then miss some of the parts that can't be carried, or name a larger group than it had to.

@@ -1,2 +1,89 @@
 # refit
-Fits an item with several parts to what its recipient accepts. SPEC.md describes it.
+Fits an item with several parts, such as a mail with attachments or a film with tracks, to what its recipient accepts. You describe the parts, the recipient's containers, and the conversions and merges that you can make. It picks a container, decides whether to keep, convert, merge or drop each part so that the least is lost, and names the limit that forced each change. It only plans, and touches no data.
+
+Add it with `stet add DIR local/refit`, where DIR is this folder.
+
+```stet
+import local/refit { Container, Content, Conversion, Item, Limit, Part }
+
+fn main() {
+  photo = Content("image").with_text("format", "heic").with_number("bytes", 9_000_000)
+  clip = Content("video").with_number("bytes", 20_000_000)
+  item = Item {
+    container: "mail",
+    parts: [
+      Part { name: "photo", content: photo },  // A part is required unless you say otherwise.
+      Part { name: "clip", content: clip, need: :optional(30) },  // Dropping it loses 30.
+    ],
+  }
+
+  mailbox = Container {
+    name: "mail",
+    limits: [
+      Limit { name: "JPEG only", when: [:kind(["image"])], rule: :each([:one_of("format", ["jpeg"])]) },
+      Limit { name: "25 MB", rule: :total_at_most("bytes", 25_000_000) },
+    ],
+  }
+
+  images = [refit.Condition.kind(["image"])]
+  conversions = [
+    Conversion { name: "to JPEG", when: images, changes: [:text("format", "jpeg")], loss: 2 },
+    Conversion { name: "halve", when: images, changes: [:scale("bytes", 1, 2)], loss: 10 },
+  ]
+
+  plan = refit.plan(item, [mailbox], conversions)
+  for decision in plan.decisions {
+    match decision.treatment {
+      :keep => Console.print("keep {decision.part}")
+      :drop(limit) => Console.print("drop {decision.part}: {limit}")
+      :merge(merging) => Console.print("{merging.merge.name} {decision.part}")
+      :convert(steps) => for step in steps {
+        Console.print("{step.name} {decision.part}: {step.forced_by}")
+      }
+    }
+  }
+}
+```
+```text
+to JPEG photo: JPEG only
+halve photo: 25 MB
+keep clip
+```
+demo/main.stet is a longer example, with two containers and a merge.
+
+## What you describe
+The call is `refit.plan(item, containers, conversions, merges, options)`, and the last three may be left out. Kinds, properties and losses mean whatever you like. A property is text, which is compared exactly, or a whole number, so give a fraction in smaller units.
+
+| Type | What it says |
+|-|-|
+| `Condition` | A test of one part: `:kind`, `:one_of`, `:none_of`, `:number_in`, `:at_least`, `:at_most`, `:has` or `:lacks`. A list of them holds if they all do. Comparing a property that the part doesn't state is false. |
+| `Limit` | A rule for the parts that meet its `when`: `:each(conditions)`, `:at_most_parts(n)`, `:at_least_parts(n)` or `:total_at_most(property, n)`. |
+| `Container` | Its limits, and the `loss` of moving into it. It accepts whatever they don't rule out. To say "H.264 with AAC, or else HEVC with anything", list it twice with different limits. |
+| `Conversion` | Changes to a part that meets its `when`: `:kind`, `:text`, `:number`, `:cap`, `:scale` or `:remove`. Conversions are chained as needed, but one that scales is used at most once on a part. |
+| `Merge` | Folds guests into a host, as a zip or burned-in subtitles do. The result is the host with `changes` made to it, plus the guests' numbers for each property in `adds`. Parts may be converted before a merge, but its result is final. A plan uses each merge once at most, so list it twice to allow two zips. |
+
+A `Plan` has the container, whether and why the item moves there (`packaging`), a decision for each part, the `outputs` that the recipient would get, and the total `loss`.
+
+## When there's no plan
+| Failure | Meaning |
+|-|-|
+| `:cannot_carry(conflicts)` | Names each required part that can't be carried, or else a group that can't be carried together, with the limits in their way. It prints as `can't carry "sound" (mp4: AAC audio)`. |
+| `:no_container(obstacles)` | No part is required, but no container would accept the item even so. |
+| `:too_much_work(unfinished)` | The search used up `Options.most_work`, which by default is a few seconds' worth. `unfinished.best` may hold a plan that meets the limits, and only isn't known to lose the least. |
+
+In bench/, a film with 200 tracks or a mail with 100 attachments takes about a tenth of a second, and 1,000 attachments about a second. Beyond that, the time to find the reasons grows with the square of the parts, and `most_work` doesn't cover it. Two things can use up the work on a small item: packing more than about 20 parts tightly into several zips, and a dozen or more conversions that scale and can be chained in any order. For the second, set `Options.most_conversions`.
+
+## What's proved, and what isn't
+**Proved,** for every call that returns:
+- An item that's already acceptable gets a plan that keeps its container and every part as it is.
+- No plan has a drop for a required part.
+- `:cannot_carry` names at least one part, and only required ones. `:no_container` only happens if no part is required.
+
+**Checked on every call:** the outputs meet every limit of the plan's container. It's proved that the check can't be skipped, and that it follows the four rules above. What a single condition means is only tested.
+
+**Only tested,** mostly against a slow planner that tries everything on thousands of small items:
+- No other plan loses less, and there is a plan whenever one is possible.
+- Following the steps gives exactly the outputs, and every required part is in one of them.
+- Leaving out any change would break the limit that it names.
+- The parts that a failure names really can't be carried.
+- It doesn't panic.

@@ -16,8 +16,6 @@ import ./search/drafts { Draft, Job }
 import ./search/routes
 import ./search/search
 
-pub type Denominator = conversions.Denominator
-
 pub type Value = content.Value
 pub type Content = content.Content
 pub type Condition = content.Condition
@@ -33,6 +31,7 @@ pub type Container = limits.Container
 
 pub type Conversion = conversions.Conversion
 pub type Change = conversions.Change
+pub type Denominator = conversions.Denominator
 pub type Merge = merges.Merge
 
 pub type Plan = plans.Plan

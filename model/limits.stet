@@ -44,6 +44,7 @@ pub fn Limit.capacity(self) -> i128 {
   }
 }
 
+// The limit has to admit the part.
 pub fn Limit.share(self, content: Content) -> Int {
   if not @applies_to(content) { return 0 }
 
