@@ -65,9 +65,7 @@ pub fn plan(
   options: Options = Options {},
 ) -> Plan fails Failure {
   // An item that's already acceptable is left untouched.
-  claim if containers.any(container => is_at_home(item, container)) {
-    succeeds and is_unchanged(item, result)
-  }
+  claim if is_acceptable(item, containers) { succeeds and is_unchanged(item, result) }
 
   // A plan meets the limits and drops no required part, even one that's offered with a failure.
   claim if succeeds {
@@ -133,6 +131,14 @@ fn untouched(item: Item, container_position: Size) -> Plan {
       Output { content: item.parts[at].content, sources: [at] }
     }),
     loss: 0,
+  }
+}
+
+spec fn is_acceptable(item: Item, containers: [Container]) -> Bool {
+  any container in containers {
+    container.name == item.container and every limit in container.limits {
+      limits.holds(limit, item.parts.map(part => part.content))
+    }
   }
 }
 
