@@ -69,9 +69,9 @@ A `Plan` has the container, whether and why the item moves there (`packaging`), 
 |-|-|
 | `:cannot_carry(conflicts)` | Names each required part that can't be carried, or else a group that can't be carried together, with the limits in their way. It prints as `can't carry "sound" (mp4: AAC audio)`. |
 | `:no_container(obstacles)` | No part is required, but no container would accept the item even so. |
-| `:too_much_work(unfinished)` | The search used up `Options.most_work`, which by default is a few seconds' worth. `unfinished.best` may hold a plan that meets the limits, and only isn't known to lose the least. |
+| `:too_much_work(unfinished)` | The search used up `Options.most_work`, which by default is up to about ten seconds' worth. `unfinished.best` may hold a plan that meets the limits, and only isn't known to lose the least. |
 
-In bench/, a film with 200 tracks or a mail with 100 attachments takes about a tenth of a second, and 1,000 attachments about a second. Beyond that, the time to find the reasons grows with the square of the parts, and `most_work` doesn't cover it. Two things can use up the work on a small item: packing more than about 20 parts tightly into several zips, and a dozen or more conversions that scale and can be chained in any order. For the second, set `Options.most_conversions`.
+In bench/, a film with 200 tracks or a mail with 100 attachments takes about a tenth of a second, and 1,000 attachments about a second. Beyond that, the time to find the reasons grows with the square of the parts, and `most_work` doesn't cover it. Three things can use up the work on a small item: packing more than about 20 parts tightly into several zips, more than a dozen merges that all apply, and more than a dozen conversions that scale and can be chained in any order. For the last, set `Options.most_conversions`.
 
 ## What's proved, and what isn't
 **Proved,** for every call that returns:

@@ -51,8 +51,8 @@ pub type Unfinished = failures.Unfinished
 pub data Options {
   // The longest chain of conversions that a part may go through.
   most_conversions: Size? = none,
-  // How much the search may do before it gives up. The default is a few seconds' worth, and takes
-  // at most about a gigabyte.
+  // How much the search may do before it gives up. The default is up to about ten seconds'
+  // worth, and a gigabyte or two of memory.
   most_work: Size = 5_000_000_000,
 }
 

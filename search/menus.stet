@@ -25,7 +25,7 @@ pub fn menus_for(job: Job, container: Size, weights: Weights, edit budget: Budge
   for merge in 0..job.merges.size {
     without_merge = combinations.size
     for slot in slots_for(job, job.containers[container], merge, edit budget) {
-      budget.spend(without_merge * list_work)
+      budget.spend(without_merge * (list_work + 16 * job.merges.size))
       for at in 0..without_merge { combinations.push(combinations[at] + [slots.size]) }
       slots.push(slot)
     }
