@@ -69,7 +69,9 @@ fn Menu.of(
       first_row += slot.capacities.size
     }
 
-    budget.spend((group.size + 1) * (list_work + 16 * capacities.size))
+    // The knapsack keeps a copy of each choice, and a few more lists of the same size for the
+    // group.
+    budget.spend((2 * group.size + 4) * (list_work + 16 * capacities.size))
     assignments.push(offered)
     groups.push(group)
   }
