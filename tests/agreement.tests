@@ -2,25 +2,71 @@
 
 import refit { Conflict, Plan, Step }
 import ./slow_model { Fate, World, is_met, parts_ending }
-import ./worlds { random_world }
+import ./worlds { Numbers, planned, random_world }
 
-test "it agrees with the slow model on generated problems" (seed: u64) {
-  check(random_world(seed, most_parts: 4))
+const fixed_seeds = 3500
+
+test "it agrees with the slow model on generated problems" (seed: u64, numbers: Numbers) {
+  check(random_world(seed, most_parts: 4, numbers))
 }
 
 test "it agrees with the slow model on a fixed run of small problems" {
-  for seed in 0..2000 { check(random_world(u64(seed), most_parts: 3)) }
+  numbers = each(Numbers.all)
+  for seed in 0..fixed_seeds { check(random_world(u64(seed), most_parts: 3, numbers)) }
+}
+
+// If the problems were all easy, or all hopeless, agreeing on them would show little.
+test "the fixed run has each kind of answer at least ten times" {
+  numbers = each(Numbers.all)
+  var counts = Map<Answer, Int>()
+  for seed in 0..fixed_seeds {
+    for answer in answers(random_world(u64(seed), most_parts: 3, numbers)) {
+      counts.increment(answer)
+    }
+  }
+
+  expect Answer.all.filter(answer => (counts.get(answer) else 0) < 10) == []
+}
+
+type Answer =
+  | untouched
+  | moved
+  | dropped
+  | converted
+  | chained
+  | merged
+  | converted_and_merged
+  | hopeless
+  | clash
+  | no_container
+
+fn answers(world: World) -> List<Answer> {
+  plan = planned(world) catch e {
+    :cannot_carry(conflicts) = e else return [:no_container]
+    return [if conflicts[0].parts.size == 1 { :hopeless } else { :clash }]
+  }
+
+  if plan.is_untouched() { return [:untouched] }
+
+  var found = plan.decisions.filter_map(decision => match decision.treatment {
+    :drop(_) => some(Answer.dropped)
+    :convert(steps) => some(if steps.size == 1 { Answer.converted } else { :chained })
+    :merge(merging) => {
+      some(if merging.conversions.is_empty() { Answer.merged } else { :converted_and_merged })
+    }
+    :keep => none
+  })
+
+  if plan.packaging is :moved(_) { found.push(:moved) }
+  found
 }
 
 test "whenever the work runs out, what it returns still keeps the rules" {
   var offered = 0
-  for seed in 0..300 {
+  for seed in 0..500 {
     world = random_world(u64(seed), most_parts: 8)
     for doublings in 0..14 {
-      options = refit.Options { most_work: 500 << doublings }
-      plan = refit.plan(
-        world.item, world.containers, world.conversions, world.merges, options,
-      ) catch e {
+      plan = planned(world, most_work: 500 << doublings) catch e {
         if e is :too_much_work(unfinished) and unfinished.best is some(best) {
           check_plan(world, best)
           offered += 1
@@ -37,7 +83,7 @@ test "whenever the work runs out, what it returns still keeps the rules" {
 }
 
 fn check(world: World) {
-  plan = refit.plan(world.item, world.containers, world.conversions, world.merges) catch e {
+  plan = planned(world) catch e {
     expect world.best_score() is none
     match e {
       :cannot_carry(conflicts) => check_conflicts(world, conflicts)

@@ -2,17 +2,17 @@
 
 import refit { Item, Part, Plan }
 import ./slow_model { World }
-import ./worlds { random_world }
+import ./worlds { Numbers, planned, random_world }
 
 fn plan_for(world: World) -> Plan? {
-  refit.plan(world.item, world.containers, world.conversions, world.merges) catch e {
+  planned(world) catch e {
     expect e is not :too_much_work(_)
     none
   }
 }
 
-test "every required part is in exactly one output" (seed: u64) {
-  world = random_world(seed, most_parts: 10)
+test "every required part is in exactly one output" (seed: u64, numbers: Numbers) {
+  world = random_world(seed, most_parts: 10, numbers)
   plan = plan_for(world) else return
   sources = plan.outputs.flat_map(output => output.sources)
   for position, part in world.item.parts {
@@ -20,17 +20,18 @@ test "every required part is in exactly one output" (seed: u64) {
   }
 }
 
-test "a plan's result is left untouched if it's sent again" (seed: u64) {
-  world = random_world(seed, most_parts: 10)
+test "a plan's result is left untouched if it's sent again" (seed: u64, numbers: Numbers) {
+  world = random_world(seed, most_parts: 10, numbers)
   plan = plan_for(world) else return
   parts = plan.contents().map(content => Part { name: "part", content })
   again = plan_for(World { ..world, item: Item { container: plan.container, parts } })
   expect again is some(second) and second.is_untouched()
 }
 
-test "the order of the lists doesn't change the loss" (seed: u64) {
-  world = random_world(seed, most_parts: 10)
+test "the order of the lists doesn't change the loss" (seed: u64, numbers: Numbers) {
+  world = random_world(seed, most_parts: 10, numbers)
   mirrored = World {
+    ..world,
     item: Item { ..world.item, parts: world.item.parts.reversed() },
     containers: world.containers.reversed(),
     conversions: world.conversions.reversed(),
@@ -40,8 +41,8 @@ test "the order of the lists doesn't change the loss" (seed: u64) {
   expect plan_for(mirrored)?.loss == plan_for(world)?.loss
 }
 
-test "a recipient with one limit fewer never gets a worse plan" (seed: u64) {
-  var world = random_world(seed, most_parts: 10)
+test "a recipient with one limit fewer never gets a worse plan" (seed: u64, numbers: Numbers) {
+  var world = random_world(seed, most_parts: 10, numbers)
   strict = plan_for(world) else return
   _ = world.containers[strict.container_position].limits.pop()
   expect plan_for(world) is some(lenient) and lenient.loss <= strict.loss

@@ -8,6 +8,7 @@ pub data World {
   containers: List<Container>,
   conversions: List<Conversion>,
   merges: List<Merge>,
+  most_conversions: Size? = none,
 }
 
 pub type Ending = alone | dropped | host(Size) | guest(Size)
@@ -45,12 +46,13 @@ pub fn is_met(limit: Limit, contents: [Content]) -> Bool {
     :at_most_parts(most) => bound.size <= most
     :total_at_most(name, most) => {
       amounts = bound.filter_map(content => number(content, name))
-      amounts.size == bound.size and amounts.sum() <= most
+      amounts.size == bound.size and amounts.sum(amount => i128(amount)) <= most
     }
   }
 }
 
-fn changed(take content: Content, changes: [Change]) -> Content {
+// Returns none if a number wouldn't fit in an Int.
+fn changed(take content: Content, changes: [Change]) -> Content? {
   for change in changes {
     match change {
       :kind(kind) => content.kind = kind
@@ -61,7 +63,8 @@ fn changed(take content: Content, changes: [Change]) -> Content {
         content.properties[name] = Value.number(most)
       }
       :scale(name, times, over) => if number(content, name) is some(n) {
-        content.properties[name] = Value.number((n * times).ceil_div(over))
+        rounded_up = (i128(n) * times + over - 1).floor_div(over)
+        content.properties[name] = Value.number(try Int.of(rounded_up))
       }
     }
   }
@@ -71,12 +74,14 @@ fn changed(take content: Content, changes: [Change]) -> Content {
 
 // Returns none if the chain isn't allowed.
 fn World.converted(self, part: Size, chain: [Size]) -> Content? {
+  if @most_conversions is some(most) and chain.size > most { return none }
+
   var content = @item.parts[part].content
   for at, position in chain {
     conversion = @conversions[position]
     scales = conversion.changes.any(change => change is :scale(_, _, _))
     if not meets(content, conversion.when) or (scales and chain[..at].has(position)) { return none }
-    content = changed(content, conversion.changes)
+    content = try changed(content, conversion.changes)
   }
 
   content
@@ -88,11 +93,11 @@ fn merged(merge: Merge, host: Content, guests: [Content]) -> Content? {
     return none
   }
 
-  var content = changed(host, merge.changes)
+  var content = try changed(host, merge.changes)
   for name in merge.adds {
-    var sum = try number(content, name)
+    var sum = i128(try number(content, name))
     for guest in guests { sum += try number(guest, name) }
-    content.properties[name] = Value.number(sum)
+    content.properties[name] = Value.number(try Int.of(sum))
   }
 
   content

@@ -1,102 +1,190 @@
 // Makes small random problems. They draw on few names and numbers, so that their rules overlap.
 
 import random { Rng }
-import refit { Change, Condition, Container, Content, Conversion, Item, Limit, Merge, Part, Rule }
+import refit {
+  Change, Condition, Container, Content, Conversion, Item, Limit, Merge, Options, Part, Plan, Rule,
+}
 import ./slow_model { World }
 
-pub fn random_world(seed: u64, most_parts: Size) -> World {
-  var rng = random.new(seed)
-  World {
+// Small numbers often tie. Large ones are near ties that a float can't tell apart, and extreme ones
+// are at the ends of their types, where sums and products overflow.
+pub type Numbers = small | large | extreme
+
+type Dice { rng: Rng, numbers: Numbers }
+
+pub fn random_world(seed: u64, most_parts: Size, numbers: Numbers = :small) -> World {
+  var dice = Dice { rng: random.new(seed), numbers }
+  var world = World {
     item: Item {
-      container: one_of(edit rng, ["box", "bag", "tin"]),
-      parts: List.filled_by(1 + rng.below(most_parts), _ => part(edit rng)),
+      container: dice.one_of(["box", "bag", "tin"]),
+      parts: List.filled_by(dice.seldom_zero(most_parts), _ => dice.part()),
     },
-    containers: List.filled_by(1 + rng.below(2), _ => container(edit rng)),
-    conversions: List.filled_by(rng.below(4), _ => Conversion {
-      name: "conversion",
-      when: conditions(edit rng),
-      changes: List.filled_by(1 + rng.below(2), _ => change(edit rng)),
-      loss: loss(edit rng),
-    }),
-    merges: List.filled_by(rng.below(3), _ => merge(edit rng)),
+    containers: List.filled_by(dice.seldom_zero(3), _ => dice.container()),
+    conversions: List.filled_by(dice.below(4), _ => dice.conversion()),
+    merges: List.filled_by(dice.below(3), _ => dice.merge()),
+    most_conversions: if dice.below(3) == 0 { dice.below(3) } else { none },
+  }
+
+  if dice.below(3) == 0 { dice.crowd(edit world) }
+  world
+}
+
+// Puts a problem to the package.
+pub fn planned(world: World, most_work: Size = Options {}.most_work) -> Plan {
+  options = Options { most_conversions: world.most_conversions, most_work }
+  refit.plan(world.item, world.containers, world.conversions, world.merges, options)
+}
+
+// Rules that are drawn apart hardly ever call for a chain of conversions, or for a conversion
+// before a merge. So this makes room scarce, and the conversions and merges fit to save it.
+fn Dice.crowd(edit self, edit world: World) {
+  for edit part in world.item.parts {
+    part.content.properties["bytes"] = :number(@amount(4, 9))
+    if @below(2) == 0 { part.need = :required }
+  }
+
+  for edit container in world.containers {
+    container.limits.truncate(@below(2))
+    container.limits.extend([
+      Limit { name: "count", rule: :at_most_parts(1 + @below(3)) },
+      Limit { name: "size", rule: :each([:at_most("bytes", @amount(2, 9))]) },
+    ])
+  }
+
+  while world.conversions.size < 2 { world.conversions.push(@conversion()) }
+  for edit conversion in world.conversions {
+    conversion.when.truncate(@below(2))
+    conversion.changes.truncate(@below(2))
+    conversion.changes.push(:scale("bytes", 2 + @below(2), 5))
+  }
+
+  for edit merge in world.merges {
+    merge = Merge { ..merge, host: [], guests: [], adds: ["bytes"] }
+  }
+
+  if world.merges.size == 2 and @below(2) == 0 { world.merges[1] = world.merges[0] }
+}
+
+fn Dice.below(edit self, count: Size) -> Size { @rng.below(count) }
+fn Dice.one_of(edit self, texts: [Text]) -> Text { texts[@below(texts.size)] }
+
+fn Dice.seldom_zero(edit self, most: Size) -> Size {
+  if @below(25) == 0 { 0 } else { 1 + @below(most) }
+}
+
+// Names differ often enough to show a mix-up, but they also repeat.
+fn Dice.name(edit self, noun: Str) -> Text { "{noun} {@below(6)}" }
+fn Dice.kind(edit self) -> Text { @one_of(["image", "text"]) }
+fn Dice.format(edit self) -> Text { @one_of(["a", "b", "c"]) }
+fn Dice.measure(edit self) -> Text { @one_of(["bytes", "bytes", "pages"]) }
+
+// Returns a number that stands for one from `least` to `most`.
+fn Dice.amount(edit self, least: Int = -1, most: Int = 9) -> Int {
+  small = least + @below(most - least + 1)
+  match @numbers {
+    :small => small
+    :large => small * 100_000_000_000_000_000 + @below(3) - 1
+    :extreme => match @below(6) {
+      0 => Int.min_value() + @below(2)
+      1 | 2 => Int.max_value() - @below(2)
+      3 => Int.max_value() / 2 + @below(2)
+      else => small
+    }
   }
 }
 
-fn one_of(edit rng: Rng, texts: [Text]) -> Text { texts[rng.below(texts.size)] }
-fn kind(edit rng: Rng) -> Text { one_of(edit rng, ["image", "text"]) }
-fn format(edit rng: Rng) -> Text { one_of(edit rng, ["a", "b", "c"]) }
-fn measure(edit rng: Rng) -> Text { one_of(edit rng, ["bytes", "bytes", "pages"]) }
-fn amount(edit rng: Rng) -> Int { rng.below(11) - 1 }
-fn loss(edit rng: Rng) -> u32 { u32(rng.below(4)) }
+// Returns a loss that stands for up to three of `step`.
+fn Dice.loss(edit self, step: Int = 1) -> u32 {
+  small = @below(4) * step
+  match @numbers {
+    :small => u32(small)
+    :large => u32(small * 400_000_000 + @below(2))
+    :extreme => u32(if @below(2) == 0 { small } else { Int(u32.max_value()) - small })
+  }
+}
 
-fn part(edit rng: Rng) -> Part {
-  var content = Content { kind: kind(edit rng) }
-  if rng.below(10) > 0 { content.properties["format"] = :text(format(edit rng)) }
-  if rng.below(10) > 0 { content.properties["bytes"] = :number(amount(edit rng)) }
-  if rng.below(10) > 0 { content.properties["pages"] = :number(amount(edit rng)) }
+fn Dice.part(edit self) -> Part {
+  var content = Content { kind: @kind() }
+  if @below(10) > 0 { content.properties["format"] = :text(@format()) }
+  if @below(10) > 0 { content.properties["bytes"] = :number(@amount()) }
+  if @below(10) > 0 { content.properties["pages"] = :number(@amount()) }
+
+  // Now and then, a property isn't of the type that the conditions expect.
+  if @below(40) == 0 { content.properties["format"] = :number(@amount()) }
+  if @below(40) == 0 { content.properties["bytes"] = :text(@format()) }
   Part {
-    name: "part",
+    name: @name("part"),
     content,
-    need: if rng.below(2) == 0 { :required } else { :optional(loss(edit rng) * 3) },
+    need: if @below(2) == 0 { :required } else { :optional(@loss(step: 3)) },
   }
 }
 
-fn condition(edit rng: Rng) -> Condition {
-  match rng.below(10) {
-    0 | 1 => :kind([kind(edit rng)])
-    2 => :one_of("format", [format(edit rng), format(edit rng)])
-    3 => :none_of("format", [format(edit rng)])
-    4 => :number_in(measure(edit rng), List.filled_by(4, _ => amount(edit rng)))
-    5 => :at_least(measure(edit rng), amount(edit rng))
-    6 => :has(measure(edit rng))
+fn Dice.condition(edit self) -> Condition {
+  match @below(10) {
+    0 | 1 => :kind([@kind()])
+    2 => :one_of("format", [@format(), @format()])
+    3 => :none_of("format", [@format()])
+    4 => :number_in(@measure(), List.filled_by(4, _ => @amount()))
+    5 => :at_least(@measure(), @amount())
+    6 => :has(@measure())
     7 => :lacks("format")
-    else => :at_most(measure(edit rng), amount(edit rng) + 3)
+    else => :at_most(@measure(), @amount(2, 12))
   }
 }
 
-fn conditions(edit rng: Rng) -> List<Condition> {
-  List.filled_by(rng.below(5) / 2, _ => condition(edit rng))
+fn Dice.conditions(edit self) -> List<Condition> {
+  List.filled_by(@below(5) / 2, _ => @condition())
 }
 
-fn rule(edit rng: Rng) -> Rule {
-  match rng.below(9) {
-    0 | 1 => :each([condition(edit rng)])
-    2 => :at_least_parts(rng.below(3))
-    3..=5 => :at_most_parts(1 + rng.below(2))
-    else => :total_at_most(measure(edit rng), rng.below(18))
+fn Dice.rule(edit self) -> Rule {
+  match @below(9) {
+    0 | 1 => :each([@condition()])
+    2 => :at_least_parts(@below(3))
+    3..=5 => :at_most_parts(@seldom_zero(2))
+    else => :total_at_most(@measure(), @amount(-1, 17))
   }
 }
 
-fn container(edit rng: Rng) -> Container {
+fn Dice.container(edit self) -> Container {
   Container {
-    name: one_of(edit rng, ["box", "bag"]),
-    limits: List.filled_by(1 + rng.below(4), at => {
-      Limit { name: "limit {at}", when: conditions(edit rng), rule: rule(edit rng) }
+    name: @one_of(["box", "bag"]),
+    limits: List.filled_by(@seldom_zero(4), at => {
+      Limit { name: "limit {at}", when: @conditions(), rule: @rule() }
     }),
-    loss: loss(edit rng),
+    loss: @loss(),
   }
 }
 
-fn change(edit rng: Rng) -> Change {
-  match rng.below(9) {
-    0 => :kind(kind(edit rng))
-    1 | 2 => :text("format", format(edit rng))
-    3 => :number(measure(edit rng), amount(edit rng))
-    4 => :cap(measure(edit rng), amount(edit rng))
-    5 => :remove(one_of(edit rng, ["format", "pages"]))
-    else => :scale(measure(edit rng), 1 + rng.below(3), 2 + rng.below(2))
+fn Dice.change(edit self) -> Change {
+  match @below(10) {
+    0 => :kind(@kind())
+    1 | 2 => :text("format", @format())
+    3 => :number(@measure(), @amount())
+    4 => :cap(@measure(), @amount())
+    5 => :remove(@one_of(["format", "pages"]))
+    6 => :scale(@measure(), @amount(), max(1, @amount()))
+    else => :scale(@measure(), 1 + @below(3), 2 + @below(2))
   }
 }
 
-fn merge(edit rng: Rng) -> Merge {
+fn Dice.conversion(edit self) -> Conversion {
+  Conversion {
+    name: @name("conversion"),
+    when: @conditions(),
+    changes: List.filled_by(@seldom_zero(2), _ => @change()),
+    loss: @loss(),
+  }
+}
+
+fn Dice.merge(edit self) -> Merge {
   Merge {
-    name: "merge",
-    host: conditions(edit rng),
-    guests: conditions(edit rng),
-    changes: List.filled_by(rng.below(2), _ => change(edit rng)),
-    adds: [Text("bytes"), "pages"].filter(_ => rng.below(3) > 0),
-    most_guests: if rng.below(3) == 0 { rng.below(3) } else { none },
-    loss: loss(edit rng),
-    loss_per_guest: loss(edit rng) / 2,
+    name: @name("merge"),
+    host: @conditions(),
+    guests: @conditions(),
+    changes: List.filled_by(@below(2), _ => @change()),
+    adds: [Text("bytes"), "pages"].filter(_ => @below(3) > 0),
+    most_guests: if @below(3) == 0 { @below(3) } else { none },
+    loss: @loss(),
+    loss_per_guest: @loss() / 2,
   }
 }
