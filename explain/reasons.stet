@@ -59,12 +59,13 @@ fn reasons_for(job: Job, draft: Draft, part: Size) -> List<Text> {
     (copy draft).cut_short(job, part, kept).broken_limits(job)
   })
 
-  List.filled_by(stages.size, at => soonest_met(stages[at], stages[at + 1..]))
+  limits = job.containers[draft.container].limits
+  List.filled_by(stages.size, at => limits[soonest_met(stages[at], stages[at + 1..])].name)
 }
 
 // Of the limits that are broken before a change, picks one that the change meets, or else the one
 // that it leads to meeting the soonest.
-fn soonest_met(broken: [Text], later_stages: [List<Text>]) -> Text {
+fn soonest_met(broken: [Size], later_stages: [List<Size>]) -> Size {
   soonest = broken.min_by(limit => {
     later_stages.find_where(still_broken => not still_broken.has(limit)) else later_stages.size
   })

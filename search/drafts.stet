@@ -102,8 +102,11 @@ pub fn Draft.is_acceptable(self, job: Job) -> Bool {
   job.containers[@container].accepts(@contents(job))
 }
 
-pub fn Draft.broken_limits(self, job: Job) -> List<Text> {
-  job.containers[@container].broken_limits(@contents(job))
+// Returns the positions of the limits that the draft breaks, since their names may repeat.
+pub fn Draft.broken_limits(self, job: Job) -> List<Size> {
+  limits = job.containers[@container].limits
+  contents = @contents(job)
+  List.filled_by(limits.size, at => Size(at)).filter(at => not limits[at].is_met_by(contents))
 }
 
 // Returns the draft with just the first `kept` of a part's changes, which has to leave one out. A

@@ -1,6 +1,6 @@
 // Compares the package with the slow model.
 
-import refit { Conflict, Plan, Step }
+import refit { Conflict, Container, Content, Limit, Obstacle, Plan, Step }
 import ./slow_model { Fate, World, is_met, parts_ending }
 import ./worlds { Numbers, planned, random_world }
 
@@ -65,17 +65,27 @@ test "whenever the work runs out, what it returns still keeps the rules" {
   var offered = 0
   for seed in 0..500 {
     world = random_world(u64(seed), most_parts: 8)
+    least_loss = some(planned(world).loss) catch _ { none }
     for doublings in 0..14 {
       plan = planned(world, most_work: 500 << doublings) catch e {
+        if e is not :too_much_work(_) { expect least_loss is none }
         if e is :too_much_work(unfinished) and unfinished.best is some(best) {
           check_plan(world, best)
           offered += 1
+        }
+
+        if e is :cannot_carry(conflicts) {
+          for conflict in conflicts {
+            check_names(world, conflict)
+            expect planned(requiring(world, blamed(conflict))) fails :cannot_carry(_)
+          }
         }
 
         continue
       }
 
       check_plan(world, plan)
+      expect plan.loss == least_loss
     }
   }
 
@@ -87,7 +97,10 @@ fn check(world: World) {
     expect world.best_score() is none
     match e {
       :cannot_carry(conflicts) => check_conflicts(world, conflicts)
-      :no_container(_) => expect world.item.parts.all(part => part.need is :optional(_))
+      :no_container(obstacles) => {
+        expect world.item.parts.all(part => part.need is :optional(_))
+        expect obstacles == obstacles_to(world, [])
+      }
       :too_much_work(_) => panic("a small problem needs little work")
     }
 
@@ -104,7 +117,7 @@ fn check_plan(world: World, plan: Plan) {
   fates = fates_of(plan)
   container = world.containers[plan.container_position]
   contents = plan.outputs.map(output => output.content)
-  expect plan.container == container.name
+  expect plan.container == container.name and fates.size == world.item.parts.size
   expect world.outcome(fates) == contents
   expect container.limits.all(limit => is_met(limit, contents))
   expect plan.loss == world.score(plan.container_position, fates).loss
@@ -123,16 +136,11 @@ fn check_plan(world: World, plan: Plan) {
     :unsupported => expect own.is_empty()
     :moved(name) => {
       expect own.all(other => other.limits.any(limit => not is_met(limit, contents)))
-      expect own[0].limits.any(limit => limit.name == name and not is_met(limit, contents))
+      expect broken(own[0], contents).first()?.name == name
     }
   }
 
-  for part in 0..fates.size {
-    for kept, name in reasons(plan, part) {
-      without = world.outcome(left_out(world, fates, part, kept)) else panic("it can be left out")
-      expect container.limits.any(limit => limit.name == name and not is_met(limit, without))
-    }
-  }
+  for part in 0..fates.size { check_reasons(world, plan, fates, part) }
 }
 
 fn fates_of(plan: Plan) -> List<Fate> {
@@ -155,13 +163,46 @@ fn fates_of(plan: Plan) -> List<Fate> {
 
 fn positions(steps: [Step]) -> List<Size> { steps.map(step => step.position) }
 
-fn reasons(plan: Plan, part: Size) -> List<Text> {
+// Checks the name of a part and of each of its steps, and returns the reasons that they give.
+fn reasons(world: World, plan: Plan, part: Size) -> List<Text> {
+  expect plan.decisions[part].part == world.item.parts[part].name
   match plan.decisions[part].treatment {
     :keep => []
     :drop(limit) => [limit]
-    :convert(steps) => steps.map(step => step.forced_by)
-    :merge(merging) => (merging.conversions + [merging.merge]).map(step => step.forced_by)
+    :convert(steps) => {
+      expect not steps.is_empty()
+      conversion_reasons(world, steps)
+    }
+    :merge(merging) => {
+      expect merging.merge.name == world.merges[merging.merge.position].name
+      conversion_reasons(world, merging.conversions) + [merging.merge.forced_by]
+    }
   }
+}
+
+fn conversion_reasons(world: World, steps: [Step]) -> List<Text> {
+  expect steps.all(step => step.name == world.conversions[step.position].name)
+  steps.map(step => step.forced_by)
+}
+
+// Each change names a limit that's broken without it. Of those, it's the one that the part's
+// treatment meets soonest, and then the one that's listed first.
+fn check_reasons(world: World, plan: Plan, fates: [Fate], part: Size) {
+  given = reasons(world, plan, part)
+  stages = List.filled_by(given.size, kept => {
+    world.outcome(left_out(world, fates, part, kept)) else panic("it can be left out")
+  }) + [plan.outputs.map(output => output.content)]
+
+  for kept, name in given {
+    candidates = broken(world.containers[plan.container_position], stages[kept])
+    in_order_met =
+      stages[kept + 1..].flat_map(later => candidates.filter(limit => is_met(limit, later)))
+    expect in_order_met.first()?.name == name
+  }
+}
+
+fn broken(container: Container, contents: [Content]) -> List<Limit> {
+  container.limits.filter(limit => not is_met(limit, contents))
 }
 
 // Stops a part's treatment after `kept` changes, and undoes no more of a merge than that calls for.
@@ -197,16 +238,33 @@ fn check_conflicts(world: World, conflicts: [Conflict]) {
     expect named == hopeless
   }
 
-  for conflict in conflicts {
-    expect conflict.obstacles.size == world.containers.size
-    expect conflict.obstacles.all(obstacle => obstacle.limits.size > 0)
-  }
+  for conflict in conflicts { check_names(world, conflict) }
 }
 
-fn can_carry(take world: World, parts: [Size]) -> Bool {
+fn blamed(conflict: Conflict) -> List<Size> { conflict.parts.map(part => part.position) }
+
+fn check_names(world: World, conflict: Conflict) {
+  expect conflict.parts.all(part => part.name == world.item.parts[part.position].name)
+  expect conflict.obstacles == obstacles_to(world, blamed(conflict))
+  expect conflict.obstacles.all(obstacle => obstacle.limits.size > 0)
+}
+
+fn obstacles_to(world: World, parts: [Size]) -> List<Obstacle> {
+  contents = parts.map(part => world.item.parts[part].content)
+  world.containers.map(container => Obstacle {
+    container: container.name,
+    limits: broken(container, contents).map(limit => limit.name),
+  })
+}
+
+fn can_carry(world: World, parts: [Size]) -> Bool {
+  requiring(world, parts).best_score() is not none
+}
+
+fn requiring(take world: World, parts: [Size]) -> World {
   for position, edit part in world.item.parts {
     part.need = if parts.has(position) { :required } else { :optional(0) }
   }
 
-  world.best_score() is not none
+  world
 }

@@ -43,6 +43,19 @@ test "a step's reason is the limit that it meets, and not the first one that's b
   expect summary(plan) == ["hevc to h264 (video codec), downscale (width)"]
 }
 
+test "a step's reason is the limit that it meets, even if another of that name is still broken" {
+  width = Limit { name: "width", rule: :each([:at_most("width", 1920)]) }
+  limits = [
+    width,
+    Limit { ..width, name: "profile" },
+    Limit { ..codecs("video", ["h264"]), name: "profile" },
+  ]
+  item = mkv([required("picture", video("hevc", 3840))])
+  plan =
+    refit.plan(item, [Container { name: "mkv", limits }], [recode("hevc", "h264", 10), downscale()])
+  expect summary(plan) == ["hevc to h264 (profile), downscale (width)"]
+}
+
 test "a chain is taken over a direct conversion only if it loses less" {
   item = mkv([required("sound", audio("dts"))])
   chain: List<Conversion> = [recode("dts", "pcm", 0), recode("pcm", "aac", 3)]

@@ -46,8 +46,8 @@ fn Dice.crowd(edit self, edit world: World) {
   for edit container in world.containers {
     container.limits.truncate(@below(2))
     container.limits.extend([
-      Limit { name: "count", rule: :at_most_parts(1 + @below(3)) },
-      Limit { name: "size", rule: :each([:at_most("bytes", @amount(2, 9))]) },
+      Limit { name: @name("limit"), rule: :at_most_parts(1 + @below(3)) },
+      Limit { name: @name("limit"), rule: :each([:at_most("bytes", @amount(2, 9))]) },
     ])
   }
 
@@ -148,8 +148,8 @@ fn Dice.rule(edit self) -> Rule {
 fn Dice.container(edit self) -> Container {
   Container {
     name: @one_of(["box", "bag"]),
-    limits: List.filled_by(@seldom_zero(4), at => {
-      Limit { name: "limit {at}", when: @conditions(), rule: @rule() }
+    limits: List.filled_by(@seldom_zero(4), _ => {
+      Limit { name: @name("limit"), when: @conditions(), rule: @rule() }
     }),
     loss: @loss(),
   }
