@@ -3,7 +3,7 @@
 import random
 import refit { Container, Content, Conversion, Failure, Item, Limit, Merge, Options, Part }
 
-pub type Workload = film | album | mail | archives | overfull | chains
+pub type Workload = film | album | mail | archives | overfull | chains | photos
 
 data Problem {
   item: Item,
@@ -21,6 +21,7 @@ pub fn Workload.run(self, part_count: Size, options: Options = Options {}) -> Te
     :archives => archives(part_count)
     :overfull => overfull(part_count)
     :chains => chains(part_count)
+    :photos => photos(part_count)
   }
 
   plan = refit.plan(
@@ -175,6 +176,41 @@ fn chains(part_count: Size) -> Problem {
   }))
 
   problem
+}
+
+// Required photos that each have several ways to shrink, and that have to be packed into three
+// zips.
+fn photos(part_count: Size) -> Problem {
+  sizes = [21, 34, 47, 52, 63, 76, 81, 89]
+  parts = List.filled_by(part_count, at => Part {
+    name: "photo {at}",
+    content: Content("image").with_number("bytes", 100_000 * sizes[at % sizes.size]),
+  })
+
+  limits = [
+    Limit { name: "attachments", rule: :at_most_parts(3) },
+    Limit { name: "part size", rule: :each([:at_most("bytes", 4_000_000)]) },
+  ]
+
+  images = [refit.Condition.kind(["image"])]
+  Problem {
+    item: Item { container: "mail", parts },
+    containers: [Container { name: "mail", limits }],
+    conversions: [(70, 2), (50, 5), (30, 11), (25, 12)].map(((percent, loss)) => Conversion {
+      name: "to {percent}%",
+      when: images,
+      changes: [:scale("bytes", percent, 100)],
+      loss: u32(loss),
+    }),
+    merges: List.filled(3, Merge {
+      name: "zip",
+      host: images,
+      guests: images,
+      changes: [:kind("zip")],
+      adds: ["bytes"],
+      loss: 3,
+    }),
+  }
 }
 
 fn recode(from: [Text], to: Str, loss: u32) -> Conversion {

@@ -12,10 +12,21 @@ pub data Entry { assignment: Assignment, shares: List<i128>, slot_shares: List<i
 
 // One use of a merge, in one shape. Its capacities see to it that it gets one host, the right
 // number of guests, and sums that stay in their bands. `entries` has a list for each part.
-pub type Slot { pub readonly capacities: List<i128>, pub readonly entries: List<List<Entry>> }
+pub type Slot {
+  merge: Size,
+  shape: Shape,
+  pub readonly capacities: List<i128>,
+  pub readonly entries: List<List<Entry>>,
+}
   claim every entries in @entries {
     every entry in entries { entry.assignment.role is not :dropped }
   }
+
+// Whether the slots offer the same, so that their parts could trade places.
+pub fn Slot.is_twin_of(self, other: Slot, job: Job) -> Bool {
+  merge = job.merges[@merge]
+  @shape == other.shape and merge == Merge { ..job.merges[other.merge], name: merge.name }
+}
 
 // Returns the entries in which a part isn't merged.
 pub fn lone_entries(job: Job, container: Container, part: Size) -> List<Entry> {
@@ -83,7 +94,12 @@ fn guest_slot(job: Job, position: Size, shape: Shape) -> Slot {
     guests
   })
 
-  Slot { capacities: slot_capacities(shape, merge.most_guests else job.item.parts.size), entries }
+  Slot {
+    merge: position,
+    shape,
+    capacities: slot_capacities(shape, merge.most_guests else job.item.parts.size),
+    entries,
+  }
 }
 
 // The host stands for the merged part, apart from what its guests add to the totals.

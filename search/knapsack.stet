@@ -14,6 +14,10 @@ pub data Solution { cost: i128, picks: List<Size> }
 // none.
 pub data Sweep { solution: Solution?, is_exhaustive: Bool }
 
+// Two runs of `size` capacities that can trade places, as those of two identical zips can. Whatever
+// choice a group has for one run, it has for the other at the same cost.
+pub data Twins { first: Size, second: Size, size: Size }
+
 // The least and the most that some groups can add up to.
 type Range { least_cost: i128, least_shares: List<i128>, most_shares: List<i128> }
 
@@ -21,7 +25,12 @@ type Range { least_cost: i128, least_shares: List<i128>, most_shares: List<i128>
 type Group { position: Size, choices: List<Choice>, choice_positions: List<Size> }
 
 // `remaining[i]` covers the groups from i on.
-pub type Knapsack { groups: List<Group>, capacities: List<i128>, remaining: List<Range> }
+pub type Knapsack {
+  groups: List<Group>,
+  capacities: List<i128>,
+  remaining: List<Range>,
+  twins: List<Twins>,
+}
 
 // The pick that led to a state, and the state in the layer before that it was made from.
 type Link { parent: Size, pick: Size }
@@ -30,8 +39,17 @@ type Link { parent: Size, pick: Size }
 // from here costs less than `bound`.
 type State { cost: i128, bound: F64, room: List<i128>, link: Link }
 
+// What states are compared by. Each pair of twins has its room in order, so that states which only
+// differ in which twin holds what are alike.
+type Standing { cost: i128, room: List<i128> }
+
 // Returns none if a group has no choices.
-pub fn Knapsack.of(groups: [List<Choice>], capacities: [i128], edit budget: Budget) -> Knapsack? {
+pub fn Knapsack.of(
+  groups: [List<Choice>],
+  capacities: [i128],
+  edit budget: Budget,
+  twins: [Twins] = [],
+) -> Knapsack? {
   if groups.any(group => group.is_empty()) { return none }
 
   // A capacity that can't be exceeded would only keep choices from being ruled out.
@@ -50,6 +68,16 @@ pub fn Knapsack.of(groups: [List<Choice>], capacities: [i128], edit budget: Budg
     remaining: remaining_ranges(ordered, binding.size),
     groups: ordered,
     capacities: binding.map(row => capacities[row]),
+    twins: twins.map(pair => pair.among(binding)),
+  }
+}
+
+// Returns where the twins are once just the given rows are kept.
+fn Twins.among(self, rows: [Size]) -> Twins {
+  Twins {
+    first: rows.count(row => row < @first),
+    second: rows.count(row => row < @second),
+    size: rows.count(row => @first <= row < @first + @size),
   }
 }
 
@@ -116,8 +144,10 @@ pub fn Knapsack.sweep(self, width: Size, ceiling: i128, edit budget: Budget) -> 
     var next = @successors(states, at, prices, cutoff)
     next.sort_by(state => state.bound)
     states.clear()
+    var standings = List<Standing>()
     for state in take next {
-      rival = states.find_last_where(other => is_as_good(other, state))
+      standing = @standing(state)
+      rival = standings.find_last_where(other => is_as_good(other, standing))
       budget.spend(states.size - (rival else 0))
       if rival is not none { continue }
       if states.size == width {
@@ -126,6 +156,7 @@ pub fn Knapsack.sweep(self, width: Size, ceiling: i128, edit budget: Budget) -> 
       }
 
       states.push(state)
+      standings.push(standing)
     }
 
     layers.push(states.map(state => state.link))
@@ -167,7 +198,17 @@ fn Knapsack.successors(
   next
 }
 
-fn is_as_good(a: State, b: State) -> Bool { a.cost <= b.cost and is_within(b.room, a.room) }
+fn Knapsack.standing(self, state: State) -> Standing {
+  var room = state.room
+  for pair in @twins {
+    if room[pair.first..][..pair.size] <= room[pair.second..][..pair.size] { continue }
+    for row in 0..pair.size { room.swap(pair.first + row, pair.second + row) }
+  }
+
+  Standing { cost: state.cost, room }
+}
+
+fn is_as_good(a: Standing, b: Standing) -> Bool { a.cost <= b.cost and is_within(b.room, a.room) }
 
 fn Knapsack.trace_back(self, layers: [List<Link>], last: Size) -> List<Size> {
   var picks = List.filled(@groups.size, Size(0)), state = last

@@ -3,7 +3,7 @@
 import ./budget { Budget, list_work }
 import ./drafts { Assignment, Draft, Job }
 import ./entries { Entry, Slot, lone_entries, slots_for }
-import ./knapsack { Choice, Knapsack }
+import ./knapsack { Choice, Knapsack, Twins }
 import ./weights { Weights }
 
 // The problem for one container and one set of merges. The knapsack's groups are the parts, and
@@ -76,7 +76,23 @@ fn Menu.of(
     groups.push(group)
   }
 
-  Menu { container, assignments, knapsack: try Knapsack.of(groups, capacities, edit budget) }
+  knapsack = try Knapsack.of(groups, capacities, edit budget, twins(job, slots, limits.size))
+  Menu { container, assignments, knapsack }
+}
+
+// The slots have their capacities one after another, from `first_row` on.
+fn twins(job: Job, slots: [Slot], first_row: Size) -> List<Twins> {
+  starts =
+    List.filled_by(slots.size, at => first_row + slots[..at].sum(slot => slot.capacities.size))
+  var pairs = List<Twins>()
+  for at, slot in slots {
+    for later in at + 1..slots.size {
+      if not slot.is_twin_of(slots[later], job) { continue }
+      pairs.push(Twins { first: starts[at], second: starts[later], size: slot.capacities.size })
+    }
+  }
+
+  pairs
 }
 
 // The entry's slot has its capacities from `first_row` on, and it takes nothing of the other

@@ -25,6 +25,7 @@ fn main() -> u8 {
     ends_with(:mail, 1000, "loss 4030"),
     ends_with(:chains, 100, "loss 399"),
     ends_with(:overfull, 100, "can't carry 50 parts"),
+    ends_with(:photos, 8, "loss 87"),
     ends_with(:archives, 18, "loss 56"),
     ends_with(:archives, 25, "too much work, with a plan of loss 107", Options {
       most_work: 300_000_000,
