@@ -97,3 +97,41 @@ test "it agrees with a table on thirty groups, in any units" (seed: u64, is_larg
   expect solve(groups, capacities, i128.max_value())?.cost
     == least_cost_by_table(groups, capacities)
 }
+
+// The first row never binds, and nor does the middle one of each bin's three.
+const three_bins = [
+  Twins { first: 1, second: 4, size: 3 },
+  Twins { first: 1, second: 7, size: 3 },
+  Twins { first: 4, second: 7, size: 3 },
+]
+
+fn any_bin_or_leave(weight: i128, bulk: i128, cost_to_leave: i128) -> List<Choice> {
+  nothing = List.filled(10, i128(0))
+  packed = List.filled_by(3, bin => {
+    var shares = nothing
+    shares[1 + 3 * bin] = weight
+    shares[3 + 3 * bin] = bulk
+    Choice { cost: 0, shares }
+  })
+
+  packed + [Choice { cost: cost_to_leave, shares: nothing }]
+}
+
+test "twins trade all of their room or none of it, even once some rows are left out" {
+  var budget = plenty
+  groups = List.filled(2, any_bin_or_leave(6, 6, 1))
+  knapsack = Knapsack.of(groups, List.filled(10, i128(9)), edit budget, three_bins)
+    else panic("no group is empty")
+  state = State { cost: 0, bound: 0.0, room: [9, 1, 8, 3, 7, 2], link: Link { parent: 0, pick: 0 } }
+  expect knapsack.standing(state).room == [7, 2, 8, 3, 9, 1]
+}
+
+test "it agrees with trying every combination when there are twins" (seed: u64) {
+  var rng = random.new(seed), budget = plenty
+  capacities = List.filled(10, i128(9))
+  groups = List.filled_by(7, _ => any_bin_or_leave(rng.below(9), rng.below(9), rng.below(20)))
+  knapsack =
+    Knapsack.of(groups, capacities, edit budget, three_bins) else panic("no group is empty")
+  expect knapsack.sweep(100_000, no_ceiling, edit budget).solution?.cost
+    == least_cost_by_trying_all(groups, capacities)
+}
