@@ -5,16 +5,15 @@ import refit { Container, Content, Conversion, Failure, Item, Limit, Merge, Opti
 
 pub type Workload = film | album | mail | archives | overfull | chains | photos
 
-data Problem {
+pub data Problem {
   item: Item,
   containers: List<Container>,
   conversions: List<Conversion> = [],
   merges: List<Merge> = [],
 }
 
-// Plans the item, and says in a few words how that ended.
-pub fn Workload.run(self, part_count: Size, options: Options = Options {}) -> Text {
-  problem = match self {
+pub fn Workload.problem(self, part_count: Size) -> Problem {
+  match self {
     :film => film(part_count)
     :album => album(part_count)
     :mail => mail(part_count)
@@ -23,13 +22,15 @@ pub fn Workload.run(self, part_count: Size, options: Options = Options {}) -> Te
     :chains => chains(part_count)
     :photos => photos(part_count)
   }
+}
 
-  plan = refit.plan(
-    problem.item, problem.containers, problem.conversions, problem.merges, options,
-  ) catch e {
-    return describe(e)
-  }
+pub fn Problem.plan(self, options: Options = Options {}) -> refit.Plan {
+  refit.plan(@item, @containers, @conversions, @merges, options)
+}
 
+// Plans the item, and says in a few words how that ended.
+pub fn Workload.run(self, part_count: Size, options: Options = Options {}) -> Text {
+  plan = @problem(part_count).plan(options) catch e { return describe(e) }
   "loss {plan.loss}"
 }
 
