@@ -2,6 +2,7 @@
 
 import refit { Options }
 import ../bench/workloads { Workload }
+import ./floors/archives
 import ./floors/tables
 
 fn ends_with(
@@ -28,6 +29,36 @@ fn loses_least(workload: Workload, part_count: Size, loss: Int) -> Bool {
   ends_with(workload, part_count, "loss {loss}") and floor == loss
 }
 
+fn zips_lose_least(part_count: Size, loss: Int) -> Bool {
+  problem = Workload.archives.problem(part_count)
+  is_floor = archives.might_lose(problem, loss) and not archives.might_lose(problem, loss - 1)
+  if not is_floor { Log.line("archives {part_count}: the floor isn't {loss}") }
+  ends_with(:archives, part_count, "loss {loss}") and is_floor
+}
+
+// One zip can hold any of these parts, so they can be carried just if their smallest forms fit.
+fn blames_just_enough(part_count: Size) -> Bool {
+  problem = Workload.overfull.problem(part_count)
+  (property, room) = tables.total_limit(problem.containers[0])
+  _ = problem.plan() catch e {
+    :cannot_carry([conflict]) = e else panic("the parts only fail together")
+    sizes = conflict.parts.filter_map(part => {
+      forms = tables.forms(problem.item.parts[part.position].content, problem.conversions)
+      forms.map(form => tables.stated(form.content, property)).min()
+    })
+
+    excess = sizes.sum() - room
+    is_right = excess > 0 and sizes.all(size => size >= excess)
+    if not is_right {
+      Log.line("overfull {part_count}: {sizes} are over by {excess}")
+    }
+
+    return is_right
+  }
+
+  false
+}
+
 fn main() -> u8 {
   results = [
     loses_least(:film, 1000, 15183),
@@ -35,8 +66,11 @@ fn main() -> u8 {
     loses_least(:mail, 1000, 4030),
     loses_least(:chains, 100, 399),
     ends_with(:overfull, 100, "can't carry 50 parts"),
+    blames_just_enough(100),
     ends_with(:photos, 8, "loss 87"),  // tests/packing.tests works this one out.
-    ends_with(:archives, 18, "loss 56"),
+    zips_lose_least(18, 56),
+    zips_lose_least(20, 66),
+    // This is the planner's own earlier answer, since any plan would be right.
     ends_with(:archives, 25, "too much work, with a plan of loss 107", Options {
       most_work: 300_000_000,
     }),
