@@ -38,6 +38,8 @@ pub fn Content.number(self, property: Str) -> Int? {
 }
 
 pub fn Content.meets(self, condition: Condition) -> Bool {
+  claim result == is_true_of(self, condition)
+
   match condition {
     :kind(kinds) => kinds.has(@kind)
     :one_of(property, texts) => @text(property) is some(text) and texts.has(text)
@@ -51,5 +53,30 @@ pub fn Content.meets(self, condition: Condition) -> Bool {
 }
 
 pub fn Content.meets_all(self, conditions: [Condition]) -> Bool {
+  claim result == satisfies(self, conditions)
+
   conditions.all(condition => @meets(condition))
+}
+
+// What conditions mean. It reads the properties by itself, so that a slip in the code above can't
+// change it too.
+pub spec fn satisfies(content: Content, conditions: [Condition]) -> Bool {
+  every condition in conditions { is_true_of(content, condition) }
+}
+
+spec fn is_true_of(content: Content, condition: Condition) -> Bool {
+  stated = content.properties
+  match condition {
+    :kind(kinds) => any kind in kinds { kind == content.kind }
+    :one_of(name, texts) => stated.get(name) is some(:text(found))
+      and any text in texts { text == found }
+    :none_of(name, texts) => stated.get(name) is some(:text(found))
+      and every text in texts { text != found }
+    :number_in(name, numbers) => stated.get(name) is some(:number(found))
+      and any number in numbers { number == found }
+    :at_least(name, least) => stated.get(name) is some(:number(found)) and least <= found
+    :at_most(name, most) => stated.get(name) is some(:number(found)) and found <= most
+    :has(name) => stated.get(name) is not none
+    :lacks(name) => stated.get(name) is none
+  }
 }

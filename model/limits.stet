@@ -1,6 +1,6 @@
 // The recipient's capability table.
 
-import ./content { Condition, Content }
+import ./content { Condition, Content, satisfies }
 
 // The sum of the losses in a plan is its damage. The unit is up to the caller.
 pub type Loss = u32
@@ -80,17 +80,21 @@ pub fn Container.broken_limits(self, contents: [Content]) -> List<Text> {
 pub spec fn holds(limit: Limit, contents: [Content]) -> Bool {
   match limit.rule {
     :each(conditions) => every content in contents {
-      if content.meets_all(limit.when) { content.meets_all(conditions) }
+      if satisfies(content, limit.when) { satisfies(content, conditions) }
     }
-    :at_least_parts(least) => contents.count(content => content.meets_all(limit.when)) >= least
-    :at_most_parts(most) => contents.count(content => content.meets_all(limit.when)) <= most
+    :at_least_parts(least) => contents.count(content => satisfies(content, limit.when)) >= least
+    :at_most_parts(most) => contents.count(content => satisfies(content, limit.when)) <= most
     :total_at_most(property, most) => {
       is_stated = every content in contents {
-        if content.meets_all(limit.when) { content.number(property) is not none }
+        if satisfies(content, limit.when) { content.properties.get(property) is some(:number(_)) }
       }
 
       total = contents.sum(content => {
-        if content.meets_all(limit.when) and content.number(property) is some(n) { n } else { 0 }
+        if satisfies(content, limit.when) and content.properties.get(property) is some(:number(n)) {
+          n
+        } else {
+          0
+        }
       })
 
       is_stated and total <= most

@@ -70,6 +70,8 @@ fn Search.can_finish(self, chosen: [Choice], allowance: Int, room: Int) -> Bool 
   if least > room { return false }
 
   offered = @choices.get(chosen.size) else return @can_pack(chosen, allowance)
+
+  // allow(may-not-terminate): each call chooses for one more part, of a few dozen at most.
   offered.any(
     choice => @can_finish(chosen + [choice], allowance - choice.loss, room - choice.bytes)
   )
