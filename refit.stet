@@ -76,6 +76,12 @@ pub fn plan(
     meets_limits(best, containers) and keeps_required(best, item)
   }
 
+  // The outputs' sources are just the parts that aren't dropped, each where its decision says.
+  claim if succeeds { is_consistent(result) }
+  claim if fails :too_much_work(unfinished) and unfinished.best is some(best) {
+    is_consistent(best)
+  }
+
   // Only required parts are blamed.
   claim if fails :cannot_carry(blamed) { conflicts.blames_required(blamed, item) }
   claim if fails :no_container(_) {
@@ -102,8 +108,10 @@ pub fn plan(
 }
 
 fn checked_plan(job: Job, draft: Draft) -> Plan {
+  proved require draft.keeps_required(job)
   claim meets_limits(result, job.containers)
-  claim if draft.keeps_required(job) { keeps_required(result, job.item) }
+  claim keeps_required(result, job.item)
+  claim is_consistent(result)
 
   planned = reasons.explain(job, draft)
   if not job.containers[draft.container].accepts(planned.contents()) {
@@ -122,6 +130,8 @@ fn is_at_home(item: Item, container: Container) -> Bool {
 }
 
 fn untouched(item: Item, container_position: Size) -> Plan {
+  claim is_consistent(result) and keeps_required(result, item)
+
   Plan {
     container: item.container,
     container_position,
@@ -164,6 +174,13 @@ spec fn meets_limits(planned: Plan, containers: [Container]) -> Bool {
 
 spec fn keeps_required(planned: Plan, item: Item) -> Bool {
   planned.decisions.size == item.parts.size and every at, part in item.parts {
-    if part.need is :required { planned.decisions[at].treatment is not :drop(_) }
+    if part.need is :required {
+      planned.decisions[at].treatment is not :drop(_)
+        and any output in planned.outputs { output.sources.has(at) }
+    }
   }
+}
+
+spec fn is_consistent(planned: Plan) -> Bool {
+  planned.sources_match_decisions() and planned.has_a_host_per_merge()
 }

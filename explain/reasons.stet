@@ -2,13 +2,17 @@
 // sees what breaks.
 
 import ../model/plans { Decision, Merging, Packaging, Plan, Step, Treatment }
-import ../search/drafts { Draft, Job }
+import ../search/drafts { Draft, Job, Role }
 
 pub fn explain(job: Job, draft: Draft) -> Plan {
+  proved require draft.assignments.size == job.item.parts.size
   claim result.decisions.size == job.item.parts.size
   claim every part, decision in result.decisions {
     if decision.treatment is :drop(_) { draft.assignments[part].role is :dropped }
   }
+
+  claim result.sources_match_decisions()
+  claim result.has_a_host_per_merge()
 
   Plan {
     container: job.containers[draft.container].name,
@@ -33,6 +37,8 @@ fn packaging(job: Job, draft: Draft) -> Packaging {
 }
 
 fn treatment(job: Job, draft: Draft, part: Size) -> Treatment {
+  claim describes(result, draft, part)
+
   assignment = draft.assignments[part]
   reasons = reasons_for(job, draft, part)
   conversions = job.routes[part][assignment.route].conversions
@@ -71,4 +77,18 @@ fn soonest_met(broken: [Size], later_stages: [List<Size>]) -> Size {
   })
 
   soonest else panic("the draft has no needless change")
+}
+
+// Whether a treatment says what the draft does with a part.
+spec fn describes(treatment: Treatment, draft: Draft, part: Int) -> Bool {
+  role = draft.role_of(part) else return false
+  match treatment {
+    :keep | :convert(_) => role is :carried
+    :drop(_) => role is :dropped
+    :merge(merging) => {
+      merge = merging.merge.position
+      (role == :host(merge) or role == :guest(merge))
+        and draft.role_of(merging.host) == Role.host(merge)
+    }
+  }
 }

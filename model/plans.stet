@@ -37,3 +37,57 @@ pub fn Plan.contents(self) -> List<Content> { @outputs.map(output => output.cont
 pub fn Plan.is_untouched(self) -> Bool {
   @packaging is :same and @decisions.all(decision => decision.treatment is :keep)
 }
+
+// The part in whose place this one is sent, going by its decision. That's itself, or its host.
+pub spec fn Plan.carrier(self, part: Int) -> Int? {
+  match (try @decisions.get(part)).treatment {
+    :keep | :convert(_) => part
+    :merge(merging) => merging.host
+    :drop(_) => none
+  }
+}
+
+// Each output's sources are its carrier and then its guests, in order, and so are the outputs. No
+// part is left out unless it's dropped.
+pub spec fn Plan.sources_match_decisions(self) -> Bool {
+  has_no_stray = every output in @outputs {
+    output.sources.size > 0
+      and (every source in output.sources { @carrier(source) == output.sources[0] })
+      and output.lists_guests_once()
+  }
+
+  has_every_part = every part in 0..@decisions.size {
+    if @carrier(part) is not none {
+      any output in @outputs { output.sources.has(part) }
+    }
+  }
+
+  has_no_stray and has_every_part and are_in_order(@outputs)
+}
+
+pub spec fn Output.lists_guests_once(self) -> Bool {
+  every at in 1..@sources.size {
+    @sources[at] != @sources[0] and every earlier in 1..at { @sources[earlier] < @sources[at] }
+  }
+}
+
+pub spec fn are_in_order(outputs: [Output]) -> Bool {
+  every at in 0..outputs.size {
+    every earlier in 0..at { outputs[earlier].place() < outputs[at].place() }
+  }
+}
+
+pub spec fn Output.place(self) -> Int {
+  if @sources.size > 0 { @sources[0] } else { -1 }
+}
+
+// Parts have the same host just if they have the same merge, so a merge is used once at most.
+pub spec fn Plan.has_a_host_per_merge(self) -> Bool {
+  every first in @decisions {
+    every second in @decisions {
+      if first.treatment is :merge(a) and second.treatment is :merge(b) {
+        (a.host == b.host) == (a.merge.position == b.merge.position)
+      }
+    }
+  }
+}

@@ -5,7 +5,7 @@ import ../model/conversions { Conversion }
 import ../model/items { Item }
 import ../model/limits { Container, Loss }
 import ../model/merges { Merge }
-import ../model/plans { Output }
+import ../model/plans { Output, are_in_order }
 import ./routes { Route }
 
 // All that the caller described, and the routes that each part can take.
@@ -61,16 +61,43 @@ pub fn Draft.loss(self, job: Job) -> Int {
 
 // Works out what the draft makes of the item's parts.
 pub fn Draft.outputs(self, job: Job) -> List<Output> {
-  var outputs = List<Output>()
-  for part, assignment in @assignments {
-    match assignment.role {
-      :carried => outputs.push(Output { content: @converted(job, part), sources: [part] })
-      :host(merge) => outputs.push(@merged(job, merge) else panic("a draft's merges apply"))
-      :dropped | :guest(_) => {}
+  claim are_in_order(result) and every output in result { @makes(job, output) }
+  claim every part, assignment in @assignments {
+    if assignment.role is :carried | :host(_) {
+      any output in result { output.place() == part }
     }
   }
 
+  var outputs = List<Output>()
+  for part in 0..@assignments.size {
+    invariant are_in_order(outputs)
+    invariant every output in outputs { output.place() < part and @makes(job, output) }
+    invariant every done in 0..part {
+      if @assignments[done].role is :carried | :host(_) {
+        any output in outputs { output.place() == done }
+      }
+    }
+
+    if @output_at(job, part) is some(output) { outputs.push(output) }
+  }
+
   outputs
+}
+
+// Returns what's sent in a part's place.
+fn Draft.output_at(self, job: Job, part: Size) -> Output? {
+  claim (result is not none) == (@assignments[part].role is :carried | :host(_))
+  claim if result is some(output) { output.place() == part and @makes(job, output) }
+
+  match @assignments[part].role {
+    :carried => Output { content: @converted(job, part), sources: [part] }
+    :host(merge) => {
+      output = @merged(job, merge) else panic("a draft's merges apply")
+      if output.sources[0] != part { panic("a draft's merges have one host each") }
+      output
+    }
+    :dropped | :guest(_) => none
+  }
 }
 
 fn Draft.converted(self, job: Job, part: Size) -> read Content {
@@ -79,9 +106,20 @@ fn Draft.converted(self, job: Job, part: Size) -> read Content {
 
 // Returns none if the merge doesn't apply to the parts that it has been given.
 fn Draft.merged(self, job: Job, merge: Size) -> Output? {
+  claim if result is some(output) { @merges_into(job, merge, output) }
+
   host = try @host_of(merge)
   var guests = List<Size>()
   for part, assignment in @assignments {
+    invariant every guest in guests { guest < part and @assignments[guest].role == :guest(merge) }
+    invariant every at in 0..guests.size {
+      every earlier in 0..at { guests[earlier] < guests[at] }
+    }
+
+    invariant every done in 0..part {
+      if @assignments[done].role == :guest(merge) { guests.has(done) }
+    }
+
     if assignment.role == :guest(merge) { guests.push(part) }
   }
 
@@ -146,6 +184,27 @@ fn Draft.leave(edit self, job: Job, part: Size, merge: Size) {
   }
 }
 
+pub spec fn Draft.role_of(self, part: Int) -> Role? { @assignments.get(part)?.role }
+
+// Whether this is the output of a part that the draft carries, or of one of its merges.
+pub spec fn Draft.makes(self, job: Job, output: Output) -> Bool {
+  match @role_of(output.place()) {
+    some(:carried) => output.sources.size == 1
+    some(:host(merge)) => @merges_into(job, merge, output)
+    some(:dropped) | some(:guest(_)) | none => false
+  }
+}
+
+spec fn Draft.merges_into(self, job: Job, merge: Size, output: Output) -> Bool {
+  merge < job.merges.size
+    and @role_of(output.place()) == Role.host(merge)
+    and output.lists_guests_once()
+    and (every at in 1..output.sources.size { @role_of(output.sources[at]) == Role.guest(merge) })
+    and every part, assignment in @assignments {
+      if assignment.role == :guest(merge) { output.sources.has(part) }
+    }
+}
+
 // Whether the assignment leaves the part in the item, or else the part is optional.
 pub spec fn Job.allows(self, part: Int, assignment: Assignment) -> Bool {
   assignment.role is not :dropped
@@ -153,5 +212,6 @@ pub spec fn Job.allows(self, part: Int, assignment: Assignment) -> Bool {
 }
 
 pub spec fn Draft.keeps_required(self, job: Job) -> Bool {
-  every part, assignment in @assignments { job.allows(part, assignment) }
+  @assignments.size == job.item.parts.size
+    and every part, assignment in @assignments { job.allows(part, assignment) }
 }

@@ -45,6 +45,7 @@ fn Menu.of(
   slots: [Slot],
   edit budget: Budget,
 ) -> Menu? {
+  proved require lone.size == job.item.parts.size
   proved require every part, entries in lone {
     every entry in entries { job.allows(part, entry.assignment) }
   }
@@ -118,7 +119,7 @@ pub fn Menu.draft(self, picks: [Size]) -> Draft {
 }
 
 pub spec fn Menu.keeps_required(self, job: Job) -> Bool {
-  every part, offered in @assignments {
+  @assignments.size == job.item.parts.size and every part, offered in @assignments {
     every assignment in offered { job.allows(part, assignment) }
   }
 }
