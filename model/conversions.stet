@@ -1,6 +1,6 @@
 // The conversions that the caller is able to make.
 
-import ./content { Condition, Content }
+import ./content { Condition, Content, Value, satisfies }
 import ./limits { Loss }
 
 pub type Denominator = Int where it >= 1
@@ -21,6 +21,10 @@ pub data Conversion { name: Text, when: List<Condition> = [], changes: List<Chan
 
 // Returns none if the conversion doesn't apply.
 pub fn Conversion.apply(self, content: Content) -> Content? {
+  claim if result is some(converted) {
+    satisfies(content, @when) and is_changed(content, @changes, converted)
+  }
+
   if not content.meets_all(@when) { return none }
   changed(content, @changes)
 }
@@ -33,7 +37,11 @@ pub fn Conversion.is_repeatable(self) -> Bool {
 
 // Returns none if a number would no longer fit in an Int.
 pub fn changed(take content: Content, changes: [Change]) -> Content? {
-  for change in changes {
+  claim if result is some(after) { is_changed(old content, changes, after) }
+
+  for at, change in changes {
+    invariant is_changed(old content, changes[..at], content)
+
     match change {
       :kind(kind) => content.kind = kind
       :text(property, text) => content.properties[property] = :text(text)
@@ -49,4 +57,42 @@ pub fn changed(take content: Content, changes: [Change]) -> Content? {
   }
 
   content
+}
+
+// What comes of making the conversions at these positions, or none if one of them doesn't apply.
+pub spec fn followed(start: Content, conversions: [Conversion], chain: [Size]) -> Content? {
+  last = chain.last() else return start
+  before = try followed(start, conversions, chain[..chain.size - 1])
+  (try conversions.get(last)).apply(before)
+}
+
+pub spec fn chain_loss(conversions: [Conversion], chain: [Size]) -> Int {
+  chain.sum(position => conversions.get(position)?.loss else 0)
+}
+
+spec fn kind_after(kind: Str, changes: [Change]) -> Str {
+  last = changes.last() else return kind
+  if last is :kind(new_kind) { new_kind } else { kind_after(kind, changes[..changes.size - 1]) }
+}
+
+// What the changes do to one property, whatever the others are.
+spec fn value_after(name: Str, value: Value?, changes: [Change]) -> Value? {
+  last = changes.last() else return value
+  before = value_after(name, value, changes[..changes.size - 1])
+  match (last, before) {
+    (:text(property, text), _) if property == name => Value.text(text)
+    (:number(property, number), _) if property == name => Value.number(number)
+    (:remove(property), _) if property == name => none
+    (:cap(property, most), some(:number(n))) if property == name and n > most => Value.number(most)
+    (:scale(property, times, over), some(:number(n))) if property == name => {
+      Value.number(try n.mul_div(times, over, :ceiling))
+    }
+    else => before
+  }
+}
+
+spec fn is_changed(start: Content, changes: [Change], content: Content) -> Bool {
+  content.kind == kind_after(start.kind, changes) and every name: Text {
+    content.properties.get(name) == value_after(name, start.properties.get(name), changes)
+  }
 }

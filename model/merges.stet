@@ -1,6 +1,6 @@
 // The merges that the caller is able to make.
 
-import ./content { Condition, Content }
+import ./content { Condition, Content, satisfies }
 import ./conversions { Change, changed }
 import ./limits { Loss }
 
@@ -34,20 +34,61 @@ fn Merge.can_add(self, content: Content) -> Bool {
 
 // Returns a number that `adds` names, from a part that `start` returned or `takes` accepted.
 pub fn addend(content: Content, property: Str) -> i128 {
+  claim result == amount(content, property)
+
   content.number(property) else panic("a merge's parts state the numbers that it adds")
 }
 
 // Returns none if the merge doesn't apply, or if a sum wouldn't fit in an Int.
 pub fn Merge.apply(self, host: Content, guests: [Content]) -> Content? {
+  claim if result is some(made) { @gives(host, guests, made) }
+
   if guests.is_empty() or not guests.all(guest => @takes(guest)) { return none }
   if @most_guests is some(most) and guests.size > most { return none }
 
   start = try @start(host)
   var merged = start
-  for property in @adds {
+  for at, property in @adds {
+    invariant @keeps_the_rest(start, merged)
+    invariant every done in 0..at { has_sum(@adds[done], start, guests, merged) }
+
     sum = addend(start, property) + guests.sum(guest => addend(guest, property))
     merged.properties[property] = :number(try Int.of(sum))
   }
 
   merged
+}
+
+// Whether the merge may be made of these parts, and then gives `merged`.
+pub spec fn Merge.gives(self, host: Content, guests: [Content], merged: Content) -> Bool {
+  start = changed(host, @changes) else return false
+  is_allowed = guests.size >= 1
+    and (if @most_guests is some(most) { guests.size <= most })
+    and satisfies(host, @host)
+    and every guest in guests { satisfies(guest, @guests) }
+
+  is_allowed
+    and @keeps_the_rest(start, merged)
+    and every name in @adds { has_sum(name, start, guests, merged) }
+}
+
+spec fn Merge.keeps_the_rest(self, start: Content, merged: Content) -> Bool {
+  merged.kind == start.kind and every name: Text {
+    @adds.has(name) or merged.properties.get(name) == start.properties.get(name)
+  }
+}
+
+spec fn has_sum(name: Str, start: Content, guests: [Content], merged: Content) -> Bool {
+  states(start, name)
+    and states(merged, name)
+    and (every guest in guests { states(guest, name) })
+    and amount(merged, name) == amount(start, name) + guests.sum(guest => amount(guest, name))
+}
+
+spec fn states(content: Content, name: Str) -> Bool {
+  content.properties.get(name) is some(:number(_))
+}
+
+spec fn amount(content: Content, name: Str) -> Int {
+  if content.properties.get(name) is some(:number(number)) { number } else { 0 }
 }

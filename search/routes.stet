@@ -1,7 +1,7 @@
 // Finds what a part can be converted to, by any chain of conversions.
 
 import ../model/content { Content, Value }
-import ../model/conversions { Conversion }
+import ../model/conversions { Conversion, chain_loss, followed }
 import ./budget { Budget, content_work }
 
 // A chain of conversions, by their positions, and what it ends in. `previous` is the position of
@@ -30,6 +30,14 @@ pub fn routes_from(
   longest: Size?,
   edit budget: Budget,
 ) -> List<Route> {
+  claim if succeeds {
+    every route in result { route.is_from(start, conversions) }
+  }
+
+  claim if succeeds and longest is some(most) {
+    every route in result { route.conversions.size <= most }
+  }
+
   var routes: List<Route> = [Route { content: start }]
   var routes_to = Map<Form, List<Size>>()
   routes_to[Form.of(start)] = [0]
@@ -72,4 +80,11 @@ fn is_as_good(first: Route, second: Route, conversions: [Conversion]) -> Bool {
     and first.conversions.all(
       used => conversions[used].is_repeatable() or second.conversions.has(used)
     )
+}
+
+// Whether following the route's conversions gives the content and the loss that it says.
+pub spec fn Route.is_from(self, start: Content, conversions: [Conversion]) -> Bool {
+  followed(start, conversions, @conversions) is some(content)
+    and identical(content, @content)
+    and @loss == chain_loss(conversions, @conversions)
 }
