@@ -7,6 +7,7 @@ import ./explain/reasons
 import ./model/content
 import ./model/conversions
 import ./model/failures
+import ./model/following { chain, gives_outputs }
 import ./model/items
 import ./model/limits
 import ./model/merges
@@ -82,6 +83,12 @@ pub fn plan(
     is_consistent(best)
   }
 
+  // Following a plan's steps gives exactly its outputs.
+  claim if succeeds { gives_outputs(result, item, conversions, merges) }
+  claim if fails :too_much_work(unfinished) and unfinished.best is some(best) {
+    gives_outputs(best, item, conversions, merges)
+  }
+
   // Only required parts are blamed.
   claim if fails :cannot_carry(blamed) { conflicts.blames_required(blamed, item) }
   claim if fails :no_container(_) {
@@ -108,10 +115,11 @@ pub fn plan(
 }
 
 fn checked_plan(job: Job, draft: Draft) -> Plan {
-  proved require draft.keeps_required(job)
+  proved require draft.keeps_required(job) and job.has_true_routes()
   claim meets_limits(result, job.containers)
   claim keeps_required(result, job.item)
   claim is_consistent(result)
+  claim gives_outputs(result, job.item, job.conversions, job.merges)
 
   planned = reasons.explain(job, draft)
   if not job.containers[draft.container].accepts(planned.contents()) {

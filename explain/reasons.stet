@@ -1,11 +1,14 @@
 // Turns a draft into a plan, by finding the limit behind each change. It leaves the change out, and
 // sees what breaks.
 
+part reasons_proof
+
+import ../model/following { chain, converted, gives_outputs, is_made_of }
 import ../model/plans { Decision, Merging, Packaging, Plan, Step, Treatment }
 import ../search/drafts { Draft, Job, Role }
 
 pub fn explain(job: Job, draft: Draft) -> Plan {
-  proved require draft.assignments.size == job.item.parts.size
+  proved require draft.assignments.size == job.item.parts.size and job.has_true_routes()
   claim result.decisions.size == job.item.parts.size
   claim every part, decision in result.decisions {
     if decision.treatment is :drop(_) { draft.assignments[part].role is :dropped }
@@ -13,8 +16,9 @@ pub fn explain(job: Job, draft: Draft) -> Plan {
 
   claim result.sources_match_decisions()
   claim result.has_a_host_per_merge()
+  claim gives_outputs(result, job.item, job.conversions, job.merges)
 
-  Plan {
+  plan = Plan {
     container: job.containers[draft.container].name,
     container_position: draft.container,
     packaging: packaging(job, draft),
@@ -24,6 +28,10 @@ pub fn explain(job: Job, draft: Draft) -> Plan {
     outputs: draft.outputs(job),
     loss: draft.loss(job),
   }
+
+  proof sources_follow(plan, job, draft)
+  proof contents_follow(plan, job, draft)
+  plan
 }
 
 fn packaging(job: Job, draft: Draft) -> Packaging {
@@ -38,6 +46,7 @@ fn packaging(job: Job, draft: Draft) -> Packaging {
 
 fn treatment(job: Job, draft: Draft, part: Size) -> Treatment {
   claim describes(result, draft, part)
+  claim has_route(result, job, draft, part)
 
   assignment = draft.assignments[part]
   reasons = reasons_for(job, draft, part)
@@ -77,18 +86,4 @@ fn soonest_met(broken: [Size], later_stages: [List<Size>]) -> Size {
   })
 
   soonest else panic("the draft has no needless change")
-}
-
-// Whether a treatment says what the draft does with a part.
-spec fn describes(treatment: Treatment, draft: Draft, part: Int) -> Bool {
-  role = draft.role_of(part) else return false
-  match treatment {
-    :keep | :convert(_) => role is :carried
-    :drop(_) => role is :dropped
-    :merge(merging) => {
-      merge = merging.merge.position
-      (role == :host(merge) or role == :guest(merge))
-        and draft.role_of(merging.host) == Role.host(merge)
-    }
-  }
 }

@@ -61,12 +61,7 @@ pub fn Draft.loss(self, job: Job) -> Int {
 
 // Works out what the draft makes of the item's parts.
 pub fn Draft.outputs(self, job: Job) -> List<Output> {
-  claim are_in_order(result) and every output in result { @makes(job, output) }
-  claim every part, assignment in @assignments {
-    if assignment.role is :carried | :host(_) {
-      any output in result { output.place() == part }
-    }
-  }
+  claim @has_outputs(job, result)
 
   var outputs = List<Output>()
   for part in 0..@assignments.size {
@@ -125,7 +120,9 @@ fn Draft.merged(self, job: Job, merge: Size) -> Output? {
 
   contents = guests.map(guest => copy @converted(job, guest))
   content = try job.merges[merge].apply(@converted(job, host), contents)
-  Output { content, sources: [host] + guests }
+  output = Output { content, sources: [host] + guests }
+  prove identical(@source_contents(job, output)[1..], contents)
+  output
 }
 
 pub fn Draft.host_of(self, merge: Size) -> Size? {
@@ -186,22 +183,52 @@ fn Draft.leave(edit self, job: Job, part: Size, merge: Size) {
 
 pub spec fn Draft.role_of(self, part: Int) -> Role? { @assignments.get(part)?.role }
 
+pub spec fn Draft.route_of(self, job: Job, part: Int) -> Route? {
+  (try job.routes.get(part)).get((try @assignments.get(part)).route)
+}
+
+pub spec fn Draft.source_contents(self, job: Job, output: Output) -> [Content] {
+  output.sources.map(part => @route_of(job, part)?.content else output.content)
+}
+
+pub spec fn Job.has_true_routes(self) -> Bool {
+  @routes.size == @item.parts.size and every part, routes in @routes {
+    every route in routes { route.is_from(@item.parts[part].content, @conversions) }
+  }
+}
+
+pub spec fn Draft.has_outputs(self, job: Job, outputs: [Output]) -> Bool {
+  are_in_order(outputs)
+    and (every output in outputs { @makes(job, output) })
+    and every part, assignment in @assignments {
+      if assignment.role is :carried | :host(_) {
+        any output in outputs { output.place() == part }
+      }
+    }
+}
+
 // Whether this is the output of a part that the draft carries, or of one of its merges.
 pub spec fn Draft.makes(self, job: Job, output: Output) -> Bool {
   match @role_of(output.place()) {
     some(:carried) => output.sources.size == 1
+      and @route_of(job, output.place()) is some(route)
+      and identical(route.content, output.content)
     some(:host(merge)) => @merges_into(job, merge, output)
     some(:dropped) | some(:guest(_)) | none => false
   }
 }
 
 spec fn Draft.merges_into(self, job: Job, merge: Size, output: Output) -> Bool {
+  sources = @source_contents(job, output)
   merge < job.merges.size
+    and sources.size > 0
+    and job.merges[merge].gives(sources[0], sources[1..], output.content)
     and @role_of(output.place()) == Role.host(merge)
     and output.lists_guests_once()
     and (every at in 1..output.sources.size { @role_of(output.sources[at]) == Role.guest(merge) })
     and every part, assignment in @assignments {
-      if assignment.role == :guest(merge) { output.sources.has(part) }
+      (if assignment.role == :guest(merge) { output.sources.has(part) })
+        and (if assignment.role == :host(merge) { output.place() <= part })
     }
 }
 

@@ -1,0 +1,47 @@
+// What a caller gets by following a plan's steps. This is only for claims.
+
+import ./content { Content }
+import ./conversions { Conversion, followed }
+import ./items { Item }
+import ./merges { Merge }
+import ./plans { Output, Plan, Treatment }
+
+// The positions of the conversions that a treatment makes.
+pub spec fn chain(treatment: Treatment) -> [Size] {
+  match treatment {
+    :keep | :drop(_) => []
+    :convert(steps) => steps.map(step => step.position)
+    :merge(merging) => merging.conversions.map(step => step.position)
+  }
+}
+
+// Every step applies to what it's given, and the outputs are what comes of them.
+pub spec fn gives_outputs(
+  plan: Plan,
+  item: Item,
+  conversions: [Conversion],
+  merges: [Merge],
+) -> Bool {
+  (every part in 0..item.parts.size { converted(plan, item, conversions, part) is not none })
+    and every output in plan.outputs {
+      sources =
+        output.sources.map(part => converted(plan, item, conversions, part) else output.content)
+      is_made_of(output, sources, plan, merges)
+    }
+}
+
+pub spec fn converted(plan: Plan, item: Item, conversions: [Conversion], part: Int) -> Content? {
+  treatment = (try plan.decisions.get(part)).treatment
+  followed((try item.parts.get(part)).content, conversions, chain(treatment))
+}
+
+pub spec fn is_made_of(output: Output, sources: [Content], plan: Plan, merges: [Merge]) -> Bool {
+  first = sources.first() else return false
+  decision = plan.decisions.get(output.place()) else return false
+  if decision.treatment is :merge(merging) {
+    merges.get(merging.merge.position) is some(merge)
+      and merge.gives(first, sources[1..], output.content)
+  } else {
+    sources.size == 1 and identical(first, output.content)
+  }
+}
