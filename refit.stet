@@ -7,7 +7,7 @@ import ./explain/reasons
 import ./model/content
 import ./model/conversions
 import ./model/failures
-import ./model/following { chain, gives_outputs }
+import ./model/following { gives_outputs, has_allowed_chains, has_true_loss }
 import ./model/items
 import ./model/limits
 import ./model/merges
@@ -68,25 +68,13 @@ pub fn plan(
   // An item that's already acceptable is left untouched.
   claim if is_acceptable(item, containers) { succeeds and is_unchanged(item, result) }
 
-  // A plan meets the limits and drops no required part, even one that's offered with a failure.
+  // A plan keeps these rules even if it's only offered with a failure.
   claim if succeeds {
-    meets_limits(result, containers) and keeps_required(result, item)
+    is_sound(result, item, containers, conversions, merges, options)
   }
 
   claim if fails :too_much_work(unfinished) and unfinished.best is some(best) {
-    meets_limits(best, containers) and keeps_required(best, item)
-  }
-
-  // The outputs' sources are just the parts that aren't dropped, each where its decision says.
-  claim if succeeds { is_consistent(result) }
-  claim if fails :too_much_work(unfinished) and unfinished.best is some(best) {
-    is_consistent(best)
-  }
-
-  // Following a plan's steps gives exactly its outputs.
-  claim if succeeds { gives_outputs(result, item, conversions, merges) }
-  claim if fails :too_much_work(unfinished) and unfinished.best is some(best) {
-    gives_outputs(best, item, conversions, merges)
+    is_sound(best, item, containers, conversions, merges, options)
   }
 
   // Only required parts are blamed.
@@ -107,6 +95,7 @@ pub fn plan(
   }
 
   job = Job { item, containers, conversions, merges, routes: all_routes }
+  prove job.has_allowed_routes(options.most_conversions)
   match search.best_draft(job, edit budget) {
     :best(draft) => checked_plan(job, draft)
     :impossible => fail conflicts.diagnose(job, edit budget)
@@ -120,6 +109,10 @@ fn checked_plan(job: Job, draft: Draft) -> Plan {
   claim keeps_required(result, job.item)
   claim is_consistent(result)
   claim gives_outputs(result, job.item, job.conversions, job.merges)
+  claim has_true_loss(result, job.item, job.containers, job.conversions, job.merges)
+  claim every longest: Size? {
+    if job.has_allowed_routes(longest) { has_allowed_chains(result, job.conversions, longest) }
+  }
 
   planned = reasons.explain(job, draft)
   if not job.containers[draft.container].accepts(planned.contents()) {
@@ -170,6 +163,22 @@ spec fn is_unchanged(item: Item, planned: Plan) -> Bool {
       planned.decisions[at].treatment is :keep
         and identical(planned.outputs[at].content, part.content)
     }
+}
+
+spec fn is_sound(
+  planned: Plan,
+  item: Item,
+  containers: [Container],
+  conversions: [Conversion],
+  merges: [Merge],
+  options: Options,
+) -> Bool {
+  meets_limits(planned, containers)
+    and keeps_required(planned, item)
+    and is_consistent(planned)
+    and gives_outputs(planned, item, conversions, merges)
+    and has_true_loss(planned, item, containers, conversions, merges)
+    and has_allowed_chains(planned, conversions, options.most_conversions)
 }
 
 spec fn meets_limits(planned: Plan, containers: [Container]) -> Bool {

@@ -3,7 +3,9 @@
 
 part reasons_proof
 
-import ../model/following { chain, converted, gives_outputs, is_made_of }
+import ../model/following {
+  chain, converted, gives_outputs, has_allowed_chains, has_true_loss, is_made_of, loss_of,
+}
 import ../model/plans { Decision, Merging, Packaging, Plan, Step, Treatment }
 import ../search/drafts { Draft, Job, Role }
 
@@ -17,6 +19,10 @@ pub fn explain(job: Job, draft: Draft) -> Plan {
   claim result.sources_match_decisions()
   claim result.has_a_host_per_merge()
   claim gives_outputs(result, job.item, job.conversions, job.merges)
+  claim has_true_loss(result, job.item, job.containers, job.conversions, job.merges)
+  claim every longest: Size? {
+    if job.has_allowed_routes(longest) { has_allowed_chains(result, job.conversions, longest) }
+  }
 
   plan = Plan {
     container: job.containers[draft.container].name,
@@ -31,6 +37,7 @@ pub fn explain(job: Job, draft: Draft) -> Plan {
 
   proof sources_follow(plan, job, draft)
   proof contents_follow(plan, job, draft)
+  proof loss_follows(plan, job, draft)
   plan
 }
 

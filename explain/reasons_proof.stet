@@ -23,9 +23,13 @@ spec fn has_route(treatment: Treatment, job: Job, draft: Draft, part: Int) -> Bo
 }
 
 spec fn is_plan_for(plan: Plan, job: Job, draft: Draft) -> Bool {
-  plan.decisions.size == draft.assignments.size
+  plan.decisions.size == job.item.parts.size
+    and draft.assignments.size == job.item.parts.size
+    and job.has_true_routes()
     and draft.has_outputs(job, plan.outputs)
-    and every part, decision in plan.decisions { describes(decision.treatment, draft, part) }
+    and every part, decision in plan.decisions {
+      describes(decision.treatment, draft, part) and has_route(decision.treatment, job, draft, part)
+    }
 }
 
 proof fn sources_follow(plan: Plan, job: Job, draft: Draft) {
@@ -36,8 +40,6 @@ proof fn sources_follow(plan: Plan, job: Job, draft: Draft) {
 
 proof fn contents_follow(plan: Plan, job: Job, draft: Draft) {
   require is_plan_for(plan, job, draft)
-  require draft.assignments.size == job.item.parts.size and job.has_true_routes()
-  require every part, decision in plan.decisions { has_route(decision.treatment, job, draft, part) }
   claim gives_outputs(plan, job.item, job.conversions, job.merges)
 
   prove every part, assignment in draft.assignments {
@@ -57,5 +59,17 @@ proof fn contents_follow(plan: Plan, job: Job, draft: Draft) {
 
   prove every output in plan.outputs {
     is_made_of(output, draft.source_contents(job, output), plan, job.merges)
+  }
+}
+
+proof fn loss_follows(plan: Plan, job: Job, draft: Draft) {
+  require is_plan_for(plan, job, draft)
+
+  spec parts = range_list(0, job.item.parts.size)
+  claim parts.sum(part => loss_of(plan, job.item, job.conversions, job.merges, part))
+    == parts.sum(part => draft.loss_at(job, part))
+
+  prove every part in 0..job.item.parts.size {
+    loss_of(plan, job.item, job.conversions, job.merges, part) == draft.loss_at(job, part)
   }
 }

@@ -70,6 +70,15 @@ pub spec fn chain_loss(conversions: [Conversion], chain: [Size]) -> Int {
   chain.sum(position => conversions.get(position)?.loss else 0)
 }
 
+// A chain may not be too long, nor repeat a conversion that scales.
+pub spec fn is_allowed(chain: [Size], conversions: [Conversion], longest: Size?) -> Bool {
+  (if longest is some(most) { chain.size <= most }) and every at, position in chain {
+    if chain[..at].has(position) and conversions.get(position) is some(repeated) {
+      every change in repeated.changes { change is not :scale(_, _, _) }
+    }
+  }
+}
+
 spec fn kind_after(kind: Str, changes: [Change]) -> Str {
   last = changes.last() else return kind
   if last is :kind(new_kind) { new_kind } else { kind_after(kind, changes[..changes.size - 1]) }

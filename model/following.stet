@@ -1,8 +1,9 @@
 // What a caller gets by following a plan's steps. This is only for claims.
 
 import ./content { Content }
-import ./conversions { Conversion, followed }
+import ./conversions { Conversion, chain_loss, followed, is_allowed }
 import ./items { Item }
+import ./limits { Container }
 import ./merges { Merge }
 import ./plans { Output, Plan, Treatment }
 
@@ -44,4 +45,42 @@ pub spec fn is_made_of(output: Output, sources: [Content], plan: Plan, merges: [
   } else {
     sources.size == 1 and identical(first, output.content)
   }
+}
+
+// The plan's loss is the sum of the caller's numbers for all that it does.
+pub spec fn has_true_loss(
+  plan: Plan,
+  item: Item,
+  containers: [Container],
+  conversions: [Conversion],
+  merges: [Merge],
+) -> Bool {
+  container = containers.get(plan.container_position) else return false
+  moving = if container.name == item.container { 0 } else { container.loss }
+  plan.loss
+    == moving
+      + range_list(0, item.parts.size).sum(part => loss_of(plan, item, conversions, merges, part))
+}
+
+pub spec fn loss_of(
+  plan: Plan,
+  item: Item,
+  conversions: [Conversion],
+  merges: [Merge],
+  part: Int,
+) -> Int {
+  treatment = plan.decisions.get(part)?.treatment else return 0
+  converting = chain_loss(conversions, chain(treatment))
+  match treatment {
+    :keep | :convert(_) => converting
+    :drop(_) => if item.parts.get(part)?.need is some(:optional(loss)) { loss } else { 0 }
+    :merge(merging) => {
+      merge = merges.get(merging.merge.position) else return 0
+      converting + if merging.host == part { merge.loss } else { merge.loss_per_guest }
+    }
+  }
+}
+
+pub spec fn has_allowed_chains(plan: Plan, conversions: [Conversion], longest: Size?) -> Bool {
+  every decision in plan.decisions { is_allowed(chain(decision.treatment), conversions, longest) }
 }

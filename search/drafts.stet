@@ -1,7 +1,7 @@
 // A draft says what to do with each part, but not yet what comes of it, or why.
 
 import ../model/content { Content }
-import ../model/conversions { Conversion }
+import ../model/conversions { Conversion, is_allowed }
 import ../model/items { Item }
 import ../model/limits { Container, Loss }
 import ../model/merges { Merge }
@@ -54,6 +54,10 @@ pub fn Job.change_count(self, part: Size, assignment: Assignment) -> Size {
 }
 
 pub fn Draft.loss(self, job: Job) -> Int {
+  claim result
+    == job.container_loss(@container)
+      + range_list(0, @assignments.size).sum(part => @loss_at(job, part))
+
   var loss = Int(job.container_loss(@container))
   for part, assignment in @assignments { loss += job.part_loss(part, assignment) }
   loss
@@ -187,6 +191,16 @@ pub spec fn Draft.route_of(self, job: Job, part: Int) -> Route? {
   (try job.routes.get(part)).get((try @assignments.get(part)).route)
 }
 
+pub spec fn Draft.loss_at(self, job: Job, part: Int) -> Int {
+  converting = @route_of(job, part)?.loss else 0
+  match @role_of(part) {
+    some(:carried) | none => converting
+    some(:host(merge)) => converting + (job.merges.get(merge)?.loss else 0)
+    some(:guest(merge)) => converting + (job.merges.get(merge)?.loss_per_guest else 0)
+    some(:dropped) => if job.item.parts.get(part)?.need is some(:optional(loss)) { loss } else { 0 }
+  }
+}
+
 pub spec fn Draft.source_contents(self, job: Job, output: Output) -> [Content] {
   output.sources.map(part => @route_of(job, part)?.content else output.content)
 }
@@ -194,6 +208,12 @@ pub spec fn Draft.source_contents(self, job: Job, output: Output) -> [Content] {
 pub spec fn Job.has_true_routes(self) -> Bool {
   @routes.size == @item.parts.size and every part, routes in @routes {
     every route in routes { route.is_from(@item.parts[part].content, @conversions) }
+  }
+}
+
+pub spec fn Job.has_allowed_routes(self, longest: Size?) -> Bool {
+  every routes in @routes {
+    every route in routes { is_allowed(route.conversions, @conversions, longest) }
   }
 }
 

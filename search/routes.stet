@@ -1,7 +1,7 @@
 // Finds what a part can be converted to, by any chain of conversions.
 
 import ../model/content { Content, Value }
-import ../model/conversions { Conversion, chain_loss, followed }
+import ../model/conversions { Conversion, chain_loss, followed, is_allowed }
 import ./budget { Budget, content_work }
 
 // A chain of conversions, by their positions, and what it ends in. `previous` is the position of
@@ -34,8 +34,8 @@ pub fn routes_from(
     every route in result { route.is_from(start, conversions) }
   }
 
-  claim if succeeds and longest is some(most) {
-    every route in result { route.conversions.size <= most }
+  claim if succeeds {
+    every route in result { is_allowed(route.conversions, conversions, longest) }
   }
 
   var routes: List<Route> = [Route { content: start }]
