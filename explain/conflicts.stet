@@ -1,7 +1,9 @@
 // Works out which required parts are to blame when there is no plan.
 
+import ../model/content { Content }
 import ../model/failures { Conflict, Failure, Obstacle, PartName }
 import ../model/items { Item }
+import ../model/limits { Container, unmet_names }
 import ../search/budget { Budget, OutOfWork }
 import ../search/drafts { Job }
 import ../search/search
@@ -12,6 +14,11 @@ pub fn diagnose(job: Job, edit budget: Budget) -> Failure {
     result is :cannot_carry(conflicts) and blames_required(conflicts, job.item)
   } else {
     result is :no_container(_)
+  }
+
+  claim if result is :no_container(named) { are_obstacles(named, job.containers, []) }
+  claim if result is :cannot_carry(conflicts) {
+    every conflict in conflicts { names_obstacles(conflict, job.item, job.containers) }
   }
 
   var required = List<Size>()
@@ -71,6 +78,8 @@ fn can_carry(edit job: Job, parts: [Size], edit budget: Budget) -> Bool {
 }
 
 fn conflict(job: Job, parts: [Size]) -> Conflict {
+  claim names_obstacles(result, job.item, job.containers)
+
   Conflict {
     parts: parts.map(position => PartName { name: job.item.parts[position].name, position }),
     obstacles: obstacles(job, parts),
@@ -97,5 +106,21 @@ pub spec fn blames_required(conflicts: [Conflict], item: Item) -> Bool {
 spec fn are_required(positions: [Size], item: Item) -> Bool {
   every position in positions {
     item.parts.get(position) is some(part) and part.need is :required
+  }
+}
+
+pub spec fn names_obstacles(conflict: Conflict, item: Item, containers: [Container]) -> Bool {
+  (every named in conflict.parts { named.position < item.parts.size })
+    and are_obstacles(
+      conflict.obstacles,
+      containers,
+      conflict.parts.map(named => item.parts[named.position].content),
+    )
+}
+
+// For each container in turn, just the limits that these parts break are named.
+pub spec fn are_obstacles(named: [Obstacle], containers: [Container], contents: [Content]) -> Bool {
+  named.size == containers.size and every at, container in containers {
+    named[at].container == container.name and named[at].limits == unmet_names(container, contents)
   }
 }

@@ -57,6 +57,8 @@ pub fn Limit.share(self, content: Content) -> Int {
 }
 
 pub fn Limit.is_met_by(self, contents: [Content]) -> Bool {
+  claim result == holds(self, contents)
+
   contents.all(content => @admits(content))
     and contents.sum(content => i128(@share(content))) <= @capacity()
 }
@@ -73,6 +75,8 @@ pub fn Container.accepts(self, contents: [Content]) -> Bool {
 
 // Returns the names of the limits that these parts break.
 pub fn Container.broken_limits(self, contents: [Content]) -> List<Text> {
+  claim result == unmet_names(self, contents)
+
   @limits.filter(limit => not limit.is_met_by(contents)).map(limit => limit.name)
 }
 
@@ -100,4 +104,8 @@ pub spec fn holds(limit: Limit, contents: [Content]) -> Bool {
       is_stated and total <= most
     }
   }
+}
+
+pub spec fn unmet_names(container: Container, contents: [Content]) -> [Text] {
+  container.limits.filter(limit => not holds(limit, contents)).map(limit => limit.name)
 }
