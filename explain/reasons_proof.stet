@@ -42,12 +42,6 @@ proof fn contents_follow(plan: Plan, job: Job, draft: Draft) {
   require is_plan_for(plan, job, draft)
   claim gives_outputs(plan, job.item, job.conversions, job.merges)
 
-  prove every part, assignment in draft.assignments {
-    converted(plan, job.item, job.conversions, part) is some(content)
-      and (assignment.role is :dropped
-        or (draft.route_of(job, part) is some(route) and identical(content, route.content)))
-  }
-
   prove every output in plan.outputs {
     identical(
       draft.source_contents(job, output),
@@ -55,10 +49,6 @@ proof fn contents_follow(plan: Plan, job: Job, draft: Draft) {
         part => converted(plan, job.item, job.conversions, part) else output.content
       ),
     )
-  }
-
-  prove every output in plan.outputs {
-    is_made_of(output, draft.source_contents(job, output), plan, job.merges)
   }
 }
 

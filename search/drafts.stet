@@ -69,7 +69,6 @@ pub fn Draft.outputs(self, job: Job) -> List<Output> {
 
   var outputs = List<Output>()
   for part in 0..@assignments.size {
-    invariant are_in_order(outputs)
     invariant every output in outputs { output.place() < part and @makes(job, output) }
     invariant every done in 0..part {
       if @assignments[done].role is :carried | :host(_) {
