@@ -26,7 +26,8 @@ SPEC.md leaves these open, so here is what was decided.
   On a large item these ties may be settled otherwise, but the same call always gives the same plan.
 - If leaving out a change would break several limits, it names the one that the part's treatment
   meets soonest, and then the one that's listed first.
-- If the item's container is listed twice, a move names a limit of the first entry.
+- A move names the first limit of the item's own container that the result would break. If that
+  container is listed twice, it's a limit of the first entry.
 - Names may repeat, so plans and failures also give positions.
 - A merge needs at least one guest, and all its parts have to state the numbers that it adds.
 - A conversion or a merge doesn't apply if it would make a number that doesn't fit in an Int.

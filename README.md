@@ -69,21 +69,41 @@ A `Plan` has the container, whether and why the item moves there (`packaging`), 
 |-|-|
 | `:cannot_carry(conflicts)` | Names each required part that can't be carried, or else a group that can't be carried together, with the limits in their way. It prints as `can't carry "sound" (mp4: AAC audio)`. |
 | `:no_container(obstacles)` | No part is required, but no container would accept the item even so. |
-| `:too_much_work(unfinished)` | The search used up `Options.most_work`, which by default is up to about ten seconds' worth. `unfinished.best` may hold a plan that meets the limits, and only isn't known to lose the least. |
+| `:too_much_work(unfinished)` | The search used up `Options.most_work`. `unfinished.best` may hold a plan that meets the limits, and only isn't known to lose the least. |
 
-In bench/, a film with 200 tracks or a mail with 100 attachments takes about a tenth of a second, and 1,000 attachments about a second. Beyond that, the time to find the reasons grows with the square of the parts, and `most_work` doesn't cover it. Three things can use up the work on a small item: packing more than about 20 parts tightly into several zips, more than a dozen merges that all apply, and more than a dozen conversions that scale and can be chained in any order. For the last, set `Options.most_conversions`.
+In bench/, a film with 200 tracks or a mail with 100 attachments takes under a tenth of a second, and 1,000 attachments about a second. Beyond that, the time to find the reasons grows with the square of the parts, and `most_work` doesn't cover it.
+
+`most_work` counts steps, and isn't a time limit. Using up the default has taken up to 8 seconds on one machine and 20 on another, and up to 2 GB. Even a small item can do it:
+- **Parts that have to be packed tightly into several zips.** No number of parts is safe, since it depends on how tight the fit is and how many ways each part can shrink. With three identical zips and four ways to shrink (`photos` in bench/), 8 parts get their plan in about 3 seconds, and 10 use up the work. Zips that differ in more than their names use it up sooner.
+- **More than a dozen merges** that all apply.
+- **More than a dozen conversions that scale,** and can be chained in any order. For these, set `Options.most_conversions`.
 
 ## What's proved, and what isn't
-**Proved,** for every call that returns:
+The proofs are about every call that doesn't panic, and what they say of a plan holds for `unfinished.best` too. The meaning of each condition, limit, change and merge is stated apart from the code, which is proved to follow it.
+
+**Proved:**
 - An item that's already acceptable gets a plan that keeps its container and every part as it is.
 - No plan has a drop for a required part.
+- Every conversion in a plan applies to what it's given. No chain is longer than `most_conversions`, or repeats a conversion that scales.
+- A part that's kept or converted is the only source of exactly one output, which holds just what its steps make of it. A dropped part is in no output.
 - `:cannot_carry` names at least one part, and only required ones. `:no_container` only happens if no part is required.
+- For each container, those failures name just the limits that the blamed parts break, unchanged and by themselves, or that an empty item does.
 
-**Checked on every call:** the outputs meet every limit of the plan's container. It's proved that the check can't be skipped, and that it follows the four rules above. What a single condition means is only tested.
+**Checked on every call.** The search isn't proved, so the call panics if its answer fails one of these checks. It's proved that they can't be skipped.
+- The outputs meet every limit of the plan's container.
+- Each merge that's used has exactly one host, and applies to its parts.
 
-**Only tested,** mostly against a slow planner that tries everything on thousands of small items:
-- No other plan loses less, and there is a plan whenever one is possible.
-- Following the steps gives exactly the outputs, and every required part is in one of them.
-- Leaving out any change would break the limit that it names.
-- The parts that a failure names really can't be carried.
-- It doesn't panic.
+**Proved, once the merges have passed that check:**
+- A merged part is a source of exactly one output, which is its host's, and holds just what the merge makes of its sources. So every required part is in exactly one output.
+- There are no other outputs, and they're in the order of the item's parts.
+- The plan's `loss` is the sum of your numbers for its move, conversions, merges and drops.
+
+**Only tested:**
+- No other plan loses less, and there is a plan whenever one is possible. The proofs would let every item that needs a change fail.
+- Ties are settled as NOTES.md says.
+- Leaving out any change or a move would break the limit that it names.
+- The names in a plan's decisions and steps match their positions.
+- The parts that a failure names really can't be carried, and no bystander is among them.
+- It ends, and doesn't panic.
+
+Those tests compare it with a slow planner that tries everything, on some 10,000 problems of up to four parts and three containers, with numbers up to the ends of an Int. A second one tries every way to pack up to eight parts into three zips. For bench/'s large items, test/floors/ works out a loss that no plan can be below, and the planner's has to equal it. Reasons and ties aren't tested on those larger items.

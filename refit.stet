@@ -52,8 +52,8 @@ pub type Unfinished = failures.Unfinished
 pub data Options {
   // The longest chain of conversions that a part may go through.
   most_conversions: Size? = none,
-  // How much the search may do before it gives up. The default is up to about ten seconds'
-  // worth, and a gigabyte or two of memory.
+  // How much the search may do before it gives up. It counts steps, and not time. Using up the
+  // default has taken up to 20 seconds, and 2 GB of memory.
   most_work: Size = 5_000_000_000,
 }
 
