@@ -4,7 +4,7 @@
 part reasons_proof
 
 import ../model/following {
-  chain, converted, gives_outputs, has_allowed_chains, has_true_loss, is_made_of, loss_of,
+  chain, converted, gives_outputs, has_allowed_chains, has_true_loss, loss_of,
 }
 import ../model/plans { Decision, Merging, Packaging, Plan, Step, Treatment }
 import ../search/drafts { Draft, Job, Role }

@@ -36,7 +36,7 @@ pub spec fn converted(plan: Plan, item: Item, conversions: [Conversion], part: I
   followed((try item.parts.get(part)).content, conversions, chain(treatment))
 }
 
-pub spec fn is_made_of(output: Output, sources: [Content], plan: Plan, merges: [Merge]) -> Bool {
+spec fn is_made_of(output: Output, sources: [Content], plan: Plan, merges: [Merge]) -> Bool {
   first = sources.first() else return false
   decision = plan.decisions.get(output.place()) else return false
   if decision.treatment is :merge(merging) {
