@@ -1,4 +1,12 @@
 import random
+import ../model/content { Content }
+import ../model/items { Item, Part }
+import ../model/limits { Container, Limit }
+import ../model/merges { Merge }
+import ./drafts { Job }
+import ./menus { menus_for }
+import ./routes { Route }
+import ./weights { Weights }
 
 const plenty = Budget { left: Int.max_value() }
 const no_ceiling: i128 = 1_000_000
@@ -134,4 +142,35 @@ test "it agrees with trying every combination when there are twins" (seed: u64) 
     Knapsack.of(groups, capacities, edit budget, three_bins) else panic("no group is empty")
   expect knapsack.sweep(100_000, no_ceiling, edit budget).solution?.cost
     == least_cost_by_trying_all(groups, capacities)
+}
+
+test "the twins that a menu declares really can trade places" {
+  content = Content("file").with_number("bytes", 4)
+  zip = Merge { name: "zip", host: [], guests: [], adds: ["bytes"], loss: 1 }
+  limits = [
+    Limit { name: "count", rule: :at_most_parts(2) },
+    Limit { name: "size", rule: :each([:at_most("bytes", 9)]) },
+  ]
+
+  job = Job {
+    item: Item { container: "mail", parts: List.filled(4, Part { name: "scan", content }) },
+    containers: [Container { name: "mail", limits }],
+    conversions: [],
+    merges: [zip, Merge { ..zip, adds: [] }, zip],
+    routes: List.filled(4, List.filled(1, Route { content })),
+  }
+
+  var budget = plenty
+  knapsacks = menus_for(job, 0, Weights { loss: 1 }, edit budget).map(menu => menu.knapsack)
+  expect knapsacks.sum(knapsack => knapsack.twins.size) == 2
+  for knapsack in knapsacks {
+    choices = knapsack.groups[0].choices
+    for pair in knapsack.twins {
+      for choice in choices {
+        var traded = copy choice
+        for row in 0..pair.size { traded.shares.swap(pair.first + row, pair.second + row) }
+        expect choices.has(traded)
+      }
+    }
+  }
 }
