@@ -1,0 +1,44 @@
+import refit { Conversion, Limit, Options }
+import ./helpers { file, mail, mailbox, required, shrink, summary, total_bytes }
+
+fn jpeg_only() -> Limit {
+  Limit { name: "format", rule: :each([:one_of("format", ["jpeg"])]) }
+}
+
+test "a step isn't put down to a limit that a later step would meet without it" {
+  item = mail([required("photo", file("png", 12_000_000).with_number("width", 8000))])
+  width = Limit { name: "width", rule: :each([:at_most("width", 4000)]) }
+  conversions = [
+    Conversion {
+      name: "downscale",
+      changes: [:cap("width", 4000), :scale("bytes", 1, 4)],
+      loss: 5,
+    },
+    Conversion {
+      name: "to JPEG",
+      changes: [:text("format", "jpeg"), :scale("bytes", 1, 5)],
+      loss: 2,
+    },
+  ]
+
+  plan = refit.plan(item, [mailbox([total_bytes(10_000_000), width, jpeg_only()])], conversions)
+  expect summary(plan) == ["downscale (width), to JPEG (format)"]
+}
+
+test "a needless step isn't hidden by the one after it, however early the work runs out" {
+  item = mail([required("logo", file("png", 8)), required("photo", file("jpeg", 7))])
+  containers = [mailbox([total_bytes(10), jpeg_only()])]
+  conversions = [
+    shrink("png", 50, 0),
+    shrink("jpeg", 25, 3),
+    Conversion { name: "to JPEG", changes: [:text("format", "jpeg")], loss: 2 },
+  ]
+
+  for most_work in 0..100_000 by 500 {
+    plan = refit.plan(item, containers, conversions, options: Options { most_work }) catch _ {
+      continue
+    }
+
+    expect summary(plan) == ["to JPEG (format)", "shrink jpeg (total size)"]
+  }
+}
