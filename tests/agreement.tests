@@ -185,18 +185,26 @@ fn conversion_reasons(world: World, steps: [Step]) -> List<Text> {
   steps.map(step => step.forced_by)
 }
 
-// Each change names a limit that's broken without it. Of those, it's the one that the part's
-// treatment meets soonest, and then the one that's listed first.
+// Each change names a limit that's broken if just that change is left out. Of those, it's the one
+// that the part's treatment meets soonest, and then the one that's listed first.
 fn check_reasons(world: World, plan: Plan, fates: [Fate], part: Size) {
   given = reasons(world, plan, part)
-  stages = List.filled_by(given.size, kept => {
-    world.outcome(left_out(world, fates, part, kept)) else panic("it can be left out")
-  }) + [plan.outputs.map(output => output.content)]
+  container = world.containers[plan.container_position]
+  chain = fates[part].chain
+  stages = List.filled_by(given.size, kept => sent_with(world, fates, part, chain[..kept]))
+    + [plan.outputs.map(output => output.content)]
 
-  for kept, name in given {
-    candidates = broken(world.containers[plan.container_position], stages[kept])
+  for at, name in given {
+    expect not broken(container, stages[at]).is_empty()
+
+    var others = copy chain[..at]
+    for later in at + 1..chain.size {
+      if world.converted(part, others + [chain[later]]) is not none { others.push(chain[later]) }
+    }
+
+    candidates = broken(container, sent_with(world, fates, part, others))
     in_order_met =
-      stages[kept + 1..].flat_map(later => candidates.filter(limit => is_met(limit, later)))
+      stages[at + 1..].flat_map(later => candidates.filter(limit => is_met(limit, later)))
     expect in_order_met.first()?.name == name
   }
 }
@@ -205,11 +213,12 @@ fn broken(container: Container, contents: [Content]) -> List<Limit> {
   container.limits.filter(limit => not is_met(limit, contents))
 }
 
-// Stops a part's treatment after `kept` changes, and undoes no more of a merge than that calls for.
-fn left_out(world: World, take fates: List<Fate>, part: Size, kept: Size) -> List<Fate> {
+// Returns what's sent if a part gets a shorter chain, or else the same chain without the merge or
+// the drop that ends it. It undoes no more of a merge than that calls for.
+fn sent_with(world: World, take fates: List<Fate>, part: Size, chain: [Size]) -> List<Content> {
   was = copy fates[part]
-  fates[part].chain.truncate(kept)
-  if kept < was.chain.size and world.outcome(fates) is not none { return fates }
+  fates[part].chain = chain
+  if chain.size < was.chain.size and world.outcome(fates) is some(contents) { return contents }
 
   fates[part].ending = :alone
   if world.outcome(fates) is none and was.ending is :host(merge) | :guest(merge) {
@@ -218,7 +227,7 @@ fn left_out(world: World, take fates: List<Fate>, part: Size, kept: Size) -> Lis
     }
   }
 
-  fates
+  world.outcome(fates) else panic("a change can always be left out")
 }
 
 fn check_conflicts(world: World, conflicts: [Conflict]) {

@@ -73,7 +73,7 @@ fn changed(take content: Content, changes: [Change]) -> Content? {
 }
 
 // Returns none if the chain isn't allowed.
-fn World.converted(self, part: Size, chain: [Size]) -> Content? {
+pub fn World.converted(self, part: Size, chain: [Size]) -> Content? {
   if @most_conversions is some(most) and chain.size > most { return none }
 
   var content = @item.parts[part].content
