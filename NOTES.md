@@ -24,6 +24,8 @@ SPEC.md leaves these open, so here is what was decided.
 - Between plans that lose the same, it prefers the one that drops less, where an earlier part counts
   for more. Then come fewer steps, the item's own container, and the container that's listed first.
   On a large item these ties may be settled otherwise, but the same call always gives the same plan.
+- To find a change's reason, just that change is left out. The part's later changes are still made,
+  wherever they still apply.
 - If leaving out a change would break several limits, it names the one that the part's treatment
   meets soonest, and then the one that's listed first.
 - A move names the first limit of the item's own container that the result would break. If that

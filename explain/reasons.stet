@@ -75,17 +75,20 @@ fn treatment(job: Job, draft: Draft, part: Size) -> Treatment {
 }
 
 // Returns a limit for each change that's made to a part, in order. It's one that would be broken if
-// the part's treatment stopped just before that change.
+// just that change were left out.
 fn reasons_for(job: Job, draft: Draft, part: Size) -> List<Text> {
   stages = List.filled_by(job.change_count(part, draft.assignments[part]), kept => {
     (copy draft).cut_short(job, part, kept).broken_limits(job)
   })
 
   limits = job.containers[draft.container].limits
-  List.filled_by(stages.size, at => limits[soonest_met(stages[at], stages[at + 1..])].name)
+  List.filled_by(stages.size, change => {
+    broken = (copy draft).without(job, part, change).broken_limits(job)
+    limits[soonest_met(broken, stages[change + 1..])].name
+  })
 }
 
-// Of the limits that are broken before a change, picks one that the change meets, or else the one
+// Of the limits that are broken without a change, picks one that the change meets, or else the one
 // that it leads to meeting the soonest.
 fn soonest_met(broken: [Size], later_stages: [List<Size>]) -> Size {
   soonest = broken.min_by(limit => {

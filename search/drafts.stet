@@ -6,7 +6,7 @@ import ../model/items { Item }
 import ../model/limits { Container, Loss }
 import ../model/merges { Merge }
 import ../model/plans { Output, are_in_order }
-import ./routes { Route }
+import ./routes { Route, first_steps, without_step }
 
 // All that the caller described, and the routes that each part can take.
 pub data Job {
@@ -152,13 +152,28 @@ pub fn Draft.broken_limits(self, job: Job) -> List<Size> {
 pub fn Draft.cut_short(take self, job: Job, part: Size, kept: Size) -> Draft {
   claim if (old self).keeps_required(job) { result.keeps_required(job) }
 
-  routes = job.routes[part]
+  @fall_back(job, part, first_steps(job.routes[part], @assignments[part].route, kept))
+  self
+}
+
+// Returns the draft without one of a part's changes. The later ones stay if they still apply.
+pub fn Draft.without(take self, job: Job, part: Size, change: Size) -> Draft {
+  claim if (old self).keeps_required(job) { result.keeps_required(job) }
+
   var route = @assignments[part].route
-  is_conversion_undone = routes[route].conversions.size > kept
-  while routes[route].conversions.size > kept {
-    route = routes[route].previous else panic("only the empty route has none before it")
+  if change < job.routes[part][route].conversions.size {
+    route = without_step(job.routes[part], route, change, job.conversions)
   }
 
+  @fall_back(job, part, route)
+  self
+}
+
+// Gives a part a shorter route. If it's given the one that it has, its merge or drop is undone.
+fn Draft.fall_back(edit self, job: Job, part: Size, route: Size) {
+  claim if (old self).keeps_required(job) { @keeps_required(job) }
+
+  is_conversion_undone = route != @assignments[part].route
   @assignments[part].route = route
   match @assignments[part].role {
     :carried | :dropped => @assignments[part].role = :carried
@@ -166,8 +181,6 @@ pub fn Draft.cut_short(take self, job: Job, part: Size, kept: Size) -> Draft {
       if not is_conversion_undone or @merged(job, merge) is none { @leave(job, part, merge) }
     }
   }
-
-  self
 }
 
 // Takes a part out of a merge, and calls the merge off if it can't go on without that part.

@@ -82,6 +82,34 @@ fn is_as_good(first: Route, second: Route, conversions: [Conversion]) -> Bool {
     )
 }
 
+// Returns the route that makes just the first `kept` of a route's conversions.
+pub fn first_steps(routes: [Route], position: Size, kept: Size) -> Size {
+  var at = position
+  while routes[at].conversions.size > kept {
+    at = routes[at].previous else panic("only the empty route has none before it")
+  }
+
+  at
+}
+
+// Returns a route to what's made if one step is left out, and the later ones are made wherever they
+// still apply. That very chain may not be listed, but one that's as good is.
+pub fn without_step(
+  routes: [Route],
+  position: Size,
+  step: Size,
+  conversions: [Conversion],
+) -> Size {
+  route = routes[position]
+  var content = routes[first_steps(routes, position, step)].content
+  for later in route.conversions[step + 1..] {
+    content = conversions[later].apply(copy content) else continue
+  }
+
+  routes[..position].find_where(other => other.loss <= route.loss and other.content == content)
+    else panic("every chain has a route that's as good, and the shorter ones come first")
+}
+
 // Whether following the route's conversions gives the content and the loss that it says.
 pub spec fn Route.is_from(self, start: Content, conversions: [Conversion]) -> Bool {
   followed(start, conversions, @conversions) is some(content)

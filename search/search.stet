@@ -84,10 +84,11 @@ fn tidy(job: Job, take draft: Draft) -> Draft {
   loop {
     before = copy draft
     for part in 0..draft.assignments.size {
-      for kept in 0..job.change_count(part, draft.assignments[part]) {
-        shorter = (copy draft).cut_short(job, part, kept)
-        if shorter.is_acceptable(job) {
-          draft = shorter
+      for change in 0..job.change_count(part, draft.assignments[part]) {
+        var simpler = (copy draft).cut_short(job, part, change)
+        if not simpler.is_acceptable(job) { simpler = (copy draft).without(job, part, change) }
+        if simpler.is_acceptable(job) {
+          draft = simpler
           break
         }
       }

@@ -1,5 +1,5 @@
 import refit { Conversion, Limit, Options }
-import ./helpers { file, mail, mailbox, required, shrink, summary, total_bytes }
+import ./helpers { file, mail, mailbox, optional, required, shrink, summary, total_bytes }
 
 fn jpeg_only() -> Limit {
   Limit { name: "format", rule: :each([:one_of("format", ["jpeg"])]) }
@@ -26,11 +26,12 @@ test "a step isn't put down to a limit that a later step would meet without it" 
 }
 
 test "a needless step isn't hidden by the one after it, however early the work runs out" {
-  item = mail([required("logo", file("png", 8)), required("photo", file("jpeg", 7))])
+  photo = file("jpeg", 7).with_text("camera", "phone")
+  item = mail([optional("logo", file("png", 8), 9), required("photo", photo)])
   containers = [mailbox([total_bytes(10), jpeg_only()])]
   conversions = [
     shrink("png", 50, 0),
-    shrink("jpeg", 25, 3),
+    Conversion { ..shrink("jpeg", 25, 3), when: [:has("camera")] },
     Conversion { name: "to JPEG", changes: [:text("format", "jpeg")], loss: 2 },
   ]
 
