@@ -1,8 +1,8 @@
 // Items with very many parts, whose plans are easy. These fail by running out of time if any of the
 // work grows with the square of the parts.
 
-import refit { Conversion, Limit }
-import ./helpers { file, mail, mailbox, required, summary }
+import refit { Conversion, Limit, Merge }
+import ./helpers { at_most, file, mail, mailbox, optional, required, shrink, summary, total_bytes }
 
 const part_count = 20_000
 
@@ -12,4 +12,21 @@ test "an album of twenty thousand photos is converted" {
   to_jpeg = Conversion { name: "to JPEG", changes: [:text("format", "jpeg")], loss: 2 }
   plan = refit.plan(item, [mailbox([jpeg_only])], [to_jpeg])
   expect summary(plan).count(line => line == "to JPEG (format)") == part_count
+}
+
+test "every kind of treatment can be given to twenty thousand parts" {
+  (limits, expected): (List<Limit>, Text) = each(
+    ([at_most(0, "file")], "drop (file count)"),
+    ([total_bytes(2 * part_count)], "shrink pdf (total size)"),
+    ([at_most(1, "file")], "zip (file count) into"),
+    (
+      [at_most(1, "file"), total_bytes(2 * part_count)],
+      "shrink pdf (total size), zip (file count)",
+    ),
+  )
+
+  item = mail(List.filled(part_count, optional("scan", file("pdf", 4), 9)))
+  zip = Merge { name: "zip", host: [], guests: [], adds: ["bytes"], loss: 1 }
+  plan = refit.plan(item, [mailbox(limits)], [shrink("pdf", 50, 1)], [zip])
+  expect summary(plan).count(line => line.starts_with(expected)) == part_count
 }
