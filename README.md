@@ -71,7 +71,7 @@ A `Plan` has the container, whether and why the item moves there (`packaging`), 
 | `:no_container(obstacles)` | No part is required, but no container would accept the item even so. |
 | `:too_much_work(unfinished)` | The search used up `Options.most_work`. `unfinished.best` may hold a plan that meets the limits, and only isn't known to lose the least. |
 
-In bench/, a film with 200 tracks or a mail with 100 attachments takes under a tenth of a second, and 1,000 attachments about a second. Beyond that, the time to find the reasons grows with the square of the parts, and `most_work` doesn't cover it.
+In bench/, a film with 200 tracks or a mail with 100 attachments takes under a tenth of a second, and 5,000 attachments about two seconds.
 
 `most_work` counts steps, and isn't a time limit. Using up the default has taken up to 8 seconds on one machine and 20 on another, and up to 2 GB. Even a small item can do it:
 - **Parts that have to be packed tightly into several zips.** No number of parts is safe, since it depends on how tight the fit is and how many ways each part can shrink. With three identical zips and four ways to shrink (`photos` in bench/), 8 parts get their plan in about 3 seconds, and 10 use up the work. Zips that differ in more than their names use it up sooner.

@@ -8,6 +8,7 @@ import ../model/following {
 }
 import ../model/plans { Decision, Merging, Packaging, Plan, Step, Treatment }
 import ../search/drafts { Draft, Job, Role }
+import ../search/tallies { Tally }
 
 pub fn explain(job: Job, draft: Draft) -> Plan {
   proved require draft.assignments.size == job.item.parts.size and job.has_true_routes()
@@ -24,12 +25,18 @@ pub fn explain(job: Job, draft: Draft) -> Plan {
     if job.has_allowed_routes(longest) { has_allowed_chains(result, job.conversions, longest) }
   }
 
+  tally = Tally.of(job, draft)
+  hosts = List.filled_by(job.merges.size, merge => draft.host_of(merge))
   plan = Plan {
     container: job.containers[draft.container].name,
     container_position: draft.container,
     packaging: packaging(job, draft),
     decisions: List.filled_by(job.item.parts.size, part => {
-      Decision { part: job.item.parts[part].name, treatment: treatment(job, draft, part) }
+      reasons = reasons_for(job, draft, tally, part)
+      Decision {
+        part: job.item.parts[part].name,
+        treatment: treatment(job, draft, hosts, part, reasons),
+      }
     }),
     outputs: draft.outputs(job),
     loss: draft.loss(job),
@@ -51,12 +58,16 @@ fn packaging(job: Job, draft: Draft) -> Packaging {
   :moved(broken.first() else panic("an item stays in a container that accepts the result"))
 }
 
-fn treatment(job: Job, draft: Draft, part: Size) -> Treatment {
+// `hosts` has each merge's host, so that it isn't looked for again for every guest.
+fn treatment(job: Job, draft: Draft, hosts: [Size?], part: Size, reasons: [Text]) -> Treatment {
+  proved require every merge, found in hosts {
+    if found is some(host) { draft.role_of(host) == Role.host(merge) }
+  }
+
   claim describes(result, draft, part)
   claim has_route(result, job, draft, part)
 
   assignment = draft.assignments[part]
-  reasons = reasons_for(job, draft, part)
   conversions = job.routes[part][assignment.route].conversions
   steps = List.filled_by(conversions.size, at => {
     position = conversions[at]
@@ -69,21 +80,21 @@ fn treatment(job: Job, draft: Draft, part: Size) -> Treatment {
     :host(merge) | :guest(merge) => :merge(Merging {
       merge: Step { name: job.merges[merge].name, position: merge, forced_by: reasons[steps.size] },
       conversions: steps,
-      host: draft.host_of(merge) else panic("a draft's merges have hosts"),
+      host: hosts[merge] else panic("a draft's merges have hosts"),
     })
   }
 }
 
 // Returns a limit for each change that's made to a part, in order. It's one that would be broken if
 // just that change were left out.
-fn reasons_for(job: Job, draft: Draft, part: Size) -> List<Text> {
+fn reasons_for(job: Job, draft: Draft, tally: Tally, part: Size) -> List<Text> {
   stages = List.filled_by(job.change_count(part, draft.assignments[part]), kept => {
-    (copy draft).cut_short(job, part, kept).broken_limits(job)
+    tally.cut_short(job, draft, part, kept).tally.broken_limits(job)
   })
 
   limits = job.containers[draft.container].limits
   List.filled_by(stages.size, change => {
-    broken = (copy draft).without(job, part, change).broken_limits(job)
+    broken = tally.without(job, draft, part, change).tally.broken_limits(job)
     limits[soonest_met(broken, stages[change + 1..])].name
   })
 }

@@ -6,7 +6,7 @@ import ../model/items { Item }
 import ../model/limits { Container, Loss }
 import ../model/merges { Merge }
 import ../model/plans { Output, are_in_order }
-import ./routes { Route, first_steps, without_step }
+import ./routes { Route }
 
 // All that the caller described, and the routes that each part can take.
 pub data Job {
@@ -134,67 +134,6 @@ pub fn Draft.host_of(self, merge: Size) -> Size? {
 
 pub fn Draft.contents(self, job: Job) -> List<Content> {
   @outputs(job).map(output => output.content)
-}
-
-pub fn Draft.is_acceptable(self, job: Job) -> Bool {
-  job.containers[@container].accepts(@contents(job))
-}
-
-// Returns the positions of the limits that the draft breaks, since their names may repeat.
-pub fn Draft.broken_limits(self, job: Job) -> List<Size> {
-  limits = job.containers[@container].limits
-  contents = @contents(job)
-  List.filled_by(limits.size, at => Size(at)).filter(at => not limits[at].is_met_by(contents))
-}
-
-// Returns the draft with just the first `kept` of a part's changes, which has to leave one out. A
-// merge that came later stays if it still applies.
-pub fn Draft.cut_short(take self, job: Job, part: Size, kept: Size) -> Draft {
-  claim if (old self).keeps_required(job) { result.keeps_required(job) }
-
-  @fall_back(job, part, first_steps(job.routes[part], @assignments[part].route, kept))
-  self
-}
-
-// Returns the draft without one of a part's changes. The later ones stay if they still apply.
-pub fn Draft.without(take self, job: Job, part: Size, change: Size) -> Draft {
-  claim if (old self).keeps_required(job) { result.keeps_required(job) }
-
-  var route = @assignments[part].route
-  if change < job.routes[part][route].conversions.size {
-    route = without_step(job.routes[part], route, change, job.conversions)
-  }
-
-  @fall_back(job, part, route)
-  self
-}
-
-// Gives a part a shorter route. If it's given the one that it has, its merge or drop is undone.
-fn Draft.fall_back(edit self, job: Job, part: Size, route: Size) {
-  claim if (old self).keeps_required(job) { @keeps_required(job) }
-
-  is_conversion_undone = route != @assignments[part].route
-  @assignments[part].route = route
-  match @assignments[part].role {
-    :carried | :dropped => @assignments[part].role = :carried
-    :host(merge) | :guest(merge) => {
-      if not is_conversion_undone or @merged(job, merge) is none { @leave(job, part, merge) }
-    }
-  }
-}
-
-// Takes a part out of a merge, and calls the merge off if it can't go on without that part.
-fn Draft.leave(edit self, job: Job, part: Size, merge: Size) {
-  claim if (old self).keeps_required(job) { @keeps_required(job) }
-
-  @assignments[part].role = :carried
-  if @merged(job, merge) is not none { return }
-
-  for edit assignment in @assignments {
-    if assignment.role == :host(merge) or assignment.role == :guest(merge) {
-      assignment.role = :carried
-    }
-  }
 }
 
 pub spec fn Draft.role_of(self, part: Int) -> Role? { @assignments.get(part)?.role }

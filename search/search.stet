@@ -3,6 +3,7 @@
 import ./budget { Budget, OutOfWork }
 import ./drafts { Draft, Job }
 import ./menus { Menu, menus_for }
+import ./tallies { Tally }
 import ./weights { Weights }
 
 // Ties get a limited effort, since settling the last of them can take far longer than finding the
@@ -83,12 +84,14 @@ fn tidy(job: Job, take draft: Draft) -> Draft {
 
   loop {
     before = copy draft
+    var tally = Tally.of(job, draft)
     for part in 0..draft.assignments.size {
       for change in 0..job.change_count(part, draft.assignments[part]) {
-        var simpler = (copy draft).cut_short(job, part, change)
-        if not simpler.is_acceptable(job) { simpler = (copy draft).without(job, part, change) }
-        if simpler.is_acceptable(job) {
-          draft = simpler
+        var trial = tally.cut_short(job, draft, part, change)
+        if not trial.is_acceptable(job) { trial = tally.without(job, draft, part, change) }
+        if trial.is_acceptable(job) {
+          trial.apply_to(edit draft)
+          tally = trial.tally
           break
         }
       }

@@ -1,0 +1,154 @@
+// Tries leaving out one of a draft's changes. Running totals let it see what that would break
+// without going over the other parts, which for every change would take the square of the parts.
+
+import ../model/content { Content }
+import ../model/merges { addend }
+import ./drafts { Assignment, Draft, Job }
+import ./routes { first_steps, without_step }
+
+// What the outputs take of one limit, and how many of them it doesn't admit.
+type Load { share: i128 = 0, refused: Int = 0 }
+
+// The parts in one merge. `sums` has what the guests add to each of its `adds`, and `refused` is
+// how many of them it doesn't take.
+type Pool { start: Content? = none, guests: Int = 0, refused: Int = 0, sums: List<i128> }
+
+// There is a load for each of the container's limits, and a pool for each merge.
+pub type Tally { container: Size, loads: List<Load>, pools: List<Pool> }
+
+type Revision { part: Size, assignment: Assignment }
+  claim @assignment.role is not :dropped
+
+// New assignments for some of a draft's parts, and its tally once they're made.
+pub type Trial { revisions: List<Revision>, pub readonly tally: Tally }
+
+pub fn Tally.of(job: Job, draft: Draft) -> Tally {
+  var tally = Tally {
+    container: draft.container,
+    loads: job.containers[draft.container].limits.map(_ => Load {}),
+    pools: job.merges.map(merge => Pool { sums: List.filled(merge.adds.size, i128(0)) }),
+  }
+
+  for part, assignment in draft.assignments { tally.count(job, part, assignment, 1) }
+  tally
+}
+
+// Returns the positions of the limits that are broken, since their names may repeat.
+pub fn Tally.broken_limits(self, job: Job) -> List<Size> {
+  limits = job.containers[@container].limits
+  List.filled_by(limits.size, at => Size(at)).filter(at => {
+    @loads[at].refused > 0 or @loads[at].share > limits[at].capacity()
+  })
+}
+
+// Tries just the first `kept` of a part's changes, which has to leave one out. A merge that came
+// later stays if it still applies.
+pub fn Tally.cut_short(self, job: Job, draft: Draft, part: Size, kept: Size) -> Trial {
+  @fall_back(job, draft, part, first_steps(job.routes[part], draft.assignments[part].route, kept))
+}
+
+// Tries leaving out one of a part's changes. The later ones stay if they still apply.
+pub fn Tally.without(self, job: Job, draft: Draft, part: Size, change: Size) -> Trial {
+  var route = draft.assignments[part].route
+  if change < job.routes[part][route].conversions.size {
+    route = without_step(job.routes[part], route, change, job.conversions)
+  }
+
+  @fall_back(job, draft, part, route)
+}
+
+// Gives a part a shorter route. If it's given the one that it has, its merge or drop is undone.
+fn Tally.fall_back(self, job: Job, draft: Draft, part: Size, route: Size) -> Trial {
+  was = draft.assignments[part]
+  var revisions: List<Revision> = [
+    Revision { part, assignment: Assignment { route, role: :carried } },
+  ]
+  :host(merge) | :guest(merge) = was.role else return @trying(job, draft, revisions)
+
+  if route != was.route {
+    still_merged = @trying(job, draft, [Revision { part, assignment: Assignment { ..was, route } }])
+    if still_merged.tally.merged(job, merge) is not none { return still_merged }
+  }
+
+  taken_out = @trying(job, draft, revisions)
+  if taken_out.tally.merged(job, merge) is not none { return taken_out }
+
+  // The merge can't go on without this part, so it's called off.
+  for other, assignment in draft.assignments {
+    if other != part and (assignment.role == :host(merge) or assignment.role == :guest(merge)) {
+      revisions.push(Revision {
+        part: other,
+        assignment: Assignment { ..assignment, role: :carried },
+      })
+    }
+  }
+
+  @trying(job, draft, revisions)
+}
+
+fn Tally.trying(self, job: Job, draft: Draft, revisions: [Revision]) -> Trial {
+  var tally = copy self
+  for Revision { part, assignment } in revisions {
+    tally.count(job, part, draft.assignments[part], -1)
+    tally.count(job, part, assignment, 1)
+  }
+
+  Trial { revisions, tally }
+}
+
+pub fn Trial.is_acceptable(self, job: Job) -> Bool { @tally.broken_limits(job).is_empty() }
+
+pub fn Trial.apply_to(self, edit draft: Draft) {
+  claim every job: Job {
+    if (old draft).keeps_required(job) { draft.keeps_required(job) }
+  }
+
+  for Revision { part, assignment } in @revisions { draft.assignments[part] = assignment }
+}
+
+// Counts a part in if `sign` is 1, and takes it back out if it's -1.
+fn Tally.count(edit self, job: Job, part: Size, assignment: Assignment, sign: Int) {
+  content = job.routes[part][assignment.route].content
+  if assignment.role is :carried { @count_output(job, content, sign) }
+  :host(position) | :guest(position) = assignment.role else return
+
+  if @merged(job, position) is some(before) { @count_output(job, before, -1) }
+
+  merge = job.merges[position]
+  edit pool = @pools[position]
+  if assignment.role is :host(_) {
+    pool.start = if sign > 0 { merge.start(content) } else { none }
+  } else if merge.takes(content) {
+    pool.guests += sign
+    for at, property in merge.adds { pool.sums[at] += sign * addend(content, property) }
+  } else {
+    pool.refused += sign
+  }
+
+  if @merged(job, position) is some(after) { @count_output(job, after, 1) }
+}
+
+fn Tally.count_output(edit self, job: Job, content: Content, sign: Int) {
+  for at, limit in job.containers[@container].limits {
+    if limit.admits(content) {
+      @loads[at].share += sign * i128(limit.share(content))
+    } else {
+      @loads[at].refused += sign
+    }
+  }
+}
+
+// Returns none if the merge doesn't apply to its pool. A trial never adds a guest, so there can't
+// be too many.
+fn Tally.merged(self, job: Job, merge: Size) -> Content? {
+  pool = @pools[merge]
+  start = try pool.start
+  if pool.guests == 0 or pool.refused > 0 { return none }
+
+  var merged = copy start
+  for at, property in job.merges[merge].adds {
+    merged.properties[property] = :number(try Int.of(addend(start, property) + pool.sums[at]))
+  }
+
+  merged
+}
