@@ -95,3 +95,11 @@ test "a merge is used twice only if it's listed twice" {
   plan = refit.plan(item, containers, merges: [zip(), zip()])
   expect plan.outputs.map(output => output.sources.sorted()).sorted() == [[0, 3], [1, 2]]
 }
+
+test "allowing twenty zips doesn't get in the way of an item that needs none" {
+  pdfs = List.filled(each(4, 59), required("scan", file("pdf", 1)))
+  item = mail([required("photo", file("jpeg", 12))] + pdfs)
+  plan =
+    refit.plan(item, [mailbox([part_size(10)])], [shrink("jpeg", 50, 2)], List.filled(20, zip()))
+  expect summary(plan)[0] == "shrink jpeg (part size)" and plan.loss == 2
+}
