@@ -47,3 +47,11 @@ test "a recipient with one limit fewer never gets a worse plan" (seed: u64, numb
   _ = world.containers[strict.container_position].limits.pop()
   expect plan_for(world) is some(lenient) and lenient.loss <= strict.loss
 }
+
+// A merge takes two parts, so five parts have no use for more than two of each.
+test "merges that are listed too often change nothing" (seed: u64, numbers: Numbers) {
+  world = random_world(seed, most_parts: 5, numbers)
+  twice = World { ..world, merges: world.merges + world.merges }
+  often = World { ..world, merges: List.filled(8, twice.merges).join([]) }
+  expect plan_for(often)?.loss == plan_for(twice)?.loss
+}
