@@ -75,7 +75,7 @@ In bench/, a film with 200 tracks or a mail with 100 attachments takes under a t
 
 `most_work` counts steps, and isn't a time limit. Using up the default has taken up to 8 seconds on one machine and 20 on another, and up to 2 GB. Even a small item can do it:
 - **Parts that have to be packed tightly into several zips.** No number of parts is safe, since it depends on how tight the fit is and how many ways each part can shrink. With three identical zips and four ways to shrink (`photos` in bench/), 8 parts get their plan in about 3 seconds, and 10 use up the work. Zips that differ in more than their names use it up sooner.
-- **More than a dozen merges** that all apply.
+- **More than a dozen different merges** that all apply. Listing the same one many times is cheap.
 - **More than a dozen conversions that scale,** and can be chained in any order. For these, set `Options.most_conversions`.
 
 ## What's proved, and what isn't

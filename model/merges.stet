@@ -18,6 +18,9 @@ pub data Merge {
   loss_per_guest: Loss = 0,
 }
 
+// Whether two merges differ in nothing but their names.
+pub fn Merge.is_like(self, other: Merge) -> Bool { self == Merge { ..other, name: @name } }
+
 // Returns what a host becomes before any guest is added, or none if the part can't be the host.
 pub fn Merge.start(self, host: Content) -> Content? {
   if not host.meets_all(@host) { return none }

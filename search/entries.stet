@@ -24,8 +24,7 @@ pub type Slot {
 
 // Whether the slots offer the same, so that their parts could trade places.
 pub fn Slot.is_twin_of(self, other: Slot, job: Job) -> Bool {
-  merge = job.merges[@merge]
-  @shape == other.shape and merge == Merge { ..job.merges[other.merge], name: merge.name }
+  @shape == other.shape and job.merges[@merge].is_like(job.merges[other.merge])
 }
 
 // Returns the entries in which a part isn't merged.

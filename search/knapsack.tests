@@ -153,11 +153,11 @@ test "the twins that a menu declares really can trade places" {
   ]
 
   job = Job {
-    item: Item { container: "mail", parts: List.filled(4, Part { name: "scan", content }) },
+    item: Item { container: "mail", parts: List.filled(6, Part { name: "scan", content }) },
     containers: [Container { name: "mail", limits }],
     conversions: [],
     merges: [zip, Merge { ..zip, adds: [] }, zip],
-    routes: List.filled(4, List.filled(1, Route { content })),
+    routes: List.filled(6, List.filled(1, Route { content })),
   }
 
   var budget = plenty

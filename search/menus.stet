@@ -10,6 +10,9 @@ import ./weights { Weights }
 // `assignments` says what each of its choices stands for.
 pub data Menu { container: Size, assignments: List<List<Assignment>>, knapsack: Knapsack }
 
+// A merge's position, and the position of one of its slots.
+type Use { merge: Size, slot: Size }
+
 // Returns a menu for each way to pick some of the merges, and a slot for each.
 pub fn menus_for(job: Job, container: Size, weights: Weights, edit budget: Budget) -> List<Menu> {
   claim if succeeds {
@@ -21,19 +24,41 @@ pub fn menus_for(job: Job, container: Size, weights: Weights, edit budget: Budge
     lone_entries(job, job.containers[container], part)
   })
 
-  var slots = List<Slot>(), combinations: List<List<Size>> = [[]]
-  for merge in 0..job.merges.size {
-    without_merge = combinations.size
-    for slot in slots_for(job, job.containers[container], merge, edit budget) {
-      budget.spend(without_merge * (list_work + 16 * job.merges.size))
-      for at in 0..without_merge { combinations.push(combinations[at] + [slots.size]) }
-      slots.push(slot)
+  slots = List.filled_by(job.merges.size, merge => {
+    slots_for(job, job.containers[container], merge, edit budget)
+  })
+
+  combinations(job, slots, edit budget).filter_map(uses => {
+    picked = uses.map(use => slots[use.merge][use.slot])
+    Menu.of(job, container, weights, lone, picked, edit budget)
+  })
+}
+
+// Returns the ways to pick some of the merges, and one of each's slots. Merges that are alike have
+// the same slots, so they're only used in order, and with their slots in order.
+fn combinations(job: Job, slots: [List<Slot>], edit budget: Budget) -> List<List<Use>> {
+  var found: List<List<Use>> = [[]]
+  for merge, offered in slots {
+    earlier = job.merges[..merge].find_last_where(other => other.is_like(job.merges[merge]))
+    without_merge = found.size
+    budget.spend(merge + without_merge)
+    for at in 0..without_merge {
+      // Each merge takes a host and at least one guest.
+      if 2 * (found[at].size + 1) > job.item.parts.size { continue }
+
+      var first_slot = 0
+      if earlier is some(twin) {
+        first_slot = found[at].last_where(use => use.merge == twin)?.slot else continue
+      }
+
+      for slot in first_slot..offered.size {
+        budget.spend(2 * list_work + 32 * found[at].size)
+        found.push(found[at] + [Use { merge, slot }])
+      }
     }
   }
 
-  combinations.filter_map(used => {
-    Menu.of(job, container, weights, lone, used.map(at => slots[at]), edit budget)
-  })
+  found
 }
 
 // Returns none if there's a part that nothing can be done with.

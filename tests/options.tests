@@ -27,8 +27,8 @@ test "too many chains or merges end in a failure that names the options, and bla
     Conversion { name: "shrink", changes: [:scale("bytes", 50 + n, 100)], loss: 1 }
   })
 
-  merges = List.filled(40, Merge { name: "zip", host: [], guests: [], loss: 1 })
-  item = mail(List.filled(2, required("scan", file("pdf", 1_000_000))))
+  merges = List.filled_by(40, n => Merge { name: "zip", host: [], guests: [], loss: u32(n) })
+  item = mail(List.filled(10, required("scan", file("pdf", 1_000_000))))
   options = Options { most_work: 1_000_000 }
   _ = refit.plan(item, [mailbox([at_most(1, "file")])], conversions, merges, options) catch e {
     expect e is :too_much_work(_)
