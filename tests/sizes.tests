@@ -30,3 +30,9 @@ test "every kind of treatment can be given to twenty thousand parts" {
   plan = refit.plan(item, [mailbox(limits)], [shrink("pdf", 50, 1)], [zip])
   expect summary(plan).count(line => line.starts_with(expected)) == part_count
 }
+
+test "parts that are all the same size are shrunk, and none is dropped" {
+  item = mail(List.filled(5000, optional("scan", file("pdf", 4), 9)))
+  plan = refit.plan(item, [mailbox([total_bytes(10_000)])], [shrink("pdf", 50, 1)])
+  expect plan.loss == 5000
+}
