@@ -71,6 +71,19 @@ test "a narrow sweep says that it wasn't exhaustive whenever it misses the best"
   expect not sweep.is_exhaustive or sweep.solution?.cost == least_cost_by_trying_all(groups, [100])
 }
 
+// Mixing two choices in the right ratio is the best, and rounding that costs one choice at most.
+test "the narrowest sweep comes within one choice of the best if the groups are alike" (seed: u64) {
+  var rng = random.new(seed), budget = plenty
+  group = List.filled_by(3, _ => Choice { cost: rng.below(9), shares: [rng.below(9), 0] })
+  groups = List.filled(60, group)
+  capacities: List<i128> = [rng.below(8 * groups.size), 0]
+  least = least_cost_by_table(groups, capacities) else return
+  knapsack = Knapsack.of(groups, capacities, edit budget) else panic("no group is empty")
+  found = knapsack.sweep(1, no_ceiling, edit budget).solution
+  expect found is some(solution)
+    and solution.cost <= least + largest(group.map(choice => choice.cost))
+}
+
 // Fills in the least cost for every amount that could be used of two small capacities.
 fn least_cost_by_table(groups: [List<Choice>], capacities: [i128]) -> i128? {
   var costs = Map.of_pairs([((i128(0), i128(0)), i128(0))])
