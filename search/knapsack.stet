@@ -84,16 +84,17 @@ fn Twins.among(self, rows: [Size]) -> Twins {
 // Keeps just the given rows, and leaves out a choice if another costs no more and has no larger
 // share.
 fn Group.of(position: Size, all: [Choice], rows: [Size], edit budget: Budget) -> Group {
-  var group = Group { position, choices: [], choice_positions: [] }
+  shares = all.map(choice => rows.map(row => choice.shares[row]))
+  var kept = List<Size>()
   for at in List.filled_by(all.size, at => Size(at)).sorted_by(at => all[at].cost) {
-    budget.spend(list_work + group.choices.size)
-    shares = rows.map(row => all[at].shares[row])
-    if group.choices.any(other => is_within(other.shares, shares)) { continue }
-    group.choices.push(Choice { cost: all[at].cost, shares })
-    group.choice_positions.push(at)
+    budget.spend(list_work + kept.size)
+    if kept.any(other => is_within(shares[other], shares[at])) { continue }
+    kept.retain(other => all[other].cost < all[at].cost or not is_within(shares[at], shares[other]))
+    kept.push(at)
   }
 
-  group
+  choices = kept.map(at => Choice { cost: all[at].cost, shares: shares[at] })
+  Group { position, choices, choice_positions: kept }
 }
 
 fn Group.costs(self) -> List<i128> { @choices.map(choice => choice.cost) }

@@ -7,9 +7,19 @@ import ./budget { Budget, list_work }
 import ./knapsack { Choice }
 import ./simplex { Column, best_prices }
 
-// `rest[i]` is the least that the groups from i on cost at these prices, and `margin` is more than
+// At the best prices, some of a group's choices cost the same. If many groups are alike, the bound
+// then can't tell whether a state has taken too many of one choice. It can if one price is a little
+// lower or higher, so each is also tried with these fractions of it added.
+const nudges = [-0.01, 0.01]
+
+// `rest[i]` is the least that the groups from i on cost at some prices, and `margin` is more than
 // rounding can have added to a bound.
-pub type Prices { per_row: List<F64>, rest: List<F64>, margin: F64 }
+type Floor { rest: List<F64>, margin: F64 }
+
+// The floor when `extra` is added to one row's price.
+type Nudged { row: Size, extra: F64, floor: Floor }
+
+pub type Prices { per_row: List<F64>, floor: Floor, nudged: List<Nudged> }
 
 // Looks for the prices that give the highest bound, or for any that put it well above `ceiling`.
 pub fn Prices.find(
@@ -31,10 +41,23 @@ pub fn Prices.find(
   }))
 
   prices = best_prices(columns, scaled(capacities, scales), edit budget)
-  Prices.at(List.filled_by(prices.size, row => prices[row] * cost_scale / scales[row]), groups)
+  per_row = List.filled_by(prices.size, row => prices[row] * cost_scale / scales[row])
+
+  var nudged = List<Nudged>()
+  for row, price in per_row {
+    if price == 0.0 { continue }
+    for nudge in nudges {
+      budget.spend(groups.sum(group => list_work + group.size * per_row.size))
+      var others = copy per_row
+      others[row] += nudge * price
+      nudged.push(Nudged { row, extra: others[row] - price, floor: Floor.at(others, groups) })
+    }
+  }
+
+  Prices { floor: Floor.at(per_row, groups), per_row, nudged }
 }
 
-fn Prices.at(per_row: [F64], groups: [List<Choice>]) -> Prices {
+fn Floor.at(per_row: [F64], groups: [List<Choice>]) -> Floor {
   var rest: List<F64> = [0.0], least = 0.0, magnitude = 0.0
   for group in reverse groups {
     least -= largest(group.map(choice => -F64(choice.cost) - worth(choice.shares, per_row)))
@@ -45,13 +68,18 @@ fn Prices.at(per_row: [F64], groups: [List<Choice>]) -> Prices {
   }
 
   operations = F64(groups.size + per_row.size + 8)
-  Prices { per_row, rest: rest.reversed(), margin: 4.0 * operations * F64.epsilon() * magnitude }
+  Floor { rest: rest.reversed(), margin: 4.0 * operations * F64.epsilon() * magnitude }
 }
 
 // Returns a cost that no solution is below, if it has spent `cost` on the groups before `at`. The
 // room that's left mustn't be outside what the other groups could take.
 pub fn Prices.bound(self, at: Size, cost: i128, room: [i128]) -> F64 {
-  F64(cost) + @rest[at] - worth(room, @per_row) - @margin
+  var rest = @floor.rest[at] - @floor.margin
+  for Nudged { row, extra, floor } in @nudged {
+    rest = max(rest, floor.rest[at] - floor.margin - extra * F64(room[row]))
+  }
+
+  F64(cost) + rest - worth(room, @per_row)
 }
 
 fn worth(amounts: [i128], prices: [F64]) -> F64 {
