@@ -1,4 +1,4 @@
-import refit { Container, Content, Limit, Merge }
+import refit { Container, Content, Limit, Merge, Options }
 import ./helpers {
   at_most, codecs, file, mail, mailbox, mkv, of_kind, optional, recode, required, shrink, summary,
   total_bytes, video,
@@ -102,4 +102,12 @@ test "allowing twenty zips doesn't get in the way of an item that needs none" {
   plan =
     refit.plan(item, [mailbox([part_size(10)])], [shrink("jpeg", 50, 2)], List.filled(20, zip()))
   expect summary(plan)[0] == "shrink jpeg (part size)" and plan.loss == 2
+}
+
+test "sixty attachments are packed into zips that have twice the room they need" {
+  sizes = List.filled_by(60, at => 1 + at * at * 7919 % 2_000_000)
+  limits = [at_most(3, "file"), part_size(2 * sizes.sum() / 3)]
+  zips = List.filled(3, Merge { ..zip(), loss_per_guest: 0 })
+  options = Options { most_work: 200_000_000 }
+  expect refit.plan(attachments(sizes), [mailbox(limits)], [], zips, options).loss == 2 * zip().loss
 }
