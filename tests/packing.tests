@@ -2,7 +2,7 @@
 // own, which tries every way to deal the parts into three piles.
 
 import random
-import refit { Conversion, Limit, Merge }
+import refit { Conversion, Limit, Merge, Options }
 import ./helpers { at_most, file, mail, mailbox, required }
 
 data Shrink { percent: Int, loss: u32 }
@@ -35,6 +35,35 @@ test "the eight photos in test/large_items.stet can't lose less than it expects"
   }
 
   expect photos.least_loss() == 87
+}
+
+// The parts are made by cutting up piles of the same size, so one zip for each pile is a plan.
+test "many parts get a plan from little work, if the zips have room to spare" {
+  var rng = random.new(u64(each(0..30)))
+  pile_count = 2 + rng.below(4)
+  var sizes = List<Int>()
+  for _ in 0..pile_count {
+    var left = 10_000_000
+    while left > 0 {
+      bytes = min(left, 1 + rng.below(2_000_000))
+      sizes.push(bytes)
+      left -= bytes
+    }
+  }
+
+  rng.shuffle(edit sizes)
+  item = mail(sizes.map(bytes => required("scan", file("pdf", bytes))))
+  part_size = Limit { name: "part size", rule: :each([:at_most("bytes", 14_000_000)]) }
+  containers = [mailbox([at_most(pile_count, "file"), part_size])]
+  zip = Merge { name: "zip", host: [], guests: [], adds: ["bytes"], loss: 1 }
+  options = Options { most_work: 100_000_000 }
+  plan = refit.plan(item, containers, [], List.filled(pile_count, zip), options) catch e {
+    // Whether a zip fewer would do can be a tight packing, which may use up the work.
+    :too_much_work(unfinished) = e else panic("there is a plan")
+    unfinished.best else panic("no plan was offered")
+  }
+
+  expect plan.loss <= pile_count
 }
 
 fn random_packing(seed: u64) -> Packing {
