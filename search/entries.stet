@@ -12,9 +12,11 @@ pub data Entry { assignment: Assignment, shares: List<i128>, slot_shares: List<i
 
 // One use of a merge, in one shape. Its capacities see to it that it gets one host, the right
 // number of guests, and sums that stay in their bands. `entries` has a list for each part.
+// `reserved` is what it takes of each limit whichever part is the host, and isn't in their shares.
 pub type Slot {
   merge: Size,
   shape: Shape,
+  pub readonly reserved: List<i128> = [],
   pub readonly capacities: List<i128>,
   pub readonly entries: List<List<Entry>>,
 }
@@ -73,7 +75,26 @@ pub fn slots_for(
     }
   }
 
+  for _, edit slot in slots { slot.reserve(container.limits.size) }
   slots.values()
+}
+
+// Sets aside the least that any host takes. Otherwise a sweep would give a zip's place to a part
+// that's sent alone, and only find out at the end that there's none left for the zip.
+fn Slot.reserve(edit self, limit_count: Size) {
+  hosts = @entries.flat_map(entries => entries.filter(entry => entry.assignment.role is :host(_)))
+  @reserved = List.filled_by(limit_count, row => {
+    // To a total, a host is just one more guest, and the prices work best if it looks like one.
+    if @shape.totals[row] is not none { return 0 }
+    hosts.map(host => host.shares[row]).min() else panic("a slot is made for a host")
+  })
+
+  for edit entries in @entries {
+    for edit entry in entries {
+      if entry.assignment.role is not :host(_) { continue }
+      for row, edit share in entry.shares { share -= @reserved[row] }
+    }
+  }
 }
 
 // Returns a slot that has its guests' entries, but none for a host yet.

@@ -78,7 +78,11 @@ fn Menu.of(
   claim if succeeds and result is some(menu) { menu.keeps_required(job) }
 
   limits = job.containers[container].limits
-  capacities = limits.map(limit => limit.capacity()) + slots.flat_map(slot => slot.capacities)
+  unreserved = List.filled_by(limits.size, row => {
+    limits[row].capacity() - slots.sum(slot => slot.reserved[row])
+  })
+
+  capacities = unreserved + slots.flat_map(slot => slot.capacities)
 
   var assignments = List<List<Assignment>>(), groups = List<List<Choice>>()
   for part, entries in lone {

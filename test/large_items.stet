@@ -71,7 +71,7 @@ fn main() -> u8 {
     zips_lose_least(18, 56),
     zips_lose_least(20, 66),
     // This is the planner's own earlier answer, since any plan would be right.
-    ends_with(:archives, 25, "too much work, with a plan of loss 117", Options {
+    ends_with(:archives, 25, "too much work, with a plan of loss 106", Options {
       most_work: 300_000_000,
     }),
   ]
