@@ -56,3 +56,21 @@ test "if the work runs out while parts are being blamed, those at fault are stil
 
   expect answers.keys() == [[0, 1, 2], [0, 2]]
 }
+
+test "the work that's allowed doesn't pay for more bytes than that, if a part is bulky" {
+  photo = file("heic", 1).with_text("preview", "x".repeat(100_000))
+  conversions = List.filled_by(6, n => {
+    Conversion { name: "tag", changes: [:text("tag {n}", "yes")], loss: 1 }
+  })
+
+  // The tags can be combined in 64 ways, and each has its own copy of the preview.
+  item = mail([required("photo", photo)])
+  options = Options { most_work: 1_000_000 }
+  expect refit.plan(
+    item,
+    [mailbox([total_bytes(0)])],
+    conversions,
+    [],
+    options,
+  ) fails :too_much_work(_)
+}
