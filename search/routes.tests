@@ -1,3 +1,5 @@
+import random
+
 fn recode(from: Str, to: Str, loss: u32) -> Conversion {
   Conversion {
     name: "{from} to {to}",
@@ -50,4 +52,26 @@ test "conversions between every pair of twelve formats make twelve routes" {
   }
 
   expect all_routes(Content("file").with_text("format", "0"), conversions).size == 12
+}
+
+// The search keeps two copies of each route's content, and the default work should fit in 2 GB.
+test "every byte that the routes hold costs at least five units of work" (seed: u64) {
+  var rng = random.new(seed), start = Content("x".repeat(rng.below(2000)))
+  for n in 0..rng.below(50) {
+    start = start.with_text("{n}".repeat(1 + rng.below(200)), "x".repeat(rng.below(2000)))
+  }
+
+  conversions = List.filled_by(rng.below(4), n => {
+    Conversion { name: "tag", changes: [:text("tag {n}", "x".repeat(rng.below(9000)))], loss: 1 }
+  })
+
+  var budget = Budget { left: Int.max_value() }, held = 0
+  for route in routes_from(start, conversions, none, edit budget)[1..] {
+    held += route.content.kind.size
+    for name, _ in route.content.properties {
+      held += name.size + (route.content.text(name)?.size else 0)
+    }
+  }
+
+  expect Int.max_value() - budget.left >= 5 * held
 }
