@@ -62,7 +62,7 @@ pub fn slots_for(
   for part, routes in job.routes {
     for at, route in routes {
       start = merge.start(route.content) else continue
-      budget.spend(content_work)
+      budget.spend(content_work(start))
       for shape in shapes_for(container, merge, start, edit budget) {
         if not slots.has(shape) { budget.spend(job.route_count() * 2 * list_work) }
         edit slot = slots.get_or_insert_by(shape, () => guest_slot(job, position, shape))

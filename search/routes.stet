@@ -2,7 +2,7 @@
 
 import ../model/content { Content, Value }
 import ../model/conversions { Conversion, chain_loss, followed, is_allowed }
-import ./budget { Budget, content_work }
+import ./budget { Budget, content_work, footprint }
 
 // A chain of conversions, by their positions, and what it ends in. `previous` is the position of
 // the route that stops one conversion short of this one.
@@ -48,8 +48,11 @@ pub fn routes_from(
     for position in 0..conversions.size {
       route = extend(routes, next, conversions, position) else continue
       edit rivals = routes_to.get_or_insert(Form.of(route.content), [])
-      budget.spend(content_work + rivals.size * route.conversions.size)
+      budget.spend(content_work(route.content) + rivals.size * route.conversions.size)
       if rivals.any(rival => is_as_good(routes[rival], route, conversions)) { continue }
+
+      // It's kept twice, in the route and as a key.
+      budget.spend(4 * footprint(route.content))
       rivals.push(routes.size)
       routes.push(route)
     }

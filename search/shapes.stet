@@ -23,7 +23,7 @@ pub fn shapes_for(
   var combinations: List<List<Band>> = [[]]
   for property in Set.of(merge.adds) {
     bands = bands_for(property, conditions)
-    budget.spend(combinations.size * bands.size * content_work)
+    budget.spend(combinations.size * bands.size * content_work(start))
     combinations = combinations.flat_map(others => bands.map(band => others + [band]))
   }
 
