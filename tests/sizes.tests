@@ -1,8 +1,10 @@
 // Items with very many parts, whose plans are easy. These fail by running out of time if any of the
 // work grows with the square of the parts.
 
-import refit { Conversion, Limit, Merge }
-import ./helpers { at_most, file, mail, mailbox, optional, required, shrink, summary, total_bytes }
+import refit { Content, Conversion, Limit, Merge, Options }
+import ./helpers {
+  at_most, file, mail, mailbox, of_kind, optional, required, shrink, summary, total_bytes,
+}
 
 const part_count = 20_000
 
@@ -35,4 +37,20 @@ test "parts that are all the same size are shrunk, and none is dropped" {
   item = mail(List.filled(5000, optional("scan", file("pdf", 4), 9)))
   plan = refit.plan(item, [mailbox([total_bytes(10_000)])], [shrink("pdf", 50, 1)])
   expect plan.loss == 5000
+}
+
+test "one bad attachment among thousands is named, and the others aren't" {
+  scans = List.filled(3000, required("scan", file("pdf", 4)))
+  item = mail([required("body", Content("text"))] + scans + [required("setup", Content("program"))])
+  limits = [
+    Limit { name: "a body", when: of_kind("text"), rule: :at_least_parts(1) },
+    Limit { name: "no programs", rule: :each([:kind(["text", "file"])]) },
+  ]
+
+  _ = refit.plan(item, [mailbox(limits)], options: Options { most_work: 100_000_000 }) catch e {
+    expect "{e}" == `can't carry "setup" (mail: a body, no programs)`
+    return
+  }
+
+  expect false
 }
