@@ -1,6 +1,6 @@
 // What a user would count on, tried on items that are too large for the slow model.
 
-import refit { Item, Part, Plan }
+import refit { Condition, Content, Item, Limit, Part, PartName, Plan }
 import ./slow_model { World }
 import ./worlds { Numbers, planned, random_world }
 
@@ -54,4 +54,29 @@ test "merges that are listed too often change nothing" (seed: u64, numbers: Numb
   twice = World { ..world, merges: world.merges + world.merges }
   often = World { ..world, merges: List.filled(8, twice.merges).join([]) }
   expect plan_for(often)?.loss == plan_for(twice)?.loss
+}
+
+test "a part that nothing takes is blamed by itself, however little work is left" (seed: u64) {
+  var world = random_world(seed, most_parts: 6)
+  unlocked = Condition.lacks("lock")
+  for edit container in world.containers {
+    container.limits.push(Limit { name: "no locks", rule: :each([unlocked]) })
+  }
+
+  for edit merge in world.merges {
+    merge.host.push(unlocked)
+    merge.guests.push(unlocked)
+  }
+
+  locked = PartName { name: "locked", position: world.item.parts.size }
+  world.item.parts.push(Part { name: locked.name, content: Content("text").with_number("lock", 1) })
+  for doublings in 0..14 {
+    _ = planned(world, most_work: 500 << doublings) catch e {
+      if e is :too_much_work(_) { continue }
+      expect e is :cannot_carry(conflicts) and conflicts.any(conflict => conflict.parts == [locked])
+      continue
+    }
+
+    expect false
+  }
 }
