@@ -37,3 +37,5 @@ SPEC.md leaves these open, so here is what was decided.
 - Outputs are in the order of the item's parts, and a merged one takes its host's place.
 - If the work runs out after it's known that there's no plan, the failure is still `:cannot_carry`.
   It may then miss some of the parts that can't be carried, or name a larger group than it had to.
+  But it always names a part that no merge takes, and that every container refuses outright, by a
+  rule for each part.

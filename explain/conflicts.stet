@@ -30,22 +30,42 @@ pub fn diagnose(job: Job, edit budget: Budget) -> Failure {
 
   if required.is_empty() { return :no_container(obstacles(job, [])) }
 
-  // If the budget runs out, the parts that are known by then to be at fault are the answer.
-  var relaxed = copy job, hopeless = List<Size>()
-  {
-    for part in required {
-      invariant are_required(hopeless, job.item)
+  // If the budget runs out, the answer is the parts that are known to be at fault by then.
+  var relaxed = copy job, hopeless = List<Size>(), has_work = true
+  for part in required {
+    invariant are_required(hopeless, job.item)
 
-      if not fits_alone(job, part) and not can_carry(edit relaxed, [part], edit budget) {
-        hopeless.push(part)
+    if fits_nowhere(job, part) {
+      hopeless.push(part)
+    } else if has_work and not fits_alone(job, part) {
+      is_carried = can_carry(edit relaxed, [part], edit budget) catch OutOfWork(_) {
+        has_work = false
+        continue
       }
+
+      if not is_carried { hopeless.push(part) }
     }
+  }
 
-    if hopeless.is_empty() { narrow(edit relaxed, edit required, edit budget) }
-  } catch OutOfWork(_) {}
+  if not hopeless.is_empty() {
+    return :cannot_carry(hopeless.map(part => conflict(job, [part])))
+  }
 
-  if hopeless.is_empty() { return :cannot_carry([conflict(job, required)]) }
-  :cannot_carry(hopeless.map(part => conflict(job, [part])))
+  if has_work {
+    narrow(edit relaxed, edit required, edit budget) catch OutOfWork(_) {}
+  }
+
+  :cannot_carry([conflict(job, required)])
+}
+
+// Whether no container or merge takes the part, whatever it's converted to. That needs no search.
+fn fits_nowhere(job: Job, part: Size) -> Bool {
+  job.routes[part].all(route => {
+    not job.containers.any(container => container.admits(route.content))
+      and job.merges.all(
+        merge => not merge.takes(route.content) and merge.start(route.content) is none
+      )
+  })
 }
 
 // This spares most parts a search.
