@@ -84,6 +84,7 @@ The proofs are about every call that doesn't panic, and what they say of a plan 
 **Proved:**
 - An item that's already acceptable gets a plan that keeps its container and every part as it is.
 - No plan has a drop for a required part.
+- `packaging` is `:same` just if the plan's container has the name of the item's own.
 - Every conversion in a plan applies to what it's given. No chain is longer than `most_conversions`, or repeats a conversion that scales.
 - A part that's kept or converted is the only source of exactly one output, which holds just what its steps make of it. A dropped part is in no output.
 - `:cannot_carry` names at least one part, and only required ones. `:no_container` only happens if no part is required.

@@ -113,7 +113,7 @@ fn checked_plan(job: Job, draft: Draft) -> Plan {
   proved require draft.keeps_required(job) and job.has_true_routes()
   claim meets_limits(result, job.containers)
   claim keeps_required(result, job.item)
-  claim is_consistent(result)
+  claim is_consistent(result) and says_if_moved(result, job.item)
   claim gives_outputs(result, job.item, job.conversions, job.merges)
   claim has_true_loss(result, job.item, job.containers, job.conversions, job.merges)
   claim every longest: Size? {
@@ -182,6 +182,7 @@ spec fn is_sound(
   meets_limits(planned, containers)
     and keeps_required(planned, item)
     and is_consistent(planned)
+    and says_if_moved(planned, item)
     and gives_outputs(planned, item, conversions, merges)
     and has_true_loss(planned, item, containers, conversions, merges)
     and has_allowed_chains(planned, conversions, options.most_conversions)
@@ -206,4 +207,9 @@ spec fn keeps_required(planned: Plan, item: Item) -> Bool {
 
 spec fn is_consistent(planned: Plan) -> Bool {
   planned.sources_match_decisions() and planned.has_a_host_per_merge()
+}
+
+// A caller who's told that the item stays would send it in its old container.
+spec fn says_if_moved(planned: Plan, item: Item) -> Bool {
+  (planned.packaging is :same) == (planned.container == item.container)
 }

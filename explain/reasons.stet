@@ -17,6 +17,7 @@ pub fn explain(job: Job, draft: Draft) -> Plan {
     if decision.treatment is :drop(_) { draft.assignments[part].role is :dropped }
   }
 
+  claim (result.packaging is :same) == (result.container == job.item.container)
   claim result.sources_match_decisions()
   claim result.has_a_host_per_merge()
   claim gives_outputs(result, job.item, job.conversions, job.merges)
