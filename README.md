@@ -107,4 +107,4 @@ The proofs are about every call that doesn't panic, and what they say of a plan 
 - The parts that a failure names really can't be carried, and no bystander is among them.
 - It ends, and doesn't panic.
 
-Those tests compare it with a slow planner that tries everything, on some 10,000 problems of up to four parts and three containers, with numbers up to the ends of an Int. A second one tries every way to pack up to eight parts into three zips. For bench/'s large items, test/floors/ works out a loss that no plan can be below, and the planner's has to equal it. Reasons and ties aren't tested on those larger items.
+Those tests compare it with a slow planner that tries everything, on some 10,000 problems of up to four parts and three containers, with numbers up to the ends of an Int. A second one tries every way to pack up to eight parts into three zips. For bench/'s large items, test/floors/ works out a loss that no plan can be below, and the planner's has to equal it. Reasons are tested on items of up to 80 parts, but ties only on the small ones.

@@ -1,6 +1,7 @@
 // Compares the package with the slow model.
 
 import refit { Conflict, Container, Content, Limit, Obstacle, Plan, Step }
+import ../bench/workloads { Problem, Workload }
 import ./slow_model { Fate, World, is_met, parts_ending }
 import ./worlds { Numbers, planned, random_world }
 
@@ -59,6 +60,14 @@ fn answers(world: World) -> List<Answer> {
 
   if plan.packaging is :moved(_) { found.push(:moved) }
   found
+}
+
+test "the benchmarks' plans keep the rules, and give the right reasons" {
+  (workload, part_count) =
+    each((Workload.film, 80), (Workload.album, 80), (Workload.mail, 80), (Workload.archives, 18))
+  problem = workload.problem(Size(part_count))
+  Problem { item, containers, conversions, merges } = problem
+  check_plan(World { item, containers, conversions, merges }, problem.plan())
 }
 
 test "whenever the work runs out, what it returns still keeps the rules" {
