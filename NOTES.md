@@ -10,6 +10,18 @@ SPEC.md leaves these open, so here is what was decided.
   isn't known to be narrow enough, and an attachment of unknown size isn't known to fit a total.
 - **Which part is named when the required parts only fail together?** All of a group that can't be
   carried together, and that could be without any one of them.
+- **Should a failure say that it's incomplete?** It doesn't. If the work runs out while parts are
+  being blamed, the group that's named may have bystanders, and looks like any other. A flag on
+  `:cannot_carry` would say so, but would change a type that callers match on.
+- **May a merge's result be converted?** No. If burning in subtitles leaves a codec that has to be
+  converted, the subtitles "can't be carried". A caller has to list a merge that does both.
+- **Does a limit apply if its `when` compares a property that the part doesn't state?** No. So "no
+  parts that are over 1920 wide" lets a video of unknown width through, though "each is at most 1920
+  wide" doesn't. The alternative is to refuse the part.
+- **Should a reason be a limit that nothing else could have met?** It only has to be broken without
+  the change. So a clip that's too large may be dropped for its codec, though that could have been
+  converted, and a failure lists both. A move may name a limit of the old container that's only
+  broken by a conversion for the new one. Naming the deeper cause would take a search for each.
 
 ## Rules that must always hold
 1. The recipient accepts everything that the plan tells me to send, in the container that it picked.

@@ -73,10 +73,11 @@ A `Plan` has the container, whether and why the item moves there (`packaging`), 
 
 In bench/, a film with 200 tracks or a mail with 100 attachments takes under a tenth of a second, and 5,000 attachments about two seconds.
 
-`most_work` counts steps, and isn't a time limit. Using up the default has taken up to 8 seconds on one machine and 20 on another, and up to 2 GB. Even a small item can do it:
-- **Parts that have to be packed tightly into several zips.** No number of parts is safe, since it depends on how tight the fit is and how many ways each part can shrink. With three identical zips and four ways to shrink (`photos` in bench/), 8 parts get their plan in about 3 seconds, and 10 use up the work. Zips that differ in more than their names use it up sooner.
+`most_work` counts steps, and isn't a time limit. Using up the default has taken up to about 20 seconds and 2 GB. Even a small item can do it:
+- **Parts that have to be packed into several zips.** No number of parts is safe, since it depends on how tight the fit is and how many ways each part can shrink. With three identical zips and four ways to shrink (`photos` in bench/), 10 parts get their plan in about a second, and 12 use up the work. Zips that differ in more than their names use it up sooner.
 - **More than a dozen different merges** that all apply. Listing the same one many times is cheap.
-- **More than a dozen conversions that scale,** and can be chained in any order. For these, set `Options.most_conversions`.
+- **Conversions that can be combined freely,** whether or not they scale, and even if no limit calls for them. One part can take about 16, and a hundred parts about 10. Pass just those that could help, or set `Options.most_conversions`. Each combination is a copy of the part, so leave out properties that nothing reads, too.
+- **Losses that are as fine as the sizes,** as when dropping a part loses its number of bytes. 25 such parts use up the work. In kilobytes, 200 take under a tenth of a second.
 
 ## What's proved, and what isn't
 The proofs are about every call that doesn't panic, and what they say of a plan holds for `unfinished.best` too. The meaning of each condition, limit, change and merge is stated apart from the code, which is proved to follow it.
@@ -102,9 +103,9 @@ The proofs are about every call that doesn't panic, and what they say of a plan 
 **Only tested:**
 - No other plan loses less, and there is a plan whenever one is possible. The proofs would let every item that needs a change fail.
 - Ties are settled as NOTES.md says.
-- Leaving out any change or a move would break the limit that it names.
+- Leaving out any one change or a move would break the limit that it names.
 - The names in a plan's decisions and steps match their positions.
-- The parts that a failure names really can't be carried, and no bystander is among them.
+- The parts that a failure names really can't be carried, and no bystander is among them, unless the work ran out while they were being found (NOTES.md).
 - It ends, and doesn't panic.
 
 Those tests compare it with a slow planner that tries everything, on some 10,000 problems of up to four parts and three containers, with numbers up to the ends of an Int. A second one tries every way to pack up to eight parts into three zips. For bench/'s large items, test/floors/ works out a loss that no plan can be below, and the planner's has to equal it. Reasons are tested on items of up to 80 parts, but ties only on the small ones.
