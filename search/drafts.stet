@@ -70,6 +70,8 @@ pub fn Draft.outputs(self, job: Job) -> List<Output> {
   var outputs = List<Output>()
   for part in 0..@assignments.size {
     invariant every output in outputs { output.place() < part and @makes(job, output) }
+
+    // No part that's sent has been skipped.
     invariant every done in 0..part {
       if @assignments[done].role is :carried | :host(_) {
         any output in outputs { output.place() == done }
