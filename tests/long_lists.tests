@@ -1,0 +1,71 @@
+// A caller passes every conversion that they have, whatever the recipient asks about.
+
+import refit { Container, Content, Conversion, Limit, Merge, Step }
+import ./helpers { mail, mailbox, of_kind, required, summary, treatments }
+
+fn photo() -> Content {
+  var content = Content("image").with_text("format", "heic").with_number("bytes", 100_000)
+  for n in 1..=20 { content = content.with_text("flag{n}", "yes") }
+  content
+}
+
+// "clear 1" to "clear 20", and then "to JPEG".
+fn full_list() -> List<Conversion> {
+  clears = List.filled_by(20, at => Conversion {
+    name: "clear {at + 1}",
+    when: [:kind(["image"]), :one_of("flag{at + 1}", ["yes"])],
+    changes: [:text("flag{at + 1}", "no")],
+    loss: 1,
+  })
+
+  clears + [
+    Conversion {
+      name: "to JPEG",
+      when: of_kind("image"),
+      changes: [:text("format", "jpeg")],
+      loss: 2,
+    },
+  ]
+}
+
+fn jpeg_only() -> Limit {
+  Limit { name: "JPEG only", when: of_kind("image"), rule: :each([:one_of("format", ["jpeg"])]) }
+}
+
+fn jpeg_mailbox() -> Container {
+  mailbox([jpeg_only(), Limit { name: "25 MB", rule: :total_at_most("bytes", 25_000_000) }])
+}
+
+test "conversions that nothing asks about don't get in a photo's way" {
+  count = Size(each(1, 100))
+  item = mail(List.filled(count, required("photo", photo())))
+  plan = refit.plan(item, [jpeg_mailbox()], full_list())
+  to_jpeg = Step { name: "to JPEG", position: 20, forced_by: "JPEG only" }
+  expect treatments(plan) == List.filled(count, refit.Treatment.convert([to_jpeg]))
+  expect plan.contents() == List.filled(count, photo().with_text("format", "jpeg"))
+  expect plan.loss == 2 * count
+}
+
+test "a conversion is made if it only opens the way for another" {
+  var conversions = full_list()
+  conversions[20].when.push(:one_of("flag1", ["no"]))
+  conversions[0].when.push(:one_of("flag2", ["no"]))
+  plan = refit.plan(mail([required("photo", photo())]), [jpeg_mailbox()], conversions)
+  expect summary(plan) == ["clear 2 (JPEG only), clear 1 (JPEG only), to JPEG (JPEG only)"]
+  expect plan.loss == 4
+}
+
+test "a conversion is made if it only opens the way for a merge" {
+  item = mail([required("letter", Content("pdf")), required("photo", photo())])
+  embed = Merge {
+    name: "embed",
+    host: of_kind("pdf"),
+    guests: [:kind(["image"]), :one_of("flag5", ["no"])],
+    loss: 3,
+  }
+
+  one_file = Limit { name: "one file", rule: :at_most_parts(1) }
+  plan = refit.plan(item, [mailbox([one_file])], full_list(), [embed])
+  expect summary(plan) == ["embed (one file) into 0", "clear 5 (one file), embed (one file) into 0"]
+  expect plan.loss == 4
+}
