@@ -3,7 +3,7 @@
 import refit { Conflict, Container, Content, Limit, Obstacle, Plan, Step }
 import ../bench/workloads { Problem, Workload }
 import ./slow_model { Fate, World, is_met, parts_ending }
-import ./worlds { Numbers, planned, random_world }
+import ./worlds { Numbers, gated_world, planned, random_world }
 
 const fixed_seeds = 3500
 
@@ -14,6 +14,20 @@ test "it agrees with the slow model on generated problems" (seed: u64, numbers: 
 test "it agrees with the slow model on a fixed run of small problems" {
   numbers = each(Numbers.all)
   for seed in 0..fixed_seeds { check(random_world(u64(seed), most_parts: 3, numbers)) }
+}
+
+test "it agrees with the slow model when conversions only open the way for others" {
+  numbers = each(Numbers.all)
+  var opened = 0
+  for seed in 0..fixed_seeds {
+    world = gated_world(u64(seed), numbers)
+    check(world)
+    plan = planned(world) catch _ { continue }
+    steps = fates_of(plan).flat_map(fate => fate.chain)
+    if steps.any(step => world.conversions[step].name == "open") { opened += 1 }
+  }
+
+  expect opened >= 10
 }
 
 // If the problems were all easy, or all hopeless, agreeing on them would show little.

@@ -1,8 +1,9 @@
 // What a user would count on, tried on items that are too large for the slow model.
 
 import refit { Condition, Content, Item, Limit, Part, PartName, Plan }
+import ./helpers { summary }
 import ./slow_model { World }
-import ./worlds { Numbers, planned, random_world }
+import ./worlds { Numbers, conversions_of, gated_world, planned, random_world }
 
 fn plan_for(world: World) -> Plan? {
   planned(world) catch e {
@@ -46,6 +47,38 @@ test "a recipient with one limit fewer never gets a worse plan" (seed: u64, numb
   strict = plan_for(world) else return
   _ = world.containers[strict.container_position].limits.pop()
   expect plan_for(world) is some(lenient) and lenient.loss <= strict.loss
+}
+
+test "listing more conversions never makes a plan lose more" (seed: u64, numbers: Numbers) {
+  var world = gated_world(seed, numbers)
+  while not world.conversions.is_empty() {
+    longer = plan_for(world)
+    _ = world.conversions.pop()
+    shorter = plan_for(world) else continue
+    expect longer is some(plan) and plan.loss <= shorter.loss
+  }
+}
+
+// Other conversions scale the tags too, but never so far that one of them could overflow.
+test "conversions that can't help change no answer, on any budget" (seed: u64, numbers: Numbers) {
+  var world = random_world(seed, most_parts: 6, numbers)
+  tags = List.filled_by(12, n => "tag {n}")
+  for edit part in world.item.parts {
+    for tag in tags { part.content.properties[tag] = :number(1000) }
+  }
+
+  for at, edit conversion in world.conversions { conversion.changes.push(:scale(tags[at], 3, 2)) }
+
+  idle = conversions_of(tags, seed, 40, numbers)
+  padded = World { ..world, conversions: idle[..20] + world.conversions + idle[20..] }
+  for doublings in 0..16 {
+    expect answer(padded, 500 << doublings) == answer(world, 500 << doublings)
+  }
+}
+
+fn answer(world: World, most_work: Size) -> Text {
+  plan = planned(world, most_work) catch e { return "{e}" }
+  "{plan.container_position}: {summary(plan)}, which loses {plan.loss}"
 }
 
 // A merge takes two parts, so five parts have no use for more than two of each.

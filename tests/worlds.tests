@@ -29,6 +29,56 @@ pub fn random_world(seed: u64, most_parts: Size, numbers: Numbers = :small) -> W
   world
 }
 
+// Makes a problem in which some conversions and merges wait on a property that no limit reads,
+// either by a condition or because scaling it would overflow. Other conversions change it.
+pub fn gated_world(seed: u64, numbers: Numbers) -> World {
+  var world = random_world(seed, most_parts: 2, numbers)
+  var dice = Dice { rng: random.new(~seed), numbers }
+  for edit part in world.item.parts {
+    for gate in gates { part.content.properties[gate] = :number(dice.amount()) }
+  }
+
+  world.conversions.truncate(2)
+  for _ in 0..2 {
+    opener = Conversion { name: "open", changes: [dice.change_to(gates)], loss: dice.loss() }
+    world.conversions.insert(dice.below(world.conversions.size + 1), opener)
+  }
+
+  for edit conversion in world.conversions { dice.gate(edit conversion.when, edit conversion.changes) }
+  for edit merge in world.merges {
+    match dice.below(3) {
+      0 => dice.gate(edit merge.host, edit merge.changes)
+      1 => dice.gate(edit merge.guests, edit merge.changes)
+      else => merge.adds.push(dice.one_of(gates))
+    }
+  }
+
+  world
+}
+
+const gates: List<Text> = ["gate 1", "gate 2"]
+
+fn Dice.gate(edit self, edit conditions: List<Condition>, edit changes: List<Change>) {
+  gate = @one_of(gates)
+  match @below(6) {
+    0 => conditions.push(:at_most(gate, @amount()))
+    1 => conditions.push(:lacks(gate))
+    2 | 3 => changes.push(:scale(gate, [-1, 3, 100][@below(3)], 1 + @below(2)))
+    else => {}
+  }
+}
+
+// Makes conversions that may read anything, but only change the given properties.
+pub fn conversions_of(properties: [Text], seed: u64, count: Size, numbers: Numbers) -> List<Conversion> {
+  var dice = Dice { rng: random.new(seed), numbers }
+  List.filled_by(count, _ => Conversion {
+    name: dice.name("conversion"),
+    when: dice.conditions() + properties.filter(_ => dice.below(9) == 0).map(name => Condition.has(name)),
+    changes: List.filled_by(dice.seldom_zero(2), _ => dice.change_to(properties)),
+    loss: dice.loss(),
+  })
+}
+
 // Puts a problem to the package.
 pub fn planned(world: World, most_work: Size = Options {}.most_work) -> Plan {
   options = Options { most_conversions: world.most_conversions, most_work }
@@ -164,6 +214,17 @@ fn Dice.change(edit self) -> Change {
     5 => :remove(@one_of(["format", "pages"]))
     6 => :scale(@measure(), @amount(), max(1, @amount()))
     else => :scale(@measure(), 1 + @below(3), 2 + @below(2))
+  }
+}
+
+fn Dice.change_to(edit self, properties: [Text]) -> Change {
+  property = @one_of(properties)
+  match @below(5) {
+    0 => :text(property, @format())
+    1 => :number(property, @amount())
+    2 => :cap(property, @amount())
+    3 => :remove(property)
+    else => :scale(property, @below(4), 2)
   }
 }
 
