@@ -31,6 +31,8 @@ SPEC.md leaves these open, so here is what was decided.
 5. No other plan would have done less damage.
 6. Every change names a limit that would be broken without it.
 7. If I follow the plan's steps, I get exactly the result that it describes.
+8. Listing more conversions never makes a finished plan lose more, and those that can't help never
+   change its loss.
 
 ## Other rules
 - Between plans that lose the same, it prefers the one that drops less, where an earlier part counts
@@ -45,6 +47,8 @@ SPEC.md leaves these open, so here is what was decided.
 - Names may repeat, so plans and failures also give positions.
 - A merge needs at least one guest, and all its parts have to state the numbers that it adds.
 - A conversion or a merge doesn't apply if it would make a number that doesn't fit in an Int.
+- So a number that a step scales matters to that step if it might overflow, and a conversion that
+  changes that number can then help.
 - If every part is optional, the plan may drop them all, unless a limit asks for at least one.
 - Outputs are in the order of the item's parts, and a merged one takes its host's place.
 - If the work runs out after it's known that there's no plan, the failure is still `:cannot_carry`.

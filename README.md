@@ -62,6 +62,8 @@ The call is `refit.plan(item, containers, conversions, merges, options)`, and th
 | `Conversion` | Changes to a part that meets its `when`: `:kind`, `:text`, `:number`, `:cap`, `:scale` or `:remove`. Conversions are chained as needed, but one that scales is used at most once on a part. |
 | `Merge` | Folds guests into a host, as a zip or burned-in subtitles do. The result is the host with `changes` made to it, plus the guests' numbers for each property in `adds`. Parts may be converted before a merge, but its result is final. A plan uses each merge once at most, so list it twice to allow two zips. |
 
+Pass all the conversions that you have. One can help only if something that it changes matters to a limit, to a merge, or to another conversion that can help. The rest use none of `most_work`, and a step's `position` is still in your whole list.
+
 A `Plan` has the container, whether and why the item moves there (`packaging`), a decision for each part, the `outputs` that the recipient would get, and the total `loss`.
 
 ## When there's no plan
@@ -76,7 +78,7 @@ In bench/, a film with 200 tracks or a mail with 100 attachments takes under a t
 `most_work` counts steps, and isn't a time limit. Using up the default has taken up to about 20 seconds and 2 GB. Even a small item can do it:
 - **Parts that have to be packed into several zips.** No number of parts is safe, since it depends on how tight the fit is and how many ways each part can shrink. With three identical zips and four ways to shrink (`photos` in bench/), 10 parts get their plan in about a second, and 12 use up the work. Zips that differ in more than their names use it up sooner.
 - **More than a dozen different merges** that all apply. Listing the same one many times is cheap.
-- **Conversions that can be combined freely,** whether or not they scale, and even if no limit calls for them. One part can take about 16, and a hundred parts about 10. Pass just those that could help, or set `Options.most_conversions`. Each combination is a copy of the part, so leave out properties that nothing reads, too.
+- **Conversions that can help and can be combined freely,** whether or not they scale. One part can take about 16, and a hundred parts about 10. Beyond that, set `Options.most_conversions`. Each combination is a copy of the part, so leave out properties that nothing reads, too.
 - **Losses that are as fine as the sizes,** as when dropping a part loses its number of bytes. 25 such parts use up the work. In kilobytes, 200 take under a tenth of a second.
 
 ## What's proved, and what isn't
@@ -102,6 +104,7 @@ The proofs are about every call that doesn't panic, and what they say of a plan 
 
 **Only tested:**
 - No other plan loses less, and there is a plan whenever one is possible. The proofs would let every item that needs a change fail.
+- Listing more conversions never makes a finished plan lose more, and those that can't help change no answer.
 - Ties are settled as NOTES.md says.
 - Leaving out any one change or a move would break the limit that it names.
 - The names in a plan's decisions and steps match their positions.

@@ -14,6 +14,7 @@ import ./model/merges
 import ./model/plans
 import ./search/budget { Budget }
 import ./search/drafts { Draft, Job }
+import ./search/relevance
 import ./search/routes
 import ./search/search
 
@@ -94,8 +95,9 @@ pub fn plan(
   }
 
   var budget = Budget { left: options.most_work }
+  helpful = relevance.helpful_conversions(item, containers, conversions, merges)
   all_routes = item.parts.map(part => {
-    routes.routes_from(part.content, conversions, options.most_conversions, edit budget)
+    routes.routes_from(part.content, conversions, helpful, options.most_conversions, edit budget)
   }) catch _ {
     fail too_much_work(options, none)
   }

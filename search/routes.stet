@@ -22,11 +22,13 @@ fn Form.of(content: Content) -> Form {
   Form { kind: content.kind, properties }
 }
 
-// Returns the routes from shortest to longest, starting with the empty one. A route is left out if
-// an earlier one is as good, which is also what ends a cycle.
+// Returns the routes from shortest to longest, starting with the empty one. They use just the
+// conversions at the positions in `usable`. A route is left out if an earlier one is as good, which
+// is also what ends a cycle.
 pub fn routes_from(
   start: Content,
   conversions: [Conversion],
+  usable: [Size],
   longest: Size?,
   edit budget: Budget,
 ) -> List<Route> {
@@ -44,8 +46,8 @@ pub fn routes_from(
 
   var next = 0
   while next < routes.size and routes[next].conversions.size != longest {
-    budget.spend(10 * conversions.size)
-    for position in 0..conversions.size {
+    budget.spend(10 * usable.size)
+    for position in usable {
       route = extend(routes, next, conversions, position) else continue
       edit rivals = routes_to.get_or_insert(Form.of(route.content), [])
       budget.spend(content_work(route.content) + rivals.size * route.conversions.size)

@@ -9,9 +9,13 @@ fn recode(from: Str, to: Str, loss: u32) -> Conversion {
   }
 }
 
+fn every_position(conversions: [Conversion]) -> List<Size> {
+  List.filled_by(conversions.size, at => Size(at))
+}
+
 fn all_routes(start: Content, conversions: [Conversion]) -> List<Route> {
   var budget = Budget { left: Int.max_value() }
-  routes_from(start, conversions, none, edit budget)
+  routes_from(start, conversions, every_position(conversions), none, edit budget)
 }
 
 fn chains(start: Content, conversions: [Conversion]) -> List<List<Size>> {
@@ -66,7 +70,13 @@ test "every byte that the routes hold costs at least five units of work" (seed: 
   })
 
   var budget = Budget { left: Int.max_value() }, held = 0
-  for route in routes_from(start, conversions, none, edit budget)[1..] {
+  for route in routes_from(
+    start,
+    conversions,
+    every_position(conversions),
+    none,
+    edit budget,
+  )[1..] {
     held += route.content.kind.size
     for name, _ in route.content.properties {
       held += name.size + (route.content.text(name)?.size else 0)

@@ -1,7 +1,7 @@
 // A caller passes every conversion that they have, whatever the recipient asks about.
 
 import refit { Container, Content, Conversion, Limit, Merge, Step }
-import ./helpers { mail, mailbox, of_kind, required, summary, treatments }
+import ./helpers { at_most, mail, mailbox, of_kind, required, summary, treatments }
 
 fn photo() -> Content {
   var content = Content("image").with_text("format", "heic").with_number("bytes", 100_000)
@@ -68,4 +68,38 @@ test "a conversion is made if it only opens the way for a merge" {
   plan = refit.plan(item, [mailbox([one_file])], full_list(), [embed])
   expect summary(plan) == ["embed (one file) into 0", "clear 5 (one file), embed (one file) into 0"]
   expect plan.loss == 4
+}
+
+test "a conversion is made if it only keeps another from overflowing" {
+  var conversions = full_list()
+  conversions[20].changes.push(:scale("dots", 2, 1))
+  conversions[6].changes.push(:remove("dots"))
+  item = mail([required("photo", photo().with_number("dots", Int.max_value() / 2 + 1))])
+  expect summary(refit.plan(item, [jpeg_mailbox()], conversions))
+    == ["clear 7 (JPEG only), to JPEG (JPEG only)"]
+}
+
+test "the number that would overflow may be one that an earlier step sets" {
+  var conversions = full_list()
+  conversions[0].changes.push(:number("dots", Int.max_value()))
+  conversions[6].changes.push(:remove("dots"))
+  conversions[20].when.push(:one_of("flag1", ["no"]))
+  conversions[20].changes.push(:scale("dots", 2, 1))
+  expect summary(refit.plan(mail([required("photo", photo())]), [jpeg_mailbox()], conversions))
+    == ["clear 1 (JPEG only), clear 7 (JPEG only), to JPEG (JPEG only)"]
+}
+
+test "a conversion is made if it only keeps a merge from overflowing" {
+  var conversions = full_list()
+  conversions[6].changes.push(:remove("dots"))
+  item = mail(List.filled(2, required("photo", photo().with_number("dots", Int.min_value()))))
+  mirror = Merge { name: "mirror", host: [], guests: [], changes: [:scale("dots", -1, 1)], loss: 3 }
+  expect refit.plan(item, [mailbox([at_most(1, "image")])], conversions, [mirror]).loss == 4
+}
+
+test "a size that no limit reads doesn't matter just because a needed step scales it" {
+  var conversions = full_list()
+  for edit conversion in conversions { conversion.changes.push(:scale("bytes", 3, 2)) }
+  plan = refit.plan(mail([required("photo", photo())]), [mailbox([jpeg_only()])], conversions)
+  expect summary(plan) == ["to JPEG (JPEG only)"]
 }

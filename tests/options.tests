@@ -1,4 +1,4 @@
-import refit { Container, Conversion, Merge, Options }
+import refit { Condition, Container, Conversion, Limit, Merge, Options }
 import ./helpers {
   at_most, audio, codecs, file, mail, mailbox, mkv, recode, required, summary, total_bytes,
 }
@@ -64,11 +64,12 @@ test "the work that's allowed doesn't pay for more bytes than that, if a part is
   })
 
   // The tags can be combined in 64 ways, and each has its own copy of the preview.
+  tagged = Limit { name: "tagged", rule: :each(List.filled_by(6, n => Condition.has("tag {n}"))) }
   item = mail([required("photo", photo)])
   options = Options { most_work: 1_000_000 }
   expect refit.plan(
     item,
-    [mailbox([total_bytes(0)])],
+    [mailbox([total_bytes(0), tagged])],
     conversions,
     [],
     options,

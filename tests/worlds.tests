@@ -44,7 +44,10 @@ pub fn gated_world(seed: u64, numbers: Numbers) -> World {
     world.conversions.insert(dice.below(world.conversions.size + 1), opener)
   }
 
-  for edit conversion in world.conversions { dice.gate(edit conversion.when, edit conversion.changes) }
+  for edit conversion in world.conversions {
+    dice.gate(edit conversion.when, edit conversion.changes)
+  }
+
   for edit merge in world.merges {
     match dice.below(3) {
       0 => dice.gate(edit merge.host, edit merge.changes)
@@ -69,11 +72,17 @@ fn Dice.gate(edit self, edit conditions: List<Condition>, edit changes: List<Cha
 }
 
 // Makes conversions that may read anything, but only change the given properties.
-pub fn conversions_of(properties: [Text], seed: u64, count: Size, numbers: Numbers) -> List<Conversion> {
+pub fn conversions_of(
+  properties: [Text],
+  seed: u64,
+  count: Size,
+  numbers: Numbers,
+) -> List<Conversion> {
   var dice = Dice { rng: random.new(seed), numbers }
   List.filled_by(count, _ => Conversion {
     name: dice.name("conversion"),
-    when: dice.conditions() + properties.filter(_ => dice.below(9) == 0).map(name => Condition.has(name)),
+    when: dice.conditions()
+      + properties.filter(_ => dice.below(9) == 0).map(name => Condition.has(name)),
     changes: List.filled_by(dice.seldom_zero(2), _ => dice.change_to(properties)),
     loss: dice.loss(),
   })
