@@ -266,11 +266,24 @@ fn check_conflicts(world: World, conflicts: [Conflict]) {
       expect world.item.parts[part].need is :required
       expect can_carry(world, named[0].filter(other => other != part))
     }
+
+    required = List
+      .filled_by(world.item.parts.size, part => Size(part))
+      .filter(part => world.item.parts[part].need is :required)
+    expect named[0] == groups_of(required).first_where(group => not can_carry(world, group))
   } else {
     expect named == hopeless
   }
 
   for conflict in conflicts { check_names(world, conflict) }
+}
+
+// Returns every group of the members, in the order of their last member, then of their next to
+// last, and so on. So each comes after all the smaller groups that are inside it.
+fn groups_of(members: [Size]) -> List<List<Size>> {
+  var groups: List<List<Size>> = [[]]
+  for member in members { groups.append(groups.map(group => group + [member])) }
+  groups
 }
 
 fn blamed(conflict: Conflict) -> List<Size> { conflict.parts.map(part => part.position) }

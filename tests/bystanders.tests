@@ -1,7 +1,8 @@
 // Failures of large items, in which most of the parts aren't at fault.
 
-import refit { Container, Content, Item, Limit, Part }
-import ./helpers { mail, mailbox, of_kind, required }
+import random
+import refit { Container, Content, Item, Limit, Merge, Options, Part }
+import ./helpers { at_most, mail, mailbox, of_kind, optional, required, total_bytes }
 
 fn small(name: Str, kind: Str) -> Part { required(name, Content(kind).with_number("bytes", 1000)) }
 
@@ -28,4 +29,47 @@ test "two clips are named, and the three thousand scans beside them aren't" {
 test "each of five thousand programs is named" {
   expect message(mail(List.filled(5000, small("setup", "program"))))
     == List.filled(5000, Text(`can't carry "setup" (mail: no programs)`)).join("; ")
+}
+
+// What a scan needs beside it, if it's to be carried.
+type Company = nothing | a_body | any_part | a_binder
+
+// The work is enough for a few hundred searches of the whole item, and not one for each part.
+test "culprits are named exactly, wherever they are in a crowd" (seed: u64) {
+  var rng = random.new(seed)
+  (company, is_clash) = (each(Company.all), each(true, false))
+  most_clips = 1 + rng.below(3)
+  var limits: List<Limit> = [total_bytes(25_000_000), at_most(most_clips, "video")]
+  var merges = List<Merge>()
+  match company {
+    :nothing => {}
+    :a_body =>
+      limits.push(Limit { name: "a body", when: of_kind("text"), rule: :at_least_parts(1) })
+    :any_part => limits.push(Limit { name: "two parts", rule: :at_least_parts(2) })
+    :a_binder => {
+      limits.push(at_most(0, "pdf"))
+      merges.push(Merge { name: "bind", host: of_kind("text"), guests: of_kind("pdf"), loss: 1 })
+    }
+  }
+
+  // Either there's one clip too many, or each of them is too large.
+  clip = Content("video").with_number("bytes", if is_clash { 1000 } else { 30_000_000 })
+  var parts = List.filled_by(1000, _ => {
+    required("scan", Content("pdf").with_number("bytes", rng.below(2000)))
+  })
+
+  parts.append(List.filled(most_clips + 1, required("clip", clip)))
+  parts.push(optional("body", Content("text").with_number("bytes", 1), 1))
+  rng.shuffle(edit parts)
+
+  clips = List.filled_by(parts.size, at => Size(at)).filter(at => parts[at].name == "clip")
+  options = Options { most_work: 600_000_000 }
+  _ = refit.plan(mail(parts), [mailbox(limits)], [], merges, options) catch e {
+    :cannot_carry(conflicts) = e else panic("it takes little work to see that there's no plan")
+    expect conflicts.map(conflict => conflict.parts.map(part => part.position))
+      == if is_clash { [copy clips] } else { clips.map(at => List.filled(1, at)) }
+    return
+  }
+
+  expect false
 }
