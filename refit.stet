@@ -97,7 +97,9 @@ pub fn plan(
   var budget = Budget { left: options.most_work }
   helpful = relevance.helpful_conversions(item, containers, conversions, merges)
   all_routes = item.parts.map(part => {
-    routes.routes_from(part.content, conversions, helpful, options.most_conversions, edit budget)
+    Frozen.of(
+      routes.routes_from(part.content, conversions, helpful, options.most_conversions, edit budget)
+    )
   }) catch _ {
     fail too_much_work(options, none)
   }

@@ -6,7 +6,7 @@ import ../model/items { Item }
 import ../model/limits { Container, unmet_names }
 import ../search/budget { Budget, OutOfWork }
 import ../search/drafts { Job }
-import ../search/search
+import ./inquiry { Inquiry }
 
 pub fn diagnose(job: Job, edit budget: Budget) -> Failure {
   // The failure names at least one part if any is required, and names no others.
@@ -31,20 +31,17 @@ pub fn diagnose(job: Job, edit budget: Budget) -> Failure {
   if required.is_empty() { return :no_container(obstacles(job, [])) }
 
   // If the budget runs out, the answer is the parts that are known to be at fault by then.
-  var relaxed = copy job, hopeless = List<Size>(), has_work = true
+  inquiry = Inquiry.of(job)
+  var hopeless = List<Size>(), has_work = true
   for part in required {
     invariant are_required(hopeless, job.item)
 
-    if fits_nowhere(job, part) {
-      hopeless.push(part)
-    } else if has_work and not fits_alone(job, part) {
-      is_carried = can_carry(edit relaxed, [part], edit budget) catch OutOfWork(_) {
-        has_work = false
-        continue
-      }
-
-      if not is_carried { hopeless.push(part) }
+    is_carried = inquiry.can_carry(job.containers, [part], edit budget) catch OutOfWork(_) {
+      has_work = false
+      continue
     }
+
+    if not is_carried { hopeless.push(part) }
   }
 
   if not hopeless.is_empty() {
@@ -52,49 +49,40 @@ pub fn diagnose(job: Job, edit budget: Budget) -> Failure {
   }
 
   if has_work {
-    narrow(edit relaxed, edit required, edit budget) catch OutOfWork(_) {}
+    narrow(
+      edit required,
+      parts => not inquiry.can_carry(job.containers, parts, edit budget),
+    ) catch OutOfWork(_) {}
   }
 
   :cannot_carry([conflict(job, required)])
 }
 
-// Whether no container or merge takes the part, whatever it's converted to. That needs no search.
-fn fits_nowhere(job: Job, part: Size) -> Bool {
-  job.routes[part].all(route => {
-    not job.containers.any(container => container.admits(route.content))
-      and job.merges.all(
-        merge => not merge.takes(route.content) and merge.start(route.content) is none
-      )
-  })
-}
+// Given a group that's at fault, though no member is by itself, lets off each member without which
+// the rest still are, from last to first. If it's cut short, what's left is still at fault.
+fn narrow(edit group: List<Size>, is_at_fault: fn([Size]) -> Bool fails OutOfWork) fails OutOfWork {
+  claim every member in group { (old group).has(member) }
+  claim group.is_empty() == (old group).is_empty()
 
-// This spares most parts a search.
-fn fits_alone(job: Job, part: Size) -> Bool {
-  job.routes[part].any(route => {
-    alone = [copy route.content]
-    job.containers.any(container => container.accepts(alone))
-  })
-}
+  // It tries more and more at once until that's too many, and then closes in on the one that has to
+  // stay. So a long run of bystanders costs little.
+  var end = group.size, stride = 1, is_closing_in = false
+  while end > 0 and group.size > 2 {
+    stride = min(stride, min(end, group.size - 2))
+    others = group[..end - stride] + group[end..]
+    if is_at_fault(others) {
+      group = others
+      end -= stride
+    } else if stride > 1 {
+      is_closing_in = true
+    } else {
+      end -= 1
+      is_closing_in = false
+      continue
+    }
 
-// Given parts that can't be carried together, lets off each one without which the rest still can't.
-fn narrow(edit job: Job, edit parts: List<Size>, edit budget: Budget) {
-  claim every part in parts { (old parts).has(part) }
-  claim parts.is_empty() == (old parts).is_empty()
-
-  for at in reverse 0..parts.size {
-    // Each of them can be carried alone, so it takes two.
-    if parts.size <= 2 { return }
-    others = parts[..at] + parts[at + 1..]
-    if not can_carry(edit job, others, edit budget) { parts = others }
+    stride = if is_closing_in { stride.ceil_div(2) } else { 2 * stride }
   }
-}
-
-// Whether there's a plan once just these parts are marked as required. The others may still help,
-// as a video does in a container that has to have one.
-fn can_carry(edit job: Job, parts: [Size], edit budget: Budget) -> Bool {
-  for edit part in job.item.parts { part.need = :optional(0) }
-  for part in parts { job.item.parts[part].need = :required }
-  search.has_draft(job, edit budget)
 }
 
 fn conflict(job: Job, parts: [Size]) -> Conflict {

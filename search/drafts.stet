@@ -14,7 +14,7 @@ pub data Job {
   containers: List<Container>,
   conversions: List<Conversion>,
   merges: List<Merge>,
-  routes: List<List<Route>>,
+  routes: List<Frozen<List<Route>>>,
 }
 
 // A host or a guest has its merge's position.

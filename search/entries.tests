@@ -10,7 +10,7 @@ fn is_twin_of_zip(merge: Merge) -> Bool {
     containers: [Container { name: "mail" }],
     conversions: [],
     merges: [zip, merge],
-    routes: [[Route { content }]],
+    routes: [Frozen.of([Route { content }])],
   }
 
   var budget = Budget { left: Int.max_value() }

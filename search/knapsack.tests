@@ -170,7 +170,7 @@ test "the twins that a menu declares really can trade places" {
     containers: [Container { name: "mail", limits }],
     conversions: [],
     merges: [zip, Merge { ..zip, adds: [] }, zip],
-    routes: List.filled(6, List.filled(1, Route { content })),
+    routes: List.filled(6, Frozen.of([Route { content }])),
   }
 
   var budget = plenty

@@ -28,7 +28,7 @@ test "tidying takes a draft back to its own container, and undoes what isn't nee
     ],
     conversions: [halve],
     merges: [],
-    routes: List.filled(3, routes_from(part.content, [halve], [0], none, edit budget)),
+    routes: List.filled(3, Frozen.of(routes_from(part.content, [halve], [0], none, edit budget))),
   }
 
   kept = Assignment { role: :carried }

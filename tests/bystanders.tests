@@ -35,9 +35,12 @@ test "each of five thousand programs is named" {
 type Company = nothing | a_body | any_part | a_binder
 
 // The work is enough for a few hundred searches of the whole item, and not one for each part.
-test "culprits are named exactly, wherever they are in a crowd" (seed: u64) {
+test "culprits are named exactly, wherever they are in a crowd" (
+  seed: u64,
+  company: Company,
+  is_clash: Bool,
+) {
   var rng = random.new(seed)
-  (company, is_clash) = (each(Company.all), each(true, false))
   most_clips = 1 + rng.below(3)
   var limits: List<Limit> = [total_bytes(25_000_000), at_most(most_clips, "video")]
   var merges = List<Merge>()
