@@ -2,7 +2,7 @@
 
 import random
 import refit { Container, Content, Item, Limit, Merge, Options, Part }
-import ./helpers { at_most, mail, mailbox, of_kind, optional, required, total_bytes }
+import ./helpers { at_most, mail, mailbox, of_kind, optional, ran_out, required, total_bytes }
 
 fn small(name: Str, kind: Str) -> Part { required(name, Content(kind).with_number("bytes", 1000)) }
 
@@ -29,6 +29,32 @@ test "two clips are named, and the three thousand scans beside them aren't" {
 test "each of five thousand programs is named" {
   expect message(mail(List.filled(5000, small("setup", "program"))))
     == List.filled(5000, Text(`can't carry "setup" (mail: no programs)`)).join("; ")
+}
+
+test "a failure that ran out of work says so, and still has the clips and their limit" {
+  item = mail([small("a", "video"), small("b", "video")] + List.filled(30, small("scan", "pdf")))
+  var endings = Set<Text>()
+  for most_work in 0..=3_000_000 by 10_000 {
+    _ = refit.plan(item, [office()], options: Options { most_work }) catch e {
+      if e is :too_much_work(_) {
+        endings.add("too much work")
+      } else if "{e}".ends_with(ran_out) {
+        :cannot_carry([conflict]) = e else panic("no part is at fault by itself")
+        expect conflict.parts[..2].map(part => part.name) == ["a", "b"]
+        expect conflict.obstacles[0].limits.has("one video")
+        endings.add("incomplete")
+      } else {
+        expect "{e}" == `can't carry "a" together with "b" (mail: one video)`
+        endings.add("complete")
+      }
+
+      continue
+    }
+
+    expect false
+  }
+
+  expect endings.keys() == ["too much work", "incomplete", "complete"]
 }
 
 // What a scan needs beside it, if it's to be carried.

@@ -2,6 +2,9 @@ import refit {
   Condition, Container, Content, Conversion, Item, Limit, Loss, Part, Plan, Step, Treatment,
 }
 
+// How the text of an incomplete failure ends.
+pub const ran_out = "; the work ran out, so this may be incomplete"
+
 pub fn video(codec: Str, width: Int = 1920) -> Content {
   Content("video").with_text("codec", codec).with_number("width", width)
 }
