@@ -1,7 +1,7 @@
 // What a user would count on, tried on items that are too large for the slow model.
 
 import refit { Condition, Content, Item, Limit, Part, PartName, Plan }
-import ./helpers { summary }
+import ./helpers { ran_out, summary }
 import ./slow_model { World }
 import ./worlds { Numbers, conversions_of, gated_world, planned, random_world }
 
@@ -73,6 +73,28 @@ test "conversions that can't help change no answer, on any budget" (seed: u64, n
   padded = World { ..world, conversions: idle[..20] + world.conversions + idle[20..] }
   for doublings in 0..16 {
     expect answer(padded, 500 << doublings) == answer(world, 500 << doublings)
+  }
+}
+
+test "a failure that doesn't say it's incomplete is the one that any more work gives" (
+  seed: u64,
+  numbers: Numbers,
+) {
+  world = random_world(seed, most_parts: 8, numbers)
+  _ = planned(world) catch unlimited {
+    expect not "{unlimited}".ends_with(ran_out)
+    var most_work = 500
+    while most_work < 5_000_000 {
+      _ = planned(world, most_work) catch e {
+        expect e is :too_much_work(_) or "{e}".ends_with(ran_out) or e == unlimited
+        most_work += most_work / 4
+        continue
+      }
+
+      panic("less work can't find a plan")
+    }
+
+    return
   }
 }
 
