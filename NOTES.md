@@ -10,9 +10,6 @@ SPEC.md leaves these open, so here is what was decided.
   isn't known to be narrow enough, and an attachment of unknown size isn't known to fit a total.
 - **Which part is named when the required parts only fail together?** All of a group that can't be
   carried together, and that could be without any one of them.
-- **Should a failure say that it's incomplete?** It doesn't. If the work runs out while parts are
-  being blamed, the group that's named may have bystanders, and looks like any other. A flag on
-  `:cannot_carry` would say so, but would change a type that callers match on.
 - **May a merge's result be converted?** No. If burning in subtitles leaves a codec that has to be
   converted, the subtitles "can't be carried". A caller has to list a merge that does both.
 - **Does a limit apply if its `when` compares a property that the part doesn't state?** No. So "no
@@ -33,6 +30,7 @@ SPEC.md leaves these open, so here is what was decided.
 7. If I follow the plan's steps, I get exactly the result that it describes.
 8. Listing more conversions never makes a finished plan lose more, and those that can't help never
    change its loss.
+9. A failure that names limits, and isn't marked incomplete, is what unlimited work would give.
 
 ## Other rules
 - Between plans that lose the same, it prefers the one that drops less, where an earlier part counts
@@ -51,7 +49,6 @@ SPEC.md leaves these open, so here is what was decided.
   changes that number can then help.
 - If every part is optional, the plan may drop them all, unless a limit asks for at least one.
 - Outputs are in the order of the item's parts, and a merged one takes its host's place.
-- If the work runs out after it's known that there's no plan, the failure is still `:cannot_carry`.
-  It may then miss some of the parts that can't be carried, or name a larger group than it had to.
-  But it always names a part that no merge takes, and that every container refuses outright, by a
-  rule for each part.
+- If the work runs out after it's known that there's no plan, the failure says that it's incomplete.
+  It still names every required part that no merge takes, and that every container refuses outright,
+  by a rule for each part.

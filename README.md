@@ -73,6 +73,8 @@ A `Plan` has the container, whether and why the item moves there (`packaging`), 
 | `:no_container(obstacles)` | No part is required, but no container would accept the item even so. |
 | `:too_much_work(unfinished)` | The search used up `Options.most_work`. `unfinished.best` may hold a plan that meets the limits, and only isn't known to lose the least. |
 
+If the work runs out while the causes are being named, `is_incomplete()` is true of the failure, and its text ends with `; the work ran out, so this may be incomplete`. It may then miss some causes, or name more than it had to.
+
 In bench/, a film with 200 tracks or a mail with 100 attachments takes under a tenth of a second, and 5,000 attachments about two seconds.
 
 `most_work` counts steps, and isn't a time limit. Using up the default has taken up to about 20 seconds and 2 GB. Even a small item can do it:
@@ -108,7 +110,8 @@ The proofs are about every call that doesn't panic, and what they say of a plan 
 - Ties are settled as NOTES.md says.
 - Leaving out any one change or a move would break the limit that it names.
 - The names in a plan's decisions and steps match their positions.
-- The parts that a failure names really can't be carried, and no bystander is among them, unless the work ran out while they were being found (NOTES.md).
+- The parts that a failure names really can't be carried, and no bystander is among them, unless the failure is incomplete.
+- A failure that names limits, and isn't incomplete, is what more work would give.
 - It ends, and doesn't panic.
 
 Those tests compare it with a slow planner that tries everything, on some 10,000 problems of up to four parts and three containers, with numbers up to the ends of an Int. A second one tries every way to pack up to eight parts into three zips. For bench/'s large items, test/floors/ works out a loss that no plan can be below, and the planner's has to equal it. Reasons are tested on items of up to 80 parts, but ties only on the small ones.

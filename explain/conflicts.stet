@@ -32,12 +32,12 @@ pub fn diagnose(job: Job, edit budget: Budget) -> Failure {
 
   // If the budget runs out, the answer is the parts that are known to be at fault by then.
   inquiry = Inquiry.of(job)
-  var hopeless = List<Size>(), has_work = true
+  var hopeless = List<Size>(), is_incomplete = false
   for part in required {
     invariant are_required(hopeless, job.item)
 
     is_carried = inquiry.can_carry(job.containers, [part], edit budget) catch OutOfWork(_) {
-      has_work = false
+      is_incomplete = true
       continue
     }
 
@@ -45,17 +45,19 @@ pub fn diagnose(job: Job, edit budget: Budget) -> Failure {
   }
 
   if not hopeless.is_empty() {
-    return :cannot_carry(hopeless.map(part => conflict(job, [part])))
+    return :cannot_carry(hopeless.map(part => conflict(job, [part], is_incomplete)))
   }
 
-  if has_work {
+  if not is_incomplete {
     narrow(
       edit required,
       parts => not inquiry.can_carry(job.containers, parts, edit budget),
-    ) catch OutOfWork(_) {}
+    ) catch OutOfWork(_) {
+      is_incomplete = true
+    }
   }
 
-  :cannot_carry([conflict(job, required)])
+  :cannot_carry([conflict(job, required, is_incomplete)])
 }
 
 // Given a group that's at fault, though no member is by itself, lets off each member without which
@@ -85,12 +87,13 @@ fn narrow(edit group: List<Size>, is_at_fault: fn([Size]) -> Bool fails OutOfWor
   }
 }
 
-fn conflict(job: Job, parts: [Size]) -> Conflict {
+fn conflict(job: Job, parts: [Size], is_incomplete: Bool) -> Conflict {
   claim names_obstacles(result, job.item, job.containers)
 
   Conflict {
     parts: parts.map(position => PartName { name: job.item.parts[position].name, position }),
     obstacles: obstacles(job, parts),
+    is_incomplete,
   }
 }
 

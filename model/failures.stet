@@ -7,8 +7,10 @@ pub data PartName { name: Text, position: Size }
 // The limits of one container that some parts break as they are, even with no others beside them.
 pub data Obstacle { container: Text, limits: List<Text> }
 
-// Required parts that no plan can carry together. There is an obstacle for each container.
-pub data Conflict { parts: List<PartName>, obstacles: List<Obstacle> }
+// Required parts that no plan can carry together. There is an obstacle for each container. It's
+// incomplete if the work ran out, and then it may have bystanders, or other conflicts may be
+// missing.
+pub data Conflict { parts: List<PartName>, obstacles: List<Obstacle>, is_incomplete: Bool = false }
 
 // `best` is a plan that had been found by then. It keeps every rule, but another may lose less.
 pub data Unfinished { most_work: Int, best: Plan? }
@@ -21,6 +23,15 @@ pub type Failure =
   | no_container(List<Obstacle>)
   // The search needed more work than the options allow.
   | too_much_work(Unfinished)
+
+// Whether the work ran out while the causes were being named, so that some may be missing, or more
+// may be named than had to be. It's false of `too_much_work`, which names none.
+pub fn Failure.is_incomplete(self) -> Bool {
+  match self {
+    :cannot_carry(conflicts) => conflicts.any(conflict => conflict.is_incomplete)
+    :no_container(_) | :too_much_work(_) => false
+  }
+}
 
 pub Obstacle is Shown {
   fn text(self) -> Text { "{@container}: {@limits.join(", ")}" }
@@ -35,13 +46,15 @@ pub Conflict is Shown {
 
 pub Failure is Shown {
   fn text(self) -> Text {
-    match self {
+    causes = match self {
       :cannot_carry(conflicts) => conflicts.map(conflict => conflict.text()).join("; ")
       :no_container(obstacles) => "no container accepts the item ({describe(obstacles)})"
       :too_much_work(unfinished) => {
         "the search needs more than most_work = {unfinished.most_work}: raise that, or set most_conversions"
       }
     }
+
+    if @is_incomplete() { "{causes}; the work ran out, so this may be incomplete" } else { causes }
   }
 }
 

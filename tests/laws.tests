@@ -86,7 +86,8 @@ test "a failure that doesn't say it's incomplete is the one that any more work g
     var most_work = 500
     while most_work < 5_000_000 {
       _ = planned(world, most_work) catch e {
-        expect e is :too_much_work(_) or "{e}".ends_with(ran_out) or e == unlimited
+        expect e is :too_much_work(_) or e.is_incomplete() or e == unlimited
+        expect e.is_incomplete() == "{e}".ends_with(ran_out)
         most_work += most_work / 4
         continue
       }
