@@ -1,10 +1,10 @@
-import refit { Conflict, Container, Item, Limit, Obstacle, PartName }
+import refit { Conflict, Container, Content, Conversion, Item, Limit, Obstacle, PartName }
 import ./helpers {
   audio, codecs, file, mail, mailbox, mkv, of_kind, optional, required, total_bytes, video,
 }
 
-fn message(item: Item, containers: [Container]) -> Text {
-  _ = refit.plan(item, containers) catch e { return "{e}" }
+fn message(item: Item, containers: [Container], conversions: [Conversion] = []) -> Text {
+  _ = refit.plan(item, containers, conversions) catch e { return "{e}" }
   "there is a plan"
 }
 
@@ -72,4 +72,53 @@ test "an item with no required parts fails if it lacks what every container need
   item = mkv([optional("sound", audio("aac"), 1)])
   expect message(item, [Container { name: "mp4", limits: [needs_video] }])
     == "no container accepts the item (mp4: has video)"
+}
+
+const megabyte = 1_000_000
+const to_h264 = Conversion { name: "to H.264", changes: [:text("codec", "h264")], loss: 1 }
+const doubling = Conversion { ..to_h264, changes: to_h264.changes + [:scale("bytes", 2, 1)] }
+
+fn clip(bytes: Int, need: refit.Need = :required) -> Item {
+  content = Content("video").with_text("codec", "hevc").with_number("bytes", bytes)
+  Item { container: "mms", parts: [refit.Part { name: "clip", content, need }] }
+}
+
+fn mms() -> Container {
+  Container {
+    name: "mms",
+    limits: [
+      Limit { name: "h264", rule: :each([:one_of("codec", ["h264"])]) },
+      Limit { name: "1 MB", rule: :total_at_most("bytes", megabyte) },
+    ],
+  }
+}
+
+test "a limit is named if meeting another one would break it" {
+  expect message(clip(megabyte), [mms()], [doubling]) == `can't carry "clip" (mms: h264, 1 MB)`
+}
+
+test "a limit isn't named if a conversion would have met it" {
+  expect message(clip(5 * megabyte), [mms()], [to_h264]) == `can't carry "clip" (mms: 1 MB)`
+}
+
+test "every limit that blocks a part by itself is named" {
+  expect message(clip(5 * megabyte), [mms()]) == `can't carry "clip" (mms: h264, 1 MB)`
+}
+
+test "of two groups of limits that block a part, the earlier is named" {
+  var container = mms()
+  container.limits.push(Limit { name: "small file", rule: :each([:at_most("bytes", 1_500_000)]) })
+  expect message(clip(megabyte), [container], [doubling]) == `can't carry "clip" (mms: h264, 1 MB)`
+}
+
+test "an item with no required parts is told why it can't supply what a container needs" {
+  var container = mms()
+  container.limits.insert(0, Limit {
+    name: "a video",
+    when: of_kind("video"),
+    rule: :at_least_parts(1),
+  })
+
+  expect message(clip(megabyte, :optional(1)), [container])
+    == "no container accepts the item (mms: a video, h264)"
 }
