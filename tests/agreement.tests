@@ -53,12 +53,23 @@ type Answer =
   | converted_and_merged
   | hopeless
   | clash
+  | blocked_twice
+  | blocked_by_group
   | no_container
 
 fn answers(world: World) -> List<Answer> {
   plan = planned(world) catch e {
     :cannot_carry(conflicts) = e else return [:no_container]
-    return [if conflicts[0].parts.size == 1 { :hopeless } else { :clash }]
+    var kinds: List<Answer> = [if conflicts[0].parts.size == 1 { :hopeless } else { :clash }]
+    if conflicts[0].obstacles.first() is some(obstacle) and obstacle.limits.size > 1 {
+      container = world.containers[0]
+      is_single = List
+        .filled_by(container.limits.size, at => Size(at))
+        .any(limit => blocks(world, container, [limit], blamed(conflicts[0])))
+      kinds.push(if is_single { :blocked_twice } else { :blocked_by_group })
+    }
+
+    return kinds
   }
 
   if plan.is_untouched() { return [:untouched] }
@@ -113,6 +124,38 @@ test "whenever the work runs out, what it returns still keeps the rules" {
   }
 
   expect offered > 0
+}
+
+test "the limits that a failure names rule out its parts, however little work is left" {
+  for seed in 0..500 {
+    var world = random_world(u64(seed), most_parts: 8)
+    for edit container in world.containers {
+      for at, edit limit in container.limits { limit.name = "limit {at}" }
+    }
+
+    for doublings in 0..14 {
+      _ = planned(world, most_work: 500 << doublings) catch e {
+        match e {
+          :cannot_carry(conflicts) => for conflict in conflicts {
+            check_ruled_out(world, blamed(conflict), conflict.obstacles)
+          }
+          :no_container(obstacles) => check_ruled_out(world, [], obstacles)
+          :too_much_work(_) => {}
+        }
+
+        continue
+      }
+    }
+  }
+}
+
+fn check_ruled_out(world: World, parts: [Size], obstacles: [Obstacle]) {
+  var lenient = requiring(world, parts)
+  for at, edit container in lenient.containers {
+    container.limits.retain(limit => obstacles[at].limits.has(limit.name))
+  }
+
+  expect planned(lenient) fails :cannot_carry(_) | :no_container(_)
 }
 
 fn check(world: World) {
@@ -275,7 +318,11 @@ fn check_conflicts(world: World, conflicts: [Conflict]) {
     expect named == hopeless
   }
 
-  for conflict in conflicts { check_names(world, conflict) }
+  for conflict in conflicts {
+    check_names(world, conflict)
+    expect conflict.obstacles == obstacles_to(world, blamed(conflict))
+      and not conflict.is_incomplete
+  }
 }
 
 // Returns every group of the members, in the order of their last member, then of their next to
@@ -290,16 +337,27 @@ fn blamed(conflict: Conflict) -> List<Size> { conflict.parts.map(part => part.po
 
 fn check_names(world: World, conflict: Conflict) {
   expect conflict.parts.all(part => part.name == world.item.parts[part.position].name)
-  expect conflict.obstacles == obstacles_to(world, blamed(conflict))
   expect conflict.obstacles.all(obstacle => obstacle.limits.size > 0)
 }
 
+// For each container, every limit that blocks the parts by itself, or else the first group that
+// does.
 fn obstacles_to(world: World, parts: [Size]) -> List<Obstacle> {
-  contents = parts.map(part => world.item.parts[part].content)
-  world.containers.map(container => Obstacle {
-    container: container.name,
-    limits: broken(container, contents).map(limit => limit.name),
+  world.containers.map(container => {
+    all = List.filled_by(container.limits.size, at => Size(at))
+    var named = all.filter(limit => blocks(world, container, [limit], parts))
+    if named.is_empty() {
+      named = groups_of(all).first_where(group => blocks(world, container, group, parts))
+        else panic("all of a container's limits block the parts that are blamed")
+    }
+
+    Obstacle { container: container.name, limits: named.map(at => container.limits[at].name) }
   })
+}
+
+fn blocks(world: World, container: Container, limits: [Size], parts: [Size]) -> Bool {
+  lenient = Container { ..container, limits: limits.map(at => container.limits[at]) }
+  not can_carry(World { ..world, containers: [lenient] }, parts)
 }
 
 fn can_carry(world: World, parts: [Size]) -> Bool {
