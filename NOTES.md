@@ -30,7 +30,8 @@ SPEC.md leaves these open, so here is what was decided.
 7. If I follow the plan's steps, I get exactly the result that it describes.
 8. Listing more conversions never makes a finished plan lose more, and those that can't help never
    change its loss.
-9. A failure that names limits, and isn't marked incomplete, is what unlimited work would give.
+9. The limits that a failure names really do rule out the parts that it names.
+10. A failure that names limits, and isn't marked incomplete, is what unlimited work would give.
 
 ## Other rules
 - Between plans that lose the same, it prefers the one that drops less, where an earlier part counts
@@ -49,6 +50,10 @@ SPEC.md leaves these open, so here is what was decided.
   changes that number can then help.
 - If every part is optional, the plan may drop them all, unless a limit asks for at least one.
 - Outputs are in the order of the item's parts, and a merged one takes its host's place.
+- If several groups of limits would block the blamed parts, a failure names the one whose last limit
+  is listed earliest, then its next to last, and so on. A group of parts is picked in the same way.
+  Limits are named in the container's order.
+- Work goes to naming parts before naming limits.
 - If the work runs out after it's known that there's no plan, the failure says that it's incomplete.
   It still names every required part that no merge takes, and that every container refuses outright,
   by a rule for each part.

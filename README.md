@@ -69,11 +69,13 @@ A `Plan` has the container, whether and why the item moves there (`packaging`), 
 ## When there's no plan
 | Failure | Meaning |
 |-|-|
-| `:cannot_carry(conflicts)` | Names each required part that can't be carried, or else a group that can't be carried together, with the limits in their way. It prints as `can't carry "sound" (mp4: AAC audio)`. |
+| `:cannot_carry(conflicts)` | Names each required part that can't be carried, or else a group that can't be carried together, with the limits that block them. It prints as `can't carry "sound" (mp4: AAC audio)`. |
 | `:no_container(obstacles)` | No part is required, but no container would accept the item even so. |
 | `:too_much_work(unfinished)` | The search used up `Options.most_work`. `unfinished.best` may hold a plan that meets the limits, and only isn't known to lose the least. |
 
-If the work runs out while the causes are being named, `is_incomplete()` is true of the failure, and its text ends with `; the work ran out, so this may be incomplete`. It may then miss some causes, or name more than it had to.
+Some of a container's limits *block* the blamed parts if there would be no way to carry those parts even if the container had only those limits. The item's other parts count as optional for this. For each container, the first two failures name every limit that blocks by itself. If none does, they name one group that blocks, and wouldn't without any one of its members. So a 1 MB clip that doubles in size as H.264 gives `can't carry "clip" (mms: h264, 1 MB)`.
+
+If the work runs out while the causes are being named, `is_incomplete()` is true of the failure, and its text ends with `; the work ran out, so this may be incomplete`. It may then miss some causes, or name more than it had to, but the limits that it names still block the parts that it names.
 
 In bench/, a film with 200 tracks or a mail with 100 attachments takes under a tenth of a second, and 5,000 attachments about two seconds.
 
@@ -93,7 +95,7 @@ The proofs are about every call that doesn't panic, and what they say of a plan 
 - Every conversion in a plan applies to what it's given. No chain is longer than `most_conversions`, or repeats a conversion that scales.
 - A part that's kept or converted is the only source of exactly one output, which holds just what its steps make of it. A dropped part is in no output.
 - `:cannot_carry` names at least one part, and only required ones. `:no_container` only happens if no part is required.
-- For each container, those failures name just the limits that the blamed parts break, unchanged and by themselves, or that an empty item does.
+- Those failures list each container in order, with only that container's limits, and at least one if it has any. Which of them are named is only tested.
 
 **Checked on every call.** The search isn't proved, so the call panics if its answer fails one of these checks. It's proved that they can't be skipped.
 - The outputs meet every limit of the plan's container.
@@ -111,6 +113,7 @@ The proofs are about every call that doesn't panic, and what they say of a plan 
 - Leaving out any one change or a move would break the limit that it names.
 - The names in a plan's decisions and steps match their positions.
 - The parts that a failure names really can't be carried, and no bystander is among them, unless the failure is incomplete.
+- The limits that a failure names block its parts, even if it's incomplete. If it isn't, they're just the ones described above.
 - A failure that names limits, and isn't incomplete, is what more work would give.
 - It ends, and doesn't panic.
 

@@ -84,10 +84,10 @@ pub fn plan(
     every part in item.parts { part.need is :optional(_) }
   }
 
-  // A failure names just the limits that the blamed parts break, or that an empty item does.
-  claim if fails :no_container(named) { conflicts.are_obstacles(named, containers, []) }
+  // For each container in turn, a failure names some of that container's limits.
+  claim if fails :no_container(named) { conflicts.are_obstacles(named, containers) }
   claim if fails :cannot_carry(blamed) {
-    every conflict in blamed { conflicts.names_obstacles(conflict, item, containers) }
+    every conflict in blamed { conflicts.are_obstacles(conflict.obstacles, containers) }
   }
 
   if containers.find_where(container => is_at_home(item, container)) is some(position) {

@@ -36,7 +36,10 @@ pub fn Workload.run(self, part_count: Size, options: Options = Options {}) -> Te
 
 fn describe(failure: Failure) -> Text {
   match failure {
-    :cannot_carry(conflicts) => "can't carry {conflicts.sum(conflict => conflict.parts.size)} parts"
+    :cannot_carry(conflicts) => {
+      count = conflicts.sum(conflict => conflict.parts.size)
+      "can't carry {count} parts{if failure.is_incomplete() { ", incomplete" } else { "" }}"
+    }
     :no_container(_) => "no container"
     :too_much_work(unfinished) => {
       best = unfinished.best else return "too much work, with no plan"

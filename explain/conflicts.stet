@@ -1,9 +1,8 @@
-// Works out which required parts are to blame when there is no plan.
+// Works out which required parts are to blame when there is no plan, and then which limits.
 
-import ../model/content { Content }
 import ../model/failures { Conflict, Failure, Obstacle, PartName }
 import ../model/items { Item }
-import ../model/limits { Container, unmet_names }
+import ../model/limits { Container }
 import ../search/budget { Budget, OutOfWork }
 import ../search/drafts { Job }
 import ./inquiry { Inquiry }
@@ -16,9 +15,9 @@ pub fn diagnose(job: Job, edit budget: Budget) -> Failure {
     result is :no_container(_)
   }
 
-  claim if result is :no_container(named) { are_obstacles(named, job.containers, []) }
+  claim if result is :no_container(named) { are_obstacles(named, job.containers) }
   claim if result is :cannot_carry(conflicts) {
-    every conflict in conflicts { names_obstacles(conflict, job.item, job.containers) }
+    every conflict in conflicts { are_obstacles(conflict.obstacles, job.containers) }
   }
 
   var required = List<Size>()
@@ -28,10 +27,10 @@ pub fn diagnose(job: Job, edit budget: Budget) -> Failure {
     if part.need is :required { required.push(position) }
   }
 
-  if required.is_empty() { return :no_container(obstacles(job, [])) }
+  inquiry = Inquiry.of(job)
+  if required.is_empty() { return :no_container(obstacles(inquiry, [], edit budget)) }
 
   // If the budget runs out, the answer is the parts that are known to be at fault by then.
-  inquiry = Inquiry.of(job)
   var hopeless = List<Size>(), is_incomplete = false
   for part in required {
     invariant are_required(hopeless, job.item)
@@ -45,7 +44,9 @@ pub fn diagnose(job: Job, edit budget: Budget) -> Failure {
   }
 
   if not hopeless.is_empty() {
-    return :cannot_carry(hopeless.map(part => conflict(job, [part], is_incomplete)))
+    return :cannot_carry(
+      hopeless.map(part => conflict(inquiry, [part], is_incomplete, edit budget))
+    )
   }
 
   if not is_incomplete {
@@ -57,11 +58,12 @@ pub fn diagnose(job: Job, edit budget: Budget) -> Failure {
     }
   }
 
-  :cannot_carry([conflict(job, required, is_incomplete)])
+  :cannot_carry([conflict(inquiry, required, is_incomplete, edit budget)])
 }
 
-// Given a group that's at fault, though no member is by itself, lets off each member without which
-// the rest still are, from last to first. If it's cut short, what's left is still at fault.
+// Given a group of parts or limits that's at fault, though no member is by itself, lets off each
+// member without which the rest still are, from last to first. If it's cut short, what's left is
+// still at fault.
 fn narrow(edit group: List<Size>, is_at_fault: fn([Size]) -> Bool fails OutOfWork) fails OutOfWork {
   claim every member in group { (old group).has(member) }
   claim group.is_empty() == (old group).is_empty()
@@ -87,21 +89,72 @@ fn narrow(edit group: List<Size>, is_at_fault: fn([Size]) -> Bool fails OutOfWor
   }
 }
 
-fn conflict(job: Job, parts: [Size], is_incomplete: Bool) -> Conflict {
-  claim names_obstacles(result, job.item, job.containers)
+fn conflict(inquiry: Inquiry, parts: [Size], is_incomplete: Bool, edit budget: Budget) -> Conflict {
+  claim are_obstacles(result.obstacles, inquiry.job.containers)
 
+  named = obstacles(inquiry, parts, edit budget)
   Conflict {
-    parts: parts.map(position => PartName { name: job.item.parts[position].name, position }),
-    obstacles: obstacles(job, parts),
-    is_incomplete,
+    parts: parts.map(position => PartName {
+      name: inquiry.job.item.parts[position].name,
+      position,
+    }),
+    is_incomplete: is_incomplete or named.any(obstacle => obstacle.is_incomplete),
+    obstacles: named,
   }
 }
 
-fn obstacles(job: Job, parts: [Size]) -> List<Obstacle> {
-  contents = parts.map(part => job.item.parts[part].content)
-  job.containers.map(container => {
-    Obstacle { container: container.name, limits: container.broken_limits(contents) }
-  })
+fn obstacles(inquiry: Inquiry, parts: [Size], edit budget: Budget) -> List<Obstacle> {
+  claim are_obstacles(result, inquiry.job.containers)
+
+  inquiry.job.containers.map(container => obstacle(inquiry, container, parts, edit budget))
+}
+
+// The container is known not to carry the parts, so all its limits together block them. That's the
+// answer if the budget runs out before a better one is found.
+fn obstacle(
+  inquiry: Inquiry,
+  container: Container,
+  parts: [Size],
+  edit budget: Budget,
+) -> Obstacle {
+  claim is_obstacle(result, container)
+
+  var named = List<Size>(), is_incomplete = false
+  for limit in 0..container.limits.size {
+    is_blocked = blocks(inquiry, container, [limit], parts, edit budget) catch OutOfWork(_) {
+      is_incomplete = true
+      continue
+    }
+
+    if is_blocked { named.push(limit) }
+  }
+
+  if named.is_empty() {
+    named = List.filled_by(container.limits.size, limit => Size(limit))
+    if not is_incomplete {
+      narrow(
+        edit named,
+        limits => blocks(inquiry, container, limits, parts, edit budget),
+      ) catch OutOfWork(_) {
+        is_incomplete = true
+      }
+    }
+  }
+
+  limits = named.map(limit => container.limits[limit].name)
+  Obstacle { container: container.name, limits, is_incomplete }
+}
+
+// Whether there would be no way to carry the parts, even if the container had only these limits.
+fn blocks(
+  inquiry: Inquiry,
+  container: Container,
+  limits: [Size],
+  parts: [Size],
+  edit budget: Budget,
+) -> Bool fails OutOfWork {
+  lenient = Container { name: container.name, limits: limits.map(limit => container.limits[limit]) }
+  not inquiry.can_carry([lenient], parts, edit budget)
 }
 
 pub spec fn blames_required(conflicts: [Conflict], item: Item) -> Bool {
@@ -120,18 +173,16 @@ spec fn are_required(positions: [Size], item: Item) -> Bool {
   }
 }
 
-pub spec fn names_obstacles(conflict: Conflict, item: Item, containers: [Container]) -> Bool {
-  (every named in conflict.parts { named.position < item.parts.size })
-    and are_obstacles(
-      conflict.obstacles,
-      containers,
-      conflict.parts.map(named => item.parts[named.position].content),
-    )
+pub spec fn are_obstacles(named: [Obstacle], containers: [Container]) -> Bool {
+  named.size == containers.size
+    and every at, container in containers { is_obstacle(named[at], container) }
 }
 
-// For each container in turn, just the limits that these parts break are named.
-pub spec fn are_obstacles(named: [Obstacle], containers: [Container], contents: [Content]) -> Bool {
-  named.size == containers.size and every at, container in containers {
-    named[at].container == container.name and named[at].limits == unmet_names(container, contents)
-  }
+// It names some of the container's own limits, and at least one if there are any.
+spec fn is_obstacle(named: Obstacle, container: Container) -> Bool {
+  named.container == container.name
+    and (named.limits.size > 0) == (container.limits.size > 0)
+    and every name in named.limits {
+      any limit in container.limits { limit.name == name }
+    }
 }

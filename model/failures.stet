@@ -4,12 +4,14 @@ import ./plans { Plan }
 
 pub data PartName { name: Text, position: Size }
 
-// The limits of one container that some parts break as they are, even with no others beside them.
-pub data Obstacle { container: Text, limits: List<Text> }
+// Limits of one container that would rule out some parts even if it had no others. They're all
+// those that do so by themselves, or else a group that does. It's incomplete if the work ran out,
+// and then they still rule out the parts, but some may be missing or needless.
+pub data Obstacle { container: Text, limits: List<Text>, is_incomplete: Bool = false }
 
 // Required parts that no plan can carry together. There is an obstacle for each container. It's
-// incomplete if the work ran out, and then it may have bystanders, or other conflicts may be
-// missing.
+// incomplete if the work ran out, and then it may have bystanders or an incomplete obstacle, or
+// other conflicts may be missing.
 pub data Conflict { parts: List<PartName>, obstacles: List<Obstacle>, is_incomplete: Bool = false }
 
 // `best` is a plan that had been found by then. It keeps every rule, but another may lose less.
@@ -29,7 +31,8 @@ pub type Failure =
 pub fn Failure.is_incomplete(self) -> Bool {
   match self {
     :cannot_carry(conflicts) => conflicts.any(conflict => conflict.is_incomplete)
-    :no_container(_) | :too_much_work(_) => false
+    :no_container(obstacles) => obstacles.any(obstacle => obstacle.is_incomplete)
+    :too_much_work(_) => false
   }
 }
 

@@ -31,6 +31,12 @@ test "each of five thousand programs is named" {
     == List.filled(5000, Text(`can't carry "setup" (mail: no programs)`)).join("; ")
 }
 
+test "each of five thousand clips that are too large is named" {
+  clip = required("clip", Content("video").with_number("bytes", 30_000_000))
+  expect message(mail(List.filled(5000, clip)))
+    == List.filled(5000, Text(`can't carry "clip" (mail: 25 MB)`)).join("; ")
+}
+
 test "a failure that ran out of work says so, and still has the clips and their limit" {
   item = mail([small("a", "video"), small("b", "video")] + List.filled(30, small("scan", "pdf")))
   var endings = Set<Text>()
@@ -95,6 +101,7 @@ test "culprits are named exactly, wherever they are in a crowd" (
   options = Options { most_work: 600_000_000 }
   _ = refit.plan(mail(parts), [mailbox(limits)], [], merges, options) catch e {
     :cannot_carry(conflicts) = e else panic("it takes little work to see that there's no plan")
+    expect not e.is_incomplete()
     expect conflicts.map(conflict => conflict.parts.map(part => part.position))
       == if is_clash { [copy clips] } else { clips.map(at => List.filled(1, at)) }
     return

@@ -1,6 +1,8 @@
-import refit { Conflict, Container, Content, Conversion, Item, Limit, Obstacle, PartName }
+import refit {
+  Conflict, Container, Content, Conversion, Item, Limit, Need, Obstacle, Options, Part, PartName,
+}
 import ./helpers {
-  audio, codecs, file, mail, mailbox, mkv, of_kind, optional, required, total_bytes, video,
+  audio, codecs, file, mail, mailbox, mkv, of_kind, optional, ran_out, required, total_bytes, video,
 }
 
 fn message(item: Item, containers: [Container], conversions: [Conversion] = []) -> Text {
@@ -78,9 +80,9 @@ const megabyte = 1_000_000
 const to_h264 = Conversion { name: "to H.264", changes: [:text("codec", "h264")], loss: 1 }
 const doubling = Conversion { ..to_h264, changes: to_h264.changes + [:scale("bytes", 2, 1)] }
 
-fn clip(bytes: Int, need: refit.Need = :required) -> Item {
+fn clip(bytes: Int, need: Need = :required) -> Item {
   content = Content("video").with_text("codec", "hevc").with_number("bytes", bytes)
-  Item { container: "mms", parts: [refit.Part { name: "clip", content, need }] }
+  Item { container: "mms", parts: [Part { name: "clip", content, need }] }
 }
 
 fn mms() -> Container {
@@ -91,6 +93,10 @@ fn mms() -> Container {
       Limit { name: "1 MB", rule: :total_at_most("bytes", megabyte) },
     ],
   }
+}
+
+fn a_video() -> Limit {
+  Limit { name: "a video", when: of_kind("video"), rule: :at_least_parts(1) }
 }
 
 test "a limit is named if meeting another one would break it" {
@@ -113,12 +119,43 @@ test "of two groups of limits that block a part, the earlier is named" {
 
 test "an item with no required parts is told why it can't supply what a container needs" {
   var container = mms()
-  container.limits.insert(0, Limit {
-    name: "a video",
-    when: of_kind("video"),
-    rule: :at_least_parts(1),
-  })
+  container.limits.insert(0, a_video())
 
   expect message(clip(megabyte, :optional(1)), [container])
     == "no container accepts the item (mms: a video, h264)"
+}
+
+test "the work goes to naming parts before it goes to naming limits" {
+  item = Item { container: "mms", parts: List.filled(20, clip(5 * megabyte).parts[0]) }
+  for most_work in 0..1_000_000 by 1000 {
+    _ = refit.plan(item, [mms()], [to_h264], options: Options { most_work }) catch e {
+      :cannot_carry(conflicts) = e else continue
+      if conflicts.size < 20 { continue }
+
+      // This is the least work that names every part.
+      expect e.is_incomplete()
+      expect conflicts.all(conflict => conflict.obstacles[0].limits == ["h264", "1 MB"])
+      return
+    }
+  }
+
+  expect false
+}
+
+test "a failure with no part to blame says so too if the work ran out" {
+  var container = mms()
+  container.limits.insert(0, a_video())
+  var texts = Set<Text>()
+  for most_work in 0..100_000 by 100 {
+    options = Options { most_work }
+    _ = refit.plan(clip(megabyte, :optional(1)), [container], options: options) catch e {
+      if e is :no_container(_) { texts.add("{e}") }
+      continue
+    }
+  }
+
+  expect texts.keys() == [
+    "no container accepts the item (mms: a video, h264, 1 MB){ran_out}",
+    "no container accepts the item (mms: a video, h264)",
+  ]
 }

@@ -48,7 +48,7 @@ test "one bad attachment among thousands is named, and the others aren't" {
   ]
 
   _ = refit.plan(item, [mailbox(limits)], options: Options { most_work: 100_000_000 }) catch e {
-    expect "{e}" == `can't carry "setup" (mail: a body, no programs)`
+    expect "{e}" == `can't carry "setup" (mail: no programs)`
     return
   }
 
