@@ -1,24 +1,7 @@
 # Notes
 
 ## Open questions
-SPEC.md leaves these open, so here is what was decided.
-- **Is a required part that's merged into another still carried?** Yes. A caller who doesn't want
-  that leaves the part out of the merge's conditions.
-- **May an optional part be dropped when it could have been converted?** Yes, if the caller gave the
-  drop a smaller loss than the conversion. Damage is only ever the sum of the caller's own numbers.
-- **Does a part meet a limit on a property that it doesn't state?** No. A video of unknown width
-  isn't known to be narrow enough, and an attachment of unknown size isn't known to fit a total.
-- **Which part is named when the required parts only fail together?** All of a group that can't be
-  carried together, and that could be without any one of them.
-- **May a merge's result be converted?** No. If burning in subtitles leaves a codec that has to be
-  converted, the subtitles "can't be carried". A caller has to list a merge that does both.
-- **Does a limit apply if its `when` compares a property that the part doesn't state?** No. So "no
-  parts that are over 1920 wide" lets a video of unknown width through, though "each is at most 1920
-  wide" doesn't. The alternative is to refuse the part.
-- **Should a reason be a limit that nothing else could have met?** It only has to be broken without
-  the change. So a clip that's too large may be dropped for its codec, though that could have been
-  converted, and a failure lists both. A move may name a limit of the old container that's only
-  broken by a conversion for the new one. Naming the deeper cause would take a search for each.
+None.
 
 ## Rules that must always hold
 1. The recipient accepts everything that the plan tells me to send, in the container that it picked.
@@ -34,6 +17,21 @@ SPEC.md leaves these open, so here is what was decided.
 10. A failure that names limits, and isn't marked incomplete, is what unlimited work would give.
 
 ## Other rules
+- A required part that's merged into another is still carried. A caller who doesn't want that leaves
+  the part out of the merge's conditions.
+- An optional part is dropped though it could have been converted, if the caller gave the drop a
+  smaller loss. Damage is only ever the sum of the caller's own numbers.
+- A part doesn't meet a limit on a property that it doesn't state. A video of unknown width isn't
+  known to be narrow enough, and an attachment of unknown size isn't known to fit a total.
+- But a limit doesn't apply to a part that lacks a property which its `when` compares.
+- If the required parts only fail together, a failure names all of a group that can't be carried
+  together, and that could be without any one of them.
+- A merge's result is final. If it would have to be converted, the caller has to list a merge that
+  does both.
+- A reason in a plan only has to be broken without the change, and only failures name the deeper
+  cause. So a clip that's too large may be dropped for its codec, though that could have been
+  converted. A move may name a limit of the old container that's only broken by a conversion for the
+  new one.
 - Between plans that lose the same, it prefers the one that drops less, where an earlier part counts
   for more. Then come fewer steps, the item's own container, and the container that's listed first.
   On a large item these ties may be settled otherwise, but the same call always gives the same plan.

@@ -62,6 +62,13 @@ The call is `refit.plan(item, containers, conversions, merges, options)`, and th
 | `Conversion` | Changes to a part that meets its `when`: `:kind`, `:text`, `:number`, `:cap`, `:scale` or `:remove`. Conversions are chained as needed, but one that scales is used at most once on a part. |
 | `Merge` | Folds guests into a host, as a zip or burned-in subtitles do. The result is the host with `changes` made to it, plus the guests' numbers for each property in `adds`. Parts may be converted before a merge, but its result is final. A plan uses each merge once at most, so list it twice to allow two zips. |
 
+**A limit doesn't apply to a part that lacks a property which its `when` compares.** So "no videos that are over 1920 wide" lets one of unknown width through. To demand the property, add a limit that compares it in its rule, as the second does here. (`:has("width")` would also accept a width that's text.)
+
+```stet fragment
+Limit { name: "none over 1920", when: [:kind(["video"]), :at_least("width", 1921)], rule: :at_most_parts(0) }
+Limit { name: "width stated", when: [:kind(["video"])], rule: :each([:at_least("width", 0)]) }
+```
+
 Pass all the conversions that you have. One can help only if something that it changes matters to a limit, to a merge, or to another conversion that can help. The rest use none of `most_work`, and a step's `position` is still in your whole list.
 
 A `Plan` has the container, whether and why the item moves there (`packaging`), a decision for each part, the `outputs` that the recipient would get, and the total `loss`.

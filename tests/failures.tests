@@ -159,3 +159,23 @@ test "a failure with no part to blame says so too if the work ran out" {
     "no container accepts the item (mms: a video, h264)",
   ]
 }
+
+test "a limit lets a part through if its `when` can't be compared, unless the property is demanded" {
+  unknown = each(Content("video"), Content("video").with_text("width", "wide"))
+  item = mail([required("clip", unknown)])
+  too_wide = Limit {
+    name: "none over 1920",
+    when: [:kind(["video"]), :at_least("width", 1921)],
+    rule: :at_most_parts(0),
+  }
+
+  expect refit.plan(item, [mailbox([too_wide])]).is_untouched()
+
+  stated = Limit {
+    name: "width stated",
+    when: of_kind("video"),
+    rule: :each([:at_least("width", 0)]),
+  }
+
+  expect message(item, [mailbox([too_wide, stated])]) == `can't carry "clip" (mail: width stated)`
+}
