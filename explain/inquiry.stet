@@ -56,9 +56,12 @@ pub fn Inquiry.can_carry(self, containers: [Container], parts: [Size], edit budg
   var count = max(1, parts.size)
   loop {
     count *= helper_factor
-    trial = reduced(@job, containers, parts, @helpers.first_items(count), edit budget)
+
+    // A search with nearly all the helpers would cost about as much as the last one.
+    if count * helper_factor > @helpers.size { count = @helpers.size }
+    trial = reduced(@job, containers, parts, @helpers[..count], edit budget)
     if search.has_draft(trial, edit budget) { return true }
-    if count >= @helpers.size { return false }
+    if count == @helpers.size { return false }
   }
 }
 

@@ -14,8 +14,8 @@ fn office() -> Container {
   ])
 }
 
-fn message(item: Item) -> Text {
-  _ = refit.plan(item, [office()]) catch e { return "{e}" }
+fn message(item: Item, container: Container = office()) -> Text {
+  _ = refit.plan(item, [container]) catch e { return "{e}" }
   "there is a plan"
 }
 
@@ -61,6 +61,16 @@ test "a failure that ran out of work says so, and still has the clips and their 
   }
 
   expect endings.keys() == ["too much work", "incomplete", "complete"]
+}
+
+test "a part isn't blamed if just one of many others could have helped it" {
+  var clips =
+    List.filled(1000, optional("clip", Content("video").with_number("bytes", 30_000_000), 1))
+  clips[each(0, 20, 999)].content = Content("video").with_number("bytes", 1000)
+  var container = office()
+  container.limits.push(Limit { name: "a video", when: of_kind("video"), rule: :at_least_parts(1) })
+  item = mail([small("scan", "pdf"), small("setup", "program")] + clips)
+  expect message(item, container) == `can't carry "setup" (mail: no programs)`
 }
 
 // What a scan needs beside it, if it's to be carried.
