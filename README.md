@@ -92,6 +92,8 @@ In bench/, a film with 200 tracks or a mail with 100 attachments takes under a t
 - **Conversions that can help and can be combined freely,** whether or not they scale. One part can take about 16, and a hundred parts about 10. Beyond that, set `Options.most_conversions`. Each combination is a copy of the part, so leave out properties that nothing reads, too.
 - **Losses that are as fine as the sizes,** as when dropping a part loses its number of bytes. 25 such parts use up the work. In kilobytes, 200 take under a tenth of a second.
 
+Bystanders cost a failure little work, so two clips among 100,000 scans are named in under a second. But each part that's at fault can take a search. So with the default work, a failure can be incomplete if several hundred parts only fail together, or if that many are each too large in an item that a merge applies to.
+
 ## What's proved, and what isn't
 The proofs are about every call that doesn't panic, and what they say of a plan holds for `unfinished.best` too. The meaning of each condition, limit, change and merge is stated apart from the code, which is proved to follow it.
 
