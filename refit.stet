@@ -14,6 +14,7 @@ import ./model/merges
 import ./model/plans
 import ./search/budget { Budget }
 import ./search/drafts { Draft, Job }
+import ./search/links { Links }
 import ./search/relevance
 import ./search/routes
 import ./search/search
@@ -24,6 +25,7 @@ pub type Condition = content.Condition
 
 pub type Need = items.Need
 pub type Part = items.Part
+pub type Group = items.Group
 pub type Item = items.Item
 
 pub type Loss = limits.Loss
@@ -66,8 +68,10 @@ pub fn plan(
   merges: [Merge] = [],
   options: Options = Options {},
 ) -> Plan fails Failure {
-  // An item that's already acceptable is left untouched.
-  claim if is_acceptable(item, containers) { succeeds and is_unchanged(item, result) }
+  // An item that's already acceptable is left untouched, unless it lists a bad name.
+  claim if is_acceptable(item, containers) and item.has_clear_names() {
+    succeeds and is_unchanged(item, result)
+  }
 
   // A plan keeps these rules even if it's only offered with a failure.
   claim if succeeds {
@@ -90,6 +94,7 @@ pub fn plan(
     every conflict in blamed { conflicts.are_obstacles(conflict.obstacles, containers) }
   }
 
+  links = Links.of(item)
   if containers.find_where(container => is_at_home(item, container)) is some(position) {
     return untouched(item, position)
   }
@@ -104,7 +109,7 @@ pub fn plan(
     fail too_much_work(options, none)
   }
 
-  job = Job { item, containers, conversions, merges, routes: all_routes }
+  job = Job { item, containers, conversions, merges, routes: all_routes, links }
   prove job.has_allowed_routes(options.most_conversions)
   match search.best_draft(job, edit budget) {
     :best(draft) => checked_plan(job, draft)

@@ -45,6 +45,7 @@ fn describe(failure: Failure) -> Text {
       best = unfinished.best else return "too much work, with no plan"
       "too much work, with a plan of loss {best.loss}"
     }
+    :unknown_part(_) | :ambiguous_part(_) => "{failure}"
   }
 }
 

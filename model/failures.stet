@@ -25,14 +25,18 @@ pub type Failure =
   | no_container(List<Obstacle>)
   // The search needed more work than the options allow.
   | too_much_work(Unfinished)
+  // A need or a group lists this name, and no part has it.
+  | unknown_part(Text)
+  // A need or a group lists this name, and several parts have it.
+  | ambiguous_part(Text)
 
 // Whether the work ran out while the causes were being named, so that some may be missing, or more
-// may be named than had to be. It's false of `too_much_work`, which names none.
+// may be named than had to be. It's false of the failures that name none.
 pub fn Failure.is_incomplete(self) -> Bool {
   match self {
     :cannot_carry(conflicts) => conflicts.any(conflict => conflict.is_incomplete)
     :no_container(obstacles) => obstacles.any(obstacle => obstacle.is_incomplete)
-    :too_much_work(_) => false
+    :too_much_work(_) | :unknown_part(_) | :ambiguous_part(_) => false
   }
 }
 
@@ -55,6 +59,8 @@ pub Failure is Shown {
       :too_much_work(unfinished) => {
         "the search needs more than most_work = {unfinished.most_work}: raise that, or set most_conversions"
       }
+      :unknown_part(name) => "no part is named \"{name}\""
+      :ambiguous_part(name) => "several parts are named \"{name}\""
     }
 
     if @is_incomplete() { "{causes}; the work ran out, so this may be incomplete" } else { causes }

@@ -6,6 +6,7 @@ import ../model/items { Item }
 import ../model/limits { Container, Loss }
 import ../model/merges { Merge }
 import ../model/plans { Output, are_in_order }
+import ./links { Links }
 import ./routes { Route }
 
 // All that the caller described, and the routes that each part can take.
@@ -15,6 +16,7 @@ pub data Job {
   conversions: List<Conversion>,
   merges: List<Merge>,
   routes: List<Frozen<List<Route>>>,
+  links: Links = Links {},
 }
 
 // A host or a guest has its merge's position.

@@ -141,6 +141,7 @@ test "the limits that a failure names rule out its parts, however little work is
           }
           :no_container(obstacles) => check_ruled_out(world, [], obstacles)
           :too_much_work(_) => {}
+          :unknown_part(_) | :ambiguous_part(_) => panic("the names are sound")
         }
 
         continue
@@ -168,6 +169,7 @@ fn check(world: World) {
         expect obstacles == obstacles_to(world, [])
       }
       :too_much_work(_) => panic("a small problem needs little work")
+      :unknown_part(_) | :ambiguous_part(_) => panic("the names are sound")
     }
 
     return

@@ -1,5 +1,6 @@
 import refit {
-  Condition, Container, Content, Conversion, Item, Limit, Loss, Part, Plan, Step, Treatment,
+  Condition, Container, Content, Conversion, Group, Item, Limit, Loss, Merge, Part, Plan, Step,
+  Treatment,
 }
 
 // How the text of an incomplete failure ends.
@@ -21,9 +22,34 @@ pub fn optional(name: Str, content: Content, loss: Loss) -> Part {
   Part { name, content, need: :optional(loss) }
 }
 
+pub fn needing(part: Part, needs: [Text]) -> Part { Part { ..part, needs } }
+
 pub fn mkv(parts: [Part]) -> Item { Item { container: "mkv", parts } }
 pub fn mail(parts: [Part]) -> Item { Item { container: "mail", parts } }
 pub fn mailbox(limits: [Limit]) -> Container { Container { name: "mail", limits } }
+
+pub fn mp4(limits: [Limit]) -> Container { Container { name: "mp4", limits } }
+
+pub fn film(tracks: [Part], groups: [Group] = []) -> Item {
+  Item { container: "mp4", parts: [required("picture", video("h264"))] + tracks, groups }
+}
+
+pub fn commented_film(codec: Str) -> Item {
+  notes = needing(optional("notes", Content("subtitles"), 2), ["commentary"])
+  film([optional("commentary", audio(codec), 5), notes])
+}
+
+pub fn aac_audio() -> Limit { Limit { ..codecs("audio", ["aac"]), name: "AAC audio" } }
+
+pub fn refusal(
+  item: Item,
+  containers: [Container],
+  conversions: [Conversion] = [],
+  merges: [Merge] = [],
+) -> Text {
+  _ = refit.plan(item, containers, conversions, merges) catch e { return "{e}" }
+  "there is a plan"
+}
 
 pub fn of_kind(kind: Str) -> List<Condition> { [:kind([kind])] }
 
