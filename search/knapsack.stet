@@ -1,11 +1,14 @@
 // Picks one choice from each group, at the least total cost, so that the choices' shares fit in
-// several capacities at once. This is the multiple-choice, multidimensional knapsack problem.
+// several capacities at once. This is the multiple-choice, multidimensional knapsack problem. The
+// picks also have to honor some links, whose parts are the groups here.
 
 import ./budget { Budget, list_work }
+import ./links { Links, Side }
 import ./prices { Prices }
+import ./tangles { Debts, Tangle }
 
 // There is one share for each capacity. Shares and capacities may be negative, but a cost may not.
-pub data Choice { cost: i128, shares: List<i128> }
+pub data Choice { cost: i128, shares: List<i128>, side: Side = :carried }
 
 // `picks` has the position of a choice for each group.
 pub data Solution { cost: i128, picks: List<Size> }
@@ -24,33 +27,45 @@ type Range { least_cost: i128, least_shares: List<i128>, most_shares: List<i128>
 // The choices of one of the caller's groups that are worth trying, and where each of them was.
 type Group { position: Size, choices: List<Choice>, choice_positions: List<Size> }
 
-// `remaining[i]` covers the groups from i on.
+// `remaining[i]` covers the groups from i on. The tangle numbers them in the same order.
 pub type Knapsack {
   groups: List<Group>,
   capacities: List<i128>,
   remaining: List<Range>,
   twins: List<Twins>,
+  tangle: Tangle,
 }
 
 // The pick that led to a state, and the state in the layer before that it was made from.
 type Link { parent: Size, pick: Size }
 
 // Where things stand after a choice from each of the first few groups. No solution that goes on
-// from here costs less than `bound`.
-type State { cost: i128, bound: F64, room: List<i128>, link: Link }
+// from here costs less than `bound`. Many states have the same debts, so `debts` is a position
+// among those of its layer.
+type State { cost: i128, bound: F64, room: List<i128>, link: Link, debts: Size = 0 }
+
+// The debts of one layer's states. For each of those in the layer before, `onward` has the ones
+// that each side leads to, if it breaks no link.
+type Ledger { debts: Set<Debts> = Set(), onward: List<[Size?; 2]> = [] }
 
 // What states are compared by. Each pair of twins has its room in order, so that states which only
 // differ in which twin holds what are alike.
 type Standing { cost: i128, room: List<i128> }
 
-// Returns none if a group has no choices.
+// Returns none if a group has no choices, or if it's plain that the links can't be honored.
 pub fn Knapsack.of(
   groups: [List<Choice>],
   capacities: [i128],
   edit budget: Budget,
   twins: [Twins] = [],
+  links: Links = Links {},
 ) -> Knapsack? {
   if groups.any(group => group.is_empty()) { return none }
+
+  budget.spend(4 * links.count() * list_work)
+  var sides = groups.map(group => only_side(group))
+  open = try links.settle(edit sides)
+  linked = open.parts()
 
   // A capacity that can't be exceeded would only keep choices from being ruled out.
   var binding = List<Size>()
@@ -60,16 +75,33 @@ pub fn Knapsack.of(
   }
 
   trimmed = List.filled_by(groups.size, position => {
-    Group.of(position, groups[position], binding, edit budget)
+    Group.of(
+      position,
+      groups[position],
+      binding,
+      sides[position],
+      linked.has(position),
+      edit budget,
+    )
   })
 
   ordered = largest_first(trimmed, binding.size)
   Knapsack {
+    tangle: tangle_for(ordered, open),
     remaining: remaining_ranges(ordered, binding.size),
     groups: ordered,
     capacities: binding.map(row => capacities[row]),
     twins: twins.map(pair => pair.among(binding)),
   }
+}
+
+fn only_side(choices: [Choice]) -> Side? {
+  if choices.all(choice => choice.side == choices[0].side) { choices[0].side } else { none }
+}
+
+fn tangle_for(groups: [Group], links: Links) -> Tangle {
+  if links.count() == 0 { return Tangle {} }
+  Tangle.of(links.among(Set.of(groups.map(group => group.position))), groups.size)
 }
 
 // Returns where the twins are once just the given rows are kept.
@@ -81,19 +113,34 @@ fn Twins.among(self, rows: [Size]) -> Twins {
   }
 }
 
-// Keeps just the given rows, and leaves out a choice if another costs no more and has no larger
-// share.
-fn Group.of(position: Size, all: [Choice], rows: [Size], edit budget: Budget) -> Group {
+// Keeps just the given rows, and the given side if there is one. It leaves out a choice if another
+// costs no more, has no larger share, and is the same to the links.
+fn Group.of(
+  position: Size,
+  all: [Choice],
+  rows: [Size],
+  side: Side?,
+  is_linked: Bool,
+  edit budget: Budget,
+) -> Group {
   shares = all.map(choice => rows.map(row => choice.shares[row]))
-  var kept = List<Size>()
+  var kept = List<Size>(), drops = List<Size>()
   for at in List.filled_by(all.size, at => Size(at)).sorted_by(at => all[at].cost) {
+    if side is some(only) and all[at].side != only { continue }
     budget.spend(list_work + kept.size)
+
+    if is_linked and all[at].side is :dropped {
+      drops.push(at)
+      continue
+    }
+
     if kept.any(other => is_within(shares[other], shares[at])) { continue }
     kept.retain(other => all[other].cost < all[at].cost or not is_within(shares[at], shares[other]))
     kept.push(at)
   }
 
-  choices = kept.map(at => Choice { cost: all[at].cost, shares: shares[at] })
+  kept.append(drops)
+  choices = kept.map(at => Choice { cost: all[at].cost, shares: shares[at], side: all[at].side })
   Group { position, choices, choice_positions: kept }
 }
 
@@ -140,16 +187,21 @@ pub fn Knapsack.sweep(self, width: Size, ceiling: i128, edit budget: Budget) -> 
 
   start = State { cost: 0, bound: 0.0, room: @capacities, link: Link { parent: 0, pick: 0 } }
   var states: List<State> = [start], layers = List<List<Link>>(), is_exhaustive = true
+  var ledger = Ledger { debts: Set.of([Debts {}]) }
   for at in 0..@groups.size {
     budget.spend(states.size * @groups[at].choices.size * (list_work + 16 * @capacities.size))
-    var next = @successors(states, at, prices, cutoff)
+    ledger = @next_ledger(ledger, states, at, edit budget)
+    var next = @successors(states, at, ledger, prices, cutoff)
     next.sort_by(state => state.bound)
     states.clear()
-    var standings = List<Standing>()
+
+    // A state is only compared with those that have the same debts.
+    var by_debts = List.filled(ledger.debts.size, List<Standing>())
     for state in take next {
       standing = @standing(state)
+      edit standings = by_debts[state.debts]
       rival = standings.find_last_where(other => is_as_good(other, standing))
-      budget.spend(states.size - (rival else 0))
+      budget.spend(standings.size - (rival else 0))
       if rival is not none { continue }
       if states.size == width {
         is_exhaustive = false
@@ -169,11 +221,34 @@ pub fn Knapsack.sweep(self, width: Size, ceiling: i128, edit budget: Budget) -> 
   Sweep { solution, is_exhaustive }
 }
 
+// Works out the debts that can follow from those of these states, once one more group is decided.
+fn Knapsack.next_ledger(
+  self,
+  ledger: Ledger,
+  states: [State],
+  at: Size,
+  edit budget: Budget,
+) -> Ledger {
+  var next = Ledger { onward: List.filled(ledger.debts.size, [none, none]) }
+  for position in Set.of(states.map(state => state.debts)) {
+    debts = ledger.debts.key_at(position)
+    for side in Side.all {
+      budget.spend(@tangle.step_work(debts, at))
+      owed = @tangle.after(copy debts, at, side) else continue
+      next.debts.add(owed)
+      next.onward[position][Int(side)] = Size(next.debts.position(owed) else panic("it was added"))
+    }
+  }
+
+  next
+}
+
 // Tries each choice of one group in each state, and keeps the results that might still succeed.
 fn Knapsack.successors(
   self,
   states: [State],
   at: Size,
+  ledger: Ledger,
   prices: Prices,
   ceiling: i128,
 ) -> List<State> {
@@ -181,6 +256,7 @@ fn Knapsack.successors(
   var next = List<State>(), room = List.filled(@capacities.size, i128(0))
   for parent, state in states {
     for pick, choice in @groups[at].choices {
+      debts = ledger.onward[state.debts][Int(choice.side)] else continue
       cost = state.cost + choice.cost
       if cost + rest.least_cost >= ceiling { continue }
 
@@ -192,7 +268,7 @@ fn Knapsack.successors(
       if not is_within(rest.least_shares, room) { continue }
       bound = prices.bound(at + 1, cost, room)
       if bound > F64(ceiling - 1) { continue }
-      next.push(State { cost, bound, room: copy room, link: Link { parent, pick } })
+      next.push(State { cost, bound, room: copy room, link: Link { parent, pick }, debts })
     }
   }
 

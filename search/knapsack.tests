@@ -4,6 +4,7 @@ import ../model/items { Item, Part }
 import ../model/limits { Container, Limit }
 import ../model/merges { Merge }
 import ./drafts { Job }
+import ./links { Quota }
 import ./menus { menus_for }
 import ./routes { Route }
 import ./weights { Weights }
@@ -186,4 +187,72 @@ test "the twins that a menu declares really can trade places" {
       }
     }
   }
+}
+
+fn random_links(edit rng: random.Rng, part_count: Size) -> Links {
+  var links = Links {}
+  parts = List.filled_by(part_count, part => Size(part))
+  odds = 2 + rng.below(3 * part_count + 1)
+  for part in parts {
+    needed = parts.filter(other => other != part and rng.below(odds) == 0)
+    if not needed.is_empty() { links.needs[part] = needed }
+  }
+
+  for _ in 0..rng.below(4) {
+    members = parts.filter(_ => rng.below(2) == 0)
+    links.quotas.push(Quota { least: rng.below(members.size + 1), members })
+  }
+
+  links
+}
+
+fn honors(sides: [Side], links: Links) -> Bool {
+  links.needs.all((part, needed) => {
+    sides[part] is :dropped or needed.all(other => sides[other] is :carried)
+  })
+    and links.quotas.all(quota => {
+      quota.members.count(member => sides[member] is :carried) >= quota.least
+    })
+}
+
+fn least_linked_cost(groups: [List<Choice>], capacities: [i128], links: Links) -> i128? {
+  costs = List.filled_by(1 << groups.size, bits => bits).filter_map(bits => {
+    sides = List.filled_by(groups.size, at => Side.all[(bits >> at) % 2])
+    if not honors(sides, links) { return none }
+    one_sided =
+      List.filled_by(groups.size, at => groups[at].filter(choice => choice.side == sides[at]))
+    least_cost_by_trying_all(one_sided, capacities)
+  })
+
+  costs.min()
+}
+
+test "it agrees with trying every combination when there are links, in any units" {
+  unit = each(i128(1), 1_000_000_000_000_000_003)
+  var solved = 0
+  for seed in 0..1000 {
+    var rng = random.new(u64(seed)), budget = plenty
+    capacities = List.filled_by(rng.below(3), _ => unit * rng.below(30))
+    groups = List.filled_by(rng.below(9), _ => {
+      sides: List<Side> = [:carried, :carried, :dropped]
+      sides.filter(_ => rng.below(8) > 0).map(side => Choice {
+        cost: unit * rng.below(12) + rng.below(3),
+        shares: capacities.map(_ => if side is :dropped { 0 } else { unit * (rng.below(10) - 1) }),
+        side,
+      })
+    })
+
+    links = random_links(edit rng, groups.size)
+    solution = Knapsack.of(groups, capacities, edit budget, [], links)
+      .map(knapsack => { knapsack.sweep(100_000, i128.max_value(), edit budget) })?.solution
+
+    expect solution?.cost == least_linked_cost(groups, capacities, links)
+    found = solution else continue
+    picked = List.filled_by(groups.size, at => groups[at][found.picks[at]])
+    expect honors(picked.map(choice => choice.side), links)
+    expect picked.sum(choice => choice.cost) == found.cost
+    solved += 1
+  }
+
+  expect solved > 500
 }

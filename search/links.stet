@@ -1,7 +1,11 @@
 // An item's needs and groups, with positions in place of names.
 
+import graph
 import ../model/failures { Failure }
 import ../model/items { Item }
+
+// Links only ask which of these a part is, and not how it's carried.
+pub type Side = carried | dropped
 
 // At least `least` of the members have to be carried. None is listed twice, and there are enough.
 pub data Quota { members: List<Size>, least: Size }
@@ -43,4 +47,79 @@ fn positions(names: [Text], owners: Map<Text, List<Size>>) -> List<Size> {
   found.sort()
   found.dedup()
   found
+}
+
+pub fn Links.needs_of(self, part: Size) -> [Size] { @needs.get(part) else [] }
+
+// How many needs and members there are, which is about the work of going through them.
+pub fn Links.count(self) -> Int {
+  @needs.map((_, needed) => needed.size).sum() + @quotas.sum(quota => quota.members.size)
+}
+
+// Returns these parts, and then all that they need, directly or not.
+pub fn Links.with_needs(self, parts: [Size]) -> Set<Size> {
+  graph.reachable(parts, part => copy @needs_of(part))
+}
+
+// `sides` has the side of each part that has just one open to it. This fills in those that follow,
+// and returns the links that are left among the other parts, or none if they can't be honored.
+pub fn Links.settle(self, edit sides: List<Side?>) -> Links? {
+  var needers = Links {}
+  for part, needed in @needs {
+    for other in needed { needers.needs.get_or_insert(other, []).push(part) }
+  }
+
+  // Carrying a part never rules another out, so the drops are known first.
+  dropped = needers.with_needs(needers.needs.keys().filter(part => sides[part] == Side.dropped))
+  var carried = @needs.keys().filter(part => sides[part] == Side.carried)
+  for part in dropped {
+    if sides[part] == Side.carried { return none }
+    sides[part] = :dropped
+  }
+
+  for quota in @quotas {
+    able = quota.members.filter(member => sides[member] != Side.dropped)
+    if able.size < quota.least { return none }
+    if able.size == quota.least { carried.append(able) }
+  }
+
+  for part in @with_needs(carried) { sides[part] = :carried }
+
+  var open = Links {}
+  for part, needed in @needs {
+    others = needed.filter(other => sides[part] is none and sides[other] is none)
+    if not others.is_empty() { open.needs[part] = others }
+  }
+
+  for quota in @quotas {
+    least = quota.least - quota.members.count(member => sides[member] == Side.carried)
+    members = quota.members.filter(member => sides[member] is none)
+    if least > 0 { open.quotas.push(Quota { members, least }) }
+  }
+
+  open
+}
+
+// Returns the parts that have a need, are needed, or are in a quota.
+pub fn Links.parts(self) -> Set<Size> {
+  var parts = Set.of(@needs.keys() + @quotas.flat_map(quota => quota.members))
+  for _, needed in @needs { parts.extend(needed) }
+  parts
+}
+
+// Numbers the parts by where they are in `parts`, which has to have all that they need, and all
+// the quotas' members.
+pub fn Links.among(self, parts: Set<Size>) -> Links {
+  var links = Links {}
+  for at in 0..parts.size {
+    needed = @needs.get(parts.key_at(at)) else continue
+    links.needs[at] = places(needed, parts)
+  }
+
+  links.quotas = @quotas.map(quota => Quota { ..quota, members: places(quota.members, parts) })
+  links
+}
+
+fn places(listed: [Size], parts: Set<Size>) -> List<Size> {
+  listed.map(part => Size(parts.position(part) else panic("no linked part is left out"))).sorted()
 }

@@ -1,0 +1,87 @@
+// Keeps track of what the links still ask for, as a sweep decides the parts from first to last.
+// There can be as many links as parts, so they'd be far too slow as capacities. But if linked parts
+// are decided close together, few links are open at a time.
+
+import ./budget { list_work }
+import ./links { Links, Quota, Side }
+
+// One end of a need. If this end's part takes `side`, the other has to take it too. So that's
+// :carried for the part that needs, and :dropped for the one that's needed.
+pub data Strand { other: Size, side: Side }
+
+// A part's strands, in the order of their other ends, and the quotas that it's in.
+pub data Knot { strands: List<Strand> = [], quotas: List<Size> = [] }
+
+// There is a knot for each part, or none at all if there are no links.
+pub data Tangle { knots: List<Knot> = [], quotas: List<Quota> = [] }
+
+// What the parts that have been decided ask of the rest. `sides` has the parts that are left with
+// no choice, and `counts` the quotas that are begun, with how many more members each needs. Both
+// are in order, so that the same debts are always equal.
+pub data Debts { sides: List<(Size, Side)> = [], counts: List<(Size, Size)> = [] }
+
+pub fn Tangle.of(links: Links, part_count: Size) -> Tangle {
+  if links.count() == 0 { return Tangle {} }
+
+  var knots = List.filled(part_count, Knot {})
+  for part, needed in links.needs {
+    for other in needed {
+      knots[part].strands.push(Strand { other, side: :carried })
+      knots[other].strands.push(Strand { other: part, side: :dropped })
+    }
+  }
+
+  for edit knot in knots { knot.strands.sort_by(strand => strand.other) }
+  for position, quota in links.quotas {
+    for member in quota.members { knots[member].quotas.push(position) }
+  }
+
+  Tangle { knots, quotas: links.quotas }
+}
+
+pub fn Tangle.is_empty(self) -> Bool { @knots.is_empty() }
+
+// Returns the strands from a part to those that are decided after it.
+pub fn Tangle.later_strands(self, part: Size) -> [Strand] {
+  strands = @knots[part].strands
+  strands[strands.partition_point(strand => strand.other < part)..]
+}
+
+// Returns what's owed once the next part has taken a side, or none if that breaks a link.
+pub fn Tangle.after(self, take debts: Debts, part: Size, side: Side) -> Debts? {
+  if @is_empty() { return debts }
+
+  if debts.sides.first() is some((first, _)) and first == part {
+    if debts.sides.remove(0).1 != side { return none }
+  }
+
+  for strand in @later_strands(part) {
+    if strand.side != side { continue }
+    at = debts.sides.partition_point(((other, _)) => other < strand.other)
+    if debts.sides.get(at) is some((other, owed)) and other == strand.other {
+      if owed != side { return none }
+    } else {
+      debts.sides.insert(at, (strand.other, side))
+    }
+  }
+
+  for quota in @knots[part].quotas {
+    Quota { members, least } = @quotas[quota]
+    at = debts.counts.partition_point(((other, _)) => other < quota)
+    if members[0] == part { debts.counts.insert(at, (quota, least)) }
+    if debts.counts.get(at)?.0 != quota { continue }
+
+    if side is :carried { debts.counts[at].1 -= 1 }
+    later = members.size - members.partition_point(member => member <= part)
+    if debts.counts[at].1 > later { return none }
+    if debts.counts[at].1 == 0 { _ = debts.counts.remove(at) }
+  }
+
+  debts
+}
+
+// The work of `after`, and of keeping what it returns.
+pub fn Tangle.step_work(self, debts: Debts, part: Size) -> Int {
+  knot = @knots.get(part) else return 0
+  2 * list_work + 16 * (debts.sides.size + debts.counts.size + knot.strands.size + knot.quotas.size)
+}
