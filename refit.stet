@@ -27,6 +27,7 @@ pub type Need = items.Need
 pub type Part = items.Part
 pub type Group = items.Group
 pub type Item = items.Item
+pub type PartName = items.PartName
 
 pub type Loss = limits.Loss
 pub type Rule = limits.Rule
@@ -48,7 +49,6 @@ pub type Output = plans.Output
 
 pub type Failure = failures.Failure
 pub type Conflict = failures.Conflict
-pub type PartName = failures.PartName
 pub type Obstacle = failures.Obstacle
 pub type Unfinished = failures.Unfinished
 

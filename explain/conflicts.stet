@@ -1,6 +1,6 @@
 // Works out which required parts are to blame when there is no plan, and then which limits.
 
-import ../model/failures { Conflict, Failure, Obstacle, PartName }
+import ../model/failures { Conflict, Failure, Obstacle }
 import ../model/items { Item }
 import ../model/limits { Container }
 import ../search/budget { Budget, OutOfWork }
@@ -94,10 +94,7 @@ fn conflict(inquiry: Inquiry, parts: [Size], is_incomplete: Bool, edit budget: B
 
   named = obstacles(inquiry, parts, edit budget)
   Conflict {
-    parts: parts.map(position => PartName {
-      name: inquiry.job.item.parts[position].name,
-      position,
-    }),
+    parts: parts.map(position => inquiry.job.item.part_name(position)),
     is_incomplete: is_incomplete or named.any(obstacle => obstacle.is_incomplete),
     obstacles: named,
   }

@@ -13,7 +13,8 @@ import ../search/search
 const helper_factor = 8
 
 // The helpers are the parts that might make room for others, as a video does in a container that
-// has to have one, or that a merge might take. Any other optional part may as well be dropped.
+// has to have one, or that a merge might take. Any other optional part may as well be dropped,
+// unless one that's carried needs it.
 pub type Inquiry { pub readonly job: read Job, helpers: List<Size> }
 
 pub fn Inquiry.of(job: Job) -> Inquiry {
@@ -66,7 +67,7 @@ pub fn Inquiry.can_carry(self, containers: [Container], parts: [Size], edit budg
 }
 
 fn fits_alone(job: Job, containers: [Container], part: Size) -> Bool {
-  job.routes[part].any(route => {
+  job.links.needs_of(part).is_empty() and job.routes[part].any(route => {
     alone = [copy route.content]
     containers.any(container => container.accepts(alone))
   })
@@ -82,8 +83,8 @@ fn fits_nowhere(job: Job, containers: [Container], part: Size) -> Bool {
   })
 }
 
-// Returns a job with just these parts. It's only fit for a search, which knows a part by its need
-// and its routes, so the contents and the conversions aren't copied.
+// Returns a job with just these parts and what they need. It's only fit for a search, which knows a
+// part by its need and its routes, so the contents and the conversions aren't copied.
 fn reduced(
   job: Job,
   containers: [Container],
@@ -94,7 +95,11 @@ fn reduced(
   rule_count = containers.sum(container => 1 + container.limits.size) + job.merges.size
   budget.spend((required.size + optional.size + 8 * rule_count) * list_work)
 
-  parts = Set.of(required + optional).into_list()
+  listed = Set.of(required + optional)
+  parts = job.links.with_needs(listed.keys())
+  links = job.links.among(parts)
+  budget.spend((parts.size - listed.size + links.count()) * list_work)
+
   stand_ins = List.filled_by(parts.size, at => Part {
     name: "",
     content: Content(""),
@@ -107,5 +112,6 @@ fn reduced(
     conversions: [],
     merges: job.merges,
     routes: parts.map(part => job.routes[part]),
+    links,
   }
 }

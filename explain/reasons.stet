@@ -33,10 +33,11 @@ pub fn explain(job: Job, draft: Draft) -> Plan {
     container_position: draft.container,
     packaging: packaging(job, draft),
     decisions: List.filled_by(job.item.parts.size, part => {
-      reasons = reasons_for(job, draft, tally, part)
+      (reasons, dropped_needs) = reasons_and_needs(job, draft, tally, part)
       Decision {
         part: job.item.parts[part].name,
         treatment: treatment(job, draft, hosts, part, reasons),
+        dropped_needs: dropped_needs.map(other => job.item.part_name(other)),
       }
     }),
     outputs: draft.outputs(job),
@@ -84,6 +85,18 @@ fn treatment(job: Job, draft: Draft, hosts: [Size?], part: Size, reasons: [Text]
       host: hosts[merge] else panic("a draft's merges have hosts"),
     })
   }
+}
+
+// Returns a part's reasons, and the dropped parts that it needs if it was only dropped for those.
+fn reasons_and_needs(job: Job, draft: Draft, tally: Tally, part: Size) -> (List<Text>, List<Size>) {
+  needed = draft.dropped_needs(job, part)
+  if needed.is_empty() or not tally.without(job, draft, part, 0).is_acceptable(job) {
+    return (reasons_for(job, draft, tally, part), [])
+  }
+
+  broken = tally.with_needs(job, draft, part).tally.broken_limits(job)
+  first = broken.first() else panic("the draft has no needless drop")
+  ([job.containers[draft.container].limits[first].name], needed)
 }
 
 // Returns a limit for each change that's made to a part, in order. It's one that would be broken if

@@ -1,8 +1,7 @@
 // Why there is no plan.
 
+import ./items { PartName }
 import ./plans { Plan }
-
-pub data PartName { name: Text, position: Size }
 
 // Limits of one container that would rule out some parts even if it had no others. They're all
 // those that do so by themselves, or else a group that does. It's incomplete if the work ran out,

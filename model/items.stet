@@ -17,6 +17,12 @@ pub data Group { name: Text, members: List<Text>, at_least: Size = 1 }
 // `container` is the name of the one that the item is in now, which the recipient needn't support.
 pub data Item { container: Text, parts: List<Part>, groups: List<Group> = [] }
 
+pub data PartName { name: Text, position: Size }
+
+pub fn Item.part_name(self, position: Size) -> PartName {
+  PartName { name: @parts[position].name, position }
+}
+
 pub fn Item.contents(self) -> List<Content> { @parts.map(part => part.content) }
 
 // Returns the names in the parts' needs, and then those in the groups.

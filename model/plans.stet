@@ -3,6 +3,7 @@
 // the change were left out.
 
 import ./content { Content }
+import ./items { PartName }
 
 // A conversion or a merge to make, with its position in the caller's list.
 pub data Step { name: Text, position: Size, forced_by: Text }
@@ -13,7 +14,10 @@ pub data Merging { conversions: List<Step>, merge: Step, host: Size }
 
 pub type Treatment = keep | convert(List<Step>) | merge(Merging) | drop(forced_by: Text)
 
-pub data Decision { part: Text, treatment: Treatment }
+// If a dropped part would break no limit by coming back alone, its limit is one that it would break
+// along with all that it needs. Only then, `dropped_needs` has the dropped parts that it needs
+// directly, in the item's order.
+pub data Decision { part: Text, treatment: Treatment, dropped_needs: List<PartName> = [] }
 
 // One part of the result, and the positions of the item's parts that it's made from.
 pub data Output { content: Content, sources: List<Size> }

@@ -136,6 +136,11 @@ pub fn Draft.host_of(self, merge: Size) -> Size? {
   @assignments.find_where(assignment => assignment.role == :host(merge))
 }
 
+// Returns the dropped parts that a part needs directly.
+pub fn Draft.dropped_needs(self, job: Job, part: Size) -> List<Size> {
+  job.links.needs_of(part).filter(other => @assignments[other].role is :dropped)
+}
+
 pub fn Draft.contents(self, job: Job) -> List<Content> {
   @outputs(job).map(output => output.content)
 }

@@ -4,6 +4,7 @@ import ./budget { Budget, list_work }
 import ./drafts { Assignment, Draft, Job }
 import ./entries { Entry, Slot, lone_entries, slots_for }
 import ./knapsack { Choice, Knapsack, Twins }
+import ./links { Side }
 import ./weights { Weights }
 
 // The problem for one container and one set of merges. The knapsack's groups are the parts, and
@@ -106,7 +107,8 @@ fn Menu.of(
     groups.push(group)
   }
 
-  knapsack = try Knapsack.of(groups, capacities, edit budget, twins(job, slots, limits.size))
+  knapsack =
+    try Knapsack.of(groups, capacities, edit budget, twins(job, slots, limits.size), job.links)
   Menu { container, assignments, knapsack }
 }
 
@@ -139,7 +141,8 @@ fn choice(
   shares.grow_to(first_row, 0)
   shares.extend(entry.slot_shares)
   shares.grow_to(rows, 0)
-  Choice { cost: weights.part_cost(job, part, entry.assignment), shares }
+  side: Side = if entry.assignment.role is :dropped { :dropped } else { :carried }
+  Choice { cost: weights.part_cost(job, part, entry.assignment), shares, side }
 }
 
 pub fn Menu.draft(self, picks: [Size]) -> Draft {

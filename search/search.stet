@@ -89,6 +89,10 @@ fn tidy(job: Job, take draft: Draft) -> Draft {
       for change in 0..job.change_count(part, draft.assignments[part]) {
         var trial = tally.cut_short(job, draft, part, change)
         if not trial.is_acceptable(job) { trial = tally.without(job, draft, part, change) }
+        if trial.is_acceptable(job) and not draft.dropped_needs(job, part).is_empty() {
+          trial = tally.with_needs(job, draft, part)
+        }
+
         if trial.is_acceptable(job) {
           trial.apply_to(edit draft)
           tally = trial.tally

@@ -1,6 +1,7 @@
 // Tries leaving out one of a draft's changes. Running totals let it see what that would break
 // without going over the other parts, which for every change would take the square of the parts.
 
+import graph
 import ../model/content { Content }
 import ../model/merges { addend }
 import ./drafts { Assignment, Draft, Job }
@@ -55,6 +56,13 @@ pub fn Tally.without(self, job: Job, draft: Draft, part: Size, change: Size) -> 
   }
 
   @fall_back(job, draft, part, route)
+}
+
+// Tries putting a dropped part back, along with every dropped part that it needs, directly or not.
+pub fn Tally.with_needs(self, job: Job, draft: Draft, part: Size) -> Trial {
+  parts = graph.reachable([part], other => draft.dropped_needs(job, other))
+  kept = Assignment { role: :carried }
+  @trying(job, draft, parts.map(other => Revision { part: other, assignment: kept }))
 }
 
 // Gives a part a shorter route. If it's given the one that it has, its merge or drop is undone.

@@ -1,9 +1,9 @@
 // Compares the package with the slow model.
 
-import refit { Conflict, Container, Content, Limit, Obstacle, Plan, Step }
+import refit { Conflict, Container, Content, Limit, Obstacle, PartName, Plan, Step }
 import ../bench/workloads { Problem, Workload }
 import ./slow_model { Fate, World, is_met, parts_ending }
-import ./worlds { Numbers, gated_world, planned, random_world }
+import ./worlds { Numbers, gated_world, linked_world, planned, random_world }
 
 const fixed_seeds = 3500
 
@@ -28,6 +28,35 @@ test "it agrees with the slow model when conversions only open the way for other
   }
 
   expect opened >= 10
+}
+
+test "it agrees with the slow model on generated problems with links" (
+  seed: u64,
+  numbers: Numbers,
+) {
+  check(linked_world(seed, most_parts: 4, numbers))
+}
+
+test "it agrees with the slow model on a fixed run of small problems with links" {
+  numbers = each(Numbers.all)
+  var listed = 0
+  for seed in 0..fixed_seeds {
+    world = linked_world(u64(seed), most_parts: 3, numbers)
+    check(world)
+    plan = planned(world) catch _ { continue }
+    if plan.decisions.any(decision => not decision.dropped_needs.is_empty()) { listed += 1 }
+  }
+
+  expect listed >= 10
+}
+
+// Makes problems of up to eight parts, with or without links.
+fn larger_world(seed: Int, has_links: Bool) -> World {
+  if has_links {
+    linked_world(u64(seed), most_parts: 8)
+  } else {
+    random_world(u64(seed), most_parts: 8)
+  }
 }
 
 // If the problems were all easy, or all hopeless, agreeing on them would show little.
@@ -96,9 +125,10 @@ test "the benchmarks' plans keep the rules, and give the right reasons" {
 }
 
 test "whenever the work runs out, what it returns still keeps the rules" {
+  has_links = each(false, true)
   var offered = 0
   for seed in 0..500 {
-    world = random_world(u64(seed), most_parts: 8)
+    world = larger_world(seed, has_links)
     least_loss = some(planned(world).loss) catch _ { none }
     for doublings in 0..14 {
       plan = planned(world, most_work: 500 << doublings) catch e {
@@ -127,8 +157,9 @@ test "whenever the work runs out, what it returns still keeps the rules" {
 }
 
 test "the limits that a failure names rule out its parts, however little work is left" {
+  has_links = each(false, true)
   for seed in 0..500 {
-    var world = random_world(u64(seed), most_parts: 8)
+    var world = larger_world(seed, has_links)
     for edit container in world.containers {
       for at, edit limit in container.limits { limit.name = "limit {at}" }
     }
@@ -186,7 +217,7 @@ fn check_plan(world: World, plan: Plan) {
   container = world.containers[plan.container_position]
   contents = plan.outputs.map(output => output.content)
   expect plan.container == container.name and fates.size == world.item.parts.size
-  expect world.outcome(fates) == contents
+  expect world.outcome(fates) == contents and world.is_honored(fates)
   expect container.limits.all(limit => is_met(limit, contents))
   expect plan.loss == world.score(plan.container_position, fates).loss
 
@@ -262,6 +293,15 @@ fn check_reasons(world: World, plan: Plan, fates: [Fate], part: Size) {
   stages = List.filled_by(given.size, kept => sent_with(world, fates, part, chain[..kept]))
     + [plan.outputs.map(output => output.content)]
 
+  dropped_needs = plan.decisions[part].dropped_needs
+  if fates[part].ending is :dropped and broken(container, stages[0]).is_empty() {
+    expect given[0] == broken(container, sent_with_needs(world, fates, part)).first()?.name
+    expect dropped_needs
+      == part_names(world, world.needed_by(part).filter(other => fates[other].ending is :dropped))
+    return
+  }
+
+  expect dropped_needs.is_empty()
   for at, name in given {
     expect not broken(container, stages[at]).is_empty()
 
@@ -296,6 +336,24 @@ fn sent_with(world: World, take fates: List<Fate>, part: Size, chain: [Size]) ->
   }
 
   world.outcome(fates) else panic("a change can always be left out")
+}
+
+// Returns what's sent if a dropped part is put back, and so is each that's then missed.
+fn sent_with_needs(world: World, take fates: List<Fate>, part: Size) -> List<Content> {
+  fates[part].ending = :alone
+  while not world.is_honored(fates) {
+    for needer in parts_ending(fates, :alone) {
+      for other in world.needed_by(needer) {
+        if fates[other].ending is :dropped { fates[other].ending = :alone }
+      }
+    }
+  }
+
+  world.outcome(fates) else panic("a part can always be put back")
+}
+
+fn part_names(world: World, parts: [Size]) -> List<PartName> {
+  parts.map(position => PartName { name: world.item.parts[position].name, position })
 }
 
 fn check_conflicts(world: World, conflicts: [Conflict]) {

@@ -41,6 +41,14 @@ pub fn commented_film(codec: Str) -> Item {
 
 pub fn aac_audio() -> Limit { Limit { ..codecs("audio", ["aac"]), name: "AAC audio" } }
 
+pub fn to_aac() -> Conversion {
+  Conversion { name: "to AAC", when: of_kind("audio"), changes: [:text("codec", "aac")], loss: 6 }
+}
+
+pub fn megabytes(most: Int) -> Limit {
+  Limit { ..total_bytes(most * 1_000_000), name: "{most} MB" }
+}
+
 pub fn refusal(
   item: Item,
   containers: [Container],
@@ -89,11 +97,12 @@ pub fn shrink(format: Str, percent: Int, loss: Loss) -> Conversion {
 
 // Returns a line for each part, with each of its changes and the reason.
 pub fn summary(plan: Plan) -> List<Text> {
-  treatments(plan).map(treatment => match treatment {
+  plan.decisions.map(decision => match decision.treatment {
     :keep => "keep"
     :convert(steps) => listed(steps)
     :merge(merging) => "{listed(merging.conversions + [merging.merge])} into {merging.host}"
-    :drop(limit) => "drop ({limit})"
+    :drop(limit) if decision.dropped_needs.is_empty() => "drop ({limit})"
+    :drop(limit) => "drop ({limit}) with {decision.dropped_needs.map(part => part.name).join(", ")}"
   })
 }
 

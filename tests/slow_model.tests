@@ -134,6 +134,27 @@ pub fn World.outcome(self, fates: [Fate]) -> List<Content>? {
   contents
 }
 
+// Returns the other parts that a part names in its needs.
+pub fn World.needed_by(self, part: Size) -> List<Size> {
+  @named(@item.parts[part].needs).filter(other => other != part)
+}
+
+pub fn World.named(self, names: [Text]) -> List<Size> {
+  List
+    .filled_by(@item.parts.size, part => Size(part))
+    .filter(part => names.has(@item.parts[part].name))
+}
+
+pub fn World.is_honored(self, fates: [Fate]) -> Bool {
+  dropped = parts_ending(fates, :dropped)
+  for part, fate in fates {
+    if fate.ending is :dropped { continue }
+    if dropped.any(other => @item.parts[part].needs.has(@item.parts[other].name)) { return false }
+  }
+
+  true
+}
+
 pub fn World.score(self, container: Size, fates: [Fate]) -> Score {
   is_moved = @containers[container].name != @item.container
   var loss = if is_moved { Int(@containers[container].loss) } else { 0 }, drops = 0, steps = 0
@@ -196,6 +217,8 @@ fn World.best_after(self, fates: [Fate], choices: [List<Fate>]) -> Score? {
   }
 
   contents = try @outcome(fates)
+  if not @is_honored(fates) { return none }
+
   var scores = List<Score>()
   for position, container in @containers {
     if container.limits.all(limit => is_met(limit, contents)) {

@@ -29,6 +29,25 @@ pub fn random_world(seed: u64, most_parts: Size, numbers: Numbers = :small) -> W
   world
 }
 
+// Makes a problem whose parts need each other. More of them are optional, or needs would seldom
+// matter.
+pub fn linked_world(seed: u64, most_parts: Size, numbers: Numbers = :small) -> World {
+  var world = random_world(seed, most_parts, numbers)
+  var dice = Dice { rng: random.new(~seed), numbers }
+  while world.item.parts.size < most_parts - 1 { world.item.parts.push(dice.part()) }
+  for at, edit part in world.item.parts {
+    part.name = "part {at}"
+    if dice.below(2) == 0 { part.need = :optional(dice.loss(step: 3)) }
+  }
+
+  names = world.item.parts.map(part => part.name)
+  for edit part in world.item.parts {
+    part.needs = List.filled_by(dice.below(3), _ => dice.one_of(names))
+  }
+
+  world
+}
+
 // Makes a problem in which some conversions and merges wait on a property that no limit reads,
 // either by a condition or because scaling it would overflow. Other conversions change it.
 pub fn gated_world(seed: u64, numbers: Numbers) -> World {

@@ -1,0 +1,85 @@
+import refit { Container, Item, Limit, Merge, Part, PartName }
+import ./helpers {
+  aac_audio, at_most, commented_film, file, mail, mailbox, megabytes, mp4, needing, of_kind,
+  optional, summary, to_aac,
+}
+
+test "subtitles are dropped along with the commentary that they need" {
+  var item = commented_film("dts")
+  if each(false, true) { item.parts[2].needs = ["notes", "commentary", "commentary"] }
+  plan = refit.plan(item, [mp4([aac_audio()])])
+  expect summary(plan) == ["keep", "drop (AAC audio)", "drop (AAC audio) with commentary"]
+  expect plan.decisions[2].dropped_needs == [PartName { name: "commentary", position: 1 }]
+  expect plan.loss == 7
+}
+
+test "a part is converted for the sake of one that needs it" {
+  plan = refit.plan(commented_film("dts"), [mp4([aac_audio()])], [to_aac()])
+  expect summary(plan) == ["keep", "to AAC (AAC audio)", "keep"]
+  expect plan.loss == 6
+}
+
+test "an acceptable item with needs is untouched" {
+  expect refit.plan(commented_film("aac"), [mp4([aac_audio()])], [to_aac()]).is_untouched()
+}
+
+test "a part that's merged still has its needs" {
+  plan = refit.plan(noted_film(), [no_subtitles()], [to_aac()], [burn_in()])
+  expect summary(plan)
+    == ["burn in (no subtitles) into 0", "to AAC (AAC audio)", "burn in (no subtitles) into 0"]
+  expect plan.loss == 14
+}
+
+fn noted_film() -> Item {
+  var item = commented_film("dts")
+  item.parts[2].need = :required
+  item
+}
+
+fn no_subtitles() -> Container {
+  mp4([Limit { ..at_most(0, "subtitles"), name: "no subtitles" }, aac_audio()])
+}
+
+fn burn_in() -> Merge {
+  Merge { name: "burn in", host: of_kind("video"), guests: of_kind("subtitles"), loss: 8 }
+}
+
+fn sized(name: Str, size: Int, loss: u32, needs: [Text] = []) -> Part {
+  needing(optional(name, file("pdf", size * 1_000_000), loss), needs)
+}
+
+test "parts that need each other go together" {
+  item = mail([sized("left", 6, 4, ["right"]), sized("right", 6, 4, ["left"])])
+  plan = refit.plan(item, [mailbox([megabytes(10)])])
+  expect summary(plan) == ["drop (10 MB) with right", "drop (10 MB) with left"]
+  expect plan.loss == 8
+}
+
+test "the end of a chain is dropped, though it's worth the most" {
+  item = mail([sized("a", 4, 1), sized("b", 4, 1, ["a"]), sized("c", 4, 10, ["b"])])
+  plan = refit.plan(item, [mailbox([megabytes(10)])])
+  expect summary(plan) == ["keep", "keep", "drop (10 MB)"]
+  expect plan.loss == 10
+}
+
+test "a drop names a limit that's broken by a part which it only needs indirectly" {
+  item = mail([sized("a", 20, 1), sized("b", 4, 1, ["a"]), sized("c", 4, 10, ["b"])])
+  plan = refit.plan(item, [mailbox([megabytes(10)])])
+  expect summary(plan) == ["drop (10 MB)", "drop (10 MB) with a", "drop (10 MB) with b"]
+  expect plan.loss == 12
+}
+
+test "a drop that has a reason of its own lists nothing" {
+  item = mail([sized("a", 20, 1), sized("b", 20, 1, ["a"])])
+  expect summary(refit.plan(item, [mailbox([megabytes(10)])])) == ["drop (10 MB)", "drop (10 MB)"]
+}
+
+test "a drop lists just the needed parts that are dropped, in the item's order" {
+  item = mail([
+    sized("a", 20, 1),
+    sized("b", 1, 1, ["d", "c", "a"]),
+    sized("c", 1, 1),
+    sized("d", 20, 1),
+  ])
+  expect summary(refit.plan(item, [mailbox([megabytes(10)])]))[1] == "drop (10 MB) with a, d"
+}
