@@ -28,6 +28,7 @@ pub type Part = items.Part
 pub type Group = items.Group
 pub type Item = items.Item
 pub type PartName = items.PartName
+pub type GroupName = items.GroupName
 
 pub type Loss = limits.Loss
 pub type Rule = limits.Rule
@@ -82,10 +83,11 @@ pub fn plan(
     is_sound(best, item, containers, conversions, merges, options)
   }
 
-  // Only required parts are blamed.
+  // Only required parts are blamed, and groups that ask for something.
   claim if fails :cannot_carry(blamed) { conflicts.blames_required(blamed, item) }
   claim if fails :no_container(_) {
-    every part in item.parts { part.need is :optional(_) }
+    (every part in item.parts { part.need is :optional(_) })
+      and every group in item.groups { group.at_least == 0 or group.members.size == 0 }
   }
 
   // For each container in turn, a failure names some of that container's limits.

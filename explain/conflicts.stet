@@ -1,15 +1,17 @@
-// Works out which required parts are to blame when there is no plan, and then which limits.
+// Works out which required parts and groups are to blame when there is no plan, and then which
+// limits.
 
 import ../model/failures { Conflict, Failure, Obstacle }
-import ../model/items { Item }
+import ../model/items { GroupName, Item }
 import ../model/limits { Container }
 import ../search/budget { Budget, OutOfWork }
 import ../search/drafts { Job }
-import ./inquiry { Inquiry }
+import ./inquiry { Demand, Inquiry, groups_in, parts_in }
 
 pub fn diagnose(job: Job, edit budget: Budget) -> Failure {
-  // The failure names at least one part if any is required, and names no others.
-  claim if job.item.parts.any(part => part.need is :required) {
+  // The failure names at least one part or group if any is demanded, and names no others.
+  claim if job.item.parts.any(part => part.need is :required)
+      or job.item.groups.any(group => group.asks_for_something()) {
     result is :cannot_carry(conflicts) and blames_required(conflicts, job.item)
   } else {
     result is :no_container(_)
@@ -20,39 +22,45 @@ pub fn diagnose(job: Job, edit budget: Budget) -> Failure {
     every conflict in conflicts { are_obstacles(conflict.obstacles, job.containers) }
   }
 
-  var required = List<Size>()
+  var required = List<Demand>()
   for position, part in job.item.parts {
     invariant are_required(required, job.item)
 
-    if part.need is :required { required.push(position) }
+    if part.need is :required { required.push(:part(position)) }
+  }
+
+  for position, group in job.item.groups {
+    invariant are_required(required, job.item)
+
+    if group.asks_for_something() { required.push(:group(position)) }
   }
 
   inquiry = Inquiry.of(job)
   if required.is_empty() { return :no_container(obstacles(inquiry, [], edit budget)) }
 
-  // If the budget runs out, the answer is the parts that are known to be at fault by then.
-  var hopeless = List<Size>(), is_incomplete = false
-  for part in required {
+  // If the budget runs out, the answer is those that are known to be at fault by then.
+  var hopeless = List<Demand>(), is_incomplete = false
+  for demand in required {
     invariant are_required(hopeless, job.item)
 
-    is_carried = inquiry.can_carry(job.containers, [part], edit budget) catch OutOfWork(_) {
+    is_carried = inquiry.can_carry(job.containers, [demand], edit budget) catch OutOfWork(_) {
       is_incomplete = true
       continue
     }
 
-    if not is_carried { hopeless.push(part) }
+    if not is_carried { hopeless.push(demand) }
   }
 
   if not hopeless.is_empty() {
     return :cannot_carry(
-      hopeless.map(part => conflict(inquiry, [part], is_incomplete, edit budget))
+      hopeless.map(demand => conflict(inquiry, [demand], is_incomplete, edit budget))
     )
   }
 
   if not is_incomplete {
     narrow(
       edit required,
-      parts => not inquiry.can_carry(job.containers, parts, edit budget),
+      demands => not inquiry.can_carry(job.containers, demands, edit budget),
     ) catch OutOfWork(_) {
       is_incomplete = true
     }
@@ -61,10 +69,13 @@ pub fn diagnose(job: Job, edit budget: Budget) -> Failure {
   :cannot_carry([conflict(inquiry, required, is_incomplete, edit budget)])
 }
 
-// Given a group of parts or limits that's at fault, though no member is by itself, lets off each
+// Given a group of demands or limits that's at fault, though no member is by itself, lets off each
 // member without which the rest still are, from last to first. If it's cut short, what's left is
 // still at fault.
-fn narrow(edit group: List<Size>, is_at_fault: fn([Size]) -> Bool fails OutOfWork) fails OutOfWork {
+fn narrow<T: Equal + Copy + Owned>(
+  edit group: List<T>,
+  is_at_fault: fn([T]) -> Bool fails OutOfWork,
+) fails OutOfWork {
   claim every member in group { (old group).has(member) }
   claim group.is_empty() == (old group).is_empty()
 
@@ -89,36 +100,44 @@ fn narrow(edit group: List<Size>, is_at_fault: fn([Size]) -> Bool fails OutOfWor
   }
 }
 
-fn conflict(inquiry: Inquiry, parts: [Size], is_incomplete: Bool, edit budget: Budget) -> Conflict {
+fn conflict(
+  inquiry: Inquiry,
+  demands: [Demand],
+  is_incomplete: Bool,
+  edit budget: Budget,
+) -> Conflict {
   claim are_obstacles(result.obstacles, inquiry.job.containers)
 
-  named = obstacles(inquiry, parts, edit budget)
+  item = inquiry.job.item
+  named = obstacles(inquiry, demands, edit budget)
   Conflict {
-    parts: parts.map(position => inquiry.job.item.part_name(position)),
+    parts: parts_in(demands).map(position => item.part_name(position)),
+    groups: groups_in(demands)
+      .map(position => GroupName { name: item.groups[position].name, position }),
     is_incomplete: is_incomplete or named.any(obstacle => obstacle.is_incomplete),
     obstacles: named,
   }
 }
 
-fn obstacles(inquiry: Inquiry, parts: [Size], edit budget: Budget) -> List<Obstacle> {
+fn obstacles(inquiry: Inquiry, demands: [Demand], edit budget: Budget) -> List<Obstacle> {
   claim are_obstacles(result, inquiry.job.containers)
 
-  inquiry.job.containers.map(container => obstacle(inquiry, container, parts, edit budget))
+  inquiry.job.containers.map(container => obstacle(inquiry, container, demands, edit budget))
 }
 
-// The container is known not to carry the parts, so all its limits together block them. That's the
+// The container is known not to meet the demands, so all its limits together block them. That's the
 // answer if the budget runs out before a better one is found.
 fn obstacle(
   inquiry: Inquiry,
   container: Container,
-  parts: [Size],
+  demands: [Demand],
   edit budget: Budget,
 ) -> Obstacle {
   claim is_obstacle(result, container)
 
   var named = List<Size>(), is_incomplete = false
   for limit in 0..container.limits.size {
-    is_blocked = blocks(inquiry, container, [limit], parts, edit budget) catch OutOfWork(_) {
+    is_blocked = blocks(inquiry, container, [limit], demands, edit budget) catch OutOfWork(_) {
       is_incomplete = true
       continue
     }
@@ -131,7 +150,7 @@ fn obstacle(
     if not is_incomplete {
       narrow(
         edit named,
-        limits => blocks(inquiry, container, limits, parts, edit budget),
+        limits => blocks(inquiry, container, limits, demands, edit budget),
       ) catch OutOfWork(_) {
         is_incomplete = true
       }
@@ -142,31 +161,42 @@ fn obstacle(
   Obstacle { container: container.name, limits, is_incomplete }
 }
 
-// Whether there would be no way to carry the parts, even if the container had only these limits.
+// Whether there would be no way to meet the demands, even with only these of the container's
+// limits.
 fn blocks(
   inquiry: Inquiry,
   container: Container,
   limits: [Size],
-  parts: [Size],
+  demands: [Demand],
   edit budget: Budget,
 ) -> Bool fails OutOfWork {
   lenient = Container { name: container.name, limits: limits.map(limit => container.limits[limit]) }
-  not inquiry.can_carry([lenient], parts, edit budget)
+  not inquiry.can_carry([lenient], demands, edit budget)
 }
 
 pub spec fn blames_required(conflicts: [Conflict], item: Item) -> Bool {
   conflicts.size > 0 and every conflict in conflicts {
-    conflict.parts.size > 0 and every named in conflict.parts {
-      item.parts.get(named.position) is some(part)
-        and part.name == named.name
-        and part.need is :required
-    }
+    conflict.parts.size + conflict.groups.size > 0
+      and (every named in conflict.parts {
+        item.parts.get(named.position) is some(part)
+          and part.name == named.name
+          and part.need is :required
+      })
+      and every named in conflict.groups {
+        item.groups.get(named.position) is some(group)
+          and group.name == named.name
+          and group.at_least > 0
+          and group.members.size > 0
+      }
   }
 }
 
-spec fn are_required(positions: [Size], item: Item) -> Bool {
-  every position in positions {
-    item.parts.get(position) is some(part) and part.need is :required
+spec fn are_required(demands: [Demand], item: Item) -> Bool {
+  every demand in demands {
+    match demand {
+      :part(position) => item.parts.get(position) is some(part) and part.need is :required
+      :group(position) => item.groups.get(position) is some(group) and group.asks_for_something()
+    }
   }
 }
 

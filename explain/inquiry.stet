@@ -1,14 +1,19 @@
-// Answers whether some of an item's parts could be carried, if all the others were optional. A
-// failure asks that many times, so each answer searches as little of the item as it can.
+// Answers whether some of an item's parts and groups could be carried, if the other parts were
+// optional and the other groups asked for nothing. A failure asks that many times, so each answer
+// searches as little of the item as it can.
 
 import ../model/content { Content }
 import ../model/items { Item, Part }
 import ../model/limits { Container }
 import ../search/budget { Budget, OutOfWork, list_work }
 import ../search/drafts { Job }
+import ../search/links { Quota }
 import ../search/search
 
-// A search begins with this many helpers for each part that it's asked about. If they aren't
+// What can be blamed: a required part or a group, by its position.
+pub type Demand = part(Size) | group(Size)
+
+// A search begins with this many helpers for each demand that it's asked about. If they aren't
 // enough, the next has this many times more.
 const helper_factor = 8
 
@@ -40,6 +45,14 @@ pub fn Inquiry.of(job: Job) -> Inquiry {
   Inquiry { job, helpers: helpers.into_list() }
 }
 
+pub fn parts_in(demands: [Demand]) -> List<Size> {
+  demands.filter_map(demand => if demand is :part(part) { some(part) } else { none })
+}
+
+pub fn groups_in(demands: [Demand]) -> List<Size> {
+  demands.filter_map(demand => if demand is :group(group) { some(group) } else { none })
+}
+
 // Returns the parts that can be converted to something that passes the test.
 fn parts_where(job: Job, passes: fn(Content) -> Bool) -> List<Size> {
   List
@@ -47,20 +60,24 @@ fn parts_where(job: Job, passes: fn(Content) -> Bool) -> List<Size> {
     .filter(part => job.routes[part].any(route => passes(route.content)))
 }
 
-// Whether one of the containers could carry all these parts. It takes no work to see that a part
-// fits alone, or that nothing takes it.
-pub fn Inquiry.can_carry(self, containers: [Container], parts: [Size], edit budget: Budget) -> Bool
-    fails OutOfWork {
-  if parts is [part] and fits_alone(@job, containers, part) { return true }
-  if parts.any(part => fits_nowhere(@job, containers, part)) { return false }
+// Whether one of the containers could meet all these demands. It takes no work to see that a part
+// fits alone, or that nothing takes it, or enough of a group.
+pub fn Inquiry.can_carry(
+  self,
+  containers: [Container],
+  demands: [Demand],
+  edit budget: Budget,
+) -> Bool fails OutOfWork {
+  if demands is [:part(part)] and fits_alone(@job, containers, part) { return true }
+  if demands.any(demand => is_refused(@job, containers, demand)) { return false }
 
-  var count = max(1, parts.size)
+  var count = max(1, demands.size)
   loop {
     count *= helper_factor
 
     // A search with nearly all the helpers would cost about as much as the last one.
     if count * helper_factor > @helpers.size { count = @helpers.size }
-    trial = reduced(@job, containers, parts, @helpers[..count], edit budget)
+    trial = reduced(@job, containers, demands, @helpers[..count], edit budget)
     if search.has_draft(trial, edit budget) { return true }
     if count == @helpers.size { return false }
   }
@@ -73,6 +90,16 @@ fn fits_alone(job: Job, containers: [Container], part: Size) -> Bool {
   })
 }
 
+fn is_refused(job: Job, containers: [Container], demand: Demand) -> Bool {
+  match demand {
+    :part(part) => fits_nowhere(job, containers, part)
+    :group(group) => {
+      Quota { members, least } = job.links.quotas[group]
+      members.count(member => not fits_nowhere(job, containers, member)) < least
+    }
+  }
+}
+
 // Whether no container or merge takes the part, whatever it's converted to.
 fn fits_nowhere(job: Job, containers: [Container], part: Size) -> Bool {
   job.routes[part].all(route => {
@@ -83,21 +110,25 @@ fn fits_nowhere(job: Job, containers: [Container], part: Size) -> Bool {
   })
 }
 
-// Returns a job with just these parts and what they need. It's only fit for a search, which knows a
-// part by its need and its routes, so the contents and the conversions aren't copied.
+// Returns a job with just these demands and helpers, and what they need. It's only fit for a
+// search, which knows a part by its need and its routes, so the contents and the conversions aren't
+// copied.
 fn reduced(
   job: Job,
   containers: [Container],
-  required: [Size],
-  optional: [Size],
+  demands: [Demand],
+  helpers: [Size],
   edit budget: Budget,
 ) -> Job fails OutOfWork {
+  required = parts_in(demands)
+  quotas = groups_in(demands).map(group => job.links.quotas[group])
+  optional = quotas.flat_map(quota => quota.members) + helpers
   rule_count = containers.sum(container => 1 + container.limits.size) + job.merges.size
   budget.spend((required.size + optional.size + 8 * rule_count) * list_work)
 
   listed = Set.of(required + optional)
   parts = job.links.with_needs(listed.keys())
-  links = job.links.among(parts)
+  links = job.links.among(parts, quotas)
   budget.spend((parts.size - listed.size + links.count()) * list_work)
 
   stand_ins = List.filled_by(parts.size, at => Part {

@@ -1,6 +1,6 @@
 // Why there is no plan.
 
-import ./items { PartName }
+import ./items { GroupName, PartName }
 import ./plans { Plan }
 
 // Limits of one container that would rule out some parts even if it had no others. They're all
@@ -8,19 +8,25 @@ import ./plans { Plan }
 // and then they still rule out the parts, but some may be missing or needless.
 pub data Obstacle { container: Text, limits: List<Text>, is_incomplete: Bool = false }
 
-// Required parts that no plan can carry together. There is an obstacle for each container. It's
-// incomplete if the work ran out, and then it may have bystanders or an incomplete obstacle, or
-// other conflicts may be missing.
-pub data Conflict { parts: List<PartName>, obstacles: List<Obstacle>, is_incomplete: Bool = false }
+// Required parts, and groups, that no plan can carry together. There is an obstacle for each
+// container. It's incomplete if the work ran out, and then it may have bystanders or an incomplete
+// obstacle, or other conflicts may be missing.
+pub data Conflict {
+  parts: List<PartName>,
+  groups: List<GroupName> = [],
+  obstacles: List<Obstacle>,
+  is_incomplete: Bool = false,
+}
 
 // `best` is a plan that had been found by then. It keeps every rule, but another may lose less.
 pub data Unfinished { most_work: Int, best: Plan? }
 
 pub type Failure =
-  // Each required part that can't be carried at all has a conflict of its own. If there's no such
-  // part, there is one conflict, of parts that only fail together.
+  // Each required part, and then each group, that can't be carried at all has a conflict of its
+  // own. If there's none, there is one conflict, of those that only fail together.
   | cannot_carry(List<Conflict>)
-  // No part is required, but no container would accept the item even with all of them dropped.
+  // No part is required and no group asks for anything, but no container would accept the item
+  // even so.
   | no_container(List<Obstacle>)
   // The search needed more work than the options allow.
   | too_much_work(Unfinished)
@@ -45,8 +51,9 @@ pub Obstacle is Shown {
 
 pub Conflict is Shown {
   fn text(self) -> Text {
-    names = @parts.map(part => "\"{part.name}\"").join(" together with ")
-    "can't carry {names} ({describe(@obstacles)})"
+    names =
+      @parts.map(part => "\"{part.name}\"") + @groups.map(group => "enough of \"{group.name}\"")
+    "can't carry {names.join(" together with ")} ({describe(@obstacles)})"
   }
 }
 

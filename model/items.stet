@@ -19,6 +19,10 @@ pub data Item { container: Text, parts: List<Part>, groups: List<Group> = [] }
 
 pub data PartName { name: Text, position: Size }
 
+pub data GroupName { name: Text, position: Size }
+
+pub fn Group.asks_for_something(self) -> Bool { @at_least > 0 and not @members.is_empty() }
+
 pub fn Item.part_name(self, position: Size) -> PartName {
   PartName { name: @parts[position].name, position }
 }

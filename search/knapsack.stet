@@ -101,7 +101,8 @@ fn only_side(choices: [Choice]) -> Side? {
 
 fn tangle_for(groups: [Group], links: Links) -> Tangle {
   if links.count() == 0 { return Tangle {} }
-  Tangle.of(links.among(Set.of(groups.map(group => group.position))), groups.size)
+  order = Set.of(groups.map(group => group.position))
+  Tangle.of(links.among(order, links.quotas), groups.size)
 }
 
 // Returns where the twins are once just the given rows are kept.

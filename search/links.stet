@@ -107,16 +107,16 @@ pub fn Links.parts(self) -> Set<Size> {
   parts
 }
 
-// Numbers the parts by where they are in `parts`, which has to have all that they need, and all
-// the quotas' members.
-pub fn Links.among(self, parts: Set<Size>) -> Links {
+// Returns the needs of these parts, and these quotas, with each part numbered by where it is in
+// `parts`. That has to have all that they need, and all the members.
+pub fn Links.among(self, parts: Set<Size>, quotas: [Quota]) -> Links {
   var links = Links {}
   for at in 0..parts.size {
     needed = @needs.get(parts.key_at(at)) else continue
     links.needs[at] = places(needed, parts)
   }
 
-  links.quotas = @quotas.map(quota => Quota { ..quota, members: places(quota.members, parts) })
+  links.quotas = quotas.map(quota => Quota { ..quota, members: places(quota.members, parts) })
   links
 }
 

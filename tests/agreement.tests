@@ -1,6 +1,6 @@
 // Compares the package with the slow model.
 
-import refit { Conflict, Container, Content, Limit, Obstacle, PartName, Plan, Step }
+import refit { Conflict, Container, Content, Item, Limit, Obstacle, PartName, Plan, Step }
 import ../bench/workloads { Problem, Workload }
 import ./slow_model { Fate, World, is_met, parts_ending }
 import ./worlds { Numbers, gated_world, linked_world, planned, random_world }
@@ -34,26 +34,39 @@ test "it agrees with the slow model on generated problems with links" (
   seed: u64,
   numbers: Numbers,
 ) {
-  check(linked_world(seed, most_parts: 4, numbers))
+  check(linked_world(seed, part_count: 4, numbers))
 }
 
 test "it agrees with the slow model on a fixed run of small problems with links" {
   numbers = each(Numbers.all)
-  var listed = 0
+  var counts = Map<Text, Int>()
   for seed in 0..fixed_seeds {
-    world = linked_world(u64(seed), most_parts: 3, numbers)
+    world = linked_world(u64(seed), part_count: 3, numbers)
     check(world)
-    plan = planned(world) catch _ { continue }
-    if plan.decisions.any(decision => not decision.dropped_needs.is_empty()) { listed += 1 }
+    plan = planned(world) catch e {
+      :cannot_carry(conflicts) = e else continue
+      for conflict in conflicts {
+        if conflict.groups.is_empty() { continue }
+        counts.increment(
+          if blamed(world, conflict).size == 1 { "group" } else { "group in a clash" }
+        )
+      }
+
+      continue
+    }
+
+    if plan.decisions.any(decision => not decision.dropped_needs.is_empty()) {
+      counts.increment("drop with needs")
+    }
   }
 
-  expect listed >= 10
+  expect counts.size == 3 and counts.filter((_, count) => count < 10) == Map()
 }
 
 // Makes problems of up to eight parts, with or without links.
 fn larger_world(seed: Int, has_links: Bool) -> World {
   if has_links {
-    linked_world(u64(seed), most_parts: 8)
+    linked_world(u64(seed), part_count: 8)
   } else {
     random_world(u64(seed), most_parts: 8)
   }
@@ -94,7 +107,7 @@ fn answers(world: World) -> List<Answer> {
       container = world.containers[0]
       is_single = List
         .filled_by(container.limits.size, at => Size(at))
-        .any(limit => blocks(world, container, [limit], blamed(conflicts[0])))
+        .any(limit => blocks(world, container, [limit], blamed(world, conflicts[0])))
       kinds.push(if is_single { :blocked_twice } else { :blocked_by_group })
     }
 
@@ -141,7 +154,7 @@ test "whenever the work runs out, what it returns still keeps the rules" {
         if e is :cannot_carry(conflicts) {
           for conflict in conflicts {
             check_names(world, conflict)
-            expect planned(requiring(world, blamed(conflict))) fails :cannot_carry(_)
+            expect planned(requiring(world, blamed(world, conflict))) fails :cannot_carry(_)
           }
         }
 
@@ -168,7 +181,7 @@ test "the limits that a failure names rule out its parts, however little work is
       _ = planned(world, most_work: 500 << doublings) catch e {
         match e {
           :cannot_carry(conflicts) => for conflict in conflicts {
-            check_ruled_out(world, blamed(conflict), conflict.obstacles)
+            check_ruled_out(world, blamed(world, conflict), conflict.obstacles)
           }
           :no_container(obstacles) => check_ruled_out(world, [], obstacles)
           :too_much_work(_) => {}
@@ -196,7 +209,7 @@ fn check(world: World) {
     match e {
       :cannot_carry(conflicts) => check_conflicts(world, conflicts)
       :no_container(obstacles) => {
-        expect world.item.parts.all(part => part.need is :optional(_))
+        expect demands(world).is_empty()
         expect obstacles == obstacles_to(world, [])
       }
       :too_much_work(_) => panic("a small problem needs little work")
@@ -357,22 +370,20 @@ fn part_names(world: World, parts: [Size]) -> List<PartName> {
 }
 
 fn check_conflicts(world: World, conflicts: [Conflict]) {
-  named = conflicts.map(conflict => conflict.parts.map(part => part.position))
+  named = conflicts.map(conflict => blamed(world, conflict))
+  required = demands(world)
   var hopeless = List<List<Size>>()
-  for position, part in world.item.parts {
-    if part.need is :required and not can_carry(world, [position]) { hopeless.push([position]) }
+  for demand in required {
+    if not can_carry(world, [demand]) { hopeless.push([demand]) }
   }
 
   if hopeless.is_empty() {
     expect named.size == 1 and not can_carry(world, named[0])
     for part in named[0] {
-      expect world.item.parts[part].need is :required
+      expect required.has(part)
       expect can_carry(world, named[0].filter(other => other != part))
     }
 
-    required = List
-      .filled_by(world.item.parts.size, part => Size(part))
-      .filter(part => world.item.parts[part].need is :required)
     expect named[0] == groups_of(required).first_where(group => not can_carry(world, group))
   } else {
     expect named == hopeless
@@ -380,7 +391,7 @@ fn check_conflicts(world: World, conflicts: [Conflict]) {
 
   for conflict in conflicts {
     check_names(world, conflict)
-    expect conflict.obstacles == obstacles_to(world, blamed(conflict))
+    expect conflict.obstacles == obstacles_to(world, blamed(world, conflict))
       and not conflict.is_incomplete
   }
 }
@@ -393,10 +404,25 @@ fn groups_of(members: [Size]) -> List<List<Size>> {
   groups
 }
 
-fn blamed(conflict: Conflict) -> List<Size> { conflict.parts.map(part => part.position) }
+// Returns the required parts and the groups that ask for something. In these tests, a group is
+// numbered as if it were one more part.
+fn demands(world: World) -> List<Size> {
+  Item { parts, groups, .. } = world.item
+  List.filled_by(parts.size + groups.size, at => Size(at)).filter(at => {
+    if at < parts.size { return parts[at].need is :required }
+    group = groups[at - parts.size]
+    min(group.at_least, group.members.size) > 0
+  })
+}
+
+fn blamed(world: World, conflict: Conflict) -> List<Size> {
+  conflict.parts.map(part => part.position)
+    + conflict.groups.map(group => Size(world.item.parts.size + group.position))
+}
 
 fn check_names(world: World, conflict: Conflict) {
   expect conflict.parts.all(part => part.name == world.item.parts[part.position].name)
+  expect conflict.groups.all(group => group.name == world.item.groups[group.position].name)
   expect conflict.obstacles.all(obstacle => obstacle.limits.size > 0)
 }
 
@@ -427,6 +453,10 @@ fn can_carry(world: World, parts: [Size]) -> Bool {
 fn requiring(take world: World, parts: [Size]) -> World {
   for position, edit part in world.item.parts {
     part.need = if parts.has(position) { :required } else { :optional(0) }
+  }
+
+  for position, edit group in world.item.groups {
+    if not parts.has(world.item.parts.size + position) { group.at_least = 0 }
   }
 
   world

@@ -152,7 +152,11 @@ pub fn World.is_honored(self, fates: [Fate]) -> Bool {
     if dropped.any(other => @item.parts[part].needs.has(@item.parts[other].name)) { return false }
   }
 
-  true
+  @item.groups.all(group => {
+    members = @named(group.members)
+    carried = members.count(member => not dropped.has(member))
+    carried >= group.at_least or carried == members.size
+  })
 }
 
 pub fn World.score(self, container: Size, fates: [Fate]) -> Score {

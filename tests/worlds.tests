@@ -2,7 +2,8 @@
 
 import random { Rng }
 import refit {
-  Change, Condition, Container, Content, Conversion, Item, Limit, Merge, Options, Part, Plan, Rule,
+  Change, Condition, Container, Content, Conversion, Group, Item, Limit, Merge, Options, Part, Plan,
+  Rule,
 }
 import ./slow_model { World }
 
@@ -29,21 +30,39 @@ pub fn random_world(seed: u64, most_parts: Size, numbers: Numbers = :small) -> W
   world
 }
 
-// Makes a problem whose parts need each other. More of them are optional, or needs would seldom
+// Makes a problem with needs and groups. More of its parts are optional, or those would seldom
 // matter.
-pub fn linked_world(seed: u64, most_parts: Size, numbers: Numbers = :small) -> World {
-  var world = random_world(seed, most_parts, numbers)
+pub fn linked_world(seed: u64, part_count: Size, numbers: Numbers = :small) -> World {
+  var world = random_world(seed, part_count, numbers)
   var dice = Dice { rng: random.new(~seed), numbers }
-  while world.item.parts.size < most_parts - 1 { world.item.parts.push(dice.part()) }
+  while world.item.parts.size < part_count { world.item.parts.push(dice.part()) }
   for at, edit part in world.item.parts {
     part.name = "part {at}"
     if dice.below(2) == 0 { part.need = :optional(dice.loss(step: 3)) }
   }
 
-  names = world.item.parts.map(part => part.name)
-  for edit part in world.item.parts {
-    part.needs = List.filled_by(dice.below(3), _ => dice.one_of(names))
+  // Parts and groups seldom clash unless room is all that's short.
+  if dice.below(3) == 0 {
+    for edit container in world.containers {
+      container.limits.truncate(dice.below(2))
+      container.limits.push(Limit {
+        name: dice.name("limit"),
+        rule: :at_most_parts(1 + dice.below(part_count - 1)),
+      })
+    }
   }
+
+  names = world.item.parts.map(part => part.name)
+  most_needs = dice.seldom_zero(3)
+  for edit part in world.item.parts {
+    part.needs = List.filled_by(dice.below(most_needs + 1), _ => dice.one_of(names))
+  }
+
+  world.item.groups = List.filled_by(dice.below(3), _ => Group {
+    name: dice.name("group"),
+    members: List.filled_by(dice.seldom_zero(part_count), _ => dice.one_of(names)),
+    at_least: if dice.below(2) == 0 { 1 } else { dice.below(4) },
+  })
 
   world
 }
