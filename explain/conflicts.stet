@@ -52,9 +52,8 @@ pub fn diagnose(job: Job, edit budget: Budget) -> Failure {
   }
 
   if not hopeless.is_empty() {
-    return :cannot_carry(
-      hopeless.map(demand => conflict(inquiry, [demand], is_incomplete, edit budget))
-    )
+    singly = hopeless.map(demand => List.filled(1, demand))
+    return :cannot_carry(conflicts_of(inquiry, singly, is_incomplete, edit budget))
   }
 
   if not is_incomplete {
@@ -66,7 +65,7 @@ pub fn diagnose(job: Job, edit budget: Budget) -> Failure {
     }
   }
 
-  :cannot_carry([conflict(inquiry, required, is_incomplete, edit budget)])
+  :cannot_carry(conflicts_of(inquiry, [required], is_incomplete, edit budget))
 }
 
 // Given a group of demands or limits that's at fault, though no member is by itself, lets off each
@@ -100,9 +99,32 @@ fn narrow<T: Equal + Copy + Owned>(
   }
 }
 
+// Work goes to the needed parts of all the conflicts before it goes to the limits of any.
+fn conflicts_of(
+  inquiry: Inquiry,
+  blamed: [List<Demand>],
+  is_incomplete: Bool,
+  edit budget: Budget,
+) -> List<Conflict> {
+  needs = blamed.map(demands => {
+    some(inquiry.needs_at_fault(demands, edit budget)) catch OutOfWork(_) { none }
+  })
+
+  List.filled_by(blamed.size, at => {
+    conflict(
+      inquiry,
+      blamed[at],
+      needs[at] else [],
+      is_incomplete or needs[at] is none,
+      edit budget,
+    )
+  })
+}
+
 fn conflict(
   inquiry: Inquiry,
   demands: [Demand],
+  needed: [Size],
   is_incomplete: Bool,
   edit budget: Budget,
 ) -> Conflict {
@@ -114,6 +136,7 @@ fn conflict(
     parts: parts_in(demands).map(position => item.part_name(position)),
     groups: groups_in(demands)
       .map(position => GroupName { name: item.groups[position].name, position }),
+    needed: needed.map(position => item.part_name(position)),
     is_incomplete: is_incomplete or named.any(obstacle => obstacle.is_incomplete),
     obstacles: named,
   }

@@ -7,7 +7,7 @@ import ../model/items { Item, Part }
 import ../model/limits { Container }
 import ../search/budget { Budget, OutOfWork, list_work }
 import ../search/drafts { Job }
-import ../search/links { Quota }
+import ../search/links { Links, Quota }
 import ../search/search
 
 // What can be blamed: a required part or a group, by its position.
@@ -60,15 +60,46 @@ fn parts_where(job: Job, passes: fn(Content) -> Bool) -> List<Size> {
     .filter(part => job.routes[part].any(route => passes(route.content)))
 }
 
-// Whether one of the containers could meet all these demands. It takes no work to see that a part
-// fits alone, or that nothing takes it, or enough of a group.
+// Whether one of the containers could meet all these demands.
 pub fn Inquiry.can_carry(
   self,
   containers: [Container],
   demands: [Demand],
   edit budget: Budget,
 ) -> Bool fails OutOfWork {
-  if demands is [:part(part)] and fits_alone(@job, containers, part) { return true }
+  @can_carry_with(@job.links, containers, demands, edit budget)
+}
+
+// Returns the other parts that these demands need directly, if they could be met but for needs.
+pub fn Inquiry.needs_at_fault(self, demands: [Demand], edit budget: Budget) -> List<Size>
+    fails OutOfWork {
+  required = parts_in(demands)
+  members = groups_in(demands).flat_map(group => @job.links.quotas[group].members)
+  var needed = Set<Size>()
+  for part in required + members { needed.extend(@job.links.needs_of(part)) }
+  needed.remove_all(Set.of(required))
+  if needed.is_empty() or not @can_carry_with(Links {}, @job.containers, demands, edit budget) {
+    return []
+  }
+
+  needed.keys().sorted()
+}
+
+// The needs that hold are those in `links`. It takes no work to see that a part fits alone, or that
+// nothing takes it, or enough of a group.
+fn Inquiry.can_carry_with(
+  self,
+  links: Links,
+  containers: [Container],
+  demands: [Demand],
+  edit budget: Budget,
+) -> Bool fails OutOfWork {
+  if demands is [:part(part)]
+      and links.needs_of(part).is_empty()
+      and fits_alone(@job, containers, part) {
+    return true
+  }
+
   if demands.any(demand => is_refused(@job, containers, demand)) { return false }
 
   var count = max(1, demands.size)
@@ -77,14 +108,14 @@ pub fn Inquiry.can_carry(
 
     // A search with nearly all the helpers would cost about as much as the last one.
     if count * helper_factor > @helpers.size { count = @helpers.size }
-    trial = reduced(@job, containers, demands, @helpers[..count], edit budget)
+    trial = reduced(@job, links, containers, demands, @helpers[..count], edit budget)
     if search.has_draft(trial, edit budget) { return true }
     if count == @helpers.size { return false }
   }
 }
 
 fn fits_alone(job: Job, containers: [Container], part: Size) -> Bool {
-  job.links.needs_of(part).is_empty() and job.routes[part].any(route => {
+  job.routes[part].any(route => {
     alone = [copy route.content]
     containers.any(container => container.accepts(alone))
   })
@@ -115,6 +146,7 @@ fn fits_nowhere(job: Job, containers: [Container], part: Size) -> Bool {
 // copied.
 fn reduced(
   job: Job,
+  links: Links,
   containers: [Container],
   demands: [Demand],
   helpers: [Size],
@@ -127,9 +159,9 @@ fn reduced(
   budget.spend((required.size + optional.size + 8 * rule_count) * list_work)
 
   listed = Set.of(required + optional)
-  parts = job.links.with_needs(listed.keys())
-  links = job.links.among(parts, quotas)
-  budget.spend((parts.size - listed.size + links.count()) * list_work)
+  parts = links.with_needs(listed.keys())
+  kept = links.among(parts, quotas)
+  budget.spend((parts.size - listed.size + kept.count()) * list_work)
 
   stand_ins = List.filled_by(parts.size, at => Part {
     name: "",
@@ -143,6 +175,6 @@ fn reduced(
     conversions: [],
     merges: job.merges,
     routes: parts.map(part => job.routes[part]),
-    links,
+    links: kept,
   }
 }

@@ -10,10 +10,13 @@ pub data Obstacle { container: Text, limits: List<Text>, is_incomplete: Bool = f
 
 // Required parts, and groups, that no plan can carry together. There is an obstacle for each
 // container. It's incomplete if the work ran out, and then it may have bystanders or an incomplete
-// obstacle, or other conflicts may be missing.
+// obstacle, or its needed parts or other conflicts may be missing.
 pub data Conflict {
   parts: List<PartName>,
   groups: List<GroupName> = [],
+  // If they could be carried were there no needs, this has the other parts that they need directly,
+  // or that the groups' members do, in the item's order.
+  needed: List<PartName> = [],
   obstacles: List<Obstacle>,
   is_incomplete: Bool = false,
 }
@@ -53,7 +56,9 @@ pub Conflict is Shown {
   fn text(self) -> Text {
     names =
       @parts.map(part => "\"{part.name}\"") + @groups.map(group => "enough of \"{group.name}\"")
-    "can't carry {names.join(" together with ")} ({describe(@obstacles)})"
+    needed = @needed.map(part => "\"{part.name}\"").join(" and ")
+    needing = if @needed.is_empty() { Text("") } else { ", needing {needed}" }
+    "can't carry {names.join(" together with ")}{needing} ({describe(@obstacles)})"
   }
 }
 

@@ -38,6 +38,7 @@ test "it agrees with the slow model on generated problems with links" (
 }
 
 test "it agrees with the slow model on a fixed run of small problems with links" {
+  set_time_limit(120s)
   numbers = each(Numbers.all)
   var counts = Map<Text, Int>()
   for seed in 0..fixed_seeds {
@@ -46,6 +47,7 @@ test "it agrees with the slow model on a fixed run of small problems with links"
     plan = planned(world) catch e {
       :cannot_carry(conflicts) = e else continue
       for conflict in conflicts {
+        if not conflict.needed.is_empty() { counts.increment("conflict with needs") }
         if conflict.groups.is_empty() { continue }
         counts.increment(
           if blamed(world, conflict).size == 1 { "group" } else { "group in a clash" }
@@ -60,7 +62,7 @@ test "it agrees with the slow model on a fixed run of small problems with links"
     }
   }
 
-  expect counts.size == 3 and counts.filter((_, count) => count < 10) == Map()
+  expect counts.size == 4 and counts.filter((_, count) => count < 10) == Map()
 }
 
 // Makes problems of up to eight parts, with or without links.
@@ -393,6 +395,7 @@ fn check_conflicts(world: World, conflicts: [Conflict]) {
     check_names(world, conflict)
     expect conflict.obstacles == obstacles_to(world, blamed(world, conflict))
       and not conflict.is_incomplete
+    expect conflict.needed == part_names(world, needs_at_fault(world, blamed(world, conflict)))
   }
 }
 
@@ -424,6 +427,22 @@ fn check_names(world: World, conflict: Conflict) {
   expect conflict.parts.all(part => part.name == world.item.parts[part.position].name)
   expect conflict.groups.all(group => group.name == world.item.groups[group.position].name)
   expect conflict.obstacles.all(obstacle => obstacle.limits.size > 0)
+}
+
+// The other parts that these need directly, if they could be carried were there no needs at all.
+fn needs_at_fault(world: World, parts: [Size]) -> List<Size> {
+  var needless = copy world
+  for edit part in needless.item.parts { part.needs = [] }
+  if not can_carry(needless, parts) { return [] }
+
+  count = world.item.parts.size
+  needers = parts.flat_map(at => {
+    if at < count { List.filled(1, at) } else { world.named(world.item.groups[at - count].members) }
+  })
+
+  List.filled_by(count, at => Size(at)).filter(at => {
+    not parts.has(at) and needers.any(needer => world.needed_by(needer).has(at))
+  })
 }
 
 // For each container, every limit that blocks the parts by itself, or else the first group that

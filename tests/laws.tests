@@ -3,7 +3,7 @@
 import refit { Condition, Content, Item, Limit, Part, PartName, Plan }
 import ./helpers { ran_out, summary }
 import ./slow_model { World }
-import ./worlds { Numbers, conversions_of, gated_world, planned, random_world }
+import ./worlds { Numbers, conversions_of, gated_world, linked_world, planned, random_world }
 
 fn plan_for(world: World) -> Plan? {
   planned(world) catch e {
@@ -80,7 +80,8 @@ test "a failure that doesn't say it's incomplete is the one that any more work g
   seed: u64,
   numbers: Numbers,
 ) {
-  world = random_world(seed, most_parts: 8, numbers)
+  world =
+    each(random_world(seed, most_parts: 8, numbers), linked_world(seed, part_count: 6, numbers))
   _ = planned(world) catch unlimited {
     expect not "{unlimited}".ends_with(ran_out)
     var most_work = 500

@@ -1,7 +1,7 @@
-import refit { Container, Item, Limit, Merge, Part, PartName }
+import refit { Container, Group, Item, Limit, Merge, Options, Part, PartName }
 import ./helpers {
   aac_audio, at_most, commented_film, file, mail, mailbox, megabytes, mp4, needing, of_kind,
-  optional, summary, to_aac,
+  optional, refusal, summary, to_aac,
 }
 
 test "subtitles are dropped along with the commentary that they need" {
@@ -28,6 +28,46 @@ test "a part that's merged still has its needs" {
   expect summary(plan)
     == ["burn in (no subtitles) into 0", "to AAC (AAC audio)", "burn in (no subtitles) into 0"]
   expect plan.loss == 14
+}
+
+test "a failure lists what a part needs, if the part could be carried otherwise" {
+  expect refusal(noted_film(), [no_subtitles()], [], [burn_in()])
+    == `can't carry "notes", needing "commentary" (mp4: AAC audio)`
+  expect refusal(noted_film(), [no_subtitles()], [to_aac()])
+    == `can't carry "notes" (mp4: no subtitles)`
+}
+
+test "a conflict's needed parts are in the item's order, and leave out those that it blames" {
+  var item =
+    mail([sized("a", 1, 1, ["d"]), sized("b", 1, 1, ["c"]), sized("c", 6, 1), sized("d", 6, 1)])
+  for edit part in item.parts[..2] { part.need = :required }
+  containers = [mailbox([megabytes(10)])]
+  expect refusal(item, containers)
+    == `can't carry "a" together with "b", needing "c" and "d" (mail: 10 MB)`
+
+  item.parts[1].need = :optional(1)
+  item.parts[1].needs = ["a", "c"]
+  item.groups = [Group { name: "g", members: ["b", "c"] }]
+  expect refusal(item, containers)
+    == `can't carry "a" together with enough of "g", needing "c" and "d" (mail: 10 MB)`
+}
+
+test "the work goes to listing needed parts before it goes to naming limits" {
+  var item = noted_film()
+  item.parts.extend(List.filled(2, item.parts[2]))
+  for most_work in 0..1_000_000 by 2000 {
+    _ = refit.plan(item, [no_subtitles()], [], [burn_in()], Options { most_work }) catch e {
+      :cannot_carry(conflicts) = e else continue
+      expect e.is_incomplete()
+      if conflicts.count(conflict => conflict.needed.size == 1) < 3 { continue }
+
+      // This is the least work that lists them all.
+      expect conflicts.all(conflict => conflict.obstacles[0].is_incomplete)
+      return
+    }
+  }
+
+  expect false
 }
 
 fn noted_film() -> Item {
