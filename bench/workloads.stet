@@ -2,8 +2,21 @@
 
 import random
 import refit { Container, Content, Conversion, Failure, Item, Limit, Merge, Options, Part }
+import ./linked
 
-pub type Workload = film | album | mail | archives | overfull | chains | photos
+pub type Workload =
+  | film
+  | album
+  | mail
+  | archives
+  | overfull
+  | chains
+  | photos
+  | signed
+  | indexed
+  | serial
+  | fonts
+  | sampled
 
 pub data Problem {
   item: Item,
@@ -21,6 +34,11 @@ pub fn Workload.problem(self, part_count: Size) -> Problem {
     :overfull => overfull(part_count)
     :chains => chains(part_count)
     :photos => photos(part_count)
+    :signed => linked.signed(part_count)
+    :indexed => linked.indexed(part_count)
+    :serial => linked.serial(part_count)
+    :fonts => linked.fonts(part_count)
+    :sampled => linked.sampled(part_count)
   }
 }
 

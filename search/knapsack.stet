@@ -85,7 +85,7 @@ pub fn Knapsack.of(
     )
   })
 
-  ordered = largest_first(trimmed, binding.size)
+  ordered = in_order(trimmed, binding.size, open)
   Knapsack {
     tangle: tangle_for(ordered, open),
     remaining: remaining_ranges(ordered, binding.size),
@@ -150,10 +150,17 @@ fn Group.shares(self, row: Size) -> List<i128> { @choices.map(choice => choice.s
 fn Group.spread(self, row: Size) -> F64 { F64(largest(@shares(row)) - smallest(@shares(row))) }
 
 // Deciding the large things first rules out more states early, and leaves small ones to fill gaps.
-fn largest_first(take groups: List<Group>, row_count: Size) -> List<Group> {
+// Linked groups have to stay together, too.
+fn in_order(take groups: List<Group>, row_count: Size, links: Links) -> List<Group> {
   totals = List.filled_by(row_count, row => max(1.0, groups.sum(group => group.spread(row))))
-  groups.sort_by(group => -List.filled_by(row_count, row => group.spread(row) / totals[row]).sum())
-  groups
+  groups.sort_by(group => -group.bulk(totals))
+  tangle = tangle_for(groups, links)
+  if tangle.is_empty() { return groups }
+  tangle.walk(groups.map(group => group.bulk(totals))).map(at => groups[at])
+}
+
+fn Group.bulk(self, totals: [F64]) -> F64 {
+  List.filled_by(totals.size, row => @spread(row) / totals[row]).sum()
 }
 
 fn remaining_ranges(groups: [Group], row_count: Size) -> List<Range> {

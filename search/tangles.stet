@@ -2,6 +2,7 @@
 // There can be as many links as parts, so they'd be far too slow as capacities. But if linked parts
 // are decided close together, few links are open at a time.
 
+import graph { Graph }
 import ./budget { list_work }
 import ./links { Links, Quota, Side }
 
@@ -40,6 +41,31 @@ pub fn Tangle.of(links: Links, part_count: Size) -> Tangle {
 }
 
 pub fn Tangle.is_empty(self) -> Bool { @knots.is_empty() }
+
+// Returns the parts in an order that leaves few links open at a time. Each cluster of linked parts
+// is kept together, and the heaviest goes first.
+pub fn Tangle.walk(self, weights: [F64]) -> List<Size> {
+  // The quotas are nodes too, after the parts.
+  count = @knots.size
+  neighbors = @knots.map(knot => {
+    knot.strands.map(strand => Int(strand.other)) + knot.quotas.map(quota => count + quota)
+  }) + @quotas.map(quota => quota.members.map(member => Int(member)))
+
+  // A depth-first search that's read backward has the neighbors that it tried last come first. So
+  // a part's loose ends are dealt with before the walk moves on, and a hub is reached early.
+  web = Graph.of_lists(
+    neighbors.map(nodes => nodes.sorted_by(node => (-neighbors[node].size, -node)))
+  )
+  visited = web.postorder(List.filled_by(count, part => part)).reversed()
+
+  clusters = web.connected_components()
+  var totals = List.filled(clusters.count, 0.0)
+  for part, weight in weights { totals[clusters.labels[part]] += weight }
+  visited
+    .filter(node => node < count)
+    .map(node => Size(node))
+    .sorted_by(part => (-totals[clusters.labels[part]], clusters.labels[part]))
+}
 
 // Returns the strands from a part to those that are decided after it.
 pub fn Tangle.later_strands(self, part: Size) -> [Strand] {

@@ -1,0 +1,31 @@
+// Large items with needs and groups.
+
+import refit { Group }
+import ../bench/linked
+import ./helpers { summary }
+
+test "no signature of two hundred goes without its scan" {
+  var problem = linked.signed(200)
+  (asked, loss) = each((0, 1186), (18, 1246))
+  if asked > 0 {
+    members = List.filled_by(20, at => "scan {181 + at}")
+    problem.item.groups = [Group { name: "last", members, at_least: asked }]
+  }
+
+  plan = problem.plan()
+  expect plan.loss == loss
+  is_carried = plan.decisions.map(decision => decision.treatment is not :drop(_))
+  for scan in 0..200 { expect is_carried[scan] == is_carried[200 + scan] }
+  expect is_carried[180..200].count(is_so => is_so) >= asked
+}
+
+test "an index that every scan needs is kept, though it's worth little" {
+  plan = linked.indexed(200, bytes: 5_000_000).plan()
+  expect plan.loss == 1158 and plan.decisions[200].treatment is :keep
+}
+
+test "every scan is dropped if their index is too large" {
+  plan = linked.indexed(200, bytes: 26_000_000).plan()
+  expect plan.loss == 2588
+  expect summary(plan) == List.filled(200, Text("drop (25 MB) with index")) + ["drop (25 MB)"]
+}
