@@ -191,7 +191,8 @@ pub fn Knapsack.sweep(self, width: Size, ceiling: i128, edit budget: Budget) -> 
 
   // Once the bound passes what the dearest choices cost, it has shown that nothing fits.
   cutoff = min(ceiling, @groups.sum(group => largest(group.costs())) + 1)
-  prices = Prices.find(@groups.map(group => group.choices), @capacities, cutoff, edit budget)
+  prices =
+    Prices.find(@groups.map(group => group.choices), @capacities, cutoff, @tangle, edit budget)
 
   start = State { cost: 0, bound: 0.0, room: @capacities, link: Link { parent: 0, pick: 0 } }
   var states: List<State> = [start], layers = List<List<Link>>(), is_exhaustive = true
@@ -261,6 +262,7 @@ fn Knapsack.successors(
   ceiling: i128,
 ) -> List<State> {
   rest = @remaining[at + 1]
+  rests = ledger.debts.map(debts => prices.rests(@tangle, at + 1, debts))
   var next = List<State>(), room = List.filled(@capacities.size, i128(0))
   for parent, state in states {
     for pick, choice in @groups[at].choices {
@@ -274,7 +276,7 @@ fn Knapsack.successors(
       }
 
       if not is_within(rest.least_shares, room) { continue }
-      bound = prices.bound(at + 1, cost, room)
+      bound = prices.bound(rests[debts], cost, room)
       if bound > F64(ceiling - 1) { continue }
       next.push(State { cost, bound, room: copy room, link: Link { parent, pick }, debts })
     }

@@ -6,6 +6,8 @@
 import ./budget { Budget, list_work }
 import ./knapsack { Choice }
 import ./simplex { Column, best_prices }
+import ./tangles { Debts, Tangle }
+import ./tolls { Surcharges, premium_of }
 
 // At the best prices, some of a group's choices cost the same. If many groups are alike, the bound
 // then can't tell whether a state has taken too many of one choice. It can if one price is a little
@@ -13,8 +15,8 @@ import ./simplex { Column, best_prices }
 const nudges = [-0.01, 0.01]
 
 // `rest[i]` is the least that the groups from i on cost at some prices, and `margin` is more than
-// rounding can have added to a bound.
-type Floor { rest: List<F64>, margin: F64 }
+// rounding can have added to a bound. If there are links, they add the surcharges to that.
+type Floor { rest: List<F64>, margin: F64, surcharges: Surcharges? }
 
 // The floor when `extra` is added to one row's price.
 type Nudged { row: Size, extra: F64, floor: Floor }
@@ -26,6 +28,7 @@ pub fn Prices.find(
   groups: [List<Choice>],
   capacities: [i128],
   ceiling: i128,
+  tangle: Tangle,
   edit budget: Budget,
 ) -> Prices {
   budget.spend(groups.sum(group => group.size) * list_work)
@@ -37,10 +40,14 @@ pub fn Prices.find(
   })
 
   columns = groups.map(group => group.map(choice => {
-    Column { cost: F64(choice.cost) / cost_scale, shares: scaled(choice.shares, scales) }
+    Column {
+      cost: F64(choice.cost) / cost_scale,
+      shares: scaled(choice.shares, scales),
+      side: choice.side,
+    }
   }))
 
-  prices = best_prices(columns, scaled(capacities, scales), edit budget)
+  prices = best_prices(columns, scaled(capacities, scales), tangle, edit budget)
   per_row = List.filled_by(prices.size, row => prices[row] * cost_scale / scales[row])
 
   var nudged = List<Nudged>()
@@ -50,14 +57,18 @@ pub fn Prices.find(
       budget.spend(groups.sum(group => list_work + group.size * per_row.size))
       var others = copy per_row
       others[row] += nudge * price
-      nudged.push(Nudged { row, extra: others[row] - price, floor: Floor.at(others, groups) })
+      nudged.push(Nudged {
+        row,
+        extra: others[row] - price,
+        floor: Floor.at(others, groups, tangle, edit budget),
+      })
     }
   }
 
-  Prices { floor: Floor.at(per_row, groups), per_row, nudged }
+  Prices { floor: Floor.at(per_row, groups, tangle, edit budget), per_row, nudged }
 }
 
-fn Floor.at(per_row: [F64], groups: [List<Choice>]) -> Floor {
+fn Floor.at(per_row: [F64], groups: [List<Choice>], tangle: Tangle, edit budget: Budget) -> Floor {
   var rest: List<F64> = [0.0], least = 0.0, magnitude = 0.0
   for group in reverse groups {
     least -= largest(group.map(choice => -F64(choice.cost) - worth(choice.shares, per_row)))
@@ -67,16 +78,42 @@ fn Floor.at(per_row: [F64], groups: [List<Choice>]) -> Floor {
     }))
   }
 
+  var surcharges: Surcharges? = none
+  if not tangle.is_empty() {
+    premiums = groups.map(group => {
+      premium_of(
+        group.map(choice => (choice.side, F64(choice.cost) + worth(choice.shares, per_row)))
+      )
+    })
+
+    surcharges = Surcharges.find(tangle, premiums, edit budget)
+  }
+
   operations = F64(groups.size + per_row.size + 8)
-  Floor { rest: rest.reversed(), margin: 4.0 * operations * F64.epsilon() * magnitude }
+  Floor { rest: rest.reversed(), margin: 4.0 * operations * F64.epsilon() * magnitude, surcharges }
 }
 
-// Returns a cost that no solution is below, if it has spent `cost` on the groups before `at`. The
-// room that's left mustn't be outside what the other groups could take.
-pub fn Prices.bound(self, at: Size, cost: i128, room: [i128]) -> F64 {
-  var rest = @floor.rest[at] - @floor.margin
-  for Nudged { row, extra, floor } in @nudged {
-    rest = max(rest, floor.rest[at] - floor.margin - extra * F64(room[row]))
+fn Floor.rest_from(self, tangle: Tangle, at: Size, debts: Debts) -> F64 {
+  @rest[at] - @margin + (@surcharges.map(surcharges => surcharges.at(tangle, at, debts)) else 0.0)
+}
+
+// Returns the least that the groups from `at` on cost with these debts, on each of the floors.
+pub fn Prices.rests(self, tangle: Tangle, at: Size, debts: Debts) -> List<F64> {
+  List.filled_by(1 + @nudged.size, floor => {
+    if floor == 0 {
+      @floor.rest_from(tangle, at, debts)
+    } else {
+      @nudged[floor - 1].floor.rest_from(tangle, at, debts)
+    }
+  })
+}
+
+// Returns a cost that no solution is below, if it has spent `cost` on the groups that `rests`
+// leaves out. The room that's left mustn't be outside what the other groups could take.
+pub fn Prices.bound(self, rests: [F64], cost: i128, room: [i128]) -> F64 {
+  var rest = rests[0]
+  for at, nudged in @nudged {
+    rest = max(rest, rests[at + 1] - nudged.extra * F64(room[nudged.row]))
   }
 
   F64(cost) + rest - worth(room, @per_row)

@@ -4,7 +4,8 @@ fn take_or_leave(shares: [i128], cost_to_leave: i128) -> List<Choice> {
 
 fn root_bound(groups: [List<Choice>], capacities: [i128], ceiling: i128 = 1000) -> F64 {
   var budget = Budget { left: Int.max_value() }
-  Prices.find(groups, capacities, ceiling, edit budget).bound(0, 0, capacities)
+  prices = Prices.find(groups, capacities, ceiling, Tangle {}, edit budget)
+  prices.bound(prices.rests(Tangle {}, 0, Debts {}), 0, capacities)
 }
 
 test "the bound is what it would cost if an item could be taken in part" {

@@ -4,19 +4,27 @@
 // next solution to bring in is whichever is cheapest at the current prices.
 
 import ./budget { Budget }
+import ./links { Side }
+import ./tangles { Tangle }
+import ./tolls { Tolls, premium_of }
 
 const tolerance = 1e-11
 
 // The method usually ends far sooner. If rounding makes it cycle, the best prices so far will do.
 const most_pivots_per_row = 200
 
-pub data Column { cost: F64, shares: List<F64> }
+pub data Column { cost: F64, shares: List<F64>, side: Side = :carried }
 
 // The columns that are in the mix: their costs, how much there is of each, and their inverse.
 type Basis { costs: List<F64>, amounts: List<F64>, inverse: List<List<F64>> }
 
 // No price is negative. It doesn't look for prices that put the bound above 1.
-pub fn best_prices(groups: [List<Column>], capacities: [F64], edit budget: Budget) -> List<F64> {
+pub fn best_prices(
+  groups: [List<Column>],
+  capacities: [F64],
+  tangle: Tangle,
+  edit budget: Budget,
+) -> List<F64> {
   rows = capacities.size
   pivot_work = (groups.sum(group => group.size) + rows) * (rows + 1)
   var basis = Basis.start(rows), best = List.filled(rows, 0.0), best_bound = -F64.infinity()
@@ -29,11 +37,12 @@ pub fn best_prices(groups: [List<Column>], capacities: [F64], edit budget: Budge
     }
 
     prices = duals[..rows].map(dual => max(0.0, -dual))
-    column = cheapest(groups, capacities, prices)
+    (sides, excess) = cheapest_sides(groups, prices, tangle, edit budget)
+    column = cheapest(groups, capacities, prices, sides)
     bound = column.cost + dot(column.shares[..rows], prices)
-    if bound > best_bound {
+    if bound - excess > best_bound {
       best = prices
-      best_bound = bound
+      best_bound = bound - excess
     }
 
     if bound >= duals[rows] - tolerance or not basis.bring_in(column) { break }
@@ -42,14 +51,39 @@ pub fn best_prices(groups: [List<Column>], capacities: [F64], edit budget: Budge
   best
 }
 
-// Takes each group's cheapest choice at some prices. The column has what that overfills each row
-// by.
-fn cheapest(groups: [List<Column>], capacities: [F64], prices: [F64]) -> Column {
+// Returns the side that each linked group should take at some prices, and how much more those cost
+// than the tolls can show that they have to.
+fn cheapest_sides(
+  groups: [List<Column>],
+  prices: [F64],
+  tangle: Tangle,
+  edit budget: Budget,
+) -> (List<Side>, F64) {
+  if tangle.is_empty() { return ([], 0.0) }
+
+  premiums = groups.map(
+    group => premium_of(
+      group.map(choice => (choice.side, choice.cost + dot(choice.shares, prices)))
+    )
+  )
+  tolls = Tolls.find(tangle, premiums, edit budget)
+  sides = tolls.sides(tangle)
+  var excess = -tolls.bound(tangle)
+  for part, side in sides {
+    if side is :carried { excess += premiums[part] }
+  }
+
+  (sides, excess)
+}
+
+// Takes each group's cheapest choice at some prices, on its side if it has one. The column has what
+// that overfills each row by.
+fn cheapest(groups: [List<Column>], capacities: [F64], prices: [F64], sides: [Side]) -> Column {
   var total = Column { cost: 0.0, shares: capacities.map(capacity => -capacity) + [1.0] }
-  for group in groups {
-    choice = group.min_by(choice => choice.cost + dot(choice.shares, prices)) else {
-      panic("no group is empty")
-    }
+  for at, group in groups {
+    choice = group.min_by(choice => {
+      (sides.get(at) != choice.side, choice.cost + dot(choice.shares, prices))
+    }) else panic("no group is empty")
 
     total.cost += choice.cost
     for row, share in choice.shares { total.shares[row] += share }

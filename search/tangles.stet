@@ -7,14 +7,20 @@ import ./budget { list_work }
 import ./links { Links, Quota, Side }
 
 // One end of a need. If this end's part takes `side`, the other has to take it too. So that's
-// :carried for the part that needs, and :dropped for the one that's needed.
-pub data Strand { other: Size, side: Side }
+// :carried for the part that needs, and :dropped for the one that's needed. The needs are
+// numbered, and both ends have the same number.
+pub data Strand { other: Size, side: Side, need: Size }
 
 // A part's strands, in the order of their other ends, and the quotas that it's in.
 pub data Knot { strands: List<Strand> = [], quotas: List<Size> = [] }
 
 // There is a knot for each part, or none at all if there are no links.
-pub data Tangle { knots: List<Knot> = [], quotas: List<Quota> = [] }
+pub data Tangle {
+  knots: List<Knot> = [],
+  quotas: List<Quota> = [],
+  need_count: Size = 0,
+  link_count: Int = 0,
+}
 
 // What the parts that have been decided ask of the rest. `sides` has the parts that are left with
 // no choice, and `counts` the quotas that are begun, with how many more members each needs. Both
@@ -24,11 +30,12 @@ pub data Debts { sides: List<(Size, Side)> = [], counts: List<(Size, Size)> = []
 pub fn Tangle.of(links: Links, part_count: Size) -> Tangle {
   if links.count() == 0 { return Tangle {} }
 
-  var knots = List.filled(part_count, Knot {})
+  var knots = List.filled(part_count, Knot {}), need: Size = 0
   for part, needed in links.needs {
     for other in needed {
-      knots[part].strands.push(Strand { other, side: :carried })
-      knots[other].strands.push(Strand { other: part, side: :dropped })
+      knots[part].strands.push(Strand { other, side: :carried, need })
+      knots[other].strands.push(Strand { other: part, side: :dropped, need })
+      need += 1
     }
   }
 
@@ -37,7 +44,7 @@ pub fn Tangle.of(links: Links, part_count: Size) -> Tangle {
     for member in quota.members { knots[member].quotas.push(position) }
   }
 
-  Tangle { knots, quotas: links.quotas }
+  Tangle { knots, quotas: links.quotas, need_count: need, link_count: links.count() }
 }
 
 pub fn Tangle.is_empty(self) -> Bool { @knots.is_empty() }
@@ -73,6 +80,11 @@ pub fn Tangle.later_strands(self, part: Size) -> [Strand] {
   strands[strands.partition_point(strand => strand.other < part)..]
 }
 
+pub fn Tangle.earlier_strands(self, part: Size) -> [Strand] {
+  strands = @knots[part].strands
+  strands[..strands.partition_point(strand => strand.other < part)]
+}
+
 // Returns what's owed once the next part has taken a side, or none if that breaks a link.
 pub fn Tangle.after(self, take debts: Debts, part: Size, side: Side) -> Debts? {
   if @is_empty() { return debts }
@@ -106,8 +118,12 @@ pub fn Tangle.after(self, take debts: Debts, part: Size, side: Side) -> Debts? {
   debts
 }
 
-// The work of `after`, and of keeping what it returns.
+// The work of going through all the parts and their links, there and back.
+pub fn Tangle.pass_work(self) -> Int { 20 * (@knots.size + @link_count) }
+
+// The work of `after`, and of keeping and pricing what it returns.
 pub fn Tangle.step_work(self, debts: Debts, part: Size) -> Int {
   knot = @knots.get(part) else return 0
-  2 * list_work + 16 * (debts.sides.size + debts.counts.size + knot.strands.size + knot.quotas.size)
+  owing = debts.sides.sum(((other, _)) => 16 + @knots[other].strands.size) + 16 * debts.counts.size
+  4 * list_work + owing + 16 * (knot.strands.size + knot.quotas.size)
 }

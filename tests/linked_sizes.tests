@@ -1,7 +1,8 @@
 // Large items with needs and groups.
 
-import refit { Group }
+import refit { Group, Options }
 import ../bench/linked
+import ../bench/workloads { Workload }
 import ./helpers { summary }
 
 test "no signature of two hundred goes without its scan" {
@@ -28,4 +29,16 @@ test "every scan is dropped if their index is too large" {
   plan = linked.indexed(200, bytes: 26_000_000).plan()
   expect plan.loss == 2588
   expect summary(plan) == List.filled(200, Text("drop (25 MB) with index")) + ["drop (25 MB)"]
+}
+
+// A search with no tolls finds the same losses, but with far more work.
+test "links of each shape take little work" {
+  (workload, loss) = each(
+    (Workload.signed, 1186),
+    (Workload.indexed, 1158),
+    (Workload.serial, 1093),
+    (Workload.sampled, 1313),
+  )
+
+  expect workload.run(200, Options { most_work: 50_000_000 }) == "loss {loss}"
 }
