@@ -2,7 +2,6 @@
 // There can be as many links as parts, so they'd be far too slow as capacities. But if linked parts
 // are decided close together, few links are open at a time.
 
-import graph { Graph }
 import ./budget { list_work }
 import ./links { Links, Quota, Side }
 
@@ -55,23 +54,29 @@ pub fn Tangle.walk(self, weights: [F64]) -> List<Size> {
   // The quotas are nodes too, after the parts.
   count = @knots.size
   neighbors = @knots.map(knot => {
-    knot.strands.map(strand => Int(strand.other)) + knot.quotas.map(quota => count + quota)
-  }) + @quotas.map(quota => quota.members.map(member => Int(member)))
+    knot.strands.map(strand => strand.other) + knot.quotas.map(quota => Size(count + quota))
+  }) + @quotas.map(quota => quota.members)
 
-  // A depth-first search that's read backward has the neighbors that it tried last come first. So
-  // a part's loose ends are dealt with before the walk moves on, and a hub is reached early.
-  web = Graph.of_lists(
-    neighbors.map(nodes => nodes.sorted_by(node => (-neighbors[node].size, -node)))
-  )
-  visited = web.postorder(List.filled_by(count, part => part)).reversed()
+  // The walk is depth first. It starts at a hub, since so much turns on that, and then goes to the
+  // neighbor with the fewest of its own still to visit, so as to leave no loose ends behind.
+  hubs_first = List.filled_by(count, part => Size(part)).sorted_by(part => -neighbors[part].size)
+  var unvisited = neighbors.map(nodes => Int(nodes.size))
+  var is_visited = List.filled(neighbors.size, false)
+  var clusters = List<List<Size>>()
+  for start in hubs_first {
+    var cluster = List<Size>(), waiting: List<Size> = [start]
+    while waiting.pop() is some(node) {
+      if replace(edit is_visited[node], true) { continue }
+      if node < count { cluster.push(node) }
+      for other in neighbors[node] { unvisited[other] -= 1 }
+      waiting.append(neighbors[node].sorted_by(other => (-unvisited[other], -other)))
+    }
 
-  clusters = web.connected_components()
-  var totals = List.filled(clusters.count, 0.0)
-  for part, weight in weights { totals[clusters.labels[part]] += weight }
-  visited
-    .filter(node => node < count)
-    .map(node => Size(node))
-    .sorted_by(part => (-totals[clusters.labels[part]], clusters.labels[part]))
+    clusters.push(cluster)
+  }
+
+  clusters.sort_by(cluster => -cluster.sum(part => weights[part]))
+  clusters.join([])
 }
 
 // Returns the strands from a part to those that are decided after it.

@@ -1,9 +1,9 @@
 // Large items with needs and groups.
 
-import refit { Group, Options }
+import refit { Content, Group, Options }
 import ../bench/linked
-import ../bench/workloads { Workload }
-import ./helpers { summary }
+import ../bench/workloads { Problem, Workload }
+import ./helpers { optional, summary }
 
 test "no signature of two hundred goes without its scan" {
   var problem = linked.signed(200)
@@ -41,4 +41,21 @@ test "links of each shape take little work" {
   )
 
   expect workload.run(200, Options { most_work: 50_000_000 }) == "loss {loss}"
+}
+
+// Two hundred scans that are all alike, of which 83 fit. Halving doesn't pay, so 117 are dropped.
+fn alike_scans() -> Problem {
+  var problem = linked.serial(200)
+  for edit part in problem.item.parts {
+    part = optional(part.name, Content("scan").with_number("bytes", 300_000), 9)
+  }
+
+  problem
+}
+
+test "groups that overlap along a row are decided along it" {
+  var problem = alike_scans()
+  names = problem.item.parts.map(part => part.name)
+  problem.item.groups = List.filled_by(198, at => Group { name: "run", members: names[at..at + 3] })
+  expect problem.plan(Options { most_work: 100_000_000 }).loss == 117 * 9
 }
