@@ -7,6 +7,9 @@ import ./links { Links, Side }
 import ./prices { Prices }
 import ./tangles { Debts, Tangle }
 
+// A sweep with links seldom has to be this wide.
+const crowded_width = 1024
+
 // There is one share for each capacity. Shares and capacities may be negative, but a cost may not.
 pub data Choice { cost: i128, shares: List<i128>, side: Side = :carried }
 
@@ -184,6 +187,17 @@ fn remaining_ranges(groups: [Group], row_count: Size) -> List<Range> {
 // Looks for the cheapest solution that costs less than `ceiling`. It goes through the groups in
 // order, and carries forward the `width` most promising states that no other is as good as.
 pub fn Knapsack.sweep(self, width: Size, ceiling: i128, edit budget: Budget) -> Sweep {
+  sweep = @sweep_once(width, ceiling, edit budget)
+  if sweep.is_exhaustive or @tangle.is_empty() or width < crowded_width { return sweep }
+
+  // If many groups are alike, there are countless solutions as good, and each has its own debts. It
+  // can be far less work to show that none would be better even if there were no links.
+  unlinked = Knapsack { ..self, tangle: Tangle {} }
+  check = unlinked.sweep_once(width, sweep.solution?.cost else ceiling, edit budget)
+  Sweep { ..sweep, is_exhaustive: check.is_exhaustive and check.solution is none }
+}
+
+fn Knapsack.sweep_once(self, width: Size, ceiling: i128, edit budget: Budget) -> Sweep {
   all = @remaining[0]
   if all.least_cost >= ceiling or not is_within(all.least_shares, @capacities) {
     return Sweep { solution: none, is_exhaustive: true }

@@ -1,5 +1,6 @@
 // Large items with needs and groups.
 
+import random
 import refit { Content, Group, Options }
 import ../bench/linked
 import ../bench/workloads { Problem, Workload }
@@ -58,4 +59,13 @@ test "groups that overlap along a row are decided along it" {
   names = problem.item.parts.map(part => part.name)
   problem.item.groups = List.filled_by(198, at => Group { name: "run", members: names[at..at + 3] })
   expect problem.plan(Options { most_work: 100_000_000 }).loss == 117 * 9
+}
+
+test "scans that are all alike, and need others at random, lose what they would without needs" {
+  var problem = alike_scans(), rng = random.new(7)
+  for at in 1..200 {
+    problem.item.parts[at].needs = List.filled_by(rng.below(4), _ => "scan {1 + rng.below(at)}")
+  }
+
+  expect problem.plan(Options { most_work: 500_000_000 }).loss == 117 * 9
 }
