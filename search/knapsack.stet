@@ -66,7 +66,12 @@ pub fn Knapsack.of(
   if groups.any(group => group.is_empty()) { return none }
 
   budget.spend(4 * links.count() * list_work)
-  var sides = groups.map(group => only_side(group))
+  var sides = if links.count() == 0 {
+    List<Side?>.filled(groups.size, none)
+  } else {
+    only_sides(groups, capacities)
+  }
+
   open = try links.settle(edit sides)
   linked = open.parts()
 
@@ -98,8 +103,22 @@ pub fn Knapsack.of(
   }
 }
 
-fn only_side(choices: [Choice]) -> Side? {
-  if choices.all(choice => choice.side == choices[0].side) { choices[0].side } else { none }
+// Returns the side of each group that has just one. A choice doesn't count if it's too large even
+// when the other groups take the least that they can.
+fn only_sides(groups: [List<Choice>], capacities: [i128]) -> List<Side?> {
+  least = groups.map(group => {
+    List.filled_by(capacities.size, row => smallest(group.map(choice => choice.shares[row])))
+  })
+
+  spare = List.filled_by(capacities.size, row => capacities[row] - least.sum(shares => shares[row]))
+  List.filled_by(groups.size, at => {
+    room = List.filled_by(capacities.size, row => spare[row] + least[at][row])
+    fitting = groups[at].filter(choice => is_within(choice.shares, room))
+
+    // If none fits there's no solution, and the sweep will say so.
+    side = (fitting.first() else groups[at][0]).side
+    if fitting.all(choice => choice.side == side) { some(side) } else { none }
+  })
 }
 
 fn tangle_for(groups: [Group], links: Links) -> Tangle {

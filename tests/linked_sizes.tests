@@ -69,3 +69,15 @@ test "scans that are all alike, and need others at random, lose what they would 
 
   expect problem.plan(Options { most_work: 500_000_000 }).loss == 117 * 9
 }
+
+test "whatever needs a part that could never fit is dropped without a search" {
+  var problem = linked.serial(1000), rng = random.new(7)
+  for at, edit part in problem.item.parts {
+    part.content = Content("scan").with_number("bytes", if at == 0 { 300_000_000 } else { 1 })
+    if at > 0 {
+      part.needs = List.filled_by(1 + rng.below(3), _ => "scan {1 + rng.below(at)}")
+    }
+  }
+
+  expect problem.plan(Options { most_work: 50_000_000 }).outputs.is_empty()
+}
