@@ -234,6 +234,10 @@ fn Knapsack.sweep_once(self, width: Size, ceiling: i128, edit budget: Budget) ->
     budget.spend(states.size * @groups[at].choices.size * (list_work + 16 * @capacities.size))
     ledger = @next_ledger(ledger, states, at, edit budget)
     var next = @successors(states, at, ledger, prices, cutoff)
+
+    // A linked part's drop doesn't rule out carrying it, so bounds often tie, and they all do if
+    // nothing has a cost. The states with the most room then go first, and rule out the others.
+    if not @tangle.is_empty() { next.sort_with((a, b) => a.room > b.room) }
     next.sort_by(state => state.bound)
     states.clear()
 
