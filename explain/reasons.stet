@@ -27,13 +27,14 @@ pub fn explain(job: Job, draft: Draft) -> Plan {
   }
 
   tally = Tally.of(job, draft)
+  with_needs = tally.broken_with_needs(job, draft)
   hosts = List.filled_by(job.merges.size, merge => draft.host_of(merge))
   plan = Plan {
     container: job.containers[draft.container].name,
     container_position: draft.container,
     packaging: packaging(job, draft),
     decisions: List.filled_by(job.item.parts.size, part => {
-      (reasons, dropped_needs) = reasons_and_needs(job, draft, tally, part)
+      (reasons, dropped_needs) = reasons_and_needs(job, draft, tally, with_needs, part)
       Decision {
         part: job.item.parts[part].name,
         treatment: treatment(job, draft, hosts, part, reasons),
@@ -88,15 +89,20 @@ fn treatment(job: Job, draft: Draft, hosts: [Size?], part: Size, reasons: [Text]
 }
 
 // Returns a part's reasons, and the dropped parts that it needs if it was only dropped for those.
-fn reasons_and_needs(job: Job, draft: Draft, tally: Tally, part: Size) -> (List<Text>, List<Size>) {
-  needed = draft.dropped_needs(job, part)
-  if needed.is_empty() or not tally.without(job, draft, part, 0).is_acceptable(job) {
-    return (reasons_for(job, draft, tally, part), [])
+fn reasons_and_needs(
+  job: Job,
+  draft: Draft,
+  tally: Tally,
+  with_needs: Map<Size, List<Size>>,
+  part: Size,
+) -> (List<Text>, List<Size>) {
+  if with_needs.get(part) is some(broken)
+      and tally.without(job, draft, part, 0).is_acceptable(job) {
+    first = broken.first() else panic("the draft has no needless drop")
+    return ([job.containers[draft.container].limits[first].name], draft.dropped_needs(job, part))
   }
 
-  broken = tally.with_needs(job, draft, part).tally.broken_limits(job)
-  first = broken.first() else panic("the draft has no needless drop")
-  ([job.containers[draft.container].limits[first].name], needed)
+  (reasons_for(job, draft, tally, part), [])
 }
 
 // Returns a limit for each change that's made to a part, in order. It's one that would be broken if

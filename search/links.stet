@@ -1,6 +1,6 @@
 // An item's needs and groups, with positions in place of names.
 
-import graph
+import graph { Components, Graph }
 import ../model/failures { Failure }
 import ../model/items { Item }
 
@@ -59,6 +59,17 @@ pub fn Links.count(self) -> Int {
 // Returns these parts, and then all that they need, directly or not.
 pub fn Links.with_needs(self, parts: [Size]) -> Set<Size> {
   graph.reachable(parts, part => copy @needs_of(part))
+}
+
+// Labels the parts, so that those in a loop of needs have the same label, and any other part that
+// one needs has a lower one.
+pub fn loops_of(part_count: Size, needs_of: fn(Size) -> List<Size>) -> Components {
+  Graph
+    .filled_by(
+      part_count,
+      (edges, part) => edges.add_all(needs_of(Size(part)).map(other => Int(other))),
+    )
+    .strongly_connected_components()
 }
 
 // `sides` has the side of each part that has just one open to it. This fills in those that follow,

@@ -85,11 +85,15 @@ fn tidy(job: Job, take draft: Draft) -> Draft {
   loop {
     before = copy draft
     var tally = Tally.of(job, draft)
+
+    // This goes stale if anything changes, but then there's another round.
+    with_needs = tally.broken_with_needs(job, draft)
     for part in 0..draft.assignments.size {
       for change in 0..job.change_count(part, draft.assignments[part]) {
         var trial = tally.cut_short(job, draft, part, change)
         if not trial.is_acceptable(job) { trial = tally.without(job, draft, part, change) }
-        if trial.is_acceptable(job) and not draft.dropped_needs(job, part).is_empty() {
+        if trial.is_acceptable(job) and with_needs.get(part) is some(broken) {
+          if not broken.is_empty() { break }
           trial = tally.with_needs(job, draft, part)
         }
 

@@ -5,6 +5,7 @@ import graph
 import ../model/content { Content }
 import ../model/merges { addend }
 import ./drafts { Assignment, Draft, Job }
+import ./links { loops_of }
 import ./routes { first_steps, without_step }
 
 // What the outputs take of one limit, and how many of them it doesn't admit.
@@ -61,8 +62,43 @@ pub fn Tally.without(self, job: Job, draft: Draft, part: Size, change: Size) -> 
 // Tries putting a dropped part back, along with every dropped part that it needs, directly or not.
 pub fn Tally.with_needs(self, job: Job, draft: Draft, part: Size) -> Trial {
   parts = graph.reachable([part], other => draft.dropped_needs(job, other))
+  @putting_back(job, draft, parts.into_list())
+}
+
+// For each part that needs a dropped one, returns the limits that `with_needs` would break. Along a
+// chain or around a loop, that would take the square of the parts, so each builds on the one below.
+pub fn Tally.broken_with_needs(self, job: Job, draft: Draft) -> Map<Size, List<Size>> {
+  var broken = Map<Size, List<Size>>()
+  if job.links.needs.is_empty() { return broken }
+
+  needs = List.filled_by(draft.assignments.size, part => draft.dropped_needs(job, part))
+  loops = loops_of(needs.size, part => copy needs[part])
+  var tallies = Map<Int, Tally>()
+  for label in 0..loops.count {
+    parts = loops.members(label).map(part => Size(part))
+    if draft.assignments[parts[0]].role is not :dropped { continue }
+
+    var below = Set.of(parts.flat_map(part => needs[part].map(other => Int(loops.labels[other]))))
+    below.swap_remove(label)
+    trial = if below.size == 1 {
+      tallies[below.key_at(0)].putting_back(job, draft, parts)
+    } else {
+      @with_needs(job, draft, parts[0])
+    }
+
+    for part in parts {
+      if not needs[part].is_empty() { broken[part] = trial.tally.broken_limits(job) }
+    }
+
+    tallies[label] = trial.tally
+  }
+
+  broken
+}
+
+fn Tally.putting_back(self, job: Job, draft: Draft, parts: [Size]) -> Trial {
   kept = Assignment { role: :carried }
-  @trying(job, draft, parts.map(other => Revision { part: other, assignment: kept }))
+  @trying(job, draft, parts.map(part => Revision { part, assignment: kept }))
 }
 
 // Gives a part a shorter route. If it's given the one that it has, its merge or drop is undone.

@@ -1,9 +1,9 @@
 // Items with very many parts, whose plans are easy. These fail by running out of time if any of the
 // work grows with the square of the parts.
 
-import refit { Content, Conversion, Limit, Merge, Options }
+import refit { Content, Conversion, Limit, Merge, Options, Part }
 import ./helpers {
-  at_most, file, mail, mailbox, of_kind, optional, required, shrink, summary, total_bytes,
+  at_most, file, mail, mailbox, needing, of_kind, optional, required, shrink, summary, total_bytes,
 }
 
 const part_count = 20_000
@@ -53,4 +53,20 @@ test "one bad attachment among thousands is named, and the others aren't" {
   }
 
   expect false
+}
+
+// Each needs the one before it, and in a loop the first needs the last.
+fn chain_of(part: Part, is_loop: Bool) -> List<Part> {
+  List.filled_by(part_count, at => {
+    before = if at > 0 { at - 1 } else if is_loop { part_count - 1 } else { 0 }
+    needing(Part { ..part, name: "{at}" }, ["{before}"])
+  })
+}
+
+test "a chain or a loop of twenty thousand is dropped for one that's too large" {
+  var parts = chain_of(optional("", file("pdf", 1), 1), is_loop: each(false, true))
+  parts[0].content = file("pdf", 2 * part_count)
+  lines = summary(refit.plan(mail(parts), [mailbox([total_bytes(part_count)])]))
+  expect lines[0] == "drop (total size)"
+  for at in 1..part_count { expect lines[at] == "drop (total size) with {at - 1}" }
 }
