@@ -39,23 +39,13 @@ pub fn diagnose(job: Job, edit budget: Budget) -> Failure {
   if required.is_empty() { return :no_container(obstacles(inquiry, [], edit budget)) }
 
   // If the budget runs out, the answer is those that are known to be at fault by then.
-  var hopeless = List<Demand>(), is_incomplete = false
-  for demand in required {
-    invariant are_required(hopeless, job.item)
-
-    is_carried = inquiry.can_carry(job.containers, [demand], edit budget) catch OutOfWork(_) {
-      is_incomplete = true
-      continue
-    }
-
-    if not is_carried { hopeless.push(demand) }
-  }
-
+  (hopeless, ran_out) = inquiry.hopeless(required, edit budget)
   if not hopeless.is_empty() {
     singly = hopeless.map(demand => List.filled(1, demand))
-    return :cannot_carry(conflicts_of(inquiry, singly, is_incomplete, edit budget))
+    return :cannot_carry(conflicts_of(inquiry, singly, ran_out, edit budget))
   }
 
+  var is_incomplete = ran_out
   if not is_incomplete {
     narrow(
       edit required,

@@ -7,7 +7,7 @@ import ../model/items { Item, Part }
 import ../model/limits { Container }
 import ../search/budget { Budget, OutOfWork, list_work }
 import ../search/drafts { Job }
-import ../search/links { Links, Quota }
+import ../search/links { Links, Quota, loops_of }
 import ../search/search
 
 // What can be blamed: a required part or a group, by its position.
@@ -68,6 +68,39 @@ pub fn Inquiry.can_carry(
   edit budget: Budget,
 ) -> Bool fails OutOfWork {
   @can_carry_with(@job.links, containers, demands, edit budget)
+}
+
+// Returns the demands that can't be met even by themselves, and whether the work ran out before
+// that was known of them all.
+pub fn Inquiry.hopeless(self, demands: [Demand], edit budget: Budget) -> (List<Demand>, Bool) {
+  claim every demand in result.0 { demands.has(demand) }
+
+  // If a part can be carried, so can all that it needs. So the ends of the chains are asked first.
+  loops = loops_of(@job.item.parts.size, part => copy @job.links.needs_of(part))
+  in_turn = demands.sorted_by(demand => {
+    if demand is :part(part) and @job.links.needs.has(part) {
+      -1 - Int(loops.labels[part])
+    } else {
+      0
+    }
+  })
+
+  var carried = Set<Size>(), failed = Set<Demand>(), is_incomplete = false
+  for demand in in_turn {
+    if demand is :part(part) and carried.has(part) { continue }
+    is_met = @can_carry(@job.containers, [demand], edit budget) catch OutOfWork(_) {
+      is_incomplete = true
+      continue
+    }
+
+    if not is_met {
+      failed.add(demand)
+    } else if demand is :part(part) and @job.links.needs.has(part) {
+      carried.add_all(@job.links.with_needs([part]))
+    }
+  }
+
+  (demands.filter(demand => failed.has(demand)), is_incomplete)
 }
 
 // Returns the other parts that these demands need directly, if they could be met but for needs.

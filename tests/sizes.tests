@@ -3,7 +3,8 @@
 
 import refit { Content, Conversion, Limit, Merge, Options, Part }
 import ./helpers {
-  at_most, file, mail, mailbox, needing, of_kind, optional, required, shrink, summary, total_bytes,
+  at_most, file, mail, mailbox, needing, of_kind, optional, refusal, required, shrink, summary,
+  total_bytes,
 }
 
 const part_count = 20_000
@@ -69,4 +70,11 @@ test "a chain or a loop of twenty thousand is dropped for one that's too large" 
   lines = summary(refit.plan(mail(parts), [mailbox([total_bytes(part_count)])]))
   expect lines[0] == "drop (total size)"
   for at in 1..part_count { expect lines[at] == "drop (total size) with {at - 1}" }
+}
+
+test "two clips are named, and the chain or the loop of twenty thousand beside them isn't" {
+  clips = List.filled(2, required("clip", Content("video")))
+  item = mail(chain_of(required("", file("pdf", 1)), is_loop: each(false, true)) + clips)
+  expect refusal(item, [mailbox([at_most(1, "video")])])
+    == `can't carry "clip" together with "clip" (mail: video count)`
 }
