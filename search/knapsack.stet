@@ -229,10 +229,12 @@ fn Knapsack.sweep_once(self, width: Size, ceiling: i128, edit budget: Budget) ->
 
   start = State { cost: 0, bound: 0.0, room: @capacities, link: Link { parent: 0, pick: 0 } }
   var states: List<State> = [start], layers = List<List<Link>>(), is_exhaustive = true
-  var ledger = Ledger { debts: Set.of([Debts {}]) }
+
+  // If there are no links, this ledger does for every layer.
+  var ledger = Ledger { debts: Set.of([Debts {}]), onward: [[0, 0]] }
   for at in 0..@groups.size {
     budget.spend(states.size * @groups[at].choices.size * (list_work + 16 * @capacities.size))
-    ledger = @next_ledger(ledger, states, at, edit budget)
+    if not @tangle.is_empty() { ledger = @next_ledger(ledger, states, at, edit budget) }
     var next = @successors(states, at, ledger, prices, cutoff)
 
     // A linked part's drop doesn't rule out carrying it, so bounds often tie, and they all do if

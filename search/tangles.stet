@@ -92,8 +92,6 @@ pub fn Tangle.earlier_strands(self, part: Size) -> [Strand] {
 
 // Returns what's owed once the next part has taken a side, or none if that breaks a link.
 pub fn Tangle.after(self, take debts: Debts, part: Size, side: Side) -> Debts? {
-  if @is_empty() { return debts }
-
   if debts.sides.first() is some((first, _)) and first == part {
     if debts.sides.remove(0).1 != side { return none }
   }
@@ -128,7 +126,7 @@ pub fn Tangle.pass_work(self) -> Int { 20 * (@knots.size + @link_count) }
 
 // The work of `after`, and of keeping and pricing what it returns.
 pub fn Tangle.step_work(self, debts: Debts, part: Size) -> Int {
-  knot = @knots.get(part) else return 0
+  knot = @knots[part]
   owing = debts.sides.sum(((other, _)) => 16 + @knots[other].strands.size) + 16 * debts.counts.size
   4 * list_work + owing + 16 * (knot.strands.size + knot.quotas.size)
 }
