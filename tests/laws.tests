@@ -2,7 +2,7 @@
 
 import refit { Condition, Content, Item, Limit, Part, PartName, Plan }
 import ./helpers { ran_out, summary }
-import ./slow_model { World }
+import ./slow_model { Fate, World }
 import ./worlds { Numbers, conversions_of, gated_world, linked_world, planned, random_world }
 
 fn plan_for(world: World) -> Plan? {
@@ -40,6 +40,40 @@ test "the order of the lists doesn't change the loss" (seed: u64, numbers: Numbe
   }
 
   expect plan_for(mirrored)?.loss == plan_for(world)?.loss
+}
+
+test "the order of the parts and groups doesn't change the loss" (seed: u64, numbers: Numbers) {
+  world = linked_world(seed, part_count: 10, numbers)
+  item = Item {
+    ..world.item,
+    parts: world.item.parts.reversed(),
+    groups: world.item.groups.reversed(),
+  }
+
+  expect plan_for(World { ..world, item })?.loss == plan_for(world)?.loss
+}
+
+test "a need or a group never lowers the loss, or raises it if the plan honors it anyway" (
+  seed: u64,
+  numbers: Numbers,
+) {
+  world = linked_world(seed, part_count: 10, numbers)
+  var free = copy world
+  free.item.groups = []
+  for edit part in free.item.parts { part.needs = [] }
+
+  linked = plan_for(world)
+  plan = plan_for(free) else {
+    expect linked is none
+    return
+  }
+
+  expect (linked?.loss else plan.loss) >= plan.loss
+  fates = plan.decisions.map(decision => Fate {
+    ending: if decision.treatment is :drop(_) { :dropped } else { :alone },
+  })
+
+  if world.is_honored(fates) { expect linked?.loss == plan.loss }
 }
 
 test "a recipient with one limit fewer never gets a worse plan" (seed: u64, numbers: Numbers) {
