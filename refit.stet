@@ -8,13 +8,14 @@ import ./model/content
 import ./model/conversions
 import ./model/failures
 import ./model/following { gives_outputs, has_allowed_chains, has_true_loss }
+import ./model/honoring { fills_groups, honors_links, keeps_needs }
 import ./model/items
 import ./model/limits
 import ./model/merges
 import ./model/plans
 import ./search/budget { Budget }
 import ./search/drafts { Draft, Job }
-import ./search/links { Links }
+import ./search/links { Links, check_names }
 import ./search/relevance
 import ./search/routes
 import ./search/search
@@ -74,6 +75,11 @@ pub fn plan(
     succeeds and is_unchanged(item, result)
   }
 
+  // The call fails for a name just if one that's listed isn't that of exactly one part.
+  claim item.has_clear_names() == not (fails :unknown_part(_) | :ambiguous_part(_))
+  claim if fails :unknown_part(name) { item.count_named(name) == 0 }
+  claim if fails :ambiguous_part(name) { item.count_named(name) > 1 }
+
   // A plan keeps these rules even if it's only offered with a failure.
   claim if succeeds {
     is_sound(result, item, containers, conversions, merges, options)
@@ -96,7 +102,7 @@ pub fn plan(
     every conflict in blamed { conflicts.are_obstacles(conflict.obstacles, containers) }
   }
 
-  links = Links.of(item)
+  check_names(item)
   if containers.find_where(container => is_at_home(item, container)) is some(position) {
     return untouched(item, position)
   }
@@ -111,7 +117,7 @@ pub fn plan(
     fail too_much_work(options, none)
   }
 
-  job = Job { item, containers, conversions, merges, routes: all_routes, links }
+  job = Job { item, containers, conversions, merges, routes: all_routes, links: Links.of(item) }
   prove job.has_allowed_routes(options.most_conversions)
   match search.best_draft(job, edit budget) {
     :best(draft) => checked_plan(job, draft)
@@ -124,6 +130,7 @@ fn checked_plan(job: Job, draft: Draft) -> Plan {
   proved require draft.keeps_required(job) and job.has_true_routes()
   claim meets_limits(result, job.containers)
   claim keeps_required(result, job.item)
+  claim keeps_needs(result, job.item) and fills_groups(result, job.item)
   claim is_consistent(result) and says_if_moved(result, job.item)
   claim gives_outputs(result, job.item, job.conversions, job.merges)
   claim has_true_loss(result, job.item, job.containers, job.conversions, job.merges)
@@ -135,6 +142,8 @@ fn checked_plan(job: Job, draft: Draft) -> Plan {
   if not job.containers[draft.container].accepts(planned.contents()) {
     panic("the search keeps to the limits")
   }
+
+  if not honors_links(planned, job.item) { panic("the search honors the needs and groups") }
 
   planned
 }
@@ -149,6 +158,7 @@ fn is_at_home(item: Item, container: Container) -> Bool {
 
 fn untouched(item: Item, container_position: Size) -> Plan {
   claim is_consistent(result) and keeps_required(result, item)
+  claim keeps_needs(result, item) and fills_groups(result, item)
 
   Plan {
     container: item.container,
@@ -192,6 +202,8 @@ spec fn is_sound(
 ) -> Bool {
   meets_limits(planned, containers)
     and keeps_required(planned, item)
+    and keeps_needs(planned, item)
+    and fills_groups(planned, item)
     and is_consistent(planned)
     and says_if_moved(planned, item)
     and gives_outputs(planned, item, conversions, merges)

@@ -96,6 +96,14 @@ fn conflicts_of(
   is_incomplete: Bool,
   edit budget: Budget,
 ) -> List<Conflict> {
+  proved require blamed.size > 0
+  proved require every demands in blamed {
+    demands.size > 0 and are_required(demands, inquiry.job.item)
+  }
+
+  claim blames_required(result, inquiry.job.item)
+  claim every conflict in result { are_obstacles(conflict.obstacles, inquiry.job.containers) }
+
   needs = blamed.map(demands => {
     some(inquiry.needs_at_fault(demands, edit budget)) catch OutOfWork(_) { none }
   })
@@ -118,6 +126,8 @@ fn conflict(
   is_incomplete: Bool,
   edit budget: Budget,
 ) -> Conflict {
+  proved require demands.size > 0 and are_required(demands, inquiry.job.item)
+  claim names_required(result, inquiry.job.item)
   claim are_obstacles(result.obstacles, inquiry.job.containers)
 
   item = inquiry.job.item
@@ -188,20 +198,25 @@ fn blocks(
 }
 
 pub spec fn blames_required(conflicts: [Conflict], item: Item) -> Bool {
-  conflicts.size > 0 and every conflict in conflicts {
-    conflict.parts.size + conflict.groups.size > 0
-      and (every named in conflict.parts {
-        item.parts.get(named.position) is some(part)
-          and part.name == named.name
-          and part.need is :required
-      })
-      and every named in conflict.groups {
-        item.groups.get(named.position) is some(group)
-          and group.name == named.name
-          and group.at_least > 0
-          and group.members.size > 0
-      }
+  conflicts.size > 0 and every conflict in conflicts { names_required(conflict, item) }
+}
+
+// It names something, and only required parts and groups that ask for something.
+spec fn names_required(conflict: Conflict, item: Item) -> Bool {
+  has_required_parts = every named in conflict.parts {
+    item.parts.get(named.position) is some(part)
+      and part.name == named.name
+      and part.need is :required
   }
+
+  has_asking_groups = every named in conflict.groups {
+    item.groups.get(named.position) is some(group)
+      and group.name == named.name
+      and group.at_least > 0
+      and group.members.size > 0
+  }
+
+  conflict.parts.size + conflict.groups.size > 0 and has_required_parts and has_asking_groups
 }
 
 spec fn are_required(demands: [Demand], item: Item) -> Bool {

@@ -23,6 +23,8 @@ const helper_factor = 8
 pub type Inquiry { pub readonly job: read Job, helpers: List<Size> }
 
 pub fn Inquiry.of(job: Job) -> Inquiry {
+  claim identical(result.job, job)
+
   var roles = List<List<Size>>()
   for container in job.containers {
     for limit in container.limits {

@@ -29,9 +29,8 @@ pub fn Item.part_name(self, position: Size) -> PartName {
 
 pub fn Item.contents(self) -> List<Content> { @parts.map(part => part.content) }
 
-// Returns the names in the parts' needs, and then those in the groups.
-pub fn Item.listed_names(self) -> List<Text> {
-  @parts.flat_map(part => part.needs) + @groups.flat_map(group => group.members)
+pub fn Item.lists_no_names(self) -> Bool {
+  @parts.all(part => part.needs.is_empty()) and @groups.all(group => group.members.is_empty())
 }
 
 pub spec fn Item.count_named(self, name: Str) -> Int { @parts.count(part => part.name == name) }

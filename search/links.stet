@@ -15,17 +15,40 @@ pub data Quota { members: List<Size>, least: Size }
 pub data Links { needs: Map<Size, List<Size>> = Map(), quotas: List<Quota> = [] }
 
 // Fails for the first name that isn't that of exactly one part.
-pub fn Links.of(item: Item) -> Links fails Failure {
-  names = item.listed_names()
-  if names.is_empty() {
-    return Links { quotas: item.groups.map(_ => Quota { members: [], least: 0 }) }
+pub fn check_names(item: Item) fails Failure {
+  claim succeeds == item.has_clear_names()
+  claim succeeds or fails :unknown_part(_) | :ambiguous_part(_)
+  claim if fails :unknown_part(name) { item.count_named(name) == 0 }
+  claim if fails :ambiguous_part(name) { item.count_named(name) > 1 }
+
+  if item.lists_no_names() { return }
+
+  var counts = Map<Text, Int>()
+  for at, part in item.parts {
+    invariant every name: Text {
+      (counts.get(name) else 0) == item.parts[..at].count(other => other.name == name)
+    }
+
+    counts.increment(part.name)
   }
 
-  var owners = Map<Text, List<Size>>()
-  for position, part in item.parts { owners.get_or_insert(part.name, []).push(position) }
+  for part in item.parts { check_each(part.needs, counts) }
+  for group in item.groups { check_each(group.members, counts) }
+}
+
+fn check_each(names: [Text], counts: Map<Text, Int>) fails Failure {
   for name in names {
-    found = owners.get(name) else fail Failure.unknown_part(name)
-    if found.size > 1 { fail Failure.ambiguous_part(name) }
+    count = counts.get(name) else 0
+    if count == 0 { fail Failure.unknown_part(name) }
+    if count > 1 { fail Failure.ambiguous_part(name) }
+  }
+}
+
+// The item's names have to have been checked.
+pub fn Links.of(item: Item) -> Links {
+  var owners = Map<Text, Size>()
+  if not item.lists_no_names() {
+    for position, part in item.parts { owners[part.name] = position }
   }
 
   var links = Links {}
@@ -42,8 +65,8 @@ pub fn Links.of(item: Item) -> Links fails Failure {
   links
 }
 
-fn positions(names: [Text], owners: Map<Text, List<Size>>) -> List<Size> {
-  var found = names.map(name => owners[name][0])
+fn positions(names: [Text], owners: Map<Text, Size>) -> List<Size> {
+  var found = names.map(name => owners[name])
   found.sort()
   found.dedup()
   found
