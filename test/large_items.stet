@@ -1,8 +1,9 @@
 // Plans large items, and compares the answers with ones that are worked out another way.
 
 import refit { Options }
-import ../bench/workloads { Workload }
+import ../bench/workloads { Problem, Workload }
 import ./floors/archives
+import ./floors/linked
 import ./floors/tables
 
 fn ends_with(
@@ -27,6 +28,12 @@ fn loses_least(workload: Workload, part_count: Size, loss: Int) -> Bool {
   }
 
   ends_with(workload, part_count, "loss {loss}") and floor == loss
+}
+
+fn linked_loses_least(workload: Workload, loss: Int, floor_of: fn(Problem) -> Int?) -> Bool {
+  is_floor = floor_of(workload.problem(400)) == loss
+  if not is_floor { Log.line("{workload} 400: the floor isn't {loss}") }
+  ends_with(workload, 400, "loss {loss}") and is_floor
 }
 
 fn zips_lose_least(part_count: Size, loss: Int) -> Bool {
@@ -70,6 +77,13 @@ fn main() -> u8 {
     ends_with(:photos, 8, "loss 87"),  // tests/packing.tests works this one out.
     zips_lose_least(18, 56),
     zips_lose_least(20, 66),
+    linked_loses_least(:signed, 2355, problem => linked.signed(problem, least: 0)),
+    linked_loses_least(:sampled, 2616, problem => linked.signed(problem, least: 2)),
+    linked_loses_least(:indexed, 2302, problem => linked.indexed(problem)),
+    linked_loses_least(:serial, 2578, problem => linked.serial(problem)),
+    // These are the planner's own earlier answers, and only show that the work is enough.
+    ends_with(:fonts, 5000, "loss 30517"),
+    ends_with(:signed, 5000, "loss 29459"),
     // This is the planner's own earlier answer, since any plan would be right.
     ends_with(:archives, 25, "too much work, with a plan of loss 106", Options {
       most_work: 300_000_000,
