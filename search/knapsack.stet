@@ -3,7 +3,7 @@
 // picks also have to honor some links, whose parts are the groups here.
 
 import ./budget { Budget, list_work }
-import ./links { Links, Side }
+import ./links { Links, Side, loops_of }
 import ./prices { Prices }
 import ./tangles { Debts, Tangle }
 
@@ -69,7 +69,7 @@ pub fn Knapsack.of(
   var sides = if links.count() == 0 {
     List<Side?>.filled(groups.size, none)
   } else {
-    only_sides(groups, capacities)
+    only_sides(groups, capacities, links)
   }
 
   open = try links.settle(edit sides)
@@ -104,21 +104,36 @@ pub fn Knapsack.of(
 }
 
 // Returns the side of each group that has just one. A choice doesn't count if it's too large even
-// when the other groups take the least that they can.
-fn only_sides(groups: [List<Choice>], capacities: [i128]) -> List<Side?> {
-  least = groups.map(group => {
-    List.filled_by(capacities.size, row => smallest(group.map(choice => choice.shares[row])))
-  })
-
+// when the other groups take the least that they can, and the groups in a loop can only be carried
+// if they fit together.
+fn only_sides(groups: [List<Choice>], capacities: [i128], links: Links) -> List<Side?> {
+  least = groups.map(group => least_shares(group))
   spare = List.filled_by(capacities.size, row => capacities[row] - least.sum(shares => shares[row]))
+  loops = loops_of(groups.size, at => copy links.needs_of(at))
+  var left = List.filled(loops.count, spare)
+  for at, group in groups {
+    carrying = group.filter(choice => choice.side is :carried)
+    if carrying.is_empty() { continue }
+    for row, share in least_shares(carrying) {
+      left[loops.labels[at]][row] -= share - least[at][row]
+    }
+  }
+
   List.filled_by(groups.size, at => {
     room = List.filled_by(capacities.size, row => spare[row] + least[at][row])
-    fitting = groups[at].filter(choice => is_within(choice.shares, room))
+    loop_fits = left[loops.labels[at]].all(amount => amount >= 0)
+    fitting = groups[at].filter(
+      choice => is_within(choice.shares, room) and (loop_fits or choice.side is :dropped)
+    )
 
     // If none fits there's no solution, and the sweep will say so.
     side = (fitting.first() else groups[at][0]).side
     if fitting.all(choice => choice.side == side) { some(side) } else { none }
   })
+}
+
+fn least_shares(choices: [Choice]) -> List<i128> {
+  List.filled_by(choices[0].shares.size, row => smallest(choices.map(choice => choice.shares[row])))
 }
 
 fn tangle_for(groups: [Group], links: Links) -> Tangle {

@@ -105,3 +105,9 @@ test "groups that only just fail together are named in full" {
 
   expect false
 }
+
+test "a long loop that could never fit is dropped without a search" {
+  var problem = linked.serial(2000)
+  problem.item.parts[0].needs = ["scan 2000"]
+  expect problem.plan(Options { most_work: 50_000_000 }).outputs.is_empty()
+}
