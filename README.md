@@ -73,24 +73,72 @@ Pass all the conversions that you have. One can help only if something that it c
 
 A `Plan` has the container, whether and why the item moves there (`packaging`), a decision for each part, the `outputs` that the recipient would get, and the total `loss`.
 
+## Needs and groups
+A part is *carried* if it's kept, converted or merged. It may list the parts that it `needs`, by name, and is then carried only if they all are. Needs may form chains and loops. An item may list `groups`, and `at_least` so many of each one's members have to be carried, or all of them if it has fewer. Groups may overlap, and a required member counts.
+
+```stet
+import local/refit { Container, Content, Conversion, Group, Item, Limit, Part }
+
+fn main() {
+  dts = Content("audio").with_text("codec", "dts")
+  item = Item {
+    container: "mp4",
+    parts: [
+      Part { name: "picture", content: Content("video") },
+      Part { name: "en", content: dts, need: :optional(5) },
+      Part { name: "fr", content: dts, need: :optional(5) },
+      Part { name: "commentary", content: dts, need: :optional(3) },
+      Part { name: "notes", content: Content("text"), need: :optional(2), needs: ["commentary"] },
+    ],
+    groups: [Group { name: "sound", members: ["en", "fr"] }],  // `at_least` is 1 unless you say.
+  }
+
+  audio = [refit.Condition.kind(["audio"])]
+  aac = Limit { name: "AAC audio", when: audio, rule: :each([:one_of("codec", ["aac"])]) }
+  to_aac = Conversion { name: "to AAC", when: audio, changes: [:text("codec", "aac")], loss: 6 }
+
+  plan = refit.plan(item, [Container { name: "mp4", limits: [aac] }], [to_aac])
+  for decision in plan.decisions {
+    :drop(limit) = decision.treatment else continue
+    Console.print("drop {decision.part}: {limit}")
+    for part in decision.dropped_needs { Console.print("  it needs {part.name}") }
+  }
+}
+```
+```text
+drop fr: AAC audio
+drop commentary: AAC audio
+drop notes: AAC audio
+  it needs commentary
+```
+Here "en" is converted, since the film has to have some sound. The plan loses the least of all those that honor the needs and groups, and each dropped part adds its own loss.
+
+A drop names a limit that the part would break if it came back unchanged. If it would break none by itself, the drop names the first that it would break along with every dropped part that it needs, directly or not. Only then, `dropped_needs` lists the ones that it needs directly.
+
 ## When there's no plan
 | Failure | Meaning |
 |-|-|
-| `:cannot_carry(conflicts)` | Names each required part that can't be carried, or else a group that can't be carried together, with the limits that block them. It prints as `can't carry "sound" (mp4: AAC audio)`. |
-| `:no_container(obstacles)` | No part is required, but no container would accept the item even so. |
-| `:too_much_work(unfinished)` | The search used up `Options.most_work`. `unfinished.best` may hold a plan that meets the limits, and only isn't known to lose the least. |
+| `:cannot_carry(conflicts)` | Names each required part and each group that can't be carried, or else some that can't be carried together, with the limits that block them. It prints as `can't carry "en" (mp4: AAC audio)`, or for a group, `can't carry enough of "sound" (mp4: AAC audio)`. |
+| `:no_container(obstacles)` | No part is required and no group asks for anything, but no container would accept the item even so. |
+| `:too_much_work(unfinished)` | The search used up `Options.most_work`. `unfinished.best` may hold a plan that meets the limits, needs and groups, and only isn't known to lose the least. |
+| `:unknown_part(name)`, `:ambiguous_part(name)` | A need or a group lists a name that no part has, or that several have. This fails the call even if the item is acceptable. |
 
-Some of a container's limits *block* the blamed parts if there would be no way to carry those parts even if the container had only those limits. The item's other parts count as optional for this. For each container, the first two failures name every limit that blocks by itself. If none does, they name one group that blocks, and wouldn't without any one of its members. So a 1 MB clip that doubles in size as H.264 gives `can't carry "clip" (mms: h264, 1 MB)`.
+Some of a container's limits *block* the blamed parts and groups if there would be no way to carry those even if the container had only those limits. For this, the item's other parts count as optional and its other groups ask for nothing, but all needs hold. For each container, the first two failures name every limit that blocks by itself. If none does, they name one set that blocks, and wouldn't without any one of its members. So a 1 MB clip that doubles in size as H.264 gives `can't carry "clip" (mms: h264, 1 MB)`.
 
-If the work runs out while the causes are being named, `is_incomplete()` is true of the failure, and its text ends with `; the work ran out, so this may be incomplete`. It may then miss some causes, or name more than it had to, but the limits that it names still block the parts that it names.
+If what a conflict blames could be carried were there no needs at all, `needed` lists the other parts that its parts, or its groups' members, need directly. That prints as `can't carry "notes", needing "commentary" (mp4: AAC audio)`.
 
-In bench/, a film with 200 tracks or a mail with 100 attachments takes under a tenth of a second, and 5,000 attachments about two seconds.
+If the work runs out while the causes are being named, `is_incomplete()` is true of the failure, and its text ends with `; the work ran out, so this may be incomplete`. It may then miss some causes or needed parts, or name more than it had to, but the limits that it names still block the parts and groups that it names.
+
+In bench/, a film with 200 tracks or a mail with 100 attachments takes under a tenth of a second, and 5,000 attachments about two seconds. 5,000 scans that each have a signature, need one index, need the scan before, or share thirty fonts take about half a second.
 
 `most_work` counts steps, and isn't a time limit. Using up the default has taken up to about 20 seconds and 2 GB. Even a small item can do it:
 - **Parts that have to be packed into several zips.** No number of parts is safe, since it depends on how tight the fit is and how many ways each part can shrink. With three identical zips and four ways to shrink (`photos` in bench/), 10 parts get their plan in about a second, and 12 use up the work. Zips that differ in more than their names use it up sooner.
 - **More than a dozen different merges** that all apply. Listing the same one many times is cheap.
 - **Conversions that can help and can be combined freely,** whether or not they scale. One part can take about 16, and a hundred parts about 10. Beyond that, set `Options.most_conversions`. Each combination is a copy of the part, so leave out properties that nothing reads, too.
 - **Losses that are as fine as the sizes,** as when dropping a part loses its number of bytes. 25 such parts use up the work. In kilobytes, 200 take under a tenth of a second.
+- **Needs and groups that are tangled all over the item,** when room is short. Pairs, chains, trees and small groups are cheap. But if each part needs five others at random, 400 parts use up the work, and so can 200 that are all alike, or a film of 200 tracks. So can two to four large groups that overlap, in an item of 200 to 400 parts. A loop of 2,000 that only just fits can too, or one part that needs 20,000 others. There's often no `best` plan then.
+
+Where thousands of parts in one chain are dropped, and each needs more than one of the dropped ones, finding their reasons takes the square of their number, which `most_work` doesn't count. 5,000 take about a second, and 20,000 about 25.
 
 Bystanders cost a failure little work, so two clips among 100,000 scans are named in under a second. But each part that's at fault can take a search. So with the default work, a failure can be incomplete if several hundred parts only fail together, or if that many are each too large in an item that a merge applies to.
 
@@ -98,16 +146,18 @@ Bystanders cost a failure little work, so two clips among 100,000 scans are name
 The proofs are about every call that doesn't panic, and what they say of a plan holds for `unfinished.best` too. The meaning of each condition, limit, change and merge is stated apart from the code, which is proved to follow it.
 
 **Proved:**
-- An item that's already acceptable gets a plan that keeps its container and every part as it is.
+- A call fails for a name just if a need or a group lists one that no part has, or that several have. The name that it reports is missing or repeated, as it says. That it's the first listed one is only tested.
+- Otherwise, an item that's already acceptable gets a plan that keeps its container and every part as it is.
 - No plan has a drop for a required part.
 - `packaging` is `:same` just if the plan's container has the name of the item's own.
 - Every conversion in a plan applies to what it's given. No chain is longer than `most_conversions`, or repeats a conversion that scales.
 - A part that's kept or converted is the only source of exactly one output, which holds just what its steps make of it. A dropped part is in no output.
-- `:cannot_carry` names at least one part, and only required ones. `:no_container` only happens if no part is required.
+- Each conflict blames at least one part or group, and only required parts and groups that ask for something. `:no_container` only happens if there are none of those.
 - Those failures list each container in order, with only that container's limits, and at least one if it has any. Which of them are named is only tested.
 
 **Checked on every call.** The search isn't proved, so the call panics if its answer fails one of these checks. It's proved that they can't be skipped.
 - The outputs meet every limit of the plan's container.
+- No part is carried without those that it needs, and enough of each group are carried.
 - Each merge that's used has exactly one host, and applies to its parts.
 
 **Proved, once the merges have passed that check:**
@@ -116,14 +166,15 @@ The proofs are about every call that doesn't panic, and what they say of a plan 
 - The plan's `loss` is the sum of your numbers for its move, conversions, merges and drops.
 
 **Only tested:**
-- No other plan loses less, and there is a plan whenever one is possible. The proofs would let every item that needs a change fail.
+- No other plan that honors the needs and groups loses less, and there is a plan whenever one is possible. The proofs would let every item that needs a change fail.
 - Listing more conversions never makes a finished plan lose more, and those that can't help change no answer.
 - Ties are settled as NOTES.md says.
-- Leaving out any one change or a move would break the limit that it names.
+- Leaving out any one change or a move would break the limit that it names. For a drop, that's if the part came back, alone or with what it needs.
+- A drop's `dropped_needs` and a conflict's `needed` are just the parts described above.
 - The names in a plan's decisions and steps match their positions.
-- The parts that a failure names really can't be carried, and no bystander is among them, unless the failure is incomplete.
-- The limits that a failure names block its parts, even if it's incomplete. If it isn't, they're just the ones described above.
+- The parts and groups that a failure blames really can't be carried, and no bystander is among them, unless the failure is incomplete.
+- The limits that a failure names block its parts and groups, even if it's incomplete. If it isn't, they're just the ones described above.
 - A failure that names limits, and isn't incomplete, is what more work would give.
 - It ends, and doesn't panic.
 
-Those tests compare it with a slow planner that tries everything, on some 10,000 problems of up to four parts and three containers, with numbers up to the ends of an Int. A second one tries every way to pack up to eight parts into three zips. For bench/'s large items, test/floors/ works out a loss that no plan can be below, and the planner's has to equal it. Reasons are tested on items of up to 80 parts, but ties only on the small ones.
+Those tests compare it with a slow planner that tries everything, on some 10,000 problems of up to four parts and three containers, with numbers up to the ends of an Int, and on as many again with needs and groups. A second one tries every way to pack up to eight parts into three zips, and a third every subset of twelve parts with needs and groups. For most of bench/'s large items, test/floors/ works out a loss that no plan can be below, and the planner's has to equal it. Reasons are tested on items of up to 80 parts, but ties only on the small ones.

@@ -4,7 +4,7 @@ import ./items { GroupName, PartName }
 import ./plans { Plan }
 
 // Limits of one container that would rule out some parts even if it had no others. They're all
-// those that do so by themselves, or else a group that does. It's incomplete if the work ran out,
+// those that do so by themselves, or else a set that does. It's incomplete if the work ran out,
 // and then they still rule out the parts, but some may be missing or needless.
 pub data Obstacle { container: Text, limits: List<Text>, is_incomplete: Bool = false }
 
