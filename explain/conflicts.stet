@@ -24,6 +24,7 @@ pub fn diagnose(job: Job, edit budget: Budget) -> Failure {
 
   var required = List<Demand>()
   for position, part in job.item.parts {
+    // Whatever is blamed later is picked from this list.
     invariant are_required(required, job.item)
 
     if part.need is :required { required.push(:part(position)) }
