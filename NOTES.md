@@ -1,11 +1,14 @@
 # Notes
 
 ## Open questions
-- How should a failure's text list three or more needed parts? The ticket only shows two. For now
-  it's `needing "c" and "d" and "e"`, as blamed parts repeat "together with".
+- What should happen if the recipient wouldn't accept the notice? The ticket adds it to every plan
+  that drops a part, but it may be of a kind that the container refuses, or go over a count or a
+  total. Rule 1 comes first, and rule 12 forbids making room. So for now that plan has no notice,
+  and its recipient isn't told. Should such a call fail instead, or make room?
 
 ## Rules that must always hold
 1. The recipient accepts everything that the plan tells me to send, in the container that it picked.
+   That includes the notice.
 2. If the recipient already accepts my item, nothing is changed, not even the container. Only a
    bad name in a need or a group comes before this, and fails the call.
 3. A part that I marked as required is never dropped.
@@ -21,6 +24,8 @@
 10. A failure that names limits, and isn't marked incomplete, is what unlimited work would give.
 11. No plan carries a part without those that it needs, or too few of a group. That includes one
     that's offered when the work runs out.
+12. Giving a notice changes no decision, and no plan's loss.
+13. A plan that drops nothing has no notice.
 
 ## Other rules
 - A required part that's merged into another is still carried. A caller who doesn't want that leaves
@@ -65,6 +70,13 @@
   changes that number can then help.
 - If every part is optional, the plan may drop them all, unless a limit or a group asks for some.
 - Outputs are in the order of the item's parts, and a merged one takes its host's place.
+- A plan that drops a part ends with one notice, just as it was given and with no sources, if its
+  container accepts that along with the other outputs. So does one that's offered when the work runs
+  out. A part that's converted or merged isn't dropped.
+- The container, the reasons and the failures are those of the same call without a notice. So the
+  rules on damage, reasons and blame go by the item's parts alone: a notice never stands in for a
+  part that a limit asks for, or makes room for one.
+- A failure's text lists three or more needed parts as `needing "c" and "d" and "e"`.
 - If several sets of limits would block what's blamed, a failure names the one whose last limit is
   listed earliest, then its next to last, and so on. A set of parts and groups is picked in the same
   way. Limits are named in the container's order.
