@@ -52,6 +52,13 @@ test "a conflict's needed parts are in the item's order, and leave out those tha
     == `can't carry "a" together with enough of "g", needing "c" and "d" (mail: 10 MB)`
 }
 
+test "a failure's text joins three needed parts with and" {
+  needer = Part { ..sized("a", 1, 1, ["c", "d", "e"]), need: :required }
+  item = mail([needer, sized("c", 4, 1), sized("d", 4, 1), sized("e", 4, 1)])
+  expect refusal(item, [mailbox([megabytes(10)])])
+    == `can't carry "a", needing "c" and "d" and "e" (mail: 10 MB)`
+}
+
 test "the work goes to listing needed parts before it goes to naming limits" {
   var item = noted_film()
   item.parts.extend(List.filled(2, item.parts[2]))
