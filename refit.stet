@@ -60,6 +60,9 @@ pub data Options {
   // How much the search may do before it gives up. It counts steps, and not time. Using up the
   // default has taken up to 20 seconds, and 2 GB of memory.
   most_work: Size = 5_000_000_000,
+  // Tells the recipient that something was left out. It's the last output of a plan that drops a
+  // part, unless it would break a limit of that plan's container. It changes nothing else.
+  notice: Content? = none,
 }
 
 // Picks one of the recipient's containers, and the least damaging treatment for each part.
@@ -120,9 +123,12 @@ pub fn plan(
   job = Job { item, containers, conversions, merges, routes: all_routes, links: Links.of(item) }
   prove job.has_allowed_routes(options.most_conversions)
   match search.best_draft(job, edit budget) {
-    :best(draft) => checked_plan(job, draft)
+    :best(draft) => with_notice(checked_plan(job, draft), containers, options.notice)
     :impossible => fail conflicts.diagnose(job, edit budget)
-    :unfinished(best) => fail too_much_work(options, best.map(draft => checked_plan(job, draft)))
+    :unfinished(best) => {
+      offered = best.map(draft => with_notice(checked_plan(job, draft), containers, options.notice))
+      fail too_much_work(options, offered)
+    }
   }
 }
 
@@ -144,6 +150,17 @@ fn checked_plan(job: Job, draft: Draft) -> Plan {
   }
 
   if not honors_links(planned, job.item) { panic("the search honors the needs and groups") }
+
+  planned
+}
+
+// No room is made for the notice, so it's left out if the recipient would refuse the result.
+fn with_notice(take planned: Plan, containers: [Container], notice: Content?) -> Plan {
+  content = notice else return planned
+  if planned.decisions.any(decision => decision.treatment is :drop(_))
+      and containers[planned.container_position].accepts(planned.contents() + [content]) {
+    planned.outputs.push(Output { content, sources: [] })
+  }
 
   planned
 }

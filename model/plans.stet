@@ -19,7 +19,8 @@ pub type Treatment = keep | convert(List<Step>) | merge(Merging) | drop(forced_b
 // directly, in the item's order.
 pub data Decision { part: Text, treatment: Treatment, dropped_needs: List<PartName> = [] }
 
-// One part of the result, and the positions of the item's parts that it's made from.
+// One part of the result, and the positions of the item's parts that it's made from. Only the
+// notice has no sources.
 pub data Output { content: Content, sources: List<Size> }
 
 // Whether the item stays in its container, and if not, why. The limit is one of the old

@@ -1,6 +1,6 @@
-import refit { Container, Group, Item, Limit, Merge, Options, Part, PartName }
+import refit { Group, Item, Options, Part, PartName }
 import ./helpers {
-  aac_audio, at_most, commented_film, file, mail, mailbox, megabytes, mp4, needing, of_kind,
+  aac_audio, burn_in, commented_film, file, mail, mailbox, megabytes, mp4, needing, no_subtitles,
   optional, refusal, summary, to_aac,
 }
 
@@ -81,14 +81,6 @@ fn noted_film() -> Item {
   var item = commented_film("dts")
   item.parts[2].need = :required
   item
-}
-
-fn no_subtitles() -> Container {
-  mp4([Limit { ..at_most(0, "subtitles"), name: "no subtitles" }, aac_audio()])
-}
-
-fn burn_in() -> Merge {
-  Merge { name: "burn in", host: of_kind("video"), guests: of_kind("subtitles"), loss: 8 }
 }
 
 fn sized(name: Str, size: Int, loss: u32, needs: [Text] = []) -> Part {
