@@ -1,9 +1,9 @@
 // Compares the package with the slow model.
 
-import refit { Conflict, Container, Content, Item, Limit, Obstacle, PartName, Plan, Step }
+import refit { Conflict, Container, Content, Item, Limit, Obstacle, Output, PartName, Plan, Step }
 import ../bench/workloads { Problem, Workload }
 import ./slow_model { Fate, World, is_met, parts_ending }
-import ./worlds { Numbers, gated_world, linked_world, planned, random_world }
+import ./worlds { Numbers, gated_world, linked_world, planned, random_notice, random_world }
 
 const fixed_seeds = 3500
 
@@ -194,6 +194,66 @@ test "the limits that a failure names rule out its parts, however little work is
       }
     }
   }
+}
+
+test "a notice changes no answer but for its own output, on any budget" (
+  seed: u64,
+  numbers: Numbers,
+) {
+  world =
+    each(random_world(seed, most_parts: 8, numbers), linked_world(seed, part_count: 6, numbers))
+  for doublings in 0..16 {
+    _ = check_notice(world, random_notice(seed, numbers), 500 << doublings)
+  }
+}
+
+test "a fixed run sends, withholds and has no use for notices, in offered plans too" {
+  set_time_limit(120s)
+  var counts = Map<(Notice, Bool), Int>()
+  for seed in 0..500 {
+    world = larger_world(seed, has_links: seed % 2 == 0)
+    for doublings in 0..14 {
+      seen = check_notice(world, random_notice(u64(seed), :small), 500 << doublings) else continue
+      counts.increment(seen)
+    }
+  }
+
+  expect counts.size == 6
+}
+
+type Notice = sent | withheld | needless
+
+// Compares a call's answers with and without a notice. If there's a plan, returns what became of
+// the notice, and whether the plan was only offered.
+fn check_notice(world: World, notice: Content, most_work: Size) -> (Notice, Bool)? {
+  noticed = World { ..world, notice }
+  plan = planned(world, most_work) catch plain {
+    _ = planned(noticed, most_work) catch e {
+      if plain is :too_much_work(before) and before.best is some(best) {
+        :too_much_work(after) = e else panic("a notice doesn't change the kind of failure")
+        expect after.most_work == most_work
+        return (check_added(noticed, best, after.best), true)
+      }
+
+      expect e == plain
+      return none
+    }
+
+    panic("a notice doesn't make a plan possible")
+  }
+
+  (check_added(noticed, plan, planned(noticed, most_work)), false)
+}
+
+fn check_added(world: World, plain: Plan, plan: Plan?) -> Notice {
+  fates = fates_of(plain)
+  content = world.notice_for(plain.container_position, fates) else {
+    expect plan == plain
+    return if parts_ending(fates, :dropped).is_empty() { :needless } else { :withheld }
+  }
+
+  expect plan == Plan { ..plain, outputs: plain.outputs + [Output { content, sources: [] }] }
+  :sent
 }
 
 fn check_ruled_out(world: World, parts: [Size], obstacles: [Obstacle]) {

@@ -122,4 +122,14 @@ test "a notice doesn't stand in for a part that a limit asks for" {
     containers,
     options: with_notice(),
   ) fails :cannot_carry(_)
+
+  to_text = Conversion {
+    name: "to text",
+    when: of_kind("document"),
+    changes: [:kind("text")],
+    loss: 1,
+  }
+
+  plan = refit.plan(mail([report(), clip()]), containers, [to_text], options: with_notice())
+  expect summary(plan) == ["to text (body)", "drop (10 MB)"] and sources(plan) == [[0], []]
 }

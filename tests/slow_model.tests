@@ -9,6 +9,7 @@ pub data World {
   conversions: List<Conversion>,
   merges: List<Merge>,
   most_conversions: Size? = none,
+  notice: Content? = none,
 }
 
 pub type Ending = alone | dropped | host(Size) | guest(Size)
@@ -132,6 +133,14 @@ pub fn World.outcome(self, fates: [Fate]) -> List<Content>? {
   }
 
   contents
+}
+
+// Returns the notice, if it's to be sent after the parts.
+pub fn World.notice_for(self, container: Size, fates: [Fate]) -> Content? {
+  if parts_ending(fates, :dropped).is_empty() { return none }
+
+  sent = (try @outcome(fates)) + [try @notice]
+  if @containers[container].limits.all(limit => is_met(limit, sent)) { @notice } else { none }
 }
 
 // Returns the other parts that a part names in its needs.

@@ -126,9 +126,15 @@ pub fn conversions_of(
   })
 }
 
+// Makes a notice that's drawn as a part is, so that the same limits bear on it.
+pub fn random_notice(seed: u64, numbers: Numbers) -> Content {
+  var dice = Dice { rng: random.new(seed +% 1), numbers }
+  dice.part().content
+}
+
 // Puts a problem to the package.
 pub fn planned(world: World, most_work: Size = Options {}.most_work) -> Plan {
-  options = Options { most_conversions: world.most_conversions, most_work }
+  options = Options { most_conversions: world.most_conversions, most_work, notice: world.notice }
   refit.plan(world.item, world.containers, world.conversions, world.merges, options)
 }
 
