@@ -156,6 +156,10 @@ fn checked_plan(job: Job, draft: Draft) -> Plan {
 
 // No room is made for the notice, so it's left out if the recipient would refuse the result.
 fn with_notice(take planned: Plan, containers: [Container], notice: Content?) -> Plan {
+  proved require meets_limits(planned, containers) and not planned.has_notice()
+  claim identical(result.without_notice(), old planned)
+  claim meets_limits(result, containers) and has_due_notice(result, containers, notice)
+
   content = notice else return planned
   if planned.decisions.any(decision => decision.treatment is :drop(_))
       and containers[planned.container_position].accepts(planned.contents() + [content]) {
@@ -217,15 +221,32 @@ spec fn is_sound(
   merges: [Merge],
   options: Options,
 ) -> Bool {
+  bare = planned.without_notice()
   meets_limits(planned, containers)
-    and keeps_required(planned, item)
-    and keeps_needs(planned, item)
-    and fills_groups(planned, item)
-    and is_consistent(planned)
-    and says_if_moved(planned, item)
-    and gives_outputs(planned, item, conversions, merges)
-    and has_true_loss(planned, item, containers, conversions, merges)
-    and has_allowed_chains(planned, conversions, options.most_conversions)
+    and has_due_notice(planned, containers, options.notice)
+    and meets_limits(bare, containers)
+    and keeps_required(bare, item)
+    and keeps_needs(bare, item)
+    and fills_groups(bare, item)
+    and is_consistent(bare)
+    and says_if_moved(bare, item)
+    and gives_outputs(bare, item, conversions, merges)
+    and has_true_loss(bare, item, containers, conversions, merges)
+    and has_allowed_chains(bare, conversions, options.most_conversions)
+}
+
+// A plan ends with the notice just if one is given, a part is dropped, and the limits allow it.
+spec fn has_due_notice(planned: Plan, containers: [Container], notice: Content?) -> Bool {
+  content = notice else return not planned.has_notice()
+  container = containers.get(planned.container_position) else return false
+  sent = planned.without_notice().outputs.map(output => output.content) + [content]
+  is_due = (any decision in planned.decisions { decision.treatment is :drop(_) })
+    and every limit in container.limits { limits.holds(limit, sent) }
+
+  planned.has_notice() == is_due
+    and if is_due {
+      identical(planned.outputs[planned.outputs.size - 1].content, content)
+    }
 }
 
 spec fn meets_limits(planned: Plan, containers: [Container]) -> Bool {

@@ -43,6 +43,14 @@ pub fn Plan.is_untouched(self) -> Bool {
   @packaging is :same and @decisions.all(decision => decision.treatment is :keep)
 }
 
+pub spec fn Plan.has_notice(self) -> Bool {
+  @outputs.last() is some(last) and last.sources.size == 0
+}
+
+pub spec fn Plan.without_notice(self) -> Plan {
+  if @has_notice() { Plan { ..self, outputs: @outputs[..@outputs.size - 1] } } else { self }
+}
+
 // The part in whose place this one is sent, going by its decision. That's itself, or its host.
 pub spec fn Plan.carrier(self, part: Int) -> Int? {
   match (try @decisions.get(part)).treatment {
