@@ -105,30 +105,54 @@ pub fn plan(
     every conflict in blamed { conflicts.are_obstacles(conflict.obstacles, containers) }
   }
 
+  Options { most_conversions, most_work, notice } = options
+  planned = plan_parts(item, containers, conversions, merges, most_conversions, most_work) catch e {
+    :too_much_work(unfinished) = e else fail e
+    fail too_much_work(
+      most_work,
+      unfinished.best.map(best => with_notice(best, containers, notice)),
+    )
+  }
+
+  with_notice(planned, containers, notice)
+}
+
+// This isn't given the notice, so none of its choices can depend on that.
+fn plan_parts(
+  item: Item,
+  containers: [Container],
+  conversions: [Conversion],
+  merges: [Merge],
+  most_conversions: Size?,
+  most_work: Size,
+) -> Plan fails Failure {
+  claim if succeeds {
+    is_sound_for_parts(result, item, containers, conversions, merges, most_conversions)
+  }
+
+  claim if fails :too_much_work(unfinished) and unfinished.best is some(best) {
+    is_sound_for_parts(best, item, containers, conversions, merges, most_conversions)
+  }
+
   check_names(item)
   if containers.find_where(container => is_at_home(item, container)) is some(position) {
     return untouched(item, position)
   }
 
-  var budget = Budget { left: options.most_work }
+  var budget = Budget { left: most_work }
   helpful = relevance.helpful_conversions(item, containers, conversions, merges)
   all_routes = item.parts.map(part => {
-    Frozen.of(
-      routes.routes_from(part.content, conversions, helpful, options.most_conversions, edit budget)
-    )
+    Frozen.of(routes.routes_from(part.content, conversions, helpful, most_conversions, edit budget))
   }) catch _ {
-    fail too_much_work(options, none)
+    fail too_much_work(most_work, none)
   }
 
   job = Job { item, containers, conversions, merges, routes: all_routes, links: Links.of(item) }
-  prove job.has_allowed_routes(options.most_conversions)
+  prove job.has_allowed_routes(most_conversions)
   match search.best_draft(job, edit budget) {
-    :best(draft) => with_notice(checked_plan(job, draft), containers, options.notice)
+    :best(draft) => checked_plan(job, draft)
     :impossible => fail conflicts.diagnose(job, edit budget)
-    :unfinished(best) => {
-      offered = best.map(draft => with_notice(checked_plan(job, draft), containers, options.notice))
-      fail too_much_work(options, offered)
-    }
+    :unfinished(best) => fail too_much_work(most_work, best.map(draft => checked_plan(job, draft)))
   }
 }
 
@@ -156,9 +180,11 @@ fn checked_plan(job: Job, draft: Draft) -> Plan {
 
 // No room is made for the notice, so it's left out if the recipient would refuse the result.
 fn with_notice(take planned: Plan, containers: [Container], notice: Content?) -> Plan {
-  proved require meets_limits(planned, containers) and not planned.has_notice()
-  claim identical(result.without_notice(), old planned)
-  claim meets_limits(result, containers) and has_due_notice(result, containers, notice)
+  claim if notice is none { identical(result, old planned) }
+  claim if not (old planned).has_notice() { identical(result.without_notice(), old planned) }
+  claim if meets_limits(old planned, containers) and not (old planned).has_notice() {
+    meets_limits(result, containers) and has_due_notice(result, containers, notice)
+  }
 
   content = notice else return planned
   if planned.decisions.any(decision => decision.treatment is :drop(_))
@@ -169,8 +195,8 @@ fn with_notice(take planned: Plan, containers: [Container], notice: Content?) ->
   planned
 }
 
-fn too_much_work(options: Options, take best: Plan?) -> Failure {
-  :too_much_work(Unfinished { most_work: options.most_work, best })
+fn too_much_work(most_work: Int, take best: Plan?) -> Failure {
+  :too_much_work(Unfinished { most_work, best })
 }
 
 fn is_at_home(item: Item, container: Container) -> Bool {
@@ -224,15 +250,28 @@ spec fn is_sound(
   bare = planned.without_notice()
   meets_limits(planned, containers)
     and has_due_notice(planned, containers, options.notice)
-    and meets_limits(bare, containers)
-    and keeps_required(bare, item)
-    and keeps_needs(bare, item)
-    and fills_groups(bare, item)
-    and is_consistent(bare)
-    and says_if_moved(bare, item)
-    and gives_outputs(bare, item, conversions, merges)
-    and has_true_loss(bare, item, containers, conversions, merges)
-    and has_allowed_chains(bare, conversions, options.most_conversions)
+    and is_sound_for_parts(bare, item, containers, conversions, merges, options.most_conversions)
+}
+
+// The rules for a plan whose outputs are all made of the item's parts.
+spec fn is_sound_for_parts(
+  planned: Plan,
+  item: Item,
+  containers: [Container],
+  conversions: [Conversion],
+  merges: [Merge],
+  most_conversions: Size?,
+) -> Bool {
+  not planned.has_notice()
+    and meets_limits(planned, containers)
+    and keeps_required(planned, item)
+    and keeps_needs(planned, item)
+    and fills_groups(planned, item)
+    and is_consistent(planned)
+    and says_if_moved(planned, item)
+    and gives_outputs(planned, item, conversions, merges)
+    and has_true_loss(planned, item, containers, conversions, merges)
+    and has_allowed_chains(planned, conversions, most_conversions)
 }
 
 // A plan ends with the notice just if one is given, a part is dropped, and the limits allow it.
