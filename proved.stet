@@ -16,8 +16,6 @@ pub proof fn notice_changes_nothing_else(
     (noticed is none) == (plain is none)
       and if noticed is some(a) and plain is some(b) { identical(a.without_notice(), b) }
   }
-
-  maps_go_by_entries()
 }
 
 // Returns a call's plan, or else the one that it offers.
