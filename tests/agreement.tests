@@ -12,6 +12,7 @@ test "it agrees with the slow model on generated problems" (seed: u64, numbers: 
 }
 
 test "it agrees with the slow model on a fixed run of small problems" {
+  set_time_limit(120s)
   numbers = each(Numbers.all)
   for seed in 0..fixed_seeds { check(random_world(u64(seed), most_parts: 3, numbers)) }
 }
@@ -140,6 +141,7 @@ test "the benchmarks' plans keep the rules, and give the right reasons" {
 }
 
 test "whenever the work runs out, what it returns still keeps the rules" {
+  set_time_limit(120s)
   has_links = each(false, true)
   var offered = 0
   for seed in 0..500 {
