@@ -1,6 +1,6 @@
 // Plans large items, and compares the answers with ones that are worked out another way.
 
-import refit { Options }
+import refit { Content, Options }
 import ../bench/workloads { Problem, Workload }
 import ./floors/archives
 import ./floors/linked
@@ -66,6 +66,23 @@ fn blames_just_enough(part_count: Size) -> Bool {
   false
 }
 
+// The notice has to fit in whatever room the plan happens to leave.
+fn notice_fills_spare_room(workload: Workload, part_count: Size) -> Bool {
+  problem = workload.problem(part_count)
+  (property, room) = tables.total_limit(problem.containers[0])
+  plain = problem.plan()
+  spare = room - plain.contents().sum(content => tables.stated(content, property))
+  fitting = Content("text").with_number(property, spare)
+  sent = problem.plan(Options { notice: fitting })
+  withheld = problem.plan(Options { notice: fitting.with_number(property, spare + 1) })
+  is_right = sent.contents() == plain.contents() + [fitting] and withheld == plain
+  if not is_right {
+    Log.line("{workload} {part_count}: a notice of {spare} should just fit")
+  }
+
+  is_right
+}
+
 fn main() -> u8 {
   results = [
     loses_least(:film, 1000, 15183),
@@ -81,6 +98,7 @@ fn main() -> u8 {
     linked_loses_least(:sampled, 2616, problem => linked.signed(problem, least: 2)),
     linked_loses_least(:indexed, 2302, problem => linked.indexed(problem)),
     linked_loses_least(:serial, 2578, problem => linked.serial(problem)),
+    notice_fills_spare_room(:signed, 5000),
     // These are the planner's own earlier answers, and only show that the work is enough.
     ends_with(:fonts, 5000, "loss 30517"),
     ends_with(:signed, 5000, "loss 29459"),
