@@ -115,6 +115,42 @@ Here "en" is converted, since the film has to have some sound. The plan loses th
 
 A drop names a limit that the part would break if it came back unchanged. If it would break none by itself, the drop names the first that it would break along with every dropped part that it needs, directly or not. Only then, `dropped_needs` lists the ones that it needs directly.
 
+## Telling the recipient
+Give a `notice` among the options, and a plan that drops anything ends with it, once and just as you gave it. It's the only output with no `sources`, and it has no decision. A part that's converted or merged isn't dropped.
+
+```stet
+import local/refit { Container, Content, Item, Limit, Options, Part }
+
+fn main() {
+  report = Content("document").with_number("bytes", 6_000_000)
+  clip = Content("video").with_number("bytes", 20_000_000)
+  item = Item {
+    container: "mail",
+    parts: [
+      Part { name: "report", content: report },
+      Part { name: "clip", content: clip, need: :optional(5) },
+    ],
+  }
+
+  size = Limit { name: "10 MB", rule: :total_at_most("bytes", 10_000_000) }
+  options = Options { notice: Content("text").with_number("bytes", 200) }
+  plan = refit.plan(item, [Container { name: "mail", limits: [size] }], options: options)
+  for output in plan.outputs {
+    match output.sources.first() {
+      some(part) => Console.print("send {item.parts[part].name}")
+      none => Console.print("send the notice")
+    }
+  }
+}
+```
+```text
+send report
+send the notice
+```
+The container, the decisions, their reasons, the loss and any failure are those of the same call without a notice. A plan that's offered when the work runs out gets one like any other.
+
+**The notice is left out if it would break a limit of the plan's container,** and the recipient then isn't told. It's never converted or merged, and no room is made for it. So it may be of a kind that's refused, be one part too many, or go over a total. Like a part, it has to state the properties that the limits ask for. You can tell that this happened if the plan has a drop, and every output has sources.
+
 ## When there's no plan
 | Failure | Meaning |
 |-|-|
@@ -152,20 +188,22 @@ The proofs are about every call that doesn't panic, and what they say of a plan 
 - `packaging` is `:same` just if the plan's container has the name of the item's own.
 - Every conversion in a plan applies to what it's given. No chain is longer than `most_conversions`, or repeats a conversion that scales.
 - A part that's kept or converted is the only source of exactly one output, which holds just what its steps make of it. A dropped part is in no output.
+- A plan has a notice just if you gave one, a part is dropped, and the container's limits hold with it. It's then the last output and the only one with no sources, and holds just what you gave.
+- Giving a notice doesn't change whether there's a plan, or anything else in it. That it changes no failure otherwise is only tested.
 - Each conflict blames at least one part or group, and only required parts and groups that ask for something. `:no_container` only happens if there are none of those.
 - Those failures list each container in order, with only that container's limits, and at least one if it has any. Which of them are named is only tested.
 
 **Checked on every call.** The search isn't proved, so the call panics if its answer fails one of these checks. It's proved that they can't be skipped.
-- The outputs meet every limit of the plan's container.
+- The outputs meet every limit of the plan's container, both with any notice and without it.
 - No part is carried without those that it needs, and enough of each group are carried.
 - Each merge that's used has exactly one host, and applies to its parts.
 
 **Proved, once the merges have passed that check:**
 - A merged part is a source of exactly one output, which is its host's, and holds just what the merge makes of its sources. So every required part is in exactly one output.
-- There are no other outputs, and they're in the order of the item's parts.
+- Apart from the notice, there are no other outputs, and they're in the order of the item's parts.
 - The plan's `loss` is the sum of your numbers for its move, conversions, merges and drops.
 
-**Only tested:**
+**Only tested.** Losses, reasons and blame go by the item's parts alone, without any notice.
 - No other plan that honors the needs and groups loses less, and there is a plan whenever one is possible. The proofs would let every item that needs a change fail.
 - Listing more conversions never makes a finished plan lose more, and those that can't help change no answer.
 - Ties are settled as NOTES.md says.
@@ -177,4 +215,4 @@ The proofs are about every call that doesn't panic, and what they say of a plan 
 - A failure that names limits, and isn't incomplete, is what more work would give.
 - It ends, and doesn't panic.
 
-Those tests compare it with a slow planner that tries everything, on some 10,000 problems of up to four parts and three containers, with numbers up to the ends of an Int, and on as many again with needs and groups. A second one tries every way to pack up to eight parts into three zips, and a third every subset of twelve parts with needs and groups. For most of bench/'s large items, test/floors/ works out a loss that no plan can be below, and the planner's has to equal it. Reasons are tested on items of up to 80 parts, but ties only on the small ones.
+Those tests compare it with a slow planner that tries everything, on some 10,000 problems of up to four parts and three containers, with numbers up to the ends of an Int, and on as many again with needs and groups. A second one tries every way to pack up to eight parts into three zips, and a third every subset of twelve parts with needs and groups. Notices are compared with the slow planner's rule for them, on budgets that run out too. For most of bench/'s large items, test/floors/ works out a loss that no plan can be below, and the planner's has to equal it. Reasons are tested on items of up to 80 parts, but ties only on the small ones.
