@@ -179,40 +179,40 @@ Where thousands of parts in one chain are dropped, and each needs more than one 
 Bystanders cost a failure little work, so two clips among 100,000 scans are named in under a second. But each part that's at fault can take a search. So with the default work, a failure can be incomplete if several hundred parts only fail together, or if that many are each too large in an item that a merge applies to.
 
 ## What's proved, and what isn't
-The proofs are about every call that doesn't panic, and what they say of a plan holds for `unfinished.best` too. The meaning of each condition, limit, change and merge is stated apart from the code, which is proved to follow it.
+The proofs say that a plan is valid, and that includes one that's offered in `unfinished.best`. They don't say that it's the best, that one is found, or that the call ends without a panic. The meaning of each condition, limit, change and merge is stated apart from the code, which is proved to follow it.
 
 **Proved:**
-- A call fails for a name just if a need or a group lists one that no part has, or that several have. The name that it reports is missing or repeated, as it says. That it's the first listed one is only tested.
-- Otherwise, an item that's already acceptable gets a plan that keeps its container and every part as it is.
-- No plan has a drop for a required part.
-- `packaging` is `:same` just if the plan's container has the name of the item's own.
+- A call fails for a bad name if a need or a group lists one that no part has, or that several have, and only then. The name that it reports is missing or repeated, as it says. That it's the first listed one is only tested.
+- If its names are good and its own container already accepts it, an item gets a plan that keeps that container and every part as it is.
+- No plan drops a required part.
+- `packaging` is `:same` if the plan's container has the same name as the item's, and only then.
 - Every conversion in a plan applies to what it's given. No chain is longer than `most_conversions`, or repeats a conversion that scales.
 - A part that's kept or converted is the only source of exactly one output, which holds just what its steps make of it. A dropped part is in no output.
-- A plan has a notice just if you gave one, a part is dropped, and the container's limits hold with it. It's then the last output and the only one with no sources, and holds just what you gave.
-- Giving a notice doesn't change whether there's a plan, or anything else in it. That it changes no failure otherwise is only tested.
+- A plan has a notice if you gave one, a part is dropped, and the container's limits hold with the notice added, and only then. It's the last output and the only one with no sources, and holds just what you gave.
+- With a notice, a call returns or offers the same plan as without, apart from the notice itself. That it doesn't change whether the call fails, or how, is only tested.
 - Each conflict blames at least one part or group, and only required parts and groups that ask for something. `:no_container` only happens if there are none of those.
 - Those failures list each container in order, with only that container's limits, and at least one if it has any. Which of them are named is only tested.
 
 **Checked on every call.** The search isn't proved, so the call panics if its answer fails one of these checks. It's proved that they can't be skipped.
-- The outputs meet every limit of the plan's container, both with any notice and without it.
+- The outputs meet every limit of the plan's container. A notice that would break one is left out, with no panic.
 - No part is carried without those that it needs, and enough of each group are carried.
 - Each merge that's used has exactly one host, and applies to its parts.
 
-**Proved, once the merges have passed that check:**
+**Proved, given the check on merges:**
 - A merged part is a source of exactly one output, which is its host's, and holds just what the merge makes of its sources. So every required part is in exactly one output.
 - Apart from the notice, there are no other outputs, and they're in the order of the item's parts.
 - The plan's `loss` is the sum of your numbers for its move, conversions, merges and drops.
 
 **Only tested.** Losses, reasons and blame go by the item's parts alone, without any notice.
-- No other plan that honors the needs and groups loses less, and there is a plan whenever one is possible. The proofs would let every item that needs a change fail.
+- Unless the work runs out, there's a plan whenever one is possible, and no other that honors the needs and groups loses less. A plan that's only offered may lose more. The proofs alone would let the call fail for every item that needs a change.
 - Listing more conversions never makes a finished plan lose more, and those that can't help change no answer.
 - Ties are settled as NOTES.md says.
 - Leaving out any one change or a move would break the limit that it names. For a drop, that's if the part came back, alone or with what it needs.
 - A drop's `dropped_needs` and a conflict's `needed` are just the parts described above.
 - The names in a plan's decisions and steps match their positions.
-- The parts and groups that a failure blames really can't be carried, and no bystander is among them, unless the failure is incomplete.
+- The parts and groups that a failure blames really can't be carried. Unless the failure is incomplete, it blames none that isn't at fault.
 - The limits that a failure names block its parts and groups, even if it's incomplete. If it isn't, they're just the ones described above.
 - A failure that names limits, and isn't incomplete, is what more work would give.
-- It ends, and doesn't panic.
+- A call ends, and doesn't panic.
 
-Those tests compare it with a slow planner that tries everything, on some 10,000 problems of up to four parts and three containers, with numbers up to the ends of an Int, and on as many again with needs and groups. A second one tries every way to pack up to eight parts into three zips, and a third every subset of twelve parts with needs and groups. Notices are compared with the slow planner's rule for them, on budgets that run out too. For most of bench/'s large items, test/floors/ works out a loss that no plan can be below, and the planner's has to equal it. Reasons are tested on items of up to 80 parts, but ties only on the small ones.
+Those tests compare the package with a slow planner that tries everything, on some 10,000 problems of up to four parts and three containers, with numbers up to the ends of an Int, and on as many again with needs and groups. A second one tries every way to pack up to eight parts into three zips, and a third every subset of twelve parts with needs and groups. Notices are compared with the slow planner's rule for them, on budgets that run out too. For most of bench/'s large items, test/floors/ works out a loss that no plan can be below, and the planner's has to equal it. Reasons are tested on items of up to 80 parts, but ties only on the small ones.
