@@ -1,10 +1,7 @@
 # Notes
 
 ## Open questions
-- What should happen if the recipient wouldn't accept the notice? The ticket adds it to every plan
-  that drops a part, but it may be of a kind that the container refuses, or go over a count or a
-  total. Rule 1 comes first, and rule 12 forbids making room. So for now that plan has no notice,
-  and its recipient isn't told. Should such a call fail instead, or make room?
+None.
 
 ## Rules that must always hold
 1. The recipient accepts everything that the plan tells me to send, in the container that it picked.
@@ -14,9 +11,10 @@
 3. A part that I marked as required is never dropped.
 4. A call blames required parts or groups only if no plan honors the needs and groups, and then it
    names them.
-5. No other plan that honors the needs and groups would have done less damage.
+5. No other plan that honors the needs and groups would have done less damage. This goes by the
+   item's parts alone, without the notice.
 6. Every change names a limit that would be broken without it. For a drop, that's if the part came
-   back, alone or with what it needs.
+   back, alone or with what it needs. This goes by the item's parts alone, without the notice.
 7. If I follow the plan's steps, I get exactly the result that it describes.
 8. Listing more conversions never makes a finished plan lose more, and those that can't help never
    change its loss.
@@ -73,9 +71,9 @@
 - A plan that drops a part ends with one notice, just as it was given and with no sources, if its
   container accepts that along with the other outputs. So does one that's offered when the work runs
   out. A part that's converted or merged isn't dropped.
-- The container, the reasons and the failures are those of the same call without a notice. So the
-  rules on damage, reasons and blame go by the item's parts alone: a notice never stands in for a
-  part that a limit asks for, or makes room for one.
+- The container, the reasons and the failures are those of the same call without a notice. So blame
+  goes by the item's parts alone too: a notice never stands in for a part that a limit asks for, or
+  makes room for one.
 - A failure's text lists three or more needed parts as `needing "c" and "d" and "e"`.
 - If several sets of limits would block what's blamed, a failure names the one whose last limit is
   listed earliest, then its next to last, and so on. A set of parts and groups is picked in the same

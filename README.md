@@ -149,7 +149,14 @@ send the notice
 ```
 The container, the decisions, their reasons, the loss and any failure are those of the same call without a notice. A plan that's offered when the work runs out gets one like any other.
 
-**The notice is left out if it would break a limit of the plan's container,** and the recipient then isn't told. It's never converted or merged, and no room is made for it. So it may be of a kind that's refused, be one part too many, or go over a total. Like a part, it has to state the properties that the limits ask for. You can tell that this happened if the plan has a drop, and every output has sources.
+**The notice is left out if it would break a limit of the plan's container,** and the recipient then isn't told. The call doesn't fail for it. It's never converted or merged, and no room is made for it. So it may be of a kind that's refused, be one part too many, or go over a total. Like a part, it has to state the properties that the limits ask for. You can tell that this happened if the plan has a drop, and every output has sources.
+
+**A limit on the number of parts nearly always shuts the notice out when parts are dropped for that limit,** since the parts that stay fill it. To keep room, add a lower limit whose `when` the notice doesn't meet. Here the notice is text, so two files leave it the third place. A total works in the same way. The lower limit binds like any other, so an item of just three files now loses one too.
+
+```stet fragment
+Limit { name: "3 parts", rule: :at_most_parts(3) }
+Limit { name: "room for a notice", when: [:kind(["file"])], rule: :at_most_parts(2) }
+```
 
 ## When there's no plan
 | Failure | Meaning |
@@ -203,11 +210,11 @@ The proofs say that a plan is valid, and that includes one that's offered in `un
 - Apart from the notice, there are no other outputs, and they're in the order of the item's parts.
 - The plan's `loss` is the sum of your numbers for its move, conversions, merges and drops.
 
-**Only tested.** Losses, reasons and blame go by the item's parts alone, without any notice.
-- Unless the work runs out, there's a plan whenever one is possible, and no other that honors the needs and groups loses less. A plan that's only offered may lose more. The proofs alone would let the call fail for every item that needs a change.
+**Only tested.** Blame goes by the item's parts alone, without any notice.
+- Unless the work runs out, there's a plan whenever one is possible, and no other that honors the needs and groups loses less. This goes by the item's parts alone, without the notice. A plan that's only offered may lose more. The proofs alone would let the call fail for every item that needs a change.
 - Listing more conversions never makes a finished plan lose more, and those that can't help change no answer.
 - Ties are settled as NOTES.md says.
-- Leaving out any one change or a move would break the limit that it names. For a drop, that's if the part came back, alone or with what it needs.
+- Leaving out any one change or a move would break the limit that it names. For a drop, that's if the part came back, alone or with what it needs. This too goes by the item's parts alone, without the notice.
 - A drop's `dropped_needs` and a conflict's `needed` are just the parts described above.
 - The names in a plan's decisions and steps match their positions.
 - The parts and groups that a failure blames really can't be carried. Unless the failure is incomplete, it blames none that isn't at fault.

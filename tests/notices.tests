@@ -133,3 +133,12 @@ test "a notice doesn't stand in for a part that a limit asks for" {
   plan = refit.plan(mail([report(), clip()]), containers, [to_text], options: with_notice())
   expect summary(plan) == ["to text (body)", "drop (10 MB)"] and sources(plan) == [[0], []]
 }
+
+test "a count that parts are dropped for shuts the notice out, unless a lower limit keeps room" {
+  item = mail(List.filled(4, optional("scan", sized("file", mb), 1)))
+  three = Limit { name: "3 parts", rule: :at_most_parts(3) }
+  expect sources(refit.plan(item, [mailbox([three])], options: with_notice())) == [[0], [1], [2]]
+
+  roomy = mailbox([three, at_most(2, "file")])
+  expect sources(refit.plan(item, [roomy], options: with_notice())) == [[0], [1], []]
+}
