@@ -3,6 +3,7 @@
 import random
 import refit { Container, Content, Conversion, Failure, Item, Limit, Merge, Options, Part }
 import ./linked
+import ./plain
 
 pub type Workload =
   | film
@@ -17,6 +18,7 @@ pub type Workload =
   | serial
   | fonts
   | sampled
+  | pictures
 
 pub data Problem {
   item: Item,
@@ -39,6 +41,7 @@ pub fn Workload.problem(self, part_count: Size) -> Problem {
     :serial => linked.serial(part_count)
     :fonts => linked.fonts(part_count)
     :sampled => linked.sampled(part_count)
+    :pictures => plain.pictures(part_count)
   }
 }
 

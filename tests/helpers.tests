@@ -1,10 +1,13 @@
 import refit {
-  Condition, Container, Content, Conversion, Group, Item, Limit, Loss, Merge, Part, Plan, Step,
-  Treatment,
+  Condition, Container, Content, Conversion, Group, Item, Limit, Loss, Merge, Options, Part, Plan,
+  Step, Treatment,
 }
 
 // How the text of an incomplete failure ends.
 pub const ran_out = "; the work ran out, so this may be incomplete"
+
+// A fiftieth of the default work, which takes well under a second once it's built.
+pub const little_work = Options { most_work: 100_000_000 }
 
 pub fn video(codec: Str, width: Int = 1920) -> Content {
   Content("video").with_text("codec", codec).with_number("width", width)

@@ -1,0 +1,56 @@
+// Made-up mails that have a plain answer, and a great many ways to get a worse one.
+
+import refit { Container, Content, Conversion, Item, Limit, Part }
+import ./workloads { Problem }
+
+// Each format has a weight, which its files' sizes are in proportion to.
+pub const formats: List<(Text, Int)> = [
+  ("JPEG", 10),
+  ("PNG", 40),
+  ("WebP", 7),
+  ("AVIF", 5),
+  ("HEIC", 6),
+  ("GIF", 30),
+]
+
+// Sizes from 0.1 to 2 MB, in no order.
+pub fn size(n: Int) -> Int { 100_000 + 1000 * (37 * n * n % 1901) }
+
+pub fn halve() -> Conversion {
+  Conversion { name: "halve", changes: [:scale("bytes", 1, 2)], loss: 8 }
+}
+
+pub fn picture(format: Str, bytes: Int) -> Part {
+  content = Content("image").with_text("format", format).with_number("bytes", bytes)
+  Part { name: "picture", content }
+}
+
+// Returns a conversion from each format to each other.
+pub fn format_table(weights: [(Text, Int)]) -> List<Conversion> {
+  weights.flat_map(((from, old_weight)) => {
+    weights.filter(((to, _)) => to != from).map(((to, new_weight)) => Conversion {
+      name: "{from} to {to}",
+      when: [:one_of("format", [from])],
+      changes: [:text("format", to), :scale("bytes", new_weight, old_weight)],
+      loss: 1,
+    })
+  })
+}
+
+// Pictures in six formats, for a recipient who takes only one. Twenty have 25 MB of room.
+pub fn pictures(count: Size) -> Problem {
+  parts = List.filled_by(count, at => picture(formats[(at + 1) % 6].0, size(at + 1) + at + 1))
+  jpeg_only = Limit { name: "JPEG only", rule: :each([:one_of("format", ["JPEG"])]) }
+  Problem { ..mail(parts, [jpeg_only, megabytes(count * 5 / 4)]), conversions: format_table(formats) }
+}
+
+fn mail(parts: [Part], limits: [Limit]) -> Problem {
+  Problem {
+    item: Item { container: "mail", parts },
+    containers: [Container { name: "mail", limits }],
+  }
+}
+
+fn megabytes(most: Int) -> Limit {
+  Limit { name: "{most} MB", rule: :total_at_most("bytes", most * 1_000_000) }
+}
