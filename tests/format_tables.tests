@@ -1,7 +1,10 @@
 // A caller lists a conversion from each format to each other, and they all scale the size.
 
-import ../bench/plain { formats, picture }
-import ./helpers { little_work, summary }
+import random { Rng }
+import refit { Condition, Conversion, Limit, Options, Part }
+import ../bench/plain { format_table, formats, halve, picture }
+import ./frontiers { frontier_of, joined, no_parts }
+import ./helpers { little_work, mail, mailbox, summary, total_bytes }
 
 test "one picture takes one step through a table of thirty conversions" {
   var problem = plain.pictures(20)
@@ -20,4 +23,80 @@ test "each of twenty pictures goes straight to JPEG" {
 
   expect plan.contents().sum(content => content.number("bytes") else 0) == 23_776_110
   expect plan.loss == 17
+}
+
+fn random_table(edit rng: Rng, format_count: Size) -> List<Conversion> {
+  format_table(List.filled_by(format_count, at => ("{at}", 1 + rng.below(50))))
+}
+
+// Gives each step a ratio of its own, as a table that was measured has. Going around in a circle
+// may then make a picture smaller.
+fn roughen(edit rng: Rng, edit conversions: [Conversion]) {
+  for edit conversion in conversions {
+    conversion.changes[1] = :scale("bytes", 20 + rng.below(200), 100)
+    conversion.loss = u32(2 + rng.below(5))
+  }
+}
+
+fn random_pictures(edit rng: Rng, count: Size, format_count: Size) -> List<Part> {
+  List.filled_by(count, _ => Part {
+    ..picture("{rng.below(format_count)}", 1 + rng.below(5_000_000)),
+    need: if rng.below(2) == 0 { :required } else { :optional(u32(rng.below(20))) },
+  })
+}
+
+// Compares the call with trying every chain of up to `longest` steps, which has to be enough.
+fn check_least(
+  parts: [Part],
+  conversions: [Conversion],
+  room: Int,
+  longest: Size,
+  demands: [Condition] = [:one_of("format", ["0"])],
+) {
+  var frontier = no_parts()
+  for part in parts {
+    forms = frontier_of(part, conversions, longest, content => content.meets_all(demands))
+    frontier = joined(frontier, forms, room)
+  }
+
+  containers = [mailbox([Limit { name: "demands", rule: :each(demands) }, total_bytes(room)])]
+  loss = some(refit.plan(mail(parts), containers, conversions, [], little_work).loss) catch e {
+    expect e is :cannot_carry(_) and not e.is_incomplete()
+    none
+  }
+
+  expect loss == frontier.keys().min()
+}
+
+// A detour can't save a byte, so nothing beats going straight there, and perhaps halving.
+test "a table that goes by the formats' weights takes little work, however short the room is" {
+  var rng = random.new(u64(each(0..40)))
+  format_count = 3 + rng.below(8)
+  conversions = random_table(edit rng, format_count) + [halve()]
+  parts = random_pictures(edit rng, 1 + rng.below(12), format_count)
+  check_least(parts, conversions, rng.below(3_000_000 * parts.size), longest: 2)
+}
+
+// Four steps lose more than any one does.
+test "a table of any ratios takes little work if the cheapest steps leave room" {
+  var rng = random.new(u64(each(0..40)))
+  format_count = 3 + rng.below(6)
+  var conversions = random_table(edit rng, format_count)
+  roughen(edit rng, edit conversions)
+  parts = random_pictures(edit rng, 1 + rng.below(12), format_count)
+  check_least(parts, conversions, 1_000_000_000, longest: 3)
+}
+
+test "a detour is taken whenever it loses the least, even if it only saves or adds a few bytes" {
+  var rng = random.new(u64(each(0..150)))
+  var conversions = random_table(edit rng, 3) + [halve()]
+  if rng.below(3) > 0 { roughen(edit rng, edit conversions[..6]) }
+  if rng.below(4) == 0 {
+    conversions[6].when = [:at_least("bytes", rng.below(5_000_000))]
+  }
+
+  parts = random_pictures(edit rng, 1 + rng.below(3), 3)
+  var demands: List<Condition> = [:one_of("format", ["0"])]
+  if rng.below(4) == 0 { demands.push(:at_least("bytes", rng.below(2_000_000))) }
+  check_least(parts, conversions, rng.below(2_000_000 * parts.size), conversions.size, demands)
 }
