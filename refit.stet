@@ -15,10 +15,9 @@ import ./model/merges
 import ./model/plans
 import ./search/budget { Budget }
 import ./search/drafts { Draft, Job }
-import ./search/links { Links, check_names }
-import ./search/relevance
-import ./search/routes
+import ./search/links { check_names }
 import ./search/search
+import ./search/surveys { Survey }
 
 pub type Value = content.Value
 pub type Content = content.Content
@@ -140,19 +139,17 @@ fn plan_parts(
   }
 
   var budget = Budget { left: most_work }
-  helpful = relevance.helpful_conversions(item, containers, conversions, merges)
-  all_routes = item.parts.map(part => {
-    Frozen.of(routes.routes_from(part.content, conversions, helpful, most_conversions, edit budget))
-  }) catch _ {
-    fail too_much_work(most_work, none)
-  }
-
-  job = Job { item, containers, conversions, merges, routes: all_routes, links: Links.of(item) }
-  prove job.has_allowed_routes(most_conversions)
-  match search.best_draft(job, edit budget) {
-    :best(draft) => checked_plan(job, draft)
-    :impossible => fail conflicts.diagnose(job, edit budget)
-    :unfinished(best) => fail too_much_work(most_work, best.map(draft => checked_plan(job, draft)))
+  var survey = Survey.of(item, containers, conversions, merges, most_conversions)
+  loop {
+    survey.extend(edit budget) catch _ { fail too_much_work(most_work, none) }
+    job = survey.job()
+    match search.best_draft(job, edit budget) {
+      :best(draft) => return checked_plan(job, draft)
+      :impossible => if job.unlisted.is_empty() { fail conflicts.diagnose(job, edit budget) }
+      :unfinished(best) => {
+        fail too_much_work(most_work, best.map(draft => checked_plan(job, draft)))
+      }
+    }
   }
 }
 

@@ -41,7 +41,10 @@ pub fn format_table(weights: [(Text, Int)]) -> List<Conversion> {
 pub fn pictures(count: Size) -> Problem {
   parts = List.filled_by(count, at => picture(formats[(at + 1) % 6].0, size(at + 1) + at + 1))
   jpeg_only = Limit { name: "JPEG only", rule: :each([:one_of("format", ["JPEG"])]) }
-  Problem { ..mail(parts, [jpeg_only, megabytes(count * 5 / 4)]), conversions: format_table(formats) }
+  Problem {
+    ..mail(parts, [jpeg_only, megabytes(count * 5 / 4)]),
+    conversions: format_table(formats),
+  }
 }
 
 fn mail(parts: [Part], limits: [Limit]) -> Problem {

@@ -6,7 +6,7 @@ import ../model/content { Content }
 import ../model/items { Item, Part }
 import ../model/limits { Container }
 import ../search/budget { Budget, OutOfWork, list_work }
-import ../search/drafts { Job }
+import ../search/drafts { Job, has_place }
 import ../search/links { Links, Quota, loops_of }
 import ../search/search
 
@@ -168,12 +168,7 @@ fn is_refused(job: Job, containers: [Container], demand: Demand) -> Bool {
 
 // Whether no container or merge takes the part, whatever it's converted to.
 fn fits_nowhere(job: Job, containers: [Container], part: Size) -> Bool {
-  job.routes[part].all(route => {
-    not containers.any(container => container.admits(route.content))
-      and job.merges.all(
-        merge => not merge.takes(route.content) and merge.start(route.content) is none
-      )
-  })
+  not job.routes[part].any(route => has_place(route.content, containers, job.merges))
 }
 
 // Returns a job with just these demands and helpers, and what they need. It's only fit for a

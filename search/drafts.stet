@@ -8,14 +8,18 @@ import ../model/merges { Merge }
 import ../model/plans { Output, are_in_order }
 import ./links { Links }
 import ./routes { Route }
+import ./sizes { Sizes }
 
-// All that the caller described, and the routes that each part can take.
+// All that the caller described, and the routes that each part can take. If some of a part's routes
+// aren't listed yet, `unlisted` has the least that one of those could lose.
 pub data Job {
   item: Item,
   containers: List<Container>,
   conversions: List<Conversion>,
   merges: List<Merge>,
   routes: List<Frozen<List<Route>>>,
+  unlisted: Map<Size, Int> = Map(),
+  sizes: Sizes = Sizes {},
   links: Links = Links {},
 }
 
@@ -29,6 +33,28 @@ pub data Assignment { route: Size = 0, role: Role }
 pub data Draft { container: Size, assignments: List<Assignment> }
 
 pub fn Job.route_count(self) -> Int { @routes.sum(routes => routes.size) }
+
+// Whether one of the containers or merges might take a part that has come to this.
+pub fn has_place(content: Content, containers: [Container], merges: [Merge]) -> Bool {
+  containers.any(container => container.admits(content))
+    or merges.any(merge => merge.takes(content) or merge.start(content) is not none)
+}
+
+// Returns a loss that no draft is below if it has an unlisted route, or none if there are no such.
+pub fn Job.unlisted_loss(self) -> Int? {
+  if @unlisted.is_empty() { return none }
+
+  least = List.filled_by(@routes.size, part => @least_part_loss(part))
+  moving = List.filled_by(@containers.size, container => @container_loss(container)).min() else 0
+  moving + least.sum() + try @unlisted.map((part, loss) => loss - least[part]).min()
+}
+
+// Returns a loss that the part has at least, whatever is done with the others.
+fn Job.least_part_loss(self, part: Size) -> Int {
+  placed = @routes[part].first_where(route => has_place(route.content, @containers, @merges))
+  carrying = placed?.loss else @unlisted.get(part) else 0
+  if @item.parts[part].need is :optional(loss) { min(loss, carrying) } else { carrying }
+}
 
 // Whether the item is in this container already.
 pub fn Job.is_own(self, container: Size) -> Bool { @containers[container].name == @item.container }

@@ -10,42 +10,41 @@ import ./weights { Weights }
 // least loss did.
 const widest_sweep_for_ties = 256
 
-// If the budget ran out, `unfinished` has the best draft that had been found by then.
+// If some routes are unlisted, `impossible` only means that no draft is known to be the best
+// without them. If the budget ran out, `unfinished` has the best draft that had been found by then.
 pub type Outcome = best(Draft) | impossible | unfinished(Draft?)
 
 pub fn best_draft(job: Job, edit budget: Budget) -> Outcome {
   claim if result is :best(draft) | :unfinished(some(draft)) { draft.keeps_required(job) }
 
   var best: Draft? = none
-  improve(job, Weights { loss: 1 }, edit best, edit budget) catch OutOfWork(_) {
+  ceiling = job.unlisted_loss().map(loss => i128(loss)) else i128.max_value()
+  improve(job, Weights { loss: 1 }, ceiling, edit best, edit budget) catch OutOfWork(_) {
     return :unfinished(best.map(draft => tidy(job, draft)))
   }
 
-  if best is none { return :impossible }
+  ties = Weights.with_ties(job)
+  cost = best.map(draft => ties.cost(job, draft)) else return :impossible
 
   // Running out of work here leaves a tie unsettled, but the loss is still the least.
-  improve(
-    job,
-    Weights.with_ties(job),
-    edit best,
-    edit budget,
-    widest_sweep_for_ties,
-  ) catch OutOfWork(_) {}
+  improve(job, ties, cost, edit best, edit budget, widest_sweep_for_ties) catch OutOfWork(_) {}
   :best(tidy(job, best else panic("a draft is only replaced by a better one")))
 }
 
 pub fn has_draft(job: Job, edit budget: Budget) -> Bool fails OutOfWork {
   // With no weights, all drafts cost the same, so the search ends at the first.
   var found: Draft? = none
-  improve(job, Weights {}, edit found, edit budget)
+  improve(job, Weights {}, i128.max_value(), edit found, edit budget)
   found is not none
 }
 
-// Sweeps each menu narrowly at first, and then more and more widely until that was exhaustive. The
-// narrow sweeps soon find a good draft, which rules out most of what the wide ones would try.
+// Looks for the cheapest draft below `ceiling`. It sweeps each menu narrowly at first, and then
+// more and more widely until that was exhaustive. The narrow sweeps soon find a good draft, which
+// rules out most of what the wide ones would try.
 fn improve(
   job: Job,
   weights: Weights,
+  take ceiling: i128,
   edit best: Draft?,
   edit budget: Budget,
   widest: Int = Int.max_value(),
@@ -58,7 +57,6 @@ fn improve(
     open.append(menus_for(job, container, weights, edit budget))
   }
 
-  var ceiling = best.map(draft => weights.cost(job, draft)) else i128.max_value()
   var width = 1
   while not open.is_empty() and width <= widest {
     invariant every menu in open { menu.keeps_required(job) }
@@ -98,8 +96,8 @@ fn tidy(job: Job, take draft: Draft) -> Draft {
         }
 
         if trial.is_acceptable(job) {
+          tally = tally.after(job, draft, trial)
           trial.apply_to(edit draft)
-          tally = trial.tally
           break
         }
       }

@@ -4,7 +4,8 @@ import ../model/items { Item, Part }
 import ../model/limits { Container, Limit }
 import ./drafts { Assignment }
 import ./links { Links }
-import ./routes { Route, routes_from }
+import ./routes { Route }
+import ./surveys { Survey }
 
 test "tidying takes a draft back to its own container, and undoes what isn't needed there" {
   part = Part {
@@ -15,22 +16,15 @@ test "tidying takes a draft back to its own container, and undoes what isn't nee
 
   halve = Conversion { name: "halve", changes: [:scale("bytes", 1, 2)], loss: 0 }
   var budget = Budget { left: Int.max_value() }
-  job = Job {
-    item: Item { container: "mail", parts: List.filled(3, part) },
-    containers: [
-      Container {
-        name: "chat",
-        limits: [Limit { name: "size", rule: :total_at_most("bytes", 4) }],
-      },
-      Container {
-        name: "mail",
-        limits: [Limit { name: "size", rule: :total_at_most("bytes", 10) }],
-      },
-    ],
-    conversions: [halve],
-    merges: [],
-    routes: List.filled(3, Frozen.of(routes_from(part.content, [halve], [0], none, edit budget))),
-  }
+  item = Item { container: "mail", parts: List.filled(3, part) }
+  containers = [
+    Container { name: "chat", limits: [Limit { name: "size", rule: :total_at_most("bytes", 4) }] },
+    Container { name: "mail", limits: [Limit { name: "size", rule: :total_at_most("bytes", 10) }] },
+  ]
+
+  var survey = Survey.of(item, containers, [halve], [], none)
+  survey.extend(edit budget)
+  job = survey.job()
 
   kept = Assignment { role: :carried }
   halved = Assignment { route: 1, role: :carried }

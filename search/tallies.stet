@@ -4,7 +4,7 @@
 import graph
 import ../model/content { Content }
 import ../model/merges { addend }
-import ./drafts { Assignment, Draft, Job }
+import ./drafts { Assignment, Draft, Job, Role }
 import ./links { loops_of }
 import ./routes { first_steps, without_step }
 
@@ -18,7 +18,8 @@ type Pool { start: Content? = none, guests: Int = 0, refused: Int = 0, sums: Lis
 // There is a load for each of the container's limits, and a pool for each merge.
 pub type Tally { container: Size, loads: List<Load>, pools: List<Pool> }
 
-type Revision { part: Size, assignment: Assignment }
+// `content` is what the part is tried with, if its route only leads to something that's as good.
+type Revision { part: Size, assignment: Assignment, content: Content? = none }
   claim @assignment.role is not :dropped
 
 // New assignments for some of a draft's parts, and its tally once they're made.
@@ -31,7 +32,10 @@ pub fn Tally.of(job: Job, draft: Draft) -> Tally {
     pools: job.merges.map(merge => Pool { sums: List.filled(merge.adds.size, i128(0)) }),
   }
 
-  for part, assignment in draft.assignments { tally.count(job, part, assignment, 1) }
+  for part, assignment in draft.assignments {
+    tally.count(job, assignment.role, job.routes[part][assignment.route].content, 1)
+  }
+
   tally
 }
 
@@ -51,12 +55,13 @@ pub fn Tally.cut_short(self, job: Job, draft: Draft, part: Size, kept: Size) -> 
 
 // Tries leaving out one of a part's changes. The later ones stay if they still apply.
 pub fn Tally.without(self, job: Job, draft: Draft, part: Size, change: Size) -> Trial {
-  var route = draft.assignments[part].route
-  if change < job.routes[part][route].conversions.size {
-    route = without_step(job.routes[part], route, change, job.conversions)
+  route = draft.assignments[part].route
+  if change == job.routes[part][route].conversions.size {
+    return @fall_back(job, draft, part, route)
   }
 
-  @fall_back(job, draft, part, route)
+  (content, listed) = without_step(job.routes[part], route, change, job.conversions, job.sizes)
+  @fall_back(job, draft, part, listed, content)
 }
 
 // Tries putting a dropped part back, along with every dropped part that it needs, directly or not.
@@ -102,15 +107,23 @@ fn Tally.putting_back(self, job: Job, draft: Draft, parts: [Size]) -> Trial {
 }
 
 // Gives a part a shorter route. If it's given the one that it has, its merge or drop is undone.
-fn Tally.fall_back(self, job: Job, draft: Draft, part: Size, route: Size) -> Trial {
+fn Tally.fall_back(
+  self,
+  job: Job,
+  draft: Draft,
+  part: Size,
+  route: Size,
+  content: Content? = none,
+) -> Trial {
   was = draft.assignments[part]
   var revisions: List<Revision> = [
-    Revision { part, assignment: Assignment { route, role: :carried } },
+    Revision { part, assignment: Assignment { route, role: :carried }, content },
   ]
   :host(merge) | :guest(merge) = was.role else return @trying(job, draft, revisions)
 
   if route != was.route {
-    still_merged = @trying(job, draft, [Revision { part, assignment: Assignment { ..was, route } }])
+    revision = Revision { part, assignment: Assignment { ..was, route }, content }
+    still_merged = @trying(job, draft, [revision])
     if still_merged.tally.merged(job, merge) is not none { return still_merged }
   }
 
@@ -132,12 +145,18 @@ fn Tally.fall_back(self, job: Job, draft: Draft, part: Size, route: Size) -> Tri
 
 fn Tally.trying(self, job: Job, draft: Draft, revisions: [Revision]) -> Trial {
   var tally = copy self
-  for Revision { part, assignment } in revisions {
-    tally.count(job, part, draft.assignments[part], -1)
-    tally.count(job, part, assignment, 1)
+  for Revision { part, assignment, content } in revisions {
+    was = draft.assignments[part]
+    tally.count(job, was.role, job.routes[part][was.route].content, -1)
+    tally.count(job, assignment.role, content else job.routes[part][assignment.route].content, 1)
   }
 
   Trial { revisions, tally }
+}
+
+// Returns the tally that the draft will have once the trial is applied to it.
+pub fn Tally.after(self, job: Job, draft: Draft, trial: Trial) -> Tally {
+  @trying(job, draft, trial.revisions.map(revision => Revision { ..revision, content: none })).tally
 }
 
 pub fn Trial.is_acceptable(self, job: Job) -> Bool { @tally.broken_limits(job).is_empty() }
@@ -147,20 +166,19 @@ pub fn Trial.apply_to(self, edit draft: Draft) {
     if (old draft).keeps_required(job) { draft.keeps_required(job) }
   }
 
-  for Revision { part, assignment } in @revisions { draft.assignments[part] = assignment }
+  for Revision { part, assignment, .. } in @revisions { draft.assignments[part] = assignment }
 }
 
 // Counts a part in if `sign` is 1, and takes it back out if it's -1.
-fn Tally.count(edit self, job: Job, part: Size, assignment: Assignment, sign: Int) {
-  content = job.routes[part][assignment.route].content
-  if assignment.role is :carried { @count_output(job, content, sign) }
-  :host(position) | :guest(position) = assignment.role else return
+fn Tally.count(edit self, job: Job, role: Role, content: Content, sign: Int) {
+  if role is :carried { @count_output(job, content, sign) }
+  :host(position) | :guest(position) = role else return
 
   if @merged(job, position) is some(before) { @count_output(job, before, -1) }
 
   merge = job.merges[position]
   edit pool = @pools[position]
-  if assignment.role is :host(_) {
+  if role is :host(_) {
     pool.start = if sign > 0 { merge.start(content) } else { none }
   } else if merge.takes(content) {
     pool.guests += sign

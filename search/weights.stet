@@ -9,8 +9,10 @@ pub fn Weights.with_ties(job: Job) -> Weights {
   part_count = i128(job.item.parts.size)
   most_drops = part_count * (part_count + 1) / 2
 
-  // A part's last route is its longest, and it may be merged after that.
-  most_steps = job.routes.sum(routes => i128(routes[routes.size - 1].conversions.size) + 1)
+  // A part may be merged after its longest route.
+  most_steps = job.routes.sum(routes => {
+    i128(routes.map(route => route.conversions.size).max() else panic("a part has a route")) + 1
+  })
 
   step = 2 * i128(job.containers.size)
   drop = step * (most_steps + 1)

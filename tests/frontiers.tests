@@ -36,7 +36,9 @@ pub fn joined(first: Frontier, second: Frontier, room: Int) -> Frontier {
   var frontier = Frontier()
   for loss, bytes in first {
     for other_loss, other_bytes in second {
-      if bytes + other_bytes <= room { offer(edit frontier, loss + other_loss, bytes + other_bytes) }
+      if bytes + other_bytes <= room {
+        offer(edit frontier, loss + other_loss, bytes + other_bytes)
+      }
     }
   }
 

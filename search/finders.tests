@@ -1,4 +1,6 @@
 import random
+import ../bench/plain
+import ../model/items { Item, Part }
 
 fn recode(from: Str, to: Str, loss: u32) -> Conversion {
   Conversion {
@@ -9,13 +11,19 @@ fn recode(from: Str, to: Str, loss: u32) -> Conversion {
   }
 }
 
-fn every_position(conversions: [Conversion]) -> List<Size> {
-  List.filled_by(conversions.size, at => Size(at))
-}
-
 fn all_routes(start: Content, conversions: [Conversion]) -> List<Route> {
   var budget = Budget { left: Int.max_value() }
-  routes_from(start, conversions, every_position(conversions), none, edit budget)
+  routes_within(start, conversions, edit budget)
+}
+
+fn routes_within(start: Content, conversions: [Conversion], edit budget: Budget) -> List<Route> {
+  usable = List.filled_by(conversions.size, at => Size(at))
+  item = Item { container: "mail", parts: [Part { name: "part", content: start }] }
+  sizes = Sizes.of(item, [], conversions, usable, [])
+  var finder = Finder(start)
+  finder.find(1_000_000, Toolbox { conversions, usable, sizes }, edit budget)
+  expect finder.unlisted_loss() is none
+  finder.routes.value
 }
 
 fn chains(start: Content, conversions: [Conversion]) -> List<List<Size>> {
@@ -30,7 +38,7 @@ test "a cycle ends, even if it loses nothing" {
 test "a longer route to the same content is kept only if it loses less" {
   start = Content("file").with_text("format", "a")
   detour: List<Conversion> = [recode("a", "b", 1), recode("b", "c", 1)]
-  expect chains(start, detour + [recode("a", "c", 3)]) == [[], [0], [2], [0, 1]]
+  expect chains(start, detour + [recode("a", "c", 3)]) == [[], [0], [0, 1], [2]]
   expect chains(start, detour + [recode("a", "c", 2)]) == [[], [0], [2]]
 }
 
@@ -58,6 +66,18 @@ test "conversions between every pair of twelve formats make twelve routes" {
   expect all_routes(Content("file").with_text("format", "0"), conversions).size == 12
 }
 
+test "twelve formats make twelve routes even if each step scales the size, and rounds it" {
+  conversions = plain.format_table(List.filled_by(12, at => ("{at}", 3 + at * at)))
+  expect all_routes(plain.picture("5", 4_123_457).content, conversions).size == 12
+}
+
+test "a step that would be worth repeating isn't repeated, and a dearer one is kept in its place" {
+  var conversions = [recode("a", "b", 1), recode("b", "a", 1), recode("a", "b", 5)]
+  for edit conversion in conversions { conversion.changes.push(:scale("bytes", 1, 2)) }
+  start = Content("file").with_text("format", "a").with_number("bytes", 64)
+  expect chains(start, conversions) == [[], [0], [0, 1], [2], [2, 1], [0, 1, 2]]
+}
+
 // The search keeps two copies of each route's content, and the default work should fit in 2 GB.
 test "every byte that the routes hold costs at least five units of work" (seed: u64) {
   var rng = random.new(seed), start = Content("x".repeat(rng.below(2000)))
@@ -70,13 +90,7 @@ test "every byte that the routes hold costs at least five units of work" (seed: 
   })
 
   var budget = Budget { left: Int.max_value() }, held = 0
-  for route in routes_from(
-    start,
-    conversions,
-    every_position(conversions),
-    none,
-    edit budget,
-  )[1..] {
+  for route in routes_within(start, conversions, edit budget)[1..] {
     held += route.content.kind.size
     for name, _ in route.content.properties {
       held += name.size + (route.content.text(name)?.size else 0)

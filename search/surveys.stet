@@ -1,0 +1,70 @@
+// Lists the routes of all of an item's parts, in rounds. A part can have millions, but a plan
+// seldom needs those that lose much, so each round's job is searched before any more are listed.
+
+import ../model/conversions { Conversion }
+import ../model/items { Item }
+import ../model/limits { Container }
+import ../model/merges { Merge }
+import ./budget { Budget, OutOfWork }
+import ./drafts { Job }
+import ./finders { Finder, Toolbox }
+import ./links { Links }
+import ./relevance { helpful_conversions }
+import ./sizes { Sizes }
+
+// The first round lists this many routes for each part, which is usually all of them.
+const first_count = 64
+const growth = 8
+
+// There is a finder for each part. `count` is how many routes it's to have after the next round.
+pub type Survey {
+  item: read Item,
+  containers: [Container],
+  merges: [Merge],
+  toolbox: Toolbox,
+  finders: List<Finder>,
+  count: Size = first_count,
+}
+
+// The item's names have to have been checked.
+pub fn Survey.of(
+  item: Item,
+  containers: [Container],
+  conversions: [Conversion],
+  merges: [Merge],
+  longest: Size?,
+) -> Survey {
+  usable = helpful_conversions(item, containers, conversions, merges)
+  sizes = Sizes.of(item, containers, conversions, usable, merges)
+  Survey {
+    item,
+    containers,
+    merges,
+    toolbox: Toolbox { conversions, usable, longest, sizes },
+    finders: item.parts.map(part => Finder(part.content)),
+  }
+}
+
+pub fn Survey.extend(edit self, edit budget: Budget) fails OutOfWork {
+  for edit finder in @finders { finder.find(@count, @toolbox, edit budget) }
+  @count *= growth
+}
+
+// Returns the job with the routes that are listed so far.
+pub fn Survey.job(self) -> Job {
+  var unlisted = Map<Size, Int>()
+  for part, finder in @finders {
+    if finder.unlisted_loss() is some(loss) { unlisted[part] = loss }
+  }
+
+  Job {
+    item: @item,
+    containers: @containers,
+    conversions: @toolbox.conversions,
+    merges: @merges,
+    routes: @finders.map(finder => finder.routes),
+    unlisted,
+    sizes: @toolbox.sizes,
+    links: Links.of(@item),
+  }
+}
