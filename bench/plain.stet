@@ -47,6 +47,21 @@ pub fn pictures(count: Size) -> Problem {
   }
 }
 
+// Optional files of several kinds in turn, with a limit on the size of each kind.
+pub fn kinds(count: Size, kind_count: Size, megabytes_each: Int) -> Problem {
+  parts = List.filled_by(count, at => Part {
+    name: "file {at + 1}",
+    content: Content("kind {(at + 1) % kind_count}").with_number("bytes", size(at + 1)),
+    need: :optional(u32(5 + (at + 1) % 17)),
+  })
+
+  limits = List.filled_by(kind_count, kind => {
+    Limit { ..megabytes(megabytes_each), name: "kind {kind}", when: [:kind(["kind {kind}"])] }
+  })
+
+  Problem { ..mail(parts, limits), conversions: [halve()] }
+}
+
 fn mail(parts: [Part], limits: [Limit]) -> Problem {
   Problem {
     item: Item { container: "mail", parts },

@@ -19,6 +19,7 @@ pub type Workload =
   | fonts
   | sampled
   | pictures
+  | kinds
 
 pub data Problem {
   item: Item,
@@ -42,6 +43,7 @@ pub fn Workload.problem(self, part_count: Size) -> Problem {
     :fonts => linked.fonts(part_count)
     :sampled => linked.sampled(part_count)
     :pictures => plain.pictures(part_count)
+    :kinds => plain.kinds(part_count, 6, part_count / 12)
   }
 }
 
