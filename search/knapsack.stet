@@ -187,13 +187,36 @@ fn Group.shares(self, row: Size) -> List<i128> { @choices.map(choice => choice.s
 fn Group.spread(self, row: Size) -> F64 { F64(largest(@shares(row)) - smallest(@shares(row))) }
 
 // Deciding the large things first rules out more states early, and leaves small ones to fill gaps.
-// Linked groups have to stay together, too.
+// But the groups that vie for a narrow row go together, and so do linked ones.
 fn in_order(take groups: List<Group>, row_count: Size, links: Links) -> List<Group> {
   totals = List.filled_by(row_count, row => max(1.0, groups.sum(group => group.spread(row))))
-  groups.sort_by(group => -group.bulk(totals))
+  narrow = narrow_rows(groups, row_count)
+  groups.sort_by(group => (group.turn(narrow), -group.bulk(totals)))
   tangle = tangle_for(groups, links)
   if tangle.is_empty() { return groups }
-  tangle.walk(groups.map(group => group.bulk(totals))).map(at => groups[at])
+
+  turns = groups.map(group => group.turn(narrow))
+  tangle.walk(turns, groups.map(group => group.bulk(totals))).map(at => groups[at])
+}
+
+// Returns the rows that at most half of the groups vie for, from narrowest to widest. Once all of a
+// row's groups are decided, states no longer differ by it. If such rows were all open at once, as
+// with a limit for each kind of part, their states would multiply.
+fn narrow_rows(groups: [Group], row_count: Size) -> List<Size> {
+  counts = List.filled_by(row_count, row => groups.count(group => group.vies_for(row)))
+  most = groups.count(group => group.choices.size > 1) / 2
+  List
+    .filled_by(row_count, row => Size(row))
+    .filter(row => counts[row] <= most)
+    .sorted_by(row => counts[row])
+}
+
+fn Group.vies_for(self, row: Size) -> Bool {
+  @choices.any(choice => choice.shares[row] != @choices[0].shares[row])
+}
+
+fn Group.turn(self, narrow: [Size]) -> Size {
+  narrow.find_where(row => @vies_for(row)) else narrow.size
 }
 
 fn Group.bulk(self, totals: [F64]) -> F64 {

@@ -49,8 +49,9 @@ pub fn Tangle.of(links: Links, part_count: Size) -> Tangle {
 pub fn Tangle.is_empty(self) -> Bool { @knots.is_empty() }
 
 // Returns the parts in an order that leaves few links open at a time. Each cluster of linked parts
-// is kept together, and the heaviest goes first.
-pub fn Tangle.walk(self, weights: [F64]) -> List<Size> {
+// is kept together, and goes at the earliest of its parts' turns. Within a turn, the heaviest is
+// first.
+pub fn Tangle.walk(self, turns: [Size], weights: [F64]) -> List<Size> {
   // The quotas are nodes too, after the parts.
   count = @knots.size
   neighbors = @knots.map(knot => {
@@ -75,7 +76,10 @@ pub fn Tangle.walk(self, weights: [F64]) -> List<Size> {
     clusters.push(cluster)
   }
 
-  clusters.sort_by(cluster => -cluster.sum(part => weights[part]))
+  clusters.retain(cluster => not cluster.is_empty())
+  clusters.sort_by(
+    cluster => (cluster.map(part => turns[part]).min() else 0, -cluster.sum(part => weights[part]))
+  )
   clusters.join([])
 }
 
