@@ -2,6 +2,9 @@
 // several capacities at once. This is the multiple-choice, multidimensional knapsack problem. The
 // picks also have to honor some links, whose parts are the groups here.
 
+part blocks
+
+import graph { UnionFind }
 import ./budget { Budget, list_work }
 import ./links { Links, Side, loops_of }
 import ./prices { Prices }
@@ -17,8 +20,8 @@ pub data Choice { cost: i128, shares: List<i128>, side: Side = :carried }
 pub data Solution { cost: i128, picks: List<Size> }
 
 // If a sweep was exhaustive, there's no solution below its own, or below its ceiling if it has
-// none.
-pub data Sweep { solution: Solution?, is_exhaustive: Bool }
+// none, and that's its `floor`. There's none below the floor in any case.
+pub data Sweep { solution: Solution?, floor: i128, is_exhaustive: Bool }
 
 // Two runs of `size` capacities that can trade places, as those of two identical zips can. Whatever
 // choice a group has for one run, it has for the other at the same cost.
@@ -30,12 +33,14 @@ type Range { least_cost: i128, least_shares: List<i128>, most_shares: List<i128>
 // The choices of one of the caller's groups that are worth trying, and where each of them was.
 type Group { position: Size, choices: List<Choice>, choice_positions: List<Size> }
 
-// `remaining[i]` covers the groups from i on. The tangle numbers them in the same order.
+// `remaining[i]` covers the groups from i on. The tangle numbers them in the same order, and the
+// links by their positions.
 pub type Knapsack {
   groups: List<Group>,
   capacities: List<i128>,
   remaining: List<Range>,
   twins: List<Twins>,
+  links: Links,
   tangle: Tangle,
 }
 
@@ -93,13 +98,28 @@ pub fn Knapsack.of(
     )
   })
 
-  ordered = in_order(trimmed, binding.size, open)
+  Knapsack.arranged(
+    trimmed,
+    binding.map(row => capacities[row]),
+    twins.map(pair => pair.among(binding)),
+    open,
+  )
+}
+
+fn Knapsack.arranged(
+  take groups: List<Group>,
+  capacities: [i128],
+  twins: [Twins],
+  links: Links,
+) -> Knapsack {
+  ordered = in_order(groups, capacities.size, links)
   Knapsack {
-    tangle: tangle_for(ordered, open),
-    remaining: remaining_ranges(ordered, binding.size),
+    tangle: tangle_for(ordered, links),
+    remaining: remaining_ranges(ordered, capacities.size),
     groups: ordered,
-    capacities: binding.map(row => capacities[row]),
-    twins: twins.map(pair => pair.among(binding)),
+    capacities,
+    twins,
+    links,
   }
 }
 
@@ -251,13 +271,14 @@ pub fn Knapsack.sweep(self, width: Size, ceiling: i128, edit budget: Budget) -> 
   // can be far less work to show that none would be better even if there were no links.
   unlinked = Knapsack { ..self, tangle: Tangle {} }
   check = unlinked.sweep_once(width, sweep.solution?.cost else ceiling, edit budget)
-  Sweep { ..sweep, is_exhaustive: check.is_exhaustive and check.solution is none }
+  if not check.is_exhaustive or check.solution is not none { return sweep }
+  Sweep { ..check, solution: sweep.solution }
 }
 
 fn Knapsack.sweep_once(self, width: Size, ceiling: i128, edit budget: Budget) -> Sweep {
   all = @remaining[0]
   if all.least_cost >= ceiling or not is_within(all.least_shares, @capacities) {
-    return Sweep { solution: none, is_exhaustive: true }
+    return Sweep { solution: none, floor: ceiling, is_exhaustive: true }
   }
 
   // Once the bound passes what the dearest choices cost, it has shown that nothing fits.
@@ -304,7 +325,16 @@ fn Knapsack.sweep_once(self, width: Size, ceiling: i128, edit budget: Budget) ->
   best = states.find_min_by(state => state.cost)
   solution =
     best.map(last => Solution { cost: states[last].cost, picks: @trace_back(layers, last) })
-  Sweep { solution, is_exhaustive }
+  if is_exhaustive {
+    return Sweep { solution, floor: solution?.cost else ceiling, is_exhaustive }
+  }
+
+  bound = prices.bound(prices.rests(@tangle, 0, Debts {}), 0, @capacities)
+  Sweep {
+    solution,
+    floor: min(ceiling, max(all.least_cost, bound.ceil().to_int() else 0)),
+    is_exhaustive,
+  }
 }
 
 // Works out the debts that can follow from those of these states, once one more group is decided.

@@ -175,11 +175,12 @@ test "the twins that a menu declares really can trade places" {
   }
 
   var budget = plenty
-  knapsacks = menus_for(job, 0, Weights { loss: 1 }, edit budget).map(menu => menu.knapsack)
+  knapsacks = menus_for(job, 0, Weights { loss: 1 }, edit budget)
+    .flat_map(menu => menu.blocks.blocks.map(block => block.knapsack))
   expect knapsacks.sum(knapsack => knapsack.twins.size) == 2
   for knapsack in knapsacks {
-    choices = knapsack.groups[0].choices
     for pair in knapsack.twins {
+      choices = knapsack.groups[0].choices
       for choice in choices {
         var traded = copy choice
         for row in 0..pair.size { traded.shares.swap(pair.first + row, pair.second + row) }
@@ -255,4 +256,53 @@ test "it agrees with trying every combination when there are links, in any units
   }
 
   expect solved > 500
+}
+
+// Sweeps more and more widely, as a search does. Returns the solution, and the number of blocks.
+fn solve_in_blocks(groups: [List<Choice>], capacities: [i128], links: Links) -> (Solution?, Size) {
+  var budget = plenty, best: Solution? = none, width = 1
+  whole = Knapsack.of(groups, capacities, edit budget, [], links) else return (none, 0)
+  var blocks = Blocks.of(whole, edit budget)
+  loop {
+    sweep = blocks.sweep(width, best?.cost else no_ceiling, edit budget)
+    best = sweep.solution else best
+    if sweep.is_exhaustive { return (best, blocks.blocks.size) }
+    width *= 4
+  }
+}
+
+// Each group vies for one of three rows, and often for a fourth that they share.
+test "blocks agree with trying every combination, whether or not anything ties them together" {
+  var split = 0
+  for seed in 0..1500 {
+    var rng = random.new(u64(seed))
+    capacities = List.filled_by(3, _ => i128(rng.below(14))) + [i128(rng.below(40))]
+    groups = List.filled_by(4 + rng.below(5), at => {
+      fixed = i128(rng.below(8) / 6)
+      sides: List<Side> = [:carried, :carried, :dropped]
+      sides.filter(_ => rng.below(8) > 0).map(side => {
+        var shares: List<i128> = [fixed, 0, 0, 0]
+        shares[at % 3] = if side is :dropped { 0 } else { rng.below(10) - 1 }
+        shares[3] = shares[at % 3] + rng.below(8) / 7
+        Choice { cost: rng.below(12), shares, side }
+      })
+    })
+
+    links = if seed % 2 == 0 {
+      Links {}
+    } else {
+      random_links(edit rng, 1 + rng.below(groups.size))
+    }
+
+    (solution, block_count) = solve_in_blocks(groups, capacities, links)
+    expect solution?.cost == least_linked_cost(groups, capacities, links)
+    found = solution else continue
+    picked = List.filled_by(groups.size, at => groups[at][found.picks[at]])
+    expect honors(picked.map(choice => choice.side), links)
+    expect picked.sum(choice => choice.cost) == found.cost
+    for row, capacity in capacities { expect picked.sum(choice => choice.shares[row]) <= capacity }
+    if block_count > 1 { split += 1 }
+  }
+
+  expect split > 50
 }

@@ -3,13 +3,13 @@
 import ./budget { Budget, list_work }
 import ./drafts { Assignment, Draft, Job }
 import ./entries { Entry, Slot, lone_entries, slots_for }
-import ./knapsack { Choice, Knapsack, Twins }
+import ./knapsack { Blocks, Choice, Knapsack, Twins }
 import ./links { Side }
 import ./weights { Weights }
 
 // The problem for one container and one set of merges. The knapsack's groups are the parts, and
 // `assignments` says what each of its choices stands for.
-pub data Menu { container: Size, assignments: List<List<Assignment>>, knapsack: Knapsack }
+pub data Menu { container: Size, assignments: List<List<Assignment>>, blocks: Blocks }
 
 // A merge's position, and the position of one of its slots.
 type Use { merge: Size, slot: Size }
@@ -109,7 +109,7 @@ fn Menu.of(
 
   knapsack =
     try Knapsack.of(groups, capacities, edit budget, twins(job, slots, limits.size), job.links)
-  Menu { container, assignments, knapsack }
+  Menu { container, assignments, blocks: Blocks.of(knapsack, edit budget) }
 }
 
 // The slots have their capacities one after another, from `first_row` on.

@@ -61,17 +61,20 @@ fn improve(
   while not open.is_empty() and width <= widest {
     invariant every menu in open { menu.keeps_required(job) }
 
-    open.retain(menu => {
+    var unsettled = List<Menu>()
+    for swept in take open {
+      var menu = swept
       container_cost = weights.container_cost(job, menu.container)
-      sweep = menu.knapsack.sweep(width, ceiling - container_cost, edit budget)
+      sweep = menu.blocks.sweep(width, ceiling - container_cost, edit budget)
       if sweep.solution is some(solution) {
         best = menu.draft(solution.picks)
         ceiling = container_cost + solution.cost
       }
 
-      not sweep.is_exhaustive
-    })
+      if not sweep.is_exhaustive { unsettled.push(menu) }
+    }
 
+    open = unsettled
     width *= 4
   }
 }
