@@ -62,6 +62,25 @@ pub fn kinds(count: Size, kind_count: Size, megabytes_each: Int) -> Problem {
   Problem { ..mail(parts, limits), conversions: [halve()] }
 }
 
+// A program that nothing can be done with, and images that can each be shrunk in thousands of ways.
+pub fn program(image_count: Size) -> Problem {
+  program = Part { name: "program", content: Content("program").with_number("bytes", 1_000_000) }
+  images = List.filled_by(image_count, at => Part {
+    name: "image {at + 1}",
+    content: Content("image").with_number("bytes", size(at + 1)),
+  })
+
+  conversions = List.filled_by(13, at => Conversion {
+    name: "shrink {at + 1}",
+    when: [:kind(["image"])],
+    changes: [:scale("bytes", 50 + 3 * (at + 1), 101)],
+    loss: u32(at + 1),
+  })
+
+  images_only = Limit { name: "images only", rule: :each([:kind(["image"])]) }
+  Problem { ..mail([program] + images, [images_only, megabytes(25)]), conversions }
+}
+
 fn mail(parts: [Part], limits: [Limit]) -> Problem {
   Problem {
     item: Item { container: "mail", parts },

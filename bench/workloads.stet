@@ -20,6 +20,7 @@ pub type Workload =
   | sampled
   | pictures
   | kinds
+  | program
 
 pub data Problem {
   item: Item,
@@ -44,6 +45,7 @@ pub fn Workload.problem(self, part_count: Size) -> Problem {
     :sampled => linked.sampled(part_count)
     :pictures => plain.pictures(part_count)
     :kinds => plain.kinds(part_count, 6, part_count / 12)
+    :program => plain.program(part_count)
   }
 }
 

@@ -2,7 +2,10 @@
 
 import random
 import refit { Container, Content, Item, Limit, Merge, Options, Part }
-import ./helpers { at_most, mail, mailbox, of_kind, optional, ran_out, required, total_bytes }
+import ../bench/plain
+import ./helpers {
+  at_most, little_work, mail, mailbox, of_kind, optional, ran_out, required, total_bytes,
+}
 
 fn small(name: Str, kind: Str) -> Part { required(name, Content(kind).with_number("bytes", 1000)) }
 
@@ -61,6 +64,15 @@ test "a failure that ran out of work says so, and still has the clips and their 
   }
 
   expect endings.keys() == ["too much work", "incomplete", "complete"]
+}
+
+test "a program is named, though the hundred images beside it have thirteen conversions" {
+  _ = plain.program(100).plan(little_work) catch e {
+    expect "{e}" == `can't carry "program" (mail: images only)`
+    return
+  }
+
+  expect false
 }
 
 test "a part isn't blamed if just one of many others could have helped it" {
