@@ -24,6 +24,8 @@ None.
     that's offered when the work runs out.
 12. Giving a notice changes no decision, and no plan's loss.
 13. A plan that drops nothing has no notice.
+14. A required part that every container refuses outright, and that no conversion or merge applies
+    to, is named, however much work the other parts would take. Only a bad name comes before that.
 
 ## Other rules
 - A required part that's merged into another is still carried. A caller who doesn't want that leaves

@@ -1,6 +1,8 @@
 // What a user would count on, tried on items that are too large for the slow model.
 
-import refit { Condition, Content, Item, Limit, Part, PartName, Plan }
+import refit {
+  Change, Condition, Content, Conversion, Item, Limit, Merge, Part, PartName, Plan, Rule,
+}
 import ./helpers { ran_out, summary }
 import ./slow_model { Fate, World }
 import ./worlds { Numbers, conversions_of, gated_world, linked_world, planned, random_world }
@@ -147,20 +149,35 @@ test "merges that are listed too often change nothing" (seed: u64, numbers: Numb
   expect plan_for(often)?.loss == plan_for(twice)?.loss
 }
 
-test "a part that nothing takes is blamed by itself, however little work is left" (seed: u64) {
+// Makes a problem with a required part that the limit keeps out of every container, and that no
+// merge takes. Returns that part too.
+fn locked_world(seed: u64, rule: Rule) -> (World, PartName) {
   var world = random_world(seed, most_parts: 6)
-  unlocked = Condition.lacks("lock")
   for edit container in world.containers {
-    container.limits.push(Limit { name: "no locks", rule: :each([unlocked]) })
+    container.limits.push(Limit { name: "no locks", when: [:has("lock")], rule })
   }
 
   for edit merge in world.merges {
-    merge.host.push(unlocked)
-    merge.guests.push(unlocked)
+    merge.host.push(:lacks("lock"))
+    merge.guests.push(:lacks("lock"))
   }
 
-  locked = PartName { name: "locked", position: world.item.parts.size }
-  world.item.parts.push(Part { name: locked.name, content: Content("text").with_number("lock", 1) })
+  locked = PartName { name: "locked", position: Size(seed % u64(world.item.parts.size + 1)) }
+  content = Content("text").with_number("lock", 1)
+  world.item.parts.insert(locked.position, Part { name: locked.name, content })
+  (world, locked)
+}
+
+fn is_blamed(part: PartName, world: World, most_work: Size) -> Bool {
+  _ = planned(world, most_work) catch e {
+    return e is :cannot_carry(conflicts) and conflicts.any(conflict => conflict.parts == [part])
+  }
+
+  false
+}
+
+test "a part that nothing takes is blamed by itself, however little work is left" (seed: u64) {
+  (world, locked) = locked_world(seed, :each([:lacks("lock")]))
   for doublings in 0..14 {
     _ = planned(world, most_work: 500 << doublings) catch e {
       if e is :too_much_work(_) { continue }
@@ -170,4 +187,26 @@ test "a part that nothing takes is blamed by itself, however little work is left
 
     expect false
   }
+}
+
+test "a part that nothing takes or converts is named, whatever work the others would take" (
+  seed: u64,
+) {
+  rule: Rule = each(:each([:lacks("lock")]), :at_most_parts(0), :total_at_most("lock", 0))
+  (base, locked) = locked_world(seed, rule)
+  var world = base
+
+  // No work would be enough for forty conversions that combine freely, or for forty merges.
+  for n in 0..each(0, 40) {
+    shrink = Change.scale("bytes", 50 + n, 101)
+    world.conversions.push(Conversion { name: "shrink", changes: [shrink], loss: 1 })
+  }
+
+  unlocked = [Condition.lacks("lock")]
+  for n in 0..each(0, 40) {
+    world.merges.push(Merge { name: "zip", host: unlocked, guests: unlocked, loss: u32(n) })
+  }
+
+  for edit conversion in world.conversions { conversion.when.extend(unlocked) }
+  for most_work in [0, 1000, 30_000, 1_000_000] { expect is_blamed(locked, world, Size(most_work)) }
 }
