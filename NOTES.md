@@ -82,6 +82,10 @@ None.
   way. Limits are named in the container's order.
 - Work goes to naming parts and groups, then to the parts that they need, and then to limits.
 - If the work runs out after it's known that there's no plan, the failure says that it's incomplete.
-  It still names every required part that no merge takes, and that every container refuses outright,
-  by a rule for each part. So it does every group that has too few members besides such parts. A
-  conflict lists no needed parts unless it's known that it could be carried without needs.
+  It still names every required part that no merge takes and that every container refuses outright,
+  in any form, if there was work to find its forms. So it does every group that has too few members
+  besides such parts. A conflict lists no needed parts unless it's known that it could be carried
+  without needs.
+- A container refuses a part outright if the part breaks a rule for each part, falls under a limit of
+  no parts, or doesn't state its share of a total. It also does if the part is over a total by
+  itself, and no part can have a negative share of that.

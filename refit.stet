@@ -3,6 +3,7 @@
 pub module
 
 import ./explain/conflicts
+import ./explain/inquiry
 import ./explain/reasons
 import ./model/content
 import ./model/conversions
@@ -13,7 +14,7 @@ import ./model/items
 import ./model/limits
 import ./model/merges
 import ./model/plans
-import ./search/budget { Budget }
+import ./search/budget { Budget, OutOfWork }
 import ./search/drafts { Draft, Job }
 import ./search/links { check_names }
 import ./search/search
@@ -141,8 +142,12 @@ fn plan_parts(
   var budget = Budget { left: most_work }
   var survey = Survey.of(item, containers, conversions, merges, most_conversions)
   loop {
-    survey.extend(edit budget) catch _ { fail too_much_work(most_work, none) }
+    var has_work = true
+    survey.extend(edit budget) catch OutOfWork(_) { has_work = false }
     job = survey.job()
+    if inquiry.has_refused_demand(job) { fail name_refused(job, survey, edit budget) }
+    if not has_work { fail too_much_work(most_work, none) }
+
     match search.best_draft(job, edit budget) {
       :best(draft) => return checked_plan(job, draft)
       :impossible => if job.unlisted.is_empty() { fail conflicts.diagnose(job, edit budget) }
@@ -150,6 +155,17 @@ fn plan_parts(
         fail too_much_work(most_work, best.map(draft => checked_plan(job, draft)))
       }
     }
+  }
+}
+
+// A part or a group is known to be at fault. More routes are only listed if it takes those to tell
+// whether others are too.
+fn name_refused(take job: Job, take survey: Survey, edit budget: Budget) -> Failure {
+  loop {
+    failure = conflicts.diagnose(job, edit budget)
+    if job.unlisted.is_empty() or not failure.is_incomplete() { return failure }
+    survey.extend(edit budget) catch OutOfWork(_) { return failure }
+    job = survey.job()
   }
 }
 

@@ -121,7 +121,8 @@ pub fn Inquiry.needs_at_fault(self, demands: [Demand], edit budget: Budget) -> L
 }
 
 // The needs that hold are those in `links`. It takes no work to see that a part fits alone, or that
-// nothing takes it, or enough of a group.
+// nothing takes it, or enough of a group. But a search that finds nothing shows nothing while some
+// routes are unlisted, so that counts as running out of work.
 fn Inquiry.can_carry_with(
   self,
   links: Links,
@@ -145,8 +146,24 @@ fn Inquiry.can_carry_with(
     if count * helper_factor > @helpers.size { count = @helpers.size }
     trial = reduced(@job, links, containers, demands, @helpers[..count], edit budget)
     if search.has_draft(trial, edit budget) { return true }
-    if count == @helpers.size { return false }
+    if count == @helpers.size { break }
   }
+
+  if not @job.unlisted.is_empty() { fail OutOfWork {} }
+  false
+}
+
+// Whether it's plain, without a search, that a required part or a group can't be carried.
+pub fn has_refused_demand(job: Job) -> Bool {
+  for at, part in job.item.parts {
+    if part.need is :required and is_refused(job, job.containers, :part(at)) { return true }
+  }
+
+  for at in 0..job.item.groups.size {
+    if is_refused(job, job.containers, :group(at)) { return true }
+  }
+
+  false
 }
 
 fn fits_alone(job: Job, containers: [Container], part: Size) -> Bool {
@@ -168,7 +185,10 @@ fn is_refused(job: Job, containers: [Container], demand: Demand) -> Bool {
 
 // Whether no container or merge takes the part, whatever it's converted to.
 fn fits_nowhere(job: Job, containers: [Container], part: Size) -> Bool {
-  not job.routes[part].any(route => has_place(route.content, containers, job.merges))
+  not job.unlisted.has(part)
+    and not job.routes[part].any(
+      route => has_place(route.content, containers, job.merges, job.sizes)
+    )
 }
 
 // Returns a job with just these demands and helpers, and what they need. It's only fit for a

@@ -35,8 +35,8 @@ pub data Draft { container: Size, assignments: List<Assignment> }
 pub fn Job.route_count(self) -> Int { @routes.sum(routes => routes.size) }
 
 // Whether one of the containers or merges might take a part that has come to this.
-pub fn has_place(content: Content, containers: [Container], merges: [Merge]) -> Bool {
-  containers.any(container => container.admits(content))
+pub fn has_place(content: Content, containers: [Container], merges: [Merge], sizes: Sizes) -> Bool {
+  containers.any(container => not container.limits.any(limit => sizes.rules_out(limit, content)))
     or merges.any(merge => merge.takes(content) or merge.start(content) is not none)
 }
 
@@ -51,7 +51,8 @@ pub fn Job.unlisted_loss(self) -> Int? {
 
 // Returns a loss that the part has at least, whatever is done with the others.
 fn Job.least_part_loss(self, part: Size) -> Int {
-  placed = @routes[part].first_where(route => has_place(route.content, @containers, @merges))
+  placed =
+    @routes[part].first_where(route => has_place(route.content, @containers, @merges, @sizes))
   carrying = placed?.loss else @unlisted.get(part) else 0
   if @item.parts[part].need is :optional(loss) { min(loss, carrying) } else { carrying }
 }

@@ -53,8 +53,11 @@ pub type Finder {
   worth_repeating: Set<Size> = Set(),
 }
 
-pub fn Finder.new(start: Content) -> Finder {
-  Finder { routes: Frozen.of([Route { content: start }]) }
+// If no conversion applies to the part, it has all its routes without spending any work.
+pub fn Finder.new(start: Content, toolbox: Toolbox) -> Finder {
+  can_change =
+    toolbox.usable.any(position => toolbox.conversions[position].apply(start) is not none)
+  Finder { routes: Frozen.of([Route { content: start }]), extended: if can_change { 0 } else { 1 } }
 }
 
 // Every chain that loses less than this has a route that's as good. If it's none, they all do.
@@ -96,10 +99,11 @@ fn Finder.add_leads(edit self, toolbox: Toolbox, edit budget: Budget) fails OutO
   @extended += 1
 }
 
-// Tries the leads of the next rank. That's only removed at the end, so that the finder doesn't seem
-// to have every route if the work runs out.
+// Tries the leads of the next rank. They're only removed at the end, so that none is lost if the
+// work runs out.
 fn Finder.follow_leads(edit self, toolbox: Toolbox, edit budget: Budget) fails OutOfWork {
-  var leads = @leads.swap_remove(@ranks.peek() else panic("a route is missing")) else []
+  rank = @ranks.peek() else panic("a route is missing")
+  var leads = copy @leads[rank]
   leads.sort_with((a, b) => @routes[a.previous].conversions < @routes[b.previous].conversions)
   for lead in leads {
     (route, standing) = @unrivaled(lead, toolbox, edit budget) else continue
@@ -109,7 +113,7 @@ fn Finder.follow_leads(edit self, toolbox: Toolbox, edit budget: Budget) fails O
       // The whole circle is likely to be worth repeating. Routes that it helped to rule out may be
       // needed after all, so it starts again.
       worth_repeating = @worth_repeating.union(Set.of(earlier[at..]))
-      self = Finder { ..Finder(@routes[0].content), worth_repeating }
+      self = Finder { ..Finder(@routes[0].content, toolbox), worth_repeating }
       return
     }
 
@@ -117,6 +121,7 @@ fn Finder.follow_leads(edit self, toolbox: Toolbox, edit budget: Budget) fails O
     @routes.edit_value(routes => routes.push(route))
   }
 
+  @leads.swap_remove(rank)
   @ranks.pop((a, b) => a < b)
 }
 

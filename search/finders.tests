@@ -20,8 +20,9 @@ fn routes_within(start: Content, conversions: [Conversion], edit budget: Budget)
   usable = List.filled_by(conversions.size, at => Size(at))
   item = Item { container: "mail", parts: [Part { name: "part", content: start }] }
   sizes = Sizes.of(item, [], conversions, usable, [])
-  var finder = Finder(start)
-  finder.find(1_000_000, Toolbox { conversions, usable, sizes }, edit budget)
+  toolbox = Toolbox { conversions, usable, sizes }
+  var finder = Finder(start, toolbox)
+  finder.find(1_000_000, toolbox, edit budget)
   expect finder.unlisted_loss() is none
   finder.routes.value
 }

@@ -6,7 +6,7 @@ import ../model/items { Item }
 import ../model/limits { Container }
 import ../model/merges { Merge }
 import ./budget { Budget, OutOfWork }
-import ./drafts { Job }
+import ./drafts { Job, has_place }
 import ./finders { Finder, Toolbox }
 import ./links { Links }
 import ./relevance { helpful_conversions }
@@ -36,18 +36,26 @@ pub fn Survey.of(
 ) -> Survey {
   usable = helpful_conversions(item, containers, conversions, merges)
   sizes = Sizes.of(item, containers, conversions, usable, merges)
-  Survey {
-    item,
-    containers,
-    merges,
-    toolbox: Toolbox { conversions, usable, longest, sizes },
-    finders: item.parts.map(part => Finder(part.content)),
-  }
+  toolbox = Toolbox { conversions, usable, longest, sizes }
+  finders = item.parts.map(part => Finder(part.content, toolbox))
+  Survey { item, containers, merges, toolbox, finders }
 }
 
 pub fn Survey.extend(edit self, edit budget: Budget) fails OutOfWork {
   for edit finder in @finders { finder.find(@count, @toolbox, edit budget) }
   @count *= growth
+
+  // There's no plan until each required part has a place. If one never will, this finds that out
+  // without listing as many routes for all the others.
+  for part, edit finder in @finders {
+    while @item.parts[part].need is :required
+        and finder.unlisted_loss() is not none
+        and not finder.routes.any(
+          route => has_place(route.content, @containers, @merges, @toolbox.sizes)
+        ) {
+      finder.find(2 * finder.routes.size, @toolbox, edit budget)
+    }
+  }
 }
 
 // Returns the job with the routes that are listed so far.

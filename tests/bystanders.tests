@@ -75,6 +75,18 @@ test "a program is named, though the hundred images beside it have thirteen conv
   expect false
 }
 
+test "so is a group whose only member is that program" {
+  var problem = plain.program(100)
+  problem.item.parts[0].need = :optional(1)
+  problem.item.groups = [refit.Group { name: "setup", members: ["program"] }]
+  _ = problem.plan(little_work) catch e {
+    expect "{e}" == `can't carry enough of "setup" (mail: images only)`
+    return
+  }
+
+  expect false
+}
+
 test "a part isn't blamed if just one of many others could have helped it" {
   var clips =
     List.filled(1000, optional("clip", Content("video").with_number("bytes", 30_000_000), 1))

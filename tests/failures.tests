@@ -1,5 +1,6 @@
 import refit {
-  Conflict, Container, Content, Conversion, Item, Limit, Need, Obstacle, Options, Part, PartName,
+  Conflict, Container, Content, Conversion, Item, Limit, Merge, Need, Obstacle, Options, Part,
+  PartName,
 }
 import ./helpers {
   audio, codecs, file, mail, mailbox, mkv, of_kind, optional, ran_out, required, total_bytes, video,
@@ -125,10 +126,12 @@ test "an item with no required parts is told why it can't supply what a containe
     == "no container accepts the item (mms: a video, h264)"
 }
 
+// It takes a search to see that the merge, which has no host, doesn't help.
 test "the work goes to naming parts before it goes to naming limits" {
+  embed = Merge { name: "embed", host: of_kind("pdf"), guests: of_kind("video"), loss: 1 }
   item = Item { container: "mms", parts: List.filled(20, clip(5 * megabyte).parts[0]) }
   for most_work in 0..1_000_000 by 1000 {
-    _ = refit.plan(item, [mms()], [to_h264], options: Options { most_work }) catch e {
+    _ = refit.plan(item, [mms()], [to_h264], [embed], Options { most_work }) catch e {
       :cannot_carry(conflicts) = e else continue
       if conflicts.size < 20 { continue }
 

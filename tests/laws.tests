@@ -178,10 +178,17 @@ fn is_blamed(part: PartName, world: World, most_work: Size) -> Bool {
 
 test "a part that nothing takes is blamed by itself, however little work is left" (seed: u64) {
   (world, locked) = locked_world(seed, :each([:lacks("lock")]))
+  var sole = copy world
+  for at, edit part in sole.item.parts {
+    if at != locked.position { part.need = :optional(0) }
+  }
+
   for doublings in 0..14 {
-    _ = planned(world, most_work: 500 << doublings) catch e {
+    // With too little work to see what it can be converted to, another part may be named instead.
+    most_work = Size(500 << doublings)
+    _ = planned(sole, most_work) catch e {
       if e is :too_much_work(_) { continue }
-      expect e is :cannot_carry(conflicts) and conflicts.any(conflict => conflict.parts == [locked])
+      expect is_blamed(locked, sole, most_work) and is_blamed(locked, world, most_work)
       continue
     }
 
