@@ -1,6 +1,6 @@
 // Made-up mails that have a plain answer, and a great many ways to get a worse one.
 
-import refit { Container, Content, Conversion, Item, Limit, Part }
+import refit { Container, Content, Conversion, Item, Limit, Merge, Part }
 import ./workloads { Problem }
 
 // Each format has a weight, which its files' sizes are in proportion to.
@@ -79,6 +79,22 @@ pub fn program(image_count: Size) -> Problem {
 
   images_only = Limit { name: "images only", rule: :each([:kind(["image"])]) }
   Problem { ..mail([program] + images, [images_only, megabytes(25)]), conversions }
+}
+
+// Videos and as many subtitles, each of which has to be burned into one of them.
+pub fn subtitled(count: Size) -> Problem {
+  videos = List.filled(count, Part { name: "video", content: Content("video") })
+  subtitles = List.filled(count, Part { name: "subtitles", content: Content("subtitles") })
+  limit = Limit { name: "no subtitles", when: [:kind(["subtitles"])], rule: :at_most_parts(0) }
+  burn_in = Merge {
+    name: "burn in",
+    host: [:kind(["video"])],
+    guests: [:kind(["subtitles"])],
+    most_guests: 1,
+    loss: 1,
+  }
+
+  Problem { ..mail(videos + subtitles, [limit]), merges: List.filled(count, burn_in) }
 }
 
 fn mail(parts: [Part], limits: [Limit]) -> Problem {

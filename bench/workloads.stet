@@ -21,6 +21,7 @@ pub type Workload =
   | pictures
   | kinds
   | program
+  | subtitled
 
 pub data Problem {
   item: Item,
@@ -46,6 +47,7 @@ pub fn Workload.problem(self, part_count: Size) -> Problem {
     :pictures => plain.pictures(part_count)
     :kinds => plain.kinds(part_count, 6, part_count / 12)
     :program => plain.program(part_count)
+    :subtitled => plain.subtitled(part_count)
   }
 }
 
