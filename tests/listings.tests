@@ -1,7 +1,11 @@
 // A caller lists one merge many times, so that it may be used that often.
 
+import random
+import refit { Limit, Loss, Merge }
 import ../bench/plain
-import ./helpers { little_work, summary }
+import ./helpers { little_work, summary, total_bytes }
+import ./slow_model { World }
+import ./worlds { Numbers, linked_world, planned }
 
 test "each of many videos has subtitles burned in" {
   count = Size(each(45, 100))
@@ -20,4 +24,83 @@ test "subtitles are dropped once the merge has been used as often as it's listed
   lines = summary(plan)[45..]
   expect lines[..40].all(line => line.starts_with("burn in (no subtitles)"))
   expect lines[40..] == List.filled(5, Text("drop (no subtitles)")) and plan.loss == 50
+}
+
+// Tries every number of uses and of guests. The subtitles that are dearest to drop are carried.
+fn least_loss(merge: Merge, most_uses: Size, drop_losses: [Loss], most_kept: Size) -> Int? {
+  var losses = List<Int>()
+  for uses in 0..=most_uses {
+    for guests in uses..=min(drop_losses.size, uses * (merge.most_guests else drop_losses.size)) {
+      dropped = drop_losses.sorted()[..max(0, drop_losses.size - guests - most_kept)]
+      losses.push(
+        uses * merge.loss + guests * merge.loss_per_guest + dropped.sum(loss => Int(loss))
+      )
+    }
+  }
+
+  losses.min()
+}
+
+test "a merge that's listed any number of times takes little work, if any pairing will do" {
+  var rng = random.new(u64(each(0..40)))
+  count = 20 + rng.below(60)
+  var problem = plain.subtitled(count), drop_losses = List<Loss>()
+  for edit part in problem.item.parts {
+    part.content = part.content.with_number("bytes", rng.below(1000))
+    if part.name == "video" { continue }
+    loss = u32(rng.below(12))
+    drop_losses.push(loss)
+    part.need = :optional(loss)
+  }
+
+  rng.shuffle(edit problem.item.parts)
+  merge = Merge {
+    ..problem.merges[0],
+    adds: if rng.below(2) == 0 { ["bytes"] } else { [] },
+    most_guests: if rng.below(6) == 0 { none } else { 1 + rng.below(3) },
+    loss: u32(1 + rng.below(6)),
+    loss_per_guest: u32(rng.below(3)),
+  }
+
+  problem.merges = List.filled(2 + rng.below(2 * count), merge)
+  most_kept = rng.below(2) * rng.below(10)
+  edit limits = problem.containers[0].limits
+  limits[0].rule = :at_most_parts(most_kept)
+
+  // These leave room for any merge.
+  limits.push(total_bytes(2000 * count))
+  limits.push(Limit {
+    name: "part size",
+    rule: :each([:at_most("bytes", 1000 * (1 + (merge.most_guests else count)))]),
+  })
+
+  expect problem.plan(little_work).loss
+    == least_loss(merge, min(count, problem.merges.size), drop_losses, most_kept)
+}
+
+fn loss_of(world: World) -> Int? {
+  some(planned(world).loss) catch e {
+    expect e is not :too_much_work(_)
+    none
+  }
+}
+
+test "listings lose what they would if each differed from the others in some idle way" {
+  set_time_limit(120s)
+  numbers = each(Numbers.all)
+  var reused = 0
+  for seed in 0..400 {
+    var world = linked_world(u64(seed), part_count: 6, numbers)
+    merge = world.merges.first() else continue
+    world.merges = List.filled(2 + seed % 2, Merge { ..merge, most_guests: 1 + seed / 2 % 2 })
+
+    var unlike = copy world
+    for at, edit listed in unlike.merges { listed.host.push(:lacks("tag {at}")) }
+    expect loss_of(world) == loss_of(unlike)
+
+    plan = planned(world) catch _ { continue }
+    if plan.outputs.count(output => output.sources.size > 1) > 1 { reused += 1 }
+  }
+
+  expect reused >= 5
 }
