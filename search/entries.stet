@@ -7,6 +7,9 @@ import ./budget { Budget, content_work, list_work }
 import ./drafts { Assignment, Job }
 import ./shapes { Shape, example, shapes_for }
 
+// A slot's first capacities count its hosts and its guests, and the rest are for its bands.
+const counting_rows = 4
+
 // `shares` has one for each limit, and `slot_shares` one for each capacity of the entry's slot.
 pub data Entry { assignment: Assignment, shares: List<i128>, slot_shares: List<i128> = [] }
 
@@ -14,7 +17,7 @@ pub data Entry { assignment: Assignment, shares: List<i128>, slot_shares: List<i
 // number of guests, and sums that stay in their bands. `entries` has a list for each part.
 // `reserved` is what it takes of each limit whichever part is the host, and isn't in their shares.
 pub type Slot {
-  merge: Size,
+  pub readonly merge: Size,
   shape: Shape,
   pub readonly reserved: List<i128> = [],
   pub readonly capacities: List<i128>,
@@ -27,6 +30,36 @@ pub type Slot {
 // Whether the slots offer the same, so that their parts could trade places.
 pub fn Slot.is_twin_of(self, other: Slot, job: Job) -> Bool {
   @shape == other.shape and job.merges[@merge].is_like(job.merges[other.merge])
+}
+
+// Whether the sums stay in their bands whichever host and guests the slot gets.
+pub fn Slot.takes_any_parts(self) -> Bool {
+  most_guests = Size(@capacities[2])
+  for row in counting_rows..@capacities.size {
+    var hosts = List<i128>(), guests = List<i128>()
+    for entries in @entries {
+      var most: i128 = 0
+      for entry in entries {
+        share = entry.slot_shares[row]
+        if entry.assignment.role is :host(_) { hosts.push(share) } else { most = max(most, share) }
+      }
+
+      guests.push(most)
+    }
+
+    host = hosts.max() else panic("a slot is made for a host")
+    if host + guests.sorted().last_items(most_guests).sum() > @capacities[row] { return false }
+  }
+
+  true
+}
+
+// Leaves out the capacities for the bands, which are only right for one use.
+pub fn Slot.forget_bands(edit self) {
+  @capacities.truncate(counting_rows)
+  for edit entries in @entries {
+    for edit entry in entries { entry.slot_shares.truncate(counting_rows) }
+  }
 }
 
 // Returns the entries in which a part isn't merged.

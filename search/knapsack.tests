@@ -176,7 +176,7 @@ test "the twins that a menu declares really can trade places" {
 
   var budget = plenty
   knapsacks = menus_for(job, 0, Weights { loss: 1 }, edit budget)
-    .flat_map(menu => menu.blocks.blocks.map(block => block.knapsack))
+    .flat_map(menu => menu.branches.open[0].blocks.blocks.map(block => block.knapsack))
   expect knapsacks.sum(knapsack => knapsack.twins.size) == 2
   for knapsack in knapsacks {
     for pair in knapsack.twins {

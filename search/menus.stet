@@ -1,15 +1,26 @@
 // Turns the choice of treatments for one container into knapsack problems.
 
+import ../model/limits { Container }
+import ./branches { Branches, Problem, group_work }
 import ./budget { Budget, list_work }
 import ./drafts { Assignment, Draft, Job }
 import ./entries { Entry, Slot, lone_entries, slots_for }
-import ./knapsack { Blocks, Choice, Knapsack, Twins }
+import ./knapsack { Choice, Twins }
 import ./links { Side }
+import ./pools { Pool, dealt, listings_of }
 import ./weights { Weights }
 
 // The problem for one container and one set of merges. The knapsack's groups are the parts, and
-// `assignments` says what each of its choices stands for.
-pub data Menu { container: Size, assignments: List<List<Assignment>>, blocks: Blocks }
+// `assignments` says what each of their choices stands for. It has a dial for each pool.
+pub data Menu {
+  container: Size,
+  assignments: List<List<Assignment>>,
+  pools: List<Pool>,
+  branches: Branches,
+}
+
+// The slots of one of the job's merges, and the position of the last before it that's alike.
+type Offer { slots: List<Slot> = [], earlier: Size? = none, pool: Pool? = none }
 
 // A merge's position, and the position of one of its slots.
 type Use { merge: Size, slot: Size }
@@ -25,34 +36,60 @@ pub fn menus_for(job: Job, container: Size, weights: Weights, edit budget: Budge
     lone_entries(job, job.containers[container], part)
   })
 
-  slots = List.filled_by(job.merges.size, merge => {
-    slots_for(job, job.containers[container], merge, edit budget)
-  })
-
-  combinations(job, slots, edit budget).filter_map(uses => {
-    picked = uses.map(use => slots[use.merge][use.slot])
-    Menu.of(job, container, weights, lone, picked, edit budget)
+  offers = offers_for(job, job.containers[container], edit budget)
+  combinations(job, offers, edit budget).filter_map(uses => {
+    picked = uses.map(use => offers[use.merge].slots[use.slot])
+    pools = uses.filter_map(use => offers[use.merge].pool)
+    Menu.of(job, container, weights, lone, picked, pools, edit budget)
   })
 }
 
+// Returns an offer for each merge. If it's pooled, it takes just one listing to offer each slot, so
+// its later ones have none.
+fn offers_for(job: Job, container: Container, edit budget: Budget) -> List<Offer> {
+  var offers = List.filled(job.merges.size, Offer {})
+  for listings in listings_of(job.merges) {
+    for at, merge in listings {
+      var offer = Offer {
+        slots: slots_for(job, container, merge, edit budget),
+        earlier: listings.get(at - 1),
+      }
+
+      if listings.size > 1 and offer.slots.all(slot => slot.takes_any_parts()) {
+        for edit slot in offer.slots { slot.forget_bands() }
+        offer.pool = Pool { merge, listings }
+      }
+
+      is_last = offer.pool is not none and at + 1 >= offer.slots.size
+      offers[merge] = offer
+      if is_last { break }
+    }
+  }
+
+  offers
+}
+
 // Returns the ways to pick some of the merges, and one of each's slots. Merges that are alike have
-// the same slots, so they're only used in order, and with their slots in order.
-fn combinations(job: Job, slots: [List<Slot>], edit budget: Budget) -> List<List<Use>> {
+// the same slots, so they're only used in order, and with their slots in order. A pool's slot is
+// never picked twice.
+fn combinations(job: Job, offers: [Offer], edit budget: Budget) -> List<List<Use>> {
   var found: List<List<Use>> = [[]]
-  for merge, offered in slots {
-    earlier = job.merges[..merge].find_last_where(other => other.is_like(job.merges[merge]))
+  for merge, offer in offers {
+    if offer.slots.is_empty() { continue }
+
     without_merge = found.size
-    budget.spend(merge + without_merge)
+    budget.spend(without_merge)
     for at in 0..without_merge {
       // Each merge takes a host and at least one guest.
       if 2 * (found[at].size + 1) > job.item.parts.size { continue }
 
       var first_slot = 0
-      if earlier is some(twin) {
+      if offer.earlier is some(twin) {
         first_slot = found[at].last_where(use => use.merge == twin)?.slot else continue
+        if offer.pool is not none { first_slot += 1 }
       }
 
-      for slot in first_slot..offered.size {
+      for slot in first_slot..offer.slots.size {
         budget.spend(2 * list_work + 32 * found[at].size)
         found.push(found[at] + [Use { merge, slot }])
       }
@@ -69,6 +106,7 @@ fn Menu.of(
   weights: Weights,
   lone: [List<Entry>],
   slots: [Slot],
+  pools: [Pool],
   edit budget: Budget,
 ) -> Menu? {
   proved require lone.size == job.item.parts.size
@@ -83,7 +121,9 @@ fn Menu.of(
     limits[row].capacity() - slots.sum(slot => slot.reserved[row])
   })
 
-  capacities = unreserved + slots.flat_map(slot => slot.capacities)
+  spare_listings =
+    pools.map(pool => i128(pool.listings.size - pools.count(other => other.shares_with(pool))))
+  capacities = unreserved + slots.flat_map(slot => slot.capacities) + spare_listings
 
   var assignments = List<List<Assignment>>(), groups = List<List<Choice>>()
   for part, entries in lone {
@@ -100,16 +140,41 @@ fn Menu.of(
       first_row += slot.capacities.size
     }
 
-    // The knapsack keeps a copy of each choice, and a few more lists of the same size for the
-    // group.
-    budget.spend((2 * group.size + 4) * (list_work + 16 * capacities.size))
+    budget.spend(group_work(group.size, capacities.size))
     assignments.push(offered)
     groups.push(group)
   }
 
-  knapsack =
-    try Knapsack.of(groups, capacities, edit budget, twins(job, slots, limits.size), job.links)
-  Menu { container, assignments, blocks: Blocks.of(knapsack, edit budget) }
+  dials = pools.map(pool => {
+    most_uses = min(pool.listings.size, job.item.parts.size / 2)
+    budget.spend(group_work(most_uses, capacities.size))
+    further_uses(pool, pools, slots, most_uses)
+  })
+
+  problem = Problem {
+    groups,
+    dials,
+    capacities,
+    twins: twins(job, slots, limits.size),
+    links: job.links,
+  }
+
+  Menu { container, assignments, pools, branches: try Branches.of(problem, edit budget) }
+}
+
+// Returns a choice for each number of uses that a pool could have after its first. Each of those
+// takes a listing and what the slot reserves, and gives the slot its capacities over again.
+fn further_uses(pool: Pool, pools: [Pool], slots: [Slot], most_uses: Size) -> List<Choice> {
+  slot = slots.first_where(slot => slot.merge == pool.merge) else panic("a pool has a slot")
+  one = slot.reserved
+    + slots.flat_map(other => other.capacities.map(room => if other.merge == pool.merge {
+      -room
+    } else {
+      0
+    }))
+    + pools.map(other => i128(Int(other.shares_with(pool))))
+
+  List.filled_by(most_uses, count => Choice { cost: 0, shares: one.map(share => count * share) })
 }
 
 // The slots have their capacities one after another, from `first_row` on.
@@ -147,7 +212,7 @@ fn choice(
 
 pub fn Menu.draft(self, picks: [Size]) -> Draft {
   assignments = List.filled_by(@assignments.size, part => @assignments[part][picks[part]])
-  Draft { container: @container, assignments }
+  Draft { container: @container, assignments: dealt(assignments, @pools) }
 }
 
 pub spec fn Menu.keeps_required(self, job: Job) -> Bool {

@@ -65,13 +65,13 @@ fn improve(
     for swept in take open {
       var menu = swept
       container_cost = weights.container_cost(job, menu.container)
-      sweep = menu.blocks.sweep(width, ceiling - container_cost, edit budget)
-      if sweep.solution is some(solution) {
-        best = menu.draft(solution.picks)
-        ceiling = container_cost + solution.cost
+      while menu.branches.solution_below(ceiling - container_cost, width, edit budget)
+          is some(found) {
+        best = menu.draft(found.picks)
+        ceiling = container_cost + found.cost
       }
 
-      if not sweep.is_exhaustive { unsettled.push(menu) }
+      if not menu.branches.open.is_empty() { unsettled.push(menu) }
     }
 
     open = unsettled

@@ -104,3 +104,24 @@ test "listings lose what they would if each differed from the others in some idl
 
   expect reused >= 5
 }
+
+test "the number of uses is found at once, even if the last has room for another guest" {
+  var problem = plain.subtitled(151)
+  for edit merge in problem.merges { merge = Merge { ..merge, most_guests: 2, loss: 3 } }
+  for edit part in problem.item.parts[151..] { part.need = :optional(4) }
+  problem.containers[0].limits[0].rule = :at_most_parts(2)
+  expect problem.plan(little_work).loss == 3 * 75
+}
+
+test "hosts that end up under different limits share the listings" {
+  var problem = plain.subtitled(6)
+  for at, edit part in problem.item.parts {
+    part.content = part.content.with_number("bytes", 1).with_number("channel", at % 2)
+    if at >= 6 { part.need = :optional(2) }
+  }
+
+  first = Limit { name: "first", when: [:at_most("channel", 0)], rule: :total_at_most("bytes", 99) }
+  problem.containers[0].limits.push(first)
+  problem.merges = List.filled(5, Merge { ..problem.merges[0], adds: ["bytes"] })
+  expect problem.plan().loss == 5 + 2
+}
