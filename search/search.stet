@@ -99,7 +99,7 @@ fn tidy(job: Job, take draft: Draft) -> Draft {
         }
 
         if trial.is_acceptable(job) {
-          tally = tally.after(job, draft, trial)
+          tally.adopt(job, draft, trial)
           trial.apply_to(edit draft)
           break
         }

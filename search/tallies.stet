@@ -13,10 +13,11 @@ type Load { share: i128 = 0, refused: Int = 0 }
 
 // The parts in one merge. `sums` has what the guests add to each of its `adds`, and `refused` is
 // how many of them it doesn't take.
-type Pool { start: Content? = none, guests: Int = 0, refused: Int = 0, sums: List<i128> }
+type Pile { start: Content? = none, guests: Int = 0, refused: Int = 0, sums: List<i128> }
 
-// There is a load for each of the container's limits, and a pool for each merge.
-pub type Tally { container: Size, loads: List<Load>, pools: List<Pool> }
+// There is a load for each of the container's limits, and a pile for each merge. A trial's tally
+// only has the piles that it touches, since there can be as many as there are parts.
+pub type Tally { container: Size, loads: List<Load>, piles: Map<Size, Pile> }
 
 // `content` is what the part is tried with, if its route only leads to something that's as good.
 type Revision { part: Size, assignment: Assignment, content: Content? = none }
@@ -29,7 +30,11 @@ pub fn Tally.of(job: Job, draft: Draft) -> Tally {
   var tally = Tally {
     container: draft.container,
     loads: job.containers[draft.container].limits.map(_ => Load {}),
-    pools: job.merges.map(merge => Pool { sums: List.filled(merge.adds.size, i128(0)) }),
+    piles: Map(),
+  }
+
+  for at, merge in job.merges {
+    tally.piles[at] = Pile { sums: List.filled(merge.adds.size, i128(0)) }
   }
 
   for part, assignment in draft.assignments {
@@ -144,9 +149,13 @@ fn Tally.fall_back(
 }
 
 fn Tally.trying(self, job: Job, draft: Draft, revisions: [Revision]) -> Trial {
-  var tally = copy self
+  var tally = Tally { container: @container, loads: @loads, piles: Map() }
   for Revision { part, assignment, content } in revisions {
     was = draft.assignments[part]
+    if was.role is :host(merge) | :guest(merge) and not tally.piles.has(merge) {
+      tally.piles[merge] = @piles[merge]
+    }
+
     tally.count(job, was.role, job.routes[part][was.route].content, -1)
     tally.count(job, assignment.role, content else job.routes[part][assignment.route].content, 1)
   }
@@ -154,9 +163,12 @@ fn Tally.trying(self, job: Job, draft: Draft, revisions: [Revision]) -> Trial {
   Trial { revisions, tally }
 }
 
-// Returns the tally that the draft will have once the trial is applied to it.
-pub fn Tally.after(self, job: Job, draft: Draft, trial: Trial) -> Tally {
-  @trying(job, draft, trial.revisions.map(revision => Revision { ..revision, content: none })).tally
+// Becomes the tally that the draft will have once the trial is applied to it.
+pub fn Tally.adopt(edit self, job: Job, draft: Draft, trial: Trial) {
+  listed = trial.revisions.map(revision => Revision { ..revision, content: none })
+  after = @trying(job, draft, listed).tally
+  @loads = after.loads
+  for merge, pile in after.piles { @piles[merge] = pile }
 }
 
 pub fn Trial.is_acceptable(self, job: Job) -> Bool { @tally.broken_limits(job).is_empty() }
@@ -177,14 +189,14 @@ fn Tally.count(edit self, job: Job, role: Role, content: Content, sign: Int) {
   if @merged(job, position) is some(before) { @count_output(job, before, -1) }
 
   merge = job.merges[position]
-  edit pool = @pools[position]
+  edit pile = @piles[position]
   if role is :host(_) {
-    pool.start = if sign > 0 { merge.start(content) } else { none }
+    pile.start = if sign > 0 { merge.start(content) } else { none }
   } else if merge.takes(content) {
-    pool.guests += sign
-    for at, property in merge.adds { pool.sums[at] += sign * addend(content, property) }
+    pile.guests += sign
+    for at, property in merge.adds { pile.sums[at] += sign * addend(content, property) }
   } else {
-    pool.refused += sign
+    pile.refused += sign
   }
 
   if @merged(job, position) is some(after) { @count_output(job, after, 1) }
@@ -200,16 +212,16 @@ fn Tally.count_output(edit self, job: Job, content: Content, sign: Int) {
   }
 }
 
-// Returns none if the merge doesn't apply to its pool. A trial never adds a guest, so there can't
+// Returns none if the merge doesn't apply to its pile. A trial never adds a guest, so there can't
 // be too many.
 fn Tally.merged(self, job: Job, merge: Size) -> Content? {
-  pool = @pools[merge]
-  start = try pool.start
-  if pool.guests == 0 or pool.refused > 0 { return none }
+  pile = @piles[merge]
+  start = try pile.start
+  if pile.guests == 0 or pile.refused > 0 { return none }
 
   var merged = copy start
   for at, property in job.merges[merge].adds {
-    merged.properties[property] = :number(try Int.of(addend(start, property) + pool.sums[at]))
+    merged.properties[property] = :number(try Int.of(addend(start, property) + pile.sums[at]))
   }
 
   merged
