@@ -97,6 +97,13 @@ pub fn subtitled(count: Size) -> Problem {
   Problem { ..mail(videos + subtitles, [limit]), merges: List.filled(count, burn_in) }
 }
 
+// Scans of one size, three fifths of which have to be halved.
+pub fn alike(count: Size) -> Problem {
+  scan = Part { name: "scan", content: Content("scan").with_number("bytes", 100_000) }
+  room = Limit { name: "room", rule: :total_at_most("bytes", 70_000 * count + 12_345) }
+  Problem { ..mail(List.filled(count, scan), [room]), conversions: [halve()] }
+}
+
 fn mail(parts: [Part], limits: [Limit]) -> Problem {
   Problem {
     item: Item { container: "mail", parts },

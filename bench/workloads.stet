@@ -22,6 +22,7 @@ pub type Workload =
   | kinds
   | program
   | subtitled
+  | alike
 
 pub data Problem {
   item: Item,
@@ -48,6 +49,7 @@ pub fn Workload.problem(self, part_count: Size) -> Problem {
     :kinds => plain.kinds(part_count, 6, part_count / 12)
     :program => plain.program(part_count)
     :subtitled => plain.subtitled(part_count)
+    :alike => plain.alike(part_count)
   }
 }
 
