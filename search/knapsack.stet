@@ -2,7 +2,7 @@
 // several capacities at once. This is the multiple-choice, multidimensional knapsack problem. The
 // picks also have to honor some links, whose parts are the groups here.
 
-part blocks
+part blocks, bundles
 
 import graph { UnionFind }
 import ./budget { Budget, list_work }
@@ -12,6 +12,9 @@ import ./tangles { Debts, Tangle }
 
 // A sweep with links seldom has to be this wide.
 const crowded_width = 1024
+
+// Narrower sweeps take less work than bundling would.
+const bundled_width = 64
 
 // There is one share for each capacity. Shares and capacities may be negative, but a cost may not.
 pub data Choice { cost: i128, shares: List<i128>, side: Side = :carried }
@@ -43,6 +46,9 @@ pub type Knapsack {
   links: Links,
   tangle: Tangle,
 }
+
+// What a sweep goes by. Every solution that's below `ceiling` is below `cutoff` too.
+type Terms { ceiling: i128, cutoff: i128, prices: Prices }
 
 // The pick that led to a state, and the state in the layer before that it was made from.
 type Link { parent: Size, pick: Size }
@@ -269,23 +275,56 @@ pub fn Knapsack.sweep(self, width: Size, ceiling: i128, edit budget: Budget) -> 
 
   // If many groups are alike, there are countless solutions as good, and each has its own debts. It
   // can be far less work to show that none would be better even if there were no links.
-  unlinked = Knapsack { ..self, tangle: Tangle {} }
+  unlinked = Knapsack { ..self, links: Links {}, tangle: Tangle {} }
   check = unlinked.sweep_once(width, sweep.solution?.cost else ceiling, edit budget)
   if not check.is_exhaustive or check.solution is not none { return sweep }
   Sweep { ..check, solution: sweep.solution }
 }
 
 fn Knapsack.sweep_once(self, width: Size, ceiling: i128, edit budget: Budget) -> Sweep {
-  all = @remaining[0]
-  if all.least_cost >= ceiling or not is_within(all.least_shares, @capacities) {
-    return Sweep { solution: none, floor: ceiling, is_exhaustive: true }
+  terms = @terms(ceiling, edit budget) else return Sweep.fruitless(ceiling)
+
+  // Bundles would hide which twins can trade places.
+  if width >= bundled_width
+      and @twins.is_empty()
+      and @batches(terms, edit budget) is some(batches) {
+    return @sweep_bundles(batches, width, ceiling, edit budget)
   }
 
-  // Once the bound passes what the dearest choices cost, it has shown that nothing fits.
-  cutoff = min(ceiling, @groups.sum(group => largest(group.costs())) + 1)
-  prices =
-    Prices.find(@groups.map(group => group.choices), @capacities, cutoff, @tangle, edit budget)
+  @sweep_groups(width, terms, edit budget)
+}
 
+fn Sweep.fruitless(ceiling: i128) -> Sweep {
+  Sweep { solution: none, floor: ceiling, is_exhaustive: true }
+}
+
+// Returns none if it's plain that there's no solution below the ceiling.
+fn Knapsack.terms(self, ceiling: i128, edit budget: Budget) -> Terms? {
+  all = @remaining[0]
+  if all.least_cost >= ceiling or not is_within(all.least_shares, @capacities) { return none }
+
+  // Once the bound passes what the dearest choices cost, it has shown that nothing fits. And if
+  // costs only go up in steps, a better solution has to be a whole step better.
+  var step: i128 = 0
+  for group in @groups {
+    for choice in group.choices {
+      step = common_divisor(step, (choice.cost - group.choices[0].cost).abs())
+    }
+  }
+
+  dearest = min(ceiling - 1, @groups.sum(group => largest(group.costs())))
+  cutoff = dearest - (dearest - all.least_cost) % max(step, 1) + 1
+  choices = @groups.map(group => group.choices)
+  Terms { ceiling, cutoff, prices: Prices.find(choices, @capacities, cutoff, @tangle, edit budget) }
+}
+
+fn common_divisor(take a: i128, take b: i128) -> i128 {
+  while b != 0 { (a, b) = (b, a % b) }
+  a
+}
+
+fn Knapsack.sweep_groups(self, width: Size, terms: Terms, edit budget: Budget) -> Sweep {
+  Terms { ceiling, cutoff, prices } = terms
   start = State { cost: 0, bound: 0.0, room: @capacities, link: Link { parent: 0, pick: 0 } }
   var states: List<State> = [start], layers = List<List<Link>>(), is_exhaustive = true
 
@@ -332,7 +371,7 @@ fn Knapsack.sweep_once(self, width: Size, ceiling: i128, edit budget: Budget) ->
   bound = prices.bound(prices.rests(@tangle, 0, Debts {}), 0, @capacities)
   Sweep {
     solution,
-    floor: min(ceiling, max(all.least_cost, bound.ceil().to_int() else 0)),
+    floor: min(ceiling, max(@remaining[0].least_cost, bound.ceil().to_int() else 0)),
     is_exhaustive,
   }
 }

@@ -306,3 +306,58 @@ test "blocks agree with trying every combination, whether or not anything ties t
 
   expect split > 50
 }
+
+test "bundles agree with a table, in any units and under any ceiling" (seed: u64, is_large: Bool) {
+  var rng = random.new(seed)
+  unit: i128 = if is_large { 1_000_000_000_000_000_003 } else { 1 }
+  step = 1 + rng.below(4)
+  capacities = List.filled_by(2, _ => unit * (10 + rng.below(40)))
+  sorts = List.filled_by(1 + rng.below(3), _ => List.filled_by(1 + rng.below(4), _ => Choice {
+    cost: step * (unit * rng.below(6) + rng.below(3)),
+    shares: capacities.map(_ => unit * rng.below(3)),
+  }))
+
+  // Groups are alike even if all of one's choices cost more.
+  groups = List.filled_by(30, _ => {
+    extra = rng.below(3)
+    sorts[rng.below(sorts.size)].map(choice => Choice { ..choice, cost: choice.cost + extra })
+  })
+
+  least = least_cost_by_table(groups, capacities)
+  expect solve(groups, capacities, i128.max_value())?.cost == least
+  cost = least else return
+  expect solve(groups, capacities, cost) is none
+
+  found = solve(groups, capacities, cost + 1) else panic("the least is below that")
+  picked = List.filled_by(groups.size, at => groups[at][found.picks[at]])
+  expect picked.sum(choice => choice.cost) == cost
+  for row, capacity in capacities { expect picked.sum(choice => choice.shares[row]) <= capacity }
+}
+
+test "bundles cost what their groups would one by one, beside groups that have links" {
+  var bundled = 0
+  for seed in 0..300 {
+    var rng = random.new(u64(seed)), budget = plenty
+    sorts = List.filled_by(6, _ => {
+      share = i128(1 + rng.below(9))
+      List.filled(1, Choice { cost: rng.below(4), shares: [share] })
+        + [Choice { cost: rng.below(12), shares: [0], side: :dropped }]
+    })
+
+    groups = sorts + List.filled(30, sorts[0])
+    links = random_links(edit rng, sorts.size)
+    knapsack = Knapsack.of(groups, [rng.below(100)], edit budget, [], links) else continue
+    terms = knapsack.terms(no_ceiling, edit budget) else continue
+    batches = knapsack.batches(terms, edit budget) else continue
+    solution = knapsack.sweep_bundles(batches, 100_000, no_ceiling, edit budget).solution
+    expect solution?.cost == knapsack.sweep_groups(100_000, terms, edit budget).solution?.cost
+
+    found = solution else continue
+    picked = List.filled_by(groups.size, at => groups[at][found.picks[at]])
+    expect honors(picked.map(choice => choice.side), links)
+    expect picked.sum(choice => choice.cost) == found.cost
+    bundled += 1
+  }
+
+  expect bundled > 200
+}

@@ -119,6 +119,20 @@ pub fn Prices.bound(self, rests: [F64], cost: i128, room: [i128]) -> F64 {
   F64(cost) + rest - worth(room, @per_row)
 }
 
+// Returns how much more than its group's cheapest a choice can cost at these prices, if it has no
+// links and is part of a solution below the ceiling.
+pub fn Prices.leeway(self, tangle: Tangle, capacities: [i128], ceiling: i128) -> F64 {
+  bound = @floor.rest_from(tangle, 0, Debts {}) - worth(capacities, @per_row)
+  max(0.0, F64(ceiling - 1) - bound + @floor.margin)
+}
+
+// Returns the positions of a group's choices that are within the leeway.
+pub fn Prices.hopeful(self, choices: [Choice], leeway: F64) -> List<Size> {
+  costs = choices.map(choice => F64(choice.cost) + worth(choice.shares, @per_row))
+  least = -largest(costs.map(cost => -cost))
+  List.filled_by(choices.size, at => Size(at)).filter(at => costs[at] - least <= leeway)
+}
+
 fn worth(amounts: [i128], prices: [F64]) -> F64 {
   var total = 0.0
   for row, amount in amounts { total += F64(amount) * prices[row] }

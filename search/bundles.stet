@@ -1,0 +1,119 @@
+// If many groups are alike, any mix of their choices looks as good as any other until the very end,
+// and a sweep has to carry them all. So a wide sweep decides such groups in bundles, each of which
+// takes one choice. Groups count as alike if they are once their hopeless choices are left out.
+
+part of knapsack
+
+// Returns the groups in batches that are alike, or none if bundling them wouldn't halve their
+// number. A linked group is in a batch by itself.
+fn Knapsack.batches(self, terms: Terms, edit budget: Budget) -> List<List<Group>>? {
+  leeway = terms.prices.leeway(@tangle, @capacities, terms.cutoff)
+  linked = @links.parts()
+  if 2 * linked.size > @groups.size { return none }
+
+  var alike = Map<List<i128>, List<Group>>(), batches = List<List<Group>>()
+  for group in @groups {
+    budget.spend(2 * group.choices.size * (list_work + 16 * @capacities.size))
+    if linked.has(group.position) {
+      batches.push([group])
+    } else {
+      hopeful = group.only(terms.prices.hopeful(group.choices, leeway))
+      alike.get_or_insert(hopeful.differences(), []).push(hopeful)
+    }
+  }
+
+  batches.append(alike.values())
+  if 2 * batches.sum(batch => bundle_sizes(batch).size) > @groups.size { none } else { batches }
+}
+
+// Sweeps a knapsack that has a group for each bundle.
+fn Knapsack.sweep_bundles(
+  self,
+  batches: [List<Group>],
+  width: Size,
+  ceiling: i128,
+  edit budget: Budget,
+) -> Sweep {
+  var bundles = List<List<Choice>>(), leaders = Set<Size>()
+  for batch in batches {
+    var start = 0
+    for size in bundle_sizes(batch) {
+      bundles.push(summed(batch[start..][..size]))
+      leaders.add(batch[start].position)
+      start += size
+    }
+  }
+
+  links = @links.among(leaders, @links.quotas)
+  bundled =
+    Knapsack.of(bundles, @capacities, edit budget, [], links) else return Sweep.fruitless(ceiling)
+  terms = bundled.terms(ceiling, edit budget) else return Sweep.fruitless(ceiling)
+  sweep = bundled.sweep_groups(width, terms, edit budget)
+  solution = sweep.solution.map(found => Solution {
+    cost: found.cost,
+    picks: unbundled(batches, found.picks),
+  })
+
+  Sweep { ..sweep, solution }
+}
+
+fn Group.only(self, kept: [Size]) -> Group {
+  Group {
+    position: @position,
+    choices: kept.map(at => @choices[at]),
+    choice_positions: kept.map(at => @choice_positions[at]),
+  }
+}
+
+// Returns how each choice differs from the first.
+fn Group.differences(self) -> List<i128> {
+  var differences = List<i128>()
+  for choice in @choices[1..] {
+    differences.push(choice.cost - @choices[0].cost)
+    for row, share in choice.shares { differences.push(share - @choices[0].shares[row]) }
+  }
+
+  differences
+}
+
+// However the groups that are left are shared among their choices, one of those has at least an
+// even share. So bundles of that size can make up any mix, and there are few of them.
+fn bundle_sizes(batch: [Group]) -> List<Size> {
+  var sizes = List<Size>(), left = batch.size
+  while left > 0 {
+    size = left.ceil_div(batch[0].choices.size)
+    sizes.push(size)
+    left -= size
+  }
+
+  sizes
+}
+
+fn summed(bundle: [Group]) -> List<Choice> {
+  var sums = bundle[0].choices
+  for group in bundle[1..] {
+    for at, edit sum in sums {
+      sum.cost += group.choices[at].cost
+      for row, edit share in sum.shares { share += group.choices[at].shares[row] }
+    }
+  }
+
+  sums
+}
+
+// Turns the bundles' picks into the groups'. It's a batch's last groups that are dropped.
+fn unbundled(batches: [List<Group>], bundle_picks: [Size]) -> List<Size> {
+  var picks = List.filled(batches.sum(batch => batch.size), Size(0)), bundle = 0
+  for batch in batches {
+    var mix = List<Size>()
+    for size in bundle_sizes(batch) {
+      mix.grow_by(size, bundle_picks[bundle])
+      bundle += 1
+    }
+
+    mix.sort_by(pick => (batch[0].choices[pick].side is :dropped, pick))
+    for at, group in batch { picks[group.position] = group.choice_positions[mix[at]] }
+  }
+
+  picks
+}
