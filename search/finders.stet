@@ -25,7 +25,13 @@ type Form { kind: Text, properties: List<(Text, Value)> }
 
 // What a route is compared by. `spent` has the steps that it may not repeat, and `free` has those
 // of them that applied again as soon as they were made, in the caller's order.
-type Standing { form: Int, sizes: List<Int>, spent: List<Size> = [], free: List<Size> = [] }
+type Standing {
+  form: Int,
+  sizes: List<Int>,
+  length: Size = 0,
+  spent: List<Size> = [],
+  free: List<Size> = [],
+}
 
 // A route that's yet to be tried, which adds one conversion to another.
 type Lead { previous: Size, conversion: Size }
@@ -55,6 +61,8 @@ pub type Finder {
 
 // If no conversion applies to the part, it has all its routes without spending any work.
 pub fn Finder.new(start: Content, toolbox: Toolbox) -> Finder {
+  claim result.is_true(start, toolbox)
+
   can_change =
     toolbox.usable.any(position => toolbox.conversions[position].apply(start) is not none)
   Finder { routes: Frozen.of([Route { content: start }]), extended: if can_change { 0 } else { 1 } }
@@ -65,6 +73,10 @@ pub fn Finder.unlisted_loss(self) -> Int? { @routes.get(@extended)?.loss else @r
 
 // Goes on until it has at least `count` routes, or all of them.
 pub fn Finder.find(edit self, count: Size, toolbox: Toolbox, edit budget: Budget) fails OutOfWork {
+  claim every start: Content {
+    if (old self).is_true(start, toolbox) { @is_true(start, toolbox) }
+  }
+
   while @unlisted_loss() is not none {
     if @extended < @routes.size {
       @add_leads(toolbox, edit budget)
@@ -102,11 +114,19 @@ fn Finder.add_leads(edit self, toolbox: Toolbox, edit budget: Budget) fails OutO
 // Tries the leads of the next rank. They're only removed at the end, so that none is lost if the
 // work runs out.
 fn Finder.follow_leads(edit self, toolbox: Toolbox, edit budget: Budget) fails OutOfWork {
+  claim every start: Content {
+    if (old self).is_true(start, toolbox) { @is_true(start, toolbox) }
+  }
+
   rank = @ranks.peek() else panic("a route is missing")
   var leads = copy @leads[rank]
   leads.sort_with((a, b) => @routes[a.previous].conversions < @routes[b.previous].conversions)
   for lead in leads {
-    (route, standing) = @unrivaled(lead, toolbox, edit budget) else continue
+    route = extend(@routes, lead, toolbox) else continue
+    standing = @rivals.standing_after(lead, route.content, toolbox, @worth_repeating)
+    budget.spend(content_work(route.content))
+    if @rivals.have_as_good(standing, edit budget) { continue }
+
     earlier = @routes[lead.previous].conversions
     if not toolbox.conversions[lead.conversion].is_repeatable()
         and earlier.find(lead.conversion) is some(at) {
@@ -117,6 +137,8 @@ fn Finder.follow_leads(edit self, toolbox: Toolbox, edit budget: Budget) fails O
       return
     }
 
+    // It's kept twice, in the route and as a key.
+    budget.spend(4 * (footprint(route.content) + list_work))
     @rivals.add(standing)
     @routes.edit_value(routes => routes.push(route))
   }
@@ -125,49 +147,23 @@ fn Finder.follow_leads(edit self, toolbox: Toolbox, edit budget: Budget) fails O
   @ranks.pop((a, b) => a < b)
 }
 
-// Adds a conversion to a route. Returns none if it doesn't apply, or an earlier route is as good.
-fn Finder.unrivaled(
-  edit self,
-  lead: Lead,
-  toolbox: Toolbox,
-  edit budget: Budget,
-) -> (Route, Standing)? fails OutOfWork {
-  Lead { previous, conversion: position } = lead
-  before = @routes[previous]
-  conversion = toolbox.conversions[position]
-  route = Route {
-    content: try conversion.apply(before.content),
-    conversions: before.conversions + [position],
-    loss: before.loss + conversion.loss,
-    previous,
+// Returns none if the lead's conversion doesn't apply, or would make the route too long.
+fn extend(routes: [Route], lead: Lead, toolbox: Toolbox) -> Route? {
+  route = routes[lead.previous]
+  conversion = toolbox.conversions[lead.conversion]
+  if route.conversions.size == toolbox.longest { return none }
+
+  Route {
+    content: try conversion.apply(route.content),
+    conversions: route.conversions + [lead.conversion],
+    loss: route.loss + conversion.loss,
+    previous: lead.previous,
   }
-
-  var standing = @rivals.standing(route.content, toolbox.sizes)
-  standing.spent = @rivals.standings[previous].spent
-  standing.free = @rivals.standings[previous].free
-  if not conversion.is_repeatable() {
-    is_free = route.content.meets_all(conversion.when)
-    if is_free or @worth_repeating.has(position) { standing.spent.push(position) }
-    if is_free {
-      standing.free.insert(standing.free.count(other => other < position), position)
-    }
-  }
-
-  budget.spend(content_work(route.content))
-  is_rivaled = @rivals.any_near(standing, rival => {
-    budget.spend(route.conversions.size)
-    @routes[rival].conversions.size <= route.conversions.size
-      and @rivals.standings[rival].is_as_good(standing)
-  })
-
-  if is_rivaled { return none }
-
-  // It's kept twice, in the route and as a key.
-  budget.spend(4 * (footprint(route.content) + list_work))
-  (route, standing)
 }
 
+// This is for a route that comes earlier, and so loses no more.
 fn Standing.is_as_good(self, other: Standing) -> Bool {
+  if @length > other.length { return false }
   for at, size in @sizes {
     if size > other.sizes[at] { return false }
   }
@@ -195,15 +191,48 @@ fn Rivals.standing(edit self, content: Content, sizes: Sizes) -> Standing {
   Standing { form: known else (@forms.size - 1), sizes: sizes.stated_by(content) }
 }
 
-// Whether a route that a new one is to be compared with passes the test.
-fn Rivals.any_near(self, standing: Standing, passes: fn(Size) -> Bool fails OutOfWork) -> Bool
-    fails OutOfWork {
-  (@by_free.get((standing.form, standing.free)) else []).any(passes)
-    or (@by_sizes.get((standing.form, standing.sizes)) else []).any(passes)
+// Returns the standing of the route that a lead makes, which ends in this content.
+fn Rivals.standing_after(
+  edit self,
+  lead: Lead,
+  content: Content,
+  toolbox: Toolbox,
+  worth_repeating: Set<Size>,
+) -> Standing {
+  Standing { form, sizes, .. } = @standing(content, toolbox.sizes)
+  before = @standings[lead.previous]
+  var standing = Standing { ..before, form, sizes, length: before.length + 1 }
+
+  position = lead.conversion
+  if toolbox.conversions[position].is_repeatable() { return standing }
+
+  is_free = content.meets_all(toolbox.conversions[position].when)
+  if is_free or worth_repeating.has(position) { standing.spent.push(position) }
+  if is_free {
+    standing.free.insert(standing.free.count(other => other < position), position)
+  }
+
+  standing
+}
+
+fn Rivals.have_as_good(self, standing: Standing, edit budget: Budget) -> Bool fails OutOfWork {
+  same_free = @by_free.get((standing.form, standing.free)) else []
+  same_sizes = @by_sizes.get((standing.form, standing.sizes)) else []
+  budget.spend((same_free.size + same_sizes.size) * standing.length)
+  same_free.any(rival => @standings[rival].is_as_good(standing))
+    or same_sizes.any(rival => @standings[rival].is_as_good(standing))
 }
 
 fn Rivals.add(edit self, take standing: Standing) {
   @by_sizes.get_or_insert((standing.form, standing.sizes), []).push(@standings.size)
   @by_free.get_or_insert((standing.form, standing.free), []).push(@standings.size)
   @standings.push(standing)
+}
+
+// Whether following each route gives what it says, and the caller allows that.
+pub spec fn Finder.is_true(self, start: Content, toolbox: Toolbox) -> Bool {
+  @routes.size > 0 and identical(@routes[0].content, start) and every route in @routes {
+    route.is_from(start, toolbox.conversions)
+      and is_allowed(route.conversions, toolbox.conversions, toolbox.longest)
+  }
 }

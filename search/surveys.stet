@@ -18,13 +18,15 @@ const growth = 8
 
 // There is a finder for each part. `count` is how many routes it's to have after the next round.
 pub type Survey {
-  item: read Item,
-  containers: [Container],
-  merges: [Merge],
-  toolbox: Toolbox,
+  pub readonly item: read Item,
+  pub readonly containers: [Container],
+  pub readonly merges: [Merge],
+  pub readonly toolbox: Toolbox,
   finders: List<Finder>,
   count: Size = first_count,
 }
+  claim @finders.size == @item.parts.size
+    and every part, finder in @finders { finder.is_true(@item.parts[part].content, @toolbox) }
 
 // The item's names have to have been checked.
 pub fn Survey.of(
@@ -60,6 +62,10 @@ pub fn Survey.extend(edit self, edit budget: Budget) fails OutOfWork {
 
 // Returns the job with the routes that are listed so far.
 pub fn Survey.job(self) -> Job {
+  claim identical(result.item, @item) and identical(result.containers, @containers)
+  claim identical(result.conversions, @toolbox.conversions) and identical(result.merges, @merges)
+  claim result.has_true_routes() and result.has_allowed_routes(@toolbox.longest)
+
   var unlisted = Map<Size, Int>()
   for part, finder in @finders {
     if finder.unlisted_loss() is some(loss) { unlisted[part] = loss }
