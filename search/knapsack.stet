@@ -118,7 +118,7 @@ fn Knapsack.arranged(
   twins: [Twins],
   links: Links,
 ) -> Knapsack {
-  ordered = in_order(groups, capacities.size, links)
+  ordered = in_order(groups, capacities.size, twins, links)
   Knapsack {
     tangle: tangle_for(ordered, links),
     remaining: remaining_ranges(ordered, capacities.size),
@@ -213,10 +213,16 @@ fn Group.shares(self, row: Size) -> List<i128> { @choices.map(choice => choice.s
 fn Group.spread(self, row: Size) -> F64 { F64(largest(@shares(row)) - smallest(@shares(row))) }
 
 // Deciding the large things first rules out more states early, and leaves small ones to fill gaps.
-// But the groups that vie for a narrow row go together, and so do linked ones.
-fn in_order(take groups: List<Group>, row_count: Size, links: Links) -> List<Group> {
+// But linked groups go together. So do those that vie for a narrow row, unless there are twins to
+// pack, which gain the most from large things first.
+fn in_order(
+  take groups: List<Group>,
+  row_count: Size,
+  twins: [Twins],
+  links: Links,
+) -> List<Group> {
   totals = List.filled_by(row_count, row => max(1.0, groups.sum(group => group.spread(row))))
-  narrow = narrow_rows(groups, row_count)
+  narrow = if twins.is_empty() { rows_in_turn(groups, row_count) } else { [] }
   groups.sort_by(group => (group.turn(narrow), -group.bulk(totals)))
   tangle = tangle_for(groups, links)
   if tangle.is_empty() { return groups }
@@ -237,10 +243,23 @@ fn narrow_rows(groups: [Group], row_count: Size) -> List<Size> {
     .sorted_by(row => counts[row])
 }
 
+// Returns the narrow rows, or none if they'd make too few turns to be worth giving up the order of
+// size for.
+fn rows_in_turn(groups: [Group], row_count: Size) -> List<Size> {
+  narrow = narrow_rows(groups, row_count)
+  var turns = Set<Size>()
+  for group in groups {
+    if group.choices.size > 1 { turns.add(group.turn(narrow)) }
+  }
+
+  if turns.size < 3 { [] } else { narrow }
+}
+
 fn Group.vies_for(self, row: Size) -> Bool {
   @choices.any(choice => choice.shares[row] != @choices[0].shares[row])
 }
 
+// Returns the position of the first of these rows that it vies for. If there's none, it goes last.
 fn Group.turn(self, narrow: [Size]) -> Size {
   narrow.find_where(row => @vies_for(row)) else narrow.size
 }
