@@ -99,9 +99,15 @@ fn main() -> u8 {
     linked_loses_least(:indexed, 2302, problem => linked.indexed(problem)),
     linked_loses_least(:serial, 2578, problem => linked.serial(problem)),
     notice_fills_spare_room(:signed, 5000),
+    ends_with(:pictures, 5000, "loss 4167"),  // Five in six aren't JPEGs, and take one step.
+    ends_with(:program, 5000, "can't carry 1 parts"),
+    ends_with(:subtitled, 3000, "loss 3000"),
+    ends_with(:alike, 100_000, "loss 480000"),  // Three in five are halved.
     // These are the planner's own earlier answers, and only show that the work is enough.
     ends_with(:fonts, 5000, "loss 30517"),
     ends_with(:signed, 5000, "loss 29459"),
+    ends_with(:kinds, 6000, "loss 21389"),
+    ends_with(:mail, 5000, "loss 19520"),
     // This is the planner's own earlier answer, since any plan would be right.
     ends_with(:archives, 25, "too much work, with a plan of loss 106", Options {
       most_work: 300_000_000,
