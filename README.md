@@ -69,7 +69,7 @@ Limit { name: "none over 1920", when: [:kind(["video"]), :at_least("width", 1921
 Limit { name: "width stated", when: [:kind(["video"])], rule: :each([:at_least("width", 0)]) }
 ```
 
-Pass all the conversions that you have. One can help only if something that it changes matters to a limit, to a merge, or to another conversion that can help. The rest use none of `most_work`, and a step's `position` is still in your whole list.
+Pass all the conversions that you have. One can help only if something that it changes matters to a limit, to a merge, or to another conversion that can help. The rest use none of `most_work`, and a step's `position` is still in your whole list. Chains that lose little are tried first, so a table from each format to each other seldom needs `most_conversions`.
 
 A `Plan` has the container, whether and why the item moves there (`packaging`), a decision for each part, the `outputs` that the recipient would get, and the total `loss`.
 
@@ -170,20 +170,27 @@ Some of a container's limits *block* the blamed parts and groups if there would 
 
 If what a conflict blames could be carried were there no needs at all, `needed` lists the other parts that its parts, or its groups' members, need directly. That prints as `can't carry "notes", needing "commentary" (mp4: AAC audio)`.
 
+A required part that every container refuses outright, and that no conversion or merge applies to, is named however much work the other parts would take, even if `most_work` is 0. Only a bad name comes before that.
+
 If the work runs out while the causes are being named, `is_incomplete()` is true of the failure, and its text ends with `; the work ran out, so this may be incomplete`. It may then miss some causes or needed parts, or name more than it had to, but the limits that it names still block the parts and groups that it names.
 
-In bench/, a film with 200 tracks or a mail with 100 attachments takes under a tenth of a second, and 5,000 attachments about two seconds. 5,000 scans that each have a signature, need one index, need the scan before, or share thirty fonts take about half a second.
+In bench/, a film with 200 tracks or a mail with 100 attachments takes under a tenth of a second, and 5,000 attachments about two seconds. 5,000 scans that each have a signature, need one index, need the scan before, or share thirty fonts take about half a second. Each of these takes under a second: 5,000 pictures with a table of six formats, 6,000 files with a size limit for each of six kinds, a program that's refused among 5,000 images with 13 conversions, 3,000 videos with a merge listed for each, and 100,000 scans of one size.
 
-`most_work` counts steps, and isn't a time limit. Using up the default has taken up to about 20 seconds and 2 GB. Even a small item can do it:
+`most_work` counts steps, and isn't a time limit. Using up the default has taken up to about 30 seconds and 2 GB. Even a small item can do it:
 - **Parts that have to be packed into several zips.** No number of parts is safe, since it depends on how tight the fit is and how many ways each part can shrink. With three identical zips and four ways to shrink (`photos` in bench/), 10 parts get their plan in about a second, and 12 use up the work. Zips that differ in more than their names use it up sooner.
-- **More than a dozen different merges** that all apply. Listing the same one many times is cheap.
+- **One zip for thousands of attachments,** when room is short. It comes and goes with the numbers: `mail` in bench/ gets its plan with 1,500 or 5,000, but is only offered one with 2,000 or 4,000.
+- **More than a dozen different merges** that all apply.
+- **One merge that's listed many times, if a limit bears on the sizes.** If any host can take any guests, a thousand listings are cheap. But if some of them would add up to more than a limit on the merged part allows, it's the packing above. And if parts also have to shrink or go to meet a total, a hundred listings get their plan, but 300 may not, and nor may 45 beside a second such merge.
+- **A table of five or more formats, if going around in a circle can shrink a part,** as it may if each ratio was measured by itself. That's only cheap if the plan can give each part about its cheapest treatment. If room is short, even one picture can use up the work, so set `Options.most_conversions`. The same goes if being smaller can count against a part, as when a step only applies to large ones. Otherwise, a table whose ratios come from a weight for each format is cheap, with a dozen formats and however little room.
+- **Limits on each kind, along with a limit on all the parts that's a little tighter** than they add up to. A dozen kinds are cheap, but thirty can use up the work. So can a few hundred parts of any kinds, if they're short of both bytes and places. Limits on kinds that share no such limit are solved apart, however many there are.
+- **Scans of one size that are all tied by needs,** beyond about 4,000. Without needs, 20,000 take a few seconds at most, even with a zip.
 - **Conversions that can help and can be combined freely,** whether or not they scale. One part can take about 16, and a hundred parts about 10. Beyond that, set `Options.most_conversions`. Each combination is a copy of the part, so leave out properties that nothing reads, too.
 - **Losses that are as fine as the sizes,** as when dropping a part loses its number of bytes. 25 such parts use up the work. In kilobytes, 200 take under a tenth of a second.
 - **Needs and groups that are tangled all over the item,** when room is short. Pairs, chains, trees and small groups are cheap. But if each part needs five others at random, 400 parts use up the work, and so can 200 that are all alike, or a film of 200 tracks. So can two to four large groups that overlap, in an item of 200 to 400 parts. A loop of 2,000 that only just fits can too, or one part that needs 20,000 others. There's often no `best` plan then.
 
 Where thousands of parts in one chain are dropped, and each needs more than one of the dropped ones, finding their reasons takes the square of their number, which `most_work` doesn't count. 5,000 take about a second, and 20,000 about 25.
 
-Bystanders cost a failure little work, so two clips among 100,000 scans are named in under a second. But each part that's at fault can take a search. So with the default work, a failure can be incomplete if several hundred parts only fail together, or if that many are each too large in an item that a merge applies to.
+Bystanders cost a failure little work, so two clips among 100,000 scans are named in under a second. But each part that's at fault can take a search. So with the default work, a failure can be incomplete if several hundred parts only fail together, or if that many are each too large and a merge applies to them.
 
 ## What's proved, and what isn't
 The proofs say that a plan is valid, and that includes one that's offered in `unfinished.best`. They don't say that it's the best, that one is found, or that the call ends without a panic. The meaning of each condition, limit, change and merge is stated apart from the code, which is proved to follow it.
@@ -220,6 +227,7 @@ The proofs say that a plan is valid, and that includes one that's offered in `un
 - The parts and groups that a failure blames really can't be carried. Unless the failure is incomplete, it blames none that isn't at fault.
 - The limits that a failure names block its parts and groups, even if it's incomplete. If it isn't, they're just the ones described above.
 - A failure that names limits, and isn't incomplete, is what more work would give.
+- A required part that's refused outright, and that nothing applies to, is named on any budget.
 - A call ends, and doesn't panic.
 
-Those tests compare the package with a slow planner that tries everything, on some 10,000 problems of up to four parts and three containers, with numbers up to the ends of an Int, and on as many again with needs and groups. A second one tries every way to pack up to eight parts into three zips, and a third every subset of twelve parts with needs and groups. Notices are compared with the slow planner's rule for them, on budgets that run out too. For most of bench/'s large items, test/floors/ works out a loss that no plan can be below, and the planner's has to equal it. Reasons are tested on items of up to 80 parts, but ties only on the small ones.
+Those tests compare the package with a slow planner that tries everything, on some 10,000 problems of up to four parts and three containers, with numbers up to the ends of an Int, and on as many again with needs and groups. A second one tries every way to pack up to eight parts into three zips, and a third every subset of twelve parts with needs and groups. Tables of formats, limits on kinds, merges that are listed many times and scans of one size are each drawn at sizes that the slow planner can't reach, and compared with a table or a count of their own, on a fraction of the default work. Notices are compared with the slow planner's rule for them, on budgets that run out too. For most of bench/'s large items, test/floors/ works out a loss that no plan can be below, and the planner's has to equal it. Reasons are tested on items of up to 80 parts, but ties only on the small ones.

@@ -58,7 +58,7 @@ pub data Options {
   // The longest chain of conversions that a part may go through.
   most_conversions: Size? = none,
   // How much the search may do before it gives up. It counts steps, and not time. Using up the
-  // default has taken up to 20 seconds, and 2 GB of memory.
+  // default has taken up to 30 seconds, and 2 GB of memory.
   most_work: Size = 5_000_000_000,
   // Tells the recipient that something was left out. It's the last output of a plan that drops a
   // part, unless it would break a limit of that plan's container. It changes nothing else.
