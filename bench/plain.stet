@@ -1,6 +1,7 @@
 // Made-up mails that have a plain answer, and a great many ways to get a worse one.
 
 import refit { Container, Content, Conversion, Item, Limit, Merge, Part }
+import ./common { burn_in, jpeg_only, megabytes }
 import ./workloads { Problem }
 
 // Each format has a weight, which its files' sizes are in proportion to.
@@ -40,9 +41,8 @@ pub fn format_table(weights: [(Text, Int)]) -> List<Conversion> {
 // Pictures in six formats, for a recipient who takes only one. Twenty have 25 MB of room.
 pub fn pictures(count: Size) -> Problem {
   parts = List.filled_by(count, at => picture(formats[(at + 1) % 6].0, size(at + 1) + at + 1))
-  jpeg_only = Limit { name: "JPEG only", rule: :each([:one_of("format", ["JPEG"])]) }
   Problem {
-    ..mail(parts, [jpeg_only, megabytes(count * 5 / 4)]),
+    ..fitting(parts, [jpeg_only(), megabytes(count * 5 / 4)]),
     conversions: format_table(formats),
   }
 }
@@ -59,7 +59,7 @@ pub fn kinds(count: Size, kind_count: Size, megabytes_each: Int) -> Problem {
     Limit { ..megabytes(megabytes_each), name: "kind {kind}", when: [:kind(["kind {kind}"])] }
   })
 
-  Problem { ..mail(parts, limits), conversions: [halve()] }
+  Problem { ..fitting(parts, limits), conversions: [halve()] }
 }
 
 // A program that nothing can be done with, and images that can each be shrunk in thousands of ways.
@@ -78,7 +78,7 @@ pub fn program(image_count: Size) -> Problem {
   })
 
   images_only = Limit { name: "images only", rule: :each([:kind(["image"])]) }
-  Problem { ..mail([program] + images, [images_only, megabytes(25)]), conversions }
+  Problem { ..fitting([program] + images, [images_only, megabytes(25)]), conversions }
 }
 
 // Videos and as many subtitles, each of which has to be burned into one of them.
@@ -86,31 +86,21 @@ pub fn subtitled(count: Size) -> Problem {
   videos = List.filled(count, Part { name: "video", content: Content("video") })
   subtitles = List.filled(count, Part { name: "subtitles", content: Content("subtitles") })
   limit = Limit { name: "no subtitles", when: [:kind(["subtitles"])], rule: :at_most_parts(0) }
-  burn_in = Merge {
-    name: "burn in",
-    host: [:kind(["video"])],
-    guests: [:kind(["subtitles"])],
-    most_guests: 1,
-    loss: 1,
-  }
-
-  Problem { ..mail(videos + subtitles, [limit]), merges: List.filled(count, burn_in) }
+  merge = Merge { ..burn_in(), most_guests: 1, loss: 1 }
+  Problem { ..fitting(videos + subtitles, [limit]), merges: List.filled(count, merge) }
 }
 
 // Scans of one size, three fifths of which have to be halved.
 pub fn alike(count: Size) -> Problem {
   scan = Part { name: "scan", content: Content("scan").with_number("bytes", 100_000) }
   room = Limit { name: "room", rule: :total_at_most("bytes", 70_000 * count + 12_345) }
-  Problem { ..mail(List.filled(count, scan), [room]), conversions: [halve()] }
+  Problem { ..fitting(List.filled(count, scan), [room]), conversions: [halve()] }
 }
 
-fn mail(parts: [Part], limits: [Limit]) -> Problem {
+// The problem of fitting these parts to these limits, in the container that they're in.
+fn fitting(parts: [Part], limits: [Limit]) -> Problem {
   Problem {
     item: Item { container: "mail", parts },
     containers: [Container { name: "mail", limits }],
   }
-}
-
-fn megabytes(most: Int) -> Limit {
-  Limit { name: "{most} MB", rule: :total_at_most("bytes", most * 1_000_000) }
 }

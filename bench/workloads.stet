@@ -35,7 +35,7 @@ pub fn Workload.problem(self, part_count: Size) -> Problem {
   match self {
     :film => film(part_count)
     :album => album(part_count)
-    :mail => mail(part_count)
+    :mail => attachments(part_count)
     :archives => archives(part_count)
     :overfull => overfull(part_count)
     :chains => chains(part_count)
@@ -143,7 +143,7 @@ fn player(name: Str, sound_tracks: Size, subtitles: Size) -> Container {
 }
 
 // Attachments of 1 MB on average, which have to shrink to 60% of that, and be zipped down to ten.
-fn mail(part_count: Size) -> Problem {
+fn attachments(part_count: Size) -> Problem {
   var rng = random.new(1)
   parts = List.filled_by(part_count, at => Part {
     name: "file {at}",
@@ -184,12 +184,12 @@ fn mailbox(part_count: Size, most_parts: Size) -> Container {
 
 // The same mail, but with any number of attachments and no zip.
 fn album(part_count: Size) -> Problem {
-  Problem { ..mail(part_count), containers: [mailbox(part_count, part_count)], merges: [] }
+  Problem { ..attachments(part_count), containers: [mailbox(part_count, part_count)], merges: [] }
 }
 
 // The same mail, but no part may have over a quarter of the total, so it takes three archives.
 fn archives(part_count: Size) -> Problem {
-  var problem = Problem { ..mail(part_count), merges: [zip(), zip(), zip()] }
+  var problem = Problem { ..attachments(part_count), merges: [zip(), zip(), zip()] }
   part_size = Limit { name: "part size", rule: :each([:at_most("bytes", 150_000 * part_count)]) }
   problem.containers[0].limits.push(part_size)
   problem
@@ -197,14 +197,14 @@ fn archives(part_count: Size) -> Problem {
 
 // The same mail, but with every part required and too little room, so that there's no plan.
 fn overfull(part_count: Size) -> Problem {
-  var problem = Problem { ..mail(part_count), containers: [mailbox(part_count / 3, 10)] }
+  var problem = Problem { ..attachments(part_count), containers: [mailbox(part_count / 3, 10)] }
   for edit part in problem.item.parts { part.need = :required }
   problem
 }
 
 // The same mail, but with six more conversions, which any part can go through in any order.
 fn chains(part_count: Size) -> Problem {
-  var problem = mail(part_count)
+  var problem = attachments(part_count)
   problem.conversions.append(List.filled_by(6, n => {
     Conversion { name: "shrink", changes: [:scale("bytes", 90 - 7 * n, 100)], loss: u32(2 + n) }
   }))

@@ -3,6 +3,7 @@ import ../model/content { Content }
 import ../model/items { Item, Part }
 import ../model/limits { Container, Limit }
 import ../model/merges { Merge }
+import ./choices { take_or_leave }
 import ./drafts { Job }
 import ./links { Quota }
 import ./menus { menus_for }
@@ -19,8 +20,17 @@ fn solve(groups: [List<Choice>], capacities: [i128], ceiling: i128 = no_ceiling)
   sweep.solution
 }
 
-fn take_or_leave(share: i128, cost_to_leave: i128) -> List<Choice> {
-  [Choice { cost: 0, shares: [share] }, Choice { cost: cost_to_leave, shares: [0] }]
+// Checks that a solution's picks cost what it says, fit the capacities and honor the links.
+fn check_picks(
+  solution: Solution,
+  groups: [List<Choice>],
+  capacities: [i128],
+  links: Links = Links {},
+) {
+  picked = List.filled_by(groups.size, at => groups[at][solution.picks[at]])
+  expect picked.sum(choice => choice.cost) == solution.cost
+  for row, capacity in capacities { expect picked.sum(choice => choice.shares[row]) <= capacity }
+  expect honors(picked.map(choice => choice.side), links)
 }
 
 test "two small items are taken over the one that's worth the most" {
@@ -56,11 +66,7 @@ test "it agrees with trying every combination" (seed: u64) {
 
   solution = solve(groups, capacities)
   expect solution?.cost == least_cost_by_trying_all(groups, capacities)
-  if solution is some(found) {
-    picked = List.filled_by(groups.size, at => groups[at][found.picks[at]])
-    expect picked.sum(choice => choice.cost) == found.cost
-    for row, capacity in capacities { expect picked.sum(choice => choice.shares[row]) <= capacity }
-  }
+  if solution is some(found) { check_picks(found, groups, capacities) }
 }
 
 test "a narrow sweep says that it wasn't exhaustive whenever it misses the best" (seed: u64) {
@@ -249,9 +255,7 @@ test "it agrees with trying every combination when there are links, in any units
 
     expect solution?.cost == least_linked_cost(groups, capacities, links)
     found = solution else continue
-    picked = List.filled_by(groups.size, at => groups[at][found.picks[at]])
-    expect honors(picked.map(choice => choice.side), links)
-    expect picked.sum(choice => choice.cost) == found.cost
+    check_picks(found, groups, capacities, links)
     solved += 1
   }
 
@@ -297,10 +301,7 @@ test "blocks agree with trying every combination, whether or not anything ties t
     (solution, block_count) = solve_in_blocks(groups, capacities, links)
     expect solution?.cost == least_linked_cost(groups, capacities, links)
     found = solution else continue
-    picked = List.filled_by(groups.size, at => groups[at][found.picks[at]])
-    expect honors(picked.map(choice => choice.side), links)
-    expect picked.sum(choice => choice.cost) == found.cost
-    for row, capacity in capacities { expect picked.sum(choice => choice.shares[row]) <= capacity }
+    check_picks(found, groups, capacities, links)
     if block_count > 1 { split += 1 }
   }
 
@@ -329,9 +330,8 @@ test "bundles agree with a table, in any units and under any ceiling" (seed: u64
   expect solve(groups, capacities, cost) is none
 
   found = solve(groups, capacities, cost + 1) else panic("the least is below that")
-  picked = List.filled_by(groups.size, at => groups[at][found.picks[at]])
-  expect picked.sum(choice => choice.cost) == cost
-  for row, capacity in capacities { expect picked.sum(choice => choice.shares[row]) <= capacity }
+  expect found.cost == cost
+  check_picks(found, groups, capacities)
 }
 
 test "bundles cost what their groups would one by one, beside groups that have links" {
@@ -346,16 +346,15 @@ test "bundles cost what their groups would one by one, beside groups that have l
 
     groups = sorts + List.filled(30, sorts[0])
     links = random_links(edit rng, sorts.size)
-    knapsack = Knapsack.of(groups, [rng.below(100)], edit budget, [], links) else continue
+    capacities = [i128(rng.below(100))]
+    knapsack = Knapsack.of(groups, capacities, edit budget, [], links) else continue
     terms = knapsack.terms(no_ceiling, edit budget) else continue
     batches = knapsack.batches(terms, edit budget) else continue
     solution = knapsack.sweep_bundles(batches, 100_000, no_ceiling, edit budget).solution
     expect solution?.cost == knapsack.sweep_groups(100_000, terms, edit budget).solution?.cost
 
     found = solution else continue
-    picked = List.filled_by(groups.size, at => groups[at][found.picks[at]])
-    expect honors(picked.map(choice => choice.side), links)
-    expect picked.sum(choice => choice.cost) == found.cost
+    check_picks(found, groups, capacities, links)
     bundled += 1
   }
 

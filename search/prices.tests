@@ -1,6 +1,4 @@
-fn take_or_leave(shares: [i128], cost_to_leave: i128) -> List<Choice> {
-  [Choice { cost: 0, shares }, Choice { cost: cost_to_leave, shares: shares.map(_ => i128(0)) }]
-}
+import ./choices { take_or_leave }
 
 fn root_bound(groups: [List<Choice>], capacities: [i128], ceiling: i128 = 1000) -> F64 {
   var budget = Budget { left: Int.max_value() }
@@ -10,7 +8,7 @@ fn root_bound(groups: [List<Choice>], capacities: [i128], ceiling: i128 = 1000) 
 
 test "the bound is what it would cost if an item could be taken in part" {
   // The first item is taken, along with 4/5 of another.
-  groups = [take_or_leave([6], 7), take_or_leave([5], 5), take_or_leave([5], 5)]
+  groups = [take_or_leave(6, 7), take_or_leave(5, 5), take_or_leave(5, 5)]
   expect 5.999 < root_bound(groups, [10]) <= 6.0
 }
 
@@ -21,6 +19,6 @@ test "it sees that two capacities can't both be met, though either could" {
 
 test "rounding doesn't lift the bound above a cost that can be reached" (seed: u32) {
   huge = i128(Int.max_value()) - seed
-  groups = [take_or_leave([huge], huge), take_or_leave([huge], huge)]
+  groups = [take_or_leave(huge, huge), take_or_leave(huge, huge)]
   expect root_bound(groups, [huge], 2 * huge) <= F64(huge)
 }

@@ -52,14 +52,6 @@ pub fn no_subtitles() -> Container {
   mp4([Limit { ..at_most(0, "subtitles"), name: "no subtitles" }, aac_audio()])
 }
 
-pub fn burn_in() -> Merge {
-  Merge { name: "burn in", host: of_kind("video"), guests: of_kind("subtitles"), loss: 8 }
-}
-
-pub fn megabytes(most: Int) -> Limit {
-  Limit { ..total_bytes(most * 1_000_000), name: "{most} MB" }
-}
-
 pub fn refusal(
   item: Item,
   containers: [Container],

@@ -5,13 +5,8 @@ import refit {
 }
 import ./helpers { ran_out, summary }
 import ./slow_model { Fate, World }
-import ./worlds { Numbers, conversions_of, gated_world, linked_world, planned, random_world }
-
-fn plan_for(world: World) -> Plan? {
-  planned(world) catch e {
-    expect e is not :too_much_work(_)
-    none
-  }
+import ./worlds {
+  Numbers, conversions_of, gated_world, linked_world, plan_for, planned, random_world,
 }
 
 test "every required part is in exactly one output" (seed: u64, numbers: Numbers) {

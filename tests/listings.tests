@@ -5,7 +5,7 @@ import refit { Limit, Loss, Merge }
 import ../bench/plain
 import ./helpers { little_work, summary, total_bytes }
 import ./slow_model { World }
-import ./worlds { Numbers, linked_world, planned }
+import ./worlds { Numbers, linked_world, plan_for }
 
 test "each of many videos has subtitles burned in" {
   count = Size(each(45, 100))
@@ -78,13 +78,6 @@ test "a merge that's listed any number of times takes little work, if any pairin
     == least_loss(merge, min(count, problem.merges.size), drop_losses, most_kept)
 }
 
-fn loss_of(world: World) -> Int? {
-  some(planned(world).loss) catch e {
-    expect e is not :too_much_work(_)
-    none
-  }
-}
-
 test "listings lose what they would if each differed from the others in some idle way" {
   set_time_limit(120s)
   numbers = each(Numbers.all)
@@ -96,9 +89,9 @@ test "listings lose what they would if each differed from the others in some idl
 
     var unlike = copy world
     for at, edit listed in unlike.merges { listed.host.push(:lacks("tag {at}")) }
-    expect loss_of(world) == loss_of(unlike)
+    expect plan_for(world)?.loss == plan_for(unlike)?.loss
 
-    plan = planned(world) catch _ { continue }
+    plan = plan_for(world) else continue
     if plan.outputs.count(output => output.sources.size > 1) > 1 { reused += 1 }
   }
 

@@ -1,6 +1,7 @@
 // A caller passes every conversion that they have, whatever the recipient asks about.
 
 import refit { Container, Content, Conversion, Limit, Merge, Step }
+import ../bench/common { jpeg_only, megabytes }
 import ./helpers { at_most, mail, mailbox, of_kind, required, summary, treatments }
 
 fn photo() -> Content {
@@ -22,19 +23,15 @@ fn full_list() -> List<Conversion> {
     Conversion {
       name: "to JPEG",
       when: of_kind("image"),
-      changes: [:text("format", "jpeg")],
+      changes: [:text("format", "JPEG")],
       loss: 2,
     },
   ]
 }
 
-fn jpeg_only() -> Limit {
-  Limit { name: "JPEG only", when: of_kind("image"), rule: :each([:one_of("format", ["jpeg"])]) }
-}
+fn jpeg_images() -> Limit { Limit { ..jpeg_only(), when: of_kind("image") } }
 
-fn jpeg_mailbox() -> Container {
-  mailbox([jpeg_only(), Limit { name: "25 MB", rule: :total_at_most("bytes", 25_000_000) }])
-}
+fn jpeg_mailbox() -> Container { mailbox([jpeg_images(), megabytes(25)]) }
 
 test "conversions that nothing asks about don't get in a photo's way" {
   count = Size(each(1, 100))
@@ -42,7 +39,7 @@ test "conversions that nothing asks about don't get in a photo's way" {
   plan = refit.plan(item, [jpeg_mailbox()], full_list())
   to_jpeg = Step { name: "to JPEG", position: 20, forced_by: "JPEG only" }
   expect treatments(plan) == List.filled(count, refit.Treatment.convert([to_jpeg]))
-  expect plan.contents() == List.filled(count, photo().with_text("format", "jpeg"))
+  expect plan.contents() == List.filled(count, photo().with_text("format", "JPEG"))
   expect plan.loss == 2 * count
 }
 
@@ -100,6 +97,6 @@ test "a conversion is made if it only keeps a merge from overflowing" {
 test "a size that no limit reads doesn't matter just because a needed step scales it" {
   var conversions = full_list()
   for edit conversion in conversions { conversion.changes.push(:scale("bytes", 3, 2)) }
-  plan = refit.plan(mail([required("photo", photo())]), [mailbox([jpeg_only()])], conversions)
+  plan = refit.plan(mail([required("photo", photo())]), [mailbox([jpeg_images()])], conversions)
   expect summary(plan) == ["to JPEG (JPEG only)"]
 }

@@ -1,4 +1,5 @@
 import refit { Container, Content, Limit, Merge, Options }
+import ../bench/common { burn_in }
 import ./helpers {
   at_most, codecs, file, mail, mailbox, mkv, of_kind, optional, recode, required, shrink, summary,
   total_bytes, video,
@@ -6,10 +7,10 @@ import ./helpers {
 
 fn subtitles(codec: Str) -> Content { Content("subtitles").with_text("codec", codec) }
 
-fn burn_in() -> Merge {
+// It only takes ASS subtitles, and leaves the video as H.264.
+fn burn_in_ass() -> Merge {
   Merge {
-    name: "burn in",
-    host: of_kind("video"),
+    ..burn_in(),
     guests: [:kind(["subtitles"]), :one_of("codec", ["ass"])],
     changes: [:text("codec", "h264")],
     most_guests: 1,
@@ -48,7 +49,7 @@ test "required subtitles are burned in, and those that the merge has no room for
     required("picture", video("h264", 1280)),
   ])
 
-  plan = refit.plan(item, [television()], merges: [burn_in()])
+  plan = refit.plan(item, [television()], merges: [burn_in_ass()])
   burned = "burn in (subtitles count) into 2"
   expect summary(plan) == ["drop (subtitles count)", burned, burned]
   expect plan.outputs == [refit.Output { content: video("h264", 1280), sources: [2, 1] }]
@@ -57,13 +58,13 @@ test "required subtitles are burned in, and those that the merge has no room for
 
 test "a guest is converted so that the merge will take it" {
   item = mkv([required("picture", video("h264")), required("English", subtitles("srt"))])
-  plan = refit.plan(item, [television()], [recode("srt", "ass", 0)], [burn_in()])
+  plan = refit.plan(item, [television()], [recode("srt", "ass", 0)], [burn_in_ass()])
   expect summary(plan)[1] == "srt to ass (subtitles count), burn in (subtitles count) into 0"
 }
 
 test "a merge isn't used as a conversion, with no guest" {
   item = mkv([required("picture", video("hevc"))])
-  expect refit.plan(item, [television()], merges: [burn_in()]) fails :cannot_carry(_)
+  expect refit.plan(item, [television()], merges: [burn_in_ass()]) fails :cannot_carry(_)
 }
 
 test "only as many parts are merged as have to be, and the result meets the limits too" {

@@ -1,7 +1,8 @@
 import refit { Group, Item, Options, Part, PartName }
+import ../bench/common { burn_in, megabytes }
 import ./helpers {
-  aac_audio, burn_in, commented_film, file, mail, mailbox, megabytes, mp4, needing, no_subtitles,
-  optional, refusal, summary, to_aac,
+  aac_audio, commented_film, file, mail, mailbox, mp4, needing, no_subtitles, optional, refusal,
+  summary, to_aac,
 }
 
 test "subtitles are dropped along with the commentary that they need" {

@@ -1,7 +1,7 @@
 import refit { Container, Content, Conversion, Limit, Options, Output, Part, Plan }
+import ../bench/common { burn_in, megabytes }
 import ./helpers {
-  at_most, audio, burn_in, film, mail, mailbox, megabytes, needing, no_subtitles, of_kind, optional,
-  required, summary,
+  at_most, audio, film, mail, mailbox, needing, no_subtitles, of_kind, optional, required, summary,
 }
 
 const mb = 1_000_000

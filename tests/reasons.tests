@@ -1,9 +1,6 @@
 import refit { Conversion, Limit, Options }
+import ../bench/common { jpeg_only }
 import ./helpers { file, mail, mailbox, optional, required, shrink, summary, total_bytes }
-
-fn jpeg_only() -> Limit {
-  Limit { name: "format", rule: :each([:one_of("format", ["jpeg"])]) }
-}
 
 test "a step isn't put down to a limit that a later step would meet without it" {
   item = mail([required("photo", file("png", 12_000_000).with_number("width", 8000))])
@@ -16,23 +13,23 @@ test "a step isn't put down to a limit that a later step would meet without it" 
     },
     Conversion {
       name: "to JPEG",
-      changes: [:text("format", "jpeg"), :scale("bytes", 1, 5)],
+      changes: [:text("format", "JPEG"), :scale("bytes", 1, 5)],
       loss: 2,
     },
   ]
 
   plan = refit.plan(item, [mailbox([total_bytes(10_000_000), width, jpeg_only()])], conversions)
-  expect summary(plan) == ["downscale (width), to JPEG (format)"]
+  expect summary(plan) == ["downscale (width), to JPEG (JPEG only)"]
 }
 
 test "a needless step isn't hidden by the one after it, however early the work runs out" {
-  photo = file("jpeg", 7).with_text("camera", "phone")
+  photo = file("JPEG", 7).with_text("camera", "phone")
   item = mail([optional("logo", file("png", 8), 9), required("photo", photo)])
   containers = [mailbox([total_bytes(10), jpeg_only()])]
   conversions = [
     shrink("png", 50, 0),
-    Conversion { ..shrink("jpeg", 25, 3), when: [:has("camera")] },
-    Conversion { name: "to JPEG", changes: [:text("format", "jpeg")], loss: 2 },
+    Conversion { ..shrink("JPEG", 25, 3), when: [:has("camera")] },
+    Conversion { name: "to JPEG", changes: [:text("format", "JPEG")], loss: 2 },
   ]
 
   for most_work in 0..100_000 by 500 {
@@ -40,6 +37,6 @@ test "a needless step isn't hidden by the one after it, however early the work r
       continue
     }
 
-    expect summary(plan) == ["to JPEG (format)", "shrink jpeg (total size)"]
+    expect summary(plan) == ["to JPEG (JPEG only)", "shrink JPEG (total size)"]
   }
 }

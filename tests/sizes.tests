@@ -2,6 +2,7 @@
 // work grows with the square of the parts.
 
 import refit { Content, Conversion, Limit, Merge, Options, Part }
+import ../bench/common { jpeg_only }
 import ./helpers {
   at_most, file, mail, mailbox, needing, of_kind, optional, refusal, required, shrink, summary,
   total_bytes,
@@ -11,10 +12,9 @@ const part_count = 20_000
 
 test "an album of twenty thousand photos is converted" {
   item = mail(List.filled(part_count, required("photo", file("heic", 5))))
-  jpeg_only = Limit { name: "format", rule: :each([:one_of("format", ["jpeg"])]) }
-  to_jpeg = Conversion { name: "to JPEG", changes: [:text("format", "jpeg")], loss: 2 }
-  plan = refit.plan(item, [mailbox([jpeg_only])], [to_jpeg])
-  expect summary(plan).count(line => line == "to JPEG (format)") == part_count
+  to_jpeg = Conversion { name: "to JPEG", changes: [:text("format", "JPEG")], loss: 2 }
+  plan = refit.plan(item, [mailbox([jpeg_only()])], [to_jpeg])
+  expect summary(plan).count(line => line == "to JPEG (JPEG only)") == part_count
 }
 
 test "every kind of treatment can be given to twenty thousand parts" {

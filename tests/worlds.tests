@@ -138,6 +138,14 @@ pub fn planned(world: World, most_work: Size = Options {}.most_work) -> Plan {
   refit.plan(world.item, world.containers, world.conversions, world.merges, options)
 }
 
+// Returns none if there's no plan. The default work has to be enough to tell.
+pub fn plan_for(world: World) -> Plan? {
+  planned(world) catch e {
+    expect e is not :too_much_work(_)
+    none
+  }
+}
+
 // Rules that are drawn apart hardly ever call for a chain of conversions, or for a conversion
 // before a merge. So this makes room scarce, and the conversions and merges fit to save it.
 fn Dice.crowd(edit self, edit world: World) {
