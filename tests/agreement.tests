@@ -2,6 +2,7 @@
 
 import refit { Conflict, Container, Content, Item, Limit, Obstacle, Output, PartName, Plan, Step }
 import ../bench/workloads { Problem, Workload }
+import ./helpers { failure_of }
 import ./slow_model { Fate, World, is_met, parts_ending }
 import ./worlds { Numbers, gated_world, linked_world, planned, random_notice, random_world }
 
@@ -230,18 +231,15 @@ type Notice = sent | withheld | needless
 fn check_notice(world: World, notice: Content, most_work: Size) -> (Notice, Bool)? {
   noticed = World { ..world, notice }
   plan = planned(world, most_work) catch plain {
-    _ = planned(noticed, most_work) catch e {
-      if plain is :too_much_work(before) and before.best is some(best) {
-        :too_much_work(after) = e else panic("a notice doesn't change the kind of failure")
-        expect after.most_work == most_work
-        return (check_added(noticed, best, after.best), true)
-      }
-
-      expect e == plain
-      return none
+    failure = failure_of(() => planned(noticed, most_work))
+    if plain is :too_much_work(before) and before.best is some(best) {
+      :too_much_work(after) = failure else panic("a notice doesn't change the kind of failure")
+      expect after.most_work == most_work
+      return (check_added(noticed, best, after.best), true)
     }
 
-    panic("a notice doesn't make a plan possible")
+    expect failure == plain
+    return none
   }
 
   (check_added(noticed, plan, planned(noticed, most_work)), false)

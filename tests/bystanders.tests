@@ -4,7 +4,8 @@ import random
 import refit { Container, Content, Item, Limit, Merge, Options, Part }
 import ../bench/plain
 import ./helpers {
-  at_most, little_work, mail, mailbox, of_kind, optional, ran_out, required, total_bytes,
+  at_most, failure_of, little_work, mail, mailbox, of_kind, optional, ran_out, refusal, required,
+  total_bytes,
 }
 
 fn small(name: Str, kind: Str) -> Part { required(name, Content(kind).with_number("bytes", 1000)) }
@@ -17,26 +18,21 @@ fn office() -> Container {
   ])
 }
 
-fn message(item: Item, container: Container = office()) -> Text {
-  _ = refit.plan(item, [container]) catch e { return "{e}" }
-  "there is a plan"
-}
-
 test "two clips are named, and the three thousand scans beside them aren't" {
   clips = [small("a", "video"), small("b", "video")]
   scans = List.filled(3000, small("scan", "pdf"))
   parts = if each(true, false) { clips + scans } else { scans + clips }
-  expect message(mail(parts)) == `can't carry "a" together with "b" (mail: one video)`
+  expect refusal(mail(parts), [office()]) == `can't carry "a" together with "b" (mail: one video)`
 }
 
 test "each of five thousand programs is named" {
-  expect message(mail(List.filled(5000, small("setup", "program"))))
+  expect refusal(mail(List.filled(5000, small("setup", "program"))), [office()])
     == List.filled(5000, Text(`can't carry "setup" (mail: no programs)`)).join("; ")
 }
 
 test "each of five thousand clips that are too large is named" {
   clip = required("clip", Content("video").with_number("bytes", 30_000_000))
-  expect message(mail(List.filled(5000, clip)))
+  expect refusal(mail(List.filled(5000, clip)), [office()])
     == List.filled(5000, Text(`can't carry "clip" (mail: 25 MB)`)).join("; ")
 }
 
@@ -44,47 +40,34 @@ test "a failure that ran out of work says so, and still has the clips and their 
   item = mail([small("a", "video"), small("b", "video")] + List.filled(30, small("scan", "pdf")))
   var endings = Set<Text>()
   for most_work in 0..=3_000_000 by 10_000 {
-    _ = refit.plan(item, [office()], options: Options { most_work }) catch e {
-      if e is :too_much_work(_) {
-        endings.add("too much work")
-      } else if "{e}".ends_with(ran_out) {
-        :cannot_carry([conflict]) = e else panic("no part is at fault by itself")
-        expect conflict.parts[..2].map(part => part.name) == ["a", "b"]
-        expect conflict.obstacles[0].limits.has("one video")
-        endings.add("incomplete")
-      } else {
-        expect "{e}" == `can't carry "a" together with "b" (mail: one video)`
-        endings.add("complete")
-      }
-
-      continue
+    failure = failure_of(() => refit.plan(item, [office()], options: Options { most_work }))
+    if failure is :too_much_work(_) {
+      endings.add("too much work")
+    } else if "{failure}".ends_with(ran_out) {
+      :cannot_carry([conflict]) = failure else panic("no part is at fault by itself")
+      expect conflict.parts[..2].map(part => part.name) == ["a", "b"]
+      expect conflict.obstacles[0].limits.has("one video")
+      endings.add("incomplete")
+    } else {
+      expect "{failure}" == `can't carry "a" together with "b" (mail: one video)`
+      endings.add("complete")
     }
-
-    expect false
   }
 
   expect endings.keys() == ["too much work", "incomplete", "complete"]
 }
 
 test "a program is named, though the hundred images beside it have thirteen conversions" {
-  _ = plain.program(100).plan(little_work) catch e {
-    expect "{e}" == `can't carry "program" (mail: images only)`
-    return
-  }
-
-  expect false
+  failure = failure_of(() => plain.program(100).plan(little_work))
+  expect "{failure}" == `can't carry "program" (mail: images only)`
 }
 
 test "so is a group whose only member is that program" {
   var problem = plain.program(100)
   problem.item.parts[0].need = :optional(1)
   problem.item.groups = [refit.Group { name: "setup", members: ["program"] }]
-  _ = problem.plan(little_work) catch e {
-    expect "{e}" == `can't carry enough of "setup" (mail: images only)`
-    return
-  }
-
-  expect false
+  failure = failure_of(() => problem.plan(little_work))
+  expect "{failure}" == `can't carry enough of "setup" (mail: images only)`
 }
 
 test "a part isn't blamed if just one of many others could have helped it" {
@@ -94,7 +77,7 @@ test "a part isn't blamed if just one of many others could have helped it" {
   var container = office()
   container.limits.push(Limit { name: "a video", when: of_kind("video"), rule: :at_least_parts(1) })
   item = mail([small("scan", "pdf"), small("setup", "program")] + clips)
-  expect message(item, container) == `can't carry "setup" (mail: no programs)`
+  expect refusal(item, [container]) == `can't carry "setup" (mail: no programs)`
 }
 
 // What a scan needs beside it, if it's to be carried.
@@ -133,13 +116,9 @@ test "culprits are named exactly, wherever they are in a crowd" (
 
   clips = List.filled_by(parts.size, at => Size(at)).filter(at => parts[at].name == "clip")
   options = Options { most_work: 600_000_000 }
-  _ = refit.plan(mail(parts), [mailbox(limits)], [], merges, options) catch e {
-    :cannot_carry(conflicts) = e else panic("it takes little work to see that there's no plan")
-    expect not e.is_incomplete()
-    expect conflicts.map(conflict => conflict.parts.map(part => part.position))
-      == if is_clash { [copy clips] } else { clips.map(at => List.filled(1, at)) }
-    return
-  }
-
-  expect false
+  failure = failure_of(() => refit.plan(mail(parts), [mailbox(limits)], [], merges, options))
+  :cannot_carry(conflicts) = failure else panic("it takes little work to see that there's no plan")
+  expect not failure.is_incomplete()
+  expect conflicts.map(conflict => conflict.parts.map(part => part.position))
+    == if is_clash { [copy clips] } else { clips.map(at => List.filled(1, at)) }
 }

@@ -1,7 +1,7 @@
 import refit { Container, Conversion, Limit }
 import ./helpers {
-  audio, codecs, file, mail, mailbox, mkv, of_kind, optional, recode, required, shrink, summary,
-  total_bytes, video,
+  audio, codecs, file, mail, mailbox, mkv, of_kind, optional, recode, refusal, required, shrink,
+  summary, total_bytes, video,
 }
 
 fn downscale() -> Conversion {
@@ -88,10 +88,6 @@ test "an optional part is dropped to spare a required one a worse conversion" {
 
 test "a part isn't blamed if a conversion would have saved it" {
   item = mkv([required("picture", video("vp9")), required("sound", audio("dts"))])
-  _ = refit.plan(item, [player()], [recode("dts", "aac", 3)]) catch e {
-    expect "{e}" == `can't carry "picture" (mkv: video codec)`
-    return
-  }
-
-  expect false
+  expect refusal(item, [player()], [recode("dts", "aac", 3)])
+    == `can't carry "picture" (mkv: video codec)`
 }

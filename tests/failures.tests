@@ -3,12 +3,8 @@ import refit {
   PartName,
 }
 import ./helpers {
-  audio, codecs, file, mail, mailbox, mkv, of_kind, optional, ran_out, required, total_bytes, video,
-}
-
-fn message(item: Item, containers: [Container], conversions: [Conversion] = []) -> Text {
-  _ = refit.plan(item, containers, conversions) catch e { return "{e}" }
-  "there is a plan"
+  audio, codecs, failure_of, file, mail, mailbox, mkv, of_kind, optional, ran_out, refusal,
+  required, total_bytes, video,
 }
 
 test "a required part that can't be carried is named, with what stops it in each container" {
@@ -27,7 +23,7 @@ test "a required part that can't be carried is named, with what stops it in each
   }
 
   expect refit.plan(item, containers) fails :cannot_carry([expected])
-  expect message(item, containers) == `can't carry "sound" (mp4: audio codec; gif: silent)`
+  expect refusal(item, containers) == `can't carry "sound" (mp4: audio codec; gif: silent)`
 }
 
 test "every part that can't be carried is named" {
@@ -38,7 +34,7 @@ test "every part that can't be carried is named" {
     required("deck", file("pdf", 12)),
   ])
 
-  expect message(item, [mailbox([total_bytes(10)])])
+  expect refusal(item, [mailbox([total_bytes(10)])])
     == `can't carry "scan" (mail: total size); can't carry "deck" (mail: total size)`
 }
 
@@ -49,7 +45,7 @@ test "parts that only fail together are named, and a bystander isn't" {
     required("deck", file("pdf", 6)),
   ])
 
-  expect message(item, [mailbox([total_bytes(10)])])
+  expect refusal(item, [mailbox([total_bytes(10)])])
     == `can't carry "scan" together with "deck" (mail: total size)`
 }
 
@@ -60,12 +56,12 @@ test "parts that need different containers fail together" {
     Container { name: "webm", limits: [codecs("audio", ["opus"])] },
   ]
 
-  expect message(item, containers)
+  expect refusal(item, containers)
     == `can't carry "picture" together with "sound" (mp4: video codec; webm: audio codec)`
 }
 
 test "an empty table carries nothing" {
-  expect message(mkv([required("sound", audio("aac"))]), [])
+  expect refusal(mkv([required("sound", audio("aac"))]), [])
     == `can't carry "sound" (the recipient has no containers)`
   expect refit.plan(mkv([]), []) fails :no_container([])
 }
@@ -73,7 +69,7 @@ test "an empty table carries nothing" {
 test "an item with no required parts fails if it lacks what every container needs" {
   needs_video = Limit { name: "has video", when: of_kind("video"), rule: :at_least_parts(1) }
   item = mkv([optional("sound", audio("aac"), 1)])
-  expect message(item, [Container { name: "mp4", limits: [needs_video] }])
+  expect refusal(item, [Container { name: "mp4", limits: [needs_video] }])
     == "no container accepts the item (mp4: has video)"
 }
 
@@ -101,28 +97,28 @@ fn a_video() -> Limit {
 }
 
 test "a limit is named if meeting another one would break it" {
-  expect message(clip(megabyte), [mms()], [doubling]) == `can't carry "clip" (mms: h264, 1 MB)`
+  expect refusal(clip(megabyte), [mms()], [doubling]) == `can't carry "clip" (mms: h264, 1 MB)`
 }
 
 test "a limit isn't named if a conversion would have met it" {
-  expect message(clip(5 * megabyte), [mms()], [to_h264]) == `can't carry "clip" (mms: 1 MB)`
+  expect refusal(clip(5 * megabyte), [mms()], [to_h264]) == `can't carry "clip" (mms: 1 MB)`
 }
 
 test "every limit that blocks a part by itself is named" {
-  expect message(clip(5 * megabyte), [mms()]) == `can't carry "clip" (mms: h264, 1 MB)`
+  expect refusal(clip(5 * megabyte), [mms()]) == `can't carry "clip" (mms: h264, 1 MB)`
 }
 
 test "of two groups of limits that block a part, the earlier is named" {
   var container = mms()
   container.limits.push(Limit { name: "small file", rule: :each([:at_most("bytes", 1_500_000)]) })
-  expect message(clip(megabyte), [container], [doubling]) == `can't carry "clip" (mms: h264, 1 MB)`
+  expect refusal(clip(megabyte), [container], [doubling]) == `can't carry "clip" (mms: h264, 1 MB)`
 }
 
 test "an item with no required parts is told why it can't supply what a container needs" {
   var container = mms()
   container.limits.insert(0, a_video())
 
-  expect message(clip(megabyte, :optional(1)), [container])
+  expect refusal(clip(megabyte, :optional(1)), [container])
     == "no container accepts the item (mms: a video, h264)"
 }
 
@@ -131,30 +127,28 @@ test "the work goes to naming parts before it goes to naming limits" {
   embed = Merge { name: "embed", host: of_kind("pdf"), guests: of_kind("video"), loss: 1 }
   item = Item { container: "mms", parts: List.filled(20, clip(5 * megabyte).parts[0]) }
   for most_work in 0..1_000_000 by 1000 {
-    _ = refit.plan(item, [mms()], [to_h264], [embed], Options { most_work }) catch e {
-      :cannot_carry(conflicts) = e else continue
-      if conflicts.size < 20 { continue }
+    failure = failure_of(() => refit.plan(item, [mms()], [to_h264], [embed], Options { most_work }))
+    :cannot_carry(conflicts) = failure else continue
+    if conflicts.size < 20 { continue }
 
-      // This is the least work that names every part.
-      expect e.is_incomplete()
-      expect conflicts.all(conflict => conflict.obstacles[0].limits == ["h264", "1 MB"])
-      return
-    }
+    // This is the least work that names every part.
+    expect failure.is_incomplete()
+    expect conflicts.all(conflict => conflict.obstacles[0].limits == ["h264", "1 MB"])
+    return
   }
 
-  expect false
+  panic("no amount of work named every part")
 }
 
 test "a failure with no part to blame says so too if the work ran out" {
   var container = mms()
   container.limits.insert(0, a_video())
+  item = clip(megabyte, :optional(1))
   var texts = Set<Text>()
   for most_work in 0..100_000 by 100 {
     options = Options { most_work }
-    _ = refit.plan(clip(megabyte, :optional(1)), [container], options: options) catch e {
-      if e is :no_container(_) { texts.add("{e}") }
-      continue
-    }
+    failure = failure_of(() => refit.plan(item, [container], options: options))
+    if failure is :no_container(_) { texts.add("{failure}") }
   }
 
   expect texts.keys() == [
@@ -180,5 +174,5 @@ test "a limit lets a part through if its `when` can't be compared, unless the pr
     rule: :each([:at_least("width", 0)]),
   }
 
-  expect message(item, [mailbox([too_wide, stated])]) == `can't carry "clip" (mail: width stated)`
+  expect refusal(item, [mailbox([too_wide, stated])]) == `can't carry "clip" (mail: width stated)`
 }

@@ -1,5 +1,7 @@
 import refit { Conflict, Group, GroupName, Item, Limit, Obstacle, Options, PartName }
-import ./helpers { aac_audio, at_most, audio, film, mp4, optional, refusal, summary, to_aac }
+import ./helpers {
+  aac_audio, at_most, audio, failure_of, film, mp4, optional, refusal, summary, to_aac,
+}
 
 const languages: List<Text> = ["en", "fr", "de"]
 const sound = Group { name: "sound", members: languages }
@@ -66,14 +68,11 @@ test "a group that's refused outright is named, however little work is left" {
   item.parts[1].content = audio("aac")
   var named = 0
   for most_work in 0..50_000 by 100 {
-    _ = refit.plan(item, [mp4([aac_audio()])], options: Options { most_work }) catch e {
-      if e is :too_much_work(_) { continue }
-      expect "{e}".starts_with(`can't carry enough of "sound" (mp4: AAC audio)`)
-      named += 1
-      continue
-    }
-
-    expect false
+    options = Options { most_work }
+    failure = failure_of(() => refit.plan(item, [mp4([aac_audio()])], options: options))
+    if failure is :too_much_work(_) { continue }
+    expect "{failure}".starts_with(`can't carry enough of "sound" (mp4: AAC audio)`)
+    named += 1
   }
 
   expect named > 0

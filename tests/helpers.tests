@@ -1,6 +1,6 @@
 import refit {
-  Condition, Container, Content, Conversion, Group, Item, Limit, Loss, Merge, Options, Part, Plan,
-  Step, Treatment,
+  Condition, Container, Content, Conversion, Failure, Group, Item, Limit, Loss, Merge, Options,
+  Part, Plan, Step, Treatment,
 }
 
 // How the text of an incomplete failure ends.
@@ -52,14 +52,21 @@ pub fn no_subtitles() -> Container {
   mp4([Limit { ..at_most(0, "subtitles"), name: "no subtitles" }, aac_audio()])
 }
 
+// Returns how a call fails. The test fails if the call gets a plan.
+pub fn failure_of(call: fn() -> Plan fails Failure) -> Failure {
+  _ = call() catch e { return e }
+  panic("there is a plan")
+}
+
+// Returns the text of a call's failure.
 pub fn refusal(
   item: Item,
   containers: [Container],
   conversions: [Conversion] = [],
   merges: [Merge] = [],
+  options: Options = Options {},
 ) -> Text {
-  _ = refit.plan(item, containers, conversions, merges) catch e { return "{e}" }
-  "there is a plan"
+  failure_of(() => refit.plan(item, containers, conversions, merges, options)).text()
 }
 
 pub fn of_kind(kind: Str) -> List<Condition> { [:kind([kind])] }

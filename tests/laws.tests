@@ -3,7 +3,7 @@
 import refit {
   Change, Condition, Content, Conversion, Item, Limit, Merge, Part, PartName, Plan, Rule,
 }
-import ./helpers { ran_out, summary }
+import ./helpers { failure_of, ran_out, summary }
 import ./slow_model { Fate, World }
 import ./worlds {
   Numbers, conversions_of, gated_world, linked_world, plan_for, planned, random_world,
@@ -117,14 +117,10 @@ test "a failure that doesn't say it's incomplete is the one that any more work g
     expect not "{unlimited}".ends_with(ran_out)
     var most_work = 500
     while most_work < 5_000_000 {
-      _ = planned(world, most_work) catch e {
-        expect e is :too_much_work(_) or e.is_incomplete() or e == unlimited
-        expect e.is_incomplete() == "{e}".ends_with(ran_out)
-        most_work += most_work / 4
-        continue
-      }
-
-      panic("less work can't find a plan")
+      failure = failure_of(() => planned(world, most_work))
+      expect failure is :too_much_work(_) or failure.is_incomplete() or failure == unlimited
+      expect failure.is_incomplete() == "{failure}".ends_with(ran_out)
+      most_work += most_work / 4
     }
 
     return
@@ -164,11 +160,8 @@ fn locked_world(seed: u64, rule: Rule) -> (World, PartName) {
 }
 
 fn is_blamed(part: PartName, world: World, most_work: Size) -> Bool {
-  _ = planned(world, most_work) catch e {
-    return e is :cannot_carry(conflicts) and conflicts.any(conflict => conflict.parts == [part])
-  }
-
-  false
+  failure_of(() => planned(world, most_work)) is :cannot_carry(conflicts)
+    and conflicts.any(conflict => conflict.parts == [part])
 }
 
 test "a part that nothing takes is blamed by itself, however little work is left" (seed: u64) {
@@ -181,13 +174,8 @@ test "a part that nothing takes is blamed by itself, however little work is left
   for doublings in 0..14 {
     // With too little work to see what it can be converted to, another part may be named instead.
     most_work = Size(500 << doublings)
-    _ = planned(sole, most_work) catch e {
-      if e is :too_much_work(_) { continue }
-      expect is_blamed(locked, sole, most_work) and is_blamed(locked, world, most_work)
-      continue
-    }
-
-    expect false
+    if failure_of(() => planned(sole, most_work)) is :too_much_work(_) { continue }
+    expect is_blamed(locked, sole, most_work) and is_blamed(locked, world, most_work)
   }
 }
 

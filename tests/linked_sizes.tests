@@ -4,7 +4,7 @@ import random
 import refit { Content, Group, Options }
 import ../bench/linked
 import ../bench/workloads { Problem, Workload }
-import ./helpers { optional, summary }
+import ./helpers { failure_of, optional, summary }
 
 test "no signature of two hundred goes without its scan" {
   var problem = linked.signed(200)
@@ -89,21 +89,17 @@ test "groups that only just fail together are named in full" {
   names = problem.item.parts.map(part => part.name)
   problem.item.groups =
     names.chunks(20).map(members => Group { name: "box", members, at_least: 19 })
-  _ = problem.plan(Options { most_work: 200_000_000 }) catch e {
-    :cannot_carry([conflict]) = e else panic("no group is at fault by itself")
-    expect not conflict.is_incomplete
-    sizes = conflict.groups.map(group => {
-      problem.item.parts[20 * group.position..][..19].sum(
-        part => (part.content.number("bytes") else 0) / 2
-      )
-    })
+  failure = failure_of(() => problem.plan(Options { most_work: 200_000_000 }))
+  :cannot_carry([conflict]) = failure else panic("no group is at fault by itself")
+  expect not conflict.is_incomplete
+  sizes = conflict.groups.map(group => {
+    problem.item.parts[20 * group.position..][..19].sum(
+      part => (part.content.number("bytes") else 0) / 2
+    )
+  })
 
-    excess = sizes.sum() - 50_000_000
-    expect excess > 0 and sizes.all(size => size >= excess)
-    return
-  }
-
-  expect false
+  excess = sizes.sum() - 50_000_000
+  expect excess > 0 and sizes.all(size => size >= excess)
 }
 
 test "a long loop that could never fit is dropped without a search" {

@@ -1,8 +1,8 @@
 import refit { Group, Item, Options, Part, PartName }
 import ../bench/common { burn_in, megabytes }
 import ./helpers {
-  aac_audio, commented_film, file, mail, mailbox, mp4, needing, no_subtitles, optional, refusal,
-  summary, to_aac,
+  aac_audio, commented_film, failure_of, file, mail, mailbox, mp4, needing, no_subtitles, optional,
+  refusal, summary, to_aac,
 }
 
 test "subtitles are dropped along with the commentary that they need" {
@@ -64,18 +64,18 @@ test "the work goes to listing needed parts before it goes to naming limits" {
   var item = noted_film()
   item.parts.extend(List.filled(2, item.parts[2]))
   for most_work in 0..1_000_000 by 2000 {
-    _ = refit.plan(item, [no_subtitles()], [], [burn_in()], Options { most_work }) catch e {
-      :cannot_carry(conflicts) = e else continue
-      expect e.is_incomplete()
-      if conflicts.count(conflict => conflict.needed.size == 1) < 3 { continue }
+    options = Options { most_work }
+    failure = failure_of(() => refit.plan(item, [no_subtitles()], [], [burn_in()], options))
+    :cannot_carry(conflicts) = failure else continue
+    expect failure.is_incomplete()
+    if conflicts.count(conflict => conflict.needed.size == 1) < 3 { continue }
 
-      // This is the least work that lists them all.
-      expect conflicts.all(conflict => conflict.obstacles[0].is_incomplete)
-      return
-    }
+    // This is the least work that lists them all.
+    expect conflicts.all(conflict => conflict.obstacles[0].is_incomplete)
+    return
   }
 
-  expect false
+  panic("no amount of work listed them all")
 }
 
 fn noted_film() -> Item {

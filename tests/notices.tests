@@ -1,7 +1,8 @@
 import refit { Container, Content, Conversion, Limit, Options, Output, Part, Plan }
 import ../bench/common { burn_in, megabytes }
 import ./helpers {
-  at_most, audio, film, mail, mailbox, needing, no_subtitles, of_kind, optional, required, summary,
+  at_most, audio, failure_of, film, mail, mailbox, needing, no_subtitles, of_kind, optional,
+  required, summary,
 }
 
 const mb = 1_000_000
@@ -63,12 +64,8 @@ test "the notice may be the only output" {
 }
 
 test "a notice doesn't change a failure" {
-  _ = mailed([report(12 * mb), clip()]) catch e {
-    expect "{e}" == `can't carry "report" (mail: 10 MB)`
-    return
-  }
-
-  expect false
+  failure = failure_of(() => mailed([report(12 * mb), clip()]))
+  expect "{failure}" == `can't carry "report" (mail: 10 MB)`
 }
 
 test "a merged part calls for no notice, and a notice comes after a merge's result" {

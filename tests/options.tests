@@ -1,6 +1,7 @@
 import refit { Condition, Container, Conversion, Limit, Merge, Options }
 import ./helpers {
-  at_most, audio, codecs, file, mail, mailbox, mkv, recode, required, summary, total_bytes,
+  at_most, audio, codecs, failure_of, file, mail, mailbox, mkv, recode, required, summary,
+  total_bytes,
 }
 
 test "a chain of conversions can be limited" {
@@ -30,13 +31,10 @@ test "too many chains or merges end in a failure that names the options, and bla
   merges = List.filled_by(40, n => Merge { name: "zip", host: [], guests: [], loss: u32(n) })
   item = mail(List.filled(10, required("scan", file("pdf", 1_000_000))))
   options = Options { most_work: 1_000_000 }
-  _ = refit.plan(item, [mailbox([at_most(1, "file")])], conversions, merges, options) catch e {
-    expect e is :too_much_work(_)
-    expect "{e}".contains("most_work = 1000000") and "{e}".contains("most_conversions")
-    return
-  }
-
-  expect false
+  containers = [mailbox([at_most(1, "file")])]
+  failure = failure_of(() => refit.plan(item, containers, conversions, merges, options))
+  expect failure is :too_much_work(_)
+  expect "{failure}".contains("most_work = 1000000") and "{failure}".contains("most_conversions")
 }
 
 test "if the work runs out while parts are being blamed, those at fault are still among them" {
@@ -48,10 +46,10 @@ test "if the work runs out while parts are being blamed, those at fault are stil
 
   var answers = Set<List<Size>>()
   for most_work in 0..20_000 by 500 {
-    _ = refit.plan(item, [mailbox([total_bytes(10)])], options: Options { most_work }) catch e {
-      if e is :cannot_carry([conflict]) { answers.add(conflict.parts.map(part => part.position)) }
-      continue
-    }
+    options = Options { most_work }
+    failure = failure_of(() => refit.plan(item, [mailbox([total_bytes(10)])], options: options))
+    :cannot_carry([conflict]) = failure else continue
+    answers.add(conflict.parts.map(part => part.position))
   }
 
   expect answers.keys() == [[0, 1, 2], [0, 2]]

@@ -48,12 +48,8 @@ test "one bad attachment among thousands is named, and the others aren't" {
     Limit { name: "no programs", rule: :each([:kind(["text", "file"])]) },
   ]
 
-  _ = refit.plan(item, [mailbox(limits)], options: Options { most_work: 100_000_000 }) catch e {
-    expect "{e}" == `can't carry "setup" (mail: no programs)`
-    return
-  }
-
-  expect false
+  expect refusal(item, [mailbox(limits)], options: Options { most_work: 100_000_000 })
+    == `can't carry "setup" (mail: no programs)`
 }
 
 // Each needs the one before it, and in a loop the first needs the last.
