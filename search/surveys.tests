@@ -1,4 +1,4 @@
-import ../tests/worlds { Numbers, planned, random_world }
+import ../tests/support/worlds { Numbers, planned, random_world }
 import ./search { best_draft }
 
 // A small problem has all its routes after the first round, unless that lists very few.

@@ -3,7 +3,7 @@
 import random
 import refit { Options }
 import ../bench/plain
-import ./helpers { summary }
+import ./support/helpers { summary }
 
 // A tenth of the default work.
 const some_work = Options { most_work: 500_000_000 }

@@ -3,7 +3,7 @@
 import random
 import refit { Container, Content, Item, Limit, Merge, Options, Part }
 import ../bench/plain
-import ./helpers {
+import ./support/helpers {
   at_most, failure_of, little_work, mail, mailbox, of_kind, optional, ran_out, refusal, required,
   total_bytes,
 }

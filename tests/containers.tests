@@ -1,5 +1,5 @@
 import refit { Container }
-import ./helpers { audio, codecs, mkv, optional, required, treatments, video }
+import ./support/helpers { audio, codecs, mkv, optional, required, treatments, video }
 
 fn film() -> refit.Item {
   mkv([required("picture", video("h264")), optional("sound", audio("dts"), 10)])

@@ -1,5 +1,5 @@
 import refit { Container, Conversion, Limit }
-import ./helpers {
+import ./support/helpers {
   audio, codecs, file, mail, mailbox, mkv, of_kind, optional, recode, refusal, required, shrink,
   summary, total_bytes, video,
 }

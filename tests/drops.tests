@@ -1,5 +1,5 @@
 import refit { Container, Limit }
-import ./helpers {
+import ./support/helpers {
   at_most, audio, file, mail, mailbox, mkv, optional, required, total_bytes, treatments,
 }
 

@@ -2,7 +2,7 @@ import refit {
   Conflict, Container, Content, Conversion, Item, Limit, Merge, Need, Obstacle, Options, Part,
   PartName,
 }
-import ./helpers {
+import ./support/helpers {
   audio, codecs, failure_of, file, mail, mailbox, mkv, of_kind, optional, ran_out, refusal,
   required, total_bytes, video,
 }

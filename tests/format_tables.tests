@@ -3,8 +3,8 @@
 import random { Rng }
 import refit { Condition, Conversion, Limit, Options, Part }
 import ../bench/plain { format_table, formats, halve, picture }
-import ./frontiers { frontier_of, joined, no_parts }
-import ./helpers { little_work, mail, mailbox, summary, total_bytes }
+import ./support/frontiers { frontier_of, joined, no_parts }
+import ./support/helpers { little_work, mail, mailbox, summary, total_bytes }
 
 test "one picture takes one step through a table of thirty conversions" {
   var problem = plain.pictures(20)

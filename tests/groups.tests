@@ -1,5 +1,5 @@
 import refit { Conflict, Group, GroupName, Item, Limit, Obstacle, Options, PartName }
-import ./helpers {
+import ./support/helpers {
   aac_audio, at_most, audio, failure_of, film, mp4, optional, refusal, summary, to_aac,
 }
 

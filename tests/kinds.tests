@@ -4,8 +4,8 @@ import random
 import refit { Content, Limit }
 import ../bench/common { megabytes }
 import ../bench/plain
-import ./frontiers { frontier_of, joined, no_parts }
-import ./helpers { little_work, mail, mailbox, optional, summary, total_bytes }
+import ./support/frontiers { frontier_of, joined, no_parts }
+import ./support/helpers { little_work, mail, mailbox, optional, summary, total_bytes }
 
 test "sixty files of six kinds, with 5 MB for each, lose the least" {
   (overall, loss): (Int?, Int) = each((none, 228), (40, 228), (25, 262))

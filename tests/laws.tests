@@ -3,9 +3,9 @@
 import refit {
   Change, Condition, Content, Conversion, Item, Limit, Merge, Part, PartName, Plan, Rule,
 }
-import ./helpers { failure_of, ran_out, summary }
-import ./slow_model { Fate, World }
-import ./worlds {
+import ./support/helpers { failure_of, ran_out, summary }
+import ./support/slow_model { Fate, World }
+import ./support/worlds {
   Numbers, conversions_of, gated_world, linked_world, plan_for, planned, random_world,
 }
 

@@ -4,7 +4,7 @@ import random
 import refit { Content, Group, Options }
 import ../bench/linked
 import ../bench/workloads { Problem, Workload }
-import ./helpers { failure_of, optional, summary }
+import ./support/helpers { failure_of, optional, summary }
 
 test "no signature of two hundred goes without its scan" {
   var problem = linked.signed(200)

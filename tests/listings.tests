@@ -3,9 +3,9 @@
 import random
 import refit { Limit, Loss, Merge }
 import ../bench/plain
-import ./helpers { little_work, summary, total_bytes }
-import ./slow_model { World }
-import ./worlds { Numbers, linked_world, plan_for }
+import ./support/helpers { little_work, summary, total_bytes }
+import ./support/slow_model { World }
+import ./support/worlds { Numbers, linked_world, plan_for }
 
 test "each of many videos has subtitles burned in" {
   count = Size(each(45, 100))

@@ -2,7 +2,7 @@
 
 import refit { Container, Content, Conversion, Limit, Merge, Step }
 import ../bench/common { jpeg_only, megabytes }
-import ./helpers { at_most, mail, mailbox, of_kind, required, summary, treatments }
+import ./support/helpers { at_most, mail, mailbox, of_kind, required, summary, treatments }
 
 fn photo() -> Content {
   var content = Content("image").with_text("format", "heic").with_number("bytes", 100_000)

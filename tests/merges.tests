@@ -1,6 +1,6 @@
 import refit { Container, Content, Limit, Merge, Options }
 import ../bench/common { burn_in }
-import ./helpers {
+import ./support/helpers {
   at_most, codecs, file, mail, mailbox, mkv, of_kind, optional, recode, required, shrink, summary,
   total_bytes, video,
 }

@@ -1,6 +1,6 @@
 import refit { Group, Item, Options, Part, PartName }
 import ../bench/common { burn_in, megabytes }
-import ./helpers {
+import ./support/helpers {
   aac_audio, commented_film, failure_of, file, mail, mailbox, mp4, needing, no_subtitles, optional,
   refusal, summary, to_aac,
 }

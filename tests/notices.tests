@@ -1,9 +1,11 @@
 import refit { Container, Content, Conversion, Limit, Options, Output, Part, Plan }
 import ../bench/common { burn_in, megabytes }
-import ./helpers {
+import ./support/helpers {
   at_most, audio, failure_of, film, mail, mailbox, needing, no_subtitles, of_kind, optional,
   required, summary,
 }
+import ./support/notice_checks { Notice, check_notice }
+import ./support/worlds { Numbers, larger_world, linked_world, random_notice, random_world }
 
 const mb = 1_000_000
 
@@ -138,4 +140,29 @@ test "a count that parts are dropped for shuts the notice out, unless a lower li
 
   roomy = mailbox([three, at_most(2, "file")])
   expect sources(refit.plan(item, [roomy], options: with_notice())) == [[0], [1], []]
+}
+
+test "a notice changes no answer but for its own output, on any budget" (
+  seed: u64,
+  numbers: Numbers,
+) {
+  world =
+    each(random_world(seed, most_parts: 8, numbers), linked_world(seed, part_count: 6, numbers))
+  for doublings in 0..16 {
+    _ = check_notice(world, random_notice(seed, numbers), 500 << doublings)
+  }
+}
+
+test "a fixed run sends, withholds and has no use for notices, in offered plans too" {
+  set_time_limit(120s)
+  var counts = Map<(Notice, Bool), Int>()
+  for seed in 0..500 {
+    world = larger_world(seed, has_links: seed % 2 == 0)
+    for doublings in 0..14 {
+      seen = check_notice(world, random_notice(u64(seed), :small), 500 << doublings) else continue
+      counts.increment(seen)
+    }
+  }
+
+  expect counts.size == 6
 }

@@ -1,5 +1,5 @@
 import refit { Condition, Container, Conversion, Limit, Merge, Options }
-import ./helpers {
+import ./support/helpers {
   at_most, audio, codecs, failure_of, file, mail, mailbox, mkv, recode, required, summary,
   total_bytes,
 }

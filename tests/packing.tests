@@ -3,7 +3,7 @@
 
 import random
 import refit { Conversion, Limit, Merge, Options }
-import ./helpers { at_most, file, mail, mailbox, required }
+import ./support/helpers { at_most, file, mail, mailbox, required }
 
 data Shrink { percent: Int, loss: u32 }
 data Zip { loss: u32, loss_per_guest: u32 = 0, most_guests: Size? = none }

@@ -1,6 +1,6 @@
 import refit { Conversion, Limit, Options }
 import ../bench/common { jpeg_only }
-import ./helpers { file, mail, mailbox, optional, required, shrink, summary, total_bytes }
+import ./support/helpers { file, mail, mailbox, optional, required, shrink, summary, total_bytes }
 
 test "a step isn't put down to a limit that a later step would meet without it" {
   item = mail([required("photo", file("png", 12_000_000).with_number("width", 8000))])

@@ -3,7 +3,7 @@
 
 import refit { Content, Conversion, Limit, Merge, Options, Part }
 import ../bench/common { jpeg_only }
-import ./helpers {
+import ./support/helpers {
   at_most, file, mail, mailbox, needing, of_kind, optional, refusal, required, shrink, summary,
   total_bytes,
 }

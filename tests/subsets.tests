@@ -3,7 +3,7 @@
 
 import random
 import refit { Group, Item, Limit }
-import ./helpers { file, mail, mailbox, needing, optional, total_bytes }
+import ./support/helpers { file, mail, mailbox, needing, optional, total_bytes }
 
 const part_count = 12
 

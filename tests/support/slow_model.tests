@@ -1,7 +1,9 @@
 // A slow and obvious planner, which tries everything. It reads the package's records, but calls
 // none of its functions, so that a slip in one can't hide in both.
 
-import refit { Change, Condition, Container, Content, Conversion, Item, Limit, Merge, Value }
+import refit {
+  Change, Condition, Container, Content, Conversion, Item, Limit, Merge, PartName, Value,
+}
 
 pub data World {
   item: Item,
@@ -152,6 +154,10 @@ pub fn World.named(self, names: [Text]) -> List<Size> {
   List
     .filled_by(@item.parts.size, part => Size(part))
     .filter(part => names.has(@item.parts[part].name))
+}
+
+pub fn World.part_names(self, parts: [Size]) -> List<PartName> {
+  parts.map(position => PartName { name: @item.parts[position].name, position })
 }
 
 pub fn World.is_honored(self, fates: [Fate]) -> Bool {

@@ -67,6 +67,15 @@ pub fn linked_world(seed: u64, part_count: Size, numbers: Numbers = :small) -> W
   world
 }
 
+// Makes problems of up to eight parts, with or without links.
+pub fn larger_world(seed: Int, has_links: Bool) -> World {
+  if has_links {
+    linked_world(u64(seed), part_count: 8)
+  } else {
+    random_world(u64(seed), most_parts: 8)
+  }
+}
+
 // Makes a problem in which some conversions and merges wait on a property that no limit reads,
 // either by a condition or because scaling it would overflow. Other conversions change it.
 pub fn gated_world(seed: u64, numbers: Numbers) -> World {
