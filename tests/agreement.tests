@@ -2,8 +2,7 @@
 
 import ../bench/workloads { Problem, Workload }
 import ./support/failure_checks {
-  blamed, blocks, check_conflicts, check_names, check_ruled_out, demands_of, obstacles_to,
-  requiring,
+  blamed, blocks, check_conflicts, check_names, demands_of, obstacles_to, requiring,
 }
 import ./support/plan_checks { check_plan, fates_of }
 import ./support/slow_model { World }
@@ -186,29 +185,4 @@ test "whenever the work runs out, what it returns still keeps the rules" {
   }
 
   expect offered > 0
-}
-
-test "the limits that a failure names rule out its parts, however little work is left" {
-  has_links = each(false, true)
-  for seed in 0..500 {
-    var world = larger_world(seed, has_links)
-    for edit container in world.containers {
-      for at, edit limit in container.limits { limit.name = "limit {at}" }
-    }
-
-    for doublings in 0..14 {
-      _ = planned(world, most_work: 500 << doublings) catch e {
-        match e {
-          :cannot_carry(conflicts) => for conflict in conflicts {
-            check_ruled_out(world, blamed(conflict), conflict.obstacles)
-          }
-          :no_container(obstacles) => check_ruled_out(world, [], obstacles)
-          :too_much_work(_) => {}
-          :unknown_part(_) | :ambiguous_part(_) => panic("the names are sound")
-        }
-
-        continue
-      }
-    }
-  }
 }

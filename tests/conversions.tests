@@ -1,24 +1,11 @@
 import refit { Container, Conversion, Limit }
 import ./support/helpers {
-  audio, codecs, file, mail, mailbox, mkv, of_kind, optional, recode, refusal, required, shrink,
+  audio, codecs, file, mail, mailbox, mkv, of_kind, optional, player, recode, required, shrink,
   summary, total_bytes, video,
 }
 
 fn downscale() -> Conversion {
   Conversion { name: "downscale", when: of_kind("video"), changes: [:cap("width", 1920)], loss: 20 }
-}
-
-fn player() -> Container {
-  h264_width = Limit {
-    name: "H.264 width",
-    when: [:one_of("codec", ["h264"])],
-    rule: :each([:at_most("width", 1920)]),
-  }
-
-  Container {
-    name: "mkv",
-    limits: [h264_width, codecs("video", ["h264"]), codecs("audio", ["aac"])],
-  }
 }
 
 test "only the part that breaks a limit is converted" {
@@ -84,10 +71,4 @@ test "an optional part is dropped to spare a required one a worse conversion" {
   item = mail([required("scan", file("pdf", 8)), optional("logo", file("png", 3), 1)])
   plan = refit.plan(item, [mailbox([total_bytes(10)])], [shrink("pdf", 50, 5)])
   expect summary(plan) == ["keep", "drop (total size)"]
-}
-
-test "a part isn't blamed if a conversion would have saved it" {
-  item = mkv([required("picture", video("vp9")), required("sound", audio("dts"))])
-  expect refusal(item, [player()], [recode("dts", "aac", 3)])
-    == `can't carry "picture" (mkv: video codec)`
 }

@@ -1,7 +1,7 @@
 // A caller lists a conversion from each format to each other, and they all scale the size.
 
 import random { Rng }
-import refit { Condition, Conversion, Limit, Options, Part }
+import refit { Condition, Conversion, Limit, Part }
 import ../bench/plain { format_table, formats, halve, picture }
 import ./support/frontiers { frontier_of, joined, no_parts }
 import ./support/helpers { little_work, mail, mailbox, summary, total_bytes }

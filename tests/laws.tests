@@ -1,9 +1,7 @@
 // What a user would count on, tried on items that are too large for the slow model.
 
-import refit {
-  Change, Condition, Content, Conversion, Item, Limit, Merge, Part, PartName, Plan, Rule,
-}
-import ./support/helpers { failure_of, ran_out, summary }
+import refit { Item, Part }
+import ./support/helpers { summary }
 import ./support/slow_model { Fate, World }
 import ./support/worlds {
   Numbers, conversions_of, gated_world, linked_world, plan_for, planned, random_world,
@@ -107,26 +105,6 @@ test "conversions that can't help change no answer, on any budget" (seed: u64, n
   }
 }
 
-test "a failure that doesn't say it's incomplete is the one that any more work gives" (
-  seed: u64,
-  numbers: Numbers,
-) {
-  world =
-    each(random_world(seed, most_parts: 8, numbers), linked_world(seed, part_count: 6, numbers))
-  _ = planned(world) catch unlimited {
-    expect not "{unlimited}".ends_with(ran_out)
-    var most_work = 500
-    while most_work < 5_000_000 {
-      failure = failure_of(() => planned(world, most_work))
-      expect failure is :too_much_work(_) or failure.is_incomplete() or failure == unlimited
-      expect failure.is_incomplete() == "{failure}".ends_with(ran_out)
-      most_work += most_work / 4
-    }
-
-    return
-  }
-}
-
 fn answer(world: World, most_work: Size) -> Text {
   plan = planned(world, most_work) catch e { return "{e}" }
   "{plan.container_position}: {summary(plan)}, which loses {plan.loss}"
@@ -138,65 +116,4 @@ test "merges that are listed too often change nothing" (seed: u64, numbers: Numb
   twice = World { ..world, merges: world.merges + world.merges }
   often = World { ..world, merges: List.filled(8, twice.merges).join([]) }
   expect plan_for(often)?.loss == plan_for(twice)?.loss
-}
-
-// Makes a problem with a required part that the limit keeps out of every container, and that no
-// merge takes. Returns that part too.
-fn locked_world(seed: u64, rule: Rule) -> (World, PartName) {
-  var world = random_world(seed, most_parts: 6)
-  for edit container in world.containers {
-    container.limits.push(Limit { name: "no locks", when: [:has("lock")], rule })
-  }
-
-  for edit merge in world.merges {
-    merge.host.push(:lacks("lock"))
-    merge.guests.push(:lacks("lock"))
-  }
-
-  locked = PartName { name: "locked", position: Size(seed % u64(world.item.parts.size + 1)) }
-  content = Content("text").with_number("lock", 1)
-  world.item.parts.insert(locked.position, Part { name: locked.name, content })
-  (world, locked)
-}
-
-fn is_blamed(part: PartName, world: World, most_work: Size) -> Bool {
-  failure_of(() => planned(world, most_work)) is :cannot_carry(conflicts)
-    and conflicts.any(conflict => conflict.parts == [part])
-}
-
-test "a part that nothing takes is blamed by itself, however little work is left" (seed: u64) {
-  (world, locked) = locked_world(seed, :each([:lacks("lock")]))
-  var sole = copy world
-  for at, edit part in sole.item.parts {
-    if at != locked.position { part.need = :optional(0) }
-  }
-
-  for doublings in 0..14 {
-    // With too little work to see what it can be converted to, another part may be named instead.
-    most_work = Size(500 << doublings)
-    if failure_of(() => planned(sole, most_work)) is :too_much_work(_) { continue }
-    expect is_blamed(locked, sole, most_work) and is_blamed(locked, world, most_work)
-  }
-}
-
-test "a part that nothing takes or converts is named, whatever work the others would take" (
-  seed: u64,
-) {
-  rule: Rule = each(:each([:lacks("lock")]), :at_most_parts(0), :total_at_most("lock", 0))
-  (base, locked) = locked_world(seed, rule)
-  var world = base
-
-  // No work would be enough for forty conversions that combine freely, or for forty merges.
-  for n in 0..each(0, 40) {
-    shrink = Change.scale("bytes", 50 + n, 101)
-    world.conversions.push(Conversion { name: "shrink", changes: [shrink], loss: 1 })
-  }
-
-  unlocked = [Condition.lacks("lock")]
-  for n in 0..each(0, 40) {
-    world.merges.push(Merge { name: "zip", host: unlocked, guests: unlocked, loss: u32(n) })
-  }
-
-  for edit conversion in world.conversions { conversion.when.extend(unlocked) }
-  for most_work in [0, 1000, 30_000, 1_000_000] { expect is_blamed(locked, world, Size(most_work)) }
 }

@@ -4,7 +4,6 @@ import random
 import refit { Limit, Loss, Merge }
 import ../bench/plain
 import ./support/helpers { little_work, summary, total_bytes }
-import ./support/slow_model { World }
 import ./support/worlds { Numbers, linked_world, plan_for }
 
 test "each of many videos has subtitles burned in" {

@@ -1,6 +1,6 @@
 // The names that needs and groups list.
 
-import refit { Container, Content, Group, Item, Part }
+import refit { Group }
 import ./support/helpers { aac_audio, audio, commented_film, film, mp4, needing, optional, refusal }
 
 test "a name that no part has fails the call, though the item is acceptable" {

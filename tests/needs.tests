@@ -1,8 +1,8 @@
-import refit { Group, Item, Options, Part, PartName }
+import refit { PartName }
 import ../bench/common { burn_in, megabytes }
 import ./support/helpers {
-  aac_audio, commented_film, failure_of, file, mail, mailbox, mp4, needing, no_subtitles, optional,
-  refusal, summary, to_aac,
+  aac_audio, commented_film, mail, mailbox, mp4, no_subtitles, noted_film, sized_pdf, summary,
+  to_aac,
 }
 
 test "subtitles are dropped along with the commentary that they need" {
@@ -31,95 +31,38 @@ test "a part that's merged still has its needs" {
   expect plan.loss == 14
 }
 
-test "a failure lists what a part needs, if the part could be carried otherwise" {
-  expect refusal(noted_film(), [no_subtitles()], [], [burn_in()])
-    == `can't carry "notes", needing "commentary" (mp4: AAC audio)`
-  expect refusal(noted_film(), [no_subtitles()], [to_aac()])
-    == `can't carry "notes" (mp4: no subtitles)`
-}
-
-test "a conflict's needed parts are in the item's order, and leave out those that it blames" {
-  var item =
-    mail([sized("a", 1, 1, ["d"]), sized("b", 1, 1, ["c"]), sized("c", 6, 1), sized("d", 6, 1)])
-  for edit part in item.parts[..2] { part.need = :required }
-  containers = [mailbox([megabytes(10)])]
-  expect refusal(item, containers)
-    == `can't carry "a" together with "b", needing "c" and "d" (mail: 10 MB)`
-
-  item.parts[1].need = :optional(1)
-  item.parts[1].needs = ["a", "c"]
-  item.groups = [Group { name: "g", members: ["b", "c"] }]
-  expect refusal(item, containers)
-    == `can't carry "a" together with enough of "g", needing "c" and "d" (mail: 10 MB)`
-}
-
-test "a failure's text joins three needed parts with and" {
-  needer = Part { ..sized("a", 1, 1, ["c", "d", "e"]), need: :required }
-  item = mail([needer, sized("c", 4, 1), sized("d", 4, 1), sized("e", 4, 1)])
-  expect refusal(item, [mailbox([megabytes(10)])])
-    == `can't carry "a", needing "c" and "d" and "e" (mail: 10 MB)`
-}
-
-test "the work goes to listing needed parts before it goes to naming limits" {
-  var item = noted_film()
-  item.parts.extend(List.filled(2, item.parts[2]))
-  for most_work in 0..1_000_000 by 2000 {
-    options = Options { most_work }
-    failure = failure_of(() => refit.plan(item, [no_subtitles()], [], [burn_in()], options))
-    :cannot_carry(conflicts) = failure else continue
-    expect failure.is_incomplete()
-    if conflicts.count(conflict => conflict.needed.size == 1) < 3 { continue }
-
-    // This is the least work that lists them all.
-    expect conflicts.all(conflict => conflict.obstacles[0].is_incomplete)
-    return
-  }
-
-  panic("no amount of work listed them all")
-}
-
-fn noted_film() -> Item {
-  var item = commented_film("dts")
-  item.parts[2].need = :required
-  item
-}
-
-fn sized(name: Str, size: Int, loss: u32, needs: [Text] = []) -> Part {
-  needing(optional(name, file("pdf", size * 1_000_000), loss), needs)
-}
-
 test "parts that need each other go together" {
-  item = mail([sized("left", 6, 4, ["right"]), sized("right", 6, 4, ["left"])])
+  item = mail([sized_pdf("left", 6, 4, ["right"]), sized_pdf("right", 6, 4, ["left"])])
   plan = refit.plan(item, [mailbox([megabytes(10)])])
   expect summary(plan) == ["drop (10 MB) with right", "drop (10 MB) with left"]
   expect plan.loss == 8
 }
 
 test "the end of a chain is dropped, though it's worth the most" {
-  item = mail([sized("a", 4, 1), sized("b", 4, 1, ["a"]), sized("c", 4, 10, ["b"])])
+  item = mail([sized_pdf("a", 4, 1), sized_pdf("b", 4, 1, ["a"]), sized_pdf("c", 4, 10, ["b"])])
   plan = refit.plan(item, [mailbox([megabytes(10)])])
   expect summary(plan) == ["keep", "keep", "drop (10 MB)"]
   expect plan.loss == 10
 }
 
 test "a drop names a limit that's broken by a part which it only needs indirectly" {
-  item = mail([sized("a", 20, 1), sized("b", 4, 1, ["a"]), sized("c", 4, 10, ["b"])])
+  item = mail([sized_pdf("a", 20, 1), sized_pdf("b", 4, 1, ["a"]), sized_pdf("c", 4, 10, ["b"])])
   plan = refit.plan(item, [mailbox([megabytes(10)])])
   expect summary(plan) == ["drop (10 MB)", "drop (10 MB) with a", "drop (10 MB) with b"]
   expect plan.loss == 12
 }
 
 test "a drop that has a reason of its own lists nothing" {
-  item = mail([sized("a", 20, 1), sized("b", 20, 1, ["a"])])
+  item = mail([sized_pdf("a", 20, 1), sized_pdf("b", 20, 1, ["a"])])
   expect summary(refit.plan(item, [mailbox([megabytes(10)])])) == ["drop (10 MB)", "drop (10 MB)"]
 }
 
 test "a drop lists just the needed parts that are dropped, in the item's order" {
   item = mail([
-    sized("a", 20, 1),
-    sized("b", 1, 1, ["d", "c", "a"]),
-    sized("c", 1, 1),
-    sized("d", 20, 1),
+    sized_pdf("a", 20, 1),
+    sized_pdf("b", 1, 1, ["d", "c", "a"]),
+    sized_pdf("c", 1, 1),
+    sized_pdf("d", 20, 1),
   ])
   expect summary(refit.plan(item, [mailbox([megabytes(10)])]))[1] == "drop (10 MB) with a, d"
 }

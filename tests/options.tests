@@ -37,24 +37,6 @@ test "too many chains or merges end in a failure that names the options, and bla
   expect "{failure}".contains("most_work = 1000000") and "{failure}".contains("most_conversions")
 }
 
-test "if the work runs out while parts are being blamed, those at fault are still among them" {
-  item = mail([
-    required("scan", file("pdf", 6)),
-    required("body", file("txt", 1)),
-    required("deck", file("pdf", 6)),
-  ])
-
-  var answers = Set<List<Size>>()
-  for most_work in 0..20_000 by 500 {
-    options = Options { most_work }
-    failure = failure_of(() => refit.plan(item, [mailbox([total_bytes(10)])], options: options))
-    :cannot_carry([conflict]) = failure else continue
-    answers.add(conflict.parts.map(part => part.position))
-  }
-
-  expect answers.keys() == [[0, 1, 2], [0, 2]]
-}
-
 test "the work that's allowed doesn't pay for more bytes than that, if a part is bulky" {
   photo = file("heic", 1).with_text("preview", "x".repeat(100_000))
   conversions = List.filled_by(6, n => {

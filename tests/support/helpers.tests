@@ -119,3 +119,41 @@ pub fn summary(plan: Plan) -> List<Text> {
 fn listed(steps: [Step]) -> Text {
   steps.map(step => "{step.name} ({step.forced_by})").join(", ")
 }
+
+pub fn noted_film() -> Item {
+  var item = commented_film("dts")
+  item.parts[2].need = :required
+  item
+}
+
+pub fn sized_pdf(name: Str, size: Int, loss: u32, needs: [Text] = []) -> Part {
+  needing(optional(name, file("pdf", size * 1_000_000), loss), needs)
+}
+
+const languages: List<Text> = ["en", "fr", "de"]
+pub const sound = Group { name: "sound", members: languages }
+
+pub fn dubbed_film(codec: Str, groups: [Group]) -> Item {
+  film(languages.map(language => optional(language, audio(codec), 5)), groups)
+}
+
+// Each needs the one before it, and in a loop the first needs the last.
+pub fn chain_of(part: Part, count: Size, is_loop: Bool) -> List<Part> {
+  List.filled_by(count, at => {
+    before = if at > 0 { at - 1 } else if is_loop { count - 1 } else { 0 }
+    needing(Part { ..part, name: "{at}" }, ["{before}"])
+  })
+}
+
+pub fn player() -> Container {
+  h264_width = Limit {
+    name: "H.264 width",
+    when: [:one_of("codec", ["h264"])],
+    rule: :each([:at_most("width", 1920)]),
+  }
+
+  Container {
+    name: "mkv",
+    limits: [h264_width, codecs("video", ["h264"]), codecs("audio", ["aac"])],
+  }
+}

@@ -4,7 +4,7 @@ import random
 import refit { Content, Group, Options }
 import ../bench/linked
 import ../bench/workloads { Problem, Workload }
-import ./support/helpers { failure_of, optional, summary }
+import ./support/helpers { optional, summary }
 
 test "no signature of two hundred goes without its scan" {
   var problem = linked.signed(200)
@@ -80,26 +80,6 @@ test "whatever needs a part that could never fit is dropped without a search" {
   }
 
   expect problem.plan(Options { most_work: 50_000_000 }).outputs.is_empty()
-}
-
-// A group takes the least room if its first 19 scans are halved.
-test "groups that only just fail together are named in full" {
-  var problem = linked.serial(400)
-  for edit part in problem.item.parts { part.needs = [] }
-  names = problem.item.parts.map(part => part.name)
-  problem.item.groups =
-    names.chunks(20).map(members => Group { name: "box", members, at_least: 19 })
-  failure = failure_of(() => problem.plan(Options { most_work: 200_000_000 }))
-  :cannot_carry([conflict]) = failure else panic("no group is at fault by itself")
-  expect not conflict.is_incomplete
-  sizes = conflict.groups.map(group => {
-    problem.item.parts[20 * group.position..][..19].sum(
-      part => (part.content.number("bytes") else 0) / 2
-    )
-  })
-
-  excess = sizes.sum() - 50_000_000
-  expect excess > 0 and sizes.all(size => size >= excess)
 }
 
 test "a long loop that could never fit is dropped without a search" {

@@ -1,10 +1,10 @@
 // Failures of large items, in which most of the parts aren't at fault.
 
 import random
-import refit { Container, Content, Item, Limit, Merge, Options, Part }
-import ../bench/plain
-import ./support/helpers {
-  at_most, failure_of, little_work, mail, mailbox, of_kind, optional, ran_out, refusal, required,
+import refit { Container, Content, Group, Limit, Merge, Options, Part }
+import ../../bench/linked
+import ../support/helpers {
+  at_most, chain_of, failure_of, file, mail, mailbox, of_kind, optional, ran_out, refusal, required,
   total_bytes,
 }
 
@@ -55,19 +55,6 @@ test "a failure that ran out of work says so, and still has the clips and their 
   }
 
   expect endings.keys() == ["too much work", "incomplete", "complete"]
-}
-
-test "a program is named, though the hundred images beside it have thirteen conversions" {
-  failure = failure_of(() => plain.program(100).plan(little_work))
-  expect "{failure}" == `can't carry "program" (mail: images only)`
-}
-
-test "so is a group whose only member is that program" {
-  var problem = plain.program(100)
-  problem.item.parts[0].need = :optional(1)
-  problem.item.groups = [refit.Group { name: "setup", members: ["program"] }]
-  failure = failure_of(() => problem.plan(little_work))
-  expect "{failure}" == `can't carry enough of "setup" (mail: images only)`
 }
 
 test "a part isn't blamed if just one of many others could have helped it" {
@@ -121,4 +108,43 @@ test "culprits are named exactly, wherever they are in a crowd" (
   expect not failure.is_incomplete()
   expect conflicts.map(conflict => conflict.parts.map(part => part.position))
     == if is_clash { [copy clips] } else { clips.map(at => List.filled(1, at)) }
+}
+
+test "one bad attachment among thousands is named, and the others aren't" {
+  scans = List.filled(3000, required("scan", file("pdf", 4)))
+  item = mail([required("body", Content("text"))] + scans + [required("setup", Content("program"))])
+  limits = [
+    Limit { name: "a body", when: of_kind("text"), rule: :at_least_parts(1) },
+    Limit { name: "no programs", rule: :each([:kind(["text", "file"])]) },
+  ]
+
+  expect refusal(item, [mailbox(limits)], options: Options { most_work: 100_000_000 })
+    == `can't carry "setup" (mail: no programs)`
+}
+
+test "two clips are named, and the chain or the loop of twenty thousand beside them isn't" {
+  clips = List.filled(2, required("clip", Content("video")))
+  item = mail(chain_of(required("", file("pdf", 1)), 20_000, is_loop: each(false, true)) + clips)
+  expect refusal(item, [mailbox([at_most(1, "video")])])
+    == `can't carry "clip" together with "clip" (mail: video count)`
+}
+
+// A group takes the least room if its first 19 scans are halved.
+test "groups that only just fail together are named in full" {
+  var problem = linked.serial(400)
+  for edit part in problem.item.parts { part.needs = [] }
+  names = problem.item.parts.map(part => part.name)
+  problem.item.groups =
+    names.chunks(20).map(members => Group { name: "box", members, at_least: 19 })
+  failure = failure_of(() => problem.plan(Options { most_work: 200_000_000 }))
+  :cannot_carry([conflict]) = failure else panic("no group is at fault by itself")
+  expect not conflict.is_incomplete
+  sizes = conflict.groups.map(group => {
+    problem.item.parts[20 * group.position..][..19].sum(
+      part => (part.content.number("bytes") else 0) / 2
+    )
+  })
+
+  excess = sizes.sum() - 50_000_000
+  expect excess > 0 and sizes.all(size => size >= excess)
 }

@@ -1,11 +1,10 @@
 // Items with very many parts, whose plans are easy. These fail by running out of time if any of the
 // work grows with the square of the parts.
 
-import refit { Content, Conversion, Limit, Merge, Options, Part }
+import refit { Conversion, Limit, Merge }
 import ../bench/common { jpeg_only }
 import ./support/helpers {
-  at_most, file, mail, mailbox, needing, of_kind, optional, refusal, required, shrink, summary,
-  total_bytes,
+  at_most, chain_of, file, mail, mailbox, optional, required, shrink, summary, total_bytes,
 }
 
 const part_count = 20_000
@@ -40,37 +39,10 @@ test "parts that are all the same size are shrunk, and none is dropped" {
   expect plan.loss == 5000
 }
 
-test "one bad attachment among thousands is named, and the others aren't" {
-  scans = List.filled(3000, required("scan", file("pdf", 4)))
-  item = mail([required("body", Content("text"))] + scans + [required("setup", Content("program"))])
-  limits = [
-    Limit { name: "a body", when: of_kind("text"), rule: :at_least_parts(1) },
-    Limit { name: "no programs", rule: :each([:kind(["text", "file"])]) },
-  ]
-
-  expect refusal(item, [mailbox(limits)], options: Options { most_work: 100_000_000 })
-    == `can't carry "setup" (mail: no programs)`
-}
-
-// Each needs the one before it, and in a loop the first needs the last.
-fn chain_of(part: Part, is_loop: Bool) -> List<Part> {
-  List.filled_by(part_count, at => {
-    before = if at > 0 { at - 1 } else if is_loop { part_count - 1 } else { 0 }
-    needing(Part { ..part, name: "{at}" }, ["{before}"])
-  })
-}
-
 test "a chain or a loop of twenty thousand is dropped for one that's too large" {
-  var parts = chain_of(optional("", file("pdf", 1), 1), is_loop: each(false, true))
+  var parts = chain_of(optional("", file("pdf", 1), 1), part_count, is_loop: each(false, true))
   parts[0].content = file("pdf", 2 * part_count)
   lines = summary(refit.plan(mail(parts), [mailbox([total_bytes(part_count)])]))
   expect lines[0] == "drop (total size)"
   for at in 1..part_count { expect lines[at] == "drop (total size) with {at - 1}" }
-}
-
-test "two clips are named, and the chain or the loop of twenty thousand beside them isn't" {
-  clips = List.filled(2, required("clip", Content("video")))
-  item = mail(chain_of(required("", file("pdf", 1)), is_loop: each(false, true)) + clips)
-  expect refusal(item, [mailbox([at_most(1, "video")])])
-    == `can't carry "clip" together with "clip" (mail: video count)`
 }
