@@ -26,15 +26,21 @@ pub fn picture(format: Str, bytes: Int) -> Part {
   Part { name: "picture", content }
 }
 
+// Changes a picture's format, and scales its size by the new weight over the old.
+pub fn reformat(from: Str, to: Str, new_weight: Int, old_weight: Int) -> Conversion {
+  Conversion {
+    name: "{from} to {to}",
+    when: [:one_of("format", [from])],
+    changes: [:text("format", to), :scale("bytes", new_weight, old_weight)],
+    loss: 1,
+  }
+}
+
 // Returns a conversion from each format to each other.
 pub fn format_table(weights: [(Text, Int)]) -> List<Conversion> {
   weights.flat_map(((from, old_weight)) => {
-    weights.filter(((to, _)) => to != from).map(((to, new_weight)) => Conversion {
-      name: "{from} to {to}",
-      when: [:one_of("format", [from])],
-      changes: [:text("format", to), :scale("bytes", new_weight, old_weight)],
-      loss: 1,
-    })
+    others = weights.filter(((to, _)) => to != from)
+    others.map(((to, new_weight)) => reformat(from, to, new_weight, old_weight))
   })
 }
 

@@ -1,4 +1,4 @@
-import refit { Container }
+import refit { Container, Limit }
 import ./support/helpers { audio, codecs, mkv, optional, required, treatments, video }
 
 fn film() -> refit.Item {
@@ -55,6 +55,17 @@ test "a container that's listed twice has two sets of limits to choose from" {
   ])
 
   expect plan.is_untouched() and plan.container_position == 1
+}
+
+test "a move out of a container that's listed twice names a limit of its first entry" {
+  plan = refit.plan(mkv([required("picture", video("hevc"))]), [
+    Container { name: "mp4", loss: 3 },
+    Container { name: "mkv", limits: [Limit { ..codecs("video", ["h264"]), name: "H.264" }] },
+    Container { name: "mkv", limits: [Limit { ..codecs("video", ["vp9"]), name: "VP9" }] },
+  ])
+
+  expect plan.container == "mp4" and plan.packaging == :moved("H.264")
+  expect treatments(plan) == [:keep] and plan.loss == 3
 }
 
 test "an item with no parts needs only a container" {

@@ -1,10 +1,11 @@
 // A caller lists a conversion from each format to each other, and they all scale the size.
 
 import random { Rng }
-import refit { Condition, Conversion, Limit, Part }
-import ../bench/plain { format_table, formats, halve, picture }
+import refit { Condition, Conversion, Limit, Options, Part }
+import ../bench/common { jpeg_only, megabytes }
+import ../bench/plain { format_table, formats, halve, picture, reformat }
 import ./support/frontiers { frontier_of, joined, no_parts }
-import ./support/helpers { little_work, mail, mailbox, summary, total_bytes }
+import ./support/helpers { little_work, mail, mailbox, refusal, summary, total_bytes }
 
 test "one picture takes one step through a table of thirty conversions" {
   var problem = plain.pictures(20)
@@ -23,6 +24,31 @@ test "each of twenty pictures goes straight to JPEG" {
 
   expect plan.contents().sum(content => content.number("bytes") else 0) == 23_776_110
   expect plan.loss == 17
+}
+
+test "a picture takes a detour if the direct step leaves it too large, unless chains are limited" {
+  conversions = [
+    reformat("PNG", "JPEG", 1, 2),
+    reformat("PNG", "WebP", 1, 5),
+    reformat("WebP", "JPEG", 3, 2),
+  ]
+
+  item = mail([picture("PNG", 10_000_000)])
+  containers = [mailbox([jpeg_only(), megabytes(4)])]
+  plan = refit.plan(item, containers, conversions)
+  expect summary(plan) == ["PNG to WebP (4 MB), WebP to JPEG (JPEG only)"] and plan.loss == 2
+  expect plan.contents() == [picture("JPEG", 3_000_000).content]
+  expect refusal(item, containers, conversions, [], Options { most_conversions: 1 })
+    == `can't carry "picture" (mail: JPEG only, 4 MB)`
+}
+
+test "a picture that just fits takes one step, and no tour of the table saves one that doesn't" {
+  containers = [mailbox([jpeg_only(), megabytes(25)])]
+  plan = refit.plan(mail([picture("PNG", 100_000_000)]), containers, format_table(formats))
+  expect summary(plan) == ["PNG to JPEG (JPEG only)"] and plan.loss == 1
+  expect plan.contents() == [picture("JPEG", 25_000_000).content]
+  expect refusal(mail([picture("PNG", 120_000_001)]), containers, format_table(formats))
+    == `can't carry "picture" (mail: JPEG only, 25 MB)`
 }
 
 fn random_table(edit rng: Rng, format_count: Size) -> List<Conversion> {

@@ -1,10 +1,26 @@
 // A caller lists one merge many times, so that it may be used that often.
 
 import random
-import refit { Limit, Loss, Merge }
+import refit { Content, Limit, Loss, Merge }
+import ../bench/common { burn_in }
 import ../bench/plain
-import ./support/helpers { little_work, summary, total_bytes }
+import ./support/helpers {
+  little_work, mail, mailbox, no_subtitles, optional, required, summary, total_bytes,
+}
 import ./support/worlds { Numbers, linked_world, plan_for }
+
+test "three listings have room for five subtitles, and with two the cheapest is dropped" {
+  videos = List.filled(3, required("video", Content("video")))
+  subtitles = [9, 8, 7, 6, 5].map(loss => optional("subtitles", Content("subtitles"), u32(loss)))
+  merge = Merge { ..burn_in(), most_guests: 2, loss: 1 }
+  (listings, guests, dropped, loss): (Size, List<Int>, List<Text>, Int) =
+    each((3, [1, 2, 2], [], 3), (2, [0, 2, 2], ["drop (no subtitles)"], 7))
+
+  containers = [mailbox([no_subtitles().limits[0]])]
+  plan = refit.plan(mail(videos + subtitles), containers, [], List.filled(listings, merge))
+  expect plan.outputs.map(output => output.sources.size - 1).sorted() == guests
+  expect summary(plan).last_items(dropped.size) == dropped and plan.loss == loss
+}
 
 test "each of many videos has subtitles burned in" {
   count = Size(each(45, 100))

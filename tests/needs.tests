@@ -1,8 +1,8 @@
-import refit { PartName }
+import refit { Content, Limit, PartName }
 import ../bench/common { burn_in, megabytes }
 import ./support/helpers {
-  aac_audio, commented_film, mail, mailbox, mp4, no_subtitles, noted_film, sized_pdf, summary,
-  to_aac,
+  aac_audio, at_most, commented_film, mail, mailbox, mp4, needing, no_subtitles, noted_film,
+  optional, sized_pdf, summary, to_aac,
 }
 
 test "subtitles are dropped along with the commentary that they need" {
@@ -65,4 +65,18 @@ test "a drop lists just the needed parts that are dropped, in the item's order" 
     sized_pdf("d", 20, 1),
   ])
   expect summary(refit.plan(item, [mailbox([megabytes(10)])]))[1] == "drop (10 MB) with a, d"
+}
+
+test "a need ties together two limits that have nothing else in common" {
+  item = mail([
+    needing(optional("p1", Content("page"), 10), ["i2"]),
+    optional("p2", Content("page"), 3),
+    optional("i1", Content("image"), 5),
+    optional("i2", Content("image"), 1),
+  ])
+
+  limits = ["page", "image"].map(kind => Limit { ..at_most(1, kind), name: "one {kind}" })
+  plan = refit.plan(item, [mailbox(limits)])
+  expect summary(plan) == ["keep", "drop (one page)", "drop (one image)", "keep"]
+  expect plan.loss == 8
 }

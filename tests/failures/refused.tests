@@ -3,10 +3,26 @@
 import refit {
   Change, Condition, Content, Conversion, Group, Limit, Merge, Options, Part, PartName, Rule,
 }
+import ../../bench/common { megabytes }
 import ../../bench/plain
-import ../support/helpers { aac_audio, audio, dubbed_film, failure_of, little_work, mp4, sound }
+import ../support/helpers {
+  aac_audio, audio, dubbed_film, failure_of, file, little_work, mail, mailbox, mp4, optional,
+  refusal, required, sound, summary,
+}
 import ../support/slow_model { World }
 import ../support/worlds { planned, random_world }
+
+test "a part that's over a total is named with no work, unless another can make room for it" {
+  parts = [required("report", file("pdf", 1_000_000)), required("clip", file("mov", 30_000_000))]
+  containers = [mailbox([megabytes(25)])]
+  expect refusal(mail(parts), containers, options: Options { most_work: 0 })
+    == `can't carry "clip" (mail: 25 MB)`
+
+  credit = optional("credit", file("txt", -10_000_000), 1)
+  extra = optional("extra", file("pdf", 5_000_000), 2)
+  plan = refit.plan(mail(parts + [credit, extra]), containers)
+  expect summary(plan) == ["keep", "keep", "keep", "drop (25 MB)"] and plan.loss == 2
+}
 
 test "a program is named, though the hundred images beside it have thirteen conversions" {
   failure = failure_of(() => plain.program(100).plan(little_work))
