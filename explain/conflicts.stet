@@ -59,24 +59,24 @@ pub fn diagnose(job: Job, edit budget: Budget) -> Failure {
   :cannot_carry(conflicts_of(inquiry, [required], is_incomplete, edit budget))
 }
 
-// Given a group of demands or limits that's at fault, though no member is by itself, lets off each
-// member without which the rest still are, from last to first. If it's cut short, what's left is
-// still at fault.
+// Given some demands or limits that are at fault together, though none is by itself, lets off each
+// one without which the rest still are, from last to first. If it's cut short, those that are left
+// are still at fault.
 fn narrow<T: Equal + Copy + Owned>(
-  edit group: List<T>,
+  edit suspects: List<T>,
   is_at_fault: fn([T]) -> Bool fails OutOfWork,
 ) fails OutOfWork {
-  claim every member in group { (old group).has(member) }
-  claim group.is_empty() == (old group).is_empty()
+  claim every suspect in suspects { (old suspects).has(suspect) }
+  claim suspects.is_empty() == (old suspects).is_empty()
 
   // It tries more and more at once until that's too many, and then closes in on the one that has to
   // stay. So a long run of bystanders costs little.
-  var end = group.size, stride = 1, is_closing_in = false
-  while end > 0 and group.size > 2 {
-    stride = min(stride, min(end, group.size - 2))
-    others = group[..end - stride] + group[end..]
+  var end = suspects.size, stride = 1, is_closing_in = false
+  while end > 0 and suspects.size > 2 {
+    stride = min(stride, min(end, suspects.size - 2))
+    others = suspects[..end - stride] + suspects[end..]
     if is_at_fault(others) {
-      group = others
+      suspects = others
       end -= stride
     } else if stride > 1 {
       is_closing_in = true

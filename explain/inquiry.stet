@@ -7,7 +7,7 @@ import ../model/items { Item, Part }
 import ../model/limits { Container }
 import ../search/budget { Budget, OutOfWork, list_work }
 import ../search/drafts { Job, has_place }
-import ../search/links { Links, Quota, loops_of }
+import ../search/links { GroupLink, Links, loops_of }
 import ../search/search
 
 // What can be blamed: a required part or a group, by its position.
@@ -109,7 +109,7 @@ pub fn Inquiry.hopeless(self, demands: [Demand], edit budget: Budget) -> (List<D
 pub fn Inquiry.needs_at_fault(self, demands: [Demand], edit budget: Budget) -> List<Size>
     fails OutOfWork {
   required = parts_in(demands)
-  members = groups_in(demands).flat_map(group => @job.links.quotas[group].members)
+  members = groups_in(demands).flat_map(group => @job.links.groups[group].members)
   var needed = Set<Size>()
   for part in required + members { needed.extend(@job.links.needs_of(part)) }
   needed.remove_all(Set.of(required))
@@ -177,7 +177,7 @@ fn is_refused(job: Job, containers: [Container], demand: Demand) -> Bool {
   match demand {
     :part(part) => fits_nowhere(job, containers, part)
     :group(group) => {
-      Quota { members, least } = job.links.quotas[group]
+      GroupLink { members, least } = job.links.groups[group]
       members.count(member => not fits_nowhere(job, containers, member)) < least
     }
   }
@@ -203,14 +203,14 @@ fn reduced(
   edit budget: Budget,
 ) -> Job fails OutOfWork {
   required = parts_in(demands)
-  quotas = groups_in(demands).map(group => job.links.quotas[group])
-  optional = quotas.flat_map(quota => quota.members) + helpers
+  groups = groups_in(demands).map(group => job.links.groups[group])
+  optional = groups.flat_map(group => group.members) + helpers
   rule_count = containers.sum(container => 1 + container.limits.size) + job.merges.size
   budget.spend((required.size + optional.size + 8 * rule_count) * list_work)
 
   listed = Set.of(required + optional)
   parts = links.with_needs(listed.keys())
-  kept = links.among(parts, quotas)
+  kept = links.among(parts, groups)
   budget.spend((parts.size - listed.size + kept.count()) * list_work)
 
   stand_ins = List.filled_by(parts.size, at => Part {

@@ -3,7 +3,7 @@
 
 part of knapsack
 
-// `members` has the positions of its groups in the whole. No solution costs less than `floor`.
+// `members` has the positions of its choosers in the whole. No solution costs less than `floor`.
 type Block { members: List<Size>, knapsack: Knapsack, best: Solution? = none, floor: i128 = 0 }
 
 pub type Blocks { blocks: List<Block> }
@@ -12,52 +12,52 @@ pub fn Blocks.of(take whole: Knapsack, edit budget: Budget) -> Blocks {
   // Twins can only trade places if all their rows stay.
   pieces = if whole.twins.is_empty() { whole.pieces() } else { [] }
   if pieces.size < 2 {
-    members = List.filled_by(whole.groups.size, at => Size(at))
+    members = List.filled_by(whole.choosers.size, at => Size(at))
     return Blocks { blocks: [Block { members, knapsack: whole }] }
   }
 
   var blocks = List<Block>()
   for piece in pieces {
-    budget.spend(piece.groups.size * 8 * list_work + piece.rows.size * whole.groups.size)
+    budget.spend(piece.choosers.size * 8 * list_work + piece.rows.size * whole.choosers.size)
     blocks.push(whole.block(piece))
   }
 
   Blocks { blocks }
 }
 
-// Some of a knapsack's groups and rows, by where they are in it.
-type Piece { groups: List<Size> = [], rows: List<Size> = [] }
+// Some of a knapsack's choosers and rows, by where they are in it.
+type Piece { choosers: List<Size> = [], rows: List<Size> = [] }
 
-// There is a piece for each set of rows that groups or links tie together. The groups that vie for
-// no row go with the first.
+// There is a piece for each set of rows that choosers or links tie together. The choosers that vie
+// for no row go with the first.
 fn Knapsack.pieces(self) -> List<Piece> {
-  narrow = narrow_rows(@groups, @capacities.size)
+  narrow = narrow_rows(@choosers, @capacities.size)
   rows = List.filled_by(@capacities.size, row => Size(row)).filter(row => {
     narrow.has(row) or @most_under(narrow, row) > @capacities[row]
   })
 
-  // The rows are nodes too, after the groups.
+  // The rows are nodes too, after the choosers.
   var ties = UnionFind()
-  for at, group in @groups {
+  for at, chooser in @choosers {
     for row in rows {
-      if group.vies_for(row) { _ = ties.union(at, @groups.size + row) }
+      if chooser.vies_for(row) { _ = ties.union(at, @choosers.size + row) }
     }
   }
 
   for at, knot in @tangle.knots {
     for strand in knot.strands { _ = ties.union(at, strand.other) }
-    for quota in knot.quotas { _ = ties.union(at, @tangle.quotas[quota].members[0]) }
+    for group in knot.groups { _ = ties.union(at, @tangle.groups[group].members[0]) }
   }
 
   var pieces = Map<Size, Piece>()
   for row in rows {
-    pieces.get_or_insert(ties.find(@groups.size + row), Piece {}).rows.push(row)
+    pieces.get_or_insert(ties.find(@choosers.size + row), Piece {}).rows.push(row)
   }
 
   first = pieces.keys().first() else return []
-  for at in 0..@groups.size {
+  for at in 0..@choosers.size {
     root = ties.find(at)
-    pieces[if pieces.has(root) { root } else { first }].groups.push(at)
+    pieces[if pieces.has(root) { root } else { first }].choosers.push(at)
   }
 
   pieces.values()
@@ -67,32 +67,32 @@ fn Knapsack.pieces(self) -> List<Piece> {
 // on all the parts is no limit at all if those on each kind add up to less.
 fn Knapsack.most_under(self, narrow: [Size], row: Size) -> i128 {
   var most = @remaining[0].most_shares[row]
-  for turn, groups in @groups.group_by(group => group.turn(narrow)) {
+  for turn, choosers in @choosers.group_by(chooser => chooser.turn(narrow)) {
     other = narrow.get(turn) else continue
 
     // They take no more of the row than the other has room for, and what each can take beyond that.
     spare = @capacities[other] - @remaining[0].least_shares[other]
-    held = spare + groups.sum(group => {
-      beyond = group.choices.map(choice => choice.shares[row] - choice.shares[other])
-      smallest(group.shares(other)) + largest(beyond)
+    held = spare + choosers.sum(chooser => {
+      beyond = chooser.choices.map(choice => choice.shares[row] - choice.shares[other])
+      smallest(chooser.shares(other)) + largest(beyond)
     })
 
-    most -= max(0, groups.sum(group => largest(group.shares(row))) - held)
+    most -= max(0, choosers.sum(chooser => largest(chooser.shares(row))) - held)
   }
 
   most
 }
 
-// The other groups take the same of the piece's rows whatever they pick.
+// The other choosers take the same of the piece's rows whatever they pick.
 fn Knapsack.block(self, piece: Piece) -> Block {
   capacities = piece.rows.map(row => {
-    inside = piece.groups.sum(at => smallest(@groups[at].shares(row)))
+    inside = piece.choosers.sum(at => smallest(@choosers[at].shares(row)))
     @capacities[row] - (@remaining[0].least_shares[row] - inside)
   })
 
-  groups = List.filled_by(piece.groups.size, position => {
-    group = @groups[piece.groups[position]]
-    choices = group.choices.map(choice => {
+  choosers = List.filled_by(piece.choosers.size, position => {
+    chooser = @choosers[piece.choosers[position]]
+    choices = chooser.choices.map(choice => {
       Choice {
         cost: choice.cost,
         shares: piece.rows.map(row => choice.shares[row]),
@@ -100,14 +100,14 @@ fn Knapsack.block(self, piece: Piece) -> Block {
       }
     })
 
-    Group { position, choices, choice_positions: group.choice_positions }
+    Chooser { position, choices, choice_positions: chooser.choice_positions }
   })
 
-  members = Set.of(piece.groups.map(at => @groups[at].position))
-  quotas = @links.quotas.filter(quota => members.has(quota.members[0]))
+  members = Set.of(piece.choosers.map(at => @choosers[at].position))
+  groups = @links.groups.filter(group => members.has(group.members[0]))
   Block {
     members: members.keys(),
-    knapsack: Knapsack.arranged(groups, capacities, [], @links.among(members, quotas)),
+    knapsack: Knapsack.arranged(choosers, capacities, [], @links.among(members, groups)),
   }
 }
 

@@ -1,4 +1,4 @@
-// Solves a knapsack whose last few groups are dials, which have a choice for each number of
+// Solves a knapsack whose last few choosers are dials, which have a choice for each number of
 // something. No one set of prices bounds all of a dial's settings well, so it halves the dial's
 // range, and prices each half afresh. It always goes on with the branch that could cost the least.
 
@@ -7,8 +7,8 @@ import ./knapsack { Blocks, Choice, Knapsack, Solution, Twins }
 import ./links { Links }
 
 // What each branch's knapsack is made from.
-pub data Problem {
-  groups: List<List<Choice>>,
+pub data Blueprint {
+  choosers: List<List<Choice>>,
   dials: List<List<Choice>>,
   capacities: List<i128>,
   twins: List<Twins>,
@@ -21,22 +21,22 @@ type Span { start: Size, size: Size }
 // There is a span for each dial. `width` is that of its last sweep.
 pub type Branch { spans: List<Span>, pub readonly blocks: Blocks, floor: i128, width: Size = 0 }
 
-// The problem is only kept if it has dials. Once no branch is open, there's no solution below the
+// The blueprint is only kept if it has dials. Once no branch is open, there's no solution below the
 // last ceiling.
-pub type Branches { problem: Problem? = none, pub readonly open: List<Branch> }
+pub type Branches { blueprint: Blueprint? = none, pub readonly open: List<Branch> }
 
 // Returns none if it's plain that there's no solution.
-pub fn Branches.of(take problem: Problem, edit budget: Budget) -> Branches? {
-  spans = problem.dials.map(dial => Span { start: 0, size: dial.size })
-  root = try problem.branch(spans, 0, edit budget)
-  Branches { problem: if spans.is_empty() { none } else { problem }, open: [root] }
+pub fn Branches.of(take blueprint: Blueprint, edit budget: Budget) -> Branches? {
+  spans = blueprint.dials.map(dial => Span { start: 0, size: dial.size })
+  root = try blueprint.branch(spans, 0, edit budget)
+  Branches { blueprint: if spans.is_empty() { none } else { blueprint }, open: [root] }
 }
 
-// The dials are only among the groups for the moment, which saves copying the others.
-fn Problem.branch(edit self, spans: [Span], floor: i128, edit budget: Budget) -> Branch? {
-  for at, span in spans { @groups.push(@dials[at][span.start..][..span.size]) }
-  whole = Knapsack.of(@groups, @capacities, edit budget, @twins, @links)
-  @groups.truncate(@groups.size - spans.size)
+// The dials are only among the choosers for the moment, which saves copying the others.
+fn Blueprint.branch(edit self, spans: [Span], floor: i128, edit budget: Budget) -> Branch? {
+  for at, span in spans { @choosers.push(@dials[at][span.start..][..span.size]) }
+  whole = Knapsack.of(@choosers, @capacities, edit budget, @twins, @links)
+  @choosers.truncate(@choosers.size - spans.size)
   Branch { spans, blocks: Blocks.of(try whole, edit budget), floor }
 }
 
@@ -69,7 +69,7 @@ pub fn Branches.solution_below(
 }
 
 fn Branches.halve(edit self, at: Size, edit budget: Budget) {
-  edit problem = @problem else panic("a branch with several settings has a dial")
+  edit blueprint = @blueprint else panic("a branch with several settings has a dial")
   Branch { spans, floor, .. } = @open.remove(at)
   dial = spans.find_max_by(span => span.size) else panic("there is a dial")
   Span { start, size } = spans[dial]
@@ -77,11 +77,15 @@ fn Branches.halve(edit self, at: Size, edit budget: Budget) {
     Span { start, size: size / 2 },
     Span { start: start + size / 2, size: size - size / 2 },
   ] {
-    budget.spend(problem.groups.sum(group => group_work(group.size, problem.capacities.size)))
+    budget.spend(
+      blueprint.choosers.sum(chooser => chooser_work(chooser.size, blueprint.capacities.size))
+    )
     narrower = spans[..dial] + [half] + spans[dial + 1..]
-    @open.push(problem.branch(narrower, floor, edit budget) else continue)
+    @open.push(blueprint.branch(narrower, floor, edit budget) else continue)
   }
 }
 
-// A knapsack keeps a copy of each choice, and a few more lists of the same size for the group.
-pub fn group_work(choices: Size, rows: Size) -> Int { (2 * choices + 4) * (list_work + 16 * rows) }
+// A knapsack keeps a copy of each choice, and a few more lists of the same size for the chooser.
+pub fn chooser_work(choices: Size, rows: Size) -> Int {
+  (2 * choices + 4) * (list_work + 16 * rows)
+}

@@ -1,35 +1,36 @@
-// If many groups are alike, any mix of their choices looks as good as any other until the very end,
-// and a sweep has to carry them all. So a wide sweep decides such groups in bundles, each of which
-// takes one choice. Groups count as alike if they are once their hopeless choices are left out.
+// If many choosers are alike, any mix of their choices looks as good as any other until the very
+// end, and a sweep has to carry them all. So a wide sweep decides such choosers in bundles, each of
+// which takes one choice. Choosers count as alike if they are once their hopeless choices are left
+// out.
 
 part of knapsack
 
-// Returns the groups in batches that are alike, or none if bundling them wouldn't halve their
-// number. A linked group is in a batch by itself.
-fn Knapsack.batches(self, terms: Terms, edit budget: Budget) -> List<List<Group>>? {
+// Returns the choosers in batches that are alike, or none if bundling them wouldn't halve their
+// number. A linked chooser is in a batch by itself.
+fn Knapsack.batches(self, terms: Terms, edit budget: Budget) -> List<List<Chooser>>? {
   leeway = terms.prices.leeway(@tangle, @capacities, terms.cutoff)
   linked = @links.parts()
-  if 2 * linked.size > @groups.size { return none }
+  if 2 * linked.size > @choosers.size { return none }
 
-  var alike = Map<List<i128>, List<Group>>(), batches = List<List<Group>>()
-  for group in @groups {
-    budget.spend(2 * group.choices.size * (list_work + 16 * @capacities.size))
-    if linked.has(group.position) {
-      batches.push([group])
+  var alike = Map<List<i128>, List<Chooser>>(), batches = List<List<Chooser>>()
+  for chooser in @choosers {
+    budget.spend(2 * chooser.choices.size * (list_work + 16 * @capacities.size))
+    if linked.has(chooser.position) {
+      batches.push([chooser])
     } else {
-      hopeful = group.only(terms.prices.hopeful(group.choices, leeway))
+      hopeful = chooser.only(terms.prices.hopeful(chooser.choices, leeway))
       alike.get_or_insert(hopeful.differences(), []).push(hopeful)
     }
   }
 
   batches.append(alike.values())
-  if 2 * batches.sum(batch => bundle_sizes(batch).size) > @groups.size { none } else { batches }
+  if 2 * batches.sum(batch => bundle_sizes(batch).size) > @choosers.size { none } else { batches }
 }
 
-// Sweeps a knapsack that has a group for each bundle.
+// Sweeps a knapsack that has a chooser for each bundle.
 fn Knapsack.sweep_bundles(
   self,
-  batches: [List<Group>],
+  batches: [List<Chooser>],
   width: Size,
   ceiling: i128,
   edit budget: Budget,
@@ -44,11 +45,11 @@ fn Knapsack.sweep_bundles(
     }
   }
 
-  links = @links.among(leaders, @links.quotas)
+  links = @links.among(leaders, @links.groups)
   bundled =
     Knapsack.of(bundles, @capacities, edit budget, [], links) else return Sweep.fruitless(ceiling)
   terms = bundled.terms(ceiling, edit budget) else return Sweep.fruitless(ceiling)
-  sweep = bundled.sweep_groups(width, terms, edit budget)
+  sweep = bundled.sweep_choosers(width, terms, edit budget)
   solution = sweep.solution.map(found => Solution {
     cost: found.cost,
     picks: unbundled(batches, found.picks),
@@ -57,8 +58,8 @@ fn Knapsack.sweep_bundles(
   Sweep { ..sweep, solution }
 }
 
-fn Group.only(self, kept: [Size]) -> Group {
-  Group {
+fn Chooser.only(self, kept: [Size]) -> Chooser {
+  Chooser {
     position: @position,
     choices: kept.map(at => @choices[at]),
     choice_positions: kept.map(at => @choice_positions[at]),
@@ -66,7 +67,7 @@ fn Group.only(self, kept: [Size]) -> Group {
 }
 
 // Returns how each choice differs from the first.
-fn Group.differences(self) -> List<i128> {
+fn Chooser.differences(self) -> List<i128> {
   var differences = List<i128>()
   for choice in @choices[1..] {
     differences.push(choice.cost - @choices[0].cost)
@@ -76,9 +77,9 @@ fn Group.differences(self) -> List<i128> {
   differences
 }
 
-// However the groups that are left are shared among their choices, one of those has at least an
+// However the choosers that are left are shared among their choices, one of those has at least an
 // even share. So bundles of that size can make up any mix, and there are few of them.
-fn bundle_sizes(batch: [Group]) -> List<Size> {
+fn bundle_sizes(batch: [Chooser]) -> List<Size> {
   var sizes = List<Size>(), left = batch.size
   while left > 0 {
     size = left.ceil_div(batch[0].choices.size)
@@ -89,20 +90,20 @@ fn bundle_sizes(batch: [Group]) -> List<Size> {
   sizes
 }
 
-fn summed(bundle: [Group]) -> List<Choice> {
+fn summed(bundle: [Chooser]) -> List<Choice> {
   var sums = bundle[0].choices
-  for group in bundle[1..] {
+  for chooser in bundle[1..] {
     for at, edit sum in sums {
-      sum.cost += group.choices[at].cost
-      for row, edit share in sum.shares { share += group.choices[at].shares[row] }
+      sum.cost += chooser.choices[at].cost
+      for row, edit share in sum.shares { share += chooser.choices[at].shares[row] }
     }
   }
 
   sums
 }
 
-// Turns the bundles' picks into the groups'. It's a batch's last groups that are dropped.
-fn unbundled(batches: [List<Group>], bundle_picks: [Size]) -> List<Size> {
+// Turns the bundles' picks into the choosers'. It's a batch's last choosers that are dropped.
+fn unbundled(batches: [List<Chooser>], bundle_picks: [Size]) -> List<Size> {
   var picks = List.filled(batches.sum(batch => batch.size), Size(0)), bundle = 0
   for batch in batches {
     var mix = List<Size>()
@@ -112,7 +113,7 @@ fn unbundled(batches: [List<Group>], bundle_picks: [Size]) -> List<Size> {
     }
 
     mix.sort_by(pick => (batch[0].choices[pick].side is :dropped, pick))
-    for at, group in batch { picks[group.position] = group.choice_positions[mix[at]] }
+    for at, chooser in batch { picks[chooser.position] = chooser.choice_positions[mix[at]] }
   }
 
   picks

@@ -5,7 +5,7 @@ import ../model/limits { Container, Limit }
 import ../model/merges { Merge }
 import ./choices { take_or_leave }
 import ./drafts { Job }
-import ./links { Quota }
+import ./links { GroupLink }
 import ./menus { menus_for }
 import ./routes { Route }
 import ./weights { Weights }
@@ -13,9 +13,9 @@ import ./weights { Weights }
 const plenty = Budget { left: Int.max_value() }
 const no_ceiling: i128 = 1_000_000
 
-fn solve(groups: [List<Choice>], capacities: [i128], ceiling: i128 = no_ceiling) -> Solution? {
+fn solve(choosers: [List<Choice>], capacities: [i128], ceiling: i128 = no_ceiling) -> Solution? {
   var budget = plenty
-  sweep = (try Knapsack.of(groups, capacities, edit budget)).sweep(100_000, ceiling, edit budget)
+  sweep = (try Knapsack.of(choosers, capacities, edit budget)).sweep(100_000, ceiling, edit budget)
   expect sweep.is_exhaustive
   sweep.solution
 }
@@ -23,34 +23,34 @@ fn solve(groups: [List<Choice>], capacities: [i128], ceiling: i128 = no_ceiling)
 // Checks that a solution's picks cost what it says, fit the capacities and honor the links.
 fn check_picks(
   solution: Solution,
-  groups: [List<Choice>],
+  choosers: [List<Choice>],
   capacities: [i128],
   links: Links = Links {},
 ) {
-  picked = List.filled_by(groups.size, at => groups[at][solution.picks[at]])
+  picked = List.filled_by(choosers.size, at => choosers[at][solution.picks[at]])
   expect picked.sum(choice => choice.cost) == solution.cost
   for row, capacity in capacities { expect picked.sum(choice => choice.shares[row]) <= capacity }
   expect honors(picked.map(choice => choice.side), links)
 }
 
 test "two small items are taken over the one that's worth the most" {
-  groups = [take_or_leave(6, 7), take_or_leave(5, 5), take_or_leave(5, 5)]
-  expect solve(groups, [10]) == Solution { cost: 7, picks: [1, 0, 0] }
-  expect solve(groups, [10], ceiling: 8) is not none
-  expect solve(groups, [10], ceiling: 7) is none
+  choosers = [take_or_leave(6, 7), take_or_leave(5, 5), take_or_leave(5, 5)]
+  expect solve(choosers, [10]) == Solution { cost: 7, picks: [1, 0, 0] }
+  expect solve(choosers, [10], ceiling: 8) is not none
+  expect solve(choosers, [10], ceiling: 7) is none
 }
 
-test "no groups fit any capacity that isn't negative, and an empty group fits none" {
+test "no choosers fit any capacity that isn't negative, and an empty chooser fits none" {
   expect solve([], [0]) == Solution { cost: 0, picks: [] }
   expect solve([], [-1]) is none
   expect solve([List<Choice>()], [5]) is none
 }
 
-fn least_cost_by_trying_all(groups: [List<Choice>], room: [i128]) -> i128? {
-  group = groups.first() else return if room.all(left => left >= 0) { 0 } else { none }
-  costs = group.filter_map(choice => {
+fn least_cost_by_trying_all(choosers: [List<Choice>], room: [i128]) -> i128? {
+  chooser = choosers.first() else return if room.all(left => left >= 0) { 0 } else { none }
+  costs = chooser.filter_map(choice => {
     left = List.filled_by(room.size, row => room[row] - choice.shares[row])
-    least_cost_by_trying_all(groups[1..], left).map(cost => cost + choice.cost)
+    least_cost_by_trying_all(choosers[1..], left).map(cost => cost + choice.cost)
   })
 
   costs.min()
@@ -59,45 +59,48 @@ fn least_cost_by_trying_all(groups: [List<Choice>], room: [i128]) -> i128? {
 test "it agrees with trying every combination" (seed: u64) {
   var rng = random.new(seed)
   capacities = List.filled_by(rng.below(4), _ => i128(rng.below(30) - 4))
-  groups = List.filled_by(rng.below(8), _ => List.filled_by(1 + rng.below(4), _ => Choice {
+  choosers = List.filled_by(rng.below(8), _ => List.filled_by(1 + rng.below(4), _ => Choice {
     cost: rng.below(20),
     shares: capacities.map(_ => i128(rng.below(12) - 3)),
   }))
 
-  solution = solve(groups, capacities)
-  expect solution?.cost == least_cost_by_trying_all(groups, capacities)
-  if solution is some(found) { check_picks(found, groups, capacities) }
+  solution = solve(choosers, capacities)
+  expect solution?.cost == least_cost_by_trying_all(choosers, capacities)
+  if solution is some(found) { check_picks(found, choosers, capacities) }
 }
 
 test "a narrow sweep says that it wasn't exhaustive whenever it misses the best" (seed: u64) {
   var rng = random.new(seed)
-  groups = List.filled_by(10, _ => take_or_leave(1 + rng.below(50), 1 + rng.below(50)))
+  choosers = List.filled_by(10, _ => take_or_leave(1 + rng.below(50), 1 + rng.below(50)))
   var budget = plenty
-  knapsack = Knapsack.of(groups, [100], edit budget) else panic("no group is empty")
+  knapsack = Knapsack.of(choosers, [100], edit budget) else panic("no chooser is empty")
   sweep = knapsack.sweep(1, no_ceiling, edit budget)
-  expect not sweep.is_exhaustive or sweep.solution?.cost == least_cost_by_trying_all(groups, [100])
+  expect not sweep.is_exhaustive
+    or sweep.solution?.cost == least_cost_by_trying_all(choosers, [100])
 }
 
 // Mixing two choices in the right ratio is the best, and rounding that costs one choice at most.
-test "the narrowest sweep comes within one choice of the best if the groups are alike" (seed: u64) {
+test "the narrowest sweep comes within one choice of the best if the choosers are alike" (
+  seed: u64,
+) {
   var rng = random.new(seed), budget = plenty
-  group = List.filled_by(3, _ => Choice { cost: rng.below(9), shares: [rng.below(9), 0] })
-  groups = List.filled(60, group)
-  capacities: List<i128> = [rng.below(8 * groups.size), 0]
-  least = least_cost_by_table(groups, capacities) else return
-  knapsack = Knapsack.of(groups, capacities, edit budget) else panic("no group is empty")
+  chooser = List.filled_by(3, _ => Choice { cost: rng.below(9), shares: [rng.below(9), 0] })
+  choosers = List.filled(60, chooser)
+  capacities: List<i128> = [rng.below(8 * choosers.size), 0]
+  least = least_cost_by_table(choosers, capacities) else return
+  knapsack = Knapsack.of(choosers, capacities, edit budget) else panic("no chooser is empty")
   found = knapsack.sweep(1, no_ceiling, edit budget).solution
   expect found is some(solution)
-    and solution.cost <= least + largest(group.map(choice => choice.cost))
+    and solution.cost <= least + largest(chooser.map(choice => choice.cost))
 }
 
 // Fills in the least cost for every amount that could be used of two small capacities.
-fn least_cost_by_table(groups: [List<Choice>], capacities: [i128]) -> i128? {
+fn least_cost_by_table(choosers: [List<Choice>], capacities: [i128]) -> i128? {
   var costs = Map.of_pairs([((i128(0), i128(0)), i128(0))])
-  for group in groups {
+  for chooser in choosers {
     var next = Map<(i128, i128), i128>()
     for (first, second), cost in costs {
-      for choice in group {
+      for choice in chooser {
         used = (first + choice.shares[0], second + choice.shares[1])
         if used.0 > capacities[0] or used.1 > capacities[1] { continue }
         edit least = next.get_or_insert(used, cost + choice.cost)
@@ -113,17 +116,17 @@ fn least_cost_by_table(groups: [List<Choice>], capacities: [i128]) -> i128? {
 
 // With large units, a cost's last digits are lost in a float, and the bounds have to allow for
 // that.
-test "it agrees with a table on thirty groups, in any units" (seed: u64, is_large: Bool) {
+test "it agrees with a table on thirty choosers, in any units" (seed: u64, is_large: Bool) {
   var rng = random.new(seed)
   unit: i128 = if is_large { 1_000_000_000_000_000_003 } else { 1 }
   capacities = List.filled_by(2, _ => unit * (10 + rng.below(25)))
-  groups = List.filled_by(30, _ => List.filled_by(3, _ => Choice {
+  choosers = List.filled_by(30, _ => List.filled_by(3, _ => Choice {
     cost: unit * rng.below(6) + rng.below(3),
     shares: capacities.map(_ => unit * rng.below(3)),
   }))
 
-  expect solve(groups, capacities, i128.max_value())?.cost
-    == least_cost_by_table(groups, capacities)
+  expect solve(choosers, capacities, i128.max_value())?.cost
+    == least_cost_by_table(choosers, capacities)
 }
 
 // The first row never binds, and nor does the middle one of each bin's three.
@@ -147,21 +150,27 @@ fn any_bin_or_leave(weight: i128, bulk: i128, cost_to_leave: i128) -> List<Choic
 
 test "twins trade all of their room or none of it, even once some rows are left out" {
   var budget = plenty
-  groups = List.filled(2, any_bin_or_leave(6, 6, 1))
-  knapsack = Knapsack.of(groups, List.filled(10, i128(9)), edit budget, three_bins)
-    else panic("no group is empty")
-  state = State { cost: 0, bound: 0.0, room: [9, 1, 8, 3, 7, 2], link: Link { parent: 0, pick: 0 } }
-  expect knapsack.standing(state).room == [7, 2, 8, 3, 9, 1]
+  choosers = List.filled(2, any_bin_or_leave(6, 6, 1))
+  knapsack = Knapsack.of(choosers, List.filled(10, i128(9)), edit budget, three_bins)
+    else panic("no chooser is empty")
+  state = State {
+    cost: 0,
+    bound: 0.0,
+    room: [9, 1, 8, 3, 7, 2],
+    origin: Origin { parent: 0, pick: 0 },
+  }
+
+  expect knapsack.outlook(state).room == [7, 2, 8, 3, 9, 1]
 }
 
 test "it agrees with trying every combination when there are twins" (seed: u64) {
   var rng = random.new(seed), budget = plenty
   capacities = List.filled(10, i128(9))
-  groups = List.filled_by(7, _ => any_bin_or_leave(rng.below(9), rng.below(9), rng.below(20)))
+  choosers = List.filled_by(7, _ => any_bin_or_leave(rng.below(9), rng.below(9), rng.below(20)))
   knapsack =
-    Knapsack.of(groups, capacities, edit budget, three_bins) else panic("no group is empty")
+    Knapsack.of(choosers, capacities, edit budget, three_bins) else panic("no chooser is empty")
   expect knapsack.sweep(100_000, no_ceiling, edit budget).solution?.cost
-    == least_cost_by_trying_all(groups, capacities)
+    == least_cost_by_trying_all(choosers, capacities)
 }
 
 test "the twins that a menu declares really can trade places" {
@@ -186,7 +195,7 @@ test "the twins that a menu declares really can trade places" {
   expect knapsacks.sum(knapsack => knapsack.twins.size) == 2
   for knapsack in knapsacks {
     for pair in knapsack.twins {
-      choices = knapsack.groups[0].choices
+      choices = knapsack.choosers[0].choices
       for choice in choices {
         var traded = copy choice
         for row in 0..pair.size { traded.shares.swap(pair.first + row, pair.second + row) }
@@ -207,7 +216,7 @@ fn random_links(edit rng: random.Rng, part_count: Size) -> Links {
 
   for _ in 0..rng.below(4) {
     members = parts.filter(_ => rng.below(2) == 0)
-    links.quotas.push(Quota { least: rng.below(members.size + 1), members })
+    links.groups.push(GroupLink { least: rng.below(members.size + 1), members })
   }
 
   links
@@ -217,17 +226,17 @@ fn honors(sides: [Side], links: Links) -> Bool {
   links.needs.all((part, needed) => {
     sides[part] is :dropped or needed.all(other => sides[other] is :carried)
   })
-    and links.quotas.all(quota => {
-      quota.members.count(member => sides[member] is :carried) >= quota.least
+    and links.groups.all(group => {
+      group.members.count(member => sides[member] is :carried) >= group.least
     })
 }
 
-fn least_linked_cost(groups: [List<Choice>], capacities: [i128], links: Links) -> i128? {
-  costs = List.filled_by(1 << groups.size, bits => bits).filter_map(bits => {
-    sides = List.filled_by(groups.size, at => Side.all[(bits >> at) % 2])
+fn least_linked_cost(choosers: [List<Choice>], capacities: [i128], links: Links) -> i128? {
+  costs = List.filled_by(1 << choosers.size, bits => bits).filter_map(bits => {
+    sides = List.filled_by(choosers.size, at => Side.all[(bits >> at) % 2])
     if not honors(sides, links) { return none }
     one_sided =
-      List.filled_by(groups.size, at => groups[at].filter(choice => choice.side == sides[at]))
+      List.filled_by(choosers.size, at => choosers[at].filter(choice => choice.side == sides[at]))
     least_cost_by_trying_all(one_sided, capacities)
   })
 
@@ -240,7 +249,7 @@ test "it agrees with trying every combination when there are links, in any units
   for seed in 0..1000 {
     var rng = random.new(u64(seed)), budget = plenty
     capacities = List.filled_by(rng.below(3), _ => unit * rng.below(30))
-    groups = List.filled_by(rng.below(9), _ => {
+    choosers = List.filled_by(rng.below(9), _ => {
       sides: List<Side> = [:carried, :carried, :dropped]
       sides.filter(_ => rng.below(8) > 0).map(side => Choice {
         cost: unit * rng.below(12) + rng.below(3),
@@ -249,13 +258,13 @@ test "it agrees with trying every combination when there are links, in any units
       })
     })
 
-    links = random_links(edit rng, groups.size)
-    solution = Knapsack.of(groups, capacities, edit budget, [], links)
+    links = random_links(edit rng, choosers.size)
+    solution = Knapsack.of(choosers, capacities, edit budget, [], links)
       .map(knapsack => { knapsack.sweep(100_000, i128.max_value(), edit budget) })?.solution
 
-    expect solution?.cost == least_linked_cost(groups, capacities, links)
+    expect solution?.cost == least_linked_cost(choosers, capacities, links)
     found = solution else continue
-    check_picks(found, groups, capacities, links)
+    check_picks(found, choosers, capacities, links)
     solved += 1
   }
 
@@ -263,9 +272,13 @@ test "it agrees with trying every combination when there are links, in any units
 }
 
 // Sweeps more and more widely, as a search does. Returns the solution, and the number of blocks.
-fn solve_in_blocks(groups: [List<Choice>], capacities: [i128], links: Links) -> (Solution?, Size) {
+fn solve_in_blocks(
+  choosers: [List<Choice>],
+  capacities: [i128],
+  links: Links,
+) -> (Solution?, Size) {
   var budget = plenty, best: Solution? = none, width = 1
-  whole = Knapsack.of(groups, capacities, edit budget, [], links) else return (none, 0)
+  whole = Knapsack.of(choosers, capacities, edit budget, [], links) else return (none, 0)
   var blocks = Blocks.of(whole, edit budget)
   loop {
     sweep = blocks.sweep(width, best?.cost else no_ceiling, edit budget)
@@ -275,13 +288,13 @@ fn solve_in_blocks(groups: [List<Choice>], capacities: [i128], links: Links) -> 
   }
 }
 
-// Each group vies for one of three rows, and often for a fourth that they share.
+// Each chooser vies for one of three rows, and often for a fourth that they share.
 test "blocks agree with trying every combination, whether or not anything ties them together" {
   var split = 0
   for seed in 0..1500 {
     var rng = random.new(u64(seed))
     capacities = List.filled_by(3, _ => i128(rng.below(14))) + [i128(rng.below(40))]
-    groups = List.filled_by(4 + rng.below(5), at => {
+    choosers = List.filled_by(4 + rng.below(5), at => {
       fixed = i128(rng.below(8) / 6)
       sides: List<Side> = [:carried, :carried, :dropped]
       sides.filter(_ => rng.below(8) > 0).map(side => {
@@ -295,13 +308,13 @@ test "blocks agree with trying every combination, whether or not anything ties t
     links = if seed % 2 == 0 {
       Links {}
     } else {
-      random_links(edit rng, 1 + rng.below(groups.size))
+      random_links(edit rng, 1 + rng.below(choosers.size))
     }
 
-    (solution, block_count) = solve_in_blocks(groups, capacities, links)
-    expect solution?.cost == least_linked_cost(groups, capacities, links)
+    (solution, block_count) = solve_in_blocks(choosers, capacities, links)
+    expect solution?.cost == least_linked_cost(choosers, capacities, links)
     found = solution else continue
-    check_picks(found, groups, capacities, links)
+    check_picks(found, choosers, capacities, links)
     if block_count > 1 { split += 1 }
   }
 
@@ -318,23 +331,23 @@ test "bundles agree with a table, in any units and under any ceiling" (seed: u64
     shares: capacities.map(_ => unit * rng.below(3)),
   }))
 
-  // Groups are alike even if all of one's choices cost more.
-  groups = List.filled_by(30, _ => {
+  // Choosers are alike even if all of one's choices cost more.
+  choosers = List.filled_by(30, _ => {
     extra = rng.below(3)
     sorts[rng.below(sorts.size)].map(choice => Choice { ..choice, cost: choice.cost + extra })
   })
 
-  least = least_cost_by_table(groups, capacities)
-  expect solve(groups, capacities, i128.max_value())?.cost == least
+  least = least_cost_by_table(choosers, capacities)
+  expect solve(choosers, capacities, i128.max_value())?.cost == least
   cost = least else return
-  expect solve(groups, capacities, cost) is none
+  expect solve(choosers, capacities, cost) is none
 
-  found = solve(groups, capacities, cost + 1) else panic("the least is below that")
+  found = solve(choosers, capacities, cost + 1) else panic("the least is below that")
   expect found.cost == cost
-  check_picks(found, groups, capacities)
+  check_picks(found, choosers, capacities)
 }
 
-test "bundles cost what their groups would one by one, beside groups that have links" {
+test "bundles cost what their choosers would one by one, beside choosers that have links" {
   var bundled = 0
   for seed in 0..300 {
     var rng = random.new(u64(seed)), budget = plenty
@@ -344,17 +357,17 @@ test "bundles cost what their groups would one by one, beside groups that have l
         + [Choice { cost: rng.below(12), shares: [0], side: :dropped }]
     })
 
-    groups = sorts + List.filled(30, sorts[0])
+    choosers = sorts + List.filled(30, sorts[0])
     links = random_links(edit rng, sorts.size)
     capacities = [i128(rng.below(100))]
-    knapsack = Knapsack.of(groups, capacities, edit budget, [], links) else continue
+    knapsack = Knapsack.of(choosers, capacities, edit budget, [], links) else continue
     terms = knapsack.terms(no_ceiling, edit budget) else continue
     batches = knapsack.batches(terms, edit budget) else continue
     solution = knapsack.sweep_bundles(batches, 100_000, no_ceiling, edit budget).solution
-    expect solution?.cost == knapsack.sweep_groups(100_000, terms, edit budget).solution?.cost
+    expect solution?.cost == knapsack.sweep_choosers(100_000, terms, edit budget).solution?.cost
 
     found = solution else continue
-    check_picks(found, groups, capacities, links)
+    check_picks(found, choosers, capacities, links)
     bundled += 1
   }
 

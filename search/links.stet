@@ -7,12 +7,13 @@ import ../model/items { Item }
 // Links only ask which of these a part is, and not how it's carried.
 pub type Side = carried | dropped
 
-// At least `least` of the members have to be carried. None is listed twice, and there are enough.
-pub data Quota { members: List<Size>, least: Size }
+// What one of the item's groups asks: at least `least` of the members have to be carried. None is
+// listed twice, and there are enough.
+pub data GroupLink { members: List<Size>, least: Size }
 
-// `needs` has each part that needs others, and lists those once each, in order. There is a quota
-// for each of the item's groups.
-pub data Links { needs: Map<Size, List<Size>> = Map(), quotas: List<Quota> = [] }
+// `needs` has each part that needs others, and lists those once each, in order. The groups are in
+// the item's order.
+pub data Links { needs: Map<Size, List<Size>> = Map(), groups: List<GroupLink> = [] }
 
 // Fails for the first name that isn't that of exactly one part.
 pub fn check_names(item: Item) fails Failure {
@@ -59,7 +60,7 @@ pub fn Links.of(item: Item) -> Links {
 
   for group in item.groups {
     members = positions(group.members, owners)
-    links.quotas.push(Quota { least: min(group.at_least, members.size), members })
+    links.groups.push(GroupLink { least: min(group.at_least, members.size), members })
   }
 
   links
@@ -76,7 +77,7 @@ pub fn Links.needs_of(self, part: Size) -> [Size] { @needs.get(part) else [] }
 
 // How many needs and members there are, which is about the work of going through them.
 pub fn Links.count(self) -> Int {
-  @needs.map((_, needed) => needed.size).sum() + @quotas.sum(quota => quota.members.size)
+  @needs.map((_, needed) => needed.size).sum() + @groups.sum(group => group.members.size)
 }
 
 // Returns these parts, and then all that they need, directly or not.
@@ -111,10 +112,10 @@ pub fn Links.settle(self, edit sides: List<Side?>) -> Links? {
     sides[part] = :dropped
   }
 
-  for quota in @quotas {
-    able = quota.members.filter(member => sides[member] != Side.dropped)
-    if able.size < quota.least { return none }
-    if able.size == quota.least { carried.append(able) }
+  for group in @groups {
+    able = group.members.filter(member => sides[member] != Side.dropped)
+    if able.size < group.least { return none }
+    if able.size == group.least { carried.append(able) }
   }
 
   for part in @with_needs(carried) { sides[part] = :carried }
@@ -125,32 +126,32 @@ pub fn Links.settle(self, edit sides: List<Side?>) -> Links? {
     if not others.is_empty() { open.needs[part] = others }
   }
 
-  for quota in @quotas {
-    least = quota.least - quota.members.count(member => sides[member] == Side.carried)
-    members = quota.members.filter(member => sides[member] is none)
-    if least > 0 { open.quotas.push(Quota { members, least }) }
+  for group in @groups {
+    least = group.least - group.members.count(member => sides[member] == Side.carried)
+    members = group.members.filter(member => sides[member] is none)
+    if least > 0 { open.groups.push(GroupLink { members, least }) }
   }
 
   open
 }
 
-// Returns the parts that have a need, are needed, or are in a quota.
+// Returns the parts that have a need, are needed, or are in a group.
 pub fn Links.parts(self) -> Set<Size> {
-  var parts = Set.of(@needs.keys() + @quotas.flat_map(quota => quota.members))
+  var parts = Set.of(@needs.keys() + @groups.flat_map(group => group.members))
   for _, needed in @needs { parts.extend(needed) }
   parts
 }
 
-// Returns the needs of these parts, and these quotas, with each part numbered by where it is in
+// Returns the needs of these parts, and these groups, with each part numbered by where it is in
 // `parts`. That has to have all that they need, and all the members.
-pub fn Links.among(self, parts: Set<Size>, quotas: [Quota]) -> Links {
+pub fn Links.among(self, parts: Set<Size>, groups: [GroupLink]) -> Links {
   var links = Links {}
   for at in 0..parts.size {
     needed = @needs.get(parts.key_at(at)) else continue
     links.needs[at] = places(needed, parts)
   }
 
-  links.quotas = quotas.map(quota => Quota { ..quota, members: places(quota.members, parts) })
+  links.groups = groups.map(group => GroupLink { ..group, members: places(group.members, parts) })
   links
 }
 

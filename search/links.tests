@@ -12,7 +12,7 @@ test "a name that's repeated counts once, and a part doesn't need itself" {
 
   links = Links.of(item)
   expect links.needs.keys() == [0] and links.needs[0] == [1, 2]
-  expect links.quotas == [Quota { members: [0, 2], least: 1 }]
+  expect links.groups == [GroupLink { members: [0, 2], least: 1 }]
 }
 
 test "a group asks for no more members than it has" {
@@ -22,5 +22,5 @@ test "a group asks for no more members than it has" {
   ]
 
   links = Links.of(Item { container: "mail", parts: [part("a"), part("b")], groups })
-  expect links.quotas.map(quota => quota.least) == [2, 0]
+  expect links.groups.map(group => group.least) == [2, 0]
 }

@@ -1,7 +1,7 @@
 // Turns the choice of treatments for one container into knapsack problems.
 
 import ../model/limits { Container }
-import ./branches { Branches, Problem, group_work }
+import ./branches { Blueprint, Branches, chooser_work }
 import ./budget { Budget, list_work }
 import ./drafts { Assignment, Draft, Job }
 import ./entries { Entry, Slot, lone_entries, slots_for }
@@ -10,7 +10,7 @@ import ./links { Side }
 import ./pools { Pool, dealt, listings_of }
 import ./weights { Weights }
 
-// The problem for one container and one set of merges. The knapsack's groups are the parts, and
+// The problem for one container and one set of merges. The knapsack's choosers are the parts, and
 // `assignments` says what each of their choices stands for. It has a dial for each pool.
 pub data Menu {
   container: Size,
@@ -125,41 +125,41 @@ fn Menu.of(
     pools.map(pool => i128(pool.listings.size - pools.count(other => other.shares_with(pool))))
   capacities = unreserved + slots.flat_map(slot => slot.capacities) + spare_listings
 
-  var assignments = List<List<Assignment>>(), groups = List<List<Choice>>()
+  var assignments = List<List<Assignment>>(), choosers = List<List<Choice>>()
   for part, entries in lone {
     var offered = entries.map(entry => entry.assignment)
-    var group =
+    var chooser =
       entries.map(entry => choice(job, weights, part, entry, limits.size, capacities.size))
     var first_row = limits.size
     for slot in slots {
       for entry in slot.entries[part] {
         offered.push(entry.assignment)
-        group.push(choice(job, weights, part, entry, first_row, capacities.size))
+        chooser.push(choice(job, weights, part, entry, first_row, capacities.size))
       }
 
       first_row += slot.capacities.size
     }
 
-    budget.spend(group_work(group.size, capacities.size))
+    budget.spend(chooser_work(chooser.size, capacities.size))
     assignments.push(offered)
-    groups.push(group)
+    choosers.push(chooser)
   }
 
   dials = pools.map(pool => {
     most_uses = min(pool.listings.size, job.item.parts.size / 2)
-    budget.spend(group_work(most_uses, capacities.size))
+    budget.spend(chooser_work(most_uses, capacities.size))
     further_uses(pool, pools, slots, most_uses)
   })
 
-  problem = Problem {
-    groups,
+  blueprint = Blueprint {
+    choosers,
     dials,
     capacities,
     twins: twins(job, slots, limits.size),
     links: job.links,
   }
 
-  Menu { container, assignments, pools, branches: try Branches.of(problem, edit budget) }
+  Menu { container, assignments, pools, branches: try Branches.of(blueprint, edit budget) }
 }
 
 // Returns a choice for each number of uses that a pool could have after its first. Each of those

@@ -1,15 +1,15 @@
 import ./choices { take_or_leave }
 
-fn root_bound(groups: [List<Choice>], capacities: [i128], ceiling: i128 = 1000) -> F64 {
+fn root_bound(choosers: [List<Choice>], capacities: [i128], cutoff: i128 = 1000) -> F64 {
   var budget = Budget { left: Int.max_value() }
-  prices = Prices.find(groups, capacities, ceiling, Tangle {}, edit budget)
+  prices = Prices.find(choosers, capacities, cutoff, Tangle {}, edit budget)
   prices.bound(prices.rests(Tangle {}, 0, Debts {}), 0, capacities)
 }
 
 test "the bound is what it would cost if an item could be taken in part" {
   // The first item is taken, along with 4/5 of another.
-  groups = [take_or_leave(6, 7), take_or_leave(5, 5), take_or_leave(5, 5)]
-  expect 5.999 < root_bound(groups, [10]) <= 6.0
+  choosers = [take_or_leave(6, 7), take_or_leave(5, 5), take_or_leave(5, 5)]
+  expect 5.999 < root_bound(choosers, [10]) <= 6.0
 }
 
 test "it sees that two capacities can't both be met, though either could" {
@@ -19,6 +19,6 @@ test "it sees that two capacities can't both be met, though either could" {
 
 test "rounding doesn't lift the bound above a cost that can be reached" (seed: u32) {
   huge = i128(Int.max_value()) - seed
-  groups = [take_or_leave(huge, huge), take_or_leave(huge, huge)]
-  expect root_bound(groups, [huge], 2 * huge) <= F64(huge)
+  choosers = [take_or_leave(huge, huge), take_or_leave(huge, huge)]
+  expect root_bound(choosers, [huge], 2 * huge) <= F64(huge)
 }

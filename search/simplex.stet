@@ -20,13 +20,13 @@ type Basis { costs: List<F64>, amounts: List<F64>, inverse: List<List<F64>> }
 
 // No price is negative. It doesn't look for prices that put the bound above 1.
 pub fn best_prices(
-  groups: [List<Column>],
+  choosers: [List<Column>],
   capacities: [F64],
   tangle: Tangle,
   edit budget: Budget,
 ) -> List<F64> {
   rows = capacities.size
-  pivot_work = (groups.sum(group => group.size) + rows) * (rows + 1)
+  pivot_work = (choosers.sum(chooser => chooser.size) + rows) * (rows + 1)
   var basis = Basis.start(rows), best = List.filled(rows, 0.0), best_bound = -F64.infinity()
   for _ in 0..most_pivots_per_row * rows {
     budget.spend(pivot_work)
@@ -37,8 +37,8 @@ pub fn best_prices(
     }
 
     prices = duals[..rows].map(dual => max(0.0, -dual))
-    (sides, excess) = cheapest_sides(groups, prices, tangle, edit budget)
-    column = cheapest(groups, capacities, prices, sides)
+    (sides, excess) = cheapest_sides(choosers, prices, tangle, edit budget)
+    column = cheapest(choosers, capacities, prices, sides)
     bound = column.cost + dot(column.shares[..rows], prices)
     if bound - excess > best_bound {
       best = prices
@@ -51,19 +51,19 @@ pub fn best_prices(
   best
 }
 
-// Returns the side that each linked group should take at some prices, and how much more those cost
-// than the tolls can show that they have to.
+// Returns the side that each linked chooser should take at some prices, and how much more those
+// cost than the tolls can show that they have to.
 fn cheapest_sides(
-  groups: [List<Column>],
+  choosers: [List<Column>],
   prices: [F64],
   tangle: Tangle,
   edit budget: Budget,
 ) -> (List<Side>, F64) {
   if tangle.is_empty() { return ([], 0.0) }
 
-  premiums = groups.map(
-    group => premium_of(
-      group.map(choice => (choice.side, choice.cost + dot(choice.shares, prices)))
+  premiums = choosers.map(
+    chooser => premium_of(
+      chooser.map(choice => (choice.side, choice.cost + dot(choice.shares, prices)))
     )
   )
   tolls = Tolls.find(tangle, premiums, edit budget)
@@ -76,14 +76,14 @@ fn cheapest_sides(
   (sides, excess)
 }
 
-// Takes each group's cheapest choice at some prices, on its side if it has one. The column has what
-// that overfills each row by.
-fn cheapest(groups: [List<Column>], capacities: [F64], prices: [F64], sides: [Side]) -> Column {
+// Takes each chooser's cheapest choice at some prices, on its side if it has one. The column has
+// what that overfills each row by.
+fn cheapest(choosers: [List<Column>], capacities: [F64], prices: [F64], sides: [Side]) -> Column {
   var total = Column { cost: 0.0, shares: capacities.map(capacity => -capacity) + [1.0] }
-  for at, group in groups {
-    choice = group.min_by(choice => {
+  for at, chooser in choosers {
+    choice = chooser.min_by(choice => {
       (sides.get(at) != choice.side, choice.cost + dot(choice.shares, prices))
-    }) else panic("no group is empty")
+    }) else panic("no chooser is empty")
 
     total.cost += choice.cost
     for row, share in choice.shares { total.shares[row] += share }

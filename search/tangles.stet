@@ -3,26 +3,26 @@
 // are decided close together, few links are open at a time.
 
 import ./budget { list_work }
-import ./links { Links, Quota, Side }
+import ./links { GroupLink, Links, Side }
 
 // One end of a need. If this end's part takes `side`, the other has to take it too. So that's
 // :carried for the part that needs, and :dropped for the one that's needed. The needs are
 // numbered, and both ends have the same number.
 pub data Strand { other: Size, side: Side, need: Size }
 
-// A part's strands, in the order of their other ends, and the quotas that it's in.
-pub data Knot { strands: List<Strand> = [], quotas: List<Size> = [] }
+// A part's strands, in the order of their other ends, and the groups that it's in.
+pub data Knot { strands: List<Strand> = [], groups: List<Size> = [] }
 
 // There is a knot for each part, or none at all if there are no links.
 pub data Tangle {
   knots: List<Knot> = [],
-  quotas: List<Quota> = [],
+  groups: List<GroupLink> = [],
   need_count: Size = 0,
   link_count: Int = 0,
 }
 
 // What the parts that have been decided ask of the rest. `sides` has the parts that are left with
-// no choice, and `counts` the quotas that are begun, with how many more members each needs. Both
+// no choice, and `counts` the groups that are begun, with how many more members each needs. Both
 // are in order, so that the same debts are always equal.
 pub data Debts { sides: List<(Size, Side)> = [], counts: List<(Size, Size)> = [] }
 
@@ -39,11 +39,11 @@ pub fn Tangle.of(links: Links, part_count: Size) -> Tangle {
   }
 
   for edit knot in knots { knot.strands.sort_by(strand => strand.other) }
-  for position, quota in links.quotas {
-    for member in quota.members { knots[member].quotas.push(position) }
+  for position, group in links.groups {
+    for member in group.members { knots[member].groups.push(position) }
   }
 
-  Tangle { knots, quotas: links.quotas, need_count: need, link_count: links.count() }
+  Tangle { knots, groups: links.groups, need_count: need, link_count: links.count() }
 }
 
 pub fn Tangle.is_empty(self) -> Bool { @knots.is_empty() }
@@ -52,11 +52,11 @@ pub fn Tangle.is_empty(self) -> Bool { @knots.is_empty() }
 // is kept together, and goes at the earliest of its parts' turns. Within a turn, the heaviest is
 // first.
 pub fn Tangle.walk(self, turns: [Size], weights: [F64]) -> List<Size> {
-  // The quotas are nodes too, after the parts.
+  // The groups are nodes too, after the parts.
   count = @knots.size
   neighbors = @knots.map(knot => {
-    knot.strands.map(strand => strand.other) + knot.quotas.map(quota => Size(count + quota))
-  }) + @quotas.map(quota => quota.members)
+    knot.strands.map(strand => strand.other) + knot.groups.map(group => Size(count + group))
+  }) + @groups.map(group => group.members)
 
   // The walk is depth first. It starts at a hub, since so much turns on that, and then goes to the
   // neighbor with the fewest of its own still to visit, so as to leave no loose ends behind.
@@ -110,11 +110,11 @@ pub fn Tangle.after(self, take debts: Debts, part: Size, side: Side) -> Debts? {
     }
   }
 
-  for quota in @knots[part].quotas {
-    Quota { members, least } = @quotas[quota]
-    at = debts.counts.partition_point(((other, _)) => other < quota)
-    if members[0] == part { debts.counts.insert(at, (quota, least)) }
-    if debts.counts.get(at)?.0 != quota { continue }
+  for group in @knots[part].groups {
+    GroupLink { members, least } = @groups[group]
+    at = debts.counts.partition_point(((other, _)) => other < group)
+    if members[0] == part { debts.counts.insert(at, (group, least)) }
+    if debts.counts.get(at)?.0 != group { continue }
 
     if side is :carried { debts.counts[at].1 -= 1 }
     later = members.size - members.partition_point(member => member <= part)
@@ -132,5 +132,5 @@ pub fn Tangle.pass_work(self) -> Int { 20 * (@knots.size + @link_count) }
 pub fn Tangle.step_work(self, debts: Debts, part: Size) -> Int {
   knot = @knots[part]
   owing = debts.sides.sum(((other, _)) => 16 + @knots[other].strands.size) + 16 * debts.counts.size
-  4 * list_work + owing + 16 * (knot.strands.size + knot.quotas.size)
+  4 * list_work + owing + 16 * (knot.strands.size + knot.groups.size)
 }

@@ -1,17 +1,17 @@
 // What the links add to a lower bound. Each gets a toll, as each capacity gets a price: a part that
-// needs another pays it for being carried, and a quota pays each member. Then each part takes the
+// needs another pays it for being carried, and a group pays each member. Then each part takes the
 // side that's cheapest for itself. As with prices, the bound holds for any tolls that aren't
 // negative, so poor ones can only make the search slower.
 
 import ./budget { Budget }
-import ./links { Quota, Side }
+import ./links { GroupLink, Side }
 import ./tangles { Debts, Strand, Tangle }
 
 // One round finds the best tolls unless the links form rings. Those get nearer with each round.
 const most_rounds = 30
 
 // A part's premium is how much more it costs to carry than to drop. `premiums` has the tolls in it.
-pub type Tolls { per_need: List<F64>, per_quota: List<F64>, premiums: List<F64> }
+pub type Tolls { per_need: List<F64>, per_group: List<F64>, premiums: List<F64> }
 
 // `rest[i]` is what the links among the parts from i on add to the bound, and `margin` is more than
 // rounding can have added to that.
@@ -29,7 +29,7 @@ pub fn premium_of(choices: [(Side, F64)]) -> F64 {
 pub fn Tolls.find(tangle: Tangle, premiums: [F64], edit budget: Budget) -> Tolls {
   var tolls = Tolls {
     per_need: List.filled(tangle.need_count, 0.0),
-    per_quota: List.filled(tangle.quotas.size, 0.0),
+    per_group: List.filled(tangle.groups.size, 0.0),
     premiums,
   }
 
@@ -56,10 +56,10 @@ type Direction = forward | backward
 // Sets the tolls between a part and those ahead of it, so that they take over its premium as far as
 // they can. That never lowers the bound, and raises it where opposite premiums cancel.
 fn Tolls.pass_on(edit self, tangle: Tangle, part: Size, direction: Direction) {
-  for quota in tangle.knots[part].quotas {
-    members = tangle.quotas[quota].members
+  for group in tangle.knots[part].groups {
+    members = tangle.groups[group].members
     last = if direction is :forward { members[members.size - 1] } else { members[0] }
-    if part == last { @reprice(quota, tangle.quotas[quota], part) }
+    if part == last { @reprice(group, tangle.groups[group], part) }
   }
 
   ahead = if direction is :forward {
@@ -85,16 +85,16 @@ fn Tolls.can_take(self, strand: Strand, premium: F64) -> Bool {
   sign(strand) * premium < 0.0 or @per_need[strand.need] > 0.0
 }
 
-// Has a quota pay just enough to be filled without one of its members.
-fn Tolls.reprice(edit self, position: Size, quota: Quota, without: Size) {
-  var others = quota.members.filter_map(member => {
+// Has a group pay just enough to be filled without one of its members.
+fn Tolls.reprice(edit self, position: Size, group: GroupLink, without: Size) {
+  var others = group.members.filter_map(member => {
     if member == without { none } else { some(@premiums[member]) }
   })
 
   others.sort_by(premium => premium)
-  raise = max(-@per_quota[position], others[quota.least - 1])
-  @per_quota[position] += raise
-  for member in quota.members { @premiums[member] -= raise }
+  raise = max(-@per_group[position], others[group.least - 1])
+  @per_group[position] += raise
+  for member in group.members { @premiums[member] -= raise }
 }
 
 // Whether a strand's part pays the toll or is paid it.
@@ -105,7 +105,7 @@ fn sign(strand: Strand) -> F64 {
 // The least that any sides which honor the links cost, beyond dropping every part.
 pub fn Tolls.bound(self, tangle: Tangle) -> F64 {
   var bound = @premiums.sum(premium => min(0.0, premium))
-  for position, quota in tangle.quotas { bound += @per_quota[position] * F64(quota.least) }
+  for position, group in tangle.groups { bound += @per_group[position] * F64(group.least) }
   bound
 }
 
@@ -131,9 +131,9 @@ pub fn Tolls.sides(self, tangle: Tangle) -> List<Side> {
       if strand.side == side { owed[strand.other] = side }
     }
 
-    // A quota's first member picks the others that fill it.
-    for quota in knot.quotas {
-      Quota { members, least } = tangle.quotas[quota]
+    // A group's first member picks the others that fill it.
+    for group in knot.groups {
+      GroupLink { members, least } = tangle.groups[group]
       if members[0] != part { continue }
       cheapest = members[1..].sorted_by(member => {
         (
@@ -150,10 +150,10 @@ pub fn Tolls.sides(self, tangle: Tangle) -> List<Side> {
   sides
 }
 
-// A part's premium once all before it are decided, and the quotas that they began are filled.
+// A part's premium once all before it are decided, and the groups that they began are filled.
 fn Tolls.own_premium(self, tangle: Tangle, part: Size) -> F64 {
-  @premium_from(tangle, part, part) + tangle.knots[part].quotas.sum(quota => {
-    if tangle.quotas[quota].members[0] == part { 0.0 } else { @per_quota[quota] }
+  @premium_from(tangle, part, part) + tangle.knots[part].groups.sum(group => {
+    if tangle.groups[group].members[0] == part { 0.0 } else { @per_group[group] }
   })
 }
 
@@ -164,7 +164,7 @@ pub fn Surcharges.find(tangle: Tangle, premiums: [F64], edit budget: Budget) -> 
   // The premiums are worked out afresh, since rounding has built up in them.
   var magnitude = 0.0
   for part, knot in tangle.knots {
-    paid = knot.quotas.sum(quota => tolls.per_quota[quota])
+    paid = knot.groups.sum(group => tolls.per_group[group])
     tolls.premiums[part] =
       premiums[part] - paid + knot.strands.sum(strand => sign(strand) * tolls.per_need[strand.need])
     magnitude += premiums[part].abs()
@@ -183,8 +183,8 @@ pub fn Surcharges.find(tangle: Tangle, premiums: [F64], edit budget: Budget) -> 
     }
   }
 
-  for position, quota in tangle.quotas {
-    rest[quota.members[0]] += tolls.per_quota[position] * F64(quota.least)
+  for position, group in tangle.groups {
+    rest[group.members[0]] += tolls.per_group[position] * F64(group.least)
   }
 
   for part in reverse 0..premiums.size { rest[part] += rest[part + 1] }
@@ -202,6 +202,6 @@ pub fn Surcharges.at(self, tangle: Tangle, at: Size, debts: Debts) -> F64 {
     total += max(0.0, if side is :carried { premium } else { -premium })
   }
 
-  for (quota, count) in debts.counts { total += @tolls.per_quota[quota] * F64(count) }
+  for (group, count) in debts.counts { total += @tolls.per_group[group] * F64(count) }
   total
 }

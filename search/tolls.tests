@@ -3,7 +3,7 @@ import ./links { Links }
 
 const plenty = Budget { left: Int.max_value() }
 
-// Each part after the first is tied to one earlier part, by a need or by a quota of new parts.
+// Each part after the first is tied to one earlier part, by a need or by a group of new parts.
 fn random_forest(edit rng: random.Rng, part_count: Size) -> Links {
   var links = Links {}, part: Size = 1
   while part < part_count {
@@ -11,7 +11,7 @@ fn random_forest(edit rng: random.Rng, part_count: Size) -> Links {
     count = 1 + rng.below(min(3, part_count - part))
     if count > 1 {
       members = [earlier] + List.filled_by(count, at => Size(part + at))
-      links.quotas.push(Quota { members, least: 1 + rng.below(count) })
+      links.groups.push(GroupLink { members, least: 1 + rng.below(count) })
     } else if rng.below(2) == 0 {
       links.needs.get_or_insert(part, []).push(earlier)
     } else {
@@ -68,7 +68,7 @@ test "no surcharge is too high, however the links overlap" (seed: u64) {
   premiums = List.filled_by(2 + rng.below(8), _ => F64(rng.below(21) - 10))
   var links = random_forest(edit rng, premiums.size)
   more = random_forest(edit rng, premiums.size)
-  links.quotas.extend(more.quotas)
+  links.groups.extend(more.groups)
   for part, needed in more.needs {
     for other in needed { links.needs.get_or_insert(part, []).push_unique(other) }
   }
