@@ -9,8 +9,7 @@ type Block { members: List<Size>, knapsack: Knapsack, best: Solution? = none, fl
 pub type Blocks { blocks: List<Block> }
 
 pub fn Blocks.of(take whole: Knapsack, edit budget: Budget) -> Blocks {
-  // Twins can only trade places if all their rows stay.
-  pieces = if whole.twins.is_empty() { whole.pieces() } else { [] }
+  pieces = if whole.shortcuts.blocks { whole.pieces() } else { [] }
   if pieces.size < 2 {
     members = List.filled_by(whole.choosers.size, at => Size(at))
     return Blocks { blocks: [Block { members, knapsack: whole }] }
@@ -121,7 +120,8 @@ pub fn Blocks.sweep(edit self, width: Size, ceiling: i128, edit budget: Budget) 
 
     others = floor - block.floor
     limit = min(ceiling - others, block.best?.cost else ceiling)
-    sweep = block.knapsack.sweep(width, limit, edit budget)
+    unconfirmed = block.knapsack.sweep(width, limit, edit budget)
+    sweep = block.knapsack.confirm(unconfirmed, width, limit, edit budget)
     block.best = sweep.solution else block.best
     block.floor = max(block.floor, sweep.floor)
     floor = others + block.floor

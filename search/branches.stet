@@ -2,7 +2,7 @@
 // something. No one set of prices bounds all of a dial's settings well, so it halves the dial's
 // range, and prices each half afresh. It always goes on with the branch that could cost the least.
 
-import ./budget { Budget, list_work }
+import ./budget { Budget, choice_work }
 import ./knapsack { Blocks, Choice, Knapsack, Solution, Twins }
 import ./links { Links }
 
@@ -86,6 +86,4 @@ fn Branches.halve(edit self, at: Size, edit budget: Budget) {
 }
 
 // A knapsack keeps a copy of each choice, and a few more lists of the same size for the chooser.
-pub fn chooser_work(choices: Size, rows: Size) -> Int {
-  (2 * choices + 4) * (list_work + 16 * rows)
-}
+pub fn chooser_work(choices: Size, rows: Size) -> Int { (2 * choices + 4) * choice_work(rows) }

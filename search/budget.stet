@@ -7,6 +7,9 @@ import ../model/content { Content }
 // The work of making a short list of numbers.
 pub const list_work = 100
 
+// The work of making one of a knapsack's choices, which has a share for each row.
+pub fn choice_work(rows: Size) -> Int { list_work + 16 * rows }
+
 // The work of making a part with its properties.
 pub fn content_work(content: Content) -> Int { 8 * list_work + footprint(content) }
 

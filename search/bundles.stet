@@ -5,16 +5,21 @@
 
 part of knapsack
 
-// Returns the choosers in batches that are alike, or none if bundling them wouldn't halve their
-// number. A linked chooser is in a batch by itself.
-fn Knapsack.batches(self, terms: Terms, edit budget: Budget) -> List<List<Chooser>>? {
+// Narrower sweeps take less work than bundling would.
+const bundled_width = 64
+
+// Returns the choosers in batches that are alike, or none if they aren't worth bundling, as when
+// that wouldn't halve their number. A linked chooser is in a batch by itself.
+fn Knapsack.batches(self, width: Size, terms: Terms, edit budget: Budget) -> List<List<Chooser>>? {
+  if not @shortcuts.bundles or width < bundled_width { return none }
+
   leeway = terms.prices.leeway(@tangle, @capacities, terms.cutoff)
   linked = @links.parts()
   if 2 * linked.size > @choosers.size { return none }
 
   var alike = Map<List<i128>, List<Chooser>>(), batches = List<List<Chooser>>()
   for chooser in @choosers {
-    budget.spend(2 * chooser.choices.size * (list_work + 16 * @capacities.size))
+    budget.spend(2 * chooser.choices.size * choice_work(@capacities.size))
     if linked.has(chooser.position) {
       batches.push([chooser])
     } else {
@@ -27,8 +32,8 @@ fn Knapsack.batches(self, terms: Terms, edit budget: Budget) -> List<List<Choose
   if 2 * batches.sum(batch => bundle_sizes(batch).size) > @choosers.size { none } else { batches }
 }
 
-// Sweeps a knapsack that has a chooser for each bundle.
-fn Knapsack.sweep_bundles(
+// Makes a smaller knapsack, which has a chooser for each bundle, and decides those singly.
+fn Knapsack.decide_in_bundles(
   self,
   batches: [List<Chooser>],
   width: Size,
@@ -46,10 +51,10 @@ fn Knapsack.sweep_bundles(
   }
 
   links = @links.among(leaders, @links.groups)
-  bundled =
-    Knapsack.of(bundles, @capacities, edit budget, [], links) else return Sweep.fruitless(ceiling)
-  terms = bundled.terms(ceiling, edit budget) else return Sweep.fruitless(ceiling)
-  sweep = bundled.sweep_choosers(width, terms, edit budget)
+  bundled = Knapsack.of(bundles, @capacities, edit budget, [], links)
+    else return Sweep.exhaustive(none, ceiling)
+  terms = bundled.terms(ceiling, edit budget) else return Sweep.exhaustive(none, ceiling)
+  sweep = bundled.decide_singly(width, terms, edit budget)
   solution = sweep.solution.map(found => Solution {
     cost: found.cost,
     picks: unbundled(batches, found.picks),

@@ -3,15 +3,16 @@
 // chooser stands for a part, a dial or a bundle. The picks also have to honor some links, whose
 // parts are the choosers here.
 
-part trimming, ordering, sweeps, twins, bundles, blocks
+part trimming, ordering, sweeps, layers, twins, bundles, blocks
 
 import graph { UnionFind }
-import ./budget { Budget, list_work }
+import ./budget { Budget, choice_work, list_work }
 import ./links { Links, Side, loops_of }
 import ./prices { Prices }
 import ./tangles { Debts, Tangle }
 
-// There is one share for each capacity. Shares and capacities may be negative, but a cost may not.
+// There is one share for each capacity, or row. Shares and capacities may be negative, but a cost
+// may not.
 pub data Choice { cost: i128, shares: List<i128>, side: Side = :carried }
 
 // `picks` has the position of a choice for each chooser.
@@ -23,6 +24,10 @@ type Range { least_cost: i128, least_shares: List<i128>, most_shares: List<i128>
 // The choices of one chooser that are worth trying, and where each of them was.
 type Chooser { position: Size, choices: List<Choice>, choice_positions: List<Size> }
 
+// Whether narrow rows may take turns (ordering.stet), choosers that are alike may be bundled
+// (bundles.stet), and the knapsack may be split into blocks (blocks.stet).
+type Shortcuts { turns: Bool, bundles: Bool, blocks: Bool }
+
 // `remaining[i]` covers the choosers from i on. The tangle numbers them in the same order, and the
 // links by their positions.
 pub type Knapsack {
@@ -30,6 +35,7 @@ pub type Knapsack {
   capacities: List<i128>,
   remaining: List<Range>,
   twins: List<Twins>,
+  shortcuts: Shortcuts,
   links: Links,
   tangle: Tangle,
 }
@@ -79,13 +85,15 @@ fn Knapsack.arranged(
   twins: [Twins],
   links: Links,
 ) -> Knapsack {
-  ordered = in_order(choosers, capacities.size, twins, links)
+  shortcuts = shortcuts_beside(twins)
+  ordered = in_order(choosers, capacities.size, shortcuts.turns, links)
   Knapsack {
     tangle: tangle_for(ordered, links),
     remaining: remaining_ranges(ordered, capacities.size),
     choosers: ordered,
     capacities,
     twins,
+    shortcuts,
     links,
   }
 }

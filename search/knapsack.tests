@@ -362,9 +362,9 @@ test "bundles cost what their choosers would one by one, beside choosers that ha
     capacities = [i128(rng.below(100))]
     knapsack = Knapsack.of(choosers, capacities, edit budget, [], links) else continue
     terms = knapsack.terms(no_ceiling, edit budget) else continue
-    batches = knapsack.batches(terms, edit budget) else continue
-    solution = knapsack.sweep_bundles(batches, 100_000, no_ceiling, edit budget).solution
-    expect solution?.cost == knapsack.sweep_choosers(100_000, terms, edit budget).solution?.cost
+    batches = knapsack.batches(100_000, terms, edit budget) else continue
+    solution = knapsack.decide_in_bundles(batches, 100_000, no_ceiling, edit budget).solution
+    expect solution?.cost == knapsack.decide_singly(100_000, terms, edit budget).solution?.cost
 
     found = solution else continue
     check_picks(found, choosers, capacities, links)

@@ -4,16 +4,15 @@
 part of knapsack
 
 // Deciding the large things first rules out more states early, and leaves small ones to fill gaps.
-// But linked choosers go together. So do those that vie for a narrow row, unless there are twins to
-// pack, which gain the most from large things first.
+// But linked choosers go together. If it `takes_turns`, so do those that vie for a narrow row.
 fn in_order(
   take choosers: List<Chooser>,
   row_count: Size,
-  twins: [Twins],
+  takes_turns: Bool,
   links: Links,
 ) -> List<Chooser> {
   totals = List.filled_by(row_count, row => max(1.0, choosers.sum(chooser => chooser.spread(row))))
-  narrow = if twins.is_empty() { rows_in_turn(choosers, row_count) } else { [] }
+  narrow = if takes_turns { rows_in_turn(choosers, row_count) } else { [] }
   choosers.sort_by(chooser => (chooser.turn(narrow), -chooser.bulk(totals)))
   tangle = tangle_for(choosers, links)
   if tangle.is_empty() { return choosers }

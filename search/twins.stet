@@ -14,3 +14,22 @@ fn Twins.among(self, rows: [Size]) -> Twins {
     size: rows.count(row => @first <= row < @first + @size),
   }
 }
+
+// Trades the two runs' room, unless the first already has no more than the second.
+fn Twins.put_in_order(self, edit room: [i128]) {
+  if room[@first..][..@size] <= room[@second..][..@size] { return }
+  for row in 0..@size { room.swap(@first + row, @second + row) }
+}
+
+// Says which shortcuts a knapsack may take. None of them suits one that has twins.
+fn shortcuts_beside(twins: [Twins]) -> Shortcuts {
+  if twins.is_empty() {
+    return Shortcuts { turns: true, bundles: true, blocks: true }
+  }
+
+  Shortcuts {
+    turns: false,    // Packing twins gains the most from deciding large things first.
+    bundles: false,  // These would hide which twins can trade places.
+    blocks: false,   // Twins can only trade places if all their rows stay.
+  }
+}
