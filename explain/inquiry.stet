@@ -6,7 +6,7 @@ import ../model/content { Content }
 import ../model/items { Item, Part }
 import ../model/limits { Container }
 import ../search/budget { Budget, OutOfWork, list_work }
-import ../search/drafts { Job, has_place }
+import ../search/drafts { Job }
 import ../search/links { GroupLink, Links, loops_of }
 import ../search/search
 
@@ -175,20 +175,12 @@ fn fits_alone(job: Job, containers: [Container], part: Size) -> Bool {
 
 fn is_refused(job: Job, containers: [Container], demand: Demand) -> Bool {
   match demand {
-    :part(part) => fits_nowhere(job, containers, part)
+    :part(part) => job.placement(part, containers) is :refused
     :group(group) => {
       GroupLink { members, least } = job.links.groups[group]
-      members.count(member => not fits_nowhere(job, containers, member)) < least
+      members.count(member => job.placement(member, containers) is not :refused) < least
     }
   }
-}
-
-// Whether no container or merge takes the part, whatever it's converted to.
-fn fits_nowhere(job: Job, containers: [Container], part: Size) -> Bool {
-  not job.unlisted.has(part)
-    and not job.routes[part].any(
-      route => has_place(route.content, containers, job.merges, job.sizes)
-    )
 }
 
 // Returns a job with just these demands and helpers, and what they need. It's only fit for a

@@ -7,11 +7,13 @@ import ../model/limits { Container, Loss }
 import ../model/merges { Merge }
 import ../model/plans { Output, are_in_order }
 import ./links { Links }
+import ./places { Placement, Places }
 import ./routes { Route }
 import ./sizes { Sizes }
 
 // All that the caller described, and the routes that each part can take. If some of a part's routes
-// aren't listed yet, `unlisted` has the least that one of those could lose.
+// aren't listed yet, `unlisted` has the least that one of those could lose. `signed` has the
+// properties that might be negative.
 pub data Job {
   item: Item,
   containers: List<Container>,
@@ -20,6 +22,7 @@ pub data Job {
   routes: List<Frozen<List<Route>>>,
   unlisted: Map<Size, Int> = Map(),
   sizes: Sizes = Sizes {},
+  signed: Set<Text> = Set(),
   links: Links = Links {},
 }
 
@@ -34,10 +37,10 @@ pub data Draft { container: Size, assignments: List<Assignment> }
 
 pub fn Job.route_count(self) -> Int { @routes.sum(routes => routes.size) }
 
-// Whether one of the containers or merges might take a part that has come to this.
-pub fn has_place(content: Content, containers: [Container], merges: [Merge], sizes: Sizes) -> Bool {
-  containers.any(container => not container.limits.any(limit => sizes.rules_out(limit, content)))
-    or merges.any(merge => merge.takes(content) or merge.start(content) is not none)
+// Says whether one of these containers, or one of the job's merges, might take a part.
+pub fn Job.placement(self, part: Size, containers: [Container]) -> Placement {
+  places = Places { containers, merges: @merges, signed: @signed }
+  places.placement(@routes[part], @unlisted.get(part))
 }
 
 // Returns a loss that no draft is below if it has an unlisted route, or none if there are no such.
@@ -51,9 +54,11 @@ pub fn Job.unlisted_loss(self) -> Int? {
 
 // Returns a loss that the part has at least, whatever is done with the others.
 fn Job.least_part_loss(self, part: Size) -> Int {
-  placed =
-    @routes[part].first_where(route => has_place(route.content, @containers, @merges, @sizes))
-  carrying = placed?.loss else @unlisted.get(part) else 0
+  carrying = match @placement(part, @containers) {
+    :placed(loss) | :needs_routes(loss) => loss
+    :refused => 0
+  }
+
   if @item.parts[part].need is :optional(loss) { min(loss, carrying) } else { carrying }
 }
 

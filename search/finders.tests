@@ -1,6 +1,7 @@
 import random
 import ../bench/plain
 import ../model/items { Item, Part }
+import ./signs { signed_properties }
 
 fn recode(from: Str, to: Str, loss: u32) -> Conversion {
   Conversion {
@@ -19,7 +20,7 @@ fn all_routes(start: Content, conversions: [Conversion]) -> List<Route> {
 fn routes_within(start: Content, conversions: [Conversion], edit budget: Budget) -> List<Route> {
   usable = List.filled_by(conversions.size, at => Size(at))
   item = Item { container: "mail", parts: [Part { name: "part", content: start }] }
-  sizes = Sizes.of(item, [], conversions, usable, [])
+  sizes = Sizes.of([], conversions, usable, [], signed_properties(item, conversions, usable, []))
   toolbox = Toolbox { conversions, usable, sizes }
   var finder = Finder(start, toolbox)
   finder.find(1_000_000, toolbox, edit budget)

@@ -2,21 +2,21 @@
 // step that applied still does, and every limit that was met still is.
 
 import ../model/content { Condition, Content }
-import ../model/conversions { Change, Conversion }
-import ../model/items { Item }
+import ../model/conversions { Conversion }
 import ../model/limits { Container, Limit }
 import ../model/merges { Merge }
 
 // A size is a property that a usable conversion scales, that's never negative, and that nothing
-// asks to be large. `signed` has all the properties that might be negative, scaled or not.
-pub data Sizes { properties: Set<Text> = Set(), signed: Set<Text> = Set() }
+// asks to be large.
+pub data Sizes { properties: Set<Text> = Set() }
 
+// `signed` has the properties that might be negative.
 pub fn Sizes.of(
-  item: Item,
   containers: [Container],
   conversions: [Conversion],
   usable: [Size],
   merges: [Merge],
+  signed: Set<Text>,
 ) -> Sizes {
   var sizes = Sizes {}
   for position in usable {
@@ -25,35 +25,14 @@ pub fn Sizes.of(
     }
   }
 
-  for part in item.parts {
-    for property, value in part.content.properties {
-      if value is :number(number) and number < 0 { sizes.signed.add(property) }
-    }
-  }
-
-  for position in usable {
-    sizes.allow_for_step(conversions[position].when, conversions[position].changes)
-  }
-
-  for merge in merges {
-    sizes.allow_for_step(merge.host + merge.guests, merge.changes)
-  }
-
+  for position in usable { sizes.allow_for_demands(conversions[position].when) }
+  for merge in merges { sizes.allow_for_demands(merge.host + merge.guests) }
   for container in containers {
     for limit in container.limits { sizes.allow_for_limit(limit) }
   }
 
-  sizes.properties.remove_all(sizes.signed)
+  sizes.properties.remove_all(signed)
   sizes
-}
-
-fn Sizes.allow_for_step(edit self, demands: [Condition], changes: [Change]) {
-  @allow_for_demands(demands)
-  for change in changes {
-    :number(property, number) | :cap(property, number) | :scale(property, number, _) =
-      change else continue
-    if number < 0 { @signed.add(property) }
-  }
 }
 
 // A part that meets these has to go on meeting them as it shrinks.
@@ -82,19 +61,6 @@ fn Sizes.leave_out_compared(edit self, condition: Condition) {
 }
 
 pub fn Sizes.has(self, property: Str) -> Bool { @properties.has(property) }
-
-// Whether a limit keeps a part out, whatever the other parts are.
-pub fn Sizes.rules_out(self, limit: Limit, content: Content) -> Bool {
-  if not limit.admits(content) { return true }
-
-  others_can_make_room = match limit.rule {
-    :at_least_parts(_) => true
-    :total_at_most(property, _) => @signed.has(property)
-    :each(_) | :at_most_parts(_) => false
-  }
-
-  not others_can_make_room and limit.share(content) > max(0, limit.capacity())
-}
 
 // Returns the sizes that a part states.
 pub fn Sizes.stated_by(self, content: Content) -> List<Int> {

@@ -1,5 +1,7 @@
-import ../model/items { Part }
+import ../model/conversions { Change }
+import ../model/items { Item, Part }
 import ../model/limits { Rule }
+import ./signs { signed_properties }
 
 const halve = Conversion { name: "halve", changes: [:scale("bytes", 1, 2)], loss: 1 }
 const zip = Merge { name: "zip", host: [], guests: [], adds: ["bytes"], loss: 1 }
@@ -14,7 +16,8 @@ fn is_size(
   conversions = others + [halve]
   usable = List.filled_by(conversions.size, at => Size(at))
   item = Item { container: "mail", parts: [part] }
-  Sizes.of(item, [Container { name: "mail", limits }], conversions, usable, merges).has("bytes")
+  signed = signed_properties(item, conversions, usable, merges)
+  Sizes.of([Container { name: "mail", limits }], conversions, usable, merges, signed).has("bytes")
 }
 
 fn is_size_under(when: [Condition], rule: Rule) -> Bool {

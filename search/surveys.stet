@@ -6,10 +6,12 @@ import ../model/items { Item }
 import ../model/limits { Container }
 import ../model/merges { Merge }
 import ./budget { Budget, OutOfWork }
-import ./drafts { Job, has_place }
+import ./drafts { Job }
 import ./finders { Finder, Toolbox }
 import ./links { Links }
+import ./places { Places }
 import ./relevance { helpful_conversions }
+import ./signs { signed_properties }
 import ./sizes { Sizes }
 
 // The first round lists this many routes for each part, which is usually all of them.
@@ -22,6 +24,7 @@ pub type Survey {
   pub readonly containers: [Container],
   pub readonly merges: [Merge],
   pub readonly toolbox: Toolbox,
+  signed: Set<Text>,
   finders: List<Finder>,
   count: Size = first_count,
 }
@@ -37,10 +40,11 @@ pub fn Survey.of(
   longest: Size?,
 ) -> Survey {
   usable = helpful_conversions(item, containers, conversions, merges)
-  sizes = Sizes.of(item, containers, conversions, usable, merges)
+  signed = signed_properties(item, conversions, usable, merges)
+  sizes = Sizes.of(containers, conversions, usable, merges, signed)
   toolbox = Toolbox { conversions, usable, longest, sizes }
   finders = item.parts.map(part => Finder(part.content, toolbox))
-  Survey { item, containers, merges, toolbox, finders }
+  Survey { item, containers, merges, toolbox, signed, finders }
 }
 
 pub fn Survey.extend(edit self, edit budget: Budget) fails OutOfWork {
@@ -49,12 +53,10 @@ pub fn Survey.extend(edit self, edit budget: Budget) fails OutOfWork {
 
   // There's no plan until each required part has a place. If one never will, this finds that out
   // without listing as many routes for all the others.
+  places = Places { containers: @containers, merges: @merges, signed: @signed }
   for part, edit finder in @finders {
-    while @item.parts[part].need is :required
-        and finder.unlisted_loss() is not none
-        and not finder.routes.any(
-          route => has_place(route.content, @containers, @merges, @toolbox.sizes)
-        ) {
+    if @item.parts[part].need is not :required { continue }
+    while places.placement(finder.routes, finder.unlisted_loss()) is :needs_routes(_) {
       finder.find(2 * finder.routes.size, @toolbox, edit budget)
     }
   }
@@ -79,6 +81,7 @@ pub fn Survey.job(self) -> Job {
     routes: @finders.map(finder => finder.routes),
     unlisted,
     sizes: @toolbox.sizes,
+    signed: @signed,
     links: Links.of(@item),
   }
 }
