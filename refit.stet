@@ -17,7 +17,7 @@ import ./model/plans
 import ./search/budget { Budget, OutOfWork }
 import ./search/drafts { Draft, Job }
 import ./search/links { check_names }
-import ./search/search
+import ./search/search { Outcome }
 import ./search/surveys { Survey }
 
 pub type Value = content.Value
@@ -141,31 +141,38 @@ fn plan_parts(
 
   var budget = Budget { left: most_work }
   var survey = Survey.of(item, containers, conversions, merges, most_conversions)
+
+  // Each round lists more routes. Once it's known that there's no plan, they're only for naming the
+  // causes, and this has the failure as far as it has got.
+  var incomplete: Failure? = none
   loop {
     var has_work = true
-    survey.extend(edit budget) catch OutOfWork(_) { has_work = false }
-    job = survey.job()
-    if inquiry.has_refused_demand(job) { fail name_refused(job, survey, edit budget) }
-    if not has_work { fail too_much_work(most_work, none) }
+    survey.extend(edit budget) catch OutOfWork(_) {
+      if incomplete is some(failure) { fail failure }
+      has_work = false
+    }
 
-    match search.best_draft(job, edit budget) {
+    job = survey.job()
+    outcome: Outcome = if inquiry.has_refused_demand(job) {
+      :impossible
+    } else if has_work {
+      search.best_draft(job, edit budget)
+    } else {
+      :unfinished(none)
+    }
+
+    match outcome {
       :best(draft) => return checked_plan(job, draft)
-      :impossible => if job.unlisted.is_empty() { fail conflicts.diagnose(job, edit budget) }
+      :needs_routes => {}
+      :impossible => {
+        diagnosis = conflicts.diagnose(job, edit budget)
+        if not diagnosis.needs_routes { fail diagnosis.failure }
+        incomplete = diagnosis.failure
+      }
       :unfinished(best) => {
         fail too_much_work(most_work, best.map(draft => checked_plan(job, draft)))
       }
     }
-  }
-}
-
-// A part or a group is known to be at fault. More routes are only listed if it takes those to tell
-// whether others are too.
-fn name_refused(take job: Job, take survey: Survey, edit budget: Budget) -> Failure {
-  loop {
-    failure = conflicts.diagnose(job, edit budget)
-    if job.unlisted.is_empty() or not failure.is_incomplete() { return failure }
-    survey.extend(edit budget) catch OutOfWork(_) { return failure }
-    job = survey.job()
   }
 }
 

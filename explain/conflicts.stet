@@ -4,11 +4,23 @@
 import ../model/failures { Conflict, Failure, Obstacle }
 import ../model/items { GroupName, Item }
 import ../model/limits { Container }
-import ../search/budget { Budget, OutOfWork }
+import ../search/budget { Budget }
 import ../search/drafts { Job }
-import ./inquiry { Demand, Inquiry, groups_in, parts_in }
+import ./inquiry { Demand, Inquiry, Unanswered, groups_in, parts_in }
 
-pub fn diagnose(job: Job, edit budget: Budget) -> Failure {
+// If it `needs_routes`, the failure is incomplete, but would do if no more can be listed.
+pub data Diagnosis { failure: Failure, needs_routes: Bool }
+
+// The job has to be known to have no plan.
+pub fn diagnose(job: Job, edit budget: Budget) -> Diagnosis {
+  failure = failure_for(job, edit budget)
+
+  // More routes may help even if it was work that ran out, since it takes none to see that a part
+  // is refused once all of its routes are listed.
+  Diagnosis { needs_routes: failure.is_incomplete() and not job.has_all_routes(), failure }
+}
+
+fn failure_for(job: Job, edit budget: Budget) -> Failure {
   // The failure names at least one part or group if any is demanded, and names no others.
   claim if job.item.parts.any(part => part.need is :required)
       or job.item.groups.any(group => group.asks_for_something()) {
@@ -39,19 +51,19 @@ pub fn diagnose(job: Job, edit budget: Budget) -> Failure {
   inquiry = Inquiry.of(job)
   if required.is_empty() { return :no_container(obstacles(inquiry, [], edit budget)) }
 
-  // If the budget runs out, the answer is those that are known to be at fault by then.
-  (hopeless, ran_out) = inquiry.hopeless(required, edit budget)
+  // If a question is left open, the answer is those that are known to be at fault by then.
+  (hopeless, is_left_open) = inquiry.hopeless(required, edit budget)
   if not hopeless.is_empty() {
     singly = hopeless.map(demand => List.filled(1, demand))
-    return :cannot_carry(conflicts_of(inquiry, singly, ran_out, edit budget))
+    return :cannot_carry(conflicts_of(inquiry, singly, is_left_open, edit budget))
   }
 
-  var is_incomplete = ran_out
+  var is_incomplete = is_left_open
   if not is_incomplete {
     narrow(
       edit required,
       demands => not inquiry.can_carry(job.containers, demands, edit budget),
-    ) catch OutOfWork(_) {
+    ) catch Unanswered(_) {
       is_incomplete = true
     }
   }
@@ -64,8 +76,8 @@ pub fn diagnose(job: Job, edit budget: Budget) -> Failure {
 // are still at fault.
 fn narrow<T: Equal + Copy + Owned>(
   edit suspects: List<T>,
-  is_at_fault: fn([T]) -> Bool fails OutOfWork,
-) fails OutOfWork {
+  is_at_fault: fn([T]) -> Bool fails Unanswered,
+) fails Unanswered {
   claim every suspect in suspects { (old suspects).has(suspect) }
   claim suspects.is_empty() == (old suspects).is_empty()
 
@@ -106,7 +118,7 @@ fn conflicts_of(
   claim every conflict in result { are_obstacles(conflict.obstacles, inquiry.job.containers) }
 
   needs = blamed.map(demands => {
-    some(inquiry.needs_at_fault(demands, edit budget)) catch OutOfWork(_) { none }
+    some(inquiry.needs_at_fault(demands, edit budget)) catch Unanswered(_) { none }
   })
 
   List.filled_by(blamed.size, at => {
@@ -150,7 +162,7 @@ fn obstacles(inquiry: Inquiry, demands: [Demand], edit budget: Budget) -> List<O
 }
 
 // The container is known not to meet the demands, so all its limits together block them. That's the
-// answer if the budget runs out before a better one is found.
+// answer if a question is left open before a better one is found.
 fn obstacle(
   inquiry: Inquiry,
   container: Container,
@@ -161,7 +173,7 @@ fn obstacle(
 
   var named = List<Size>(), is_incomplete = false
   for limit in 0..container.limits.size {
-    is_blocked = blocks(inquiry, container, [limit], demands, edit budget) catch OutOfWork(_) {
+    is_blocked = blocks(inquiry, container, [limit], demands, edit budget) catch Unanswered(_) {
       is_incomplete = true
       continue
     }
@@ -175,7 +187,7 @@ fn obstacle(
       narrow(
         edit named,
         limits => blocks(inquiry, container, limits, demands, edit budget),
-      ) catch OutOfWork(_) {
+      ) catch Unanswered(_) {
         is_incomplete = true
       }
     }
@@ -193,7 +205,7 @@ fn blocks(
   limits: [Size],
   demands: [Demand],
   edit budget: Budget,
-) -> Bool fails OutOfWork {
+) -> Bool fails Unanswered {
   lenient = Container { name: container.name, limits: limits.map(limit => container.limits[limit]) }
   not inquiry.can_carry([lenient], demands, edit budget)
 }

@@ -13,6 +13,10 @@ import ../search/search
 // What can be blamed: a required part or a group, by its position.
 pub type Demand = part(Size) | group(Size)
 
+// Why a question is left open: the budget ran out, or a search found nothing among the routes that
+// are listed so far.
+pub type Unanswered = out_of_work | needs_routes
+
 // A search begins with this many helpers for each demand that it's asked about. If they aren't
 // enough, the next has this many times more.
 const helper_factor = 8
@@ -68,12 +72,12 @@ pub fn Inquiry.can_carry(
   containers: [Container],
   demands: [Demand],
   edit budget: Budget,
-) -> Bool fails OutOfWork {
+) -> Bool fails Unanswered {
   @can_carry_with(@job.links, containers, demands, edit budget)
 }
 
-// Returns the demands that can't be met even by themselves, and whether the work ran out before
-// that was known of them all.
+// Returns the demands that can't be met even by themselves, and whether that was left open for
+// any of them.
 pub fn Inquiry.hopeless(self, demands: [Demand], edit budget: Budget) -> (List<Demand>, Bool) {
   claim every demand in result.0 { demands.has(demand) }
 
@@ -90,7 +94,7 @@ pub fn Inquiry.hopeless(self, demands: [Demand], edit budget: Budget) -> (List<D
   var carried = Set<Size>(), failed = Set<Demand>(), is_incomplete = false
   for demand in in_turn {
     if demand is :part(part) and carried.has(part) { continue }
-    is_met = @can_carry(@job.containers, [demand], edit budget) catch OutOfWork(_) {
+    is_met = @can_carry(@job.containers, [demand], edit budget) catch Unanswered(_) {
       is_incomplete = true
       continue
     }
@@ -107,7 +111,7 @@ pub fn Inquiry.hopeless(self, demands: [Demand], edit budget: Budget) -> (List<D
 
 // Returns the other parts that these demands need directly, if they could be met but for needs.
 pub fn Inquiry.needs_at_fault(self, demands: [Demand], edit budget: Budget) -> List<Size>
-    fails OutOfWork {
+    fails Unanswered {
   required = parts_in(demands)
   members = groups_in(demands).flat_map(group => @job.links.groups[group].members)
   var needed = Set<Size>()
@@ -121,15 +125,14 @@ pub fn Inquiry.needs_at_fault(self, demands: [Demand], edit budget: Budget) -> L
 }
 
 // The needs that hold are those in `links`. It takes no work to see that a part fits alone, or that
-// nothing takes it, or enough of a group. But a search that finds nothing shows nothing while some
-// routes are unlisted, so that counts as running out of work.
+// nothing takes it, or enough of a group.
 fn Inquiry.can_carry_with(
   self,
   links: Links,
   containers: [Container],
   demands: [Demand],
   edit budget: Budget,
-) -> Bool fails OutOfWork {
+) -> Bool fails Unanswered {
   if demands is [:part(part)]
       and links.needs_of(part).is_empty()
       and fits_alone(@job, containers, part) {
@@ -138,6 +141,22 @@ fn Inquiry.can_carry_with(
 
   if demands.any(demand => is_refused(@job, containers, demand)) { return false }
 
+  is_found = @has_draft(links, containers, demands, edit budget) catch OutOfWork(_) {
+    fail :out_of_work
+  }
+
+  if not is_found and not @job.has_all_routes() { fail :needs_routes }
+  is_found
+}
+
+// Searches the routes that are listed, with more and more helpers.
+fn Inquiry.has_draft(
+  self,
+  links: Links,
+  containers: [Container],
+  demands: [Demand],
+  edit budget: Budget,
+) -> Bool fails OutOfWork {
   var count = max(1, demands.size)
   loop {
     count *= helper_factor
@@ -146,11 +165,8 @@ fn Inquiry.can_carry_with(
     if count * helper_factor > @helpers.size { count = @helpers.size }
     trial = reduced(@job, links, containers, demands, @helpers[..count], edit budget)
     if search.has_draft(trial, edit budget) { return true }
-    if count == @helpers.size { break }
+    if count == @helpers.size { return false }
   }
-
-  if not @job.unlisted.is_empty() { fail OutOfWork {} }
-  false
 }
 
 // Whether it's plain, without a search, that a required part or a group can't be carried.

@@ -35,6 +35,8 @@ pub data Assignment { route: Size = 0, role: Role }
 // There is an assignment for each of the item's parts.
 pub data Draft { container: Size, assignments: List<Assignment> }
 
+pub fn Job.has_all_routes(self) -> Bool { @unlisted.is_empty() }
+
 pub fn Job.route_count(self) -> Int { @routes.sum(routes => routes.size) }
 
 // Says whether one of these containers, or one of the job's merges, might take a part.
@@ -45,7 +47,7 @@ pub fn Job.placement(self, part: Size, containers: [Container]) -> Placement {
 
 // Returns a loss that no draft is below if it has an unlisted route, or none if there are no such.
 pub fn Job.unlisted_loss(self) -> Int? {
-  if @unlisted.is_empty() { return none }
+  if @has_all_routes() { return none }
 
   least = List.filled_by(@routes.size, part => @least_part_loss(part))
   moving = List.filled_by(@containers.size, container => @container_loss(container)).min() else 0

@@ -10,9 +10,14 @@ import ./weights { Weights }
 // least loss did.
 const widest_sweep_for_ties = 256
 
-// If some routes are unlisted, `impossible` only means that no draft is known to be the best
-// without them. If the budget ran out, `unfinished` has the best draft that had been found by then.
-pub type Outcome = best(Draft) | impossible | unfinished(Draft?)
+pub type Outcome =
+  | best(Draft)
+  // There's no plan.
+  | impossible
+  // No draft is known to be the best until more routes are listed.
+  | needs_routes
+  // The budget ran out. This has the best draft that had been found by then.
+  | unfinished(Draft?)
 
 pub fn best_draft(job: Job, edit budget: Budget) -> Outcome {
   claim if result is :best(draft) | :unfinished(some(draft)) { draft.keeps_required(job) }
@@ -24,7 +29,9 @@ pub fn best_draft(job: Job, edit budget: Budget) -> Outcome {
   }
 
   ties = Weights.with_ties(job)
-  cost = best.map(draft => ties.cost(job, draft)) else return :impossible
+  cost = best.map(draft => ties.cost(job, draft)) else {
+    return if job.has_all_routes() { :impossible } else { :needs_routes }
+  }
 
   // Running out of work here leaves a tie unsettled, but the loss is still the least.
   improve(job, ties, cost, edit best, edit budget, widest_sweep_for_ties) catch OutOfWork(_) {}

@@ -2,9 +2,9 @@ import ../tests/support/worlds { Numbers, planned, random_world }
 import ./search { best_draft }
 
 // A small problem has all its routes after the first round, unless that lists very few.
-test "a draft that's called the best in an early round loses what the plan does" {
+test "an early round's best draft loses what the plan does, and it rules out no plan that there is" {
   numbers = each(Numbers.all)
-  var early = 0
+  var early = 0, put_off = 0
   for seed in 0..2000 {
     world = random_world(u64(seed), most_parts: 4, numbers)
     least = some(planned(world).loss) catch _ { none }
@@ -15,10 +15,17 @@ test "a draft that's called the best in an early round loses what the plan does"
     survey.count = 1 + seed % 3
     survey.extend(edit budget)
     job = survey.job()
-    :best(draft) = best_draft(job, edit budget) else continue
+    outcome = best_draft(job, edit budget)
+    if outcome is :impossible { expect least is none }
+    if outcome is :needs_routes {
+      expect not job.has_all_routes()
+      put_off += 1
+    }
+
+    :best(draft) = outcome else continue
     expect draft.loss(job) == least
-    if not job.unlisted.is_empty() and draft.loss(job) > 0 { early += 1 }
+    if not job.has_all_routes() and draft.loss(job) > 0 { early += 1 }
   }
 
-  expect early >= 10
+  expect early >= 10 and put_off >= 10
 }
