@@ -18,8 +18,15 @@ pub data Merge {
   loss_per_guest: Loss = 0,
 }
 
-// Whether two merges differ in nothing but their names.
-pub fn Merge.is_like(self, other: Merge) -> Bool { self == Merge { ..other, name: @name } }
+// Whether two merges differ in nothing but their names, and so are listings of one merge.
+pub fn Merge.is_like(self, other: Merge) -> Bool { @nameless() == other.nameless() }
+
+// Returns the positions of the merges, with the listings of each one together.
+pub fn listings_of(merges: [Merge]) -> List<List<Size>> {
+  List.filled_by(merges.size, at => Size(at)).group_by(at => merges[at].nameless()).values()
+}
+
+fn Merge.nameless(self) -> Merge { Merge { ..self, name: "" } }
 
 // Returns what a host becomes before any guest is added, or none if the part can't be the host.
 pub fn Merge.start(self, host: Content) -> Content? {

@@ -2,7 +2,7 @@
 
 import ../model/content { Content }
 import ../model/limits { Container }
-import ../model/merges { Merge, addend }
+import ../model/merges { addend }
 import ./budget { Budget, content_work, list_work }
 import ./drafts { Assignment, Job }
 import ./shapes { Shape, example, shapes_for }
@@ -19,6 +19,7 @@ pub data Entry { assignment: Assignment, shares: List<i128>, slot_shares: List<i
 pub type Slot {
   pub readonly merge: Size,
   shape: Shape,
+  most_guests: Size,
   pub readonly reserved: List<i128> = [],
   pub readonly capacities: List<i128>,
   pub readonly entries: List<List<Entry>>,
@@ -27,14 +28,8 @@ pub type Slot {
     every entry in entries { entry.assignment.role is not :dropped }
   }
 
-// Whether the slots offer the same, so that their parts could trade places.
-pub fn Slot.is_twin_of(self, other: Slot, job: Job) -> Bool {
-  @shape == other.shape and job.merges[@merge].is_like(job.merges[other.merge])
-}
-
 // Whether the sums stay in their bands whichever host and guests the slot gets.
 pub fn Slot.takes_any_parts(self) -> Bool {
-  most_guests = Size(@capacities[2])
   for row in counting_rows..@capacities.size {
     var hosts = List<i128>(), guests = List<i128>()
     for entries in @entries {
@@ -48,7 +43,7 @@ pub fn Slot.takes_any_parts(self) -> Bool {
     }
 
     host = hosts.max() else panic("a slot is made for a host")
-    if host + guests.sorted().last_items(most_guests).sum() > @capacities[row] { return false }
+    if host + guests.sorted().last_items(@most_guests).sum() > @capacities[row] { return false }
   }
 
   true
@@ -147,10 +142,12 @@ fn guest_slot(job: Job, position: Size, shape: Shape) -> Slot {
     guests
   })
 
+  most_guests = merge.most_guests else job.item.parts.size
   Slot {
     merge: position,
     shape,
-    capacities: slot_capacities(shape, merge.most_guests else job.item.parts.size),
+    most_guests,
+    capacities: slot_capacities(shape, most_guests),
     entries,
   }
 }

@@ -2,19 +2,30 @@
 // way to deal the parts among them. But if no sum can leave its band, it doesn't matter which host
 // a guest goes to. One slot then stands for all the uses, and only their number has to be found.
 
-import ../model/merges { Merge }
 import ./drafts { Assignment, Role }
+import ./entries { Slot }
+import ./knapsack { Choice }
+import ./rows { Rows }
 
 // The slot of the merge at `merge` may be used once for each of `listings`, which are the positions
 // of all the merges that are like it. Pools that have the same listings share them.
 pub data Pool { merge: Size, listings: List<Size> }
 
-pub fn Pool.shares_with(self, other: Pool) -> Bool { @listings[0] == other.listings[0] }
+fn Pool.shares_with(self, other: Pool) -> Bool { @listings[0] == other.listings[0] }
 
-// Returns the positions of the merges, with those that differ only in their names together.
-pub fn listings_of(merges: [Merge]) -> List<List<Size>> {
-  positions = List.filled_by(merges.size, at => Size(at))
-  positions.group_by(at => Merge { ..merges[at], name: "" }).values()
+// How many of its listings are left once each of a menu's pools has been used once.
+pub fn Pool.spare_listings(self, pools: [Pool]) -> i128 {
+  @listings.size - pools.count(other => @shares_with(other))
+}
+
+// Returns a choice for each number of uses that the pool could have after its first. Each of those
+// takes a listing and what the slot reserves, and gives the slot its capacities over again.
+pub fn Pool.dial(self, pools: [Pool], slots: [Slot], rows: Rows, most_uses: Size) -> List<Choice> {
+  at = slots.find_where(slot => slot.merge == @merge) else panic("a pool has a slot")
+  var one = rows.with_limits(slots[at].reserved)
+  rows.set_slot(edit one, at, slots[at].capacities.map(room => -room))
+  rows.set_pools(edit one, pools.map(other => i128(Int(@shares_with(other)))))
+  List.filled_by(most_uses, count => Choice { cost: 0, shares: one.map(share => count * share) })
 }
 
 // Gives each of a pool's hosts a listing of its own, and an even share of the pool's guests.
