@@ -2,7 +2,7 @@
 
 pub module
 
-import ./explain/conflicts
+import ./explain/conflicts { Diagnosis }
 import ./explain/inquiry
 import ./explain/reasons
 import ./model/content
@@ -165,7 +165,7 @@ fn plan_parts(
       :best(draft) => return checked_plan(job, draft)
       :needs_routes => {}
       :impossible => {
-        diagnosis = conflicts.diagnose(job, edit budget)
+        diagnosis = Diagnosis.of(job, edit budget)
         if not diagnosis.needs_routes { fail diagnosis.failure }
         incomplete = diagnosis.failure
       }

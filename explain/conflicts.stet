@@ -12,15 +12,15 @@ import ./inquiry { Demand, Inquiry, Unanswered, groups_in, parts_in }
 pub data Diagnosis { failure: Failure, needs_routes: Bool }
 
 // The job has to be known to have no plan.
-pub fn diagnose(job: Job, edit budget: Budget) -> Diagnosis {
-  failure = failure_for(job, edit budget)
+pub fn Diagnosis.of(job: Job, edit budget: Budget) -> Diagnosis {
+  failure = diagnose(job, edit budget)
 
   // More routes may help even if it was work that ran out, since it takes none to see that a part
   // is refused once all of its routes are listed.
   Diagnosis { needs_routes: failure.is_incomplete() and not job.has_all_routes(), failure }
 }
 
-fn failure_for(job: Job, edit budget: Budget) -> Failure {
+fn diagnose(job: Job, edit budget: Budget) -> Failure {
   // The failure names at least one part or group if any is demanded, and names no others.
   claim if job.item.parts.any(part => part.need is :required)
       or job.item.groups.any(group => group.asks_for_something()) {
