@@ -1,4 +1,5 @@
-// Finds the least damaging draft among all the containers.
+// Finds the least damaging draft among all the containers. README.md, in this folder, says how the
+// search fits together.
 
 import ./budget { Budget, OutOfWork }
 import ./drafts { Draft, Job }
