@@ -1,7 +1,10 @@
 # refit
-Fits an item with several parts, such as a mail with attachments or a film with tracks, to what its recipient accepts. You describe the parts, the recipient's containers, and the conversions and merges that you can make. It picks a container, decides whether to keep, convert, merge or drop each part so that the least is lost, and names the limit that forced each change. It only plans, and touches no data.
+This package fits an item with several parts, such as a mail with attachments or a film with tracks, to what its recipient accepts. You describe the parts, the recipient's containers, and the conversions and merges that you can make. It picks a container, decides whether to keep, convert, merge or drop each part so that the least is lost, and names the limit that forced each change. It only plans, and touches no data.
 
-Add it with `stet add DIR local/refit`, where DIR is this folder.
+Start with [planning an item](#planning-an-item). If a call fails, see [when there's no plan](#when-theres-no-plan), or for `:too_much_work`, [when the work runs out](#when-the-work-runs-out). The last section says [what's proved and what's only tested](#whats-proved-and-what-isnt).
+
+## Planning an item
+Add the package to your project with `stet add DIR local/refit`, where DIR is this folder. This program fits a photo and a clip to a mailbox that takes only JPEG images, and 25 MB in all.
 
 ```stet
 import local/refit { Container, Content, Conversion, Item, Limit, Part }
@@ -44,6 +47,7 @@ fn main() {
   }
 }
 ```
+It prints each change, with the limit that forced it:
 ```text
 to JPEG photo: JPEG only
 halve photo: 25 MB
@@ -52,17 +56,17 @@ keep clip
 demo/main.stet is a longer example, with two containers and a merge.
 
 ## What you describe
-The call is `refit.plan(item, containers, conversions, merges, options)`, and the last three may be left out. Kinds, properties and losses mean whatever you like. A property is text, which is compared exactly, or a whole number, so give a fraction in smaller units.
+The call is `refit.plan(item, containers, conversions, merges, options)`, and the last three may be left out. Kinds, properties and losses mean whatever you like. A property is text, which is compared exactly, or a whole number, so give a fraction in smaller units. A plan's loss is only ever the sum of your numbers, so an optional part is dropped if that loses less than converting it.
 
-| Type | What it says |
+| Type | What it means |
 |-|-|
-| `Condition` | A test of one part: `:kind`, `:one_of`, `:none_of`, `:number_in`, `:at_least`, `:at_most`, `:has` or `:lacks`. A list of them holds if they all do. Comparing a property that the part doesn't state is false. |
-| `Limit` | A rule for the parts that meet its `when`: `:each(conditions)`, `:at_most_parts(n)`, `:at_least_parts(n)` or `:total_at_most(property, n)`. |
-| `Container` | Its limits, and the `loss` of moving into it. It accepts whatever they don't rule out. To say "H.264 with AAC, or else HEVC with anything", list it twice with different limits. |
-| `Conversion` | Changes to a part that meets its `when`: `:kind`, `:text`, `:number`, `:cap`, `:scale` or `:remove`. Conversions are chained as needed, but one that scales is used at most once on a part. |
-| `Merge` | Folds guests into a host, as a zip or burned-in subtitles do. The result is the host with `changes` made to it, plus the guests' numbers for each property in `adds`. Parts may be converted before a merge, but its result is final. A plan uses each merge once at most, so list it twice to allow two zips. |
+| `Condition` | It tests one part, by `:kind`, `:one_of`, `:none_of`, `:number_in`, `:at_least`, `:at_most`, `:has` or `:lacks`. A list of them holds if they all do. Comparing a property that the part doesn't state is false. |
+| `Limit` | It puts a rule on the parts that meet its `when`. That is `:each(conditions)`, `:at_most_parts(n)`, `:at_least_parts(n)` or `:total_at_most(property, n)`. |
+| `Container` | It has limits, and the `loss` of moving into it. It accepts whatever they don't rule out. To say "H.264 with AAC, or else HEVC with anything", list it twice with different limits. |
+| `Conversion` | It changes a part that meets its `when`, by `:kind`, `:text`, `:number`, `:cap`, `:scale` or `:remove`. Conversions are chained as needed, but one that scales is used at most once on a part. |
+| `Merge` | It folds one or more guests into a host, as a zip or burned-in subtitles do. The result is the host with `changes` made to it, plus the guests' numbers for each property in `adds`, which they all have to state. Parts may be converted before a merge, but its result is final, so a merge that needs a conversion afterward has to make that change itself. A required part may be merged, unless the merge's conditions leave it out. A plan uses each merge once at most, so list it twice to allow two zips. |
 
-**A limit doesn't apply to a part that lacks a property which its `when` compares.** So "no videos that are over 1920 wide" lets one of unknown width through. To demand the property, add a limit that compares it in its rule, as the second does here. (`:has("width")` would also accept a width that's text.)
+A part doesn't meet a rule about a property that it doesn't state, so an attachment of unknown size doesn't fit a total. But **a limit doesn't apply to a part that lacks a property which its `when` compares.** So "no videos that are over 1920 wide" lets one of unknown width through. To demand the property, add a limit that compares it in its rule, as the second does here. (`:has("width")` would also accept a width that's text.)
 
 ```stet fragment
 Limit { name: "none over 1920", when: [:kind(["video"]), :at_least("width", 1921)], rule: :at_most_parts(0) }
@@ -71,7 +75,7 @@ Limit { name: "width stated", when: [:kind(["video"])], rule: :each([:at_least("
 
 Pass all the conversions that you have. One can help only if something that it changes matters to a limit, to a merge, or to another conversion that can help. The rest use none of `most_work`, and a step's `position` is still in your whole list. Chains that lose little are tried first, so a table from each format to each other seldom needs `most_conversions`.
 
-A `Plan` has the container, whether and why the item moves there (`packaging`), a decision for each part, the `outputs` that the recipient would get, and the total `loss`.
+A `Plan` has the container, whether and why the item moves there (`packaging`), a decision for each part, the `outputs` that the recipient would get, and the total `loss`. The outputs are in the order of the item's parts, and a merged one takes its host's place. Names may repeat, so plans and failures give positions too.
 
 ## Needs and groups
 A part is *carried* if it's kept, converted or merged. It may list the parts that it `needs`, by name, and is then carried only if they all are. Needs may form chains and loops. An item may list `groups`, and `at_least` so many of each one's members have to be carried, or all of them if it has fewer. Groups may overlap, and a required member counts.
@@ -161,9 +165,9 @@ Limit { name: "room for a notice", when: [:kind(["file"])], rule: :at_most_parts
 ## When there's no plan
 | Failure | Meaning |
 |-|-|
-| `:cannot_carry(conflicts)` | Names each required part and each group that can't be carried, or else some that can't be carried together, with the limits that block them. It prints as `can't carry "en" (mp4: AAC audio)`, or for a group, `can't carry enough of "sound" (mp4: AAC audio)`. |
+| `:cannot_carry(conflicts)` | It names each required part and each group that can't be carried, or else some that can't be carried together, with the limits that block them. It prints as `can't carry "en" (mp4: AAC audio)`, or for a group, `can't carry enough of "sound" (mp4: AAC audio)`. |
 | `:no_container(obstacles)` | No part is required and no group asks for anything, but no container would accept the item even so. |
-| `:too_much_work(unfinished)` | The search used up `Options.most_work`. `unfinished.best` may hold a plan that meets the limits, needs and groups, and only isn't known to lose the least. |
+| `:too_much_work(unfinished)` | The search used up `Options.most_work`. The next section says what to do. |
 | `:unknown_part(name)`, `:ambiguous_part(name)` | A need or a group lists a name that no part has, or that several have. This fails the call even if the item is acceptable. |
 
 Some of a container's limits *block* the blamed parts and groups if there would be no way to carry those even if the container had only those limits. For this, the item's other parts count as optional and its other groups ask for nothing, but all needs hold. For each container, the first two failures name every limit that blocks by itself. If none does, they name one set that blocks, and wouldn't without any one of its members. So a 1 MB clip that doubles in size as H.264 gives `can't carry "clip" (mms: h264, 1 MB)`.
@@ -172,25 +176,41 @@ If what a conflict blames could be carried were there no needs at all, `needed` 
 
 A required part that every container refuses outright, and that no conversion or merge applies to, is named however much work the other parts would take, even if `most_work` is 0. Only a bad name comes before that.
 
-If the work runs out while the causes are being named, `is_incomplete()` is true of the failure, and its text ends with `; the work ran out, so this may be incomplete`. It may then miss some causes or needed parts, or name more than it had to, but the limits that it names still block the parts and groups that it names.
+If the work runs out while the causes are being named, `is_incomplete()` is true of the failure, and its text ends with `; the work ran out, so this may be incomplete`. It may then miss some causes or needed parts, even the one part that's really at fault, or name more than it had to, but the limits that it names still block the parts and groups that it names.
 
-In bench/, a film with 200 tracks or a mail with 100 attachments takes under a tenth of a second, and 5,000 attachments about two seconds. 5,000 scans that each have a signature, need one index, need the scan before, or share thirty fonts take about half a second. Each of these takes under a second: 5,000 pictures with a table of six formats, 6,000 files with a size limit for each of six kinds, a program that's refused among 5,000 images with 13 conversions, 3,000 videos with a merge listed for each, and 100,000 scans of one size.
+## When the work runs out
+Most items get their plan quickly, even with thousands of parts, and bench/README.md has timings. But the least loss can be very hard to find, even for a small item, so the search stops once it has used `Options.most_work`. That counts steps, and isn't a time limit. Using up the default can take half a minute or so, and 2 GB of memory.
 
-`most_work` counts steps, and isn't a time limit. Using up the default has taken up to about 30 seconds and 2 GB. Even a small item can do it:
-- **Parts that have to be packed into several zips.** No number of parts is safe, since it depends on how tight the fit is and how many ways each part can shrink. With three identical zips and four ways to shrink (`photos` in bench/), 10 parts get their plan in about a second, and 12 use up the work. Zips that differ in more than their names use it up sooner.
-- **One zip for thousands of attachments,** when room is short. It comes and goes with the numbers: `mail` in bench/ gets its plan with 1,500 or 5,000, but is only offered one with 2,000 or 4,000.
-- **More than a dozen different merges** that all apply.
-- **One merge that's listed many times, if a limit bears on the sizes.** If any host can take any guests, a thousand listings are cheap. But if some of them would add up to more than a limit on the merged part allows, it's the packing above. And if parts also have to shrink or go to meet a total, a hundred listings get their plan, but 300 may not, and nor may 45 beside a second such merge.
-- **A table of five or more formats, if going around in a circle can shrink a part,** as it may if each ratio was measured by itself. That's only cheap if the plan can give each part about its cheapest treatment. If room is short, even one picture can use up the work, so set `Options.most_conversions`. The same goes if being smaller can count against a part, as when a step only applies to large ones. Otherwise, a table whose ratios come from a weight for each format is cheap, with a dozen formats and however little room.
-- **Limits on each kind, along with a limit on all the parts that's a little tighter** than they add up to. A dozen kinds are cheap, but thirty can use up the work. So can a few hundred parts of any kinds, if they're short of both bytes and places. Limits on kinds that share no such limit are solved apart, however many there are.
-- **Scans of one size that are all tied by needs,** beyond about 4,000. Without needs, 20,000 take a few seconds at most, even with a zip.
-- **Conversions that can help and can be combined freely,** whether or not they scale. One part can take about 16, and a hundred parts about 10. Beyond that, set `Options.most_conversions`. Each combination is a copy of the part, so leave out properties that nothing reads, too.
-- **Losses that are as fine as the sizes,** as when dropping a part loses its number of bytes. 25 such parts use up the work. In kilobytes, 200 take under a tenth of a second.
-- **Needs and groups that are tangled all over the item,** when room is short. Pairs, chains, trees and small groups are cheap. But if each part needs five others at random, 400 parts use up the work, and so can 200 that are all alike, or a film of 200 tracks. So can two to four large groups that overlap, in an item of 200 to 400 parts. A loop of 2,000 that only just fits can too, or one part that needs 20,000 others. There's often no `best` plan then.
+If a call fails with `:too_much_work(unfinished)`:
+1. **Send `unfinished.best` if there is one.** It meets the limits, needs and groups, but another plan may lose less.
+2. **Look for your item in the table below,** and try what helps with it.
+3. **Raise `most_work` last.** Ten times the work takes ten times as long or more, and may still not be enough.
 
-Where thousands of parts in one chain are dropped, and each needs more than one of the dropped ones, finding their reasons takes the square of their number, which `most_work` doesn't count. 5,000 take about a second, and 20,000 about 25.
+```stet fragment
+plan = refit.plan(item, containers, conversions, merges) catch e {
+  :too_much_work(unfinished) = e else fail e
+  unfinished.best else fail e
+}
+```
 
-Bystanders cost a failure little work, so two clips among 100,000 scans are named in under a second. But each part that's at fault can take a search. So with the default work, a failure can be incomplete if several hundred parts only fail together, or if that many are each too large and a merge applies to them.
+| Sort of item | When it uses up the work | What helps |
+|-|-|-|
+| **Many conversions that can help, and can be combined freely** | One part can take about 16 of them, and a hundred parts about 10, whether or not they scale. | Set `most_conversions`. Each combination is a copy of the part, so also leave out properties that nothing reads. |
+| **A table of five or more formats** | Even one picture can, if room is short and going around in a circle can shrink it, as it may if each ratio was measured by itself. The same goes if being smaller can count against a part, as when a step only applies to large ones. | Set `most_conversions`. Otherwise, a table is cheap if its ratios come from a weight for each format, and being smaller never counts against a part. |
+| **Losses that are as fine as the sizes** | It takes only 25 parts, if dropping each loses its number of bytes. | Give the losses in larger units. In kilobytes, 200 parts are cheap. |
+| **Parts that have to be packed into several zips** | No number of parts is safe, since it depends on how tight the fit is and how many ways each part can shrink. With three zips and four ways to shrink, 12 parts can. | Take the plan that's offered. Zips that differ only in their names take less work than ones that differ in more. |
+| **One zip for thousands of attachments** | It can when room is short, and that comes and goes with the numbers. | Take the plan that's offered. |
+| **One zip in a mail of 500 to 1,000 files** | It can even with room to spare, if the number of parts and each part's size are both limited. That comes and goes with the numbers too, and no plan is offered. | Try again with a somewhat lower limit on each part's size. A plan that meets it meets the real one too. |
+| **More than a dozen different merges** | They can if they all apply. | Pass only the merges that the item is likely to need. |
+| **A merge that's listed many times, with a limit on sizes** | If some hosts and guests would add up to more than a merged part may have, it's the packing above. If parts also have to shrink or go to meet a total, 300 listings can, and so can 45 beside a second such merge. | List it no more often than it's needed. If any host can take any guests and no total is short, a thousand listings are cheap. |
+| **A merge that's listed several times, with a list of allowed sums** | Sixteen tracks and eight listings can, if a limit has `:number_in` for a number that the merge adds. No plan is offered. | Give the sums as a most, where that means the same. So write `:at_most("channels", 8)`, and not a list from 1 to 8. |
+| **Limits on each kind, and a limit on all the parts** | Thirty kinds can, if the limit on all is a little tighter than theirs add up to, though a dozen are cheap. So can a few hundred parts of any kinds, if they're short of both bytes and places. | Lower the kinds' limits until they add up to no more than the one on all, though the plan may then lose more. Any number of kinds are solved apart if nothing ties them together. |
+| **Scans of one size that are all tied by needs** | They can beyond about 4,000 scans. | Leave out the needs if you can. Without them, 20,000 are cheap, even with a zip. |
+| **Needs and groups that are tangled all over the item** | When room is short, 400 parts that each need five others at random can, or 200 that are all alike, or a film of 200 tracks. So can two to four large groups that overlap among 200 to 400 parts, a loop of 2,000 that only just fits, or one part that needs 20,000 others. Often no plan is offered. | Keep to pairs, chains, trees and small groups, which are cheap. |
+
+**Naming a failure's causes takes work too.** Bystanders cost little, but each part that's at fault can take a search. So with the default work, a failure can be incomplete if several hundred parts only fail together, or if that many are each too large and a merge applies to them.
+
+**Finding reasons isn't counted in `most_work`.** It's only slow where thousands of parts in one chain are dropped, and each needs more than one of the dropped ones. It then takes the square of their number, which is about 25 seconds for 20,000.
 
 ## What's proved, and what isn't
 The proofs say that a plan is valid, and that includes one that's offered in `unfinished.best`. They don't say that it's the best, that one is found, or that the call ends without a panic. The meaning of each condition, limit, change and merge is stated apart from the code, which is proved to follow it.
@@ -230,4 +250,6 @@ The proofs say that a plan is valid, and that includes one that's offered in `un
 - A required part that's refused outright, and that nothing applies to, is named on any budget.
 - A call ends, and doesn't panic.
 
-Those tests compare the package with a slow planner that tries everything, on some 10,000 problems of up to four parts and three containers, with numbers up to the ends of an Int, and on as many again with needs and groups. A second one tries every way to pack up to eight parts into three zips, and a third every subset of twelve parts with needs and groups. Tables of formats, limits on kinds, merges that are listed many times and scans of one size are each drawn at sizes that the slow planner can't reach, and compared with a table or a count of their own, on a fraction of the default work. Notices are compared with the slow planner's rule for them, on budgets that run out too. For most of bench/'s large items, test/floors/ works out a loss that no plan can be below, and the planner's has to equal it. Reasons are tested on items of up to 80 parts, but ties only on the small ones.
+**How it's tested.** The tests compare the package with a slow planner that tries everything, on some 10,000 problems of up to four parts and three containers, with numbers up to the ends of an Int, and on as many again with needs and groups. A second one tries every way to pack up to eight parts into three zips, and a third every subset of twelve parts with needs and groups.
+
+Tables of formats, limits on kinds, merges that are listed many times and scans of one size are each drawn at sizes that the slow planner can't reach, and compared with a table or a count of their own, on a fraction of the default work. Notices are compared with the slow planner's rule for them, on budgets that run out too. For most of bench/'s large items, test/floors/ works out a loss that no plan can be below, and the planner's has to equal it. Reasons are tested on items of up to 80 parts, but ties only on the small ones. tests/README.md says where each test is.
