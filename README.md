@@ -170,9 +170,9 @@ Limit { name: "room for a notice", when: [:kind(["file"])], rule: :at_most_parts
 | `:too_much_work(unfinished)` | The search used up `Options.most_work`. The next section says what to do. |
 | `:unknown_part(name)`, `:ambiguous_part(name)` | A need or a group lists a name that no part has, or that several have. This fails the call even if the item is acceptable. |
 
-Some of a container's limits *block* the blamed parts and groups if there would be no way to carry those even if the container had only those limits. For this, the item's other parts count as optional and its other groups ask for nothing, but all needs hold. For each container, the first two failures name every limit that blocks by itself. If none does, they name one set that blocks, and wouldn't without any one of its members. So a 1 MB clip that doubles in size as H.264 gives `can't carry "clip" (mms: h264, 1 MB)`.
+Some of a container's limits *block* the blamed parts and groups if there would be no way to carry those even if the container had only those limits. For this, and in finding what to blame, the item's other parts count as optional and its other groups ask for nothing, but all needs hold. For each container, the first two failures name every limit that blocks by itself. If none does, they name one set that blocks, and wouldn't without any one of its members. So a 1 MB clip that doubles in size as H.264 gives `can't carry "clip" (mms: h264, 1 MB)`.
 
-If what a conflict blames could be carried were there no needs at all, `needed` lists the other parts that its parts, or its groups' members, need directly. That prints as `can't carry "notes", needing "commentary" (mp4: AAC audio)`.
+If what a conflict blames could be carried were there no needs at all, `needed` lists the other parts that its parts, or its groups' members, need directly. That prints as `can't carry "notes", needing "commentary" (mp4: AAC audio)`, and several as `needing "c" and "d" and "e"`.
 
 A required part that every container refuses outright, and that no conversion or merge applies to, is named however much work the other parts would take, even if `most_work` is 0. Only a bad name comes before that.
 
