@@ -23,13 +23,13 @@ None.
 12. A notice is only sent with a plan that drops a part, and rule 1 covers it too. It changes
     nothing else, so decisions, losses, reasons and blame go by the item's parts alone. It never
     stands in for a part that a limit asks for, or makes room for one.
-13. A required part that every container refuses outright, and that no merge takes, is named however
-    much work the other parts would take. Only a bad name comes before that.
+13. A required part that every container refuses outright, and that no conversion or merge applies
+    to, is named however much work the other parts would take. Only a bad name comes before that.
     - A container refuses a part outright if the part breaks a rule for each part, falls under a
       limit of no parts, or doesn't state its share of a total. It also does if the part is over a
       total by itself, and no part can have a negative share of that.
-    - If conversions apply to the part, it has to be refused in every form, and there has to be work
-      enough to find those forms.
+    - A part that only conversions apply to is named too, if it's refused in every form, and there
+      was work enough to find those forms.
     - A group that has too few members besides such parts is named in the same way.
 
 ## Other rules
